@@ -1,0 +1,42 @@
+// The frame around the screens that need an account. It offers each person only what they may use.
+import avatar { Avatar }
+import icons { Icon }
+import router
+import ../../src/account
+import ./layout { Layout }
+
+pub view Shell(children: view()) in Layout {
+  live me = await Server.account.me()
+
+  task live { await Server.follow_changes() }
+
+  <div class="shell side">
+    <header>
+      <a class="brand" href="/"><Icon name={icons.building_2}/>"Outage Clocks"</a>
+      <nav>
+        if @me.is_crew {
+          <Link section="apartments"><Icon name={icons.door_closed}/>"Apartments"</Link>
+        }
+        if @me.is_manager {
+          <Link section="people"><Icon name={icons.users}/>"People"</Link>
+        }
+      </nav>
+      <div class="row account">
+        <a href="/account" aria-label="Your account">
+          <Avatar name={@me.name}/>
+          <span class="wide-only">{@me.name} <small class="muted">{@me.role.title}</small></span>
+        </a>
+        <button class="ghost small" on.click={Server.sign_out("/")}>"Sign out"</button>
+      </div>
+    </header>
+    <main class="flow">children()</main>
+  </div>
+}
+
+view Link(section: Str, children: view()) {
+  live is_current = router.segments().first() is some(first) and first == section
+
+  <a href="/{section}" aria-current={if @is_current { "page" }}>
+    children()
+  </a>
+}

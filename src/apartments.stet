@@ -1,0 +1,62 @@
+// The list of apartments, which the crew read and a manager keeps.
+import calls
+import fields
+import unicode
+import server/backend { Staff, Tx, User }
+import ./access
+import ./state { Apartment, Floor, Label, State }
+
+pub data Listing { key id: Text, label: Text, floor: Int }
+
+pub Listing is fields.Fields
+
+export query list(user: User, db: State) -> List<Listing> {
+  tower = access.whole_tower(db, user)
+  tower.homes.map(home => Listing { id: home.id, label: home.label, floor: home.floor })
+}
+
+export mutation add(_: Staff, edit db: State, edit tx: Tx, label: Label, floor: Floor) {
+  check_is_free(db, label, field: "label")
+  db.apartments.insert(tx.new_id(), Apartment { label: tidy(label), floor })
+}
+
+const max_doors = 50
+
+// Adds an apartment for each door on each floor, so that floor 3 with the doors "A B" gets 3A and
+// 3B. Returns how many it added.
+export mutation add_floors(
+  _: Staff,
+  edit db: State,
+  edit tx: Tx,
+  first: Floor,
+  last: Floor,
+  doors: Text,
+) -> Int {
+  if last < first {
+    fail calls.invalid("That's below the first floor.", field: "last")
+  }
+
+  endings = doors.replace(",", " ").words().list().map(word => Text(word))
+  if not (1 <= endings.size <= max_doors) {
+    fail calls.invalid("Enter 1 to {max_doors} doors, such as A B C D.", field: "doors")
+  }
+
+  for floor in first..=last {
+    for ending in endings {
+      label = Label.of("{floor}{ending}")
+        else fail calls.invalid("{floor}{ending} is too long for a door.", field: "doors")
+      check_is_free(db, label, field: "doors")
+      db.apartments.insert(tx.new_id(), Apartment { label, floor })
+    }
+  }
+
+  (last - first + 1) * endings.size
+}
+
+fn tidy(label: Label) -> Label { Label.of(label.trim()) else label }
+
+fn check_is_free(db: State, label: Label, field: Str) {
+  if db.apartments.find(it => it.label, unicode.name_key(tidy(label))) is some((_, taken)) {
+    fail calls.invalid("There's already an apartment {taken.label}.", field: field)
+  }
+}

@@ -1,0 +1,45 @@
+import test_tabs { css }
+import server/scenarios
+import ./account { joined, signed_in }
+import ./main { play }
+
+test "a manager lists whole floors, and then one more apartment" with scenarios, test_tabs {
+  play(() => {
+    tab = signed_in("manager").open_tab("/apartments")
+    expect tab.is_visible("No apartments are listed yet.")
+    tab.click("Add apartments")
+    tab.type("First floor", "9")
+    tab.type("Last floor", "10")
+    tab.type("Doors on each floor", "A, B")
+    tab.click("Add")
+    expect tab.is_visible("Added 4 apartments.")
+
+    tab.click("Add apartments")
+    tab.click("One apartment")
+    tab.type("Apartment number", "Garden")
+    tab.type("Floor", "0")
+    tab.click("Add")
+    expect tab.texts(css("tbody tr > :first-child")) == ["Garden", "9A", "9B", "10A", "10B"]
+  })
+}
+
+test "no apartment is listed twice, and a batch that would do that adds none" with scenarios {
+  play(() => {
+    manager = signed_in("manager")
+    manager.send(Server.apartments.add("2b", 2))
+    expect manager.send(Server.apartments.add(" 2B ", 3)) fails e
+      and e.message == "There's already an apartment 2b."
+    expect manager.send(Server.apartments.add_floors(1, 2, each("A B", "C C", " "))) fails e
+      and e.kind is :invalid
+    expect manager.send(Server.apartments.add_floors(2, 1, "D")) fails e and e.kind is :invalid
+    expect manager.send(Server.apartments.list()).size == 1
+  })
+}
+
+test "a tenant can't see or add apartments" with scenarios {
+  play(() => {
+    ann = joined("ann")
+    expect ann.send(Server.apartments.list()) fails e and e.kind is :forbidden
+    expect ann.send(Server.apartments.add("1A", 1)) fails e and e.kind is :forbidden
+  })
+}
