@@ -14,6 +14,7 @@
 .field-pair { display: grid; grid-template-columns: repeat(auto-fit, minmax(12rem, 1fr)); gap: 1rem }
 .form-dialog { width: 32rem }
 .form-dialog > h2 { margin-bottom: 1rem }
+.columns.top { align-items: start }
 .short-form { max-width: 28rem }
 
 /* Signing in */

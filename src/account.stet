@@ -11,11 +11,17 @@ pub type UserName = state.UserName
 pub fn name_of(db: State, user_id: Str) -> Text { db.names.get(user_id) else "" }
 
 // Who is signed in, and which parts of the app to offer them.
-pub data Me { name: Text, role: Role, is_crew: Bool, is_manager: Bool }
+pub data Me { name: Text, role: Role, is_crew: Bool, is_manager: Bool, building: Text }
 
 export query me(user: User, db: State) -> Me {
   role = roles.with_rank(user.role)
-  Me { name: name_of(db, user.id), role, is_crew: role != :tenant, is_manager: role is :manager }
+  Me {
+    name: name_of(db, user.id),
+    role,
+    is_crew: role != :tenant,
+    is_manager: role is :manager,
+    building: db.building.name,
+  }
 }
 
 // The page calls this twice: the first call mails a code, and the second brings it. Without that, a

@@ -6,16 +6,25 @@ import unicode
 import server/members
 import server/saved_state
 import server/store
+import ./calendar { Calendar }
+import ./clock { CentsPerHour }
+import ./money { Currency }
 import ./roles { Role }
+import ./timeline { Timeline }
 
 // A form shows the message that follows each `where`.
 pub type UserName = Text
   where not it.is_blank() and it.char_count() <= 100, "Enter a name of up to 100 characters."
 
+pub type Name = Text
+  where not it.is_blank() and it.char_count() <= 60, "Enter a name of up to 60 characters."
+
 pub type Label = Text
   where not it.is_blank() and it.char_count() <= 10, "Enter up to 10 characters, such as 12B."
 
 pub type Floor = Int where -9 <= it <= 200, "Enter a floor from -9 to 200."
+
+pub data Building { name: Name = "The tower", time_zone: Text = "UTC", currency: Currency = :usd }
 
 pub data Apartment { label: Label, floor: Floor }
 
@@ -28,12 +37,17 @@ pub ApartmentIndexes is store.Indexes<Text, Apartment> {
 }
 
 pub type State {
+  pub building: Building = Building {},
+  pub rates: Timeline<CentsPerHour> = Timeline {},
+
   // By user id. Show these to others, and not email addresses.
   pub names: store.Table<Text, UserName> = store.Table(),
   pub apartments: store.Table<Text, Apartment, store.InMemory, ApartmentIndexes> = store.Table(),
 }
 
 pub State is store.Tables
+
+pub fn State.calendar(self, now: Moment) -> Calendar { Calendar(@building.time_zone, now) }
 
 pub const database = saved_state.Database<State>.new()
 

@@ -28,4 +28,6 @@ test "only a manager can set someone else's name" {
 test "only a manager can change the tower" {
   expect is_only_for_managers(db => db.apartments.put("1b", Apartment { label: "1B", floor: 1 }))
   expect is_only_for_managers(db => db.apartments.remove("1a"))
+  expect is_only_for_managers(db => db.rates.set(5000, 250))
+  expect is_only_for_managers(db => { db.building.name = "Elm Court" })
 }

@@ -19,12 +19,11 @@ pub fn Source.is_down(self, minute: Int) -> Bool { @failures.any(span => span.ha
 // The brief's rule: a home is without a service while all the equipment that supplies it is down.
 // A home that has nothing listed for a service doesn't get it from the tower, and so can't lose it.
 pub spec fn is_without(sources: [Source], service: Service, minute: Int) -> Bool {
-  (any source in sources { source.supplies(service, minute) })
-    and every source in sources {
-      if source.supplies(service, minute) {
-        any failure in source.failures { failure.start <= minute < failure.end }
-      }
+  (any source in sources { source.supplies(service, minute) }) and every source in sources {
+    if source.supplies(service, minute) {
+      any failure in source.failures { failure.start <= minute < failure.end }
     }
+  }
 }
 
 pub type Status =

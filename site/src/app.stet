@@ -7,6 +7,7 @@ import ./account_screen
 import ./apartments_screen
 import ./people_screen
 import ./reset_screens
+import ./settings_screen
 import ./shell { Shell }
 import ./sign_in { SignInForm }
 import ../../src/account

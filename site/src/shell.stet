@@ -12,13 +12,14 @@ pub view Shell(children: view()) in Layout {
 
   <div class="shell side">
     <header>
-      <a class="brand" href="/"><Icon name={icons.building_2}/>"Outage Clocks"</a>
+      <a class="brand" href="/"><Icon name={icons.building_2}/>{@me.building}</a>
       <nav>
         if @me.is_crew {
           <Link section="apartments"><Icon name={icons.door_closed}/>"Apartments"</Link>
         }
         if @me.is_manager {
           <Link section="people"><Icon name={icons.users}/>"People"</Link>
+          <Link section="settings"><Icon name={icons.settings}/>"Settings"</Link>
         }
       </nav>
       <div class="row account">

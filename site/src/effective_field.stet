@@ -1,0 +1,31 @@
+// Asks when a manager's change takes effect, for a mutation's `effective` parameter.
+import ./layout { Field }
+
+pub view EffectiveField(is_from_start: Bool) {
+  var chosen: Text? = none
+  live usual = if is_from_start { "always" } else { "now" }
+  live choice: Text = @chosen else Text(@usual)
+
+  <div class="field-pair">
+    <div class="field">
+      <label>
+        "Takes effect"
+        <select name="effective" value={@usual} on.change={@chosen = value}>
+          <option value="now">"From now on"</option>
+          <option value="since">"From an earlier day"</option>
+          <option value="always">"From the start"</option>
+        </select>
+      </label>
+      <small class="muted">
+        if @choice == "now" {
+          "Credits that have been earned stay as they are."
+        } else {
+          "Credits are worked out again, in months that aren't closed."
+        }
+      </small>
+    </div>
+    if @choice == "since" {
+      <Field label="First day" name="effective.since" type="date" required/>
+    }
+  </div>
+}

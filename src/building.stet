@@ -1,0 +1,65 @@
+// The manager's settings: the tower's name, time zone and currency, and the hourly credit.
+import calls { Edit, Seen }
+import tzdata
+import zone { LocalTime }
+import server/backend { Now, Staff, Tx }
+import ./effective { Effective }
+import ./money { Currency, Money }
+import ./state { Name, State }
+
+pub type Rate = Money where 0 <= it <= 10_000, "Enter an amount from 0 to 10,000."
+
+pub data Details { name: Name, time_zone: Text, currency: Currency }
+
+// `since` is none for a rate that has applied from the start.
+pub data RateChange { rate: Money, since: LocalTime? }
+
+// `rates` has the newest first.
+pub data Settings { details: Details, rates: List<RateChange> }
+
+export query settings(_: Staff, db: State, now: Now) -> Settings {
+  Settings { details: details_of(db), rates: rate_changes(db, now) }
+}
+
+// This leaves out most old names and fixed offsets, which would only confuse.
+export query time_zones(_: Staff, _db: State) -> List<Text> {
+  tzdata.names().filter(name => name == "UTC" or (name.has('/') and not name.starts_with("Etc/")))
+}
+
+export mutation update(_: Staff, edit db: State, change: Edit<Details>) -> Details {
+  Details { name, time_zone, currency } = change.over(details_of(db))
+  if tzdata.load(time_zone) is none {
+    fail calls.invalid("Choose a time zone from the list.", field: "time_zone")
+  }
+
+  db.building = state.Building { name, time_zone, currency }
+  details_of(db)
+}
+
+export mutation set_rate(
+  _: Staff,
+  edit db: State,
+  edit tx: Tx,
+  seen: Seen<List<RateChange>>,
+  rate: Rate,
+  effective: Effective,
+) {
+  seen.check_unchanged(
+    rate_changes(db, tx.now),
+    message: "The hourly credit has just been changed. Look at it, and try again.",
+  )
+  db.rates.set(effective.first_minute(db.calendar(tx.now)), rate.units)
+}
+
+fn details_of(db: State) -> Details {
+  state.Building { name, time_zone, currency } = db.building
+  Details { name, time_zone, currency }
+}
+
+fn rate_changes(db: State, now: Moment) -> List<RateChange> {
+  calendar = db.calendar(now)
+  db.rates.in_force().reversed().map(change => RateChange {
+    rate: Money.units(change.value),
+    since: if change.since > 0 { calendar.local(change.since) } else { none },
+  })
+}
