@@ -3,6 +3,18 @@
 /* The frame is a quiet slate, so that color can mean that something is out. */
 @palette { color: #274c69 }
 
+:root {
+  --water: light-dark(#0b6fc2, #62b4f7);
+  --heat: light-dark(#c8480c, #fb9555);
+  --both: light-dark(#9c1c5c, #f27db6);
+}
+
+.water { --service: var(--water) }
+.heat { --service: var(--heat) }
+.both { --service: var(--both) }
+.service-icon { display: inline-flex; color: var(--service) }
+.service-label { display: inline-flex; align-items: center; gap: .375rem }
+
 /* The frame */
 .account { justify-content: space-between; flex-wrap: nowrap; gap: .25rem }
 .account a { display: flex; align-items: center; gap: .5rem; min-width: 0; color: inherit; text-decoration: none; line-height: 1.2 }

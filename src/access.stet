@@ -15,9 +15,9 @@ pub fn check_is_crew(rank: Int) {
   }
 }
 
-pub fn whole_tower(db: State, user: User) -> Tower {
+pub fn whole_tower(db: State, user: User, now: Moment) -> Tower {
   claim if succeeds { user.role >= Role.superintendent.rank }
 
   check_is_crew(user.role)
-  Tower(db)
+  Tower(db, now)
 }

@@ -2,8 +2,10 @@ import server/access_test { Customer }
 import server/scenarios { anonymous }
 import server/two_worlds
 import ./account { joined, signed_in }
+import ./helpers { add_equipment }
 import ./main { play }
 import ./people { invited }
+import ./apartments
 
 // This fails if a user can see or change what's another's, or use what's only for staff. It finds
 // each export by itself, including any that are added later.
@@ -33,12 +35,17 @@ test "only a manager can tell what someone's email address is" with scenarios {
 // These list what a role may use after `except`, so that a route that's added later is refused too.
 const for_everyone = "/_calls/account/* /_calls/reset/* /_calls/session /_calls/sign_out"
 const not_for_tenants: Text = "/_calls/* except {for_everyone}"
-const not_for_superintendents: Text = "{not_for_tenants} /_calls/apartments/list"
+
+const not_for_superintendents: Text =
+  "{not_for_tenants} /_calls/apartments/list /_calls/equipment/list"
 
 // This is called for each of two tenants, on one server.
 fn set_up_users(name: Str) -> Customer {
   (tenant, signed_out, manager) = (joined(name), joined("old-{name}"), signed_in("manager"))
   expect signed_out.post("/_calls/sign_out", "").status() == 204
+  label: Text = name.first_bytes(3)
+  manager.send(Server.apartments.add(label, 1))
+  _ = add_equipment(manager, "Pump {label}", :water, [label])
   (superintendent, _) = invited("super-{name}", :superintendent)
   (leaver, leaver_id) = invited("left-{name}", :manager)
   Customer {

@@ -2,17 +2,30 @@
 import calls
 import fields
 import unicode
-import server/backend { Staff, Tx, User }
+import server/backend { Now, Staff, Tx, User }
 import ./access
 import ./state { Apartment, Floor, Label, State }
+import ./supply { Service }
+import ./tower { Tower }
 
-pub data Listing { key id: Text, label: Text, floor: Int }
+// `water` and `heat` name the equipment that supplies each.
+pub data Listing { key id: Text, label: Text, floor: Int, water: Text, heat: Text }
 
 pub Listing is fields.Fields
 
-export query list(user: User, db: State) -> List<Listing> {
-  tower = access.whole_tower(db, user)
-  tower.homes.map(home => Listing { id: home.id, label: home.label, floor: home.floor })
+export query list(user: User, db: State, now: Now) -> List<Listing> {
+  tower = access.whole_tower(db, user, now)
+  tower.homes.map(home => Listing {
+    id: home.id,
+    label: home.label,
+    floor: home.floor,
+    water: suppliers(tower, home.id, :water),
+    heat: suppliers(tower, home.id, :heat),
+  })
+}
+
+fn suppliers(tower: Tower, home_id: Str, service: Service) -> Text {
+  tower.machines_for(home_id, service).map(it => it.equipment.name).join(", ")
 }
 
 export mutation add(_: Staff, edit db: State, edit tx: Tx, label: Label, floor: Floor) {

@@ -1,8 +1,49 @@
 // Steps that the scenes share. Each makes the calls that the page would.
 import calls { Edit, Seen }
 import server/scenarios { TestClient }
+import ./account { signed_in }
+import ./apartments
 import ./building { Details, Rate }
 import ./effective { Effective }
+import ./equipment
+import ./supply { Service }
+
+// The last three are the equipment's ids.
+pub data Scene { manager: TestClient, pump: Text, backup: Text, boiler: Text }
+
+// Three floors of two homes each, with a credit of $6 an hour, which is 10 cents a minute.
+// - The main pump supplies all six, and the backup pump only 1A and 1B.
+// - The boiler heats all but 1A.
+pub fn small_tower() -> Scene {
+  manager = signed_in("manager")
+  _ = manager.send(Server.apartments.add_floors(1, 3, "A B"))
+  set_credit(manager, 6)
+  pump = add_equipment(manager, "Main pump", :water, ["1A", "1B", "2A", "2B", "3A", "3B"])
+  backup = add_equipment(manager, "Backup pump", :water, ["1A", "1B"])
+  boiler = add_equipment(manager, "Boiler", :heat, ["1B", "2A", "2B", "3A", "3B"])
+  Scene { manager, pump, backup, boiler }
+}
+
+pub fn home_ids(manager: TestClient, labels: [Str]) -> List<Text> {
+  manager.send(Server.apartments.list()).filter(it => labels.has(it.label)).map(it => it.id)
+}
+
+pub fn add_equipment(
+  manager: TestClient,
+  name: Str,
+  service: Service,
+  labels: [Str],
+  effective: Effective = :always,
+) -> Text {
+  details = equipment.Details { name, homes: home_ids(manager, labels) }
+  manager.send(Server.equipment.add(details, service, effective))
+}
+
+pub fn change_homes(manager: TestClient, id: Str, labels: [Str], effective: Effective = :now) {
+  details = manager.send(Server.equipment.one(id)).details
+  changed = equipment.Details { ..details, homes: home_ids(manager, labels) }
+  _ = manager.send(Server.equipment.update(id, Edit.of(details, changed), effective))
+}
 
 pub fn set_credit(manager: TestClient, rate: Rate, effective: Effective = :always) {
   seen = Seen.of(manager.send(Server.building.settings()).rates)

@@ -9,7 +9,7 @@ pub State is saved_state.Stored {
 
   fn rules(before: State, after: State, edit tx: saved_state.Tx) {
     // A new table won't compile until it's listed here.
-    State { building, rates, names, apartments } = after
+    State { building, rates, names, apartments, equipment } = after
     is_manager = tx.role >= Role.manager.rank
 
     only_own_name = names.all_changes(before.names, (id, _, _) => id == tx.user_id)
@@ -18,6 +18,7 @@ pub State is saved_state.Stored {
     is_same_tower = building == before.building
       and rates == before.rates
       and apartments.all_changes(before.apartments, (_, _, _) => false)
+      and equipment.all_changes(before.equipment, (_, _, _) => false)
     kept_tower = tx.keeps_rule("only a manager can change the tower", is_manager or is_same_tower)
     proved require kept_tower
   }

@@ -10,6 +10,7 @@ import ./calendar { Calendar }
 import ./clock { CentsPerHour }
 import ./money { Currency }
 import ./roles { Role }
+import ./supply { Service }
 import ./timeline { Timeline }
 
 // A form shows the message that follows each `where`.
@@ -18,6 +19,8 @@ pub type UserName = Text
 
 pub type Name = Text
   where not it.is_blank() and it.char_count() <= 60, "Enter a name of up to 60 characters."
+
+pub type Place = Text where it.char_count() <= 100, "Keep this to 100 characters."
 
 pub type Label = Text
   where not it.is_blank() and it.char_count() <= 10, "Enter up to 10 characters, such as 12B."
@@ -36,6 +39,23 @@ pub ApartmentIndexes is store.Indexes<Text, Apartment> {
   }
 }
 
+// `homes` has the ids of the apartments that it has supplied, at each time.
+pub data Equipment {
+  name: Name,
+  place: Place,
+  service: Service,
+  is_backup: Bool,
+  homes: Timeline<Set<Text>>,
+}
+
+pub data EquipmentIndexes { name: store.Index<Text> }
+
+pub EquipmentIndexes is store.Indexes<Text, Equipment> {
+  fn add_keys(edit self, _id: Text, equipment: Equipment) {
+    @name.add_unique(unicode.name_key(equipment.name.trim()))
+  }
+}
+
 pub type State {
   pub building: Building = Building {},
   pub rates: Timeline<CentsPerHour> = Timeline {},
@@ -43,6 +63,7 @@ pub type State {
   // By user id. Show these to others, and not email addresses.
   pub names: store.Table<Text, UserName> = store.Table(),
   pub apartments: store.Table<Text, Apartment, store.InMemory, ApartmentIndexes> = store.Table(),
+  pub equipment: store.Table<Text, Equipment, store.InMemory, EquipmentIndexes> = store.Table(),
 }
 
 pub State is store.Tables

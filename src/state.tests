@@ -1,10 +1,19 @@
 // These tests break each rule in rules.stet on purpose. The mutations never do, so nothing else
 // would notice if a rule were weakened or removed.
+import ./span { Minute }
 
 fn sample_state() -> State {
   var sample = State {}
   sample.apartments.insert("1a", Apartment { label: "1A", floor: 1 })
+  var homes = Timeline<Set<Text>> {}
+  homes.set(0, Set.of(["1a"]))
+  pump = Equipment { name: "Pump", place: "", service: :water, is_backup: false, homes }
+  sample.equipment.insert("pump", pump)
   sample
+}
+
+fn disconnect_pump(edit db: State, since: Minute) {
+  _ = db.equipment.update("pump", pump => pump.homes.set(since, Set<Text>()))
 }
 
 // Returns whether the rules let Ann make this edit if she has this role.
@@ -28,6 +37,7 @@ test "only a manager can set someone else's name" {
 test "only a manager can change the tower" {
   expect is_only_for_managers(db => db.apartments.put("1b", Apartment { label: "1B", floor: 1 }))
   expect is_only_for_managers(db => db.apartments.remove("1a"))
+  expect is_only_for_managers(db => disconnect_pump(edit db, 5000))
   expect is_only_for_managers(db => db.rates.set(5000, 250))
   expect is_only_for_managers(db => { db.building.name = "Elm Court" })
 }

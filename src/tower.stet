@@ -1,18 +1,67 @@
 // The tower as it's saved, gathered up for the queries to work on.
 import extra/text_order
-import ./state { State }
+import ./calendar { Calendar }
+import ./state { Equipment, State }
+import ./supply { Service }
 
 pub data Home { key id: Text, label: Text, floor: Int }
 
-// `homes` runs from the lowest floor up, and by label along each floor.
-pub type Tower { pub readonly homes: List<Home> }
+pub data Machine { id: Text, equipment: Equipment }
 
-pub fn Tower.new(db: State) -> Tower {
+// `homes` runs from the lowest floor up, and by label along each floor. `machines` has the water's
+// equipment and then the heat's, by name.
+pub type Tower {
+  pub readonly calendar: Calendar,
+  pub readonly homes: List<Home>,
+  pub readonly machines: List<Machine>,
+}
+
+pub fn Tower.new(db: State, now: Moment) -> Tower {
   var homes = db.apartments.all().map(row => {
     apartment = row.value()
     Home { id: row.key(), label: apartment.label, floor: apartment.floor }
   })
 
+  var machines = db.equipment.all().map(row => Machine { id: row.key(), equipment: row.value() })
   homes.sort_by(home => (home.floor, text_order.sort_key(home.label)))
-  Tower { homes }
+  machines.sort_by(it => (Int(it.equipment.service), text_order.sort_key(it.equipment.name)))
+  Tower { calendar: db.calendar(now), homes, machines }
+}
+
+// The homes that it supplies now.
+pub fn Tower.homes_on(self, machine: Machine) -> List<Home> {
+  ids = machine.equipment.homes.at(@calendar.now) else return []
+  @homes.filter(home => ids.has(home.id))
+}
+
+// The equipment that supplies this home now.
+pub fn Tower.machines_for(self, home_id: Str, service: Service) -> List<Machine> {
+  @machines.filter(it => it.equipment.service == service and it.supplies(home_id, @calendar.now))
+}
+
+fn Machine.supplies(self, home_id: Str, minute: Int) -> Bool {
+  @equipment.homes.at(minute)?.has(home_id) == true
+}
+
+// Says which floors these are on, as in "Floors 1–6, 9". They have to be in order.
+pub fn floors_of(homes: [Home]) -> Text {
+  var runs = List<(Int, Int)>()
+  for home in homes {
+    if runs.last() is some((_, top)) and home.floor <= top + 1 {
+      runs[runs.size - 1].1 = home.floor
+    } else {
+      runs.push((home.floor, home.floor))
+    }
+  }
+
+  if runs.is_empty() { return "" }
+  texts = runs.map(((bottom, top)) => if bottom == top { "{top}" } else { "{bottom}–{top}" })
+  noun = if homes[0].floor == homes[homes.size - 1].floor { "Floor" } else { "Floors" }
+  "{noun} {texts.join(", ")}"
+}
+
+test "floors are described in runs" {
+  homes = [1, 1, 2, 3, 5, 7, 8].map(floor => Home { id: "", label: "", floor })
+  expect floors_of(homes) == "Floors 1–3, 5, 7–8"
+  expect floors_of(homes[..2]) == "Floor 1" and floors_of([]) == ""
 }

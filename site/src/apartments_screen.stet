@@ -11,7 +11,12 @@ import ./shell { Shell }
 view ApartmentsScreen() at "/apartments" in Shell {
   live me = await Server.account.me()
   live listings = await Server.apartments.list()
-  live columns = [column("label", "Apartment"), column("floor", "Floor")]
+  live columns = [
+    column("label", "Apartment"),
+    column("floor", "Floor"),
+    column("water", "Water from", cell_class: "wrap"),
+    column("heat", "Heat from", cell_class: "wrap"),
+  ]
   live table = data_table.table(@listings, listing => listing.id, @columns)
   var is_adding = false
 
@@ -25,7 +30,12 @@ view ApartmentsScreen() at "/apartments" in Shell {
       </button>
     }
   </header>
-  <DataTable table={@table} label="Apartments" empty="No apartments are listed yet."/>
+  <DataTable table={@table} label="Apartments" empty="No apartments are listed yet.">
+    view cell(listing, field) {
+      text = @table.cell_text(listing, field)
+      if text.is_empty() { <span class="badge warning">"Nothing listed"</span> } else { {text} }
+    }
+  </DataTable>
   if @is_adding { <AddApartments on.close={@is_adding = false}/> }
 }
 

@@ -5,6 +5,8 @@ import site
 import ./layout { Layout, Lobby }
 import ./account_screen
 import ./apartments_screen
+import ./equipment_forms
+import ./equipment_screen
 import ./people_screen
 import ./reset_screens
 import ./settings_screen

@@ -15,11 +15,12 @@ pub view Shell(children: view()) in Layout {
       <a class="brand" href="/"><Icon name={icons.building_2}/>{@me.building}</a>
       <nav>
         if @me.is_crew {
+          <Link section="equipment"><Icon name={icons.cog}/>"Equipment"</Link>
           <Link section="apartments"><Icon name={icons.door_closed}/>"Apartments"</Link>
         }
         if @me.is_manager {
           <Link section="people"><Icon name={icons.users}/>"People"</Link>
-          <Link section="settings"><Icon name={icons.settings}/>"Settings"</Link>
+          <Link section="settings"><Icon name={icons.sliders_horizontal}/>"Settings"</Link>
         }
       </nav>
       <div class="row account">

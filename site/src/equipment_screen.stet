@@ -1,0 +1,52 @@
+// The list of equipment.
+import icons { Icon }
+import extra/data_table { DataTable, column }
+import ../../src/account
+import ../../src/equipment { Listing }
+import ./service_mark { ServiceLabel }
+import ./shell { Shell }
+
+view EquipmentScreen() at "/equipment" in Shell {
+  live me = await Server.account.me()
+  live listings = await Server.equipment.list()
+  live columns = [
+    column("name", "Name"),
+    column("service", "Supplies", filter: true),
+    column("floors", "To"),
+    column("homes", "Homes"),
+    column("place", "Where it is"),
+  ]
+  live table = data_table.table(@listings, listing => listing.id, @columns)
+
+  <title>"Equipment"</title>
+  <header>
+    <hgroup>
+      <h1>"Equipment"</h1>
+      <p>"A home keeps a service for as long as any one piece that supplies it is running."</p>
+    </hgroup>
+    if @me.is_manager {
+      <a class="button primary" href="/equipment/new"><Icon name={icons.plus}/>"Add equipment"</a>
+    }
+  </header>
+  <DataTable table={@table} label="Equipment" empty="No equipment is listed yet.">
+    view cell(listing, field) {
+      match field {
+        "name" => <Name listing={listing} may_edit={@me.is_manager}/>
+        "service" => <ServiceLabel service={listing.service}/>
+        else => "{@table.cell_text(listing, field)}"
+      }
+    }
+  </DataTable>
+}
+
+view Name(listing: Listing, may_edit: Bool) {
+  <span class="row">
+    if may_edit {
+      <a class="row-link" href="/equipment/{listing.id}">{listing.name}</a>
+    } else {
+      {listing.name}
+    }
+    if listing.is_backup { <span class="badge">"Backup"</span> }
+    if listing.homes == 0 { <span class="badge">"Retired"</span> }
+  </span>
+}

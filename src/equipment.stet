@@ -1,0 +1,117 @@
+// The pumps and boilers, and which homes each supplies. The crew read this, and a manager keeps it.
+import calls { Edit }
+import fields
+import unicode
+import server/backend { Now, Staff, Tx, User }
+import ./access
+import ./effective { Effective }
+import ./state { Equipment, Name, Place, State }
+import ./supply { Service }
+import ./timeline { Timeline }
+import ./tower { Home, Tower }
+import ./calendar
+
+pub data Listing {
+  key id: Text,
+  name: Text,
+  place: Text,
+  service: Service,
+  is_backup: Bool,
+  floors: Text,
+  homes: Int,
+}
+
+pub Listing is fields.Fields
+
+export query list(user: User, db: State, now: Now) -> List<Listing> {
+  whole = access.whole_tower(db, user, now)
+  whole.machines.map(machine => {
+    Equipment { name, place, service, is_backup, .. } = machine.equipment
+    homes = whole.homes_on(machine)
+    floors = tower.floors_of(homes)
+    Listing { id: machine.id, name, place, service, is_backup, floors, homes: homes.size }
+  })
+}
+
+// `homes` has the apartments' ids. `is_backup` is only a label, since any piece that's running
+// keeps its homes supplied.
+pub data Details { name: Name, place: Place = "", is_backup: Bool = false, homes: List<Text> = [] }
+
+// What the form for adding or changing a piece offers.
+pub data Choices { homes: List<Home> }
+
+export query choices(_: Staff, db: State, now: Now) -> Choices {
+  Choices { homes: copy Tower(db, now).homes }
+}
+
+pub data Saved { service: Service, details: Details }
+
+export query one(_: Staff, db: State, now: Now, id: Text) -> Saved {
+  saved = find(db, id)
+  Saved { service: saved.service, details: details_of(db, saved, now) }
+}
+
+export mutation add(
+  _: Staff,
+  edit db: State,
+  edit tx: Tx,
+  details: Details,
+  service: Service,
+  effective: Effective,
+) -> Text {
+  id = tx.new_id()
+  check_details(db, id, details)
+  if details.homes.is_empty() { fail calls.invalid("Choose the homes that it supplies.") }
+
+  var homes = Timeline<Set<Text>> {}
+  homes.set(effective.first_minute(db.calendar(tx.now)), Set.of(details.homes))
+  Details { name, place, is_backup, .. } = details
+  db.equipment.insert(id, Equipment { name, place, service, is_backup, homes })
+  id
+}
+
+// Equipment is never deleted, since past credits rest on it. It's retired by giving it no homes.
+export mutation update(
+  _: Staff,
+  edit db: State,
+  edit tx: Tx,
+  id: Text,
+  change: Edit<Details>,
+  effective: Effective,
+) -> Details {
+  var saved = find(db, id)
+  old_details = details_of(db, saved, tx.now)
+  details = change.over(old_details)
+  check_details(db, id, details)
+
+  homes = Set.of(details.homes)
+  if effective is not :now or not homes.same_as(Set.of(old_details.homes)) {
+    saved.homes.set(effective.first_minute(db.calendar(tx.now)), homes)
+  }
+
+  (saved.name, saved.place, saved.is_backup) = (details.name, details.place, details.is_backup)
+  db.equipment.put(id, saved)
+  details_of(db, saved, tx.now)
+}
+
+fn find(db: State, id: Str) -> Equipment {
+  db.equipment.get(id) else fail calls.not_found("There's no such equipment.")
+}
+
+fn details_of(db: State, saved: Equipment, now: Moment) -> Details {
+  ids = saved.homes.at(calendar.minute_of(now)) else Set<Text>()
+  homes = ids.keys().filter(id => db.apartments.has(id)).sorted()
+  Details { name: saved.name, place: saved.place, is_backup: saved.is_backup, homes }
+}
+
+fn check_details(db: State, id: Str, details: Details) {
+  // With two of the same name, a breakdown could be reported once for each.
+  namesake = db.equipment.find(it => it.name, unicode.name_key(details.name.trim()))
+  if namesake is some((other_id, _)) and other_id != id {
+    fail calls.invalid("Another piece of equipment has that name.", field: "name")
+  }
+
+  if not details.homes.all(home_id => db.apartments.has(home_id)) {
+    fail calls.invalid("One of those apartments is no longer listed. Reload, and try again.")
+  }
+}
