@@ -1,7 +1,8 @@
 // Who may see and do what. An export that's only for managers takes `Staff`. Every other query and
 // mutation gets its rows from these functions, and doesn't test the user itself.
 import calls
-import server/backend { User }
+import server/backend { Tx, User }
+import ./failure_log { FailureLog }
 import ./roles { Role }
 import ./state { State }
 import ./tower { Tower }
@@ -20,4 +21,12 @@ pub fn whole_tower(db: State, user: User, now: Moment) -> Tower {
 
   check_is_crew(user.role)
   Tower(db, now)
+}
+
+pub fn log_to_change(db: State, tx: Tx, equipment_id: Str) -> FailureLog {
+  claim if succeeds { tx.role >= Role.superintendent.rank }
+
+  check_is_crew(tx.role)
+  if not db.equipment.has(equipment_id) { fail calls.not_found("There's no such equipment.") }
+  db.log_of(equipment_id)
 }

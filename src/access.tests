@@ -1,8 +1,10 @@
+import calls { Edit, Seen }
 import server/access_test { Customer }
-import server/scenarios { anonymous }
+import server/scenarios { TestClient, anonymous }
 import server/two_worlds
 import ./account { joined, signed_in }
-import ./helpers { add_equipment }
+import ./failures { Times }
+import ./helpers { add_equipment, at, first_failure, log_failure }
 import ./main { play }
 import ./people { invited }
 import ./apartments
@@ -37,15 +39,13 @@ const for_everyone = "/_calls/account/* /_calls/reset/* /_calls/session /_calls/
 const not_for_tenants: Text = "/_calls/* except {for_everyone}"
 
 const not_for_superintendents: Text =
-  "{not_for_tenants} /_calls/apartments/list /_calls/equipment/list"
+  "{not_for_tenants} /_calls/apartments/list /_calls/equipment/list /_calls/failures/*"
 
 // This is called for each of two tenants, on one server.
 fn set_up_users(name: Str) -> Customer {
   (tenant, signed_out, manager) = (joined(name), joined("old-{name}"), signed_in("manager"))
   expect signed_out.post("/_calls/sign_out", "").status() == 204
-  label: Text = name.first_bytes(3)
-  manager.send(Server.apartments.add(label, 1))
-  _ = add_equipment(manager, "Pump {label}", :water, [label])
+  use_each_route(manager, label: name.first_bytes(3))
   (superintendent, _) = invited("super-{name}", :superintendent)
   (leaver, leaver_id) = invited("left-{name}", :manager)
   Customer {
@@ -55,4 +55,20 @@ fn set_up_users(name: Str) -> Customer {
     refused: [(signed_out, "/_calls/account/me"), (superintendent, not_for_superintendents)],
     leavers: [(leaver, manager.new_call(Server.people.set_disabled(leaver_id, true)))],
   }
+}
+
+// The test copies these requests, since it couldn't make up ones that work.
+fn use_each_route(manager: TestClient, label: Str) {
+  manager.send(Server.apartments.add(label, 1))
+  pump = add_equipment(manager, "Pump {label}", :water, [label])
+  boiler = add_equipment(manager, "Boiler {label}", :heat, [label], :now)
+  log_failure(manager, pump, "03-01 07:00")
+  log_failure(manager, boiler, "03-01 07:00", "03-01 08:00")
+
+  times = Times { failed_at: at("03-01 07:00"), repaired_at: none }
+  corrected = Edit.of(times, Times { ..times, failed_at: at("03-01 06:00") })
+  _ = manager.send(Server.failures.correct(first_failure(pump), corrected, "It was earlier"))
+  manager.send(Server.failures.add_note(first_failure(pump), "A seal is on order"))
+  seen = Seen.of(Times { ..times, repaired_at: at("03-01 08:00") })
+  manager.send(Server.failures.withdraw(first_failure(boiler), seen, "A false alarm"))
 }

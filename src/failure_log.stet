@@ -46,6 +46,8 @@ pub fn FailureLog.open_position(self) -> Int? { @failures.find_where(it => it.is
 
 pub fn FailureLog.is_down(self, minute: Int) -> Bool { @failures.any(it => it.span().has(minute)) }
 
+pub fn FailureLog.ended_count(self) -> Int { @failures.count(it => it.repaired is not none) }
+
 // The latest time that's anywhere in the log.
 pub fn FailureLog.latest_time(self) -> Minute {
   @failures.map(it => it.repaired else it.start).max() else 0

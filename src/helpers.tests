@@ -1,11 +1,14 @@
 // Steps that the scenes share. Each makes the calls that the page would.
 import calls { Edit, Seen }
+import zone { LocalTime }
 import server/scenarios { TestClient }
 import ./account { signed_in }
 import ./apartments
 import ./building { Details, Rate }
 import ./effective { Effective }
 import ./equipment
+import ./failures { FailureId, Outcome, Report }
+import ./people { invited }
 import ./supply { Service }
 
 // The last three are the equipment's ids.
@@ -53,4 +56,23 @@ pub fn set_credit(manager: TestClient, rate: Rate, effective: Effective = :alway
 pub fn set_time_zone(manager: TestClient, time_zone: Str) {
   details = manager.send(Server.building.settings()).details
   _ = manager.send(Server.building.update(Edit.of(details, Details { ..details, time_zone })))
+}
+
+pub fn superintendent(name: Str) -> TestClient { invited(name, :superintendent).0 }
+
+// Reads a time in 2027, such as "03-01 09:00", which is when each scene starts.
+pub fn at(text: Str) -> LocalTime {
+  LocalTime.read("2027-{text.replace(" ", "T")}") else panic("that isn't a time")
+}
+
+pub fn first_failure(equipment_id: Str) -> FailureId { FailureId { equipment_id, position: 0 } }
+
+// This is for equipment that has never been repaired.
+pub fn report_now(crew: TestClient, equipment_id: Str) -> Outcome {
+  crew.send(Server.failures.report(equipment_id, Seen.of(0), Report {}))
+}
+
+pub fn log_failure(crew: TestClient, equipment_id: Str, failed: Str, repaired: Str? = none) {
+  entered = Report { failed_at: at(failed), repaired_at: repaired.map(text => at(text)) }
+  _ = crew.send(Server.failures.report(equipment_id, Seen.of(0), entered))
 }

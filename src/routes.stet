@@ -6,6 +6,7 @@ import ./account_mail
 import ./apartments
 import ./building
 import ./equipment
+import ./failures
 import ./people
 import ./reset
 import ./state { database }
@@ -23,6 +24,7 @@ pub fn add(edit router: backend.Router) {
   apartments.add_routes(edit router)
   building.add_routes(edit router)
   equipment.add_routes(edit router)
+  failures.add_routes(edit router)
   people.add_routes(edit router)
   reset.add_routes(edit router)
   backend.add_sign_out(edit router, database)

@@ -9,7 +9,7 @@ pub State is saved_state.Stored {
 
   fn rules(before: State, after: State, edit tx: saved_state.Tx) {
     // A new table won't compile until it's listed here.
-    State { building, rates, names, apartments, equipment } = after
+    State { building, rates, names, apartments, equipment, logs, history } = after
     is_manager = tx.role >= Role.manager.rank
 
     only_own_name = names.all_changes(before.names, (id, _, _) => id == tx.user_id)
@@ -21,5 +21,30 @@ pub State is saved_state.Stored {
       and equipment.all_changes(before.equipment, (_, _, _) => false)
     kept_tower = tx.keeps_rule("only a manager can change the tower", is_manager or is_same_tower)
     proved require kept_tower
+
+    is_same_log = logs.all_changes(before.logs, (_, _, _) => false)
+      and history.all_changes(before.history, (_, _, _) => false)
+    is_crew = tx.role >= Role.superintendent.rank
+    kept_crew = tx.keeps_rule("only the crew can log a failure", is_crew or is_same_log)
+    proved require kept_crew
+
+    is_recorded = logs.all_changes(before.logs, (id, _, _) => {
+      history.count_under(id) > before.history.count_under(id)
+    })
+
+    tx.guard_rule("each change to a failure is recorded", is_recorded)
+
+    is_signed = history.all_new_values(before.history, it => it.author_id, id => id == tx.user_id)
+    is_fixed = history.all_old_rows(before.history, _ => false)
+    kept_history = tx.keeps_rule("the history is signed, and never changed", is_signed and is_fixed)
+    proved require kept_history
+
+    // A time that's there already is let through, in case the server's clock has been put back.
+    is_in_the_past = logs.all_changes(before.logs, (_, old_log, new_log) => {
+      limit = max(calendar.minute_of(tx.now), old_log?.latest_time() else 0)
+      (new_log?.latest_time() else 0) <= limit
+    })
+
+    tx.guard_rule("nothing fails or is repaired in the future", is_in_the_past)
   }
 }

@@ -8,6 +8,7 @@ import server/saved_state
 import server/store
 import ./calendar { Calendar }
 import ./clock { CentsPerHour }
+import ./failure_log { Failure, FailureLog }
 import ./money { Currency }
 import ./roles { Role }
 import ./supply { Service }
@@ -21,6 +22,8 @@ pub type Name = Text
   where not it.is_blank() and it.char_count() <= 60, "Enter a name of up to 60 characters."
 
 pub type Place = Text where it.char_count() <= 100, "Keep this to 100 characters."
+
+pub type Note = Text where it.char_count() <= 1_000, "Keep the note to 1,000 characters."
 
 pub type Label = Text
   where not it.is_blank() and it.char_count() <= 10, "Enter up to 10 characters, such as 12B."
@@ -56,6 +59,11 @@ pub EquipmentIndexes is store.Indexes<Text, Equipment> {
   }
 }
 
+pub type Action = reported | reported_again | repaired | corrected | withdrawn | noted
+
+// Something that one of the crew did about a failure. `failure` has the times as they gave them.
+pub data Event { author_id: Text, at: Moment, action: Action, failure: Failure, note: Note }
+
 pub type State {
   pub building: Building = Building {},
   pub rates: Timeline<CentsPerHour> = Timeline {},
@@ -64,11 +72,19 @@ pub type State {
   pub names: store.Table<Text, UserName> = store.Table(),
   pub apartments: store.Table<Text, Apartment, store.InMemory, ApartmentIndexes> = store.Table(),
   pub equipment: store.Table<Text, Equipment, store.InMemory, EquipmentIndexes> = store.Table(),
+  pub logs: store.Table<Text, FailureLog> = store.Table(),  // by equipment id
+
+  // By equipment id, the failure's position in its log, and the event's id.
+  pub history: store.Table<(Text, Int, Text), Event> = store.Table(),
 }
 
 pub State is store.Tables
 
 pub fn State.calendar(self, now: Moment) -> Calendar { Calendar(@building.time_zone, now) }
+
+pub fn State.log_of(self, equipment_id: Str) -> FailureLog {
+  @logs.get(equipment_id) else FailureLog {}
+}
 
 pub const database = saved_state.Database<State>.new()
 

@@ -2,6 +2,8 @@
 // would notice if a rule were weakened or removed.
 import ./span { Minute }
 
+const now = Moment.from_seconds(9000 * 60)
+
 fn sample_state() -> State {
   var sample = State {}
   sample.apartments.insert("1a", Apartment { label: "1A", floor: 1 })
@@ -9,7 +11,15 @@ fn sample_state() -> State {
   homes.set(0, Set.of(["1a"]))
   pump = Equipment { name: "Pump", place: "", service: :water, is_backup: false, homes }
   sample.equipment.insert("pump", pump)
+  log_failure(edit sample, Failure { start: 100, repaired: 200 }, author_id: "bo")
   sample
+}
+
+// Saves a failure as the pump's only one, without any of the mutations' checks.
+fn log_failure(edit db: State, failure: Failure, author_id: Str = "ann") {
+  db.logs.put("pump", FailureLog { failures: [failure] })
+  event = Event { author_id, at: now, action: :corrected, failure, note: "" }
+  db.history.insert(("pump", 0, "{db.history.size()}"), event)
 }
 
 fn disconnect_pump(edit db: State, since: Minute) {
@@ -19,7 +29,7 @@ fn disconnect_pump(edit db: State, since: Minute) {
 // Returns whether the rules let Ann make this edit if she has this role.
 fn is_allowed(role: Role, make_edit: fn(edit State)) -> Bool {
   before = sample_state()
-  var after = copy before, tx = saved_state.fake_tx("ann", Moment.epoch(), role.rank)
+  var after = copy before, tx = saved_state.fake_tx("ann", now, role.rank)
   make_edit(edit after)
   saved_state.run_rules(before, after, edit tx)
   tx.broken_rule is none
@@ -40,4 +50,21 @@ test "only a manager can change the tower" {
   expect is_only_for_managers(db => disconnect_pump(edit db, 5000))
   expect is_only_for_managers(db => db.rates.set(5000, 250))
   expect is_only_for_managers(db => { db.building.name = "Elm Court" })
+}
+
+test "only the crew can log a failure" {
+  role = each(Role.all)
+  expect is_allowed(role, db => log_failure(edit db, Failure { start: 100 })) == (role != :tenant)
+}
+
+test "each change to a failure is recorded, under its author's name and for good" {
+  expect not is_allowed(:manager, db => db.logs.remove("pump"))
+  expect not is_allowed(:manager, db => log_failure(edit db, Failure { start: 1 }, author_id: "bo"))
+  expect not is_allowed(:manager, db => db.history.remove(("pump", 0, "0")))
+}
+
+test "nothing fails or is repaired in the future" {
+  expect is_allowed(:manager, db => log_failure(edit db, Failure { start: 100, repaired: 9000 }))
+  future = each(Failure { start: 100, repaired: 9001 }, Failure { start: 9001 })
+  expect not is_allowed(:manager, db => log_failure(edit db, future))
 }
