@@ -38,8 +38,7 @@ test "only a manager can tell what someone's email address is" with scenarios {
 const for_everyone = "/_calls/account/* /_calls/reset/* /_calls/session /_calls/sign_out"
 const not_for_tenants: Text = "/_calls/* except {for_everyone}"
 
-const not_for_superintendents: Text =
-  "{not_for_tenants} /_calls/apartments/list /_calls/equipment/list /_calls/failures/*"
+const not_for_superintendents: Text = "{not_for_tenants} /_calls/apartments/list /_calls/equipment/list /_calls/failures/* /_calls/board/*"
 
 // This is called for each of two tenants, on one server.
 fn set_up_users(name: Str) -> Customer {

@@ -4,7 +4,12 @@ import ./supply { Service }
 fn source(service: Service, failures: [(Minute, Minute)], since: Minute = 0) -> Source {
   var connected = Timeline<Bool> {}
   connected.set(since, true)
-  Source { service, connected, failures: failures.map(((start, end)) => Span { start, end }) }
+  Source {
+    equipment_id: "",
+    service,
+    connected,
+    failures: failures.map(((start, end)) => Span { start, end }),
+  }
 }
 
 fn clock_of(sources: [Source], rate: CentsPerHour = 600) -> HomeClock {

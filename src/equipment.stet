@@ -85,6 +85,7 @@ export mutation update(
   check_details(db, id, details)
 
   homes = Set.of(details.homes)
+  if effective is :now { check_none_are_stranded(Tower(db, tx.now), id, homes) }
   if effective is not :now or not homes.same_as(Set.of(old_details.homes)) {
     saved.homes.set(effective.first_minute(db.calendar(tx.now)), homes)
   }
@@ -113,5 +114,19 @@ fn check_details(db: State, id: Str, details: Details) {
 
   if not details.homes.all(home_id => db.apartments.has(home_id)) {
     fail calls.invalid("One of those apartments is no longer listed. Reload, and try again.")
+  }
+}
+
+// Taking a broken pump off a home that has no other would stop its clock, with its taps still dry.
+fn check_none_are_stranded(whole: Tower, id: Str, kept: Set<Text>) {
+  machine = whole.machine(id) else return
+  if machine.log.open_position() is none { return }
+  service = machine.equipment.service
+  for home in whole.homes_on(machine) {
+    if not kept.has(home.id) and whole.machines_for(home.id, service).size == 1 {
+      fail calls.invalid(
+        "It's down, and {home.label} has nothing else for its {service.name}. List what replaces it first."
+      )
+    }
   }
 }

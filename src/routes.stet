@@ -4,6 +4,7 @@ import server/http
 import ./account
 import ./account_mail
 import ./apartments
+import ./board
 import ./building
 import ./equipment
 import ./failures
@@ -22,6 +23,7 @@ pub fn config() -> http.Config {
 pub fn add(edit router: backend.Router) {
   account.add_routes(edit router)
   apartments.add_routes(edit router)
+  board.add_routes(edit router)
   building.add_routes(edit router)
   equipment.add_routes(edit router)
   failures.add_routes(edit router)

@@ -8,7 +8,12 @@ pub table Service | title: Str {
 }
 
 // A piece of equipment, as it bears on one home.
-pub data Source { service: Service, connected: Timeline<Bool>, failures: List<Span> }
+pub data Source {
+  equipment_id: Text,
+  service: Service,
+  connected: Timeline<Bool>,
+  failures: List<Span>,
+}
 
 pub fn Source.supplies(self, service: Service, minute: Int) -> Bool {
   @service == service and @connected.at(minute) == true

@@ -21,6 +21,12 @@ pub fn Timeline.set<T: Copy + Owned>(edit self, since: Minute, take value: T) {
   @changes.push(Change { since, value })
 }
 
+pub fn Timeline.map<T, U: Copy + Owned>(self, f: fn(T) -> U) -> Timeline<U> {
+  Timeline {
+    changes: @changes.map(change => Change { since: change.since, value: f(change.value) }),
+  }
+}
+
 // The first minute after `now` at which the value may change, or else `limit`.
 pub fn Timeline.next_change<T: Copy + Owned>(self, now: Minute, limit: Minute) -> Minute {
   require now < limit

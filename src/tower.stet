@@ -1,12 +1,14 @@
 // The tower as it's saved, gathered up for the queries to work on.
 import extra/text_order
 import ./calendar { Calendar }
+import ./failure_log { FailureLog }
+import ./span { Span }
 import ./state { Equipment, State }
-import ./supply { Service }
+import ./supply { Service, Source }
 
 pub data Home { key id: Text, label: Text, floor: Int }
 
-pub data Machine { id: Text, equipment: Equipment }
+pub data Machine { id: Text, equipment: Equipment, log: FailureLog }
 
 // `homes` runs from the lowest floor up, and by label along each floor. `machines` has the water's
 // equipment and then the heat's, by name.
@@ -22,10 +24,29 @@ pub fn Tower.new(db: State, now: Moment) -> Tower {
     Home { id: row.key(), label: apartment.label, floor: apartment.floor }
   })
 
-  var machines = db.equipment.all().map(row => Machine { id: row.key(), equipment: row.value() })
+  var machines = db.equipment.all()
+    .map(row => Machine { id: row.key(), equipment: row.value(), log: db.log_of(row.key()) })
   homes.sort_by(home => (home.floor, text_order.sort_key(home.label)))
   machines.sort_by(it => (Int(it.equipment.service), text_order.sort_key(it.equipment.name)))
   Tower { calendar: db.calendar(now), homes, machines }
+}
+
+pub fn Tower.machine(self, id: Str) -> read Machine? { @machines.first_where(it => it.id == id) }
+
+// The equipment that has ever supplied this home, with those of its failures that touch `period`.
+pub fn Tower.sources(self, home_id: Str, period: Span) -> List<Source> {
+  @machines.filter_map(machine => {
+    connected = machine.equipment.homes.map(ids => ids.has(home_id))
+    if not connected.changes.any(change => change.value) { return none }
+    spans = machine.log.failures.map(failure => failure.span())
+    failures = spans.filter(span => span.within(period).minutes() > 0)
+    some(Source {
+      equipment_id: machine.id,
+      service: machine.equipment.service,
+      connected,
+      failures,
+    })
+  })
 }
 
 // The homes that it supplies now.

@@ -1,0 +1,51 @@
+// Which single repair would restore the most homes.
+import ./span { Minute }
+import ./supply { Service, Source, is_without }
+
+pub data HomeSupply { home_id: Text, sources: List<Source> }
+
+// A piece of equipment that's down.
+pub data Breakdown { equipment_id: Text, service: Service, since: Minute }
+
+// `restores` has the ids of the homes that it would give their service back.
+pub data Repair { breakdown: Breakdown, restores: List<Text> }
+
+// Puts the repair that restores the most homes first. In a tie, that's the one that has waited
+// longest.
+pub fn rank(breakdowns: [Breakdown], homes: [HomeSupply], now: Minute) -> List<Repair> {
+  claim result.size == breakdowns.size
+  claim every repair in result {
+    repair.restores.size == homes.count(home => is_restored(home, repair.breakdown, now))
+  }
+
+  claim every other in breakdowns {
+    result[0].restores.size >= homes.count(home => is_restored(home, other, now))
+  }
+
+  var repairs = breakdowns.map(breakdown => Repair {
+    breakdown,
+    restores: homes.filter(home => is_restored(home, breakdown, now)).map(home => home.home_id),
+  })
+
+  repairs.sort_by(repair => (-repair.restores.size, repair.breakdown.since))
+  repairs
+}
+
+fn is_restored(home: HomeSupply, breakdown: Breakdown, now: Minute) -> Bool {
+  // The home is without the service now, and wouldn't be if this one piece were working.
+  claim result
+    == (is_without(home.sources, breakdown.service, now)
+      and not is_without(with_repair(home.sources, breakdown.equipment_id), breakdown.service, now))
+
+  supply.status(home.sources, breakdown.service, now) is :out and home.sources.any(source => {
+    source.equipment_id == breakdown.equipment_id and source.supplies(breakdown.service, now)
+  })
+}
+
+spec fn with_repair(sources: [Source], equipment_id: Str) -> [Source] {
+  sources.map(it => if it.equipment_id == equipment_id {
+    Source { ..it, failures: [] }
+  } else {
+    it
+  })
+}
