@@ -1,5 +1,8 @@
-import server/scenarios { TestClient }
-import ./helpers { Scene, change_homes, first_failure, log_failure, small_tower }
+import test_tabs { BrowserTab, css }
+import server/scenarios { TestClient, wait }
+import ./helpers {
+  Scene, change_homes, first_failure, log_failure, report_now, small_tower, superintendent,
+}
 import ./main { play }
 
 fn ranking(crew: TestClient) -> List<Text> {
@@ -39,5 +42,86 @@ test "equipment that's down can only be retired once its homes have something el
     change_homes(manager, backup, ["1A", "1B", "2A", "2B", "3A", "3B"])
     change_homes(manager, pump, [])
     expect ranking(manager).is_empty()
+  })
+}
+
+// ## Through the page
+
+fn panes(tab: BrowserTab, look: Str) -> List<Text> { tab.texts(css(".floor .pane.{look}")) }
+
+test "the board follows a failure from its report to its repair" with scenarios, test_tabs {
+  play(() => {
+    Scene { manager, boiler, .. } = small_tower()
+    tab = superintendent("sam").open_tab("/")
+    expect tab.is_visible("Everything is running")
+    tab.click("Report Main pump")
+    tab.type("When it failed", "2027-03-01T07:45")
+    tab.type("What did you find?", "The seal has gone")
+    tab.click("Report")
+    expect tab.texts(css(".stats dd")) == ["4", "0", "2", "1 of 3"]
+    expect tab.texts(css(".down-for b")) == ["1h 15m"] and tab.is_visible("The seal has gone")
+    expect panes(tab, "water") == ["3A", "3B", "2A", "2B"] and panes(tab, "reduced") == ["1A", "1B"]
+
+    _ = report_now(manager, boiler)
+    wait(10m)
+    expect tab.texts(css(".stats dd")) == ["4", "5", "2", "2 of 3"]
+    expect tab.texts(css(".best h2")) == ["Boiler"]
+    expect tab.texts(css(".down-for b")) == ["10m", "1h 25m"]
+    expect tab.texts(css(".effect")) == [
+      "Repairing it restores heat to 5 homes on floors 1–3. 4 of them would still have no water.",
+      "Repairing it restores water to 4 homes on floors 2–3. 4 of them would still have no heat.",
+    ]
+    expect panes(tab, "both").size == 4 and panes(tab, "heat") == ["1B"]
+    tab.hover(css(".job.water .effect"))
+    expect panes(tab, "dim") == ["1A", "1B"]
+
+    tab.click("Mark Boiler repaired")
+    tab.click("Log the repair")
+    expect tab.texts(css(".best h2")) == ["Main pump"] and panes(tab, "heat").is_empty()
+  })
+}
+
+test "a failure that a backup covers isn't called the one to fix first" with scenarios, test_tabs {
+  play(() => {
+    Scene { manager, backup, .. } = small_tower()
+    _ = report_now(manager, backup)
+    tab = manager.open_tab("/board")
+    expect not tab.is_visible("Fix this first")
+    expect tab.texts(css(".effect"))
+      == ["No home is without water because of it. Other equipment is carrying its 2 homes."]
+  })
+}
+
+test "two superintendents with the form open make one failure, whatever the network does"
+    with scenarios, test_tabs {
+  play(() => {
+    _ = small_tower()
+    (sam, sue) =
+      (superintendent("sam").open_tab("/board"), superintendent("sue").open_tab("/board"))
+    sam.click("Report Boiler")
+    sue.click("Report a failure")
+    sue.type("What has failed?", "Boiler")
+    sue.type("When it failed", "2027-03-01T08:00")
+    sam.set_network(each(:ok, :lost_reply(1), :repeat(5s)))
+    sam.click("Report")
+    wait(2m)
+    expect sue.has_text(css("dialog"), "sam reported this as down since Mar 1, 9:00 AM.")
+    sue.click("Report")
+    expect sue.is_visible("Boiler was already down, so your report joined that failure.")
+    expect sue.texts(css(".reporters")) == ["Since Mar 1, 8:00 AM. Reported by sam and sue."]
+  })
+}
+
+test "a form that was open during the whole failure is stopped once" with scenarios, test_tabs {
+  play(() => {
+    Scene { manager, boiler, .. } = small_tower()
+    tab = superintendent("sam").open_tab("/board")
+    tab.click("Report Boiler")
+    log_failure(manager, boiler, "03-01 08:00", "03-01 09:00")
+    wait(5s)
+    tab.click("Report")
+    expect ranking(manager).is_empty() and tab.count(css(".form-error")) == 1
+    tab.click("Report")
+    expect ranking(manager) == ["Boiler: 5"]
   })
 }

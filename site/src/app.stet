@@ -5,6 +5,7 @@ import site
 import ./layout { Layout, Lobby }
 import ./account_screen
 import ./apartments_screen
+import ./board_screen
 import ./equipment_forms
 import ./equipment_screen
 import ./people_screen
@@ -21,7 +22,7 @@ view Start() at "/" in Shell {
   live me = await Server.account.me()
 
   task go {
-    router.replace(if @me.is_crew { "/apartments" } else { "/account" })
+    router.replace(if @me.is_crew { "/board" } else { "/account" })
   }
 }
 

@@ -15,6 +15,7 @@ pub view Shell(children: view()) in Layout {
       <a class="brand" href="/"><Icon name={icons.building_2}/>{@me.building}</a>
       <nav>
         if @me.is_crew {
+          <Link section="board"><Icon name={icons.activity}/>"Right now"</Link>
           <Link section="equipment"><Icon name={icons.cog}/>"Equipment"</Link>
           <Link section="apartments"><Icon name={icons.door_closed}/>"Apartments"</Link>
         }

@@ -1,0 +1,64 @@
+// The tower from the street, with a window for each home.
+import icons { Icon }
+import ../../src/board { Light }
+import ../../src/supply { Status }
+import ./floors
+
+table Look | words: Str            | class_name: Literal {
+  fine     | "In service"          | "fine"
+  reduced  | "Less backup"         | "reduced"
+  no_water | "No water"            | "out water"
+  no_heat  | "No heat"             | "out heat"
+  neither  | "No water or heat"    | "out both"
+  unlisted | "No equipment listed" | "unlisted"
+}
+
+table look_of(water: Status, heat: Status) -> Look {
+  :out        | :out        => :neither
+  :out        | _           => :no_water
+  _           | :out        => :no_heat
+  :reduced    | _           => :reduced
+  _           | :reduced    => :reduced
+  :unsupplied | :unsupplied => :unlisted
+  _           | _           => :fine
+}
+
+// If any homes are `marked`, the others are dimmed.
+pub view TowerDrawing(lights: List<Light>, marked: List<Text>) {
+  live marked_ids = Set.of(marked)
+  live looks = Set.of(lights.map(light => look_of(light.water, light.heat).name))
+
+  <figure class="night" aria-label="Each home, by floor">
+    <div class="tower">
+      for (floor, on_floor) in floors.from_the_top(lights, light => light.floor) key floor {
+        <div class="floor">
+          for light in on_floor {
+            <Pane light={light} is_dim={not marked.is_empty() and not @marked_ids.has(light.id)}/>
+          }
+        </div>
+      }
+    </div>
+    <figcaption>
+      for look in Look.all if @looks.has(look.name) {
+        <span><i class="pane {look.class_name}"></i>{look.words}</span>
+      }
+    </figcaption>
+  </figure>
+}
+
+view Pane(light: Light, is_dim: Bool) {
+  live look = look_of(light.water, light.heat)
+  live label: Text = "{light.label}: {@look.words}"
+
+  <span
+    class="pane {@look.class_name}"
+    class.dim={is_dim}
+    role="img"
+    aria-label={@label}
+    data-tip={@label}
+  >
+    {light.label}
+    if light.water is :out { <Icon name={icons.droplet}/> }
+    if light.heat is :out { <Icon name={icons.flame}/> }
+  </span>
+}
