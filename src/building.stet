@@ -21,6 +21,18 @@ export query settings(_: Staff, db: State, now: Now) -> Settings {
   Settings { details: details_of(db), rates: rate_changes(db, now) }
 }
 
+// Which parts of setting up have been done.
+pub data Progress { has_details: Bool, has_rate: Bool, has_apartments: Bool, has_equipment: Bool }
+
+export query progress(_: Staff, db: State) -> Progress {
+  Progress {
+    has_details: db.building != state.Building {},
+    has_rate: not db.rates.changes.is_empty(),
+    has_apartments: db.apartments.size() > 0,
+    has_equipment: db.equipment.size() > 0,
+  }
+}
+
 // This leaves out most old names and fixed offsets, which would only confuse.
 export query time_zones(_: Staff, _db: State) -> List<Text> {
   tzdata.names().filter(name => name == "UTC" or (name.has('/') and not name.starts_with("Etc/")))

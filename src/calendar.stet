@@ -16,7 +16,7 @@ pub fn Calendar.new(zone_name: Str, now: Moment) -> Calendar {
 // No clock runs before 1970, so an earlier date just means the very start.
 pub fn minute_of(moment: Moment) -> Minute { (moment.seconds() / 60).clamp(0, forever) }
 
-fn moment_of(minute: Minute) -> Moment { Moment.from_seconds(minute * 60) }
+pub fn moment_of(minute: Minute) -> Moment { Moment.from_seconds(minute * 60) }
 
 pub fn Calendar.local(self, minute: Minute) -> LocalTime { @zone.to_local(moment_of(minute)) }
 

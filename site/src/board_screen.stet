@@ -1,14 +1,17 @@
 // The crew's first screen: what's out, what to repair first, and where to report a failure.
 import icons { Icon }
+import ../../src/account
 import ../../src/board { Board, Job, Piece }
 import ./failure_dialogs { RepairDialog, ReportDialog }
 import ./job_card { JobCard }
 import ./service_mark { ServiceIcon }
+import ./setup_steps { SetupSteps }
 import ./shell { Shell }
 import ./tower_drawing { TowerDrawing }
 import ./words
 
 view BoardScreen() at "/board" in Shell {
+  live me = await Server.account.me()
   live board = await Server.board.current()
 
   // The dialogs belong to the screen, so that someone else's report or repair can't close them.
@@ -27,6 +30,7 @@ view BoardScreen() at "/board" in Shell {
       </button>
     }
   </header>
+  if @me.is_manager { <SetupSteps/> }
   if @board.pieces.is_empty() {
     <p class="empty">
       "The board will fill in once a manager has listed the apartments and equipment."
