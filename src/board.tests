@@ -68,8 +68,8 @@ test "the board follows a failure from its report to its repair" with scenarios,
     expect tab.texts(css(".best h2")) == ["Boiler"]
     expect tab.texts(css(".down-for b")) == ["10m", "1h 25m"]
     expect tab.texts(css(".effect")) == [
-      "Repairing it restores heat to 5 homes on floors 1–3. 4 of them would still have no water.",
-      "Repairing it restores water to 4 homes on floors 2–3. 4 of them would still have no heat.",
+      "Repairing it restores heat to 5 homes on floors 1–3, though 4 would still have no water.",
+      "Repairing it restores water to 4 homes on floors 2–3, though 4 would still have no heat.",
     ]
     expect panes(tab, "both").size == 4 and panes(tab, "heat") == ["1B"]
     tab.hover(css(".job.water .effect"))

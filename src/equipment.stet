@@ -37,11 +37,12 @@ export query list(user: User, db: State, now: Now) -> List<Listing> {
 // keeps its homes supplied.
 pub data Details { name: Name, place: Place = "", is_backup: Bool = false, homes: List<Text> = [] }
 
-// What the form for adding or changing a piece offers.
-pub data Choices { homes: List<Home> }
+// What the form for adding or changing a piece offers. Once anything has failed, a new backup that
+// counted from the start would wipe out credits, so the form no longer suggests that.
+pub data Choices { homes: List<Home>, has_failures: Bool }
 
 export query choices(_: Staff, db: State, now: Now) -> Choices {
-  Choices { homes: copy Tower(db, now).homes }
+  Choices { homes: copy Tower(db, now).homes, has_failures: db.logs.size() > 0 }
 }
 
 pub data Saved { service: Service, details: Details }

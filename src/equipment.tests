@@ -2,7 +2,7 @@ import test_tabs { css }
 import server/scenarios
 import ./account { signed_in }
 import ./apartments
-import ./helpers { add_equipment, change_homes, home_ids, small_tower }
+import ./helpers { add_equipment, change_homes, home_ids, report_now, small_tower }
 import ./main { play }
 
 test "a manager lists a pump and its homes, and then changes them" with scenarios, test_tabs {
@@ -50,5 +50,15 @@ test "one manager's edit doesn't undo another's" with scenarios {
     late = Edit.of(seen, Details { ..seen, homes: home_ids(scene.manager, ["2B"]) })
     expect scene.manager.send(Server.equipment.update(scene.pump, late, :now)) fails e
       and e.code == "changed_elsewhere"
+  })
+}
+
+test "new equipment counts from the start only until something has failed"
+    with scenarios, test_tabs {
+  play(() => {
+    scene = small_tower()
+    expect scene.manager.open_tab("/equipment/new").value("Takes effect") == "always"
+    _ = report_now(scene.manager, scene.pump)
+    expect scene.manager.open_tab("/equipment/new").value("Takes effect") == "now"
   })
 }

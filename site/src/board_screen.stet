@@ -73,7 +73,7 @@ view Figures(board: Board) {
       <Count homes={@lights.count(light => light.heat is :out)}/>
     </div>
     <div>
-      <dt>"Homes with less backup"</dt>
+      <dt>"Homes at risk, still supplied"</dt>
       <dd>"{@lights.count(light => light.water is :reduced or light.heat is :reduced)}"</dd>
     </div>
     <div><dt>"Equipment down"</dt><dd>"{board.jobs.size} of {board.pieces.size}"</dd></div>

@@ -32,7 +32,7 @@ view NewEquipment() at "/equipment/new" in Shell {
         </select>
       </label>
       <DetailFields draft={edit @draft}/>
-      <EffectiveField is_from_start={true}/>
+      <EffectiveField is_from_start={not @choices.has_failures}/>
     </div>
     <HomePicker homes={@choices.homes} chosen={edit @draft.homes}/>
     <FormButtons label="Add" on.cancel={router.push("/equipment")}/>

@@ -42,8 +42,8 @@ fn effect(job: Job) -> Text {
     return "No home is without {service.name} because of it. Other equipment is carrying its {words.homes(job.carried)}."
   }
 
-  restores = "Repairing it restores {service.name} to {words.homes(job.restores.size)} on {job.floors.lower_ascii()}."
-  if job.still_without_other == 0 { return restores }
+  restores = "Repairing it restores {service.name} to {words.homes(job.restores.size)} on {job.floors.lower_ascii()}"
+  if job.still_without_other == 0 { return "{restores}." }
   other = if service is :water { "heat" } else { "water" }
-  "{restores} {job.still_without_other} of them would still have no {other}."
+  "{restores}, though {job.still_without_other} would still have no {other}."
 }

@@ -57,13 +57,7 @@ view HourlyCredit(rates: List<RateChange>, currency: Currency) {
         @saves += 1
       }
     >
-      <Field
-        label="Credit for each hour"
-        name="rate"
-        inputmode="decimal"
-        placeholder="2.50"
-        required
-      />
+      <Field label="Credit for each hour" name="rate" inputmode="decimal" required/>
       <EffectiveField key={@saves} is_from_start={rates.is_empty()}/>
       <footer><button class="primary">"Set the credit"</button></footer>
     </form>

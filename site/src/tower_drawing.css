@@ -1,5 +1,5 @@
 /* It's night in the drawing whatever the page's theme, so its colors are its own. */
-.night { display: grid; margin: 0; padding-top: 2.5rem; border-radius: var(--radius); overflow: hidden; background: linear-gradient(#101f2e, #27445e); color: #dbe6ef }
+.night { position: sticky; top: 1rem; display: grid; margin: 0; padding-top: 2.5rem; border-radius: var(--radius); overflow: hidden; background: linear-gradient(#101f2e, #27445e); color: #dbe6ef }
 .tower { position: relative; display: grid; gap: 5px; width: min(100% - 2.5rem, 28rem); margin-inline: auto; padding: 14px 10px 18px; border-top: 5px solid #5d7489; background: #364b5f }
 .tower::before { content: ""; position: absolute; bottom: 100%; left: 18%; width: 18%; height: 22px; border-radius: 4px 4px 0 0; background: #5d7489 }
 .floor { display: grid; grid-template-columns: repeat(auto-fit, minmax(2.25rem, 1fr)); gap: 2px 5px }

@@ -6,7 +6,7 @@ import ./floors
 
 table Look | words: Str            | class_name: Literal {
   fine     | "In service"          | "fine"
-  reduced  | "Less backup"         | "reduced"
+  reduced  | "At risk"             | "reduced"
   no_water | "No water"            | "out water"
   no_heat  | "No heat"             | "out heat"
   neither  | "No water or heat"    | "out both"
