@@ -38,7 +38,9 @@ test "only a manager can tell what someone's email address is" with scenarios {
 const for_everyone = "/_calls/account/* /_calls/reset/* /_calls/session /_calls/sign_out"
 const not_for_tenants: Text = "/_calls/* except {for_everyone}"
 
-const not_for_superintendents: Text = "{not_for_tenants} /_calls/apartments/list /_calls/equipment/list /_calls/failures/* /_calls/board/*"
+const for_crew = "/_calls/board/* /_calls/failures/* /_calls/logbook/*"
+const crew_may_read = "/_calls/apartments/list /_calls/equipment/list"
+const not_for_superintendents: Text = "{not_for_tenants} {for_crew} {crew_may_read}"
 
 // This is called for each of two tenants, on one server.
 fn set_up_users(name: Str) -> Customer {

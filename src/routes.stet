@@ -8,6 +8,7 @@ import ./board
 import ./building
 import ./equipment
 import ./failures
+import ./logbook
 import ./people
 import ./reset
 import ./sample
@@ -28,6 +29,7 @@ pub fn add(edit router: backend.Router) {
   building.add_routes(edit router)
   equipment.add_routes(edit router)
   failures.add_routes(edit router)
+  logbook.add_routes(edit router)
   people.add_routes(edit router)
   reset.add_routes(edit router)
   sample.add_routes(edit router)

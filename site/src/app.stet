@@ -8,6 +8,8 @@ import ./apartments_screen
 import ./board_screen
 import ./equipment_forms
 import ./equipment_screen
+import ./failure_screen
+import ./log_screen
 import ./people_screen
 import ./reset_screens
 import ./settings_screen

@@ -28,7 +28,14 @@ pub view JobCard(job: Job, is_first: Bool, on.repair, ...article) {
       <small class="muted reporters">
         "Since {words.short_time(job.since)}. Reported by {locale.list(job.reporters)}."
       </small>
-      <button class="small end" aria-label="Mark {@piece.name} repaired" on.click={on.repair()}>
+      <a
+        class="button ghost small"
+        href="/log/{@piece.id}/{job.failure.position}"
+        aria-label="Details of {@piece.name}"
+      >
+        "Details"
+      </a>
+      <button class="small" aria-label="Mark {@piece.name} repaired" on.click={on.repair()}>
         <Icon name={icons.check}/>
         "Mark repaired"
       </button>

@@ -16,6 +16,7 @@ pub view Shell(children: view()) in Layout {
       <nav>
         if @me.is_crew {
           <Link section="board"><Icon name={icons.activity}/>"Right now"</Link>
+          <Link section="log"><Icon name={icons.clipboard_list}/>"Failures"</Link>
           <Link section="equipment"><Icon name={icons.cog}/>"Equipment"</Link>
           <Link section="apartments"><Icon name={icons.door_closed}/>"Apartments"</Link>
         }

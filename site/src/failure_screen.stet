@@ -1,0 +1,134 @@
+// One failure: who did what about it, and the forms for putting it right.
+import calls
+import editing { Draft }
+import ../../src/failures
+import ../../src/logbook { Entry, Step }
+import ./layout { Field, FormButtons, FormDialog }
+import ./log_screen { StageBadge }
+import ./shell { Shell }
+import ./words
+
+view FailureScreen(id: Text, position: Int) at "/log/{id}/{position}" in Shell {
+  live story = await Server.logbook.story(id, position)
+  live entry = @story.entry
+  var is_correcting = false
+  var is_withdrawing = false
+
+  <title>"A failure of {@entry.name}"</title>
+  <header>
+    <h1 class="row">{@entry.name} <StageBadge stage={@entry.stage}/></h1>
+    if @entry.stage != :withdrawn {
+      <div class="row">
+        <button on.click={@is_correcting = true}>"Correct the times"</button>
+        <button on.click={@is_withdrawing = true}>"It was a false alarm"</button>
+      </div>
+    }
+  </header>
+  if @entry.stage != :withdrawn {
+    <dl class="stats">
+      <div><dt>"Failed"</dt><dd>{words.short_time(@entry.times.failed_at)}</dd></div>
+      <div>
+        <dt>"Repaired"</dt>
+        <dd>{@entry.times.repaired_at.map(at => words.short_time(at)) else "Not yet"}</dd>
+      </div>
+      <div><dt>"Down for"</dt><dd>{words.length(@entry.minutes)}</dd></div>
+    </dl>
+  }
+  <section class="story">
+    <h2>"What has happened"</h2>
+    <ol>
+      for i, step in @story.steps key i {
+        <li>
+          <small class="muted">{words.full_time(step.at)}</small>
+          <p><b>{step.author}</b> " {describe(step)}"</p>
+          if not step.note.is_blank() { <p class="note">{step.note}</p> }
+        </li>
+      }
+    </ol>
+    if @entry.stage != :withdrawn { <NoteForm entry={@entry}/> }
+  </section>
+  if @is_correcting {
+    <Correction entry={@entry} on.close={@is_correcting = false}/>
+  }
+  if @is_withdrawing {
+    <Withdrawal entry={@entry} on.close={@is_withdrawing = false}/>
+  }
+}
+
+fn describe(step: Step) -> Text {
+  failed = words.short_time(step.times.failed_at)
+  repaired = step.times.repaired_at.map(at => words.short_time(at))
+  span: Text = if repaired is some(end) { "from {failed} to {end}" } else { "since {failed}" }
+  match step.action {
+    :reported => "reported it down {span}."
+    :reported_again => "also reported it down {span}."
+    :repaired => "marked it repaired, after it was down {span}."
+    :corrected => "corrected it to down {span}."
+    :withdrawn => "withdrew it as a false alarm."
+    :noted => "added a note."
+  }
+}
+
+view NoteForm(entry: Entry) {
+  <form
+    class="row"
+    on.submit={
+      await Server.failures.add_note(entry.id, form)
+      form.reset()
+    }
+  >
+    <div>
+      <input name="note" aria-label="A note for the crew" placeholder="A note for the crew"/>
+    </div>
+    <button>"Add note"</button>
+  </form>
+}
+
+view Correction(entry: Entry, on.close) {
+  var draft = Draft.of(entry.times)
+
+  <FormDialog title="Correct the times" on.close={on.close()}>
+    <form
+      edits={edit @draft}
+      key={entry.id.position}
+      on.submit={
+        await Server.failures.correct(entry.id, form)
+        on.close()
+      }
+    >
+      <div class="field-pair">
+        <Field label="When it failed" type="datetime-local" value={edit @draft.failed_at} required/>
+        <Field
+          label="When it was repaired"
+          hint="Clear this if it's still down."
+          type="datetime-local"
+          value={edit @draft.repaired_at}
+        />
+      </div>
+      <Field
+        label="Reason"
+        hint="Tenants' credits will follow the new times."
+        name="reason"
+        required
+      />
+      <FormButtons label="Save" on.cancel={on.close()}/>
+    </form>
+  </FormDialog>
+}
+
+view Withdrawal(entry: Entry, on.close) {
+  live decision = calls.deciding_on(entry.times)
+
+  <FormDialog title="Withdraw this failure?" on.close={on.close()}>
+    <form
+      on.submit={
+        await Server.failures.withdraw(entry.id, @decision.seen, form)
+        on.close()
+      }
+    >
+      <p>"It will stay in the log, but no home will earn a credit from it."</p>
+      <Field label="Reason" name="reason" required/>
+      <FormButtons label="Withdraw" on.cancel={on.close()}/>
+    </form>
+  </FormDialog>
+}

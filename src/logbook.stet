@@ -1,0 +1,75 @@
+// Every failure that has been logged, and what the crew did about each.
+import calls
+import fields
+import zone { LocalTime }
+import server/backend { Now, User }
+import ./access
+import ./account
+import ./calendar { Calendar }
+import ./failure_log { Failure }
+import ./failures { FailureId, Times }
+import ./state { Action, State }
+import ./supply { Service }
+import ./tower { Machine }
+
+pub type Stage = down | repaired | withdrawn
+
+pub data Entry {
+  id: FailureId,
+  name: Text,
+  service: Service,
+  stage: Stage,
+  times: Times,
+  minutes: Int,
+}
+
+pub Entry is fields.Fields
+
+export query list(user: User, db: State, now: Now) -> List<Entry> {
+  whole = access.whole_tower(db, user, now)
+  whole.machines.flat_map(machine => {
+    List.filled_by(
+      machine.log.failures.size,
+      position => entry_of(whole.calendar, machine, position),
+    )
+  })
+}
+
+// `times` are those that the author gave, or left the failure with.
+pub data Step { author: Text, at: LocalTime, action: Action, times: Times, note: Text }
+
+pub data Story { entry: Entry, steps: List<Step> }
+
+export query story(user: User, db: State, now: Now, equipment_id: Text, position: Int) -> Story {
+  whole = access.whole_tower(db, user, now)
+  machine = whole.machine(equipment_id) else fail calls.not_found("There's no such equipment.")
+  if not (0 <= position < machine.log.failures.size) {
+    fail calls.not_found("There's no such failure.")
+  }
+
+  steps = db.history.all().under((equipment_id, position)).values().map(event => Step {
+    author: account.name_of(db, event.author_id),
+    at: whole.calendar.local(calendar.minute_of(event.at)),
+    action: event.action,
+    times: failures.times_of(whole.calendar, event.failure),
+    note: event.note,
+  })
+
+  Story { entry: entry_of(whole.calendar, machine, position), steps }
+}
+
+fn entry_of(local: Calendar, machine: Machine, position: Int) -> Entry {
+  failure = machine.log.failures[position]
+  Entry {
+    id: FailureId { equipment_id: machine.id, position },
+    name: machine.equipment.name,
+    service: machine.equipment.service,
+    stage: stage_of(failure),
+    times: failures.times_of(local, failure),
+    minutes: failure.span().within(local.past()).minutes(),
+  }
+}
+
+fn stage_of(failure: Failure) -> Stage {
+  if failure.is_withdrawn { :withdrawn } else if failure.is_open() { :down } else { :repaired }
+}
