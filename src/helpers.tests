@@ -1,10 +1,13 @@
 // Steps that the scenes share. Each makes the calls that the page would.
 import calls { Edit, Seen }
+import time { YearMonth }
 import zone { LocalTime }
 import server/scenarios { TestClient }
 import ./account { signed_in }
 import ./apartments
 import ./building { Details, Rate }
+import ./board
+import ./credits
 import ./effective { Effective }
 import ./equipment
 import ./failures { FailureId, Outcome, Report }
@@ -25,6 +28,24 @@ pub fn small_tower() -> Scene {
   backup = add_equipment(manager, "Backup pump", :water, ["1A", "1B"])
   boiler = add_equipment(manager, "Boiler", :heat, ["1B", "2A", "2B", "3A", "3B"])
   Scene { manager, pump, backup, boiler }
+}
+
+pub const february = YearMonth { year: 2027, month: 2 }
+pub const march = YearMonth { year: 2027, month: 3 }
+
+// Worked out by hand, 1A loses 45 minutes, 1B 4 hours 15, and each of the others 6 hours 30.
+pub fn busy_february() -> Scene {
+  scene = small_tower()
+  log_failure(scene.manager, scene.pump, "02-10 06:00", "02-10 10:00")
+  log_failure(scene.manager, scene.backup, "02-10 05:00", "02-10 06:45")
+  log_failure(scene.manager, scene.boiler, "02-10 09:00", "02-10 12:00")
+  log_failure(scene.manager, scene.boiler, "02-20 23:45", "02-21 00:15")
+  scene
+}
+
+// Each home's credit, from 1A to 3B.
+pub fn credits_for(manager: TestClient, month: YearMonth) -> List<Text> {
+  manager.send(Server.credits.for_month(month)).rows.map(row => row.figures.credit.text())
 }
 
 pub fn home_ids(manager: TestClient, labels: [Str]) -> List<Text> {
@@ -74,5 +95,12 @@ pub fn report_now(crew: TestClient, equipment_id: Str) -> Outcome {
 
 pub fn log_failure(crew: TestClient, equipment_id: Str, failed: Str, repaired: Str? = none) {
   entered = Report { failed_at: at(failed), repaired_at: repaired.map(text => at(text)) }
-  _ = crew.send(Server.failures.report(equipment_id, Seen.of(0), entered))
+  _ = crew.send(
+    Server.failures.report(equipment_id, Seen.of(ended_count(crew, equipment_id)), entered)
+  )
+}
+
+fn ended_count(crew: TestClient, equipment_id: Str) -> Int {
+  pieces = crew.send(Server.board.current()).pieces
+  pieces.first_where(piece => piece.id == equipment_id)?.ended_count else 0
 }

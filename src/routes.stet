@@ -6,6 +6,7 @@ import ./account_mail
 import ./apartments
 import ./board
 import ./building
+import ./credits
 import ./equipment
 import ./failures
 import ./logbook
@@ -27,6 +28,7 @@ pub fn add(edit router: backend.Router) {
   apartments.add_routes(edit router)
   board.add_routes(edit router)
   building.add_routes(edit router)
+  credits.add_routes(edit router)
   equipment.add_routes(edit router)
   failures.add_routes(edit router)
   logbook.add_routes(edit router)

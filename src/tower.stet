@@ -1,10 +1,12 @@
 // The tower as it's saved, gathered up for the queries to work on.
 import extra/text_order
 import ./calendar { Calendar }
+import ./clock { CentsPerHour, HomeClock }
 import ./failure_log { FailureLog }
 import ./span { Span }
 import ./state { Equipment, State }
 import ./supply { Service, Source }
+import ./timeline { Timeline }
 
 pub data Home { key id: Text, label: Text, floor: Int }
 
@@ -16,6 +18,7 @@ pub type Tower {
   pub readonly calendar: Calendar,
   pub readonly homes: List<Home>,
   pub readonly machines: List<Machine>,
+  rates: Timeline<CentsPerHour>,
 }
 
 pub fn Tower.new(db: State, now: Moment) -> Tower {
@@ -28,7 +31,7 @@ pub fn Tower.new(db: State, now: Moment) -> Tower {
     .map(row => Machine { id: row.key(), equipment: row.value(), log: db.log_of(row.key()) })
   homes.sort_by(home => (home.floor, text_order.sort_key(home.label)))
   machines.sort_by(it => (Int(it.equipment.service), text_order.sort_key(it.equipment.name)))
-  Tower { calendar: db.calendar(now), homes, machines }
+  Tower { calendar: db.calendar(now), homes, machines, rates: db.rates }
 }
 
 pub fn Tower.machine(self, id: Str) -> read Machine? { @machines.first_where(it => it.id == id) }
@@ -47,6 +50,11 @@ pub fn Tower.sources(self, home_id: Str, period: Span) -> List<Source> {
       failures,
     })
   })
+}
+
+// This clock is only right within `period`.
+pub fn Tower.clock(self, home_id: Str, period: Span) -> HomeClock {
+  HomeClock { sources: @sources(home_id, period), rates: @rates }
 }
 
 // The homes that it supplies now.

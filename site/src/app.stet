@@ -6,6 +6,7 @@ import ./layout { Layout, Lobby }
 import ./account_screen
 import ./apartments_screen
 import ./board_screen
+import ./credits_screen
 import ./equipment_forms
 import ./equipment_screen
 import ./failure_screen

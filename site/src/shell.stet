@@ -21,6 +21,7 @@ pub view Shell(children: view()) in Layout {
           <Link section="apartments"><Icon name={icons.door_closed}/>"Apartments"</Link>
         }
         if @me.is_manager {
+          <Link section="credits"><Icon name={icons.receipt}/>"Credits"</Link>
           <Link section="people"><Icon name={icons.users}/>"People"</Link>
           <Link section="settings"><Icon name={icons.sliders_horizontal}/>"Settings"</Link>
         }

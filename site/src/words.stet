@@ -1,5 +1,6 @@
 // How times, lengths of time and amounts are written.
 import locale
+import time { YearMonth }
 import zone { LocalTime }
 import ../../src/money { Currency, Money }
 
@@ -26,3 +27,9 @@ expect [0, 59, 60, 61, 3005].map(minutes => length(minutes))
   == ["0m", "59m", "1h", "1h 1m", "50h 5m"]
 
 pub fn homes(count: Int) -> Text { count.with_noun("home", "homes") }
+
+pub fn length_or_dash(minutes: Int) -> Text {
+  if minutes == 0 { "–" } else { length(minutes) }
+}
+
+pub fn month(which: YearMonth) -> Text { locale.date(which.first_day(), :month_and_year) }

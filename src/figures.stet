@@ -1,0 +1,12 @@
+import ./clock { Reading }
+import ./money { Money }
+
+// A clock's reading as it's shown. The first three are in minutes.
+pub data Figures { water: Int, heat: Int, lost: Int, credit: Money }
+
+pub fn Figures.new(reading: Reading) -> Figures {
+  Reading { water, heat, lost, cents } = reading
+  Figures { water, heat, lost, credit: Money.units(cents) }
+}
+
+pub fn total_credit(all: [Figures]) -> Money { Money.units(all.sum(it => it.credit.units)) }
