@@ -1,9 +1,17 @@
 // Who may see and do what. An export that's only for managers takes `Staff`. Every other query and
 // mutation gets its rows from these functions, and doesn't test the user itself.
+part home_pass
+
 import calls
-import server/backend { Tx, User }
+import time { YearMonth }
+import server/backend { Staff, Tx, User }
+import ./calendar { Calendar }
+import ./clock { HomeClock }
 import ./failure_log { FailureLog }
+import ./figures { Figures }
+import ./money { Currency }
 import ./roles { Role }
+import ./span { Minute, Span, forever }
 import ./state { State }
 import ./tower { Tower }
 
@@ -29,4 +37,9 @@ pub fn log_to_change(db: State, tx: Tx, equipment_id: Str) -> FailureLog {
   check_is_crew(tx.role)
   if not db.equipment.has(equipment_id) { fail calls.not_found("There's no such equipment.") }
   db.log_of(equipment_id)
+}
+
+// A manager may see any home, for all time.
+pub fn managers_pass(db: State, _manager: Staff, now: Moment, home_id: Str) -> HomePass {
+  pass_for(db, Frozen.of(Tower(db, now)), home_id, Span { start: 0, end: forever })
 }

@@ -27,7 +27,9 @@ pub fn Calendar.describe(self, minute: Minute) -> Text {
 
 pub fn Calendar.today(self) -> Date { @local(@now).date }
 
-pub fn Calendar.this_month(self) -> YearMonth { @today().year_month() }
+pub fn Calendar.month_of(self, minute: Minute) -> YearMonth { @local(minute).date.year_month() }
+
+pub fn Calendar.this_month(self) -> YearMonth { @month_of(@now) }
 
 // The minutes that are over, which are the only ones that count.
 pub fn Calendar.past(self) -> Span { Span { start: 0, end: @now } }

@@ -9,6 +9,7 @@ import ./building
 import ./credits
 import ./equipment
 import ./failures
+import ./homes
 import ./logbook
 import ./people
 import ./reset
@@ -31,6 +32,7 @@ pub fn add(edit router: backend.Router) {
   credits.add_routes(edit router)
   equipment.add_routes(edit router)
   failures.add_routes(edit router)
+  homes.add_routes(edit router)
   logbook.add_routes(edit router)
   people.add_routes(edit router)
   reset.add_routes(edit router)

@@ -36,13 +36,13 @@ pub fn Tower.new(db: State, now: Moment) -> Tower {
 
 pub fn Tower.machine(self, id: Str) -> read Machine? { @machines.first_where(it => it.id == id) }
 
-// The equipment that has ever supplied this home, with those of its failures that touch `period`.
+// The equipment that has ever supplied this home, with its failures cut down to `period`.
 pub fn Tower.sources(self, home_id: Str, period: Span) -> List<Source> {
   @machines.filter_map(machine => {
     connected = machine.equipment.homes.map(ids => ids.has(home_id))
     if not connected.changes.any(change => change.value) { return none }
-    spans = machine.log.failures.map(failure => failure.span())
-    failures = spans.filter(span => span.within(period).minutes() > 0)
+    spans = machine.log.failures.map(failure => failure.span().within(period))
+    failures = spans.filter(span => span.minutes() > 0)
     some(Source {
       equipment_id: machine.id,
       service: machine.equipment.service,

@@ -33,7 +33,13 @@ view ApartmentsScreen() at "/apartments" in Shell {
   <DataTable table={@table} label="Apartments" empty="No apartments are listed yet.">
     view cell(listing, field) {
       text = @table.cell_text(listing, field)
-      if text.is_empty() { <span class="badge warning">"Nothing listed"</span> } else { {text} }
+      if field == "label" and @me.is_manager {
+        <a class="row-link" href="/apartments/{listing.id}">{text}</a>
+      } else if text.is_empty() {
+        <span class="badge warning">"Nothing listed"</span>
+      } else {
+        {text}
+      }
     }
   </DataTable>
   if @is_adding { <AddApartments on.close={@is_adding = false}/> }

@@ -4,6 +4,7 @@ import router
 import site
 import ./layout { Layout, Lobby }
 import ./account_screen
+import ./apartment_screen
 import ./apartments_screen
 import ./board_screen
 import ./credits_screen

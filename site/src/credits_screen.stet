@@ -44,6 +44,9 @@ view CreditTable(account: MonthAccount) {
   <DataTable table={@table} label="Credits" empty="No apartments are listed yet.">
     view cell(row, field) {
       match field {
+        "label" => <a class="row-link" href="/apartments/{row.id}?month={account.month}">
+          {row.label}
+        </a>
         "figures.water" => "{words.length_or_dash(row.figures.water)}"
         "figures.heat" => "{words.length_or_dash(row.figures.heat)}"
         "figures.lost" => "{words.length_or_dash(row.figures.lost)}"

@@ -1,0 +1,35 @@
+// The right to see one home's clock for a span of time. Only access.stet can make a pass, and a
+// pass gives out nothing about any other home or any other time.
+part of access
+
+// `span` never reaches past now.
+pub check HomePass {
+  pub readonly label: Text,
+  pub readonly span: Span,
+  pub readonly currency: Currency,
+  home_id: Text,
+  tower: Frozen<Tower>,
+}
+
+fn pass_for(db: State, tower: Frozen<Tower>, home_id: Str, span: Span) -> HomePass {
+  apartment = db.apartments.get(home_id) else fail calls.not_found("There's no such apartment.")
+  so_far = span.within(tower.calendar.past())
+  HomePass { label: apartment.label, span: so_far, currency: db.building.currency, home_id, tower }
+}
+
+pub fn HomePass.calendar(self) -> read Calendar { @tower.calendar }
+
+// This clock has no failures from outside `period`, or from outside the pass's span.
+pub fn HomePass.clock(self, period: Span) -> HomeClock {
+  @tower.clock(@home_id, period.within(@span))
+}
+
+pub fn HomePass.figures(self, month: YearMonth) -> Figures {
+  period = @tower.calendar.month(month).within(@span)
+  Figures(@clock(period).read(period))
+}
+
+// The first minute in which any of the home's equipment was down.
+pub fn HomePass.first_failure(self) -> Minute? {
+  @clock(@span).sources.flat_map(source => source.failures.map(failure => failure.start)).min()
+}

@@ -1,0 +1,94 @@
+// One home's month: its figures, each outage behind them, and its other months. It covers only the
+// home and the time that a `HomePass` is for.
+import fields
+import time { Date, YearMonth }
+import zone { LocalTime }
+import ./access { HomePass }
+import ./calendar { Calendar }
+import ./clock { Condition, Outage }
+import ./figures { Figures }
+import ./money { Currency, Money }
+
+pub table Loss | title: Str {
+  water        | "No water"
+  heat         | "No heat"
+  both         | "No water or heat"
+}
+
+pub data Line { loss: Loss, from: LocalTime, to: LocalTime, minutes: Int, rate: Money }
+
+pub Line is fields.Fields
+
+// Part of a day, in minutes from its start.
+pub data Mark { loss: Loss, start: Int, minutes: Int }
+
+// A day isn't counted if it's still to come, or is outside the tenancy.
+pub data Day { date: Date, minutes: Int, is_counted: Bool, marks: List<Mark> }
+
+pub data PastMonth { month: YearMonth, figures: Figures }
+
+// `months` has every month in which something was lost, newest first, and `total` is their credit.
+pub data Statement {
+  month: YearMonth,
+  first_month: YearMonth,
+  last_month: YearMonth,
+  currency: Currency,
+  figures: Figures,
+  lines: List<Line>,
+  days: List<Day>,
+  months: List<PastMonth>,
+  total: Money,
+}
+
+// This gives the latest month, unless another that the pass covers is asked for.
+pub fn Statement.new(pass: HomePass, asked: YearMonth?) -> Statement {
+  local = pass.calendar()
+  last_month = local.month_of(max(pass.span.start, pass.span.end - 1))
+  earliest = min(last_month, local.month_of(pass.first_failure() else pass.span.end))
+  month = min(asked else last_month, last_month)
+  period = local.month(month).within(pass.span)
+  clock = pass.clock(period)
+  outages = clock.outages(period)
+  months = past_months(pass, earliest.through(last_month).reversed())
+  Statement {
+    month,
+    first_month: months.last()?.month else last_month,
+    last_month,
+    currency: pass.currency,
+    figures: Figures(clock.read(period)),
+    lines: outages.map(outage => line_of(local, outage)),
+    days: month.first_day().through(month.last_day()).map(date => day_of(pass, date, outages)),
+    total: figures.total_credit(months.map(it => it.figures)),
+    months,
+  }
+}
+
+fn past_months(pass: HomePass, months: [YearMonth]) -> List<PastMonth> {
+  all = months.map(month => PastMonth { month, figures: pass.figures(month) })
+  all.filter(it => it.figures.lost > 0)
+}
+
+fn line_of(local: Calendar, outage: Outage) -> Line {
+  Line {
+    loss: loss_of(outage.condition),
+    from: local.local(outage.span.start),
+    to: local.local(outage.span.end),
+    minutes: outage.span.minutes(),
+    rate: Money.units(outage.condition.rate),
+  }
+}
+
+fn day_of(pass: HomePass, date: Date, outages: [Outage]) -> Day {
+  day = pass.calendar().days(date, date)
+  marks = outages.map(outage => {
+    part = outage.span.within(day)
+    Mark { loss: loss_of(outage.condition), start: part.start - day.start, minutes: part.minutes() }
+  })
+
+  is_counted = day.within(pass.span).minutes() > 0
+  Day { date, minutes: day.minutes(), is_counted, marks: marks.filter(mark => mark.minutes > 0) }
+}
+
+fn loss_of(condition: Condition) -> Loss {
+  if not condition.lacks_heat { :water } else if condition.lacks_water { :both } else { :heat }
+}
