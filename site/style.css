@@ -23,6 +23,7 @@
 
 /* Forms */
 .field { display: grid; gap: .25rem; align-content: start }
+.field input { width: 100% }
 .field-pair { display: grid; grid-template-columns: repeat(auto-fit, minmax(12rem, 1fr)); gap: 1rem }
 .form-dialog { width: 32rem }
 .form-dialog > h2 { margin-bottom: 1rem }

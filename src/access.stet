@@ -5,6 +5,7 @@ part home_pass
 import calls
 import time { YearMonth }
 import server/backend { Staff, Tx, User }
+import server/private_rows
 import ./calendar { Calendar }
 import ./clock { HomeClock }
 import ./failure_log { FailureLog }
@@ -12,7 +13,7 @@ import ./figures { Figures }
 import ./money { Currency }
 import ./roles { Role }
 import ./span { Minute, Span, forever }
-import ./state { State }
+import ./state { State, Tenancy }
 import ./tower { Tower }
 
 // The crew are the superintendents and the managers.
@@ -42,4 +43,13 @@ pub fn log_to_change(db: State, tx: Tx, equipment_id: Str) -> FailureLog {
 // A manager may see any home, for all time.
 pub fn managers_pass(db: State, _manager: Staff, now: Moment, home_id: Str) -> HomePass {
   pass_for(db, Frozen.of(Tower(db, now)), home_id, Span { start: 0, end: forever })
+}
+
+// Gives each one's id, and its tenant's.
+pub fn all_tenancies(db: State, _manager: Staff) -> List<(Text, Text, Tenancy)> {
+  db.tenancies.all().filter_map(row => {
+    stored = row.value()
+    tenancy = try stored.read(private_rows.read_as(stored.owner))
+    some((row.key().1, copy stored.owner, copy tenancy))
+  })
 }

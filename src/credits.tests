@@ -18,10 +18,11 @@ test "a month's table has each home's real time without service" with scenarios,
     tab.click("Earlier month")
     expect tab.is_visible("February 2027")
     expect tab.texts(css(".stats dd")) == ["$186.00", "6 of 6", "6h 30m"]
-    expect tab.texts(css("tbody tr:first-child > *")) == ["2A", "4h", "3h 30m", "6h 30m", "$39.00"]
+    expect tab.texts(css("tbody tr:first-child > *"))
+      == ["2A", "", "4h", "3h 30m", "6h 30m", "$39.00"]
     expect tab.texts(css("tbody tr:nth-child(5) > *"))
-      == ["1B", "45m", "3h 30m", "4h 15m", "$25.50"]
-    expect tab.texts(css("tbody tr:last-child > *")) == ["1A", "45m", "–", "45m", "$4.50"]
+      == ["1B", "", "45m", "3h 30m", "4h 15m", "$25.50"]
+    expect tab.texts(css("tbody tr:last-child > *")) == ["1A", "", "45m", "–", "45m", "$4.50"]
   })
 }
 

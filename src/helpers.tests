@@ -1,6 +1,6 @@
 // Steps that the scenes share. Each makes the calls that the page would.
 import calls { Edit, Seen }
-import time { YearMonth }
+import time { Date, YearMonth }
 import zone { LocalTime }
 import server/scenarios { TestClient }
 import ./account { signed_in }
@@ -11,8 +11,10 @@ import ./credits
 import ./effective { Effective }
 import ./equipment
 import ./failures { FailureId, Outcome, Report }
+import ./homes
 import ./people { invited }
 import ./supply { Service }
+import ./tenancies { Dates }
 
 // The last three are the equipment's ids.
 pub data Scene { manager: TestClient, pump: Text, backup: Text, boiler: Text }
@@ -103,4 +105,24 @@ pub fn log_failure(crew: TestClient, equipment_id: Str, failed: Str, repaired: S
 fn ended_count(crew: TestClient, equipment_id: Str) -> Int {
   pieces = crew.send(Server.board.current()).pieces
   pieces.first_where(piece => piece.id == equipment_id)?.ended_count else 0
+}
+
+pub fn day(text: Str) -> Date { at("{text} 00:00").date }
+
+pub fn move_in(manager: TestClient, id: Str, label: Str, first_day: Str) {
+  manager.send(Server.tenancies.move_in(id, home_ids(manager, [label])[0], day(first_day)))
+}
+
+pub fn move_out(manager: TestClient, name: Str, label: Str, last_day: Str) {
+  shares = manager.send(Server.homes.account(home_ids(manager, [label])[0], none)).shares
+  lease = (shares.first_where(it => it.lease.tenant == name) else panic("not a tenant")).lease
+  change = Edit.of(lease.dates, Dates { ..lease.dates, last_day: day(last_day) })
+  _ = manager.send(Server.tenancies.set_dates(lease.id, change))
+}
+
+// Invites someone, and moves them in.
+pub fn tenant(manager: TestClient, name: Str, label: Str, first_day: Str) -> TestClient {
+  (client, id) = invited(name)
+  move_in(manager, id, label, first_day)
+  client
 }

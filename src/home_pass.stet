@@ -17,6 +17,16 @@ fn pass_for(db: State, tower: Frozen<Tower>, home_id: Str, span: Span) -> HomePa
   HomePass { label: apartment.label, span: so_far, currency: db.building.currency, home_id, tower }
 }
 
+pub fn HomePass.narrowed(self, span: Span) -> HomePass {
+  HomePass {
+    label: @label,
+    span: @span.within(span),
+    currency: @currency,
+    home_id: @home_id,
+    tower: @tower,
+  }
+}
+
 pub fn HomePass.calendar(self) -> read Calendar { @tower.calendar }
 
 // This clock has no failures from outside `period`, or from outside the pass's span.

@@ -1,11 +1,16 @@
-// One home's statement, as a manager sees it.
+// One home's statement and its tenants, as a manager sees them.
 import time { YearMonth }
 import server/backend { Now, Staff }
 import ./access
+import ./money { Money }
 import ./state { State }
 import ./statement { Statement }
+import ./tenancies { Lease }
 
-pub data HomeAccount { label: Text, statement: Statement }
+// What the home earned in the statement's month while this tenant lived there.
+pub data Share { lease: Lease, credit: Money }
+
+pub data HomeAccount { label: Text, statement: Statement, shares: List<Share> }
 
 export query account(
   manager: Staff,
@@ -15,5 +20,12 @@ export query account(
   month: YearMonth?,
 ) -> HomeAccount {
   pass = access.managers_pass(db, manager, now, id)
-  HomeAccount { label: pass.label, statement: Statement(pass, month) }
+  shown = Statement(pass, month)
+  leases = tenancies.leases(db, manager).filter(lease => lease.apartment_id == id)
+  shares = leases.map(lease => {
+    days = pass.calendar().days(lease.dates.first_day, lease.dates.last_day)
+    Share { lease, credit: pass.narrowed(days).figures(shown.month).credit }
+  })
+
+  HomeAccount { label: pass.label, statement: shown, shares }
 }

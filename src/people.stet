@@ -4,7 +4,7 @@
 // Nothing here sets a password or an address, since whoever can do that can sign in as anyone, and
 // read what's private to them. People choose their own passwords, by a link that's mailed to them.
 import fields
-import server/backend { After, Staff, Tx }
+import server/backend { After, Now, Staff, Tx }
 import server/members
 import server/password_reset
 import ./account
@@ -13,6 +13,7 @@ import ./account_mail
 import ./roles
 import ./roles { Role }
 import ./state { database, State }
+import ./tenancies
 
 // If the role went to whoever joined first, a stranger could take over a new server. If no manager
 // can sign in, a new ADMIN_EMAIL adds another, who can then disable the old ones.
@@ -26,11 +27,15 @@ pub fn add_first_manager() {
   )
 }
 
+// An apartment that someone lives in, or is about to.
+pub data Residence { apartment_id: Text, label: Text }
+
 pub data Person {
   key id: Text,
   name: Text,
   email: Text,
   role: Role,
+  homes: List<Residence>,
   is_invited: Bool,
   is_disabled: Bool,
   may_change: Bool,
@@ -38,12 +43,17 @@ pub data Person {
 
 pub Person is fields.Fields
 
-export query list(staff: Staff) -> List<Person> {
+export query list(staff: Staff, now: Now) -> List<Person> {
+  today = database.state().calendar(now).today()
+  leases = tenancies.leases(database.state(), staff).filter(it => not it.dates.ends_before(today))
   database.members().list().items.map(member => Person {
     id: member.id,
     name: account.name_of(database.state(), member.id),
     email: member.name,
     role: roles.with_rank(member.role),
+    homes: leases
+      .filter(it => it.tenant_id == member.id)
+      .map(it => Residence { apartment_id: it.apartment_id, label: it.label }),
     is_invited: member.invited,
     is_disabled: member.disabled,
     may_change: member.id != staff.id,
@@ -72,6 +82,7 @@ Invitation is backend.Change {
 export mutation withdraw(staff: Staff, edit db: State, edit tx: Tx, id: Text) {
   members.withdraw_invitation(edit tx, id, members.as_staff(staff), database)
   db.names.remove(id)
+  for key in db.tenancies.all().under(id).keys() { db.tenancies.remove(key) }
 }
 
 export mutation set_role(staff: Staff, edit _db: State, edit tx: Tx, id: Text, role: Role) {

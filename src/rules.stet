@@ -9,7 +9,7 @@ pub State is saved_state.Stored {
 
   fn rules(before: State, after: State, edit tx: saved_state.Tx) {
     // A new table won't compile until it's listed here.
-    State { building, rates, names, apartments, equipment, logs, history } = after
+    State { building, rates, names, apartments, equipment, logs, history, tenancies } = after
     is_manager = tx.role >= Role.manager.rank
 
     only_own_name = names.all_changes(before.names, (id, _, _) => id == tx.user_id)
@@ -21,6 +21,11 @@ pub State is saved_state.Stored {
       and equipment.all_changes(before.equipment, (_, _, _) => false)
     kept_tower = tx.keeps_rule("only a manager can change the tower", is_manager or is_same_tower)
     proved require kept_tower
+
+    is_same_tenants = tenancies.all_changes(before.tenancies, (_, _, _) => false)
+    kept_tenants =
+      tx.keeps_rule("only a manager can move someone in or out", is_manager or is_same_tenants)
+    proved require kept_tenants
 
     is_same_log = logs.all_changes(before.logs, (_, _, _) => false)
       and history.all_changes(before.history, (_, _, _) => false)

@@ -2,8 +2,10 @@
 // the reply is sent. rules.stet has the rules that every change has to follow.
 part rules
 
+import time { Date }
 import unicode
 import server/members
+import server/private_rows { Private }
 import server/saved_state
 import server/store
 import ./calendar { Calendar }
@@ -64,6 +66,10 @@ pub type Action = reported | reported_again | repaired | corrected | withdrawn |
 // Something that one of the crew did about a failure. `failure` has the times as they gave them.
 pub data Event { author_id: Text, at: Moment, action: Action, failure: Failure, note: Note }
 
+// Someone lives in an apartment from the start of `first_day` to the end of `last_day`.
+pub data Tenancy { apartment_id: Text, first_day: Date, last_day: Date? }
+  where first_day <= (last_day else first_day)
+
 pub type State {
   pub building: Building = Building {},
   pub rates: Timeline<CentsPerHour> = Timeline {},
@@ -76,6 +82,9 @@ pub type State {
 
   // By equipment id, the failure's position in its log, and the event's id.
   pub history: store.Table<(Text, Int, Text), Event> = store.Table(),
+
+  // By the tenant's id and then its own. These decide who may see a credit, so they're private.
+  pub tenancies: store.Table<(Text, Text), Private<Tenancy>> = store.Table(),
 }
 
 pub State is store.Tables

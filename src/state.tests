@@ -68,3 +68,8 @@ test "nothing fails or is repaired in the future" {
   future = each(Failure { start: 100, repaired: 9001 }, Failure { start: 9001 })
   expect not is_allowed(:manager, db => log_failure(edit db, future))
 }
+
+test "only a manager can move someone in or out" {
+  tenancy = Tenancy { apartment_id: "1a", first_day: time.date(now), last_day: none }
+  expect is_only_for_managers(db => db.tenancies.put(("ann", "1"), Private("ann", tenancy)))
+}

@@ -33,6 +33,7 @@ view Totals(account: MonthAccount) {
 view CreditTable(account: MonthAccount) {
   live columns = [
     column("label", "Apartment"),
+    column("tenants", "Tenants", cell_class: "wrap"),
     column("figures.water", "No water", searchable: false),
     column("figures.heat", "No heat", searchable: false),
     column("figures.lost", "Time credited", searchable: false),

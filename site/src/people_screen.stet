@@ -1,12 +1,14 @@
 // The manager's list of accounts.
 import icons { Icon }
 import extra/data_table { DataTable, column }
+import widgets/combobox { Option }
 import widgets/menus
 import widgets/toasts
 import ../../src/people { Person }
 import ../../src/roles { Role }
 import ./layout { Field, FormButtons, FormDialog }
 import ./shell { Shell }
+import ./tenancy_dialogs { MoveIn }
 
 view PeopleScreen() at "/people" in Shell {
   live everyone = await Server.people.list()
@@ -15,10 +17,12 @@ view PeopleScreen() at "/people" in Shell {
     column("name", "Name"),
     column("email", "Email"),
     column("role", "Role", options: @roles),
+    column("home", "Home", has_data: false),
     data_table.actions_column("Change"),
   ]
   live table = data_table.table(@everyone, person => person.id, @columns, default_sort: "name")
   var is_inviting = false
+  var moving_in: Option? = none
 
   <title>"People"</title>
   <header>
@@ -32,12 +36,30 @@ view PeopleScreen() at "/people" in Shell {
     view cell(person, field) {
       match field {
         "name" => <Name person={person}/>
+        "home" => <Homes person={person} on.move_in={@moving_in = value}/>
         "actions" => if person.may_change { <PersonMenu person={person}/> }
         else => "{@table.cell_text(person, field)}"
       }
     }
   </DataTable>
   if @is_inviting { <Invite on.close={@is_inviting = false}/> }
+  if @moving_in is some(person) { <MoveIn person={person} on.close={@moving_in = none}/> }
+}
+
+view Homes(person: Person, on.move_in: Option) {
+  <span class="row">
+    for i, home in person.homes key i { <a href="/apartments/{home.apartment_id}">{home.label}</a> }
+    if person.homes.is_empty() {
+      <button
+        class="small"
+        class.ghost={person.role != :tenant}
+        aria-label="Move in {person.email}"
+        on.click={on.move_in(Option { value: person.id, label: "{person.name} ({person.email})" })}
+      >
+        "Move in"
+      </button>
+    }
+  </span>
 }
 
 view Name(person: Person) {

@@ -46,11 +46,7 @@ view Outages(statement: Statement) {
     column("minutes", "Length"),
     column("rate", "Credit an hour", sortable: false),
   ]
-  live table = data_table.table(
-    statement.lines,
-    line => "{line.from}/{line.minutes}",
-    @columns,
-  )
+  live table = data_table.table(statement.lines, line => "{line.from}/{line.minutes}", @columns)
 
   <data_table.Table
     table={@table}

@@ -1,6 +1,6 @@
 // How times, lengths of time and amounts are written.
 import locale
-import time { YearMonth }
+import time { Date, YearMonth }
 import zone { LocalTime }
 import ../../src/money { Currency, Money }
 
@@ -33,3 +33,8 @@ pub fn length_or_dash(minutes: Int) -> Text {
 }
 
 pub fn month(which: YearMonth) -> Text { locale.date(which.first_day(), :month_and_year) }
+
+pub fn stay(first_day: Date, last_day: Date?) -> Text {
+  last = last_day else return "From {locale.date(first_day)}"
+  "{locale.date(first_day)} to {locale.date(last)}"
+}
