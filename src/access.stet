@@ -5,7 +5,7 @@ part home_pass
 import calls
 import time { YearMonth }
 import server/backend { Staff, Tx, User }
-import server/private_rows
+import server/private_rows { Private }
 import ./calendar { Calendar }
 import ./clock { HomeClock }
 import ./failure_log { FailureLog }
@@ -14,6 +14,7 @@ import ./money { Currency }
 import ./roles { Role }
 import ./span { Minute, Span, forever }
 import ./state { State, Tenancy }
+import ./supply { Service, Status }
 import ./tower { Tower }
 
 // The crew are the superintendents and the managers.
@@ -53,3 +54,21 @@ pub fn all_tenancies(db: State, _manager: Staff) -> List<(Text, Text, Tenancy)> 
     some((row.key().1, copy stored.owner, copy tenancy))
   })
 }
+
+// Anyone may see a home for the days that they've lived in it. This gives each tenancy's id too.
+pub fn own_passes(db: State, user: User, now: Moment) -> List<(Text, Tenancy, HomePass)> {
+  tower = Frozen.of(Tower(db, now))
+  db.tenancies.all().under(user.id).filter_map(row => {
+    tenancy = try own_tenancy(user, row.value())
+    days = tower.calendar.days(tenancy.first_day, tenancy.last_day)
+    some((row.key().1, copy tenancy, pass_for(db, tower, tenancy.apartment_id, days)))
+  })
+}
+
+pub fn own_tenancy(user: User, stored: Private<Tenancy>) -> Tenancy? {
+  claim if result is not none { stored.owner == user.id }
+
+  copy try stored.read(private_rows.read_as(user.id))
+}
+
+pub fn has_home(db: State, user: User) -> Bool { db.tenancies.count_under(user.id) > 0 }

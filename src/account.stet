@@ -2,6 +2,7 @@
 import calls
 import server/backend { Password, Session, User }
 import ../share/joining { anyone_may_join }
+import ./access
 import ./account_mail
 import ./roles { Role }
 import ./state { database, State }
@@ -11,7 +12,14 @@ pub type UserName = state.UserName
 pub fn name_of(db: State, user_id: Str) -> Text { db.names.get(user_id) else "" }
 
 // Who is signed in, and which parts of the app to offer them.
-pub data Me { name: Text, role: Role, is_crew: Bool, is_manager: Bool, building: Text }
+pub data Me {
+  name: Text,
+  role: Role,
+  is_crew: Bool,
+  is_manager: Bool,
+  has_home: Bool,
+  building: Text,
+}
 
 export query me(user: User, db: State) -> Me {
   role = roles.with_rank(user.role)
@@ -20,6 +28,7 @@ export query me(user: User, db: State) -> Me {
     role,
     is_crew: role != :tenant,
     is_manager: role is :manager,
+    has_home: access.has_home(db, user),
     building: db.building.name,
   }
 }

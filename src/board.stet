@@ -5,7 +5,6 @@ import ./access
 import ./account
 import ./failures { FailureId }
 import ./repairs { Breakdown, HomeSupply }
-import ./span { Span }
 import ./state { State }
 import ./supply { Service, Status }
 import ./tower { Machine, Tower }
@@ -42,9 +41,7 @@ pub data Board { now: LocalTime, lights: List<Light>, pieces: List<Piece>, jobs:
 export query current(user: User, db: State, now: Now) -> Board {
   whole = access.whole_tower(db, user, now)
   minute = whole.calendar.now
-  moment = Span { start: minute, end: minute + 1 }
-  supplies =
-    whole.homes.map(it => HomeSupply { home_id: it.id, sources: whole.sources(it.id, moment) })
+  supplies = whole.homes.map(it => HomeSupply { home_id: it.id, sources: whole.sources_now(it.id) })
   lights = List.filled_by(supplies.size, i => Light {
     id: whole.homes[i].id,
     label: whole.homes[i].label,

@@ -3,7 +3,7 @@
 // The claims say what's right one minute at a time. The code gets the same answers by jumping from
 // one change to the next, so its work doesn't grow with the length of the period.
 import ./span { Minute, Span }
-import ./supply { Source, is_without }
+import ./supply { Service, Source, is_without }
 import ./timeline { Timeline }
 
 pub type CentsPerHour = Int where 0 <= it <= 1_000_000
@@ -14,6 +14,10 @@ pub data HomeClock { sources: List<Source>, rates: Timeline<CentsPerHour> }
 pub data Condition { lacks_water: Bool, lacks_heat: Bool, rate: CentsPerHour }
 
 pub fn Condition.is_lost(self) -> Bool { @lacks_water or @lacks_heat }
+
+pub fn Condition.lacks(self, service: Service) -> Bool {
+  if service is :water { @lacks_water } else { @lacks_heat }
+}
 
 fn HomeClock.condition(self, minute: Int) -> Condition {
   claim result.lacks_water == is_without(@sources, :water, minute)

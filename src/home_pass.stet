@@ -2,10 +2,12 @@
 // pass gives out nothing about any other home or any other time.
 part of access
 
-// `span` never reaches past now.
+// `span` has only minutes that are over, and `is_current` says whether the pass covers this one
+// too.
 pub check HomePass {
   pub readonly label: Text,
   pub readonly span: Span,
+  pub readonly is_current: Bool,
   pub readonly currency: Currency,
   home_id: Text,
   tower: Frozen<Tower>,
@@ -13,14 +15,21 @@ pub check HomePass {
 
 fn pass_for(db: State, tower: Frozen<Tower>, home_id: Str, span: Span) -> HomePass {
   apartment = db.apartments.get(home_id) else fail calls.not_found("There's no such apartment.")
-  so_far = span.within(tower.calendar.past())
-  HomePass { label: apartment.label, span: so_far, currency: db.building.currency, home_id, tower }
+  HomePass {
+    label: apartment.label,
+    span: span.within(tower.calendar.past()),
+    is_current: span.has(tower.calendar.now),
+    currency: db.building.currency,
+    home_id,
+    tower,
+  }
 }
 
 pub fn HomePass.narrowed(self, span: Span) -> HomePass {
   HomePass {
     label: @label,
     span: @span.within(span),
+    is_current: @is_current and span.has(@tower.calendar.now),
     currency: @currency,
     home_id: @home_id,
     tower: @tower,
@@ -42,4 +51,9 @@ pub fn HomePass.figures(self, month: YearMonth) -> Figures {
 // The first minute in which any of the home's equipment was down.
 pub fn HomePass.first_failure(self) -> Minute? {
   @clock(@span).sources.flat_map(source => source.failures.map(failure => failure.start)).min()
+}
+
+pub fn HomePass.status_now(self, service: Service) -> Status? {
+  if not @is_current { return none }
+  supply.status(@tower.sources_now(@home_id), service, @tower.calendar.now)
 }

@@ -11,6 +11,7 @@ import ./equipment
 import ./failures
 import ./homes
 import ./logbook
+import ./my_home
 import ./people
 import ./reset
 import ./sample
@@ -35,6 +36,7 @@ pub fn add(edit router: backend.Router) {
   failures.add_routes(edit router)
   homes.add_routes(edit router)
   logbook.add_routes(edit router)
+  my_home.add_routes(edit router)
   people.add_routes(edit router)
   reset.add_routes(edit router)
   sample.add_routes(edit router)

@@ -37,7 +37,7 @@ pub fn Tower.new(db: State, now: Moment) -> Tower {
 pub fn Tower.machine(self, id: Str) -> read Machine? { @machines.first_where(it => it.id == id) }
 
 // The equipment that has ever supplied this home, with its failures cut down to `period`.
-pub fn Tower.sources(self, home_id: Str, period: Span) -> List<Source> {
+fn Tower.sources(self, home_id: Str, period: Span) -> List<Source> {
   @machines.filter_map(machine => {
     connected = machine.equipment.homes.map(ids => ids.has(home_id))
     if not connected.changes.any(change => change.value) { return none }
@@ -50,6 +50,10 @@ pub fn Tower.sources(self, home_id: Str, period: Span) -> List<Source> {
       failures,
     })
   })
+}
+
+pub fn Tower.sources_now(self, home_id: Str) -> List<Source> {
+  @sources(home_id, Span { start: @calendar.now, end: @calendar.now + 1 })
 }
 
 // This clock is only right within `period`.

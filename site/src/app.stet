@@ -11,6 +11,7 @@ import ./credits_screen
 import ./equipment_forms
 import ./equipment_screen
 import ./failure_screen
+import ./home_screen
 import ./log_screen
 import ./people_screen
 import ./reset_screens
@@ -26,7 +27,7 @@ view Start() at "/" in Shell {
   live me = await Server.account.me()
 
   task go {
-    router.replace(if @me.is_crew { "/board" } else { "/account" })
+    router.replace(if @me.is_crew { "/board" } else { "/home" })
   }
 }
 

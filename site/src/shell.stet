@@ -25,6 +25,9 @@ pub view Shell(children: view()) in Layout {
           <Link section="people"><Icon name={icons.users}/>"People"</Link>
           <Link section="settings"><Icon name={icons.sliders_horizontal}/>"Settings"</Link>
         }
+        if @me.has_home or not @me.is_crew {
+          <Link section="home"><Icon name={icons.house}/>"My home"</Link>
+        }
       </nav>
       <div class="row account">
         <a href="/account" aria-label="Your account">
