@@ -15,7 +15,7 @@ import ./roles { Role }
 import ./span { Minute, Span, forever }
 import ./state { State, Tenancy }
 import ./supply { Service, Status }
-import ./tower { Tower }
+import ./tower { Standing, Tower }
 
 // The crew are the superintendents and the managers.
 pub fn check_is_crew(rank: Int) {

@@ -60,7 +60,7 @@ export mutation set_rate(
     rate_changes(db, tx.now),
     message: "The hourly credit has just been changed. Look at it, and try again.",
   )
-  db.rates.set(effective.first_minute(db.calendar(tx.now)), rate.units)
+  db.rates.set(effective.first_minute(db, tx.now), rate.units)
 }
 
 fn details_of(db: State) -> Details {

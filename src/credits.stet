@@ -6,7 +6,7 @@ import ./figures { Figures }
 import ./money { Currency, Money }
 import ./state { State }
 import ./tenancies { Dates }
-import ./tower { Tower }
+import ./tower { Standing, Tower }
 
 pub data Row { key id: Text, label: Text, tenants: Text, figures: Figures }
 
@@ -15,6 +15,8 @@ pub Row is fields.Fields
 pub data MonthAccount {
   month: YearMonth,
   this_month: YearMonth,
+  standing: Standing,
+  last_closed: YearMonth?,
   currency: Currency,
   rows: List<Row>,
   total: Money,
@@ -40,5 +42,13 @@ pub fn account_of(db: State, manager: Staff, now: Moment, asked: YearMonth?) -> 
   })
 
   total = figures.total_credit(rows.map(row => row.figures))
-  MonthAccount { month, this_month, currency: db.building.currency, rows, total }
+  MonthAccount {
+    month,
+    this_month,
+    standing: whole.standing(month),
+    last_closed: db.closings.last()?.month,
+    currency: db.building.currency,
+    rows,
+    total,
+  }
 }

@@ -1,15 +1,17 @@
 // When a manager's change takes effect. Going back in time is how a mistake is put right.
 import calls
 import time { Date }
-import ./calendar { Calendar }
 import ./span { Minute }
+import ./state { State }
 
+// `always` reaches back as far as the last month that was closed.
 pub type Effective = now | since(Date) | always
 
-pub fn Effective.first_minute(self, calendar: Calendar) -> Minute {
+pub fn Effective.first_minute(self, db: State, now: Moment) -> Minute {
+  calendar = db.calendar(now)
   match self {
     :now => calendar.now
-    :always => 0
+    :always => db.closed_until()
     :since(day) => {
       if day > calendar.today() {
         fail calls.invalid("Choose today or an earlier day.", field: "effective.since")

@@ -65,7 +65,7 @@ export mutation add(
   if details.homes.is_empty() { fail calls.invalid("Choose the homes that it supplies.") }
 
   var homes = Timeline<Set<Text>> {}
-  homes.set(effective.first_minute(db.calendar(tx.now)), Set.of(details.homes))
+  homes.set(effective.first_minute(db, tx.now), Set.of(details.homes))
   Details { name, place, is_backup, .. } = details
   db.equipment.insert(id, Equipment { name, place, service, is_backup, homes })
   id
@@ -88,7 +88,7 @@ export mutation update(
   homes = Set.of(details.homes)
   if effective is :now { check_none_are_stranded(Tower(db, tx.now), id, homes) }
   if effective is not :now or not homes.same_as(Set.of(old_details.homes)) {
-    saved.homes.set(effective.first_minute(db.calendar(tx.now)), homes)
+    saved.homes.set(effective.first_minute(db, tx.now), homes)
   }
 
   (saved.name, saved.place, saved.is_backup) = (details.name, details.place, details.is_backup)

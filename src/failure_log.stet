@@ -46,6 +46,15 @@ pub fn FailureLog.open_position(self) -> Int? { @failures.find_where(it => it.is
 
 pub fn FailureLog.is_down(self, minute: Int) -> Bool { @failures.any(it => it.span().has(minute)) }
 
+// The parts of `period` in which it was down.
+pub fn FailureLog.spans_in(self, period: Span) -> List<Span> {
+  claim every minute: Int {
+    (any span in result { span.has(minute) }) == (period.has(minute) and @is_down(minute))
+  }
+
+  @failures.map(it => it.span().within(period)).filter(span => span.minutes() > 0)
+}
+
 pub fn FailureLog.ended_count(self) -> Int { @failures.count(it => it.repaired is not none) }
 
 // The latest time that's anywhere in the log.

@@ -38,6 +38,8 @@ pub fn HomePass.narrowed(self, span: Span) -> HomePass {
 
 pub fn HomePass.calendar(self) -> read Calendar { @tower.calendar }
 
+pub fn HomePass.standing(self, month: YearMonth) -> Standing { @tower.standing(month) }
+
 // This clock has no failures from outside `period`, or from outside the pass's span.
 pub fn HomePass.clock(self, period: Span) -> HomeClock {
   @tower.clock(@home_id, period.within(@span))

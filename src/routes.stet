@@ -6,6 +6,7 @@ import ./account_mail
 import ./apartments
 import ./board
 import ./building
+import ./closing
 import ./credits
 import ./equipment
 import ./failures
@@ -31,6 +32,7 @@ pub fn add(edit router: backend.Router) {
   apartments.add_routes(edit router)
   board.add_routes(edit router)
   building.add_routes(edit router)
+  closing.add_routes(edit router)
   credits.add_routes(edit router)
   equipment.add_routes(edit router)
   failures.add_routes(edit router)

@@ -9,13 +9,15 @@ pub State is saved_state.Stored {
 
   fn rules(before: State, after: State, edit tx: saved_state.Tx) {
     // A new table won't compile until it's listed here.
-    State { building, rates, names, apartments, equipment, logs, history, tenancies } = after
+    State { building, rates, closings, names, apartments, equipment, logs, history, tenancies } =
+      after
     is_manager = tx.role >= Role.manager.rank
 
     only_own_name = names.all_changes(before.names, (id, _, _) => id == tx.user_id)
     tx.guard_rule("only a manager can set someone else's name", is_manager or only_own_name)
 
     is_same_tower = building == before.building
+      and closings == before.closings
       and rates == before.rates
       and apartments.all_changes(before.apartments, (_, _, _) => false)
       and equipment.all_changes(before.equipment, (_, _, _) => false)
@@ -51,5 +53,33 @@ pub State is saved_state.Stored {
     })
 
     tx.guard_rule("nothing fails or is repaired in the future", is_in_the_past)
+
+    // The mutations leave this refusal to the rule, so that none of them can forget it.
+    tx.guard_rule(
+      "a closed month's credits don't change",
+      keeps_closed_months(before, after),
+      message: "That would change a month that has been closed. A manager can reopen it, under Credits.",
+    )
   }
+}
+
+// Compares everything that a credit is worked out from, for the time that's closed.
+fn keeps_closed_months(before: State, after: State) -> Bool {
+  closed = Span { start: 0, end: before.closed_until() }
+  if closed.end == 0 { return true }
+
+  after.building.time_zone == before.building.time_zone
+    and after.building.currency == before.building.currency
+    and after.rates.before(closed.end) == before.rates.before(closed.end)
+    and after.equipment.all_changes(before.equipment, (_, old_piece, new_piece) => {
+      supplied_in(old_piece, closed) == supplied_in(new_piece, closed)
+    })
+    and after.logs.all_changes(before.logs, (id, _, _) => {
+      after.log_of(id).spans_in(closed) == before.log_of(id).spans_in(closed)
+    })
+}
+
+fn supplied_in(piece: Equipment?, closed: Span) -> List<(Service, Change<Set<Text>>)> {
+  found = piece else return []
+  found.homes.before(closed.end).map(change => (found.service, copy change))
 }

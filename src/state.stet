@@ -2,7 +2,7 @@
 // the reply is sent. rules.stet has the rules that every change has to follow.
 part rules
 
-import time { Date }
+import time { Date, YearMonth }
 import unicode
 import server/members
 import server/private_rows { Private }
@@ -13,8 +13,9 @@ import ./clock { CentsPerHour }
 import ./failure_log { Failure, FailureLog }
 import ./money { Currency }
 import ./roles { Role }
+import ./span { Minute, Span }
 import ./supply { Service }
-import ./timeline { Timeline }
+import ./timeline { Change, Timeline }
 
 // A form shows the message that follows each `where`.
 pub type UserName = Text
@@ -70,9 +71,13 @@ pub data Event { author_id: Text, at: Moment, action: Action, failure: Failure, 
 pub data Tenancy { apartment_id: Text, first_day: Date, last_day: Date? }
   where first_day <= (last_day else first_day)
 
+// A month has been closed, and with it all the time before `until`.
+pub data Closing { month: YearMonth, until: Minute }
+
 pub type State {
   pub building: Building = Building {},
   pub rates: Timeline<CentsPerHour> = Timeline {},
+  pub closings: List<Closing> = [],  // The latest is last.
 
   // By user id. Show these to others, and not email addresses.
   pub names: store.Table<Text, UserName> = store.Table(),
@@ -90,6 +95,8 @@ pub type State {
 pub State is store.Tables
 
 pub fn State.calendar(self, now: Moment) -> Calendar { Calendar(@building.time_zone, now) }
+
+pub fn State.closed_until(self) -> Minute { @closings.last()?.until else 0 }
 
 pub fn State.log_of(self, equipment_id: Str) -> FailureLog {
   @logs.get(equipment_id) else FailureLog {}

@@ -1,6 +1,5 @@
 // These tests break each rule in rules.stet on purpose. The mutations never do, so nothing else
 // would notice if a rule were weakened or removed.
-import ./span { Minute }
 
 const now = Moment.from_seconds(9000 * 60)
 
@@ -28,7 +27,10 @@ fn disconnect_pump(edit db: State, since: Minute) {
 
 // Returns whether the rules let Ann make this edit if she has this role.
 fn is_allowed(role: Role, make_edit: fn(edit State)) -> Bool {
-  before = sample_state()
+  is_allowed_from(sample_state(), role, make_edit)
+}
+
+fn is_allowed_from(before: State, role: Role, make_edit: fn(edit State)) -> Bool {
   var after = copy before, tx = saved_state.fake_tx("ann", now, role.rank)
   make_edit(edit after)
   saved_state.run_rules(before, after, edit tx)
@@ -72,4 +74,22 @@ test "nothing fails or is repaired in the future" {
 test "only a manager can move someone in or out" {
   tenancy = Tenancy { apartment_id: "1a", first_day: time.date(now), last_day: none }
   expect is_only_for_managers(db => db.tenancies.put(("ann", "1"), Private("ann", tenancy)))
+}
+
+// The pump was down from minute 100 to 200, and the time before minute 150 is closed.
+fn is_allowed_once_closed(make_edit: fn(edit State)) -> Bool {
+  var before = sample_state()
+  before.closings.push(Closing { month: YearMonth { year: 1970, month: 1 }, until: 150 })
+  is_allowed_from(before, :manager, make_edit)
+}
+
+test "a closed month's credits don't change, to the minute" {
+  minute = Minute(each(149, 150))
+  is_open = minute == 150
+  expect is_allowed_once_closed(db => db.rates.set(minute, 250)) == is_open
+  expect is_allowed_once_closed(db => disconnect_pump(edit db, minute)) == is_open
+  shorter = Failure { start: 100, repaired: minute }
+  expect is_allowed_once_closed(db => log_failure(edit db, shorter)) == is_open
+  expect not is_allowed_once_closed(db => db.equipment.remove("pump"))
+  expect not is_allowed_once_closed(db => { db.building.currency = :eur })
 }

@@ -8,6 +8,7 @@ import ./calendar { Calendar }
 import ./clock { Condition, Outage }
 import ./figures { Figures }
 import ./money { Currency, Money }
+import ./tower { Standing }
 
 pub table Loss | title: Str {
   water        | "No water"
@@ -32,6 +33,7 @@ pub data Statement {
   month: YearMonth,
   first_month: YearMonth,
   last_month: YearMonth,
+  standing: Standing,
   currency: Currency,
   figures: Figures,
   lines: List<Line>,
@@ -54,6 +56,7 @@ pub fn Statement.new(pass: HomePass, asked: YearMonth?) -> Statement {
     month,
     first_month: months.last()?.month else last_month,
     last_month,
+    standing: pass.standing(month),
     currency: pass.currency,
     figures: Figures(clock.read(period)),
     lines: outages.map(outage => line_of(local, outage)),

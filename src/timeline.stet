@@ -21,6 +21,11 @@ pub fn Timeline.set<T: Copy + Owned>(edit self, since: Minute, take value: T) {
   @changes.push(Change { since, value })
 }
 
+// The changes that bear on the time before `minute`.
+pub fn Timeline.before<T: Copy + Owned>(self, minute: Minute) -> List<Change<T>> {
+  @changes.filter(change => change.since < minute)
+}
+
 pub fn Timeline.map<T, U: Copy + Owned>(self, f: fn(T) -> U) -> Timeline<U> {
   Timeline {
     changes: @changes.map(change => Change { since: change.since, value: f(change.value) }),

@@ -1,9 +1,10 @@
 // The tower as it's saved, gathered up for the queries to work on.
+import time { YearMonth }
 import extra/text_order
 import ./calendar { Calendar }
 import ./clock { CentsPerHour, HomeClock }
 import ./failure_log { FailureLog }
-import ./span { Span }
+import ./span { Minute, Span }
 import ./state { Equipment, State }
 import ./supply { Service, Source }
 import ./timeline { Timeline }
@@ -18,6 +19,7 @@ pub type Tower {
   pub readonly calendar: Calendar,
   pub readonly homes: List<Home>,
   pub readonly machines: List<Machine>,
+  closed_until: Minute,
   rates: Timeline<CentsPerHour>,
 }
 
@@ -31,7 +33,13 @@ pub fn Tower.new(db: State, now: Moment) -> Tower {
     .map(row => Machine { id: row.key(), equipment: row.value(), log: db.log_of(row.key()) })
   homes.sort_by(home => (home.floor, text_order.sort_key(home.label)))
   machines.sort_by(it => (Int(it.equipment.service), text_order.sort_key(it.equipment.name)))
-  Tower { calendar: db.calendar(now), homes, machines, rates: db.rates }
+  Tower {
+    calendar: db.calendar(now),
+    homes,
+    machines,
+    closed_until: db.closed_until(),
+    rates: db.rates,
+  }
 }
 
 pub fn Tower.machine(self, id: Str) -> read Machine? { @machines.first_where(it => it.id == id) }
@@ -41,8 +49,7 @@ fn Tower.sources(self, home_id: Str, period: Span) -> List<Source> {
   @machines.filter_map(machine => {
     connected = machine.equipment.homes.map(ids => ids.has(home_id))
     if not connected.changes.any(change => change.value) { return none }
-    spans = machine.log.failures.map(failure => failure.span().within(period))
-    failures = spans.filter(span => span.minutes() > 0)
+    failures = machine.log.spans_in(period)
     some(Source {
       equipment_id: machine.id,
       service: machine.equipment.service,
@@ -59,6 +66,14 @@ pub fn Tower.sources_now(self, home_id: Str) -> List<Source> {
 // This clock is only right within `period`.
 pub fn Tower.clock(self, home_id: Str, period: Span) -> HomeClock {
   HomeClock { sources: @sources(home_id, period), rates: @rates }
+}
+
+// Whether a month's credits can still change.
+pub type Standing = running | ended | closed
+
+pub fn Tower.standing(self, month: YearMonth) -> Standing {
+  end = @calendar.month(month).end
+  if end <= @closed_until { :closed } else if end <= @calendar.now { :ended } else { :running }
 }
 
 // The homes that it supplies now.

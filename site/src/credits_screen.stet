@@ -2,6 +2,7 @@
 import time { YearMonth }
 import extra/data_table { DataTable, column }
 import ../../src/credits { MonthAccount }
+import ./closing_bar { ClosingBar }
 import ./month_picker { MonthPicker }
 import ./shell { Shell }
 import ./words
@@ -15,6 +16,7 @@ view CreditsScreen(edit month: YearMonth? = none) at "/credits" in Shell {
     <MonthPicker month={@account.month} last={@account.this_month} on.change={@month = value}/>
   </header>
   <Totals account={@account}/>
+  <ClosingBar account={@account}/>
   <CreditTable account={@account}/>
 }
 

@@ -12,6 +12,11 @@ pub view StatementView(statement: Statement, on.month: YearMonth) {
   <section class="stack statement">
     <div class="row">
       <h2>"Rent credit"</h2>
+      match statement.standing {
+        :running => <span class="badge">"So far"</span>
+        :ended => <span class="badge">"Not yet final"</span>
+        :closed => <span class="badge success">"Final"</span>
+      }
       <div class="end">
         <MonthPicker
           month={statement.month}

@@ -1,0 +1,83 @@
+import test_tabs { css }
+import server/scenarios { TestClient, wait }
+import ./failures { FailureId }
+import ./helpers {
+  Scene, add_equipment, busy_february, change_homes, credits_for, day, february, first_failure,
+  log_failure, march, set_credit, set_time_zone, tenant,
+}
+import ./main { play }
+import ./logbook
+
+fn approval(manager: TestClient, month: YearMonth) -> Seen<Approval> {
+  rows = manager.send(Server.credits.for_month(month)).rows
+  Seen.of(Approval { month, credits: rows.map(row => row.figures.credit) })
+}
+
+fn is_locked_out(step: fn() fails calls.CallError) -> Bool {
+  step() catch refusal {
+    return refusal.message.contains("a month that has been closed")
+  }
+
+  false
+}
+
+test "a manager closes a month, which its tenants see, and reopens it" with scenarios, test_tabs {
+  play(() => {
+    Scene { manager, backup, .. } = busy_february()
+    home = tenant(manager, "ann", "1A", "01-01").open_tab("/home?month=2027-02")
+    expect home.texts(css(".statement .badge")) == ["Not yet final"]
+    tab = manager.open_tab("/credits?month=2027-02")
+    tab.click("Close the month")
+    expect tab.has_text(css("dialog"), "$186.00 in all")
+    tab.click("Close it")
+    wait(5s)
+    expect home.texts(css(".statement .badge")) == ["Final"]
+    expect is_locked_out(() => log_failure(manager, backup, "02-10 09:00", "02-10 09:30"))
+
+    tab.click("Reopen")
+    tab.click("Reopen it")
+    log_failure(manager, backup, "02-10 09:00", "02-10 09:30")
+    expect credits_for(manager, february)[0] == "7.50"
+  })
+}
+
+test "nothing that the crew do changes a closed month, and the next goes on as usual"
+    with scenarios {
+  play(() => {
+    Scene { manager, pump, boiler, .. } = busy_february()
+    log_failure(manager, boiler, "02-28 23:00")
+    final = credits_for(manager, february)
+    manager.send(Server.closing.close(approval(manager, february)))
+
+    times = manager.send(Server.logbook.story(pump, 0)).entry.times
+    withdrawing = Server.failures.withdraw(first_failure(pump), Seen.of(times), "Why")
+    expect is_locked_out(() => manager.send(withdrawing))
+    expect is_locked_out(() => log_failure(manager, boiler, "02-28 22:00"))
+    expect is_locked_out(() => set_credit(manager, 60, :since(day("02-28"))))
+    expect is_locked_out(() => change_homes(manager, pump, [], :since(day("02-01"))))
+    expect is_locked_out(() => set_time_zone(manager, "Asia/Tokyo"))
+
+    set_credit(manager, 12, :always)
+    _ = add_equipment(manager, "Spare boiler", :heat, ["1B"], :always)
+    manager.send(Server.failures.repair(FailureId { equipment_id: boiler, position: 2 }, none, ""))
+    expect credits_for(manager, february) == final
+    expect credits_for(manager, march)[..3] == ["0.00", "0.00", "108.00"]
+  })
+}
+
+test "a month isn't closed early, twice, or on figures that have changed" with scenarios {
+  play(() => {
+    Scene { manager, boiler, .. } = busy_february()
+    expect manager.send(Server.closing.close(approval(manager, march))) fails e
+      and e.message == "A month can't be closed until it's over."
+    seen = approval(manager, february)
+    log_failure(manager, boiler, "02-01 00:00", "02-01 01:00")
+    expect manager.send(Server.closing.close(seen)) fails e and e.code == "changed_elsewhere"
+
+    manager.send(Server.closing.close(approval(manager, february)))
+    january = YearMonth { year: 2027, month: 1 }
+    expect manager.send(Server.closing.close(approval(manager, each(january, february)))) fails e
+      and e.message == "That month has already been closed."
+    expect manager.send(Server.closing.reopen(january)) fails e and e.kind is :invalid
+  })
+}
