@@ -7,6 +7,7 @@ import ./apartments
 import ./board
 import ./building
 import ./closing
+import ./credit_sheet
 import ./credits
 import ./equipment
 import ./failures
@@ -43,6 +44,7 @@ pub fn add(edit router: backend.Router) {
   reset.add_routes(edit router)
   sample.add_routes(edit router)
   tenancies.add_routes(edit router)
+  credit_sheet.add_route(edit router)
   backend.add_sign_out(edit router, database)
   router.background(() => account_mail.send_codes(database))
   router.background(() => account_mail.send_links(database))

@@ -1,4 +1,5 @@
 // The manager's table of each apartment's credit for a month.
+import icons { Icon }
 import time { YearMonth }
 import extra/data_table { DataTable, column }
 import ../../src/credits { MonthAccount }
@@ -45,6 +46,9 @@ view CreditTable(account: MonthAccount) {
     data_table.table(account.rows, row => row.id, @columns, default_sort: "-figures.credit")
 
   <DataTable table={@table} label="Credits" empty="No apartments are listed yet.">
+    view buttons() {
+      <a class="button" href="/credits.csv?month={account.month}" download=""><Icon name={icons.download}/>"Download"</a>
+    }
     view cell(row, field) {
       match field {
         "label" => <a class="row-link" href="/apartments/{row.id}?month={account.month}">
