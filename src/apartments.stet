@@ -1,5 +1,5 @@
 // The list of apartments, which the crew read and a manager keeps.
-import calls
+import calls { Edit, Seen }
 import fields
 import unicode
 import server/backend { Now, Staff, Tx, User }
@@ -64,6 +64,27 @@ export mutation add_floors(
   }
 
   (last - first + 1) * endings.size
+}
+
+pub data Details { label: Label, floor: Floor }
+
+export mutation update(_: Staff, edit db: State, id: Text, change: Edit<Details>) -> Details {
+  Details { label, floor } = change.over(details_of(db, id))
+  db.apartments.remove(id)  // So that it may keep its own label.
+  check_is_free(db, label, field: "label")
+  db.apartments.insert(id, Apartment { label: tidy(label), floor })
+  details_of(db, id)
+}
+
+// This is for one that was listed by mistake. rules.stet refuses if it has any history.
+export mutation remove(_: Staff, edit db: State, id: Text, seen: Seen<Details>) {
+  seen.check_unchanged(details_of(db, id))
+  db.apartments.remove(id)
+}
+
+pub fn details_of(db: State, id: Str) -> Details {
+  saved = db.apartments.get(id) else fail calls.not_found("There's no such apartment.")
+  Details { label: saved.label, floor: saved.floor }
 }
 
 fn tidy(label: Label) -> Label { Label.of(label.trim()) else label }

@@ -1,6 +1,7 @@
 import test_tabs { css }
 import server/scenarios
 import ./account { joined, signed_in }
+import ./helpers { Scene, home_ids, log_failure, small_tower, tenant }
 import ./main { play }
 
 test "a manager lists whole floors, and then one more apartment" with scenarios, test_tabs {
@@ -41,5 +42,39 @@ test "a tenant can't see or add apartments" with scenarios {
     ann = joined("ann")
     expect ann.send(Server.apartments.list()) fails e and e.kind is :forbidden
     expect ann.send(Server.apartments.add("1A", 1)) fails e and e.kind is :forbidden
+  })
+}
+
+test "a manager renames an apartment, and removes one that was a mistake"
+    with scenarios, test_tabs {
+  play(() => {
+    tab = small_tower().manager.open_tab("/apartments")
+    tab.click("3B")
+    tab.click("Rename or remove")
+    tab.type("Apartment number", "3a")
+    tab.click("Save")
+    expect tab.is_visible("There's already an apartment 3A.")
+    tab.type("Apartment number", "Roof")
+    tab.click("Save")
+    expect tab.texts(css("h1")) == ["Apartment Roof"]
+
+    tab.click("Rename or remove")
+    tab.click("It was listed by mistake")
+    tab.click("Remove")
+    expect tab.texts(css("tbody tr > :first-child")) == ["1A", "1B", "2A", "2B", "3A"]
+    tab.click("Equipment")
+    expect tab.texts(css("tbody tr > :nth-child(4)")) == ["2", "5", "4"]
+  })
+}
+
+test "an apartment that has had a tenant or an outage can't be removed" with scenarios {
+  play(() => {
+    Scene { manager, boiler, .. } = small_tower()
+    _ = tenant(manager, "ann", "1A", "01-01")
+    log_failure(manager, boiler, "02-01 00:00", "02-01 00:01")
+    (label, reason) = each(("1A", "Someone lives here"), ("1B", "It has gone without service"))
+    seen = Seen.of(Details { label, floor: 1 })
+    expect manager.send(Server.apartments.remove(home_ids(manager, [label])[0], seen)) fails e
+      and e.message.starts_with(reason)
   })
 }

@@ -2,6 +2,7 @@
 import time { YearMonth }
 import server/backend { Now, Staff }
 import ./access
+import ./apartments
 import ./money { Money }
 import ./state { State }
 import ./statement { Statement }
@@ -10,7 +11,7 @@ import ./tenancies { Lease }
 // What the home earned in the statement's month while this tenant lived there.
 pub data Share { lease: Lease, credit: Money }
 
-pub data HomeAccount { label: Text, statement: Statement, shares: List<Share> }
+pub data HomeAccount { details: apartments.Details, statement: Statement, shares: List<Share> }
 
 export query account(
   manager: Staff,
@@ -27,5 +28,5 @@ export query account(
     Share { lease, credit: pass.narrowed(days).figures(shown.month).credit }
   })
 
-  HomeAccount { label: pass.label, statement: shown, shares }
+  HomeAccount { details: apartments.details_of(db, id), statement: shown, shares }
 }

@@ -18,7 +18,11 @@ import ./routes
 import ./state { database }
 
 // Only these can look at who lives where.
-claim never uses private_rows.read_as except [access.all_tenancies, access.own_tenancy]
+claim never uses private_rows.read_as except [
+  access.all_tenancies,
+  access.own_tenancy,
+  state.State.rules,
+]
 
 fn main() {
   system.private_file_modes()  // so that this machine's other users can't read what it saves

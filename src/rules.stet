@@ -54,7 +54,29 @@ pub State is saved_state.Stored {
 
     tx.guard_rule("nothing fails or is repaired in the future", is_in_the_past)
 
-    // The mutations leave this refusal to the rule, so that none of them can forget it.
+    // The mutations leave these refusals to the rules, so that none of them can forget one.
+    has_no_tenants = apartments.all_changes(before.apartments, (id, _, _) => {
+      apartments.has(id) or not tenancies.all().values().any(stored => {
+        stored.read(private_rows.read_as(stored.owner))?.apartment_id == id
+      })
+    })
+
+    tx.guard_rule(
+      "an apartment with tenants isn't removed",
+      has_no_tenants,
+      message: "Someone lives here or has lived here, so it can't be removed.",
+    )
+
+    has_no_credit = apartments.all_changes(before.apartments, (id, _, _) => {
+      apartments.has(id) or not Tower(before, tx.now).has_lost_service(id)
+    })
+
+    tx.guard_rule(
+      "an apartment that has lost service isn't removed",
+      has_no_credit,
+      message: "It has gone without service, so it stays on the books.",
+    )
+
     tx.guard_rule(
       "a closed month's credits don't change",
       keeps_closed_months(before, after),

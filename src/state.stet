@@ -16,6 +16,7 @@ import ./roles { Role }
 import ./span { Minute, Span }
 import ./supply { Service }
 import ./timeline { Change, Timeline }
+import ./tower { Tower }
 
 // A form shows the message that follows each `where`.
 pub type UserName = Text

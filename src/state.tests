@@ -6,6 +6,7 @@ const now = Moment.from_seconds(9000 * 60)
 fn sample_state() -> State {
   var sample = State {}
   sample.apartments.insert("1a", Apartment { label: "1A", floor: 1 })
+  sample.apartments.insert("2a", Apartment { label: "2A", floor: 2 })
   var homes = Timeline<Set<Text>> {}
   homes.set(0, Set.of(["1a"]))
   pump = Equipment { name: "Pump", place: "", service: :water, is_backup: false, homes }
@@ -48,7 +49,7 @@ test "only a manager can set someone else's name" {
 
 test "only a manager can change the tower" {
   expect is_only_for_managers(db => db.apartments.put("1b", Apartment { label: "1B", floor: 1 }))
-  expect is_only_for_managers(db => db.apartments.remove("1a"))
+  expect is_only_for_managers(db => db.apartments.remove("2a"))
   expect is_only_for_managers(db => disconnect_pump(edit db, 5000))
   expect is_only_for_managers(db => db.rates.set(5000, 250))
   expect is_only_for_managers(db => { db.building.name = "Elm Court" })

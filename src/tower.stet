@@ -68,6 +68,10 @@ pub fn Tower.clock(self, home_id: Str, period: Span) -> HomeClock {
   HomeClock { sources: @sources(home_id, period), rates: @rates }
 }
 
+pub fn Tower.has_lost_service(self, home_id: Str) -> Bool {
+  @clock(home_id, @calendar.past()).read(@calendar.past()).lost > 0
+}
+
 // Whether a month's credits can still change.
 pub type Standing = running | ended | closed
 

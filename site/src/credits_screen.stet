@@ -47,7 +47,9 @@ view CreditTable(account: MonthAccount) {
 
   <DataTable table={@table} label="Credits" empty="No apartments are listed yet.">
     view buttons() {
-      <a class="button" href="/credits.csv?month={account.month}" download=""><Icon name={icons.download}/>"Download"</a>
+      <a class="button" href="/credits.csv?month={account.month}" download="">
+        <Icon name={icons.download}/>"Download"
+      </a>
     }
     view cell(row, field) {
       match field {

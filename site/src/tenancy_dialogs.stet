@@ -28,6 +28,7 @@ pub view MoveIn(person: Option? = none, apartment: Option? = none, on.close) {
       <Choice label="Tenant" name="tenant_id" options={@person_options} initial={person}/>
       <Choice label="Apartment" name="apartment_id" options={@home_options} initial={apartment}/>
       if @today is some(day) {
+        // allow(unchecked-edit): This only suggests today for a new tenancy.
         <Field
           label="First day"
           hint="They'll see the home's credits from this day on."
