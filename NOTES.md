@@ -11,7 +11,7 @@ Who may see and do what:
 - A **tenant** sees whether their own home has water and heat, and the credit that it earned while they lived there. They see nothing of other homes, and change nothing but their password.
 - A **superintendent** sees the equipment, the failures and which homes are without service, and logs, repairs, corrects and withdraws failures. They don't see who lives where, or any credit but that of a home of their own.
 - A **manager** does all that a superintendent does, and sees every credit. Only a manager lists apartments and equipment, sets the hourly credit, moves people in and out, gives roles and closes a month.
-- Someone who has joined but has no home or role yet sees nothing of the tower.
+- Someone who has joined but has no home or role yet sees nothing of the tower but its name.
 
 Time and money:
 - A home loses a service only while all the equipment that supplies it is down.

@@ -36,7 +36,13 @@ pub data Job {
 }
 
 // `jobs` has the repair that restores the most homes first. Retired equipment is left out.
-pub data Board { now: LocalTime, lights: List<Light>, pieces: List<Piece>, jobs: List<Job> }
+pub data Board {
+  now: LocalTime,
+  time_zone: Text,
+  lights: List<Light>,
+  pieces: List<Piece>,
+  jobs: List<Job>,
+}
 
 export query current(user: User, db: State, now: Now) -> Board {
   whole = access.whole_tower(db, user, now)
@@ -54,6 +60,7 @@ export query current(user: User, db: State, now: Now) -> Board {
   ranked = repairs.rank(in_use.filter_map(machine => breakdown_of(machine)), supplies, minute)
   Board {
     now: whole.calendar.local(minute),
+    time_zone: db.building.time_zone,
     pieces: in_use.map(machine => piece_of(machine)),
     jobs: ranked.map(repair => job_of(db, whole, lights, repair)),
     lights,

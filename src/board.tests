@@ -64,7 +64,7 @@ test "the board follows a failure from its report to its repair" with scenarios,
 
     _ = report_now(manager, boiler)
     wait(10m)
-    expect tab.texts(css(".stats dd")) == ["4", "5", "2", "2 of 3"]
+    expect tab.texts(css(".stats dd")) == ["4", "5", "1", "2 of 3"]
     expect tab.texts(css(".best h2")) == ["Boiler"]
     expect tab.texts(css(".down-for b")) == ["10m", "1h 25m"]
     expect tab.texts(css(".effect")) == [

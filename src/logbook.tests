@@ -69,3 +69,16 @@ test "a correction or a withdrawal doesn't undo a repair that its author hasn't 
     expect manager.send(Server.logbook.story(pump, each(-1, 1))) fails e and e.kind is :not_found
   })
 }
+
+test "a repair can be logged from the failure's own screen" with scenarios, test_tabs {
+  play(() => {
+    Scene { manager, pump, .. } = small_tower()
+    log_failure(manager, pump, "03-01 06:00")
+    tab = manager.open_tab("/board")
+    tab.click("Details of Main pump")
+    tab.click("Mark repaired")
+    tab.type("When it was repaired", "2027-03-01T08:20")
+    tab.click("Log the repair")
+    expect tab.texts(css(".stats dd")) == ["Mar 1, 6:00 AM", "Mar 1, 8:20 AM", "2h 20m"]
+  })
+}

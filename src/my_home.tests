@@ -30,6 +30,8 @@ test "a tenant watches their clock run, and stop at the repair" with scenarios, 
     expect tab.texts(css(".service h2")) == ["No water", "No heat"]
     expect tab.texts(css("[role=timer]")) == ["1h 10m", "40m"]
     expect tab.texts(css(".stats dd")) == ["$10.00", "1h 40m", "1h 40m", "40m"]
+    expect tab.texts(css(".outages tbody tr > :nth-child(3)"))
+      == ["Mar 1, 6:30 AM", "Mar 1, 8:30 AM", "Still out"]
 
     for id in [pump, boiler] {
       manager.send(Server.failures.repair(first_failure(id), none, ""))
@@ -37,7 +39,8 @@ test "a tenant watches their clock run, and stop at the repair" with scenarios, 
 
     wait(10m)
     expect tab.count(css("[role=timer]")) == 0 and tab.texts(css(".stats dd"))[0] == "$10.00"
-    expect tab.texts(css("header nav a")) == ["My home"]
+    expect not tab.is_visible("Still out")
+    expect tab.texts(css("header nav a")) == ["My home", "Account"]
   })
 }
 
@@ -79,7 +82,7 @@ test "someone with no home, or who has yet to move in, sees no credit" with scen
     tab.visit("/board")
     expect tab.is_visible("That's only for superintendents and managers.")
     tab.visit("/credits")
-    expect tab.count(css("table")) == 0 and tab.is_visible("Back to the start")
+    expect tab.texts(css("h1")) == ["You don't have permission to do that."]
     expect february_credit(tenant(manager, "ann", "2A", "06-01")) == "0.00"
   })
 }

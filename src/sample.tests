@@ -13,7 +13,7 @@ test "a new manager is offered the steps and a sample, which fills the board"
     tab.click("Load it")
     expect tab.texts(css(".best h2")) == ["Upper booster"]
       and not tab.is_visible("Set up your tower")
-    expect tab.texts(css(".stats dd")) == ["60", "24", "42", "4 of 7"]
+    expect tab.texts(css(".stats dd")) == ["60", "24", "36", "4 of 7"]
   })
 }
 

@@ -4,10 +4,10 @@ import fields
 import time { Date, YearMonth }
 import zone { LocalTime }
 import ./access { HomePass }
-import ./calendar { Calendar }
 import ./clock { Condition, Outage }
 import ./figures { Figures }
 import ./money { Currency, Money }
+import ./supply { Service }
 import ./tower { Standing }
 
 pub table Loss | title: Str {
@@ -16,7 +16,8 @@ pub table Loss | title: Str {
   both         | "No water or heat"
 }
 
-pub data Line { loss: Loss, from: LocalTime, to: LocalTime, minutes: Int, rate: Money }
+// `to` is none for an outage that's still going on.
+pub data Line { loss: Loss, from: LocalTime, to: LocalTime?, minutes: Int, rate: Money }
 
 pub Line is fields.Fields
 
@@ -59,7 +60,7 @@ pub fn Statement.new(pass: HomePass, asked: YearMonth?) -> Statement {
     standing: pass.standing(month),
     currency: pass.currency,
     figures: Figures(clock.read(period)),
-    lines: outages.map(outage => line_of(local, outage)),
+    lines: outages.map(outage => line_of(pass, outage)),
     days: month.first_day().through(month.last_day()).map(date => day_of(pass, date, outages)),
     total: figures.total_credit(months.map(it => it.figures)),
     months,
@@ -71,11 +72,14 @@ fn past_months(pass: HomePass, months: [YearMonth]) -> List<PastMonth> {
   all.filter(it => it.figures.lost > 0)
 }
 
-fn line_of(local: Calendar, outage: Outage) -> Line {
+fn line_of(pass: HomePass, outage: Outage) -> Line {
+  local = pass.calendar()
+  is_still_out =
+    outage.span.end == local.now and Service.all.any(it => pass.status_now(it) is some(:out))
   Line {
     loss: loss_of(outage.condition),
     from: local.local(outage.span.start),
-    to: local.local(outage.span.end),
+    to: if is_still_out { none } else { local.local(outage.span.end) },
     minutes: outage.span.minutes(),
     rate: Money.units(outage.condition.rate),
   }

@@ -34,13 +34,13 @@ view Start() at "/" in Shell {
 // This takes a screen's place if there's no such address, or if a query that the screen awaits is
 // refused.
 view ErrorPage(error: CallError) at else in Layout {
-  <Lobby>
-    // If a session has just ended, the layout is already offering a sign-in.
-    if error.kind is :signed_out and not Server.session_ended {
-      <SignInForm/>
-    } else {
+  // If a session has just ended, the layout is already offering a sign-in.
+  if error.kind is :signed_out and not Server.session_ended {
+    <Lobby><SignInForm/></Lobby>
+  } else {
+    <div class="refusal">
       <h1>{error.message}</h1>
-      <a href="/">"Back to the start"</a>
-    }
-  </Lobby>
+      <a class="button" href="/">"Back to the start"</a>
+    </div>
+  }
 }

@@ -22,7 +22,10 @@ view BoardScreen() at "/board" in Shell {
 
   <title>"Right now"</title>
   <header>
-    <hgroup><h1>"Right now"</h1><p>{words.day_and_time(@board.now)}</p></hgroup>
+    <hgroup>
+      <h1>"Right now"</h1>
+      <p>"{words.day_and_time(@board.now)} ({@board.time_zone.replace("_", " ")})"</p>
+    </hgroup>
     if not @board.pieces.is_empty() {
       <button class="primary" on.click={@reporting = ""}>
         <Icon name={icons.triangle_alert}/>
@@ -32,6 +35,7 @@ view BoardScreen() at "/board" in Shell {
   </header>
   if @me.is_manager { <SetupSteps/> }
   if @board.pieces.is_empty() {
+    if @me.is_manager { return }
     <p class="empty">
       "The board will fill in once a manager has listed the apartments and equipment."
     </p>
@@ -57,7 +61,9 @@ view BoardScreen() at "/board" in Shell {
   if @reporting is some(id) {
     <ReportDialog board={@board} first_choice={id} on.close={@reporting = none}/>
   }
-  if @repairing is some(job) { <RepairDialog job={job} on.close={@repairing = none}/> }
+  if @repairing is some(job) {
+    <RepairDialog id={job.failure} name={job.piece.name} on.close={@repairing = none}/>
+  }
 }
 
 view Figures(board: Board) {
@@ -74,7 +80,7 @@ view Figures(board: Board) {
     </div>
     <div>
       <dt>"Homes at risk, still supplied"</dt>
-      <dd>"{@lights.count(light => light.water is :reduced or light.heat is :reduced)}"</dd>
+      <dd>"{@lights.count(light => tower_drawing.is_at_risk(light))}"</dd>
     </div>
     <div><dt>"Equipment down"</dt><dd>"{board.jobs.size} of {board.pieces.size}"</dd></div>
   </dl>

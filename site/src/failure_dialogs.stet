@@ -2,8 +2,8 @@
 import calls
 import locale
 import widgets/toasts
-import ../../src/board { Board, Job, Piece }
-import ../../src/failures
+import ../../src/board { Board, Piece }
+import ../../src/failures { FailureId }
 import ./layout { Field, FormButtons, FormDialog }
 import ./words
 
@@ -65,12 +65,12 @@ view ReportForm(piece: Piece, on.close) {
   </form>
 }
 
-pub view RepairDialog(job: Job, on.close) {
-  <FormDialog title="{job.piece.name} is repaired" on.close={on.close()}>
+pub view RepairDialog(id: FailureId, name: Str, on.close) {
+  <FormDialog title="{name} is repaired" on.close={on.close()}>
     <form
       on.submit={
-        await Server.failures.repair(job.failure, form)
-        toasts.show("{job.piece.name} is running again.", kind: :success)
+        await Server.failures.repair(id, form)
+        toasts.show("{name} is running again.", kind: :success)
         on.close()
       }
     >

@@ -1,3 +1,4 @@
+.stats dd { font-size: 1.25rem }
 .story > * { max-width: 42rem }
 ol { display: grid; padding: 0; list-style: none }
 li { position: relative; display: grid; gap: .125rem; margin: 0 0 0 .3rem; padding: 0 0 1.25rem 1.25rem; border-inline-start: 2px solid var(--border) }

@@ -3,6 +3,7 @@ import calls
 import editing { Draft }
 import ../../src/failures
 import ../../src/logbook { Entry, Step }
+import ./failure_dialogs { RepairDialog }
 import ./layout { Field, FormButtons, FormDialog }
 import ./log_screen { StageBadge }
 import ./shell { Shell }
@@ -11,6 +12,7 @@ import ./words
 view FailureScreen(id: Text, position: Int) at "/log/{id}/{position}" in Shell {
   live story = await Server.logbook.story(id, position)
   live entry = @story.entry
+  var is_repairing = false
   var is_correcting = false
   var is_withdrawing = false
 
@@ -21,6 +23,9 @@ view FailureScreen(id: Text, position: Int) at "/log/{id}/{position}" in Shell {
       <div class="row">
         <button on.click={@is_correcting = true}>"Correct the times"</button>
         <button on.click={@is_withdrawing = true}>"It was a false alarm"</button>
+        if @entry.stage is :down {
+          <button class="primary" on.click={@is_repairing = true}>"Mark repaired"</button>
+        }
       </div>
     }
   </header>
@@ -47,6 +52,9 @@ view FailureScreen(id: Text, position: Int) at "/log/{id}/{position}" in Shell {
     </ol>
     if @entry.stage != :withdrawn { <NoteForm entry={@entry}/> }
   </section>
+  if @is_repairing {
+    <RepairDialog id={@entry.id} name={@entry.name} on.close={@is_repairing = false}/>
+  }
   if @is_correcting {
     <Correction entry={@entry} on.close={@is_correcting = false}/>
   }

@@ -11,7 +11,7 @@ pub view MonthChart(days: List<Day>) {
       aria-label="When service was lost. The same times are listed below."
     >
       <div class="hours">
-        <span>"0:00"</span><span>"6:00"</span><span>"12:00"</span><span>"18:00"</span>
+        <span>"12 AM"</span><span>"6 AM"</span><span>"12 PM"</span><span>"6 PM"</span>
       </div>
       for day in days key day.date.day {
         <div class="day" class.uncounted={not day.is_counted}>

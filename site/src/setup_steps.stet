@@ -18,7 +18,7 @@ pub view SetupSteps() {
 
   done = @answer else return
 
-  if done.has_apartments and done.has_equipment and done.has_rate { return }
+  if done.has_details and done.has_apartments and done.has_equipment and done.has_rate { return }
   <div class="card stack">
     <h2>"Set up your tower"</h2>
     <ol class="steps">

@@ -10,7 +10,7 @@ pub view Shell(children: view()) in Layout {
 
   task live { await Server.follow_changes() }
 
-  <div class="shell side">
+  <div class="shell" class.side={@me.is_crew}>
     <header>
       <a class="brand" href="/"><Icon name={icons.building_2}/>{@me.building}</a>
       <nav>
@@ -27,6 +27,9 @@ pub view Shell(children: view()) in Layout {
         }
         if @me.has_home or not @me.is_crew {
           <Link section="home"><Icon name={icons.house}/>"My home"</Link>
+        }
+        if not @me.is_crew {
+          <Link section="account"><Icon name={icons.user}/>"Account"</Link>
         }
       </nav>
       <div class="row account">

@@ -63,7 +63,7 @@ view Outages(statement: Statement) {
       match field {
         "loss" => <LossLabel loss={line.loss}/>
         "from" => "{words.short_time(line.from)}"
-        "to" => "{words.short_time(line.to)}"
+        "to" => if line.to is some(end) { "{words.short_time(end)}" } else { <b>"Still out"</b> }
         "minutes" => "{words.length(line.minutes)}"
         else => "{words.amount(line.rate, statement.currency)}"
       }

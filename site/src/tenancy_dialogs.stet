@@ -21,6 +21,7 @@ pub view MoveIn(person: Option? = none, apartment: Option? = none, on.close) {
   <FormDialog title="Move someone in" on.close={on.close()}>
     <form
       on.submit={
+        // allow(unchecked-edit): This adds a tenancy, and only suggests today for it.
         await Server.tenancies.move_in(form)
         on.close()
       }
@@ -28,7 +29,6 @@ pub view MoveIn(person: Option? = none, apartment: Option? = none, on.close) {
       <Choice label="Tenant" name="tenant_id" options={@person_options} initial={person}/>
       <Choice label="Apartment" name="apartment_id" options={@home_options} initial={apartment}/>
       if @today is some(day) {
-        // allow(unchecked-edit): This only suggests today for a new tenancy.
         <Field
           label="First day"
           hint="They'll see the home's credits from this day on."
