@@ -3,6 +3,7 @@ import server/scenarios { kill, start, wait }
 import ./account { joined }
 import ./helpers { Scene, at, first_failure, log_failure, report_now, small_tower, superintendent }
 import ./main { play }
+import ./logbook
 
 test "of several superintendents who report at once, just one opens a failure" with scenarios {
   play(() => {
@@ -69,6 +70,16 @@ test "a report that's sent again after a restart is saved once" with scenarios {
     start([])
     expect report_now(same_call, pump) is :opened
     expect report_now(manager, pump) is :joined
+  })
+}
+
+test "a report is saved once, even if the server crashes or its disk fails" with scenarios {
+  play(() => {
+    Scene { manager, pump, .. } = small_tower()
+    same_call = manager.with_header("idempotency-key", "k1")
+    _ = simulate(() => same_call.post_call(Server.failures.report(pump, Seen.of(0), Report {})))
+    expect report_now(same_call, pump) is :opened
+    expect manager.send(Server.logbook.story(pump, 0)).steps.size == 1
   })
 }
 

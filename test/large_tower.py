@@ -1,0 +1,106 @@
+#!/usr/bin/env python3
+"""Runs the built server with 600 homes and 2,000 failures, and checks a month against plain sets."""
+import datetime as dt
+import http.client
+import json
+import os
+import random
+import subprocess
+import time
+import uuid
+
+PORT = int(os.environ["PORT"])
+MINUTE = dt.timedelta(minutes=1)
+NOW = dt.datetime.now(dt.timezone.utc).replace(second=0, microsecond=0, tzinfo=None)
+SLOWEST_READ = 3  # in seconds, with room for a busy machine
+cookie = ""
+
+
+def call(route, **arguments):
+    global cookie
+    connection = http.client.HTTPConnection("127.0.0.1", PORT, timeout=30)
+    headers = {
+        "content-type": "application/json",
+        "origin": f"http://127.0.0.1:{PORT}",
+        "idempotency-key": str(uuid.uuid4()),
+        "cookie": cookie,
+    }
+    connection.request("POST", f"/_calls/{route}", json.dumps(arguments), headers)
+    reply = connection.getresponse()
+    body = reply.read()
+    assert reply.status < 300, (route, reply.status, body)
+    cookie = (reply.getheader("set-cookie") or cookie).split(";")[0]
+    return json.loads(body) if body else None
+
+
+def timed(route, **arguments):
+    start = time.monotonic()
+    answer = call(route, **arguments)
+    seconds = time.monotonic() - start
+    print(f"{route}: {seconds * 1000:.0f} ms")
+    assert seconds < SLOWEST_READ, route
+    return answer
+
+
+def sign_in():
+    for _ in range(200):
+        try:
+            return call("account/sign_in", email="manager@example.com", password="a-password")
+        except ConnectionError:
+            time.sleep(0.1)
+    raise SystemExit("the server didn't start")
+
+
+def log_failures(equipment_id, draws):
+    """Logs 100 failures in the past 350 days, and returns the minutes that they cover."""
+    down = set()
+    for count in range(100):
+        start = NOW - (100 - count) * 5000 * MINUTE + draws.randrange(2000) * MINUTE
+        length = draws.randrange(1, 2500)
+        times = {"failed_at": start.isoformat(), "repaired_at": (start + length * MINUTE).isoformat()}
+        call("failures/report", equipment_id=equipment_id, seen=count, entered=times)
+        down.update(start + minute * MINUTE for minute in range(length))
+    call("failures/report", equipment_id=equipment_id, seen=100, entered={})
+    return down
+
+
+def check():
+    sign_in()
+    call("building/set_rate", seen=[], rate="6.00", effective="always")
+    call("apartments/add_floors", first=1, last=60, doors="A B C D E F G H J K")
+    homes = call("apartments/list")
+    last_month = NOW.replace(day=1) - dt.timedelta(days=1)
+
+    # Each zone of twelve floors has two pumps and two boilers.
+    draws, expected = random.Random(1), []
+    for zone in range(5):
+        ids = [home["id"] for home in homes[zone * 120 : (zone + 1) * 120]]
+        lost = set()
+        for service in ["water", "heat"]:
+            pair = []
+            for side in "AB":
+                details = {"name": f"{service} {zone}{side}", "homes": ids}
+                added = call("equipment/add", details=details, service=service, effective="always")
+                pair.append(log_failures(added, draws))
+            lost |= pair[0] & pair[1]
+        expected += [sum((at.year, at.month) == (last_month.year, last_month.month) for at in lost)] * 120
+
+    account = timed("credits/for_month", month=f"{last_month:%Y-%m}")
+    assert [row["figures"]["lost"] for row in account["rows"]] == expected
+    assert round(float(account["total"]) * 10) == sum(expected) > 0
+
+    manager_id = call("people/list")[0]["id"]
+    call("tenancies/move_in", tenant_id=manager_id, apartment_id=homes[0]["id"], first_day="1990-01-01")
+    assert timed("my_home/current")["services"][0]["status"] == "out"
+    assert len(timed("board/current")["jobs"][0]["restores"]) == 120
+    assert len(timed("logbook/list")) == 2020
+    timed("apartments/list")
+
+
+settings = {"ADMIN_EMAIL": "manager@example.com", "ADMIN_PASSWORD": "a-password"}
+server = subprocess.Popen([os.environ["PROGRAM"]], env=os.environ | settings, stderr=subprocess.DEVNULL)
+try:
+    check()
+finally:
+    server.terminate()
+    server.wait()
