@@ -25,3 +25,21 @@ Failures:
 - Nothing fails or is repaired in the future, or is repaired before it failed.
 - Every change to a failure is recorded with who made it, and that record is never changed.
 - The repair that's recommended restores at least as many homes as any other.
+
+## Other rules that a user would notice
+- All times are the tower's, in whole minutes. Until a manager chooses a time zone, that's UTC. If the clocks showed a time twice, a failure takes the earlier one and a repair the later.
+- A home's credit is rounded once a month, and half a cent goes up. Each tenant's part is rounded by itself, so the parts may be a cent off the whole.
+- A home that has no equipment listed for a service can't lose that service.
+- A backup counts like any other piece. Calling it one only changes its label.
+- When a second report joins a failure, the earlier of the two starts stands. Any other report that would overlap a logged failure is refused.
+- If a repair is logged while someone's report form is open, their report is stopped once, since it's probably about the same breakdown.
+- A failure's start can't be set to more than 360 days ago.
+- Correcting or withdrawing a failure takes a reason. A withdrawn failure stays in the log, earns nothing and can't be changed.
+- Of two repairs that restore as many homes, the one that has waited longer comes first. One that restores none isn't recommended.
+- A change to the hourly credit or to a piece's homes starts now, on an earlier day, or at the start, which means the end of the last closed month. It replaces any change after that time. None can be set for the future.
+- Equipment earns credits only for the time that it's listed as supplying a home. The form for a new piece suggests "From the start" until any failure has been logged, and then "From now on".
+- Equipment can't be deleted or switched to the other service. It's retired by giving it no homes. While it's down, it can't be taken off a home that has nothing else, except by a correction that's dated back.
+- No two apartments have the same number, and no two pieces of equipment the same name. An apartment can't be removed while it has a tenancy, past or present, or any time without service.
+- Someone who moves out keeps seeing the credits for their own days. A tenancy's dates can be corrected even in a closed month, which changes what that tenant sees but not what the home earned.
+- A month can be closed once it's over, which closes the earlier ones too and fixes the time zone and the currency. Only the latest closing can be undone.
+- The sample tower can only be loaded before any apartment, equipment or hourly credit is listed, and can't be removed.

@@ -9,8 +9,8 @@ import ./helpers {
   Scene, add_equipment, at, day, first_failure, home_ids, log_failure, move_in, small_tower, tenant,
 }
 import ./main { play }
-import ./people { id_of, invited }
 import ./my_home
+import ./people { id_of, invited }
 import ./tenancies
 
 // This fails if a user can see or change what's another's, or use what's only for staff. It finds

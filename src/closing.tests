@@ -5,8 +5,8 @@ import ./helpers {
   Scene, add_equipment, busy_february, change_homes, credits_for, day, february, first_failure,
   log_failure, march, set_credit, set_time_zone, tenant,
 }
-import ./main { play }
 import ./logbook
+import ./main { play }
 
 fn approval(manager: TestClient, month: YearMonth) -> Seen<Approval> {
   rows = manager.send(Server.credits.for_month(month)).rows

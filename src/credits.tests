@@ -2,13 +2,13 @@ import calls { Seen }
 import test_tabs { css }
 import time { Date }
 import server/scenarios { kill, start, wait }
+import ./failures
 import ./helpers {
   Scene, add_equipment, busy_february, change_homes, credits_for, february, first_failure,
   log_failure, march, set_credit, set_time_zone, small_tower,
 }
-import ./main { play }
 import ./logbook
-import ./failures
+import ./main { play }
 
 test "a month's table has each home's real time without service" with scenarios, test_tabs {
   play(() => {

@@ -4,12 +4,12 @@ import fields
 import unicode
 import server/backend { Now, Staff, Tx, User }
 import ./access
+import ./calendar
 import ./effective { Effective }
 import ./state { Equipment, Name, Place, State }
 import ./supply { Service }
 import ./timeline { Timeline }
 import ./tower { Home, Tower }
-import ./calendar
 
 pub data Listing {
   key id: Text,

@@ -2,8 +2,8 @@ import tasks
 import server/scenarios { kill, start, wait }
 import ./account { joined }
 import ./helpers { Scene, at, first_failure, log_failure, report_now, small_tower, superintendent }
-import ./main { play }
 import ./logbook
+import ./main { play }
 
 test "of several superintendents who report at once, just one opens a failure" with scenarios {
   play(() => {

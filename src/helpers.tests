@@ -5,8 +5,8 @@ import zone { LocalTime }
 import server/scenarios { TestClient }
 import ./account { signed_in }
 import ./apartments
-import ./building { Details, Rate }
 import ./board
+import ./building { Details, Rate }
 import ./credits
 import ./effective { Effective }
 import ./equipment

@@ -1,13 +1,13 @@
 import test_tabs { css }
 import server/scenarios { TestClient, wait }
 import ./account { joined }
+import ./failures
 import ./helpers {
   Scene, busy_february, february, first_failure, log_failure, move_in, move_out, small_tower,
   tenant,
 }
 import ./main { play }
 import ./people { id_of }
-import ./failures
 
 fn february_credit(client: TestClient, stay_id: Text? = none) -> Text {
   client.send(Server.my_home.current(stay_id, february))?.statement.figures.credit.text()

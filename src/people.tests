@@ -1,11 +1,11 @@
 import test_tabs { open_tab }
 import server/scenarios { TestClient, anonymous, checkpoint }
 import ./account { mailed_code, signed_in }
+import ./apartments
 import ./main { play }
 import ./people
 import ./reset
 import ./roles { Role }
-import ./apartments
 
 // Returns someone whom the manager has invited, and their account's id.
 pub fn invited(name: Str, role: Role = :tenant) -> (TestClient, Text) {

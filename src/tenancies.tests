@@ -1,11 +1,11 @@
 import test_tabs { css }
 import time
 import server/scenarios
+import ./credits
 import ./helpers { busy_february, day, home_ids, move_in, move_out, small_tower, tenant }
+import ./homes
 import ./main { play }
 import ./people { invited }
-import ./credits
-import ./homes
 
 test "a manager moves someone in, moves them out, and then takes it back"
     with scenarios, test_tabs {

@@ -2,7 +2,6 @@
 import calls { CallError }
 import router
 import site
-import ./layout { Layout, Lobby }
 import ./account_screen
 import ./apartment_screen
 import ./apartments_screen
@@ -12,6 +11,7 @@ import ./equipment_forms
 import ./equipment_screen
 import ./failure_screen
 import ./home_screen
+import ./layout { Layout, Lobby }
 import ./log_screen
 import ./people_screen
 import ./reset_screens
