@@ -14,6 +14,7 @@ pub data Repair { breakdown: Breakdown, restores: List<Text> }
 // longest.
 pub fn rank(breakdowns: [Breakdown], homes: [HomeSupply], now: Minute) -> List<Repair> {
   claim result.size == breakdowns.size
+  claim every repair in result { breakdowns.has(repair.breakdown) }
   claim every repair in result {
     repair.restores.size == homes.count(home => is_restored(home, repair.breakdown, now))
   }

@@ -35,54 +35,63 @@ pub State is saved_state.Stored {
     kept_crew = tx.keeps_rule("only the crew can log a failure", is_crew or is_same_log)
     proved require kept_crew
 
-    is_recorded = logs.all_changes(before.logs, (id, _, _) => {
-      history.count_under(id) > before.history.count_under(id)
-    })
-
-    tx.guard_rule("each change to a failure is recorded", is_recorded)
-
     is_signed = history.all_new_values(before.history, it => it.author_id, id => id == tx.user_id)
     is_fixed = history.all_old_rows(before.history, _ => false)
     kept_history = tx.keeps_rule("the history is signed, and never changed", is_signed and is_fixed)
     proved require kept_history
 
-    // A time that's there already is let through, in case the server's clock has been put back.
-    is_in_the_past = logs.all_changes(before.logs, (_, old_log, new_log) => {
-      limit = max(calendar.minute_of(tx.now), old_log?.latest_time() else 0)
-      (new_log?.latest_time() else 0) <= limit
-    })
-
-    tx.guard_rule("nothing fails or is repaired in the future", is_in_the_past)
-
-    // The mutations leave these refusals to the rules, so that none of them can forget one.
-    has_no_tenants = apartments.all_changes(before.apartments, (id, _, _) => {
-      apartments.has(id) or not tenancies.all().values().any(stored => {
-        stored.read(private_rows.read_as(stored.owner))?.apartment_id == id
-      })
-    })
-
-    tx.guard_rule(
-      "an apartment with tenants isn't removed",
-      has_no_tenants,
-      message: "Someone lives here or has lived here, so it can't be removed.",
-    )
-
-    has_no_credit = apartments.all_changes(before.apartments, (id, _, _) => {
-      apartments.has(id) or not Tower(before, tx.now).has_lost_service(id)
-    })
-
-    tx.guard_rule(
-      "an apartment that has lost service isn't removed",
-      has_no_credit,
-      message: "It has gone without service, so it stays on the books.",
-    )
-
-    tx.guard_rule(
-      "a closed month's credits don't change",
-      keeps_closed_months(before, after),
-      message: "That would change a month that has been closed. A manager can reopen it, under Credits.",
-    )
+    guard_the_log(before, after, edit tx)
+    guard_the_books(before, after, edit tx)
   }
+}
+
+fn guard_the_log(before: State, after: State, edit tx: saved_state.Tx) {
+  State { logs, history, .. } = after
+  is_recorded = logs.all_changes(before.logs, (id, _, _) => {
+    history.count_under(id) > before.history.count_under(id)
+  })
+
+  tx.guard_rule("each change to a failure is recorded", is_recorded)
+
+  // A time that's there already is let through, in case the server's clock has been put back.
+  is_in_the_past = logs.all_changes(before.logs, (_, old_log, new_log) => {
+    limit = max(calendar.minute_of(tx.now), old_log?.latest_time() else 0)
+    (new_log?.latest_time() else 0) <= limit
+  })
+
+  tx.guard_rule("nothing fails or is repaired in the future", is_in_the_past)
+}
+
+// The mutations leave these refusals to the rules, so that none of them can forget one.
+fn guard_the_books(before: State, after: State, edit tx: saved_state.Tx) {
+  State { apartments, tenancies, .. } = after
+  has_no_tenants = apartments.all_changes(before.apartments, (id, _, _) => {
+    apartments.has(id) or not tenancies.all().values().any(stored => {
+      stored.read(private_rows.read_as(stored.owner))?.apartment_id == id
+    })
+  })
+
+  tx.guard_rule(
+    "an apartment with tenants isn't removed",
+    has_no_tenants,
+    message: "Someone lives here or has lived here, so it can't be removed.",
+  )
+
+  has_no_credit = apartments.all_changes(before.apartments, (id, _, _) => {
+    apartments.has(id) or not Tower(before, tx.now).has_lost_service(id)
+  })
+
+  tx.guard_rule(
+    "an apartment that has lost service isn't removed",
+    has_no_credit,
+    message: "It has gone without service, so it stays on the books.",
+  )
+
+  tx.guard_rule(
+    "a closed month's credits don't change",
+    keeps_closed_months(before, after),
+    message: "That would change a month that has been closed. A manager can reopen it, under Credits.",
+  )
 }
 
 // Compares everything that a credit is worked out from, for the time that's closed.
