@@ -125,3 +125,24 @@ test "a form that was open during the whole failure is stopped once" with scenar
     expect ranking(manager) == ["Boiler: 5"]
   })
 }
+
+test "each card has its own count and its latest note, and each piece its state"
+    with scenarios, test_tabs {
+  play(() => {
+    Scene { manager, pump, backup, boiler } = small_tower()
+    tab = manager.open_tab("/board")
+    _ = report_now(manager, boiler)
+    wait(5s)
+    expect tab.texts(css(".pieces small")) == ["Running", "Running", "Down"]
+
+    for id in [pump, copy backup] { _ = report_now(manager, id) }
+    for note in ["Looking at it", "It needs a seal"] {
+      manager.send(Server.failures.add_note(first_failure(backup), note))
+    }
+
+    wait(5s)
+    expect tab.texts(css(".effect"))[2]
+      == "Repairing it restores water to 2 homes on floor 1, though 1 would still have no heat."
+    expect tab.texts(css("blockquote")) == ["It needs a seal"]
+  })
+}

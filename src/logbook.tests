@@ -1,7 +1,10 @@
 import calls { Edit, Seen }
 import test_tabs { css }
 import server/scenarios { wait }
-import ./helpers { Scene, at, first_failure, log_failure, small_tower, superintendent }
+import ./account { signed_in }
+import ./helpers {
+  Scene, at, first_failure, log_failure, report_now, set_time_zone, small_tower, superintendent,
+}
 import ./main { play }
 
 test "the log lists each failure, newest first" with scenarios, test_tabs {
@@ -80,5 +83,22 @@ test "a repair can be logged from the failure's own screen" with scenarios, test
     tab.type("When it was repaired", "2027-03-01T08:20")
     tab.click("Log the repair")
     expect tab.texts(css(".stats dd")) == ["Mar 1, 6:00 AM", "Mar 1, 8:20 AM", "2h 20m"]
+  })
+}
+
+// Sydney's clocks go back from 3:00 to 2:00 at 16:00 UTC on April 3.
+test "correcting a repair doesn't move a start that's in the repeated hour" with scenarios {
+  play(() => {
+    scene = small_tower()
+    set_time_zone(scene.manager, "Australia/Sydney")
+    wait(24h * 33 + 7h + 10m)
+    manager = signed_in("manager")
+    _ = report_now(manager, scene.pump)
+    wait(2h)
+
+    seen = Times { failed_at: at("04-04 02:10"), repaired_at: none }
+    change = Edit.of(seen, Times { ..seen, repaired_at: at("04-04 02:40") })
+    _ = manager.send(Server.failures.correct(first_failure(scene.pump), change, "It was reset"))
+    expect manager.send(Server.logbook.story(scene.pump, 0)).entry.minutes == 30
   })
 }
