@@ -13,14 +13,30 @@ pub data Repair { breakdown: Breakdown, restores: List<Text> }
 // Puts the repair that restores the most homes first. In a tie, that's the one that has waited
 // longest.
 pub fn rank(breakdowns: [Breakdown], homes: [HomeSupply], now: Minute) -> List<Repair> {
+  // Each breakdown is listed once, with just the homes that its repair would restore.
   claim result.size == breakdowns.size
   claim every repair in result { breakdowns.has(repair.breakdown) }
+  claim is_permutation(result.map(repair => repair.breakdown), breakdowns)
+  claim every repair in result {
+    repair.restores
+      == homes.filter(home => is_restored(home, repair.breakdown, now)).map(home => home.home_id)
+  }
+
   claim every repair in result {
     repair.restores.size == homes.count(home => is_restored(home, repair.breakdown, now))
   }
 
   claim every other in breakdowns {
     result[0].restores.size >= homes.count(home => is_restored(home, other, now))
+  }
+
+  // The whole list is in order, and not just its top.
+  claim every j, later in result {
+    every earlier in result[..j] {
+      earlier.restores.size > later.restores.size
+        or (earlier.restores.size == later.restores.size
+          and earlier.breakdown.since <= later.breakdown.since)
+    }
   }
 
   var repairs = breakdowns.map(breakdown => Repair {
