@@ -83,7 +83,7 @@ pub fn HomeClock.outages(self, period: Span) -> List<Outage> {
   found
 }
 
-spec fn is_lost(sources: [Source], minute: Int) -> Bool {
+pub spec fn is_lost(sources: [Source], minute: Int) -> Bool {
   is_without(sources, :water, minute) or is_without(sources, :heat, minute)
 }
 
@@ -130,7 +130,7 @@ pub fn HomeClock.read(self, period: Span) -> Reading {
 }
 
 // What one minute earns, in sixtieths of a cent.
-spec fn HomeClock.earned_in(self, minute: Int) -> Int {
+pub spec fn HomeClock.earned_in(self, minute: Int) -> Int {
   if is_lost(@sources, minute) { @rates.at(minute) else 0 } else { 0 }
 }
 

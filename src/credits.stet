@@ -4,6 +4,7 @@ import time { YearMonth }
 import server/backend { Now, Staff }
 import ./figures { Figures }
 import ./money { Currency, Money }
+import ./owed
 import ./state { State }
 import ./tenancies { Dates }
 import ./tower { Standing, Tower }
@@ -28,6 +29,21 @@ export query for_month(manager: Staff, db: State, now: Now, month: YearMonth?) -
 }
 
 pub fn account_of(db: State, manager: Staff, now: Moment, asked: YearMonth?) -> MonthAccount {
+  claim result.month == (asked else db.calendar(now).this_month())
+
+  // Each apartment has one row, with what it has lost and earned so far in that month.
+  spec so_far = db.calendar(now).month(result.month).within(db.calendar(now).past())
+  claim every row in result.rows { owed.is_reading(row.figures.reading(), db, row.id, so_far) }
+  claim every row in result.rows { db.apartments.row(row.id)?.label == row.label }
+  claim result.rows.size == db.apartments.size()
+  claim every id: Text {
+    if db.apartments.row(id) is not none {
+      any row in result.rows { row.id == id }
+    }
+  }
+
+  claim result.total.units == result.rows.sum(row => row.figures.credit.units)
+
   whole = Tower(db, now)
   this_month = whole.calendar.this_month()
   month = asked else this_month
@@ -38,7 +54,7 @@ pub fn account_of(db: State, manager: Staff, now: Moment, asked: YearMonth?) -> 
     id: home.id,
     label: home.label,
     tenants: leases.filter(it => it.apartment_id == home.id).map(it => it.tenant).join(", "),
-    figures: Figures(whole.clock(home.id, period).read(period)),
+    figures: Figures(whole.read(home.id, period)),
   })
 
   total = figures.total_credit(rows.map(row => row.figures))

@@ -9,4 +9,8 @@ pub fn Figures.new(reading: Reading) -> Figures {
   Figures { water, heat, lost, credit: Money.units(cents) }
 }
 
+pub spec fn Figures.reading(self) -> Reading {
+  Reading { water: @water, heat: @heat, lost: @lost, cents: @credit.units }
+}
+
 pub fn total_credit(all: [Figures]) -> Money { Money.units(all.sum(it => it.credit.units)) }

@@ -2,8 +2,9 @@
 import time { YearMonth }
 import extra/text_order
 import ./calendar { Calendar }
-import ./clock { CentsPerHour, HomeClock }
+import ./clock { CentsPerHour, HomeClock, Reading }
 import ./failure_log { FailureLog }
+import ./owed
 import ./span { Minute, Span }
 import ./state { Equipment, State }
 import ./supply { Service, Source }
@@ -21,9 +22,31 @@ pub type Tower {
   pub readonly machines: List<Machine>,
   closed_until: Minute,
   rates: Timeline<CentsPerHour>,
+  pub readonly saved: ProofOnly<State>,  // What it was gathered from, for the claims.
+}
+  claim @rates == @saved.rates and @closed_until == @saved.closed_until()
+  claim every machine in @machines { machine.is_as_saved(@saved) }
+  claim every id: Text {
+    if @saved.equipment.row(id) is not none {
+      any machine in @machines { machine.id == id }
+    }
+  }
+
+spec fn Machine.is_as_saved(self, db: State) -> Bool {
+  identical(db.equipment.row(@id), some(@equipment))
+    and identical(@log, db.logs.row(@id) else FailureLog {})
 }
 
 pub fn Tower.new(db: State, now: Moment) -> Tower {
+  claim identical(result.saved, db) and identical(result.calendar, db.calendar(now))
+  claim every home in result.homes { db.apartments.row(home.id)?.label == home.label }
+  claim result.homes.size == db.apartments.size()
+  claim every id: Text {
+    if db.apartments.row(id) is not none {
+      any home in result.homes { home.id == id }
+    }
+  }
+
   var homes = db.apartments.all().map(row => {
     apartment = row.value()
     Home { id: row.key(), label: apartment.label, floor: apartment.floor }
@@ -31,6 +54,12 @@ pub fn Tower.new(db: State, now: Moment) -> Tower {
 
   var machines = db.equipment.all()
     .map(row => Machine { id: row.key(), equipment: row.value(), log: db.log_of(row.key()) })
+  prove every id: Text {
+    if db.equipment.row(id) is not none {
+      any machine in machines { machine.id == id }
+    }
+  }
+
   homes.sort_by(home => (home.floor, text_order.sort_key(home.label)))
   machines.sort_by(it => (Int(it.equipment.service), text_order.sort_key(it.equipment.name)))
   Tower {
@@ -39,6 +68,7 @@ pub fn Tower.new(db: State, now: Moment) -> Tower {
     machines,
     closed_until: db.closed_until(),
     rates: db.rates,
+    saved: proof_only(db),
   }
 }
 
@@ -46,30 +76,61 @@ pub fn Tower.machine(self, id: Str) -> read Machine? { @machines.first_where(it 
 
 // The equipment that has ever supplied this home, with its failures cut down to `period`.
 fn Tower.sources(self, home_id: Str, period: Span) -> List<Source> {
-  @machines.filter_map(machine => {
-    connected = machine.equipment.homes.map(ids => ids.has(home_id))
-    if not connected.changes.any(change => change.value) { return none }
-    failures = machine.log.spans_in(period)
-    some(Source {
-      equipment_id: machine.id,
-      service: machine.equipment.service,
-      connected,
-      failures,
-    })
-  })
+  claim owed.are_sources(result, @saved, home_id, period)
+
+  @machines.filter_map(machine => machine.source_for(home_id, period))
+}
+
+fn Machine.source_for(self, home_id: Str, period: Span) -> Source? {
+  claim if result is none {
+    every minute: Int { not @supplies(home_id, minute) }
+  }
+
+  claim if result is some(source) {
+    source.equipment_id == @id and source.service == @equipment.service and every minute: Int {
+      (source.connected.at(minute) == true) == @supplies(home_id, minute)
+        and source.is_down(minute) == (period.has(minute) and @log.is_down(minute))
+    }
+  }
+
+  connected = @equipment.homes.map(ids => ids.has(home_id))
+  if not connected.changes.any(change => change.value) { return none }
+  Source {
+    equipment_id: @id,
+    service: @equipment.service,
+    connected,
+    failures: @log.spans_in(period),
+  }
 }
 
 pub fn Tower.sources_now(self, home_id: Str) -> List<Source> {
+  claim owed.are_sources(result, @saved, home_id, Span {
+    start: @calendar.now,
+    end: @calendar.now + 1,
+  })
+
   @sources(home_id, Span { start: @calendar.now, end: @calendar.now + 1 })
 }
 
 // This clock is only right within `period`.
 pub fn Tower.clock(self, home_id: Str, period: Span) -> HomeClock {
+  claim owed.are_sources(result.sources, @saved, home_id, period) and result.rates == @saved.rates
+
   HomeClock { sources: @sources(home_id, period), rates: @rates }
 }
 
+pub fn Tower.read(self, home_id: Str, period: Span) -> Reading {
+  claim owed.is_reading(result, @saved, home_id, period)
+
+  clock = @clock(home_id, period)
+  proof owed.totals_agree(clock, @saved, home_id, period)
+  clock.read(period)
+}
+
 pub fn Tower.has_lost_service(self, home_id: Str) -> Bool {
-  @clock(home_id, @calendar.past()).read(@calendar.past()).lost > 0
+  claim result == any minute in 0..@calendar.now { owed.is_lost(@saved, home_id, minute) }
+
+  @read(home_id, @calendar.past()).lost > 0
 }
 
 // Whether a month's credits can still change.

@@ -1,0 +1,111 @@
+// What the saved rows say that a home has lost and is owed, one minute at a time. None of this
+// runs. It's what the claims hold the code to, so it reads the rows itself, and mustn't call the
+// code that gathers them.
+import ./clock { HomeClock, Reading }
+import ./span { Minute, Span, forever }
+import ./state { State }
+import ./supply { Service, Source }
+
+pub spec fn supplies(
+  db: State,
+  equipment_id: Text,
+  home_id: Str,
+  service: Service,
+  minute: Int,
+) -> Bool {
+  db.equipment.row(equipment_id) is some(piece)
+    and piece.service == service
+    and piece.homes.at(minute) is some(ids)
+    and ids.has(home_id)
+}
+
+pub spec fn is_down(db: State, equipment_id: Text, minute: Int) -> Bool {
+  db.logs.row(equipment_id) is some(log) and any failure in log.failures {
+    not failure.is_withdrawn and failure.start <= minute < (failure.repaired else forever)
+  }
+}
+
+// A home loses a service only while all the equipment that supplies it is down.
+pub spec fn is_without(db: State, home_id: Str, service: Service, minute: Int) -> Bool {
+  (any id: Text { supplies(db, id, home_id, service, minute) }) and every id: Text {
+    if supplies(db, id, home_id, service, minute) { is_down(db, id, minute) }
+  }
+}
+
+pub spec fn is_lost(db: State, home_id: Str, minute: Int) -> Bool {
+  is_without(db, home_id, :water, minute) or is_without(db, home_id, :heat, minute)
+}
+
+// In sixtieths of a cent.
+pub spec fn earned_in(db: State, home_id: Str, minute: Int) -> Int {
+  if is_lost(db, home_id, minute) { db.rates.at(minute) else 0 } else { 0 }
+}
+
+// Whether this is what the home lost and earned in `period`. Only one reading is.
+pub spec fn is_reading(reading: Reading, db: State, home_id: Str, period: Span) -> Bool {
+  minutes = range_list(period.start, period.end)
+  reading.water == minutes.count(minute => is_without(db, home_id, :water, minute))
+    and reading.heat == minutes.count(minute => is_without(db, home_id, :heat, minute))
+    and reading.lost == minutes.count(minute => is_lost(db, home_id, minute))
+    and -30 < reading.cents * 60 - minutes.sum(minute => earned_in(db, home_id, minute)) <= 30
+}
+
+// ## Sources
+
+// Whether these are just the home's equipment, each with its own failures in `period` and no
+// others.
+pub spec fn are_sources(sources: [Source], db: State, home_id: Str, period: Span) -> Bool {
+  (every source in sources { is_source(source, db, home_id, period) }) and every id: Text {
+    every service: Service {
+      every minute: Int {
+        if supplies(db, id, home_id, service, minute) {
+          any source in sources { source.equipment_id == id }
+        }
+      }
+    }
+  }
+}
+
+pub spec fn is_source(source: Source, db: State, home_id: Str, period: Span) -> Bool {
+  id = source.equipment_id
+  every minute: Int {
+    source.is_down(minute) == (period.has(minute) and is_down(db, id, minute))
+      and every service: Service {
+        source.supplies(service, minute) == supplies(db, id, home_id, service, minute)
+      }
+  }
+}
+
+pub proof fn sources_agree(
+  sources: [Source],
+  db: State,
+  home_id: Str,
+  period: Span,
+  service: Service,
+  minute: Minute,
+) {
+  require are_sources(sources, db, home_id, period) and period.has(minute)
+  claim supply.is_without(sources, service, minute) == is_without(db, home_id, service, minute)
+}
+
+// A clock that's given the right sources and rates adds up the right minutes.
+pub proof fn totals_agree(home: HomeClock, db: State, home_id: Str, period: Span) {
+  require are_sources(home.sources, db, home_id, period) and home.rates == db.rates
+
+  spec minutes = range_list(period.start, period.end)
+  claim minutes.count(m => supply.is_without(home.sources, :water, m))
+    == minutes.count(m => is_without(db, home_id, :water, m))
+  claim minutes.count(m => supply.is_without(home.sources, :heat, m))
+    == minutes.count(m => is_without(db, home_id, :heat, m))
+  claim minutes.count(m => clock.is_lost(home.sources, m))
+    == minutes.count(m => is_lost(db, home_id, m))
+  claim minutes.sum(m => home.earned_in(m)) == minutes.sum(m => earned_in(db, home_id, m))
+
+  prove every minute in period.start..period.end {
+    supply.is_without(home.sources, :water, minute) == is_without(db, home_id, :water, minute)
+      and supply.is_without(home.sources, :heat, minute) == is_without(db, home_id, :heat, minute)
+  } by {
+    sources_agree(home.sources, db, home_id, period, :water, minute)
+    sources_agree(home.sources, db, home_id, period, :heat, minute)
+  }
+}
