@@ -7,10 +7,11 @@ import time { YearMonth }
 import server/backend { Staff, Tx, User }
 import server/private_rows { Private }
 import ./calendar { Calendar }
-import ./clock { HomeClock }
+import ./clock { Outage }
 import ./failure_log { FailureLog }
 import ./figures { Figures }
 import ./money { Currency }
+import ./owed
 import ./roles { Role }
 import ./span { Minute, Span, forever }
 import ./state { State, Tenancy }

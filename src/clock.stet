@@ -19,7 +19,7 @@ pub fn Condition.lacks(self, service: Service) -> Bool {
   if service is :water { @lacks_water } else { @lacks_heat }
 }
 
-fn HomeClock.condition(self, minute: Int) -> Condition {
+pub fn HomeClock.condition(self, minute: Int) -> Condition {
   claim result.lacks_water == is_without(@sources, :water, minute)
   claim result.lacks_heat == is_without(@sources, :heat, minute)
   claim result.rate == (@rates.at(minute) else 0)
@@ -49,6 +49,7 @@ fn HomeClock.steady_span(self, start: Minute, limit: Minute) -> Span {
   require start < limit
   claim start == result.start < result.end <= limit
   claim every minute in start..result.end { @condition(minute) == @condition(start) }
+  claim result.end == limit or @condition(result.end) != @condition(start)
 
   condition = @condition(start)
   var end = @next_change(start, limit)
@@ -73,6 +74,12 @@ pub fn HomeClock.outages(self, period: Span) -> List<Outage> {
     every minute in outage.span.start..outage.span.end { @condition(minute) == outage.condition }
   }
 
+  // One ends only where the home's condition changes, so its ends give nothing else away.
+  claim every outage in result {
+    period.start <= outage.span.start < outage.span.end <= period.end
+      and (outage.span.end == period.end or @condition(outage.span.end) != outage.condition)
+  }
+
   var found = List<Outage>(), at = period.start
   while at < period.end {
     (span, condition) = (@steady_span(at, period.end), @condition(at))
@@ -81,6 +88,19 @@ pub fn HomeClock.outages(self, period: Span) -> List<Outage> {
   }
 
   found
+}
+
+pub fn HomeClock.first_loss(self, period: Span) -> Minute? {
+  claim if result is some(first) { period.has(first) and is_lost(@sources, first) }
+  claim every minute in period.start..(result else period.end) { not is_lost(@sources, minute) }
+
+  var at = period.start
+  while at < period.end {
+    if @condition(at).is_lost() { return at }
+    at = @next_change(at, period.end)
+  }
+
+  none
 }
 
 pub spec fn is_lost(sources: [Source], minute: Int) -> Bool {

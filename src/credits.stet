@@ -54,7 +54,7 @@ pub fn account_of(db: State, manager: Staff, now: Moment, asked: YearMonth?) -> 
     id: home.id,
     label: home.label,
     tenants: leases.filter(it => it.apartment_id == home.id).map(it => it.tenant).join(", "),
-    figures: Figures(whole.read(home.id, period)),
+    figures: Figures(whole.reading(home.id, period)),
   })
 
   total = figures.total_credit(rows.map(row => row.figures))

@@ -9,9 +9,11 @@ pub check HomePass {
   pub readonly span: Span,
   pub readonly is_current: Bool,
   pub readonly currency: Currency,
-  home_id: Text,
+  pub readonly home_id: Text,
   tower: Frozen<Tower>,
 }
+
+pub spec fn HomePass.saved(self) -> State { @tower.saved }
 
 fn pass_for(db: State, tower: Frozen<Tower>, home_id: Str, span: Span) -> HomePass {
   apartment = db.apartments.get(home_id) else fail calls.not_found("There's no such apartment.")
@@ -40,22 +42,38 @@ pub fn HomePass.calendar(self) -> read Calendar { @tower.calendar }
 
 pub fn HomePass.standing(self, month: YearMonth) -> Standing { @tower.standing(month) }
 
-// This clock has no failures from outside `period`, or from outside the pass's span.
-pub fn HomePass.clock(self, period: Span) -> HomeClock {
-  @tower.clock(@home_id, period.within(@span))
+pub fn HomePass.outages(self, period: Span) -> List<Outage> {
+  claim owed.are_outages(result, @saved(), @home_id, period.within(@span))
+
+  @tower.outages(@home_id, period.within(@span))
 }
 
 pub fn HomePass.figures(self, month: YearMonth) -> Figures {
-  period = @tower.calendar.month(month).within(@span)
-  Figures(@clock(period).read(period))
+  claim owed.is_reading(
+    result.reading(),
+    @saved(),
+    @home_id,
+    @calendar().month(month).within(@span),
+  )
+
+  Figures(@tower.reading(@home_id, @tower.calendar.month(month).within(@span)))
 }
 
-// The first minute in which any of the home's equipment was down.
-pub fn HomePass.first_failure(self) -> Minute? {
-  @clock(@span).sources.flat_map(source => source.failures.map(failure => failure.start)).min()
+pub fn HomePass.first_loss(self) -> Minute? {
+  claim if result is some(first) { @span.has(first) and owed.is_lost(@saved(), @home_id, first) }
+  claim every minute in @span.start..(result else @span.end) {
+    not owed.is_lost(@saved(), @home_id, minute)
+  }
+
+  @tower.first_loss(@home_id, @span)
 }
 
 pub fn HomePass.status_now(self, service: Service) -> Status? {
+  claim (result is none) == not @is_current
+  claim if result is some(status) {
+    status == owed.status(@saved(), @home_id, service, @calendar().now)
+  }
+
   if not @is_current { return none }
-  supply.status(@tower.sources_now(@home_id), service, @tower.calendar.now)
+  @tower.status_now(@home_id, service)
 }

@@ -64,7 +64,7 @@ fn service_now(pass: HomePass, service: Service) -> ServiceNow? {
 // Goes back through the outages for as long as they run into each other.
 fn running(pass: HomePass, service: Service) -> Running {
   var start = pass.span.end
-  for outage in pass.clock(pass.span).outages(pass.span).reversed() {
+  for outage in pass.outages(pass.span).reversed() {
     if outage.span.end != start or not outage.condition.lacks(service) { break }
     start = outage.span.start
   }

@@ -1,10 +1,10 @@
 // What the saved rows say that a home has lost and is owed, one minute at a time. None of this
 // runs. It's what the claims hold the code to, so it reads the rows itself, and mustn't call the
 // code that gathers them.
-import ./clock { HomeClock, Reading }
+import ./clock { Condition, HomeClock, Outage, Reading }
 import ./span { Minute, Span, forever }
 import ./state { State }
-import ./supply { Service, Source }
+import ./supply { Service, Source, Status }
 
 pub spec fn supplies(
   db: State,
@@ -48,6 +48,42 @@ pub spec fn is_reading(reading: Reading, db: State, home_id: Str, period: Span) 
     and reading.heat == minutes.count(minute => is_without(db, home_id, :heat, minute))
     and reading.lost == minutes.count(minute => is_lost(db, home_id, minute))
     and -30 < reading.cents * 60 - minutes.sum(minute => earned_in(db, home_id, minute)) <= 30
+}
+
+pub spec fn condition(db: State, home_id: Str, minute: Int) -> Condition {
+  Condition {
+    lacks_water: is_without(db, home_id, :water, minute),
+    lacks_heat: is_without(db, home_id, :heat, minute),
+    rate: db.rates.at(minute) else 0,
+  }
+}
+
+// Whether these are the home's lost minutes in `period`, in order, and split just where its
+// condition changes.
+pub spec fn are_outages(outages: [Outage], db: State, home_id: Str, period: Span) -> Bool {
+  (every minute: Int {
+    (any outage in outages { outage.span.has(minute) })
+      == (period.has(minute) and is_lost(db, home_id, minute))
+  })
+    and (every i in 1..outages.size { outages[i - 1].span.end <= outages[i].span.start })
+    and every outage in outages { is_outage(outage, db, home_id, period) }
+}
+
+pub spec fn is_outage(outage: Outage, db: State, home_id: Str, period: Span) -> Bool {
+  Span { start, end } = outage.span
+  period.start <= start < end <= period.end
+    and (end == period.end or condition(db, home_id, end) != outage.condition)
+    and every minute in start..end { condition(db, home_id, minute) == outage.condition }
+}
+
+pub spec fn status(db: State, home_id: Str, service: Service, minute: Int) -> Status {
+  has_any = any id: Text { supplies(db, id, home_id, service, minute) }
+  has_failed = any id: Text {
+    supplies(db, id, home_id, service, minute) and is_down(db, id, minute)
+  }
+
+  if not has_any { return :unsupplied }
+  if is_without(db, home_id, service, minute) { :out } else if has_failed { :reduced } else { :on }
 }
 
 // ## Sources
@@ -104,6 +140,17 @@ pub proof fn totals_agree(home: HomeClock, db: State, home_id: Str, period: Span
   prove every minute in period.start..period.end {
     supply.is_without(home.sources, :water, minute) == is_without(db, home_id, :water, minute)
       and supply.is_without(home.sources, :heat, minute) == is_without(db, home_id, :heat, minute)
+  } by {
+    sources_agree(home.sources, db, home_id, period, :water, minute)
+    sources_agree(home.sources, db, home_id, period, :heat, minute)
+  }
+}
+
+pub proof fn conditions_agree(home: HomeClock, db: State, home_id: Str, period: Span) {
+  require are_sources(home.sources, db, home_id, period) and home.rates == db.rates
+  claim every minute in period.start..period.end {
+    home.condition(minute) == condition(db, home_id, minute)
+      and clock.is_lost(home.sources, minute) == is_lost(db, home_id, minute)
   } by {
     sources_agree(home.sources, db, home_id, period, :water, minute)
     sources_agree(home.sources, db, home_id, period, :heat, minute)

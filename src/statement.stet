@@ -47,11 +47,9 @@ pub data Statement {
 pub fn Statement.new(pass: HomePass, asked: YearMonth?) -> Statement {
   local = pass.calendar()
   last_month = local.month_of(max(pass.span.start, pass.span.end - 1))
-  earliest = min(last_month, local.month_of(pass.first_failure() else pass.span.end))
+  earliest = min(last_month, local.month_of(pass.first_loss() else pass.span.end))
   month = min(asked else last_month, last_month)
-  period = local.month(month).within(pass.span)
-  clock = pass.clock(period)
-  outages = clock.outages(period)
+  outages = pass.outages(local.month(month))
   months = past_months(pass, earliest.through(last_month).reversed())
   Statement {
     month,
@@ -59,7 +57,7 @@ pub fn Statement.new(pass: HomePass, asked: YearMonth?) -> Statement {
     last_month,
     standing: pass.standing(month),
     currency: pass.currency,
-    figures: Figures(clock.read(period)),
+    figures: pass.figures(month),
     lines: outages.map(outage => line_of(pass, outage)),
     days: month.first_day().through(month.last_day()).map(date => day_of(pass, date, outages)),
     total: figures.total_credit(months.map(it => it.figures)),

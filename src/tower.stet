@@ -2,12 +2,12 @@
 import time { YearMonth }
 import extra/text_order
 import ./calendar { Calendar }
-import ./clock { CentsPerHour, HomeClock, Reading }
+import ./clock { CentsPerHour, HomeClock, Outage, Reading }
 import ./failure_log { FailureLog }
 import ./owed
 import ./span { Minute, Span }
 import ./state { Equipment, State }
-import ./supply { Service, Source }
+import ./supply { Service, Source, Status }
 import ./timeline { Timeline }
 
 pub data Home { key id: Text, label: Text, floor: Int }
@@ -113,13 +113,13 @@ pub fn Tower.sources_now(self, home_id: Str) -> List<Source> {
 }
 
 // This clock is only right within `period`.
-pub fn Tower.clock(self, home_id: Str, period: Span) -> HomeClock {
+fn Tower.clock(self, home_id: Str, period: Span) -> HomeClock {
   claim owed.are_sources(result.sources, @saved, home_id, period) and result.rates == @saved.rates
 
   HomeClock { sources: @sources(home_id, period), rates: @rates }
 }
 
-pub fn Tower.read(self, home_id: Str, period: Span) -> Reading {
+pub fn Tower.reading(self, home_id: Str, period: Span) -> Reading {
   claim owed.is_reading(result, @saved, home_id, period)
 
   clock = @clock(home_id, period)
@@ -127,10 +127,35 @@ pub fn Tower.read(self, home_id: Str, period: Span) -> Reading {
   clock.read(period)
 }
 
+pub fn Tower.outages(self, home_id: Str, period: Span) -> List<Outage> {
+  claim owed.are_outages(result, @saved, home_id, period)
+
+  clock = @clock(home_id, period)
+  proof owed.conditions_agree(clock, @saved, home_id, period)
+  clock.outages(period)
+}
+
+pub fn Tower.first_loss(self, home_id: Str, period: Span) -> Minute? {
+  claim if result is some(first) { period.has(first) and owed.is_lost(@saved, home_id, first) }
+  claim every minute in period.start..(result else period.end) {
+    not owed.is_lost(@saved, home_id, minute)
+  }
+
+  clock = @clock(home_id, period)
+  proof owed.conditions_agree(clock, @saved, home_id, period)
+  clock.first_loss(period)
+}
+
+pub fn Tower.status_now(self, home_id: Str, service: Service) -> Status {
+  claim result == owed.status(@saved, home_id, service, @calendar.now)
+
+  supply.status(@sources_now(home_id), service, @calendar.now)
+}
+
 pub fn Tower.has_lost_service(self, home_id: Str) -> Bool {
   claim result == any minute in 0..@calendar.now { owed.is_lost(@saved, home_id, minute) }
 
-  @read(home_id, @calendar.past()).lost > 0
+  @first_loss(home_id, @calendar.past()) is not none
 }
 
 // Whether a month's credits can still change.
