@@ -44,6 +44,11 @@ pub fn log_to_change(db: State, tx: Tx, equipment_id: Str) -> FailureLog {
 
 // A manager may see any home, for all time.
 pub fn managers_pass(db: State, _manager: Staff, now: Moment, home_id: Str) -> HomePass {
+  claim succeeds == (db.apartments.row(home_id) is not none)
+  claim if succeeds {
+    result.is_for(db, now, home_id, Span { start: 0, end: forever })
+  }
+
   pass_for(db, Frozen.of(Tower(db, now)), home_id, Span { start: 0, end: forever })
 }
 
@@ -58,12 +63,64 @@ pub fn all_tenancies(db: State, _manager: Staff) -> List<(Text, Text, Tenancy)> 
 
 // Anyone may see a home for the days that they've lived in it. This gives each tenancy's id too.
 pub fn own_passes(db: State, user: User, now: Moment) -> List<(Text, Tenancy, HomePass)> {
+  // Each pass is for a tenancy of the user's own, and for just its home and its days.
+  claim if succeeds {
+    every (id, tenancy, pass) in result {
+      tenancy_of(db, user, id) == tenancy
+        and pass.is_for(db, now, tenancy.apartment_id, days_of(db, now, tenancy))
+    }
+  }
+
+  // None of their tenancies is left out.
+  claim if succeeds {
+    every id: Text {
+      if tenancy_of(db, user, id) is not none {
+        any (each, _, _) in result { each == id }
+      }
+    }
+  }
+
+  claim succeeds == are_own_homes_listed(db, user)
+
   tower = Frozen.of(Tower(db, now))
-  db.tenancies.all().under(user.id).filter_map(row => {
-    tenancy = try own_tenancy(user, row.value())
+  keys = db.tenancies.all().under(user.id).keys()
+  var passes = List<(Text, Tenancy, HomePass)>()
+  for done, (_, id) in keys {
+    invariant every (each, tenancy, pass) in passes {
+      tenancy_of(db, user, each) == tenancy
+        and pass.is_for(db, now, tenancy.apartment_id, days_of(db, now, tenancy))
+    }
+
+    invariant every (_, earlier) in keys[..done] {
+      tenancy_of(db, user, earlier) is none or any (each, _, _) in passes { each == earlier }
+    }
+
+    stored = db.tenancies.get((user.id, id)) else continue
+    tenancy = own_tenancy(user, stored) else continue
     days = tower.calendar.days(tenancy.first_day, tenancy.last_day)
-    some((row.key().1, copy tenancy, pass_for(db, tower, tenancy.apartment_id, days)))
-  })
+    passes.push((id, tenancy, pass_for(db, tower, tenancy.apartment_id, days)))
+  }
+
+  passes
+}
+
+// The tenancy that's saved as this user's, under this id.
+pub spec fn tenancy_of(db: State, user: User, id: Text) -> Tenancy? {
+  stored = try db.tenancies.row((user.id, id))
+  copy try stored.read(private_rows.read_as(user.id))
+}
+
+// rules.stet keeps this true.
+pub spec fn are_own_homes_listed(db: State, user: User) -> Bool {
+  every id: Text {
+    if tenancy_of(db, user, id) is some(tenancy) {
+      db.apartments.row(tenancy.apartment_id) is not none
+    }
+  }
+}
+
+pub spec fn days_of(db: State, now: Moment, tenancy: Tenancy) -> Span {
+  db.calendar(now).days(tenancy.first_day, tenancy.last_day)
 }
 
 pub fn own_tenancy(user: User, stored: Private<Tenancy>) -> Tenancy? {

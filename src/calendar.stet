@@ -38,6 +38,12 @@ pub fn Calendar.start_of(self, day: Date) -> Minute { minute_of(@zone.start_of_d
 
 // From the start of `first` to the end of `last`, or with no end if that's none.
 pub fn Calendar.days(self, first: Date, last: Date?) -> Span {
+  claim every minute in 0..forever {
+    result.has(minute)
+      == (@start_of(first) <= minute
+        and not (last?.plus_days(1) is some(next_day) and @start_of(next_day) <= minute))
+  }
+
   start = @start_of(first)
   end = if last?.plus_days(1) is some(next_day) { @start_of(next_day) } else { forever }
   Span { start, end: max(start, end) }

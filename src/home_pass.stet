@@ -15,6 +15,18 @@ pub check HomePass {
 
 pub spec fn HomePass.saved(self) -> State { @tower.saved }
 
+// Whether it's for this home and these days, and reads these rows at this time.
+pub spec fn HomePass.is_for(self, db: State, now: Moment, home_id: Str, days: Span) -> Bool {
+  local = db.calendar(now)
+  identical(@saved(), db)
+    and identical(@calendar(), local)
+    and @home_id == home_id
+    and db.apartments.row(home_id)?.label == @label
+    and @currency == db.building.currency
+    and @span == days.within(local.past())
+    and @is_current == days.has(local.now)
+}
+
 fn pass_for(db: State, tower: Frozen<Tower>, home_id: Str, span: Span) -> HomePass {
   apartment = db.apartments.get(home_id) else fail calls.not_found("There's no such apartment.")
   HomePass {
@@ -28,6 +40,13 @@ fn pass_for(db: State, tower: Frozen<Tower>, home_id: Str, span: Span) -> HomePa
 }
 
 pub fn HomePass.narrowed(self, span: Span) -> HomePass {
+  claim identical(result, HomePass { ..self, span: result.span, is_current: result.is_current })
+  claim every minute: Int {
+    result.span.has(minute) == (@span.has(minute) and span.has(minute))
+  }
+
+  claim result.is_current == (@is_current and span.has(@calendar().now))
+
   HomePass {
     label: @label,
     span: @span.within(span),

@@ -4,7 +4,9 @@ import server/backend { Now, Staff }
 import ./access
 import ./apartments
 import ./money { Money }
+import ./owed
 import ./state { State }
+import ./owed
 import ./statement { Statement }
 import ./tenancies { Lease }
 
@@ -13,6 +15,17 @@ pub data Share { lease: Lease, credit: Money }
 
 pub data HomeAccount { details: apartments.Details, statement: Statement, shares: List<Share> }
 
+spec fn is_share(share: Share, db: State, now: Moment, month: YearMonth) -> Bool {
+  (local, lease) = (db.calendar(now), share.lease)
+  days = local.days(lease.dates.first_day, lease.dates.last_day)
+  owed.is_credit(
+    share.credit.units,
+    db,
+    lease.apartment_id,
+    local.month(month).within(local.past().within(days)),
+  )
+}
+
 export query account(
   manager: Staff,
   db: State,
@@ -20,6 +33,13 @@ export query account(
   id: Text,
   month: YearMonth?,
 ) -> HomeAccount {
+  // Each tenant's share is what the home earned on their days.
+  claim if succeeds {
+    every share in result.shares {
+      share.lease.apartment_id == id and is_share(share, db, now, result.statement.month)
+    }
+  }
+
   pass = access.managers_pass(db, manager, now, id)
   shown = Statement(pass, month)
   leases = tenancies.leases(db, manager).filter(lease => lease.apartment_id == id)

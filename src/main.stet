@@ -13,14 +13,29 @@ import server/http
 import server/private_rows
 import server/saved_state
 import ./access
+import ./credits
+import ./equipment
 import ./people
 import ./routes
 import ./state { database }
+import ./tower
 
 // Only these can look at who lives where.
 claim never uses private_rows.read_as except [
   access.all_tenancies,
   access.own_tenancy,
+  state.State.rules,
+]
+
+// Only these can gather up the whole tower. None of them shows a tenant more of it than a pass
+// does.
+claim never uses tower.Tower.new except [
+  access.whole_tower,
+  access.managers_pass,
+  access.own_passes,
+  credits.account_of,
+  equipment.choices,
+  equipment.update,
   state.State.rules,
 ]
 

@@ -4,6 +4,7 @@ import time { Date, YearMonth }
 import zone { LocalTime }
 import server/backend { Now, User }
 import ./access { HomePass }
+import ./owed
 import ./state { State }
 import ./statement { Statement }
 import ./supply { Service, Status }
@@ -33,7 +34,45 @@ export query current(
   stay_id: Text?,
   month: YearMonth?,
 ) -> MyHome? {
-  passes = access.own_passes(db, user, now)
+  // The reply is made from the user's own passes, and from nothing else that's saved.
+  claim if succeeds {
+    identical(result, home_from(access.own_passes(db, user, now), stay_id, month))
+  }
+
+  // So the credit that they're shown is that of a home of theirs, on the days that they lived
+  // there.
+  claim if succeeds and result is some(home) {
+    access.tenancy_of(db, user, home.stay.id) is some(tenancy)
+      and owed.is_reading(
+        home.statement.figures.reading(),
+        db,
+        tenancy.apartment_id,
+        db.calendar(now)
+          .month(home.statement.month)
+          .within(access.days_of(db, now, tenancy).within(db.calendar(now).past())),
+      )
+  }
+
+  claim if succeeds and result is none {
+    every id: Text { access.tenancy_of(db, user, id) is none }
+  }
+
+  // Nor can a refusal tell them anything.
+  claim succeeds == access.are_own_homes_listed(db, user)
+
+  home_from(access.own_passes(db, user, now), stay_id, month)
+}
+
+fn home_from(
+  passes: [(Text, state.Tenancy, HomePass)],
+  stay_id: Text?,
+  month: YearMonth?,
+) -> MyHome? {
+  claim (result is none) == passes.is_empty()
+  claim if result is some(home) {
+    any (id, _, pass) in passes { home.stay.id == id and home.statement.keeps_to(pass) }
+  }
+
   (id, tenancy, pass) = try passes.max_by(((id, tenancy, pass)) => {
     (id == stay_id, pass.is_current, tenancy.first_day.day_number())
   })

@@ -47,7 +47,13 @@ pub spec fn is_reading(reading: Reading, db: State, home_id: Str, period: Span) 
   reading.water == minutes.count(minute => is_without(db, home_id, :water, minute))
     and reading.heat == minutes.count(minute => is_without(db, home_id, :heat, minute))
     and reading.lost == minutes.count(minute => is_lost(db, home_id, minute))
-    and -30 < reading.cents * 60 - minutes.sum(minute => earned_in(db, home_id, minute)) <= 30
+    and is_credit(reading.cents, db, home_id, period)
+}
+
+// It's rounded once, to the nearest cent, and half a cent goes up.
+pub spec fn is_credit(cents: Int, db: State, home_id: Str, period: Span) -> Bool {
+  minutes = range_list(period.start, period.end)
+  -30 < cents * 60 - minutes.sum(minute => earned_in(db, home_id, minute)) <= 30
 }
 
 pub spec fn condition(db: State, home_id: Str, minute: Int) -> Condition {

@@ -7,6 +7,7 @@ import ./access { HomePass }
 import ./clock { Condition, Outage }
 import ./figures { Figures }
 import ./money { Currency, Money }
+import ./owed
 import ./supply { Service }
 import ./tower { Standing }
 
@@ -43,8 +44,25 @@ pub data Statement {
   total: Money,
 }
 
+// Whether each of its figures and lines is that of the pass's home, for time inside the pass.
+pub spec fn Statement.keeps_to(self, pass: HomePass) -> Bool {
+  are_figures_for(@figures, pass, @month)
+    and @lines == pass.outages(pass.calendar().month(@month)).map(outage => line_of(pass, outage))
+    and (every past in @months { are_figures_for(past.figures, pass, past.month) })
+    and @total.units == @months.sum(past => past.figures.credit.units)
+}
+
+spec fn are_figures_for(shown: Figures, pass: HomePass, month: YearMonth) -> Bool {
+  period = pass.calendar().month(month).within(pass.span)
+  owed.is_reading(shown.reading(), pass.saved(), pass.home_id, period)
+}
+
 // This gives the latest month, unless another that the pass covers is asked for.
 pub fn Statement.new(pass: HomePass, asked: YearMonth?) -> Statement {
+  claim result.keeps_to(pass)
+  claim result.month
+    == (if asked is some(month) and month <= result.last_month { month } else { result.last_month })
+
   local = pass.calendar()
   last_month = local.month_of(max(pass.span.start, pass.span.end - 1))
   earliest = min(last_month, local.month_of(pass.first_loss() else pass.span.end))
