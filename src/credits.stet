@@ -31,9 +31,9 @@ export query for_month(manager: Staff, db: State, now: Now, month: YearMonth?) -
 pub fn account_of(db: State, manager: Staff, now: Moment, asked: YearMonth?) -> MonthAccount {
   claim result.month == (asked else db.calendar(now).this_month())
 
-  // Each apartment has one row, with what it has lost and earned so far in that month.
-  spec so_far = db.calendar(now).month(result.month).within(db.calendar(now).past())
-  claim every row in result.rows { owed.is_reading(row.figures.reading(), db, row.id, so_far) }
+  claim result.is_as_saved(db, now)
+
+  // Each apartment has one row.
   claim every row in result.rows { db.apartments.row(row.id)?.label == row.label }
   claim result.rows.size == db.apartments.size()
   claim every id: Text {
@@ -41,8 +41,6 @@ pub fn account_of(db: State, manager: Staff, now: Moment, asked: YearMonth?) -> 
       any row in result.rows { row.id == id }
     }
   }
-
-  claim result.total.units == result.rows.sum(row => row.figures.credit.units)
 
   whole = Tower(db, now)
   this_month = whole.calendar.this_month()
@@ -67,4 +65,43 @@ pub fn account_of(db: State, manager: Staff, now: Moment, asked: YearMonth?) -> 
     rows,
     total,
   }
+}
+
+// Whether each row has what its home has lost and earned so far in the month.
+spec fn MonthAccount.is_as_saved(self, db: State, now: Moment) -> Bool {
+  local = db.calendar(now)
+  so_far = local.month(@month).within(local.past())
+  (every row in @rows { owed.is_reading(row.figures.reading(), db, row.id, so_far) })
+    and @total.units == @rows.sum(row => row.figures.credit.units)
+    and @currency == db.building.currency
+    and (@standing is :closed) == (local.month(@month).end <= db.closed_until())
+}
+
+// Whatever a change does, if it passes the rule on closed months, each apartment's row in such a
+// month is the same afterward, unless the server's clock is put back into the closed time.
+pub proof fn closed_rows_stay(
+  before: State,
+  after: State,
+  then: Moment,
+  now: Moment,
+  earlier: MonthAccount,
+  later: MonthAccount,
+) {
+  require state.keeps_closed_months(before, after)
+  require 0 < before.closed_until() <= min(before.calendar(then).now, after.calendar(now).now)
+  require earlier.is_as_saved(before, then) and later.is_as_saved(after, now)
+  require earlier.standing is :closed and later.month == earlier.month
+
+  spec period = before.calendar(then).month(earlier.month)
+  claim later.currency == earlier.currency
+  claim every was in earlier.rows {
+    every row in later.rows {
+      if row.id == was.id { row.figures == was.figures }
+    }
+  } by {
+    (a, b) = (was.figures.reading(), row.figures.reading())
+    owed.reads_the_same(before, after, before.closed_until(), row.id, period, a, b)
+  }
+
+  prove after.calendar(now).month(later.month) == period
 }

@@ -2,8 +2,9 @@
 // runs. It's what the claims hold the code to, so it reads the rows itself, and mustn't call the
 // code that gathers them.
 import ./clock { Condition, HomeClock, Outage, Reading }
+import ./failure_log { FailureLog }
 import ./span { Minute, Span, forever }
-import ./state { State }
+import ./state { Equipment, State }
 import ./supply { Service, Source, Status }
 
 pub spec fn supplies(
@@ -13,14 +14,22 @@ pub spec fn supplies(
   service: Service,
   minute: Int,
 ) -> Bool {
-  db.equipment.row(equipment_id) is some(piece)
+  is_supplied_by(db.equipment.row(equipment_id), home_id, service, minute)
+}
+
+pub spec fn is_supplied_by(row: Equipment?, home_id: Str, service: Service, minute: Int) -> Bool {
+  row is some(piece)
     and piece.service == service
     and piece.homes.at(minute) is some(ids)
     and ids.has(home_id)
 }
 
 pub spec fn is_down(db: State, equipment_id: Text, minute: Int) -> Bool {
-  db.logs.row(equipment_id) is some(log) and any failure in log.failures {
+  is_down_in(db.logs.row(equipment_id), minute)
+}
+
+pub spec fn is_down_in(row: FailureLog?, minute: Int) -> Bool {
+  row is some(log) and any failure in log.failures {
     not failure.is_withdrawn and failure.start <= minute < (failure.repaired else forever)
   }
 }
@@ -90,6 +99,76 @@ pub spec fn status(db: State, home_id: Str, service: Service, minute: Int) -> St
 
   if not has_any { return :unsupplied }
   if is_without(db, home_id, service, minute) { :out } else if has_failed { :reduced } else { :on }
+}
+
+// Whether every home's minutes before `end` are the same in both, and so are the months that they
+// fall in and the money that they're paid in.
+pub spec fn is_same_until(before: State, after: State, end: Minute) -> Bool {
+  (end == 0
+      or (after.building.time_zone == before.building.time_zone
+        and after.building.currency == before.building.currency))
+    and every home_id: Text {
+      every minute in 0..end {
+        condition(after, home_id, minute) == condition(before, home_id, minute)
+      }
+    }
+}
+
+pub spec fn is_same_piece(before: State, after: State, id: Text, minute: Int) -> Bool {
+  is_down(after, id, minute) == is_down(before, id, minute) and every home_id: Text {
+    every service: Service {
+      supplies(after, id, home_id, service, minute)
+        == supplies(before, id, home_id, service, minute)
+    }
+  }
+}
+
+pub proof fn follows_from_pieces(before: State, after: State, end: Minute) {
+  require every id: Text {
+    if before.equipment.row(id) is not none or after.equipment.row(id) is not none {
+      every minute in 0..end { is_same_piece(before, after, id, minute) }
+    }
+  }
+
+  claim every home_id: Text {
+    every minute in 0..end {
+      every service: Service {
+        is_without(after, home_id, service, minute) == is_without(before, home_id, service, minute)
+      }
+    }
+  }
+}
+
+pub proof fn reads_the_same(
+  before: State,
+  after: State,
+  end: Minute,
+  home_id: Text,
+  period: Span,
+  was: Reading,
+  now: Reading,
+) {
+  require is_same_until(before, after, end) and (period.end <= end or period.minutes() == 0)
+  require is_reading(was, before, home_id, period) and is_reading(now, after, home_id, period)
+  claim now == was
+
+  spec minutes = range_list(period.start, period.end)
+  prove every m in minutes {
+    condition(after, home_id, m) == condition(before, home_id, m)
+  }
+
+  count_same(
+    minutes,
+    m => is_without(after, home_id, :water, m),
+    m => is_without(before, home_id, :water, m),
+  )
+  count_same(
+    minutes,
+    m => is_without(after, home_id, :heat, m),
+    m => is_without(before, home_id, :heat, m),
+  )
+  count_same(minutes, m => is_lost(after, home_id, m), m => is_lost(before, home_id, m))
+  sum_same(minutes, m => earned_in(after, home_id, m), m => earned_in(before, home_id, m))
 }
 
 // ## Sources

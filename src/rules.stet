@@ -94,20 +94,56 @@ fn guard_the_books(before: State, after: State, edit tx: saved_state.Tx) {
   )
 }
 
-// Compares everything that a credit is worked out from, for the time that's closed.
-fn keeps_closed_months(before: State, after: State) -> Bool {
+// Compares everything that a credit is worked out from, for the time that's closed. It goes through
+// every piece of equipment, since a proof can't tell that `all_changes` misses none.
+pub fn keeps_closed_months(before: State, after: State) -> Bool {
+  // What it compares is enough. If a credit comes to rest on more, this won't be proved.
+  claim if result { owed.is_same_until(before, after, before.closed_until()) }
+
   closed = Span { start: 0, end: before.closed_until() }
   if closed.end == 0 { return true }
 
-  after.building.time_zone == before.building.time_zone
+  ids = before.equipment.all().keys() + after.equipment.all().keys()
+  is_kept = after.building.time_zone == before.building.time_zone
     and after.building.currency == before.building.currency
     and after.rates.before(closed.end) == before.rates.before(closed.end)
-    and after.equipment.all_changes(before.equipment, (_, old_piece, new_piece) => {
-      supplied_in(old_piece, closed) == supplied_in(new_piece, closed)
-    })
-    and after.logs.all_changes(before.logs, (id, _, _) => {
-      after.log_of(id).spans_in(closed) == before.log_of(id).spans_in(closed)
-    })
+    and ids.all(id => keeps_piece(before, after, id, closed))
+  proof if is_kept { owed.follows_from_pieces(before, after, closed.end) }
+  is_kept
+}
+
+fn keeps_piece(before: State, after: State, id: Text, closed: Span) -> Bool {
+  claim if result {
+    every minute in closed.start..closed.end { owed.is_same_piece(before, after, id, minute) }
+  }
+
+  keeps_supply(before.equipment.get(id), after.equipment.get(id), closed)
+    and keeps_failures(before.logs.get(id), after.logs.get(id), closed)
+}
+
+fn keeps_failures(a: FailureLog?, b: FailureLog?, closed: Span) -> Bool {
+  claim if result {
+    every minute in closed.start..closed.end {
+      owed.is_down_in(a, minute) == owed.is_down_in(b, minute)
+    }
+  }
+
+  (a?.spans_in(closed) else []) == (b?.spans_in(closed) else [])
+}
+
+fn keeps_supply(a: Equipment?, b: Equipment?, closed: Span) -> Bool {
+  claim if result {
+    every minute in 0..closed.end {
+      every home_id: Text {
+        every service: Service {
+          owed.is_supplied_by(a, home_id, service, minute)
+            == owed.is_supplied_by(b, home_id, service, minute)
+        }
+      }
+    }
+  }
+
+  supplied_in(a, closed) == supplied_in(b, closed)
 }
 
 fn supplied_in(piece: Equipment?, closed: Span) -> List<(Service, Change<Set<Text>>)> {

@@ -12,6 +12,7 @@ import ./calendar { Calendar }
 import ./clock { CentsPerHour }
 import ./failure_log { Failure, FailureLog }
 import ./money { Currency }
+import ./owed
 import ./roles { Role }
 import ./span { Minute, Span }
 import ./supply { Service }

@@ -23,6 +23,10 @@ pub fn Timeline.set<T: Copy + Owned>(edit self, since: Minute, take value: T) {
 
 // The changes that bear on the time before `minute`.
 pub fn Timeline.before<T: Copy + Owned>(self, minute: Minute) -> List<Change<T>> {
+  claim every earlier in 0..minute {
+    identical(@at(earlier), result.last_where(change => change.since <= earlier)?.value)
+  }
+
   @changes.filter(change => change.since < minute)
 }
 

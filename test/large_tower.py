@@ -12,7 +12,7 @@ import uuid
 PORT = int(os.environ["PORT"])
 MINUTE = dt.timedelta(minutes=1)
 NOW = dt.datetime.now(dt.timezone.utc).replace(second=0, microsecond=0, tzinfo=None)
-SLOWEST_READ = 3  # in seconds, with room for a busy machine
+SLOWEST_CALL = 3  # in seconds, with room for a busy machine
 cookie = ""
 
 
@@ -38,7 +38,7 @@ def timed(route, **arguments):
     answer = call(route, **arguments)
     seconds = time.monotonic() - start
     print(f"{route}: {seconds * 1000:.0f} ms")
-    assert seconds < SLOWEST_READ, route
+    assert seconds < SLOWEST_CALL, route
     return answer
 
 
@@ -95,6 +95,15 @@ def check():
     assert len(timed("board/current")["jobs"][0]["restores"]) == 120
     assert len(timed("logbook/list")) == 2020
     timed("apartments/list")
+
+    # Once a month is closed, each save compares all that its credits rest on.
+    credits = [row["figures"]["credit"] for row in account["rows"]]
+    call("closing/close", seen={"month": account["month"], "credits": credits})
+    timed("failures/repair", id={"equipment_id": added, "position": 100}, note="")
+    timed("building/set_rate", seen=call("building/settings")["rates"], rate="9.00", effective="always")
+    closed = call("credits/for_month", month=account["month"])
+    assert closed["standing"] == "closed"
+    assert [row["figures"] for row in closed["rows"]] == [row["figures"] for row in account["rows"]]
 
 
 settings = {"ADMIN_EMAIL": "manager@example.com", "ADMIN_PASSWORD": "a-password"}
