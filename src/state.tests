@@ -66,6 +66,90 @@ test "each change to a failure is recorded, under its author's name and for good
   expect not is_allowed(:manager, db => db.history.remove(("pump", 0, "0")))
 }
 
+// Gives the pump these failures, and files one event.
+fn file_event(
+  edit db: State,
+  failures: List<Failure>,
+  position: Int,
+  action: Action,
+  told: Failure,
+) {
+  db.logs.put("pump", FailureLog { failures })
+  event = Event { author_id: "ann", at: now, action, failure: told, note: "" }
+  db.history.insert(("pump", position, "new"), event)
+}
+
+const first = Failure { start: 100, repaired: 200 }
+const second = Failure { start: 300 }
+
+test "a change has to be filed under the failure that it changed" {
+  expect is_allowed(:manager, db => file_event(edit db, [first, second], 1, :reported, second))
+  expect not is_allowed(:manager, db => file_event(edit db, [first, second], 0, :noted, first))
+  expect not is_allowed(:manager, db => file_event(edit db, [first], 1, :reported, second))
+  expect not is_allowed(:manager, db => file_event(edit db, [], 0, :withdrawn, first))
+  longer = Failure { start: 50, repaired: 200 }
+  expect not is_allowed(:manager, db => file_event(edit db, [longer, second], 1, :reported, second))
+}
+
+test "an event has to have the times that were saved" {
+  (action, saved) = each(
+    (Action.corrected, Failure { start: 90, repaired: 200 }),
+    (Action.withdrawn, Failure { ..first, is_withdrawn: true }),
+    (Action.noted, first),
+  )
+
+  expect is_allowed(:manager, db => file_event(edit db, [saved], 0, action, saved))
+  told = each(Failure { ..saved, start: 95 }, Failure { ..saved, repaired: none })
+  expect not is_allowed(:manager, db => file_event(edit db, [saved], 0, action, told))
+}
+
+test "an event is dated when it's saved" {
+  at = each(now - 1m, now, now + 1m)
+  event = Event { author_id: "ann", at, action: :noted, failure: first, note: "A note" }
+  expect is_allowed(:manager, db => db.history.insert(("pump", 0, "new"), event)) == (at == now)
+}
+
+test "a report can't leave out a repair that's saved with it" {
+  over = Failure { start: 300, repaired: 400 }
+  expect is_allowed(:manager, db => file_event(edit db, [first, over], 1, :reported, over))
+  expect not is_allowed(:manager, db => file_event(edit db, [first, over], 1, :reported, second))
+}
+
+test "a repair only ends an open failure" {
+  var before = sample_state()
+  before.logs.put("pump", FailureLog { failures: [first, second] })
+  (saved, told) = (Failure { start: Minute(each(250, 300)), repaired: 400 }, Minute(each(400, 401)))
+  is_repaired = is_allowed_from(before, :manager, db => {
+    file_event(edit db, [first, saved], 1, :repaired, Failure { ..saved, repaired: told })
+  })
+
+  expect is_repaired == (saved.start == 300 and told == 400)
+  later = Failure { ..first, repaired: 210 }
+  expect not is_allowed(:manager, db => file_event(edit db, [later], 0, :repaired, later))
+}
+
+test "a second report keeps its own start, and the failure gets the earlier one" {
+  var before = sample_state()
+  before.logs.put("pump", FailureLog { failures: [first, second] })
+  (told, saved) = (Minute(each(250, 300, 350)), Minute(each(250, 300, 350)))
+  is_joined = is_allowed_from(before, :manager, db => {
+    file_event(edit db, [first, Failure { start: saved }], 1, :reported_again, Failure {
+      start: told,
+    })
+  })
+
+  expect is_joined == (saved == min(told, 300))
+}
+
+test "a correction or a withdrawal can't pass for something else" {
+  action = each(Action.all)
+  (reopened, withdrawn) = (Failure { start: 100 }, Failure { ..first, is_withdrawn: true })
+  expect is_allowed(:manager, db => file_event(edit db, [reopened], 0, action, reopened))
+    == (action is :corrected)
+  expect is_allowed(:manager, db => file_event(edit db, [withdrawn], 0, action, withdrawn))
+    == (action is :withdrawn)
+}
+
 test "nothing fails or is repaired in the future" {
   expect is_allowed(:manager, db => log_failure(edit db, Failure { start: 100, repaired: 9000 }))
   future = each(Failure { start: 100, repaired: 9001 }, Failure { start: 9001 })
