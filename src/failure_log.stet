@@ -59,6 +59,9 @@ pub fn FailureLog.ended_count(self) -> Int { @failures.count(it => it.repaired i
 
 // The latest time that's anywhere in the log.
 pub fn FailureLog.latest_time(self) -> Minute {
+  claim every it in @failures { it.start <= result and (it.repaired else 0) <= result }
+  claim result == 0 or any it in @failures { result == (it.repaired else it.start) }
+
   @failures.map(it => it.repaired else it.start).max() else 0
 }
 

@@ -40,84 +40,53 @@ pub State is saved_state.Stored {
     kept_history = tx.keeps_rule("the history is signed, and never changed", is_signed and is_fixed)
     proved require kept_history
 
-    is_recorded = logs.all_changes(before.logs, (id, old_log, new_log) => {
-      count = max(old_log?.failures.size else 0, new_log?.failures.size else 0)
-      every position in 0..count {
-        after.failure(id, position) == before.failure(id, position)
-          or history.count_under((id, position)) > before.history.count_under((id, position))
-      }
-    })
-
-    tx.guard_rule("each change to a failure is recorded under it", is_recorded)
-
-    is_truthful = history.all_changes(before.history, ((id, position, _), _, new_event) => {
-      new_event is some(event) and is_true_account(event, before, after, id, position)
-    })
-
-    tx.guard_rule("an event says what happened to its failure", is_truthful)
-
-    // The sample's made-up events are dated back.
-    is_dated = history.all_new_values(
-      before.history,
-      it => it.at,
-      at => {
-        at == tx.now or (before.equipment.size() == 0 and at < tx.now)
-      },
-    )
-
-    tx.guard_rule("an event is dated when it's saved", is_dated)
-
-    // Only the sample logs failures while there's no equipment yet. It's checked, and not proved.
-    if not tx.skips_proof {
-      proved require if before.equipment.size() > 0 { is_recorded and is_truthful and is_dated }
-    }
-
-    guard_the_log(before, after, edit tx)
+    keep_the_log(before, after, edit tx)
+    keep_the_books(before, after, edit tx)
     guard_the_books(before, after, edit tx)
   }
 }
 
-fn State.failure(self, equipment_id: Str, position: Int) -> Failure? {
-  copy try @log_of(equipment_id).failures.get(position)
-}
+fn keep_the_books(before: State, after: State, edit tx: saved_state.Tx) {
+  State { rates, closings, apartments, equipment, tenancies, .. } = after
+  is_rate_added = rates.extends(before.rates)
+  kept_rates = tx.keeps_rule("the hourly credit's history is only added to", is_rate_added)
+  proved require kept_rates
 
-// Whether a new event has the times that this change gave its failure, and names what was done.
-fn is_true_account(event: Event, before: State, after: State, id: Text, position: Int) -> Bool {
-  was = before.failure(id, position)
-  saved = after.failure(id, position) else return false
-  told = event.failure
-  match event.action {
-    // The sample logs a failure and its repair in one change, as two events.
-    :reported => was is none
-      and (told == saved
-        or (told == Failure { start: saved.start }
-          and after.history.all().under((id, position)).values().last()?.failure == saved))
-    :reported_again => was is some(open)
-      and open.is_open()
-      and told.is_open()
-      and saved == Failure { start: min(open.start, told.start) }
-    :repaired => told == saved
-      and saved.repaired is not none
-      and not saved.is_withdrawn
-      and (was is none or was == Failure { start: saved.start })
-    :corrected => told == saved and was is not none and not saved.is_withdrawn
-    :withdrawn => told == saved
-      and was is some(logged)
-      and saved == Failure { ..logged, is_withdrawn: true }
-    :noted => told == saved and was == saved
-  }
-}
-
-fn guard_the_log(before: State, after: State, edit tx: saved_state.Tx) {
-  State { logs, .. } = after
-
-  // A time that's there already is let through, in case the server's clock has been put back.
-  is_in_the_past = logs.all_changes(before.logs, (_, old_log, new_log) => {
-    limit = max(calendar.minute_of(tx.now), old_log?.latest_time() else 0)
-    (new_log?.latest_time() else 0) <= limit
+  is_piece_kept = equipment.all_changes(before.equipment, (_, old_piece, new_piece) => {
+    was = old_piece else return true
+    new_piece is some(piece) and piece.service == was.service and piece.homes.extends(was.homes)
   })
 
-  tx.guard_rule("nothing fails or is repaired in the future", is_in_the_past)
+  kept_pieces = tx.keeps_rule("equipment keeps its service and its past homes", is_piece_kept)
+  proved require kept_pieces
+
+  is_in_order = closings == before.closings
+    or is_next_closing(before, after, tx.now)
+    or is_last_reopened(before, after)
+  kept_closings = tx.keeps_rule("months close in order, and reopen latest first", is_in_order)
+  proved require kept_closings
+
+  is_own_row = tenancies.all_changes(before.tenancies, ((tenant_id, _), _, new_row) => {
+    stored = new_row else return true
+    stored.read(private_rows.read_as(tenant_id)) is some(tenancy)
+      and apartments.has(tenancy.apartment_id)
+  })
+
+  kept_own_rows = tx.keeps_rule("a tenancy is its tenant's, in a listed apartment", is_own_row)
+  proved require kept_own_rows
+}
+
+fn is_last_reopened(before: State, after: State) -> Bool {
+  before.closings.size > 0 and after.closings == before.closings[..before.closings.size - 1]
+}
+
+// Whether the only difference in the closings is a later month, which is over.
+fn is_next_closing(before: State, after: State, now: Moment) -> Bool {
+  added = after.closings.last() else return false
+  local = before.calendar(now)
+  after.closings[..after.closings.size - 1] == before.closings
+    and added.until == local.month(added.month).end
+    and before.closed_until() < added.until <= local.now
 }
 
 // The mutations leave these refusals to the rules, so that none of them can forget one.

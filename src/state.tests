@@ -1,5 +1,5 @@
-// These tests break each rule in rules.stet on purpose. The mutations never do, so nothing else
-// would notice if a rule were weakened or removed.
+// These tests break each rule in rules.stet and log_rules.stet on purpose. The mutations never do,
+// so nothing else would notice if a rule were weakened or removed.
 
 const now = Moment.from_seconds(9000 * 60)
 
@@ -150,6 +150,16 @@ test "a correction or a withdrawal can't pass for something else" {
     == (action is :withdrawn)
 }
 
+test "a withdrawn failure can't be changed" {
+  var before = sample_state()
+  before.logs.put("pump", FailureLog { failures: [Failure { ..first, is_withdrawn: true }] })
+  expect not is_allowed_from(
+    before,
+    :manager,
+    db => file_event(edit db, [first], 0, :corrected, first),
+  )
+}
+
 test "nothing fails or is repaired in the future" {
   expect is_allowed(:manager, db => log_failure(edit db, Failure { start: 100, repaired: 9000 }))
   future = each(Failure { start: 100, repaired: 9001 }, Failure { start: 9001 })
@@ -159,6 +169,50 @@ test "nothing fails or is repaired in the future" {
 test "only a manager can move someone in or out" {
   tenancy = Tenancy { apartment_id: "1a", first_day: time.date(now), last_day: none }
   expect is_only_for_managers(db => db.tenancies.put(("ann", "1"), Private("ann", tenancy)))
+}
+
+test "a tenancy is filed under its tenant, and is in a listed apartment" {
+  (owner, apartment_id) = (each("ann", "bo"), each("1a", "9z"))
+  tenancy = Tenancy { apartment_id, first_day: time.date(now), last_day: none }
+  expect is_allowed(:manager, db => db.tenancies.put(("ann", "1"), Private(owner, tenancy)))
+    == (owner == "ann" and apartment_id == "1a")
+}
+
+test "past rates and equipment aren't rewritten" {
+  var before = sample_state()
+  before.rates.set(0, 100)
+  expect is_allowed_from(before, :manager, db => db.rates.set(0, 200))
+  expect not is_allowed_from(before, :manager, db => { db.rates.changes[0].value = 200 })
+  expect not is_allowed(:manager, db => db.equipment.remove("pump"))
+  expect not is_allowed(:manager, db => {
+    _ = db.equipment.update("pump", pump => { pump.service = :heat })
+  })
+
+  expect not is_allowed(:manager, db => {
+    _ = db.equipment.update("pump", pump => pump.homes.changes.clear())
+  })
+}
+
+// Whether the closings may go from these months of 1970 to those, on the first of April.
+fn may_close(from: [Int], to: [Int], minutes_off: Int = 0) -> Bool {
+  april = Moment.from_seconds(90 * 24 * 60 * 60)
+  var before = State { closings: from.map(month => closing_of(month, 0)) }
+  var after = copy before, tx = saved_state.fake_tx("ann", april, Role.manager.rank)
+  after.closings = to.map(month => closing_of(month, minutes_off))
+  saved_state.run_rules(before, after, edit tx)
+  tx.broken_rule is none
+}
+
+fn closing_of(month: Int, minutes_off: Int) -> Closing {
+  days = [31, 59, 90, 120][month - 1]
+  Closing { month: YearMonth { year: 1970, month }, until: days * 24 * 60 + minutes_off }
+}
+
+test "a month is closed once it's over, and only the latest closing is undone" {
+  expect may_close([], [2]) and may_close([1], [1, 3]) and may_close([1, 2], [1])
+  expect not may_close([1], [1, 4]) and not may_close([], [2], minutes_off: -1)
+  expect not may_close([2], [2, 1]) and not may_close([2], [2, 2])
+  expect not may_close([1, 2], [2]) and not may_close([1, 2], [])
 }
 
 // The pump was down from minute 100 to 200, and the time before minute 150 is closed.

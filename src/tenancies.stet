@@ -51,10 +51,6 @@ export mutation move_in(
   first_day: Date,
 ) {
   if not db.names.has(tenant_id) { fail calls.invalid("That person is no longer listed.") }
-  if not db.apartments.has(apartment_id) {
-    fail calls.invalid("That apartment is no longer listed.")
-  }
-
   save(edit db, manager, tx.new_id(), tenant_id, apartment_id, Dates { first_day, last_day: none })
 }
 
@@ -80,6 +76,10 @@ fn find(db: State, manager: Staff, id: Str) -> Lease {
 }
 
 fn save(edit db: State, manager: Staff, id: Str, tenant_id: Str, apartment_id: Str, dates: Dates) {
+  if not db.apartments.has(apartment_id) {
+    fail calls.invalid("That apartment is no longer listed.")
+  }
+
   if dates.ends_before(dates.first_day) {
     fail calls.invalid("That's before they moved in.", field: "last_day")
   }

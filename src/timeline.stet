@@ -21,6 +21,11 @@ pub fn Timeline.set<T: Copy + Owned>(edit self, since: Minute, take value: T) {
   @changes.push(Change { since, value })
 }
 
+// Whether it has all of `earlier`'s changes, and any others come after them.
+pub fn Timeline.extends<T: Copy + Owned + Equal>(self, earlier: Timeline<T>) -> Bool {
+  @changes.size >= earlier.changes.size and @changes[..earlier.changes.size] == earlier.changes
+}
+
 // The changes that bear on the time before `minute`.
 pub fn Timeline.before<T: Copy + Owned>(self, minute: Minute) -> List<Change<T>> {
   claim every earlier in 0..minute {
