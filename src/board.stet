@@ -4,10 +4,12 @@ import server/backend { Now, User }
 import ./access
 import ./account
 import ./failures { FailureId }
-import ./repairs { Breakdown, HomeSupply }
+import ./owed
+import ./repairs { Breakdown, HomeSupply, Repair }
 import ./state { State }
-import ./supply { Service, Status }
-import ./tower { Machine, Tower }
+import ./supply { Service, Source, Status }
+import ./tower { Home, Machine, Tower }
+import ./waiting
 
 pub data Light { key id: Text, label: Text, floor: Int, water: Status, heat: Status }
 
@@ -45,19 +47,39 @@ pub data Board {
 }
 
 export query current(user: User, db: State, now: Now) -> Board {
+  spec this_minute = db.calendar(now).now
+  claim if succeeds {
+    result.lights.size == db.apartments.size() and every light in result.lights {
+      light.water == owed.status(db, light.id, :water, this_minute)
+        and light.heat == owed.status(db, light.id, :heat, this_minute)
+    }
+  }
+
+  // Each job names just the homes that it would restore, and no repair beats the first.
+  claim if succeeds {
+    every job in result.jobs {
+      owed.awaits_repair(db, job.piece.id)
+        and job.restores
+          == owed.restored(db, result.lights.map(it => it.id), job.piece.id, this_minute)
+    }
+  }
+
+  claim if succeeds {
+    every id: Text {
+      if owed.awaits_repair(db, id) {
+        owed.restored(db, result.lights.map(it => it.id), id, this_minute).size
+          <= (result.jobs.first()?.restores.size else 0)
+      }
+    }
+  }
+
   whole = access.whole_tower(db, user, now)
   minute = whole.calendar.now
   supplies = whole.homes.map(it => HomeSupply { home_id: it.id, sources: whole.sources_now(it.id) })
-  lights = List.filled_by(supplies.size, i => Light {
-    id: whole.homes[i].id,
-    label: whole.homes[i].label,
-    floor: whole.homes[i].floor,
-    water: supply.status(supplies[i].sources, :water, minute),
-    heat: supply.status(supplies[i].sources, :heat, minute),
-  })
-
+  lights = List.filled_by(supplies.size, i => light_of(whole.homes[i], supplies[i].sources, whole))
+  prove lights.map(it => it.id) == supplies.map(it => it.home_id)
   in_use = whole.machines.filter(machine => not whole.homes_on(machine).is_empty())
-  ranked = repairs.rank(in_use.filter_map(machine => breakdown_of(machine)), supplies, minute)
+  ranked = waiting.ranked(whole, supplies)
   Board {
     now: whole.calendar.local(minute),
     time_zone: db.building.time_zone,
@@ -67,9 +89,21 @@ export query current(user: User, db: State, now: Now) -> Board {
   }
 }
 
-fn breakdown_of(machine: Machine) -> Breakdown? {
-  since = machine.log.failures[try machine.log.open_position()].start
-  Breakdown { equipment_id: machine.id, service: machine.equipment.service, since }
+fn light_of(home: Home, sources: [Source], whole: Tower) -> Light {
+  spec db = whole.saved
+  spec now = whole.calendar.now
+  proved require owed.are_sources_at(sources, db, home.id, now)
+  claim result.id == home.id
+  claim result.water == owed.status(db, home.id, :water, now)
+  claim result.heat == owed.status(db, home.id, :heat, now)
+
+  Light {
+    id: home.id,
+    label: home.label,
+    floor: home.floor,
+    water: supply.status(sources, :water, whole.calendar.now),
+    heat: supply.status(sources, :heat, whole.calendar.now),
+  }
 }
 
 fn piece_of(machine: Machine) -> Piece {
@@ -79,7 +113,9 @@ fn piece_of(machine: Machine) -> Piece {
   Piece { id: machine.id, name, place, service, is_backup, is_down, ended_count }
 }
 
-fn job_of(db: State, whole: Tower, lights: [Light], repair: repairs.Repair) -> Job {
+fn job_of(db: State, whole: Tower, lights: [Light], repair: Repair) -> Job {
+  claim result.piece.id == repair.breakdown.equipment_id and result.restores == repair.restores
+
   Breakdown { equipment_id, since, .. } = repair.breakdown
   machine = whole.machine(equipment_id) else panic("the breakdown came from this tower")
   position = machine.log.open_position() else panic("only open failures are ranked")

@@ -3,6 +3,7 @@
 // code that gathers them.
 import ./clock { Condition, HomeClock, Outage, Reading }
 import ./failure_log { FailureLog }
+import ./repairs { Breakdown, HomeSupply }
 import ./span { Minute, Span, forever }
 import ./state { Equipment, State }
 import ./supply { Service, Source, Status }
@@ -101,6 +102,22 @@ pub spec fn status(db: State, home_id: Str, service: Service, minute: Int) -> St
   if is_without(db, home_id, service, minute) { :out } else if has_failed { :reduced } else { :on }
 }
 
+// Whether repairing this one piece would give the home a service that it's without.
+pub spec fn is_restored(db: State, home_id: Str, equipment_id: Text, minute: Int) -> Bool {
+  db.equipment.row(equipment_id) is some(piece)
+    and supplies(db, equipment_id, home_id, piece.service, minute)
+    and is_without(db, home_id, piece.service, minute)
+}
+
+pub spec fn restored(db: State, home_ids: [Text], equipment_id: Text, minute: Int) -> [Text] {
+  home_ids.filter(home_id => is_restored(db, home_id, equipment_id, minute))
+}
+
+pub spec fn awaits_repair(db: State, equipment_id: Text) -> Bool {
+  db.logs.row(equipment_id) is some(log)
+    and any failure in log.failures { failure.repaired is none and not failure.is_withdrawn }
+}
+
 // Whether every home's minutes before `end` are the same in both, and so are the months that they
 // fall in and the money that they're paid in.
 pub spec fn is_same_until(before: State, after: State, end: Minute) -> Bool {
@@ -187,6 +204,10 @@ pub spec fn are_sources(sources: [Source], db: State, home_id: Str, period: Span
   }
 }
 
+pub spec fn are_sources_at(sources: [Source], db: State, home_id: Str, minute: Minute) -> Bool {
+  minute < forever and are_sources(sources, db, home_id, Span { start: minute, end: minute + 1 })
+}
+
 pub spec fn is_source(source: Source, db: State, home_id: Str, period: Span) -> Bool {
   id = source.equipment_id
   every minute: Int {
@@ -239,5 +260,37 @@ pub proof fn conditions_agree(home: HomeClock, db: State, home_id: Str, period: 
   } by {
     sources_agree(home.sources, db, home_id, period, :water, minute)
     sources_agree(home.sources, db, home_id, period, :heat, minute)
+  }
+}
+
+// Whether the ranking finds just the homes that this repair would really restore.
+pub spec fn is_ranked_truly(
+  homes: [HomeSupply],
+  db: State,
+  breakdown: Breakdown,
+  now: Minute,
+) -> Bool {
+  truly = restored(db, homes.map(it => it.home_id), breakdown.equipment_id, now)
+  homes.filter(home => repairs.is_restored(home, breakdown, now)).map(home => home.home_id) == truly
+    and homes.count(home => repairs.is_restored(home, breakdown, now)) == truly.size
+}
+
+pub proof fn restores_agree(homes: [HomeSupply], db: State, breakdown: Breakdown, now: Minute) {
+  require every home in homes { are_sources_at(home.sources, db, home.home_id, now) }
+  require db.equipment.row(breakdown.equipment_id)?.service == breakdown.service
+  claim is_ranked_truly(homes, db, breakdown, now)
+
+  if homes.last() is some(home) {
+    sources_agree(
+      home.sources,
+      db,
+      home.home_id,
+      Span { start: now, end: now + 1 },
+      breakdown.service,
+      now,
+    )
+    prove repairs.is_restored(home, breakdown, now)
+      == is_restored(db, home.home_id, breakdown.equipment_id, now)
+    restores_agree(homes[..homes.size - 1], db, breakdown, now)
   }
 }

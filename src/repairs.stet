@@ -48,7 +48,7 @@ pub fn rank(breakdowns: [Breakdown], homes: [HomeSupply], now: Minute) -> List<R
   repairs
 }
 
-fn is_restored(home: HomeSupply, breakdown: Breakdown, now: Minute) -> Bool {
+pub fn is_restored(home: HomeSupply, breakdown: Breakdown, now: Minute) -> Bool {
   // The home is without the service now, and wouldn't be if this one piece were working.
   claim result
     == (is_without(home.sources, breakdown.service, now)

@@ -104,10 +104,7 @@ fn Machine.source_for(self, home_id: Str, period: Span) -> Source? {
 }
 
 pub fn Tower.sources_now(self, home_id: Str) -> List<Source> {
-  claim owed.are_sources(result, @saved, home_id, Span {
-    start: @calendar.now,
-    end: @calendar.now + 1,
-  })
+  claim owed.are_sources_at(result, @saved, home_id, @calendar.now)
 
   @sources(home_id, Span { start: @calendar.now, end: @calendar.now + 1 })
 }
@@ -168,6 +165,8 @@ pub fn Tower.standing(self, month: YearMonth) -> Standing {
 
 // The homes that it supplies now.
 pub fn Tower.homes_on(self, machine: Machine) -> List<Home> {
+  claim result.is_empty() == every home in @homes { not machine.supplies(home.id, @calendar.now) }
+
   ids = machine.equipment.homes.at(@calendar.now) else return []
   @homes.filter(home => ids.has(home.id))
 }

@@ -1,0 +1,60 @@
+// The repairs that the tower is waiting for, with the one that would restore the most homes first.
+import ./owed
+import ./repairs { Breakdown, HomeSupply, Repair }
+import ./tower { Machine, Tower }
+
+// `supplies` has each of the tower's homes, with its sources now.
+pub fn ranked(whole: Tower, supplies: [HomeSupply]) -> List<Repair> {
+  spec db = whole.saved
+  spec now = whole.calendar.now
+  spec ids = supplies.map(it => it.home_id)
+  proved require supplies.size == whole.homes.size and every i, home in supplies {
+    home.home_id == whole.homes[i].id and owed.are_sources_at(home.sources, db, home.home_id, now)
+  }
+
+  // Each is of equipment that's down, and names just the homes that it would restore.
+  claim every repair in result {
+    owed.awaits_repair(db, repair.breakdown.equipment_id)
+      and repair.restores == owed.restored(db, ids, repair.breakdown.equipment_id, now)
+  }
+
+  // No other repair would restore more than the first, even of equipment that isn't listed.
+  claim every id: Text {
+    if owed.awaits_repair(db, id) {
+      owed.restored(db, ids, id, now).size <= (result.first()?.restores.size else 0)
+    }
+  }
+
+  in_use = whole.machines.filter(machine => not whole.homes_on(machine).is_empty())
+  breakdowns = in_use.filter_map(machine => breakdown_of(machine))
+  prove every breakdown in breakdowns {
+    owed.awaits_repair(db, breakdown.equipment_id)
+      and db.equipment.row(breakdown.equipment_id)?.service == breakdown.service
+  }
+
+  prove every breakdown in breakdowns { owed.is_ranked_truly(supplies, db, breakdown, now) } by {
+    owed.restores_agree(supplies, db, breakdown, now)
+  }
+
+  prove every id: Text {
+    every home in supplies {
+      if owed.awaits_repair(db, id) and owed.is_restored(db, home.home_id, id, now) {
+        any breakdown in breakdowns { breakdown.equipment_id == id }
+      }
+    }
+  }
+
+  repairs.rank(breakdowns, supplies, whole.calendar.now)
+}
+
+fn breakdown_of(machine: Machine) -> Breakdown? {
+  claim (result is none) == not machine.log.failures.any(it => it.is_open())
+  claim if result is some(found) {
+    found.equipment_id == machine.id
+      and found.service == machine.equipment.service
+      and any it in machine.log.failures { it.is_open() and it.start == found.since }
+  }
+
+  since = machine.log.failures[try machine.log.open_position()].start
+  Breakdown { equipment_id: machine.id, service: machine.equipment.service, since }
+}
