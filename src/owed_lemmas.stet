@@ -1,0 +1,166 @@
+// Links what owed.stet says to the clock and the ranking, which work on each home's sources.
+part of owed
+
+// Whether these are just the home's equipment, each with its own failures in `period` and no
+// others.
+pub spec fn are_sources(sources: [Source], db: State, home_id: Str, period: Span) -> Bool {
+  (every source in sources { is_source(source, db, home_id, period) }) and every id: Text {
+    every service: Service {
+      every minute: Int {
+        if supplies(db, id, home_id, service, minute) {
+          any source in sources { source.equipment_id == id }
+        }
+      }
+    }
+  }
+}
+
+pub spec fn are_sources_at(sources: [Source], db: State, home_id: Str, minute: Minute) -> Bool {
+  minute < forever and are_sources(sources, db, home_id, Span { start: minute, end: minute + 1 })
+}
+
+pub spec fn is_source(source: Source, db: State, home_id: Str, period: Span) -> Bool {
+  id = source.equipment_id
+  every minute: Int {
+    source.is_down(minute) == (period.has(minute) and is_down(db, id, minute))
+      and every service: Service {
+        source.supplies(service, minute) == supplies(db, id, home_id, service, minute)
+      }
+  }
+}
+
+pub proof fn sources_agree(
+  sources: [Source],
+  db: State,
+  home_id: Str,
+  period: Span,
+  service: Service,
+  minute: Minute,
+) {
+  require are_sources(sources, db, home_id, period) and period.has(minute)
+  claim supply.is_without(sources, service, minute) == is_without(db, home_id, service, minute)
+}
+
+// A clock that's given the right sources and rates adds up the right minutes.
+pub proof fn totals_agree(home: HomeClock, db: State, home_id: Str, period: Span) {
+  require are_sources(home.sources, db, home_id, period) and home.rates == db.rates
+
+  spec minutes = range_list(period.start, period.end)
+  claim minutes.count(m => supply.is_without(home.sources, :water, m))
+    == minutes.count(m => is_without(db, home_id, :water, m))
+  claim minutes.count(m => supply.is_without(home.sources, :heat, m))
+    == minutes.count(m => is_without(db, home_id, :heat, m))
+  claim minutes.count(m => clock.is_lost(home.sources, m))
+    == minutes.count(m => is_lost(db, home_id, m))
+  claim minutes.sum(m => home.earned_in(m)) == minutes.sum(m => earned_in(db, home_id, m))
+
+  prove every minute in period.start..period.end {
+    supply.is_without(home.sources, :water, minute) == is_without(db, home_id, :water, minute)
+      and supply.is_without(home.sources, :heat, minute) == is_without(db, home_id, :heat, minute)
+  } by {
+    sources_agree(home.sources, db, home_id, period, :water, minute)
+    sources_agree(home.sources, db, home_id, period, :heat, minute)
+  }
+}
+
+pub proof fn conditions_agree(home: HomeClock, db: State, home_id: Str, period: Span) {
+  require are_sources(home.sources, db, home_id, period) and home.rates == db.rates
+  claim every minute in period.start..period.end {
+    home.condition(minute) == condition(db, home_id, minute)
+      and clock.is_lost(home.sources, minute) == is_lost(db, home_id, minute)
+  } by {
+    sources_agree(home.sources, db, home_id, period, :water, minute)
+    sources_agree(home.sources, db, home_id, period, :heat, minute)
+  }
+}
+
+// Whether the ranking finds just the homes that this repair would really restore.
+pub spec fn is_ranked_truly(
+  homes: [HomeSupply],
+  db: State,
+  breakdown: Breakdown,
+  now: Minute,
+) -> Bool {
+  truly = restored(db, homes.map(it => it.home_id), breakdown.equipment_id, now)
+  homes.filter(home => repairs.is_restored(home, breakdown, now)).map(home => home.home_id) == truly
+    and homes.count(home => repairs.is_restored(home, breakdown, now)) == truly.size
+}
+
+pub proof fn restores_agree(homes: [HomeSupply], db: State, breakdown: Breakdown, now: Minute) {
+  require every home in homes { are_sources_at(home.sources, db, home.home_id, now) }
+  require db.equipment.row(breakdown.equipment_id)?.service == breakdown.service
+  claim is_ranked_truly(homes, db, breakdown, now)
+
+  if homes.last() is some(home) {
+    sources_agree(
+      home.sources,
+      db,
+      home.home_id,
+      Span { start: now, end: now + 1 },
+      breakdown.service,
+      now,
+    )
+    prove repairs.is_restored(home, breakdown, now)
+      == is_restored(db, home.home_id, breakdown.equipment_id, now)
+    restores_agree(homes[..homes.size - 1], db, breakdown, now)
+  }
+}
+
+// ## Comparing two states
+
+pub spec fn is_same_piece(before: State, after: State, id: Text, minute: Int) -> Bool {
+  is_down(after, id, minute) == is_down(before, id, minute) and every home_id: Text {
+    every service: Service {
+      supplies(after, id, home_id, service, minute)
+        == supplies(before, id, home_id, service, minute)
+    }
+  }
+}
+
+pub proof fn follows_from_pieces(before: State, after: State, end: Minute) {
+  require every id: Text {
+    if before.equipment.row(id) is not none or after.equipment.row(id) is not none {
+      every minute in 0..end { is_same_piece(before, after, id, minute) }
+    }
+  }
+
+  claim every home_id: Text {
+    every minute in 0..end {
+      every service: Service {
+        is_without(after, home_id, service, minute) == is_without(before, home_id, service, minute)
+      }
+    }
+  }
+}
+
+pub proof fn reads_the_same(
+  before: State,
+  after: State,
+  end: Minute,
+  home_id: Text,
+  period: Span,
+  was: Reading,
+  now: Reading,
+) {
+  require is_same_until(before, after, end) and (period.end <= end or period.minutes() == 0)
+  require is_reading(was, before, home_id, period) and is_reading(now, after, home_id, period)
+  claim now == was
+
+  spec minutes = range_list(period.start, period.end)
+  prove every m in minutes {
+    condition(after, home_id, m) == condition(before, home_id, m)
+  }
+
+  count_same(
+    minutes,
+    m => is_without(after, home_id, :water, m),
+    m => is_without(before, home_id, :water, m),
+  )
+  count_same(
+    minutes,
+    m => is_without(after, home_id, :heat, m),
+    m => is_without(before, home_id, :heat, m),
+  )
+  count_same(minutes, m => is_lost(after, home_id, m), m => is_lost(before, home_id, m))
+  sum_same(minutes, m => earned_in(after, home_id, m), m => earned_in(before, home_id, m))
+}
