@@ -5,6 +5,8 @@ import zone { LocalTime }
 import server/backend { Now, Staff, Tx }
 import ./effective { Effective }
 import ./money { Currency, Money }
+import ./owed
+import ./span { forever }
 import ./state { Name, State }
 
 pub type Rate = Money where 0 <= it <= 10_000, "Enter an amount from 0 to 10,000."
@@ -56,6 +58,13 @@ export mutation set_rate(
   rate: Rate,
   effective: Effective,
 ) {
+  // The new rate holds from when it takes effect, and nothing before that is changed.
+  claim if succeeds {
+    since = effective.first_minute(old db, old tx.now)
+    owed.is_same_until(old db, db, since)
+      and every minute in since..forever { db.rates.at(minute) == rate.units }
+  }
+
   seen.check_unchanged(
     rate_changes(db, tx.now),
     message: "The hourly credit has just been changed. Look at it, and try again.",

@@ -6,6 +6,7 @@ import server/backend { Now, Staff, Tx, User }
 import ./access
 import ./calendar
 import ./effective { Effective }
+import ./owed
 import ./state { Equipment, Name, Place, State }
 import ./supply { Service }
 import ./timeline { Timeline }
@@ -60,6 +61,11 @@ export mutation add(
   service: Service,
   effective: Effective,
 ) -> Text {
+  // Nothing changes from before it takes effect.
+  claim if succeeds and effective.first_minute(old db, old tx.now) returns since {
+    owed.is_same_until(old db, db, since)
+  }
+
   id = tx.new_id()
   check_details(db, id, details)
   if details.homes.is_empty() { fail calls.invalid("Choose the homes that it supplies.") }
@@ -80,6 +86,11 @@ export mutation update(
   change: Edit<Details>,
   effective: Effective,
 ) -> Details {
+  // Nothing changes from before it takes effect.
+  claim if succeeds and effective.first_minute(old db, old tx.now) returns since {
+    owed.is_same_until(old db, db, since)
+  }
+
   var saved = find(db, id)
   old_details = details_of(db, saved, tx.now)
   details = change.over(old_details)
@@ -92,7 +103,12 @@ export mutation update(
   }
 
   (saved.name, saved.place, saved.is_backup) = (details.name, details.place, details.is_backup)
+  spec before = db
   db.equipment.put(id, saved)
+  proof if effective.first_minute(before, tx.now) returns since {
+    owed.follows_from_pieces(before, db, since)
+  }
+
   details_of(db, saved, tx.now)
 }
 

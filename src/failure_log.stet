@@ -76,6 +76,13 @@ pub fn FailureLog.report(edit self, reported: Failure) -> Int {
     @failures.size == was.failures.size
   }
 
+  claim if succeeds {
+    joins = reported.is_open() and was.open_position() is not none
+    (result < was.failures.size) == joins
+      and @failures.size == was.failures.size + Int(not joins)
+      and @failures[result].is_open() == reported.is_open()
+  }
+
   // The equipment is then down for the minutes that were reported, and no others are changed.
   claim if succeeds {
     every minute: Int {

@@ -6,6 +6,7 @@ import server/backend { Tx }
 import ./access
 import ./calendar { Calendar }
 import ./failure_log { Clash, Failure, FailureLog }
+import ./owed
 import ./span { Minute }
 import ./state { Action, Event, Note, State }
 
@@ -25,6 +26,18 @@ export mutation report(
   seen: Seen<Int>,
   entered: Report,
 ) -> Outcome {
+  spec was = old db.log_of(equipment_id)
+  spec is_down = entered.repaired_at is none
+
+  // A report of what's already down joins that failure. Any other that's accepted opens just one.
+  claim if succeeds {
+    (result is :joined) == (is_down and owed.awaits_repair(old db, equipment_id))
+      and db.log_of(equipment_id).failures.size == was.failures.size + Int(result is :opened)
+  }
+
+  // A breakdown isn't lost.
+  claim if succeeds and is_down { owed.awaits_repair(db, equipment_id) }
+
   var log = access.log_to_change(db, tx, equipment_id)
   seen.check_unchanged(
     log.ended_count(),
