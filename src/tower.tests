@@ -1,5 +1,5 @@
-// The clocks are proved, but the code that gathers their facts from the store isn't. So this plays
-// random days against the real server, and compares it with a model that ticks once a minute.
+// Plays random hours against the real server, with each change made "now", and compares it with a
+// model that ticks once a minute. winter.tests covers months, and changes that are dated back.
 import calls { Seen }
 import server/scenarios { wait }
 import ./board

@@ -1,0 +1,317 @@
+// The proofs stop at the calendar, and don't say that a mutation saves what was entered. So this
+// plays random winters against the real server, across the ends of months and both changes of the
+// clocks, and compares each refusal and each figure with winter_model.tests.
+import calls { Edit, Seen }
+import random
+import time
+import server/scenarios { TestClient, wait }
+import ./account { signed_in }
+import ./building
+import ./closing { Approval }
+import ./credits
+import ./effective { Effective }
+import ./equipment
+import ./failures { FailureId, Report, Times }
+import ./figures { Figures }
+import ./helpers { change_homes, home_ids, set_credit, set_time_zone, small_tower, tenant }
+import ./homes
+import ./main { play }
+import ./money { Money }
+import ./my_home
+import ./tenancies { Dates }
+import ./winter_model {
+  Count, Fault, Winter, date_of, day_of, last_hour, midnight, month_of, month_starts, wall,
+}
+
+const labels: [Str] = ["1A", "1B", "2A", "2B", "3A", "3B"]
+
+// They live there from the start of day `first` to the start of day `end`.
+data Resident { name: Text, client: TestClient, home: Int, first: Int = 62, end: Int = 999 }
+
+data Game {
+  manager: TestClient,
+  ids: List<Text>,
+  residents: List<Resident>,
+  model: Winter = Winter {},
+  dice: random.Rng,
+}
+
+// ## Drawing times
+
+// Everything happens close to these days, so that things overlap and touch. The clocks change on
+// the first and the fourth, and all but the fourth begin a month.
+const busy_days = [1, 93, 121, 134, 152]
+
+fn Game.draw_day(edit self) -> Int {
+  today = day_of(@model.now)
+  days = busy_days.filter(day => day <= today + 1)
+  days[@dice.below(days.size)] + @dice.below(3) - 1
+}
+
+fn Game.draw_hour(edit self) -> Int {
+  days = busy_days.filter(day => midnight(day) <= @model.now + 3)
+  midnight(days[@dice.below(days.size)]) + @dice.below(8) - 3
+}
+
+fn Game.draw_fault(edit self) -> Fault {
+  start = @draw_hour()
+  match @dice.below(6) {
+    0 => Fault.as_entered(start, none)
+    1 => Fault.as_entered(start, @draw_hour())
+    else => Fault.as_entered(start, start + @dice.below(6))
+  }
+}
+
+fn Game.draw_effective(edit self) -> (Effective, Int) {
+  day = @draw_day()
+  match @dice.below(4) {
+    0 => (:now, @model.now)
+    1 => (:always, @model.closed_until())
+    else => (:since(date_of(day)), midnight(day))
+  }
+}
+
+// ## Steps
+
+// A broken rule or a panic isn't a refusal, and fails the test.
+fn is_accepted(step: fn() fails calls.CallError) -> Bool {
+  step() catch refusal {
+    expect refusal.kind is :invalid
+    return false
+  }
+
+  true
+}
+
+fn times_of(fault: Fault) -> Times {
+  Times { failed_at: wall(fault.start), repaired_at: fault.end.map(hour => wall(hour)) }
+}
+
+fn Game.report(edit self, which: Int) {
+  fault = @draw_fault()
+  seen = Seen.of(@model.pieces[which].faults.count(it => it.end is not none))
+  entered = Report { failed_at: wall(fault.start), repaired_at: times_of(fault).repaired_at }
+  call = Server.failures.report(@ids[which], seen, entered)
+  expect is_accepted(() => { _ = @manager.send(call) }) == @model.report(which, fault)
+}
+
+fn Game.repair(edit self, which: Int) {
+  position = @model.pieces[which].faults.find_where(it => it.is_open()) else return
+  end = if @dice.below(2) == 0 { none } else { some(@draw_hour()) }
+  fault = Fault.as_entered(@model.pieces[which].faults[position].start, end else @model.now)
+  id = FailureId { equipment_id: @ids[which], position }
+  call = Server.failures.repair(id, end.map(hour => wall(hour)), "")
+  expect is_accepted(() => @manager.send(call)) == @model.save(which, position, fault)
+}
+
+fn Game.amend(edit self, which: Int) {
+  count = @model.pieces[which].faults.size
+  if count == 0 { return }
+  id = FailureId { equipment_id: @ids[which], position: @dice.below(count) }
+  was = @model.pieces[which].faults[id.position]
+  if @dice.below(4) == 0 {
+    call = Server.failures.withdraw(id, Seen.of(times_of(was)), "Why")
+    withdrawn = Fault { ..was, is_withdrawn: true }
+    expect is_accepted(() => @manager.send(call)) == @model.save(which, id.position, withdrawn)
+    return
+  }
+
+  fault = match @dice.below(3) {
+    0 => Fault.as_entered(was.start + @dice.below(5) - 2, was.end)
+    1 => Fault.as_entered(was.start, was.start + @dice.below(8))
+    else => @draw_fault()
+  }
+
+  if fault.start < 0 { return }  // The model has no hours before its first.
+  call = Server.failures.correct(id, Edit.of(times_of(was), times_of(fault)), "Why")
+  expect is_accepted(() => { _ = @manager.send(call) })
+    == (fault != was and @model.save(which, id.position, fault))
+}
+
+fn Game.set_rate(edit self) {
+  ((effective, since), cents) = (@draw_effective(), @dice.below(2_000))
+  expect is_accepted(() => set_credit(@manager, Money.units(cents), effective))
+    == @model.set_rate(since, cents)
+}
+
+fn Game.toggle_home(edit self, which: Int) {
+  ((effective, since), home, now) = (@draw_effective(), @dice.below(4), @model.now)
+  piece = copy @model.pieces[which]
+  bits = piece.homes[now] ^ (1 << home)
+  suppliers = @model.pieces.count(it => it.is_water == piece.is_water and it.supplies(home, now))
+  is_stranded = effective is :now
+    and piece.supplies(home, now)
+    and suppliers == 1
+    and piece.faults.any(it => it.is_open())
+  chosen = [0, 1, 2, 3, 4, 5].filter(it => ((bits >> it) & 1) == 1).map(it => labels[it])
+  expect is_accepted(() => change_homes(@manager, @ids[which], chosen, effective))
+    == (not is_stranded and @model.set_homes(which, since, bits))
+}
+
+fn Game.close(edit self) {
+  number = @dice.below(6)
+  rows = @manager.send(Server.credits.for_month(month_of(number))).rows
+  seen = Seen.of(Approval { month: month_of(number), credits: rows.map(row => row.figures.credit) })
+  expect is_accepted(() => @manager.send(Server.closing.close(seen))) == @model.close(number)
+}
+
+fn Game.reopen(edit self) {
+  number = @model.closed_months.get(@dice.below(2)) else 0
+  expect is_accepted(() => @manager.send(Server.closing.reopen(month_of(number))))
+    == @model.reopen(number)
+}
+
+fn Game.move(edit self) {
+  (who, first) = (@dice.below(@residents.size), @draw_day())
+  last = if @dice.below(3) == 0 { none } else { some(@draw_day()) }
+  lease = @share_of(@residents[who], 0).0.lease
+  dates = Dates { first_day: date_of(first), last_day: last.map(day => date_of(day)) }
+  call = Server.tenancies.set_dates(lease.id, Edit.of(lease.dates, dates))
+  is_in_order = first <= (last else first)
+  expect is_accepted(() => { _ = @manager.send(call) }) == is_in_order
+  if is_in_order {
+    (@residents[who].first, @residents[who].end) = (first, (last else 998) + 1)
+  }
+}
+
+// An hour passes, or all the time until the next busy day.
+fn Game.pass_time(edit self) {
+  next = busy_days.map(day => midnight(day) - 2).first_where(hour => hour > @model.now)
+  hours = if next is some(hour) and @dice.below(3) == 0 {
+    hour - @model.now
+  } else {
+    1 + @dice.below(3)
+  }
+
+  if @model.now + hours >= last_hour { return }
+  wait(1h * hours)
+  @model.now += hours
+  if hours > 24 {  // Their sessions may have run out.
+    @manager = signed_in("manager")
+    for edit resident in @residents { resident.client = signed_in(resident.name) }
+  }
+}
+
+fn Game.take_step(edit self) {
+  which = @dice.below(3)
+  match @dice.below(20) {
+    0..=4 => @report(which)
+    5 => @repair(which)
+    6..=8 => @amend(which)
+    9 => @set_rate()
+    10 | 11 => @toggle_home(which)
+    12 => @close()
+    13 => @reopen()
+    14 | 15 => @move()
+    else => @pass_time()
+  }
+}
+
+// ## Comparing
+
+fn count_of(shown: Figures) -> Count {
+  Count { water: shown.water, heat: shown.heat, lost: shown.lost, cents: shown.credit.units }
+}
+
+fn number_of(month: time.YearMonth) -> Int { (month.year - 2026) * 12 + month.month - 10 }
+
+// What the model says that this resident earned, of these days.
+fn Game.earned(self, resident: Resident, first: Int, end: Int) -> Count {
+  @model.count(resident.home, max(first, resident.first), min(end, resident.end))
+}
+
+fn Game.earned_in(self, resident: Resident, number: Int) -> Count {
+  @earned(resident, month_starts[number], month_starts[number + 1])
+}
+
+// As the manager sees it, with the number of the month that it's for.
+fn Game.share_of(self, resident: Resident, number: Int) -> (homes.Share, Int) {
+  id = home_ids(@manager, [labels[resident.home]])[0]
+  account = @manager.send(Server.homes.account(id, month_of(number)))
+  share = account.shares.first_where(it => it.lease.tenant == resident.name) else never
+  (copy share, number_of(account.statement.month))
+}
+
+fn Game.check_month(self, number: Int) {
+  account = @manager.send(Server.credits.for_month(month_of(number)))
+  (first, end) = (month_starts[number], month_starts[number + 1])
+  expect account.rows.map(row => count_of(row.figures))
+    == List.filled_by(6, home => @model.count(home, first, end))
+  expect (account.standing is :closed) == (midnight(end) <= @model.closed_until())
+}
+
+fn Game.check_resident(self, resident: Resident, number: Int) {
+  (share, shared_month) = @share_of(resident, number)
+  expect share.credit.units == @earned_in(resident, shared_month).cents
+
+  seen = resident.client.send(Server.my_home.current(none, month_of(number))) else never
+  (statement, shown_month) = (seen.statement, number_of(seen.statement.month))
+  expect seen.stay.label == labels[resident.home] and shown_month <= number
+  if shown_month < number { expect @earned_in(resident, number) == Count {} }
+  expect count_of(statement.figures) == @earned_in(resident, shown_month)
+  expect statement.lines.sum(line => line.minutes) == statement.figures.lost
+  expect statement.lines.sum(line => line.minutes * line.rate.units)
+    == statement.figures.credit.units * 60
+  for drawn in statement.days {
+    day = drawn.date.day_number() - date_of(0).day_number()
+    expect drawn.marks.sum(mark => mark.minutes) == @earned(resident, day, day + 1).lost
+  }
+
+  by_month =
+    List.filled_by(7, each => (each, @earned_in(resident, each))).filter(it => it.1.lost > 0)
+  expect statement.months.map(it => (number_of(it.month), count_of(it.figures)))
+    == by_month.reversed()
+  expect statement.total.units == by_month.sum(it => it.1.cents)
+
+  expect seen.services.size
+    == if resident.first <= day_of(@model.now) < resident.end { 2 } else { 0 }
+  for service in seen.services {
+    expect service.running?.minutes == @running(resident, service.service is :water)
+  }
+}
+
+// How long the service has been out, since they moved in.
+fn Game.running(self, resident: Resident, is_water: Bool) -> Int? {
+  if not @model.is_out(resident.home, is_water, @model.now) { return none }
+  var start = @model.now
+  while start > midnight(resident.first) and @model.is_out(resident.home, is_water, start - 1) {
+    start -= 1
+  }
+
+  (@model.now - start) * 60
+}
+
+fn new_game(seed: u64) -> Game {
+  scene = small_tower()
+  set_time_zone(scene.manager, "America/New_York")
+  residents = [("ann", 1), ("bo", 2), ("cy", 2)].map(((name, home)) => Resident {
+    name,
+    home,
+    client: tenant(scene.manager, name, labels[home], "01-01"),
+  })
+
+  Game {
+    ids: [scene.pump, scene.backup, scene.boiler],
+    manager: scene.manager,
+    residents,
+    dice: random.new(seed),
+  }
+}
+
+test "the server agrees with a model of a whole winter" (seed: u64) with scenarios {
+  set_time_limit(5m)
+  play(() => {
+    var game = new_game(seed)
+    for _ in 0..60 {
+      game.take_step()
+      (who, number) = (game.dice.below(3), game.dice.below(7))
+      game.check_month(number)
+      game.check_resident(game.residents[who], number)
+    }
+
+    for number in 0..7 {
+      game.check_month(number)
+      for resident in game.residents { game.check_resident(resident, number) }
+    }
+  })
+}

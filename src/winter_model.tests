@@ -1,0 +1,164 @@
+// A tower in New York from October 31 to April, kept one hour at a time. It's written from
+// NOTES.md, and shares no code with the server, not even the time zone's rules. Hour 0 and day 0
+// both begin at the first midnight.
+import time { Date, YearMonth }
+import zone { LocalTime }
+
+// October to April, and then the day after.
+pub const month_starts = [0, 1, 31, 62, 93, 121, 152, 182]
+pub const last_hour = 153 * 24
+
+// The clocks show 1 AM twice on November 1, and skip 2 AM on March 14.
+const clocks_back = 26
+const clocks_forward = 134 * 24 + 3
+
+fn on_the_wall(hour: Int) -> Int {
+  if clocks_back <= hour < clocks_forward { hour - 1 } else { hour }
+}
+
+pub fn day_of(hour: Int) -> Int { on_the_wall(hour) / 24 }
+
+pub fn midnight(day: Int) -> Int { day * 24 + Int(2 <= day <= 134) }
+
+pub fn date_of(day: Int) -> Date {
+  Date { year: 2026, month: 10, day: 31 }.plus_days(day) else never
+}
+
+pub fn month_of(number: Int) -> YearMonth { date_of(month_starts[number]).year_month() }
+
+pub fn wall(hour: Int) -> LocalTime {
+  LocalTime.read("{date_of(day_of(hour))}T{(on_the_wall(hour) % 24).zero_pad(2)}:00") else never
+}
+
+// ## The tower
+
+pub data Fault { start: Int, end: Int? = none, is_withdrawn: Bool = false }
+
+// A time that the clocks showed twice is the earlier for a failure, and the later for a repair.
+pub fn Fault.as_entered(start: Int, end: Int?) -> Fault {
+  Fault {
+    start: if start == clocks_back { start - 1 } else { start },
+    end: end.map(hour => if hour == clocks_back - 1 { hour + 1 } else { hour }),
+  }
+}
+
+fn Fault.has(self, hour: Int) -> Bool {
+  not @is_withdrawn and @start <= hour < (@end else last_hour + 1)
+}
+
+pub fn Fault.is_open(self) -> Bool { @end is none and not @is_withdrawn }
+
+fn Fault.overlaps(self, other: Fault) -> Bool {
+  not (@is_withdrawn or other.is_withdrawn)
+    and @start < (other.end else last_hour + 1)
+    and other.start < (@end else last_hour + 1)
+}
+
+// `homes` has a bit for each home that it supplies, in each hour.
+pub data Piece { is_water: Bool, homes: List<Int>, faults: List<Fault> = [] }
+
+pub fn Piece.supplies(self, home: Int, hour: Int) -> Bool { ((@homes[hour] >> home) & 1) == 1 }
+
+// It starts as helpers.small_tower does, at 09:00 UTC on March 1.
+pub data Winter {
+  now: Int = 121 * 24 + 5,
+  closed_months: List<Int> = [],
+  rates: List<Int> = List.filled(last_hour + 1, 600),
+  pieces: List<Piece> = [
+    Piece { is_water: true, homes: List.filled(last_hour + 1, 0b111111) },
+    Piece { is_water: true, homes: List.filled(last_hour + 1, 0b000011) },
+    Piece { is_water: false, homes: List.filled(last_hour + 1, 0b111110) },
+  ],
+}
+
+pub fn Winter.closed_until(self) -> Int {
+  midnight(month_starts[(@closed_months.last() else return 0) + 1])
+}
+
+pub fn Winter.is_out(self, home: Int, is_water: Bool, hour: Int) -> Bool {
+  var has_any = false
+  for piece in @pieces {
+    if piece.is_water != is_water or not piece.supplies(home, hour) { continue }
+    if not piece.faults.any(it => it.has(hour)) { return false }
+    has_any = true
+  }
+
+  has_any
+}
+
+// The first three are in minutes.
+pub data Count { water: Int = 0, heat: Int = 0, lost: Int = 0, cents: Int = 0 }
+
+// From the start of day `first` to the start of day `end`, as far as that has passed.
+pub fn Winter.count(self, home: Int, first: Int, end: Int) -> Count {
+  var count = Count {}
+  for hour in midnight(first)..min(midnight(end), @now) {
+    (no_water, no_heat) = (@is_out(home, true, hour), @is_out(home, false, hour))
+    count.water += 60 * Int(no_water)
+    count.heat += 60 * Int(no_heat)
+    count.lost += 60 * Int(no_water or no_heat)
+    count.cents += @rates[hour] * Int(no_water or no_heat)
+  }
+
+  count
+}
+
+// ## Changes, each of which returns false if it should be refused
+
+// A position past the end of the log adds a failure.
+pub fn Winter.save(edit self, which: Int, position: Int, fault: Fault) -> Bool {
+  closed_until = @closed_until()
+  if not (fault.start <= (fault.end else fault.start) <= @now) { return false }
+  edit faults = @pieces[which].faults
+  for i, other in faults {
+    if i != position and other.overlaps(fault) { return false }
+  }
+
+  if faults.get(position)?.is_withdrawn == true { return false }
+  was = copy faults.get(position) else Fault { start: 0, end: 0 }
+  if any hour in 0..closed_until { was.has(hour) != fault.has(hour) } { return false }
+  if position == faults.size { faults.push(fault) } else { faults[position] = fault }
+  true
+}
+
+pub fn Winter.report(edit self, which: Int, fault: Fault) -> Bool {
+  faults = copy @pieces[which].faults
+  if fault.is_open() and faults.find_where(it => it.is_open()) is some(position) {
+    earlier = Fault { start: min(fault.start, faults[position].start) }
+    return fault.start <= @now and @save(which, position, earlier)
+  }
+
+  @save(which, faults.size, fault)
+}
+
+pub fn Winter.set_rate(edit self, since: Int, cents: Int) -> Bool {
+  if not (@closed_until() <= since <= @now) { return false }
+  for hour in since..=last_hour { @rates[hour] = cents }
+  true
+}
+
+pub fn Winter.set_homes(edit self, which: Int, since: Int, homes: Int) -> Bool {
+  if not (@closed_until() <= since <= @now) { return false }
+  for hour in since..=last_hour { @pieces[which].homes[hour] = homes }
+  true
+}
+
+pub fn Winter.close(edit self, month: Int) -> Bool {
+  if not (@closed_until() < midnight(month_starts[month + 1]) <= @now) { return false }
+  @closed_months.push(month)
+  true
+}
+
+pub fn Winter.reopen(edit self, month: Int) -> Bool {
+  @closed_months.last() == month and @closed_months.pop() is not none
+}
+
+test "the model's calendar is New York's" {
+  expect [25, 26, 27].map(hour => wall(hour).text())
+    == ["2026-11-01T01:00:00", "2026-11-01T01:00:00", "2026-11-01T02:00:00"]
+  expect [121 * 24 + 5, 134 * 24 + 2, 134 * 24 + 3].map(hour => wall(hour).text())
+    == ["2027-03-01T04:00:00", "2027-03-14T01:00:00", "2027-03-14T03:00:00"]
+  expect every day in 1..153 {
+    day_of(midnight(day)) == day and day_of(midnight(day) - 1) == day - 1
+  }
+}
