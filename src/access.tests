@@ -1,17 +1,26 @@
 import calls { Edit, Seen }
+import time { YearMonth }
 import server/access_test { Customer }
 import server/scenarios { TestClient, anonymous }
 import server/two_worlds
 import ./account { joined, signed_in }
 import ./apartments
+import ./closing { Approval }
+import ./credits
+import ./equipment
 import ./failures { Report, Times }
 import ./helpers {
-  Scene, add_equipment, at, day, first_failure, home_ids, log_failure, move_in, small_tower, tenant,
+  Scene, add_equipment, at, day, february, first_failure, home_ids, log_failure, move_in, move_out,
+  small_tower, tenant,
 }
 import ./main { play }
+import ./money { Money }
 import ./my_home
 import ./people { id_of, invited }
+import ./sample
 import ./tenancies
+
+const january = YearMonth { year: 2027, month: 1 }
 
 // This fails if a user can see or change what's another's, or use what's only for staff. It finds
 // each export by itself, including any that are added later.
@@ -28,32 +37,40 @@ test "each route keeps users apart" with scenarios {
 test "only a manager can tell what someone's email address is" with scenarios {
   set_time_limit(5m)
   two_worlds.run(play, worlds => {
-    (manager, (bo, _)) = (signed_in("manager"), invited("bo"))
+    (scene, (bo, _)) = (scene_with_failure(), invited("bo"))
+    manager = scene.manager
     _ = worlds.secretly_either(
       owner: manager,
-      outsiders: [bo, anonymous()],
+      outsiders: [copy bo, anonymous()],
       () => manager.post_call(Server.people.invite("Ann", "ann@example.com", :tenant)),
       () => manager.post_call(Server.people.invite("Ann", "amy@example.com", :tenant)),
     )
+
+    for outsider in [bo, anonymous()] { try_hard_writes(outsider, scene) }
   })
 }
 
-// The boiler doesn't heat Ann's home, and Bo moved in after it was repaired.
-test "a tenant can't tell what another home has lost, or their own before they came"
+// The boiler doesn't heat Ann's home, Bo moved in after it was repaired, and Cy left before it
+// failed.
+test "a tenant can't tell what another home has lost, or their own outside their days"
     with scenarios {
   set_time_limit(5m)
   two_worlds.run(play, worlds => {
-    Scene { manager, boiler, .. } = small_tower()
+    scene = scene_with_failure()
+    Scene { manager, boiler, .. } = scene
+    (cy, mal) = (tenant(manager, "cy", "3A", "01-01"), joined("mal"))
+    move_out(manager, "cy", "3A", "02-09")
     (ann, bo) = (tenant(manager, "ann", "1A", "01-01"), tenant(manager, "bo", "2A", "02-11"))
     outage = Report { failed_at: at("02-10 09:00"), repaired_at: at("02-11 00:00") }
     _ = worlds.secretly(
       owner: manager,
-      outsiders: [copy ann, copy bo, joined("mal")],
+      outsiders: [copy ann, copy bo, copy cy, copy mal],
       () => manager.post_call(Server.failures.report(boiler, Seen.of(0), outage)),
     )
 
-    for client in [ann, bo] {
-      _ = client.send(Server.my_home.current(none, helpers.february))
+    for outsider in [ann, bo, cy, mal] {
+      _ = outsider.send(Server.my_home.current(none, february))
+      try_hard_writes(outsider, scene)
     }
   })
 }
@@ -61,21 +78,81 @@ test "a tenant can't tell what another home has lost, or their own before they c
 test "neither a neighbor nor a superintendent can tell who lives where" with scenarios {
   set_time_limit(5m)
   two_worlds.run(play, worlds => {
-    (manager, (_, bo_id)) = (small_tower().manager, invited("bo"))
+    (scene, (_, bo_id)) = (scene_with_failure(), invited("bo"))
+    manager = scene.manager
     (ann, (sam, _)) = (tenant(manager, "ann", "1A", "01-01"), invited("sam", :superintendent))
     homes = home_ids(manager, ["1A", "2A"])
     _ = worlds.secretly_either(
       owner: manager,
-      outsiders: [ann, sam],
+      outsiders: [copy ann, copy sam],
       () => manager.post_call(Server.tenancies.move_in(bo_id, homes[0], day("01-01"))),
       () => manager.post_call(Server.tenancies.move_in(bo_id, homes[1], day("01-01"))),
     )
+
+    for outsider in [ann, sam] { try_hard_writes(outsider, scene) }
   })
+}
+
+// The backup pump has been down since 07:00, and January is closed with no credits.
+fn scene_with_failure() -> Scene {
+  scene = small_tower()
+  log_failure(scene.manager, scene.backup, "03-01 07:00")
+  scene.manager.send(Server.closing.close(no_credits(january, 6)))
+  scene
+}
+
+fn no_credits(month: YearMonth, home_count: Size) -> Seen<Approval> {
+  Seen.of(Approval { month, credits: List.filled(home_count, Money.units(0)) })
+}
+
+// two_worlds can't make up arguments that work for these, and compares the replies to these
+// instead.
+fn try_hard_writes(outsider: TestClient, scene: Scene) {
+  times = Times { failed_at: at("03-01 07:00"), repaired_at: none }
+  earlier = Times { ..times, failed_at: at("03-01 06:00") }
+  (id, homes) = (first_failure(scene.backup), home_ids(scene.manager, ["2A"]))
+  _ = outsider.post_call(Server.failures.report(scene.boiler, Seen.of(0), Report {}))
+  _ = outsider.post_call(Server.failures.correct(id, Edit.of(times, earlier), "It was earlier"))
+  _ = outsider.post_call(Server.failures.withdraw(id, Seen.of(earlier), "A false alarm"))
+  _ = outsider.post_call(
+    Server.equipment.add(equipment.Details { name: "Spare", homes }, :heat, :now)
+  )
+  manager_id = id_of(scene.manager, "manager")
+  _ = outsider.post_call(Server.tenancies.move_in(manager_id, homes[0], day("01-01")))
+  _ = outsider.post_call(Server.closing.close(no_credits(february, 6)))
+  _ = outsider.post_call(Server.closing.reopen(january))
+  _ = outsider.post_call(Server.sample.load())
+}
+
+// Each is sent by a manager last, which shows that only the role stopped it.
+test "a manager's write is refused to others even when it would have worked" with scenarios {
+  play(() => {
+    (manager, others) = (signed_in("manager"), [joined("ann"), invited("sam", :superintendent).0])
+    expect is_only_for(manager, others, it => it.send(Server.sample.load()))
+
+    spare = equipment.Details { name: "Spare", homes: home_ids(manager, ["2A"]) }
+    expect is_only_for(manager, others, it => {
+      _ = it.send(Server.equipment.add(spare, :heat, :now))
+    })
+
+    rows = manager.send(Server.credits.for_month(january)).rows
+    seen = Seen.of(Approval { month: january, credits: rows.map(row => row.figures.credit) })
+    expect is_only_for(manager, others, it => it.send(Server.closing.close(seen)))
+    expect is_only_for(manager, others, it => it.send(Server.closing.reopen(january)))
+  })
+}
+
+fn is_only_for(
+  allowed: TestClient,
+  others: [TestClient],
+  send: fn(TestClient) fails calls.CallError,
+) -> Bool {
+  others.all(other => send(other) fails e and e.kind is :forbidden) and send(allowed) succeeds
 }
 
 // These list what a role may use after `except`, so that a route that's added later is refused too.
 const for_everyone =
-  "/_calls/account/* /_calls/my_home/* /_calls/reset/* /_calls/session /_calls/sign_out"
+  "/_calls/account/* /_calls/my_home/current /_calls/reset/* /_calls/session /_calls/sign_out"
 
 const not_for_tenants: Text = "/credits.csv /_calls/* except {for_everyone}"
 
@@ -90,8 +167,9 @@ fn set_up_users(name: Str) -> Customer {
   (superintendent, _) = invited("super-{name}", :superintendent)
   (leaver, leaver_id) = invited("left-{name}", :manager)
   label: Text = name.first_bytes(3)
-  use_each_route(manager, label)
+  manager.send(Server.apartments.add(label, 1))
   move_in(manager, id_of(manager, name), label, "01-01")
+  use_each_route(manager, label)
   Customer {
     people: [resident],
     staff: [copy manager, copy superintendent],
@@ -103,9 +181,9 @@ fn set_up_users(name: Str) -> Customer {
 
 // The test copies these requests, since it couldn't make up ones that work.
 fn use_each_route(manager: TestClient, label: Str) {
-  manager.send(Server.apartments.add(label, 1))
   pump = add_equipment(manager, "Pump {label}", :water, [label])
   boiler = add_equipment(manager, "Boiler {label}", :heat, [label], :now)
+  _ = add_equipment(manager, "Spare {label}", :heat, [label], :since(day("03-01")))
   log_failure(manager, pump, "03-01 07:00")
   log_failure(manager, boiler, "03-01 07:00", "03-01 08:00")
 

@@ -36,7 +36,7 @@ export query list(user: User, db: State, now: Now) -> List<Listing> {
 
 // `homes` has the apartments' ids. `is_backup` is only a label, since any piece that's running
 // keeps its homes supplied.
-pub data Details { name: Name, place: Place = "", is_backup: Bool = false, homes: List<Text> = [] }
+pub data Details { name: Name, place: Place = "", is_backup: Bool = false, homes: List<Text> }
 
 // What the form for adding or changing a piece offers. Once anything has failed, a new backup that
 // counted from the start would wipe out credits, so the form no longer suggests that.

@@ -6,11 +6,9 @@ import random
 import time
 import server/scenarios { TestClient, wait }
 import ./account { signed_in }
-import ./building
 import ./closing { Approval }
 import ./credits
 import ./effective { Effective }
-import ./equipment
 import ./failures { FailureId, Report, Times }
 import ./figures { Figures }
 import ./helpers { change_homes, home_ids, set_credit, set_time_zone, small_tower, tenant }
