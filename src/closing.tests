@@ -1,9 +1,10 @@
+import tasks
 import test_tabs { css }
 import server/scenarios { TestClient, wait }
-import ./failures { FailureId }
+import ./failures { FailureId, Report }
 import ./helpers {
-  Scene, add_equipment, busy_february, change_homes, credits_for, day, february, first_failure,
-  log_failure, march, set_credit, set_time_zone, tenant,
+  Scene, add_equipment, at, busy_february, change_homes, credits_for, day, february, first_failure,
+  log_failure, march, set_credit, set_time_zone, superintendent, tenant,
 }
 import ./logbook
 import ./main { play }
@@ -79,5 +80,24 @@ test "a month isn't closed early, twice, or on figures that have changed" with s
     expect manager.send(Server.closing.close(approval(manager, each(january, february)))) fails e
       and e.message == "That month has already been closed."
     expect manager.send(Server.closing.reopen(january)) fails e and e.kind is :invalid
+  })
+}
+
+test "a month that's closed as a late report comes in keeps the credits that were approved"
+    with scenarios {
+  play(() => {
+    Scene { manager, boiler, .. } = busy_february()
+    (sam, seen) = (superintendent("sam"), approval(manager, february))
+    late = Report { failed_at: at("02-01 00:00"), repaired_at: at("02-01 01:00") }
+    simulate(only: [], () => {
+      are_saved = tasks.map_index(2, i => if i == 0 {
+        manager.send(Server.closing.close(seen)) succeeds
+      } else {
+        sam.send(Server.failures.report(boiler, Seen.of(2), late)) succeeds
+      })
+
+      expect are_saved[0] != are_saved[1]
+      expect credits_for(manager, february)[1] == if are_saved[0] { "25.50" } else { "31.50" }
+    })
   })
 }

@@ -17,6 +17,23 @@ test "of several superintendents who report at once, just one opens a failure" w
   })
 }
 
+test "a report that crosses with the repair doesn't open a second failure" with scenarios {
+  play(() => {
+    (Scene { manager, pump, .. }, sam) = (small_tower(), superintendent("sam"))
+    log_failure(manager, pump, "03-01 08:00")
+    simulate(only: [], () => {
+      are_saved = tasks.map_index(2, i => if i == 0 {
+        manager.send(Server.failures.repair(first_failure(pump), none, "")) succeeds
+      } else {
+        report_now(sam, pump) succeeds
+      })
+
+      expect are_saved[0] and manager.send(Server.logbook.list()).map(it => it.stage) == [:repaired]
+      expect manager.send(Server.logbook.story(pump, 0)).steps.size == 2 + Int(are_saved[1])
+    })
+  })
+}
+
 test "a report that comes after the repair doesn't open the failure again" with scenarios {
   play(() => {
     scene = small_tower()
