@@ -6,6 +6,7 @@ import ./account
 import ./failures { FailureId }
 import ./owed
 import ./repairs { Breakdown, HomeSupply, Repair }
+import ./roles { Role }
 import ./state { State }
 import ./supply { Service, Source, Status }
 import ./tower { Home, Machine, Tower }
@@ -48,6 +49,17 @@ pub data Board {
 
 export query current(user: User, db: State, now: Now) -> Board {
   spec this_minute = db.calendar(now).now
+  claim succeeds == (user.role >= Role.superintendent.rank)
+
+  // Each apartment has one light, which shows its services as they are.
+  claim if succeeds {
+    every id: Text {
+      if db.apartments.row(id) is not none {
+        any light in result.lights { light.id == id }
+      }
+    }
+  }
+
   claim if succeeds {
     result.lights.size == db.apartments.size() and every light in result.lights {
       light.water == owed.status(db, light.id, :water, this_minute)
@@ -77,6 +89,7 @@ export query current(user: User, db: State, now: Now) -> Board {
   minute = whole.calendar.now
   supplies = whole.homes.map(it => HomeSupply { home_id: it.id, sources: whole.sources_now(it.id) })
   lights = List.filled_by(supplies.size, i => light_of(whole.homes[i], supplies[i].sources, whole))
+  prove every i, home in whole.homes { lights[i].id == home.id }
   prove lights.map(it => it.id) == supplies.map(it => it.home_id)
   in_use = whole.machines.filter(machine => not whole.homes_on(machine).is_empty())
   ranked = waiting.ranked(whole, supplies)

@@ -33,6 +33,10 @@ export query account(
   id: Text,
   month: YearMonth?,
 ) -> HomeAccount {
+  claim if succeeds {
+    result.statement.keeps_to(access.managers_pass(db, manager, now, id))
+  }
+
   // Each tenant's share is what the home earned on their days.
   claim if succeeds {
     every share in result.shares {

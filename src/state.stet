@@ -102,6 +102,9 @@ pub fn State.calendar(self, now: Moment) -> Calendar { Calendar(@building.time_z
 pub fn State.closed_until(self) -> Minute { @closings.last()?.until else 0 }
 
 pub fn State.log_of(self, equipment_id: Str) -> FailureLog {
+  // The rules and the mutations both read the log through this.
+  claim result.failures == (@logs.row(equipment_id)?.failures else [])
+
   @logs.get(equipment_id) else FailureLog {}
 }
 

@@ -159,6 +159,10 @@ pub fn Tower.has_lost_service(self, home_id: Str) -> Bool {
 pub type Standing = running | ended | closed
 
 pub fn Tower.standing(self, month: YearMonth) -> Standing {
+  claim (result is :closed) == (@calendar.month(month).end <= @saved.closed_until())
+  claim (result is :running)
+    == (@calendar.month(month).end > max(@saved.closed_until(), @calendar.now))
+
   end = @calendar.month(month).end
   if end <= @closed_until { :closed } else if end <= @calendar.now { :ended } else { :running }
 }
