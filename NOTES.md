@@ -23,7 +23,7 @@ Time and money:
 Failures:
 - Two reports of the same breakdown open just one failure. One piece of equipment never has two failures at the same time.
 - Nothing fails or is repaired in the future, or is repaired before it failed.
-- Every change to a failure is recorded with who made it, and that record is never changed.
+- Every change to a failure is recorded under that failure, with who made it, when, and the times that they gave. That record is never changed.
 - The repair that's recommended restores at least as many homes as any other.
 
 ## Other rules that a user would notice
@@ -31,7 +31,7 @@ Failures:
 - A home's credit is rounded once a month, and half a cent goes up. Each tenant's part is rounded by itself, so the parts may be a cent off the whole.
 - A home that has no equipment listed for a service can't lose that service.
 - A backup counts like any other piece. Calling it one only changes its label.
-- When a second report joins a failure, the earlier of the two starts stands. Any other report that would overlap a logged failure is refused.
+- When a second report joins a failure, the earlier of the two starts stands. Any other report that would overlap a logged failure is refused. A failure that's repaired in the minute that it began earns nothing, and doesn't stop another from starting in that minute.
 - If a repair is logged while someone's report form is open, their report is stopped once, since it's probably about the same breakdown.
 - A failure's start can't be set to more than 360 days ago.
 - Correcting or withdrawing a failure takes a reason. A withdrawn failure stays in the log, earns nothing and can't be changed.
