@@ -82,7 +82,17 @@ pub fn HomeClock.outages(self, period: Span) -> List<Outage> {
 
   var found = List<Outage>(), at = period.start
   while at < period.end {
+    invariant every outage in found {
+      every minute in outage.span.start..outage.span.end { is_lost(@sources, minute) }
+    }
+
     (span, condition) = (@steady_span(at, period.end), @condition(at))
+    prove every minute in span.start..span.end {
+      is_lost(@sources, minute) == condition.is_lost()
+    } by {
+      prove @condition(minute) == condition
+    }
+
     if condition.is_lost() { found.push(Outage { span, condition }) }
     at = span.end
   }
