@@ -2,7 +2,10 @@ import test_tabs { css }
 import server/scenarios
 import ./account { signed_in }
 import ./apartments
-import ./helpers { add_equipment, change_homes, home_ids, report_now, small_tower }
+import ./helpers {
+  Scene, add_equipment, busy_february, change_homes, credits_for, february, home_ids, report_now,
+  small_tower,
+}
 import ./main { play }
 
 test "a manager lists a pump and its homes, and then changes them" with scenarios, test_tabs {
@@ -60,5 +63,33 @@ test "new equipment counts from the start only until something has failed"
     expect scene.manager.open_tab("/equipment/new").value("Takes effect") == "always"
     _ = report_now(scene.manager, scene.pump)
     expect scene.manager.open_tab("/equipment/new").value("Takes effect") == "now"
+  })
+}
+
+test "renaming equipment, or calling it a backup, never changes a credit"
+    with scenarios, test_tabs {
+  play(() => {
+    Scene { manager, boiler, .. } = busy_february()
+    earned = credits_for(manager, february)
+    change_homes(manager, boiler, [])
+    tab = manager.open_tab("/equipment/{boiler}")
+    if each(true, false) { tab.type("Name", "Old boiler") } else { tab.click("It's a backup") }
+    tab.type("Takes effect", "always")
+    tab.click("Save")
+    expect credits_for(manager, february) == earned
+    expect tab.has_text(css("form"), "Only its homes can be dated back.")
+
+    tab.type("Takes effect", "now")
+    tab.click("Save")
+    expect tab.address() == "/equipment" and credits_for(manager, february) == earned
+  })
+}
+
+test "the homes that equipment already has can be dated back" with scenarios {
+  play(() => {
+    manager = busy_february().manager
+    spare = add_equipment(manager, "Spare boiler", :heat, ["1B"], :now)
+    change_homes(manager, spare, ["1B"], :always)
+    expect credits_for(manager, february)[1] == "4.50"
   })
 }
