@@ -91,6 +91,11 @@ export mutation update(
     owed.is_same_until(old db, db, since)
   }
 
+  // A save that changes what it's called leaves all that has been earned alone.
+  claim if succeeds and labels_of(db.equipment.row(id)) != labels_of((old db).equipment.row(id)) {
+    owed.is_same_until(old db, db, (old db).calendar(old tx.now).now)
+  }
+
   var saved = find(db, id)
   old_details = details_of(db, saved, tx.now)
   details = change.over(old_details)
@@ -110,6 +115,11 @@ export mutation update(
   }
 
   details_of(db, saved, tx.now)
+}
+
+spec fn labels_of(row: Equipment?) -> (Text, Text, Bool)? {
+  piece = try row
+  (piece.name, piece.place, piece.is_backup)
 }
 
 fn find(db: State, id: Str) -> Equipment {
