@@ -37,6 +37,7 @@ Failures:
 - Correcting or withdrawing a failure takes a reason. A withdrawn failure stays in the log, earns nothing and can't be changed.
 - Of two repairs that restore as many homes, the one that has waited longer comes first. One that restores none isn't recommended.
 - A change to the hourly credit or to a piece's homes starts now, on an earlier day, or at the start, which means the end of the last closed month. It replaces any change after that time. None can be set for the future.
+- A save that changes a piece's name, its place or whether it's a backup can't be dated back, since that would date back its homes too.
 - Equipment earns credits only for the time that it's listed as supplying a home. The form for a new piece suggests "From the start" until any failure has been logged, and then "From now on".
 - Equipment can't be deleted or switched to the other service. It's retired by giving it no homes. While it's down, it can't be taken off a home that has nothing else, except by a correction that's dated back.
 - No two apartments have the same number, and no two pieces of equipment the same name. An apartment can't be removed while it has a tenancy, past or present, or any time without service.

@@ -8,6 +8,11 @@ import ./state { State }
 pub type Effective = now | since(Date) | always
 
 pub fn Effective.first_minute(self, db: State, now: Moment) -> Minute {
+  // The claims that a change leaves the past alone rest on this.
+  claim if self is :now { succeeds and result == db.calendar(now).now }
+  claim if self is :always { succeeds and result == db.closed_until() }
+  claim if self is :since(day) and succeeds { result == db.calendar(now).start_of(day) }
+
   calendar = db.calendar(now)
   match self {
     :now => calendar.now

@@ -101,6 +101,17 @@ export mutation update(
   details = change.over(old_details)
   check_details(db, id, details)
 
+  // Someone who dates back a new name doesn't mean to date back today's homes with it.
+  is_relabeled = details.name != saved.name
+    or details.place != saved.place
+    or details.is_backup != saved.is_backup
+  if is_relabeled and effective is not :now {
+    fail calls.invalid(
+      "Only its homes can be dated back. Save the other changes with “From now on”.",
+      field: "effective",
+    )
+  }
+
   homes = Set.of(details.homes)
   if effective is :now { check_none_are_stranded(Tower(db, tx.now), id, homes) }
   if effective is not :now or not homes.same_as(Set.of(old_details.homes)) {
