@@ -1,7 +1,8 @@
 import test_tabs { BrowserTab, css }
 import server/scenarios { TestClient, wait }
 import ./helpers {
-  Scene, change_homes, first_failure, log_failure, report_now, small_tower, superintendent,
+  Scene, change_homes, credits_for, first_failure, log_failure, march, report_now, small_tower,
+  superintendent,
 }
 import ./main { play }
 
@@ -144,5 +145,17 @@ test "each card has its own count and its latest note, and each piece its state"
     expect tab.texts(css(".effect"))[2]
       == "Repairing it restores water to 2 homes on floor 1, though 1 would still have no heat."
     expect tab.texts(css("blockquote")) == ["It needs a seal"]
+  })
+}
+
+test "choosing other equipment keeps the time that was typed" with scenarios, test_tabs {
+  play(() => {
+    manager = small_tower().manager
+    tab = manager.open_tab("/board")
+    tab.click("Report Main pump")
+    tab.type("When it failed", "2027-03-01T02:00")
+    tab.type("What has failed?", "Boiler")
+    tab.click("Report")
+    expect credits_for(manager, march)[1] == "42.00"
   })
 }
