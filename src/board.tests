@@ -1,8 +1,8 @@
 import test_tabs { BrowserTab, css }
 import server/scenarios { TestClient, wait }
 import ./helpers {
-  Scene, change_homes, credits_for, first_failure, log_failure, march, report_now, small_tower,
-  superintendent,
+  Scene, change_homes, credits_for, first_failure, log_failure, march, report_now, set_repaired,
+  small_tower, superintendent,
 }
 import ./main { play }
 
@@ -157,5 +157,37 @@ test "choosing other equipment keeps the time that was typed" with scenarios, te
     tab.type("What has failed?", "Boiler")
     tab.click("Report")
     expect credits_for(manager, march)[1] == "42.00"
+  })
+}
+
+test "a form is stopped by a repair that came before its equipment was chosen"
+    with scenarios, test_tabs {
+  play(() => {
+    Scene { manager, boiler, .. } = small_tower()
+    log_failure(manager, boiler, "03-01 08:00")
+    tab = superintendent("sam").open_tab("/board")
+    tab.click("Report a failure")
+    manager.send(Server.failures.repair(first_failure(boiler), none, ""))
+    wait(5s)
+    tab.type("What has failed?", "Boiler")
+    tab.click("Report")
+    expect ranking(manager).is_empty()
+  })
+}
+
+test "a form is stopped by the second repair of a failure whose first didn't hold"
+    with scenarios, test_tabs {
+  play(() => {
+    Scene { manager, boiler, .. } = small_tower()
+    log_failure(manager, boiler, "03-01 06:00", "03-01 07:00")
+    tab = superintendent("sam").open_tab("/board")
+    tab.click("Report Boiler")
+    tab.set_network(:offline)
+    set_repaired(manager, first_failure(boiler), none)
+    wait(10m)
+    manager.send(Server.failures.repair(first_failure(boiler), none, ""))
+    tab.set_network(:ok)
+    tab.click("Report")
+    expect ranking(manager).is_empty()
   })
 }

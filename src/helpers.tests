@@ -10,8 +10,9 @@ import ./building { Details, Rate }
 import ./credits
 import ./effective { Effective }
 import ./equipment
-import ./failures { FailureId, Outcome, Report }
+import ./failures { FailureId, Outcome, Report, Times }
 import ./homes
+import ./logbook
 import ./people { invited }
 import ./supply { Service }
 import ./tenancies { Dates }
@@ -100,6 +101,12 @@ pub fn log_failure(crew: TestClient, equipment_id: Str, failed: Str, repaired: S
   _ = crew.send(
     Server.failures.report(equipment_id, Seen.of(ended_count(crew, equipment_id)), entered)
   )
+}
+
+// Corrects when it was repaired. None opens it again.
+pub fn set_repaired(crew: TestClient, id: FailureId, repaired_at: LocalTime?) {
+  times = crew.send(Server.logbook.story(id.equipment_id, id.position)).entry.times
+  _ = crew.send(Server.failures.correct(id, Edit.of(times, Times { ..times, repaired_at }), "Why"))
 }
 
 fn ended_count(crew: TestClient, equipment_id: Str) -> Int {
