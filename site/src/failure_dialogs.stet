@@ -1,9 +1,9 @@
 // The forms for reporting a failure and for marking one repaired.
-import calls
+import calls { Seen }
 import locale
 import widgets/toasts
-import ../../src/board { Board, Piece }
-import ../../src/failures { FailureId }
+import ../../src/board { Board }
+import ../../src/failures { FailureId, Report }
 import ./layout { Field, FormButtons, FormDialog }
 import ./words
 
@@ -11,11 +11,37 @@ import ./words
 pub view ReportDialog(board: Board, first_choice: Text, on.close) {
   var chosen = first_choice
 
+  // The repairs that the person knows of, by equipment id. calls.deciding_on won't do, since it
+  // follows just one record, and the equipment may be chosen after its repair.
+  var known = Map.of(board.pieces, piece => (piece.id, piece.ended_count))
+
+  fn send(entered: Report) {
+    piece = copy (board.pieces.first_where(it => it.id == @chosen) else return)
+    seen = Seen.of(@known.get(piece.id) else 0)
+    outcome = await Server.failures.report(piece.id, seen, entered) catch error {
+      if error.code == "changed_elsewhere" {
+        latest = await Server.board.current()
+        for it in latest.pieces {
+          if it.id == piece.id { @known[it.id] = it.ended_count }
+        }
+      }
+
+      fail error
+    }
+
+    match outcome {
+      :opened => toasts.show("The failure of {piece.name} is logged.", kind: :success)
+      :joined => toasts.show("{piece.name} was already down, so your report joined that failure.")
+    }
+
+    await on.close()
+  }
+
   <FormDialog title="Report a failure" on.close={on.close()}>
-    <div class="stack">
+    <form on.submit={await send(form)}>
       <label>
         "What has failed?"
-        <select value={edit @chosen}>
+        <select value={edit @chosen} required>
           <option value="">"Choose the equipment"</option>
           for piece in board.pieces { <option value={piece.id}>{piece.name}</option> }
         </select>
@@ -25,44 +51,24 @@ pub view ReportDialog(board: Board, first_choice: Text, on.close) {
           "{locale.list(job.reporters)} reported this as down since {words.short_time(job.since)}. Your report will join that failure."
         </p>
       }
-      if board.pieces.first_where(piece => piece.id == @chosen) is some(piece) {
-        <ReportForm key={piece.id} piece={piece} on.close={on.close()}/>
-      } else {
-        <button type="button" class="end" on.click={on.close()}>"Cancel"</button>
-      }
-    </div>
+      <div class="field-pair">
+        <Field
+          label="When it failed"
+          hint="Leave this blank for just now."
+          name="failed_at"
+          type="datetime-local"
+        />
+        <Field
+          label="When it was repaired"
+          hint="Only if it's already running again."
+          name="repaired_at"
+          type="datetime-local"
+        />
+      </div>
+      <label>"What did you find?" <textarea name="note" rows="2"></textarea></label>
+      <FormButtons label="Report" on.cancel={on.close()}/>
+    </form>
   </FormDialog>
-}
-
-view ReportForm(piece: Piece, on.close) {
-  live decision = calls.deciding_on(piece.ended_count)
-
-  <form
-    on.submit={
-      match await Server.failures.report(piece.id, @decision.seen, form) {
-        :opened => toasts.show("The failure of {piece.name} is logged.", kind: :success)
-        :joined => toasts.show("{piece.name} was already down, so your report joined that failure.")
-      }
-      on.close()
-    }
-  >
-    <div class="field-pair">
-      <Field
-        label="When it failed"
-        hint="Leave this blank for just now."
-        name="failed_at"
-        type="datetime-local"
-      />
-      <Field
-        label="When it was repaired"
-        hint="Only if it's already running again."
-        name="repaired_at"
-        type="datetime-local"
-      />
-    </div>
-    <label>"What did you find?" <textarea name="note" rows="2"></textarea></label>
-    <FormButtons label="Report" on.cancel={on.close()}/>
-  </form>
 }
 
 pub view RepairDialog(id: FailureId, name: Str, on.close) {
