@@ -21,7 +21,7 @@ pub data Piece {
   service: Service,
   is_backup: Bool,
   is_down: Bool,
-  ended_count: Int,  // A report sends this back, to show that it knew of every repair.
+  repair_count: Int,  // A report sends this back, to show that it knew of every repair.
 }
 
 // A repair that's waiting.
@@ -96,7 +96,7 @@ export query current(user: User, db: State, now: Now) -> Board {
   Board {
     now: whole.calendar.local(minute),
     time_zone: db.building.time_zone,
-    pieces: in_use.map(machine => piece_of(machine)),
+    pieces: in_use.map(machine => piece_of(db, machine)),
     jobs: ranked.map(repair => job_of(db, whole, lights, repair)),
     lights,
   }
@@ -119,11 +119,11 @@ fn light_of(home: Home, sources: [Source], whole: Tower) -> Light {
   }
 }
 
-fn piece_of(machine: Machine) -> Piece {
+fn piece_of(db: State, machine: Machine) -> Piece {
   state.Equipment { name, place, service, is_backup, .. } = machine.equipment
   is_down = machine.log.open_position() is not none
-  ended_count = machine.log.ended_count()
-  Piece { id: machine.id, name, place, service, is_backup, is_down, ended_count }
+  repair_count = failures.repair_count(db, machine.id)
+  Piece { id: machine.id, name, place, service, is_backup, is_down, repair_count }
 }
 
 fn job_of(db: State, whole: Tower, lights: [Light], repair: Repair) -> Job {
@@ -137,7 +137,7 @@ fn job_of(db: State, whole: Tower, lights: [Light], repair: Repair) -> Job {
   restored = Set.of(repair.restores)
   Job {
     failure: FailureId { equipment_id, position },
-    piece: piece_of(machine),
+    piece: piece_of(db, machine),
     since: whole.calendar.local(since),
     minutes: max(0, whole.calendar.now - since),
     reporters: Set.of(reports.map(it => it.author_id)).map(id => account.name_of(db, id)),

@@ -55,8 +55,6 @@ pub fn FailureLog.spans_in(self, period: Span) -> List<Span> {
   @failures.map(it => it.span().within(period)).filter(span => span.minutes() > 0)
 }
 
-pub fn FailureLog.ended_count(self) -> Int { @failures.count(it => it.repaired is not none) }
-
 // The latest time that's anywhere in the log.
 pub fn FailureLog.latest_time(self) -> Minute {
   claim every it in @failures { it.start <= result and (it.repaired else 0) <= result }

@@ -17,8 +17,16 @@ pub data Report { failed_at: LocalTime? = none, repaired_at: LocalTime? = none, 
 
 pub type Outcome = opened | joined
 
-// `seen` is how many of this equipment's failures had ended when the form was opened. If that has
-// changed, the report is most likely about a breakdown that's over, and mustn't open it again.
+// How many times a repair of it has been logged or corrected. This is counted in the history, so
+// that it doesn't go back down when a failure is opened again.
+pub fn repair_count(db: State, equipment_id: Str) -> Int {
+  db.history.all().under(equipment_id).values().count(event => {
+    event.action is :reported | :repaired | :corrected and event.failure.repaired is not none
+  })
+}
+
+// `seen` is this equipment's `repair_count` when the form was opened. If that has changed, the
+// report is most likely about a breakdown that's over, and mustn't open it again.
 export mutation report(
   edit db: State,
   edit tx: Tx,
@@ -40,8 +48,8 @@ export mutation report(
 
   var log = access.log_to_change(db, tx, equipment_id)
   seen.check_unchanged(
-    log.ended_count(),
-    message: "Someone has just logged a repair of this. If it has failed again, send this once more.",
+    repair_count(db, equipment_id),
+    message: "Someone has just logged a repair of this, or corrected one. If it has failed again, send this once more.",
   )
 
   calendar = db.calendar(tx.now)

@@ -99,7 +99,7 @@ pub fn report_now(crew: TestClient, equipment_id: Str) -> Outcome {
 pub fn log_failure(crew: TestClient, equipment_id: Str, failed: Str, repaired: Str? = none) {
   entered = Report { failed_at: at(failed), repaired_at: repaired.map(text => at(text)) }
   _ = crew.send(
-    Server.failures.report(equipment_id, Seen.of(ended_count(crew, equipment_id)), entered)
+    Server.failures.report(equipment_id, Seen.of(repair_count(crew, equipment_id)), entered)
   )
 }
 
@@ -109,9 +109,9 @@ pub fn set_repaired(crew: TestClient, id: FailureId, repaired_at: LocalTime?) {
   _ = crew.send(Server.failures.correct(id, Edit.of(times, Times { ..times, repaired_at }), "Why"))
 }
 
-fn ended_count(crew: TestClient, equipment_id: Str) -> Int {
+pub fn repair_count(crew: TestClient, equipment_id: Str) -> Int {
   pieces = crew.send(Server.board.current()).pieces
-  pieces.first_where(piece => piece.id == equipment_id)?.ended_count else 0
+  pieces.first_where(piece => piece.id == equipment_id)?.repair_count else 0
 }
 
 pub fn day(text: Str) -> Date { at("{text} 00:00").date }

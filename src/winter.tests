@@ -11,7 +11,9 @@ import ./credits
 import ./effective { Effective }
 import ./failures { FailureId, Report, Times }
 import ./figures { Figures }
-import ./helpers { change_homes, home_ids, set_credit, set_time_zone, small_tower, tenant }
+import ./helpers {
+  change_homes, home_ids, repair_count, set_credit, set_time_zone, small_tower, tenant,
+}
 import ./homes
 import ./main { play }
 import ./money { Money }
@@ -87,7 +89,7 @@ fn times_of(fault: Fault) -> Times {
 
 fn Game.report(edit self, which: Int) {
   fault = @draw_fault()
-  seen = Seen.of(@model.pieces[which].faults.count(it => it.end is not none))
+  seen = Seen.of(repair_count(@manager, @ids[which]))
   entered = Report { failed_at: wall(fault.start), repaired_at: times_of(fault).repaired_at }
   call = Server.failures.report(@ids[which], seen, entered)
   expect is_accepted(() => { _ = @manager.send(call) }) == @model.report(which, fault)

@@ -13,7 +13,7 @@ pub view ReportDialog(board: Board, first_choice: Text, on.close) {
 
   // The repairs that the person knows of, by equipment id. calls.deciding_on won't do, since it
   // follows just one record, and the equipment may be chosen after its repair.
-  var known = Map.of(board.pieces, piece => (piece.id, piece.ended_count))
+  var known = Map.of(board.pieces, piece => (piece.id, piece.repair_count))
 
   fn send(entered: Report) {
     piece = copy (board.pieces.first_where(it => it.id == @chosen) else return)
@@ -22,7 +22,7 @@ pub view ReportDialog(board: Board, first_choice: Text, on.close) {
       if error.code == "changed_elsewhere" {
         latest = await Server.board.current()
         for it in latest.pieces {
-          if it.id == piece.id { @known[it.id] = it.ended_count }
+          if it.id == piece.id { @known[it.id] = it.repair_count }
         }
       }
 
