@@ -1,8 +1,8 @@
 import test_tabs { BrowserTab, css }
 import server/scenarios { TestClient, wait }
 import ./helpers {
-  Scene, change_homes, credits_for, first_failure, log_failure, march, report_now, set_repaired,
-  small_tower, superintendent,
+  Scene, add_equipment, change_homes, credits_for, first_failure, log_failure, march, report_now,
+  set_repaired, small_tower, superintendent,
 }
 import ./main { play }
 
@@ -189,5 +189,23 @@ test "a form is stopped by the second repair of a failure whose first didn't hol
     tab.set_network(:ok)
     tab.click("Report")
     expect ranking(manager).is_empty()
+  })
+}
+
+test "a failure can be logged late, after its equipment has been retired"
+    with scenarios, test_tabs {
+  play(() => {
+    Scene { manager, boiler, .. } = small_tower()
+    _ = add_equipment(manager, "New boiler", :heat, ["1B", "2A", "2B", "3A", "3B"], :now)
+    change_homes(manager, boiler, [])
+    tab = superintendent("sam").open_tab("/board")
+    tab.click("Report a failure")
+    tab.type("What has failed?", "Boiler (retired)")
+    tab.type("When it failed", "2027-03-01T01:00")
+    tab.click("Report")
+    wait(1h)
+    expect credits_for(manager, march)[1] == "48.00"
+    expect tab.texts(css(".pieces strong")) == ["Backup pump", "Main pump", "New boiler"]
+    expect tab.texts(css(".stats dd")) == ["0", "0", "0", "0 of 3"]
   })
 }
