@@ -67,6 +67,15 @@ export query current(user: User, db: State, now: Now) -> Board {
     }
   }
 
+  // The report form offers these, so any equipment that a credit can rest on has to be here.
+  claim if succeeds {
+    every id: Text {
+      if db.equipment.row(id) is not none {
+        any piece in result.pieces { piece.id == id }
+      }
+    }
+  }
+
   // Each job names just the homes that it would restore, and no repair beats the first.
   claim if succeeds {
     every job in result.jobs {
