@@ -39,7 +39,7 @@ Failures:
 - A change to the hourly credit or to a piece's homes starts now, on an earlier day, or at the start, which means the end of the last closed month. It replaces any change after that time. None can be set for the future.
 - A save that changes a piece's name, its place or whether it's a backup can't be dated back, since that would date back its homes too.
 - Equipment earns credits only for the time that it's listed as supplying a home. The form for a new piece suggests "From the start" until any failure has been logged, and then "From now on".
-- Equipment can't be deleted or switched to the other service. It's retired by giving it no homes. While it's down, it can't be taken off a home that has nothing else, except by a correction that's dated back.
+- Equipment can't be deleted or switched to the other service. It's retired by giving it no homes, which takes it off the board, though its failures can still be reported. While it's down, it can't be taken off a home that has nothing else, except by a correction that's dated back.
 - No two apartments have the same number, and no two pieces of equipment the same name. An apartment can't be removed while it has a tenancy, past or present, or any time without service.
 - Someone who moves out keeps seeing the credits for their own days. A tenancy's dates can be corrected even in a closed month, which changes what that tenant sees but not what the home earned.
 - A month can be closed once it's over, which closes the earlier ones too and fixes the time zone and the currency. Only the latest closing can be undone.

@@ -21,6 +21,7 @@ pub data Piece {
   service: Service,
   is_backup: Bool,
   is_down: Bool,
+  is_retired: Bool,
   repair_count: Int,  // A report sends this back, to show that it knew of every repair.
 }
 
@@ -38,7 +39,8 @@ pub data Job {
   carried: Int,              // How many of its homes other equipment is keeping supplied.
 }
 
-// `jobs` has the repair that restores the most homes first. Retired equipment is left out.
+// `jobs` has the repair that restores the most homes first. Retired equipment has no job, but
+// is in `pieces`, since a failure of it may be logged late.
 pub data Board {
   now: LocalTime,
   time_zone: Text,
@@ -100,12 +102,11 @@ export query current(user: User, db: State, now: Now) -> Board {
   lights = List.filled_by(supplies.size, i => light_of(whole.homes[i], supplies[i].sources, whole))
   prove every i, home in whole.homes { lights[i].id == home.id }
   prove lights.map(it => it.id) == supplies.map(it => it.home_id)
-  in_use = whole.machines.filter(machine => not whole.homes_on(machine).is_empty())
   ranked = waiting.ranked(whole, supplies)
   Board {
     now: whole.calendar.local(minute),
     time_zone: db.building.time_zone,
-    pieces: in_use.map(machine => piece_of(db, machine)),
+    pieces: whole.machines.map(machine => piece_of(db, whole, machine)),
     jobs: ranked.map(repair => job_of(db, whole, lights, repair)),
     lights,
   }
@@ -128,11 +129,12 @@ fn light_of(home: Home, sources: [Source], whole: Tower) -> Light {
   }
 }
 
-fn piece_of(db: State, machine: Machine) -> Piece {
+fn piece_of(db: State, whole: Tower, machine: Machine) -> Piece {
   state.Equipment { name, place, service, is_backup, .. } = machine.equipment
   is_down = machine.log.open_position() is not none
+  is_retired = whole.homes_on(machine).is_empty()
   repair_count = failures.repair_count(db, machine.id)
-  Piece { id: machine.id, name, place, service, is_backup, is_down, repair_count }
+  Piece { id: machine.id, name, place, service, is_backup, is_down, is_retired, repair_count }
 }
 
 fn job_of(db: State, whole: Tower, lights: [Light], repair: Repair) -> Job {
@@ -146,7 +148,7 @@ fn job_of(db: State, whole: Tower, lights: [Light], repair: Repair) -> Job {
   restored = Set.of(repair.restores)
   Job {
     failure: FailureId { equipment_id, position },
-    piece: piece_of(db, machine),
+    piece: piece_of(db, whole, machine),
     since: whole.calendar.local(since),
     minutes: max(0, whole.calendar.now - since),
     reporters: Set.of(reports.map(it => it.author_id)).map(id => account.name_of(db, id)),

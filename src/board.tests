@@ -200,6 +200,8 @@ test "a failure can be logged late, after its equipment has been retired"
     change_homes(manager, boiler, [])
     tab = superintendent("sam").open_tab("/board")
     tab.click("Report a failure")
+    tab.click("Report")
+    expect tab.count(css("dialog select[aria-invalid]")) == 1
     tab.type("What has failed?", "Boiler (retired)")
     tab.type("When it failed", "2027-03-01T01:00")
     tab.click("Report")

@@ -18,6 +18,7 @@ view BoardScreen() at "/board" in Shell {
   var reporting: Text? = none
   var repairing: Job? = none
   var pointed_at: Text? = none
+  live in_use = @board.pieces.filter(piece => not piece.is_retired)
   live marked = @board.jobs.first_where(job => job.piece.id == @pointed_at)?.restores else []
 
   <title>"Right now"</title>
@@ -34,13 +35,14 @@ view BoardScreen() at "/board" in Shell {
     }
   </header>
   if @me.is_manager { <SetupSteps/> }
-  if @board.pieces.is_empty() {
-    if @me.is_manager { return }
-    <p class="empty">
-      "The board will fill in once a manager has listed the apartments and equipment."
-    </p>
+  if @in_use.is_empty() {
+    if not @me.is_manager {
+      <p class="empty">
+        "The board will fill in once a manager has listed the apartments and equipment."
+      </p>
+    }
   } else {
-    <Figures board={@board}/>
+    <Figures board={@board} piece_count={@in_use.size}/>
     <div class="board">
       <div class="stack">
         if @board.jobs.is_empty() { <AllRunning/> }
@@ -53,7 +55,7 @@ view BoardScreen() at "/board" in Shell {
             on.pointerleave={@pointed_at = none}
           />
         }
-        <Pieces pieces={@board.pieces} on.choose={@reporting = value}/>
+        <Pieces pieces={@in_use} on.choose={@reporting = value}/>
       </div>
       <TowerDrawing lights={@board.lights} marked={@marked}/>
     </div>
@@ -66,7 +68,7 @@ view BoardScreen() at "/board" in Shell {
   }
 }
 
-view Figures(board: Board) {
+view Figures(board: Board, piece_count: Int) {
   live lights = board.lights
 
   <dl class="stats">
@@ -82,7 +84,7 @@ view Figures(board: Board) {
       <dt>"Homes at risk, still supplied"</dt>
       <dd>"{@lights.count(light => tower_drawing.is_at_risk(light))}"</dd>
     </div>
-    <div><dt>"Equipment down"</dt><dd>"{board.jobs.size} of {board.pieces.size}"</dd></div>
+    <div><dt>"Equipment down"</dt><dd>"{board.jobs.size} of {piece_count}"</dd></div>
   </dl>
 }
 

@@ -16,7 +16,9 @@ pub view ReportDialog(board: Board, first_choice: Text, on.close) {
   var known = Map.of(board.pieces, piece => (piece.id, piece.repair_count))
 
   fn send(entered: Report) {
-    piece = copy (board.pieces.first_where(it => it.id == @chosen) else return)
+    piece = copy (board.pieces.first_where(it => it.id == @chosen) else panic("one is required"))
+
+    // allow(unchecked-edit): A refresh doesn't change `known`.
     seen = Seen.of(@known.get(piece.id) else 0)
     outcome = await Server.failures.report(piece.id, seen, entered) catch error {
       if error.code == "changed_elsewhere" {
@@ -43,7 +45,11 @@ pub view ReportDialog(board: Board, first_choice: Text, on.close) {
         "What has failed?"
         <select value={edit @chosen} required>
           <option value="">"Choose the equipment"</option>
-          for piece in board.pieces { <option value={piece.id}>{piece.name}</option> }
+          for piece in board.pieces.sorted_by(it => it.is_retired) {
+            <option value={piece.id}>
+              if piece.is_retired { "{piece.name} (retired)" } else { "{piece.name}" }
+            </option>
+          }
         </select>
       </label>
       if board.jobs.first_where(job => job.piece.id == @chosen) is some(job) {
