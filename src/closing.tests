@@ -1,6 +1,6 @@
 import tasks
 import test_tabs { css }
-import server/scenarios { TestClient, wait }
+import server/scenarios { TestClient, move_clock, wait }
 import ./failures { FailureId, Report }
 import ./helpers {
   Scene, add_equipment, at, busy_february, change_homes, credits_for, day, february, first_failure,
@@ -8,6 +8,7 @@ import ./helpers {
 }
 import ./logbook
 import ./main { play }
+import ./my_home
 
 fn approval(manager: TestClient, month: YearMonth) -> Seen<Approval> {
   rows = manager.send(Server.credits.for_month(month)).rows
@@ -99,5 +100,18 @@ test "a month that's closed as a late report comes in keeps the credits that wer
       expect are_saved[0] != are_saved[1]
       expect credits_for(manager, february)[1] == if are_saved[0] { "25.50" } else { "31.50" }
     })
+  })
+}
+
+test "a closed month's credits stay as they are if the server's clock is put back" with scenarios {
+  play(() => {
+    manager = busy_february().manager
+    ann = tenant(manager, "ann", "1B", "01-01")
+    manager.send(Server.closing.close(approval(manager, february)))
+    sheet = manager.get("/credits.csv?month=2027-02").body
+    move_clock(-24h * each(5, 25, 90))
+    expect manager.get("/credits.csv?month=2027-02").body == sheet
+    statement = (ann.send(Server.my_home.current(none, february)) else never).statement
+    expect statement.month == february and statement.figures.credit == 25.50
   })
 }
