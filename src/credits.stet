@@ -78,7 +78,8 @@ spec fn MonthAccount.is_as_saved(self, db: State, now: Moment) -> Bool {
 }
 
 // Whatever a change does, if it passes the rule on closed months, each apartment's row in such a
-// month is the same afterward, unless the server's clock is put back into the closed time.
+// month is the same afterward. While the month stays closed, that's so whatever the server's clock
+// says.
 pub proof fn closed_rows_stay(
   before: State,
   after: State,
@@ -88,9 +89,11 @@ pub proof fn closed_rows_stay(
   later: MonthAccount,
 ) {
   require state.keeps_closed_months(before, after)
-  require 0 < before.closed_until() <= min(before.calendar(then).now, after.calendar(now).now)
+  require before.closed_until() > 0
   require earlier.is_as_saved(before, then) and later.is_as_saved(after, now)
   require earlier.standing is :closed and later.month == earlier.month
+  require before.calendar(then) returns _ and after.calendar(now) returns _
+  require later.standing is :closed or before.closed_until() <= after.calendar(now).now
 
   spec period = before.calendar(then).month(earlier.month)
   claim later.currency == earlier.currency
