@@ -6,11 +6,11 @@ import tzdata
 import zone { LocalTime, Zone }
 import ./span { Minute, Span, forever }
 
-pub type Calendar { zone: Zone, pub readonly now: Minute }
+pub type Calendar { zone: Zone, pub readonly now: Minute, closed_until: Minute }
 
-pub fn Calendar.new(zone_name: Str, now: Moment) -> Calendar {
+pub fn Calendar.new(zone_name: Str, now: Moment, closed_until: Minute) -> Calendar {
   zone = tzdata.load(zone_name) else panic("only a known time zone is saved")
-  Calendar { zone, now: minute_of(now) }
+  Calendar { zone, now: minute_of(now), closed_until }
 }
 
 // No clock runs before 1970, so an earlier date just means the very start.
@@ -31,8 +31,9 @@ pub fn Calendar.month_of(self, minute: Minute) -> YearMonth { @local(minute).dat
 
 pub fn Calendar.this_month(self) -> YearMonth { @month_of(@now) }
 
-// The minutes that are over, which are the only ones that count.
-pub fn Calendar.past(self) -> Span { Span { start: 0, end: @now } }
+// The minutes that are over, which are the only ones that count. A closed month is over even if the
+// server's clock has been put back.
+pub fn Calendar.past(self) -> Span { Span { start: 0, end: max(@now, @closed_until) } }
 
 pub fn Calendar.start_of(self, day: Date) -> Minute { minute_of(@zone.start_of_day(day)) }
 

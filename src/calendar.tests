@@ -1,4 +1,4 @@
-fn new_york(now: Str) -> Calendar { Calendar("America/New_York", time.parse(now) else never) }
+fn new_york(now: Str) -> Calendar { Calendar("America/New_York", time.parse(now) else never, 0) }
 
 fn wall(text: Str) -> LocalTime { LocalTime.read(text) else never }
 

@@ -1,6 +1,7 @@
 import tasks
 import test_tabs { css }
 import server/scenarios { TestClient, move_clock, wait }
+import ./account { signed_in }
 import ./failures { FailureId, Report }
 import ./helpers {
   Scene, add_equipment, at, busy_february, change_homes, credits_for, day, february, first_failure,
@@ -106,12 +107,14 @@ test "a month that's closed as a late report comes in keeps the credits that wer
 test "a closed month's credits stay as they are if the server's clock is put back" with scenarios {
   play(() => {
     manager = busy_february().manager
-    ann = tenant(manager, "ann", "1B", "01-01")
+    _ = tenant(manager, "ann", "1B", "01-01")
     manager.send(Server.closing.close(approval(manager, february)))
     sheet = manager.get("/credits.csv?month=2027-02").body
     move_clock(-24h * each(5, 25, 90))
-    expect manager.get("/credits.csv?month=2027-02").body == sheet
-    statement = (ann.send(Server.my_home.current(none, february)) else never).statement
+
+    // Their sessions may have ended.
+    expect signed_in("manager").get("/credits.csv?month=2027-02").body == sheet
+    statement = (signed_in("ann").send(Server.my_home.current(none, february)) else never).statement
     expect statement.month == february and statement.figures.credit == 25.50
   })
 }

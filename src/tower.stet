@@ -150,7 +150,7 @@ pub fn Tower.status_now(self, home_id: Str, service: Service) -> Status {
 }
 
 pub fn Tower.has_lost_service(self, home_id: Str) -> Bool {
-  claim result == any minute in 0..@calendar.now { owed.is_lost(@saved, home_id, minute) }
+  claim result == any minute in 0..@calendar.past().end { owed.is_lost(@saved, home_id, minute) }
 
   @first_loss(home_id, @calendar.past()) is not none
 }
