@@ -26,3 +26,10 @@ test "a false alarm is in nobody's way, and a repair can't be undone under a lat
   log.replace(0, Failure { start: 10 })
   expect log.open_position() == 0
 }
+
+test "a breakdown that was over within its first minute is logged once" {
+  var log = FailureLog {}
+  expect log.report(Failure { start: 10, repaired: 10 }) == 0
+  expect log.report(Failure { start: 10, repaired: 10 }) fails _
+  expect log.report(Failure { start: 10 }) == 1
+}
