@@ -74,6 +74,11 @@ pub fn FailureLog.report(edit self, reported: Failure) -> Int {
     @failures.size == was.failures.size
   }
 
+  // Nor does a report of just what's there already, however short that was.
+  claim if was.failures.has(reported) and not reported.is_withdrawn {
+    @failures.size == was.failures.size
+  }
+
   claim if succeeds {
     joins = reported.is_open() and was.open_position() is not none
     (result < was.failures.size) == joins

@@ -97,7 +97,9 @@ pub type State {
 
 pub State is store.Tables
 
-pub fn State.calendar(self, now: Moment) -> Calendar { Calendar(@building.time_zone, now, @closed_until()) }
+pub fn State.calendar(self, now: Moment) -> Calendar {
+  Calendar(@building.time_zone, now, @closed_until())
+}
 
 pub fn State.closed_until(self) -> Minute { @closings.last()?.until else 0 }
 
