@@ -31,7 +31,7 @@ Failures:
 - A home's credit is rounded once a month, and half a cent goes up. Each tenant's part is rounded by itself, so the parts may be a cent off the whole.
 - A home that has no equipment listed for a service can't lose that service.
 - A backup counts like any other piece. Calling it one only changes its label.
-- When a second report joins a failure, the earlier of the two starts stands. Any other report that would overlap a logged failure is refused. A failure that's repaired in the minute that it began earns nothing, and doesn't stop another from starting in that minute.
+- When a second report joins a failure, the earlier of the two starts stands. Any other report that would overlap a logged failure, or has just its times, is refused. A failure that's repaired in the minute that it began earns nothing, and doesn't stop another from starting in that minute.
 - If a repair is logged or corrected while someone's report form is open, their report of that equipment is stopped once, since it's probably about the same breakdown.
 - A failure's start can't be set to more than 360 days ago.
 - Correcting or withdrawing a failure takes a reason. A withdrawn failure stays in the log, earns nothing and can't be changed.

@@ -106,6 +106,9 @@ pub fn FailureLog.report(edit self, reported: Failure) -> Int {
 
   if @failures.first_where(it => clash(it, reported)) is some(failure) { fail Clash { failure } }
 
+  // One that's over within its first minute overlaps nothing, not even itself.
+  if @failures.has(reported) { fail Clash { failure: reported } }
+
   // allow(slow-guard): One piece of equipment has hundreds of failures at most, and few a day.
   @failures.push(reported)
   @failures.size - 1

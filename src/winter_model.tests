@@ -128,7 +128,7 @@ pub fn Winter.report(edit self, which: Int, fault: Fault) -> Bool {
     return fault.start <= @now and @save(which, position, earlier)
   }
 
-  @save(which, faults.size, fault)
+  not faults.has(fault) and @save(which, faults.size, fault)
 }
 
 pub fn Winter.set_rate(edit self, since: Int, cents: Int) -> Bool {
