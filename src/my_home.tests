@@ -3,7 +3,7 @@ import server/scenarios { TestClient, wait }
 import ./account { joined }
 import ./failures
 import ./helpers {
-  Scene, busy_february, february, first_failure, log_failure, move_in, move_out, small_tower,
+  Scene, at, busy_february, february, first_failure, log_failure, move_in, move_out, small_tower,
   tenant,
 }
 import ./main { play }
@@ -84,5 +84,16 @@ test "someone with no home, or who has yet to move in, sees no credit" with scen
     tab.visit("/credits")
     expect tab.texts(css("h1")) == ["You don't have permission to do that."]
     expect february_credit(tenant(manager, "ann", "2A", "06-01")) == "0.00"
+  })
+}
+
+test "an outage that has just ended isn't still out because another has begun" with scenarios {
+  play(() => {
+    Scene { manager, pump, boiler, .. } = small_tower()
+    ann = tenant(manager, "ann", "2A", "01-01")
+    log_failure(manager, boiler, "03-01 08:00", "03-01 09:00")
+    log_failure(manager, pump, each("03-01 08:30", "03-01 09:00"))
+    lines = (ann.send(Server.my_home.current(none, none)) else never).statement.lines
+    expect lines.last()?.to == at("03-01 09:00")
   })
 }
