@@ -89,6 +89,14 @@ fn past_months(pass: HomePass, months: [YearMonth]) -> List<PastMonth> {
 }
 
 fn line_of(pass: HomePass, outage: Outage) -> Line {
+  // A line has no end only while the home still lacks just what the line says.
+  claim if result.to is none {
+    every service: Service {
+      outage.condition.lacks(service)
+        == owed.is_without(pass.saved(), pass.home_id, service, pass.calendar().now)
+    }
+  }
+
   local = pass.calendar()
   is_still_out =
     outage.span.end == local.now and Service.all.any(it => pass.status_now(it) is some(:out))
