@@ -98,8 +98,9 @@ fn line_of(pass: HomePass, outage: Outage) -> Line {
   }
 
   local = pass.calendar()
-  is_still_out =
-    outage.span.end == local.now and Service.all.any(it => pass.status_now(it) is some(:out))
+  is_still_out = pass.is_current
+    and outage.span.end == local.now
+    and Service.all.all(it => outage.condition.lacks(it) == (pass.status_now(it) is some(:out)))
   Line {
     loss: loss_of(outage.condition),
     from: local.local(outage.span.start),
