@@ -211,3 +211,16 @@ test "a failure can be logged late, after its equipment has been retired"
     expect tab.texts(css(".stats dd")) == ["0", "0", "0", "0 of 3"]
   })
 }
+
+test "the keyboard shows which homes a repair would restore, as the mouse does"
+    with scenarios, test_tabs {
+  play(() => {
+    Scene { manager, pump, .. } = small_tower()
+    _ = report_now(manager, pump)
+    tab = manager.open_tab("/board")
+    tab.focus(each("Details of Main pump", "Mark Main pump repaired"))
+    expect panes(tab, "dim") == ["1A", "1B"]
+    tab.focus("Report Boiler")
+    expect panes(tab, "dim").is_empty()
+  })
+}
