@@ -53,6 +53,8 @@ view BoardScreen() at "/board" in Shell {
             on.repair={@repairing = job}
             on.pointerenter={@pointed_at = job.piece.id}
             on.pointerleave={@pointed_at = none}
+            on.focusin={@pointed_at = job.piece.id}
+            on.focusout={@pointed_at = none}
           />
         }
         <Pieces pieces={@in_use} on.choose={@reporting = value}/>
