@@ -1,5 +1,8 @@
 #!/usr/bin/env python3
-"""Runs the built server with 600 homes and 2,000 failures, and checks a month against plain sets."""
+"""Runs the built server with 600 homes and 2,000 failures, and checks a month against plain sets.
+
+Then it grows the tower to 2,000 homes that share their equipment, and times each screen's query.
+"""
 import datetime as dt
 import http.client
 import json
@@ -106,10 +109,35 @@ def check():
     assert [row["figures"] for row in closed["rows"]] == [row["figures"] for row in account["rows"]]
 
 
+def check_shared_equipment():
+    call("apartments/add_floors", first=61, last=200, doors="A B C D E F G H J K")
+    ids = [home["id"] for home in call("apartments/list")]
+    for number in range(8):
+        details = {"name": f"Shared {number}", "homes": ids}
+        added = call("equipment/add", details=details, service="water", effective="now")
+
+        # Each change to its homes is kept, and no query should pay for that once for every home.
+        for count in range(1, 21):
+            was = call("equipment/one", id=added)["details"]
+            change = {"was": was, "now": was | {"homes": ids[:-count]}}
+            call("equipment/update", id=added, change=change, effective="now")
+
+    assert timed("apartments/list")[0]["water"].count("Shared") == 8
+    for route in ["board/current", "credits/for_month", "equipment/list", "equipment/choices", "my_home/current"]:
+        timed(route)
+    timed("homes/account", id=ids[0])
+
+    # Taking a broken piece off its homes checks that each of them has another.
+    call("failures/report", equipment_id=added, seen=0, entered={})
+    was = call("equipment/one", id=added)["details"]
+    timed("equipment/update", id=added, change={"was": was, "now": was | {"homes": []}}, effective="now")
+
+
 settings = {"ADMIN_EMAIL": "manager@example.com", "ADMIN_PASSWORD": "a-password"}
 server = subprocess.Popen([os.environ["PROGRAM"]], env=os.environ | settings, stderr=subprocess.DEVNULL)
 try:
     check()
+    check_shared_equipment()
 finally:
     server.terminate()
     server.wait()
