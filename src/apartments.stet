@@ -5,8 +5,6 @@ import unicode
 import server/backend { Now, Staff, Tx, User }
 import ./access
 import ./state { Apartment, Floor, Label, State }
-import ./supply { Service }
-import ./tower { Tower }
 
 // `water` and `heat` name the equipment that supplies each.
 pub data Listing { key id: Text, label: Text, floor: Int, water: Text, heat: Text }
@@ -19,13 +17,9 @@ export query list(user: User, db: State, now: Now) -> List<Listing> {
     id: home.id,
     label: home.label,
     floor: home.floor,
-    water: suppliers(tower, home.id, :water),
-    heat: suppliers(tower, home.id, :heat),
+    water: tower.suppliers(home.id, :water).join(", "),
+    heat: tower.suppliers(home.id, :heat).join(", "),
   })
-}
-
-fn suppliers(tower: Tower, home_id: Str, service: Service) -> Text {
-  tower.machines_for(home_id, service).map(it => it.equipment.name).join(", ")
 }
 
 export mutation add(_: Staff, edit db: State, edit tx: Tx, label: Label, floor: Floor) {

@@ -161,7 +161,7 @@ fn check_none_are_stranded(whole: Tower, id: Str, kept: Set<Text>) {
   if machine.log.open_position() is none { return }
   service = machine.equipment.service
   for home in whole.homes_on(machine) {
-    if not kept.has(home.id) and whole.machines_for(home.id, service).size == 1 {
+    if not kept.has(home.id) and whole.suppliers(home.id, service).size == 1 {
       fail calls.invalid(
         "It's down, and {home.label} has nothing else for its {service.name}. List what replaces it first."
       )

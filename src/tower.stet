@@ -175,9 +175,13 @@ pub fn Tower.homes_on(self, machine: Machine) -> List<Home> {
   @homes.filter(home => ids.has(home.id))
 }
 
-// The equipment that supplies this home now.
-pub fn Tower.machines_for(self, home_id: Str, service: Service) -> List<Machine> {
-  @machines.filter(it => it.equipment.service == service and it.supplies(home_id, @calendar.now))
+// The names of the equipment that supplies this home now. A Machine is too large to copy for each
+// home, since it has every set of homes that it has had.
+pub fn Tower.suppliers(self, home_id: Str, service: Service) -> List<Text> {
+  @machines.filter_map(it => {
+    if it.equipment.service != service or not it.supplies(home_id, @calendar.now) { return none }
+    some(Text(it.equipment.name))
+  })
 }
 
 fn Machine.supplies(self, home_id: Str, minute: Int) -> Bool {
