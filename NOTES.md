@@ -6,6 +6,14 @@
 - **Does a repair "restore" a home that still lacks its other service?** Here it does. The board says how many such homes there are.
 - **Who has the credit when a home changes hands?** Each tenant sees what the home earned on the days that they lived there. People who live together see the same credit, which the home earns once.
 
+Each of these can make a credit wrong with no warning, so decide them before credits go on the rent:
+- **Should a change of homes that's dated back move only the homes that were ticked or unticked?** It dates back the whole list. So if a backup has had 2A since March, adding 3A "From the start" also takes away what 2A earned in February, and no screen shows the old list.
+- **May broken equipment be retired from an earlier day, when its homes have nothing else?** It may, as a correction, and even from today. Their clocks stop and the board says that everything is running, though they still have no service. It could be refused until something replaces it.
+- **Should closing a month close earlier ones that the manager hasn't looked at?** It does. Only that month's credits are shown and checked, so a late report in an earlier one becomes final unseen. Months that have credits could have to be closed in order.
+- **Should a failure be accepted from before its equipment was listed?** It is, and that time earns nothing until a manager dates the equipment back. The form could warn of that.
+- **Should a closed month fix who lived where?** It doesn't. Changing a tenancy's dates changes a credit that the tenant was shown as final. Removing one, or withdrawing the tenant's invitation, takes their name off that month's spreadsheet.
+- **Should the form ask which was meant, for a time that the clocks showed twice?** It gives tenants the benefit, so ten minutes inside that hour, if both times are typed, are credited as seventy.
+
 ## Rules that must always hold
 Who may see and do what:
 - A **tenant** sees whether their own home has water and heat, and the credit that it earned while they lived there. They see nothing of other homes, and change nothing but their password.
@@ -42,5 +50,6 @@ Failures:
 - Equipment can't be deleted or switched to the other service. It's retired by giving it no homes, which takes it off the board, though its failures can still be reported. While it's down, it can't be taken off a home that has nothing else, except by a correction that's dated back.
 - No two apartments have the same number, and no two pieces of equipment the same name. An apartment can't be removed while it has a tenancy, past or present, or any time without service.
 - Someone who moves out keeps seeing the credits for their own days. A tenancy's dates can be corrected even in a closed month, which changes what that tenant sees but not what the home earned.
+- Moving someone in doesn't move anyone out. Withdrawing an invitation removes that person's tenancies.
 - A month can be closed once it's over, which closes the earlier ones too and fixes the time zone and the currency. Only the latest closing can be undone.
 - The sample tower can only be loaded before any apartment, equipment or hourly credit is listed, and can't be removed.
