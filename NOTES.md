@@ -1,10 +1,7 @@
 # Notes
 
 ## Open questions
-- **Is a minute with neither water nor heat credited once or twice?** The brief has one hourly credit, and says that overlapping failures count each minute once. So it's credited once. The hours without each service are shown as well.
-- **Does any equipment depend on other equipment,** as a boiler may on a pump? The brief says that a home loses a service only while *all* that supplies it is down, so every piece is taken to be enough by itself. List a chain as one piece.
-- **Does a repair "restore" a home that still lacks its other service?** Here it does. The board says how many such homes there are.
-- **Who has the credit when a home changes hands?** Each tenant sees what the home earned on the days that they lived there. People who live together see the same credit, which the home earns once.
+- **Does any equipment depend on other equipment,** as a boiler may on a pump? The brief says that a home loses a service only while *all* that supplies it is down, so every piece is taken to be enough by itself. List a chain as one piece. The owner is leaving it so for now.
 
 Each of these can make a credit wrong with no warning, so decide them before credits go on the rent:
 - **Should a change of homes that's dated back move only the homes that were ticked or unticked?** It dates back the whole list. So if a backup has had 2A since March, adding 3A "From the start" also takes away what 2A earned in February, and no screen shows the old list.
@@ -12,7 +9,6 @@ Each of these can make a credit wrong with no warning, so decide them before cre
 - **Should closing a month close earlier ones that the manager hasn't looked at?** It does. Only that month's credits are shown and checked, so a late report in an earlier one becomes final unseen. Months that have credits could have to be closed in order.
 - **Should a failure be accepted from before its equipment was listed?** It is, and that time earns nothing until a manager dates the equipment back. The form could warn of that.
 - **Should a closed month fix who lived where?** It doesn't. Changing a tenancy's dates changes a credit that the tenant was shown as final. Removing one, or withdrawing the tenant's invitation, takes their name off that month's spreadsheet.
-- **Should the form ask which was meant, for a time that the clocks showed twice?** It gives tenants the benefit, so ten minutes inside that hour, if both times are typed, are credited as seventy.
 
 ## Rules that must always hold
 Who may see and do what:
@@ -23,8 +19,9 @@ Who may see and do what:
 
 Time and money:
 - A home loses a service only while all the equipment that supplies it is down.
-- No minute is counted twice, however many failures overlap.
+- No minute is counted twice, however many failures overlap. A minute with neither water nor heat is credited once, though it's shown under both.
 - Each lost minute earns a sixtieth of the hourly credit that was in force in that minute.
+- Each tenant has the credit for their own days. People who live together see the same credit, which the home earns once.
 - Changing the hourly credit, or which homes a piece of equipment supplies, changes nothing from before it takes effect.
 - A closed month's credits don't change.
 
@@ -32,10 +29,10 @@ Failures:
 - Two reports of the same breakdown open just one failure. One piece of equipment never has two failures at the same time.
 - Nothing fails or is repaired in the future, or is repaired before it failed.
 - Every change to a failure is recorded under that failure, with who made it, when, and the times that they gave. That record is never changed.
-- The repair that's recommended restores at least as many homes as any other.
+- The repair that's recommended restores at least as many homes as any other. A repair restores a home even if it still lacks its other service, and the board says how many such homes there are.
 
 ## Other rules that a user would notice
-- All times are the tower's, in whole minutes. Until a manager chooses a time zone, that's UTC. If the clocks showed a time twice, a failure takes the earlier one and a repair the later.
+- All times are the tower's, in whole minutes. Until a manager chooses a time zone, that's UTC. A time that the clocks showed twice goes the tenants' way: a failure takes the earlier one and a repair the later.
 - A home's credit is rounded once a month, and half a cent goes up. Each tenant's part is rounded by itself, so the parts may be a cent off the whole.
 - A home that has no equipment listed for a service can't lose that service.
 - A backup counts like any other piece. Calling it one only changes its label.
