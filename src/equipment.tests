@@ -3,8 +3,8 @@ import server/scenarios
 import ./account { signed_in }
 import ./apartments
 import ./helpers {
-  Scene, add_equipment, busy_february, change_homes, credits_for, february, home_ids, report_now,
-  small_tower,
+  Scene, add_equipment, busy_february, change_homes, credits_for, day, february, home_ids,
+  log_november_failure, november, report_now, small_tower, three_homes,
 }
 import ./main { play }
 
@@ -91,5 +91,33 @@ test "the homes that equipment already has can be dated back" with scenarios {
     spare = add_equipment(manager, "Spare boiler", :heat, ["1B"], :now)
     change_homes(manager, spare, ["1B"], :always)
     expect credits_for(manager, february)[1] == "4.50"
+  })
+}
+
+test "ticking a home from the start moves only that home, and changing no tick moves them all"
+    with scenarios {
+  play(() => {
+    (manager, pump) = three_homes()
+    spare = add_equipment(manager, "Spare", :water, ["1A"])
+    change_homes(manager, spare, ["1A", "2A"], :since(day("2026-12-01")))
+    log_november_failure(manager, pump)
+    expect credits_for(manager, november) == ["0.00", "24.00", "24.00"]
+    change_homes(manager, spare, ["1A", "2A", "3A"], :always)
+    expect credits_for(manager, november) == ["0.00", "24.00", "0.00"]
+    change_homes(manager, spare, ["1A", "2A", "3A"], :always)
+    expect credits_for(manager, november) == ["0.00", "0.00", "0.00"]
+  })
+}
+
+test "unticking a home from the start leaves the past of one that was unticked before"
+    with scenarios {
+  play(() => {
+    (manager, pump) = three_homes()
+    spare = add_equipment(manager, "Spare", :water, ["1A", "2A"])
+    change_homes(manager, spare, ["1A"], :since(day("2026-12-01")))
+    log_november_failure(manager, pump)
+    expect credits_for(manager, november) == ["0.00", "0.00", "24.00"]
+    change_homes(manager, spare, [], :always)
+    expect credits_for(manager, november) == ["24.00", "0.00", "24.00"]
   })
 }

@@ -2,7 +2,7 @@
 import calls { Edit, Seen }
 import time { Date, YearMonth }
 import zone { LocalTime }
-import server/scenarios { TestClient }
+import server/scenarios { TestClient, move_clock }
 import ./account { signed_in }
 import ./apartments
 import ./board
@@ -46,7 +46,26 @@ pub fn busy_february() -> Scene {
   scene
 }
 
-// Each home's credit, from 1A to 3B.
+pub const november = YearMonth { year: 2026, month: 11 }
+pub const december = YearMonth { year: 2026, month: 12 }
+
+// A smaller tower at the same credit, on January 8. The main pump supplies 1A, 2A and 3A. This
+// returns the manager and the pump's id.
+pub fn three_homes(listed: Effective = :always) -> (TestClient, Text) {
+  move_clock(-24h * 52)
+  manager = signed_in("manager")
+  _ = manager.send(Server.apartments.add_floors(1, 3, "A"))
+  set_credit(manager, 6)
+  pump = add_equipment(manager, "Main pump", :water, ["1A", "2A", "3A"], listed)
+  (manager, pump)
+}
+
+// It earns $24 for each home that has nothing else.
+pub fn log_november_failure(crew: TestClient, equipment_id: Str) {
+  log_failure(crew, equipment_id, "2026-11-10 08:00", "2026-11-10 12:00")
+}
+
+// Each home's credit, from 1A up.
 pub fn credits_for(manager: TestClient, month: YearMonth) -> List<Text> {
   manager.send(Server.credits.for_month(month)).rows.map(row => row.figures.credit.text())
 }
@@ -84,9 +103,10 @@ pub fn set_time_zone(manager: TestClient, time_zone: Str) {
 
 pub fn superintendent(name: Str) -> TestClient { invited(name, :superintendent).0 }
 
-// Reads a time in 2027, such as "03-01 09:00", which is when each scene starts.
+// Reads a time such as "03-01 09:00", which is when each scene starts. With no year, it's in 2027.
 pub fn at(text: Str) -> LocalTime {
-  LocalTime.read("2027-{text.replace(" ", "T")}") else panic("that isn't a time")
+  year = if text.starts_with("20") { "" } else { "2027-" }
+  LocalTime.read("{year}{text.replace(" ", "T")}") else panic("that isn't a time")
 }
 
 pub fn first_failure(equipment_id: Str) -> FailureId { FailureId { equipment_id, position: 0 } }
