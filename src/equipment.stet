@@ -7,6 +7,7 @@ import ./access
 import ./calendar
 import ./effective { Effective }
 import ./owed
+import ./span { forever }
 import ./state { Equipment, Name, Place, State }
 import ./supply { Service }
 import ./timeline { Timeline }
@@ -96,6 +97,18 @@ export mutation update(
     owed.is_same_until(old db, db, (old db).calendar(old tx.now).now)
   }
 
+  // A save that ticks or unticks homes changes no minute of a home whose tick it left alone.
+  claim if succeeds and (any moved: Text { is_moved(old db, db, id, moved, old tx.now) }) {
+    every home_id: Text {
+      if db.apartments.row(home_id) is not none
+          and not is_moved(old db, db, id, home_id, old tx.now) {
+        every minute in 0..forever {
+          owed.condition(db, home_id, minute) == owed.condition(old db, home_id, minute)
+        }
+      }
+    }
+  }
+
   var saved = find(db, id)
   old_details = details_of(db, saved, tx.now)
   details = change.over(old_details)
@@ -131,6 +144,15 @@ export mutation update(
 spec fn labels_of(row: Equipment?) -> (Text, Text, Bool)? {
   piece = try row
   (piece.name, piece.place, piece.is_backup)
+}
+
+// Whether the piece's form has this home ticked in just one of the two.
+spec fn is_moved(before: State, after: State, id: Text, home_id: Text, now: Moment) -> Bool {
+  minute = calendar.minute_of(now)
+  before.apartments.row(home_id) is not none and any service: Service {
+    owed.supplies(before, id, home_id, service, minute)
+      != owed.supplies(after, id, home_id, service, minute)
+  }
 }
 
 fn find(db: State, id: Str) -> Equipment {

@@ -134,15 +134,13 @@ fn Game.set_rate(edit self) {
     == @model.set_rate(since, cents)
 }
 
-fn Game.toggle_home(edit self, which: Int) {
-  ((effective, since), home, now) = (@draw_effective(), @dice.below(4), @model.now)
+// This changes no tick, one or two.
+fn Game.toggle_homes(edit self, which: Int) {
+  ((effective, since), now) = (@draw_effective(), @model.now)
   piece = copy @model.pieces[which]
-  bits = piece.homes[now] ^ (1 << home)
-  suppliers = @model.pieces.count(it => it.is_water == piece.is_water and it.supplies(home, now))
-  is_stranded = effective is :now
-    and piece.supplies(home, now)
-    and suppliers == 1
-    and piece.faults.any(it => it.is_open())
+  var bits = piece.homes[now]
+  for _ in 0..@dice.below(3) { bits ^= 1 << @dice.below(4) }
+  is_stranded = effective is :now and @model.strands_a_home(piece, bits)
   chosen = [0, 1, 2, 3, 4, 5].filter(it => ((bits >> it) & 1) == 1).map(it => labels[it])
   expect is_accepted(() => change_homes(@manager, @ids[which], chosen, effective))
     == (not is_stranded and @model.set_homes(which, since, bits))
@@ -199,7 +197,7 @@ fn Game.take_step(edit self) {
     5 => @repair(which)
     6..=8 => @amend(which)
     9 => @set_rate()
-    10 | 11 => @toggle_home(which)
+    10 | 11 => @toggle_homes(which)
     12 => @close()
     13 => @reopen()
     14 | 15 => @move()

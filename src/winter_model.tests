@@ -103,6 +103,15 @@ pub fn Winter.count(self, home: Int, first: Int, end: Int) -> Count {
   count
 }
 
+// Whether it's down, and `kept` leaves out a home that now has nothing else.
+pub fn Winter.strands_a_home(self, piece: Piece, kept: Int) -> Bool {
+  piece.faults.any(it => it.is_open()) and any home in 0..6 {
+    piece.supplies(home, @now)
+      and ((kept >> home) & 1) == 0
+      and @pieces.count(it => it.is_water == piece.is_water and it.supplies(home, @now)) == 1
+  }
+}
+
 // ## Changes, each of which returns false if it should be refused
 
 // A position past the end of the log adds a failure.
@@ -137,9 +146,13 @@ pub fn Winter.set_rate(edit self, since: Int, cents: Int) -> Bool {
   true
 }
 
+// This moves the homes whose ticks are changed, or all of them if none is.
 pub fn Winter.set_homes(edit self, which: Int, since: Int, homes: Int) -> Bool {
   if not (@closed_until() <= since <= @now) { return false }
-  for hour in since..=last_hour { @pieces[which].homes[hour] = homes }
+  changed = @pieces[which].homes[@now] ^ homes
+  edit by_hour = @pieces[which].homes
+  moved = if changed == 0 { 0b111111 } else { changed }
+  for hour in since..=last_hour { by_hour[hour] = (by_hour[hour] & ~moved) | (homes & moved) }
   true
 }
 
