@@ -4,7 +4,6 @@
 - **Does any equipment depend on other equipment,** as a boiler may on a pump? The brief says that a home loses a service only while *all* that supplies it is down, so every piece is taken to be enough by itself. List a chain as one piece. The owner is leaving it so for now.
 
 Each of these can make a credit wrong with no warning, so decide them before credits go on the rent:
-- **Should a change of homes that's dated back move only the homes that were ticked or unticked?** It dates back the whole list. So if a backup has had 2A since March, adding 3A "From the start" also takes away what 2A earned in February, and no screen shows the old list.
 - **May broken equipment be retired from an earlier day, when its homes have nothing else?** It may, as a correction, and even from today. Their clocks stop and the board says that everything is running, though they still have no service. It could be refused until something replaces it.
 - **Should closing a month close earlier ones that the manager hasn't looked at?** It does. Only that month's credits are shown and checked, so a late report in an earlier one becomes final unseen. Months that have credits could have to be closed in order.
 - **Should a failure be accepted from before its equipment was listed?** It is, and that time earns nothing until a manager dates the equipment back. The form could warn of that.
@@ -23,6 +22,7 @@ Time and money:
 - Each lost minute earns a sixtieth of the hourly credit that was in force in that minute.
 - Each tenant has the credit for their own days. People who live together see the same credit, which the home earns once.
 - Changing the hourly credit, or which homes a piece of equipment supplies, changes nothing from before it takes effect.
+- A save that ticks or unticks homes never changes the credit of a home whose tick it left alone.
 - A closed month's credits don't change.
 
 Failures:
@@ -41,7 +41,8 @@ Failures:
 - A failure's start can't be set to more than 360 days ago.
 - Correcting or withdrawing a failure takes a reason. A withdrawn failure stays in the log, earns nothing and can't be changed.
 - Of two repairs that restore as many homes, the one that has waited longer comes first. One that restores none isn't recommended.
-- A change to the hourly credit or to a piece's homes starts now, on an earlier day, or at the start, which means the end of the last closed month. It replaces any change after that time. None can be set for the future.
+- A change to the hourly credit or to a piece's homes starts now, on an earlier day, or at the start, which means the end of the last closed month. None can be set for the future. An hourly credit replaces any that was set for after that time.
+- Each home that a save ticks or unticks is supplied, or not, from that time on, and every other home keeps its whole history. A dated-back save that changes no tick dates back the whole list, for equipment that was listed late. The form says which will happen.
 - A save that changes a piece's name, its place or whether it's a backup can't be dated back, since that would date back its homes too.
 - Equipment earns credits only for the time that it's listed as supplying a home. The form for a new piece suggests "From the start" until any failure has been logged, and then "From now on".
 - Equipment can't be deleted or switched to the other service. It's retired by giving it no homes, which takes it off the board, though its failures can still be reported. While it's down, it can't be taken off a home that has nothing else, except by a correction that's dated back.

@@ -125,9 +125,15 @@ export mutation update(
     )
   }
 
-  homes = Set.of(details.homes)
+  (homes, old_homes) = (Set.of(details.homes), Set.of(old_details.homes))
   if effective is :now { check_none_are_stranded(Tower(db, tx.now), id, homes) }
-  if effective is not :now or not homes.same_as(Set.of(old_details.homes)) {
+  if not homes.same_as(old_homes) {
+    (ticked, unticked) = (homes.difference(old_homes), old_homes.difference(homes))
+    saved.homes.amend(effective.first_minute(db, tx.now), ids => {
+      (ids else Set<Text>()).difference(unticked).union(ticked)
+    })
+  } else if effective is not :now {
+    // It was listed late, so its whole list is dated back.
     saved.homes.set(effective.first_minute(db, tx.now), homes)
   }
 

@@ -121,3 +121,43 @@ test "unticking a home from the start leaves the past of one that was unticked b
     expect credits_for(manager, november) == ["24.00", "0.00", "24.00"]
   })
 }
+
+test "the form says whether a save will date back the whole list" with scenarios, test_tabs {
+  play(() => {
+    (manager, pump) = three_homes()
+    spare = add_equipment(manager, "Spare", :water, ["1A", "2A"], :now)
+    log_november_failure(manager, pump)
+    tab = manager.open_tab("/equipment/{spare}")
+    expect not tab.has_text(css("form"), "dated back")
+    tab.type("Takes effect", "always")
+    tab.click("3A")
+    tab.click("1A")
+    expect tab.has_text(css("form"), "Only the 2 homes that you ticked or unticked")
+    tab.click("1A")
+    expect tab.has_text(css("form"), "Only the 1 home that you ticked or unticked")
+    tab.click("Save")
+    expect credits_for(manager, november) == ["24.00", "24.00", "0.00"]
+
+    tab.click("Spare")
+    tab.type("Takes effect", "since")
+    tab.type("First day", "2026-11-10")
+    for _ in 0..each(0, 2) { tab.click("1A") }
+    expect tab.has_text(css("form"), "the whole list will be dated back")
+    tab.click("Save")
+    expect credits_for(manager, november) == ["0.00", "0.00", "0.00"]
+  })
+}
+
+test "a tick that two managers both make doesn't date back the whole list" with scenarios {
+  play(() => {
+    (manager, pump) = three_homes()
+    spare = add_equipment(manager, "Spare", :water, ["2A"], :now)
+    log_november_failure(manager, pump)
+    seen = manager.send(Server.equipment.one(spare)).details
+    change = Edit.of(seen, Details { ..seen, homes: home_ids(manager, ["2A", "3A"]) })
+    _ = manager.send(Server.equipment.update(spare, change, :always))
+    expect manager.send(Server.equipment.update(spare, change, :always)) fails e
+      and e.code == "changed_elsewhere"
+    expect credits_for(manager, november) == ["24.00", "24.00", "0.00"]
+  })
+}

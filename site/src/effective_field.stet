@@ -1,7 +1,8 @@
 // Asks when a manager's change takes effect, for a mutation's `effective` parameter.
 import ./layout { Field }
 
-pub view EffectiveField(is_from_start: Bool) {
+// `if_dated_back` is shown unless the change starts now.
+pub view EffectiveField(is_from_start: Bool, if_dated_back: Text? = none) {
   var chosen: Text? = none
   live usual = if is_from_start { "always" } else { "now" }
   live choice: Text = @chosen else Text(@usual)
@@ -28,4 +29,7 @@ pub view EffectiveField(is_from_start: Bool) {
       <Field label="First day" name="effective.since" type="date" required/>
     }
   </div>
+  if @choice != "now" and if_dated_back is some(outcome) {
+    <p class="alert" role="status">{outcome}</p>
+  }
 }

@@ -8,6 +8,7 @@ import ./effective_field { EffectiveField }
 import ./floors
 import ./layout { Field, FormButtons }
 import ./shell { Shell }
+import ./words
 
 view NewEquipment() at "/equipment/new" in Shell {
   live choices = await Server.equipment.choices()
@@ -43,6 +44,7 @@ view EditEquipment(id: Text) at "/equipment/{id}" in Shell {
   live choices = await Server.equipment.choices()
   live saved = await Server.equipment.one(id)
   var draft = Draft.of(@saved.details)
+  live outcome = what_is_dated_back(@saved.details.homes, @draft.homes.value() else [])
 
   <title>{@saved.details.name}</title>
   <hgroup>
@@ -60,11 +62,21 @@ view EditEquipment(id: Text) at "/equipment/{id}" in Shell {
   >
     <div class="card stack">
       <DetailFields draft={edit @draft}/>
-      <EffectiveField is_from_start={false}/>
+      <EffectiveField is_from_start={false} if_dated_back={@outcome}/>
     </div>
     <HomePicker homes={@choices.homes} chosen={edit @draft.homes}/>
     <FormButtons label="Save" on.cancel={router.push("/equipment")}/>
   </form>
+}
+
+fn what_is_dated_back(saved_ids: [Text], chosen_ids: [Text]) -> Text {
+  (saved, chosen) = (Set.of(saved_ids), Set.of(chosen_ids))
+  moved = chosen.difference(saved).size + saved.difference(chosen).size
+  if moved == 0 {
+    "No tick has changed, so the whole list will be dated back. From then on it supplies just the homes that are ticked."
+  } else {
+    "Only the {words.homes(moved)} that you ticked or unticked will be dated back. Every other home keeps its history."
+  }
 }
 
 view DetailFields(edit draft: Draft<Details>) {
