@@ -4,17 +4,13 @@ import server/scenarios { TestClient, move_clock, wait }
 import ./account { signed_in }
 import ./failures { FailureId, Report }
 import ./helpers {
-  Scene, add_equipment, at, busy_february, change_homes, credits_for, day, february, first_failure,
-  log_failure, march, set_credit, set_time_zone, superintendent, tenant,
+  Scene, add_equipment, approval, at, busy_february, change_homes, close_month, credits_for, day,
+  december, february, first_failure, log_failure, log_november_failure, march, november, set_credit,
+  set_time_zone, superintendent, tenant, three_homes,
 }
 import ./logbook
 import ./main { play }
 import ./my_home
-
-fn approval(manager: TestClient, month: YearMonth) -> Seen<Approval> {
-  rows = manager.send(Server.credits.for_month(month)).rows
-  Seen.of(Approval { month, credits: rows.map(row => row.figures.credit) })
-}
 
 fn is_locked_out(step: fn() fails calls.CallError) -> Bool {
   step() catch refusal {
@@ -116,5 +112,38 @@ test "a closed month's credits stay as they are if the server's clock is put bac
     expect signed_in("manager").get("/credits.csv?month=2027-02").body == sheet
     statement = (signed_in("ann").send(Server.my_home.current(none, february)) else never).statement
     expect statement.month == february and statement.figures.credit == 25.50
+  })
+}
+
+fn is_closed(manager: TestClient, month: YearMonth) -> Bool {
+  manager.send(Server.credits.for_month(month)).standing is :closed
+}
+
+test "a month that lost service is closed before a later one, and takes quiet ones with it"
+    with scenarios {
+  play(() => {
+    (manager, pump) = three_homes()
+    set_credit(manager, each(6, 0))  // It's the time that counts, even if it earns nothing.
+    log_november_failure(manager, pump)
+    october = YearMonth { year: 2026, month: 10 }
+    expect close_month(manager, december) fails e and e.message.contains("November 2026")
+    expect not is_closed(manager, october)
+    close_month(manager, november)
+    expect is_closed(manager, october) and not is_closed(manager, december)
+    close_month(manager, december)
+    expect is_closed(manager, december)
+  })
+}
+
+test "a late report for an earlier month stops a closing whose dialog is open"
+    with scenarios, test_tabs {
+  play(() => {
+    (manager, pump) = three_homes()
+    tab = manager.open_tab("/credits?month=2026-12")
+    tab.click("Close the month")
+    log_failure(manager, pump, "2026-11-30 23:59", each("2026-12-01 00:00", "2026-12-01 02:00"))
+    tab.click("Close it")
+    expect not is_closed(manager, november)
+    expect tab.screen().contains("November 2026 has time without service")
   })
 }

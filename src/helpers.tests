@@ -7,6 +7,7 @@ import ./account { signed_in }
 import ./apartments
 import ./board
 import ./building { Details, Rate }
+import ./closing { Approval }
 import ./credits
 import ./effective { Effective }
 import ./equipment
@@ -68,6 +69,15 @@ pub fn log_november_failure(crew: TestClient, equipment_id: Str) {
 // Each home's credit, from 1A up.
 pub fn credits_for(manager: TestClient, month: YearMonth) -> List<Text> {
   manager.send(Server.credits.for_month(month)).rows.map(row => row.figures.credit.text())
+}
+
+pub fn approval(manager: TestClient, month: YearMonth) -> Seen<Approval> {
+  rows = manager.send(Server.credits.for_month(month)).rows
+  Seen.of(Approval { month, credits: rows.map(row => row.figures.credit) })
+}
+
+pub fn close_month(manager: TestClient, month: YearMonth) {
+  manager.send(Server.closing.close(approval(manager, month)))
 }
 
 pub fn home_ids(manager: TestClient, labels: [Str]) -> List<Text> {
