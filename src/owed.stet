@@ -48,6 +48,12 @@ pub spec fn is_lost(db: State, home_id: Str, minute: Int) -> Bool {
   is_without(db, home_id, :water, minute) or is_without(db, home_id, :heat, minute)
 }
 
+pub spec fn is_any_lost(db: State, minute: Int) -> Bool {
+  any home_id: Text {
+    db.apartments.row(home_id) is not none and is_lost(db, home_id, minute)
+  }
+}
+
 // In sixtieths of a cent.
 pub spec fn earned_in(db: State, home_id: Str, minute: Int) -> Int {
   if is_lost(db, home_id, minute) { db.rates.at(minute) else 0 } else { 0 }

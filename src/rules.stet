@@ -74,6 +74,22 @@ fn keep_the_books(before: State, after: State, edit tx: saved_state.Tx) {
 
   kept_own_rows = tx.keeps_rule("a tenancy is its tenant's, in a listed apartment", is_own_row)
   proved require kept_own_rows
+
+  // A refusal for this has to name a month, so it's left to the mutations. It's proved, and never
+  // runs.
+  if not tx.skips_proof {
+    proved require closes_nothing_unseen(before, after, tx.now)
+  }
+}
+
+// Any lost minute that becomes final is in the very month that's being closed.
+spec fn closes_nothing_unseen(before: State, after: State, now: Moment) -> Bool {
+  is_last_reopened(before, after) or every minute in before.closed_until()..after.closed_until() {
+    if owed.is_any_lost(before, minute) {
+      after.closings.last() is some(closing)
+        and before.calendar(now).month(closing.month).has(minute)
+    }
+  }
 }
 
 fn is_last_reopened(before: State, after: State) -> Bool {

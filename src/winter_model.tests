@@ -86,6 +86,10 @@ pub fn Winter.is_out(self, home: Int, is_water: Bool, hour: Int) -> Bool {
   has_any
 }
 
+fn Winter.is_lost(self, home: Int, hour: Int) -> Bool {
+  @is_out(home, true, hour) or @is_out(home, false, hour)
+}
+
 // The first three are in minutes.
 pub data Count { water: Int = 0, heat: Int = 0, lost: Int = 0, cents: Int = 0 }
 
@@ -158,6 +162,10 @@ pub fn Winter.set_homes(edit self, which: Int, since: Int, homes: Int) -> Bool {
 
 pub fn Winter.close(edit self, month: Int) -> Bool {
   if not (@closed_until() < midnight(month_starts[month + 1]) <= @now) { return false }
+  for hour in @closed_until()..midnight(month_starts[month]) {
+    if any home in 0..6 { @is_lost(home, hour) } { return false }
+  }
+
   @closed_months.push(month)
   true
 }
