@@ -5,7 +5,6 @@
 
 Each of these can make a credit wrong with no warning, so decide them before credits go on the rent:
 - **May broken equipment be retired from an earlier day, when its homes have nothing else?** It may, as a correction, and even from today. Their clocks stop and the board says that everything is running, though they still have no service. It could be refused until something replaces it.
-- **Should closing a month close earlier ones that the manager hasn't looked at?** It does. Only that month's credits are shown and checked, so a late report in an earlier one becomes final unseen. Months that have credits could have to be closed in order.
 - **Should a failure be accepted from before its equipment was listed?** It is, and that time earns nothing until a manager dates the equipment back. The form could warn of that.
 - **Should a closed month fix who lived where?** It doesn't. Changing a tenancy's dates changes a credit that the tenant was shown as final. Removing one, or withdrawing the tenant's invitation, takes their name off that month's spreadsheet.
 
@@ -24,6 +23,7 @@ Time and money:
 - Changing the hourly credit, or which homes a piece of equipment supplies, changes nothing from before it takes effect.
 - A save that ticks or unticks homes never changes the credit of a home whose tick it left alone.
 - A closed month's credits don't change.
+- No month with time without service becomes final unless the manager closed that very month.
 
 Failures:
 - Two reports of the same breakdown open just one failure. One piece of equipment never has two failures at the same time.
@@ -49,5 +49,5 @@ Failures:
 - No two apartments have the same number, and no two pieces of equipment the same name. An apartment can't be removed while it has a tenancy, past or present, or any time without service.
 - Someone who moves out keeps seeing the credits for their own days. A tenancy's dates can be corrected even in a closed month, which changes what that tenant sees but not what the home earned.
 - Moving someone in doesn't move anyone out. Withdrawing an invitation removes that person's tenancies.
-- A month can be closed once it's over, which closes the earlier ones too and fixes the time zone and the currency. Only the latest closing can be undone.
+- A month can be closed once it's over, which fixes the time zone and the currency. That's refused while an earlier open month has any time without service, even if it earned nothing, and the refusal names the earliest. Earlier months with no such time close along with it. Only the latest closing can be undone.
 - The sample tower can only be loaded before any apartment, equipment or hourly credit is listed, and can't be removed.

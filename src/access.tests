@@ -6,12 +6,11 @@ import server/two_worlds
 import ./account { joined, signed_in }
 import ./apartments
 import ./closing { Approval }
-import ./credits
 import ./equipment
 import ./failures { Report, Times }
 import ./helpers {
-  Scene, add_equipment, at, day, february, first_failure, home_ids, log_failure, move_in, move_out,
-  small_tower, tenant,
+  Scene, add_equipment, approval, at, day, december, february, first_failure, home_ids, log_failure,
+  move_in, move_out, small_tower, tenant,
 }
 import ./main { play }
 import ./money { Money }
@@ -135,10 +134,9 @@ test "a manager's write is refused to others even when it would have worked" wit
       _ = it.send(Server.equipment.add(spare, :heat, :now))
     })
 
-    rows = manager.send(Server.credits.for_month(january)).rows
-    seen = Seen.of(Approval { month: january, credits: rows.map(row => row.figures.credit) })
+    seen = approval(manager, december)
     expect is_only_for(manager, others, it => it.send(Server.closing.close(seen)))
-    expect is_only_for(manager, others, it => it.send(Server.closing.reopen(january)))
+    expect is_only_for(manager, others, it => it.send(Server.closing.reopen(december)))
   })
 }
 

@@ -25,6 +25,11 @@ pub fn Calendar.describe(self, minute: Minute) -> Text {
   @zone.format("%b %-d at %-I:%M %p", moment_of(minute))
 }
 
+// As in "March 2027".
+pub fn Calendar.describe_month(self, minute: Minute) -> Text {
+  @zone.format("%B %Y", moment_of(minute))
+}
+
 pub fn Calendar.today(self) -> Date { @local(@now).date }
 
 pub fn Calendar.month_of(self, minute: Minute) -> YearMonth { @local(minute).date.year_month() }

@@ -5,12 +5,14 @@ import time { YearMonth }
 import server/backend { Staff, Tx }
 import ./credits
 import ./money { Money }
+import ./span { Span }
 import ./state { Closing, State }
+import ./tower { Tower }
 
 // `credits` has each apartment's, in the order of the month's rows.
 pub data Approval { month: YearMonth, credits: List<Money> }
 
-// This closes every earlier month too.
+// This closes every earlier month too, so those that are open mustn't have lost any service.
 export mutation close(manager: Staff, edit db: State, edit tx: Tx, seen: Seen<Approval>) {
   month = seen.value.month
   account = credits.account_of(db, manager, tx.now, month)
@@ -20,12 +22,21 @@ export mutation close(manager: Staff, edit db: State, edit tx: Tx, seen: Seen<Ap
     :ended => {}
   }
 
+  whole = Tower(db, tx.now)
+  period = whole.calendar.month(month)
+  unseen = Span { start: min(db.closed_until(), period.start), end: period.start }
+  if whole.first_loss_anywhere(unseen) is some(minute) {
+    fail calls.invalid(
+      "{whole.calendar.describe_month(minute)} has time without service, and is still open. Close it first."
+    )
+  }
+
   seen.check_unchanged(
     Approval { month, credits: account.rows.map(row => row.figures.credit) },
     message: "The month's credits have changed. Look them over, and close it again.",
   )
 
-  db.closings.push(Closing { month, until: db.calendar(tx.now).month(month).end })
+  db.closings.push(Closing { month, until: period.end })
 }
 
 // Undoes the latest closing, which has to be that of `month`.

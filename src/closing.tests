@@ -6,7 +6,7 @@ import ./failures { FailureId, Report }
 import ./helpers {
   Scene, add_equipment, approval, at, busy_february, change_homes, close_month, credits_for, day,
   december, february, first_failure, log_failure, log_november_failure, march, november, set_credit,
-  set_time_zone, superintendent, tenant, three_homes,
+  set_time_zone, small_tower, superintendent, tenant, three_homes,
 }
 import ./logbook
 import ./main { play }
@@ -145,5 +145,17 @@ test "a late report for an earlier month stops a closing whose dialog is open"
     tab.click("Close it")
     expect not is_closed(manager, november)
     expect tab.screen().contains("November 2026 has time without service")
+  })
+}
+
+test "the refusal names the earliest open month in which any home lost service" with scenarios {
+  play(() => {
+    Scene { manager, pump, backup, boiler } = small_tower()
+    set_time_zone(manager, "America/New_York")
+    for id in [pump, backup] { log_failure(manager, id, "01-05 08:00", "01-05 09:00") }
+    log_failure(manager, boiler, "2026-11-30 22:00", "2026-11-30 23:00")  // It doesn't heat 1A.
+    expect close_month(manager, february) fails e and e.message.starts_with("November 2026 has")
+    close_month(manager, november)
+    expect close_month(manager, february) fails e and e.message.starts_with("January 2027 has")
   })
 }

@@ -13,6 +13,7 @@ import server/http
 import server/private_rows
 import server/saved_state
 import ./access
+import ./closing
 import ./credits
 import ./equipment
 import ./people
@@ -33,6 +34,7 @@ claim never uses tower.Tower.new except [
   access.whole_tower,
   access.managers_pass,
   access.own_passes,
+  closing.close,
   credits.account_of,
   equipment.choices,
   equipment.update,

@@ -25,6 +25,9 @@ pub type Tower {
   pub readonly saved: ProofOnly<State>,  // What it was gathered from, for the claims.
 }
   claim @rates == @saved.rates and @closed_until == @saved.closed_until()
+  claim every id: Text {
+    (@saved.apartments.row(id) is not none) == any home in @homes { home.id == id }
+  }
   claim every machine in @machines { machine.is_as_saved(@saved) }
   claim every id: Text {
     if @saved.equipment.row(id) is not none {
@@ -141,6 +144,15 @@ pub fn Tower.first_loss(self, home_id: Str, period: Span) -> Minute? {
   clock = @clock(home_id, period)
   proof owed.conditions_agree(clock, @saved, home_id, period)
   clock.first_loss(period)
+}
+
+pub fn Tower.first_loss_anywhere(self, period: Span) -> Minute? {
+  claim if result is some(first) { period.has(first) and owed.is_any_lost(@saved, first) }
+  claim every minute in period.start..(result else period.end) {
+    not owed.is_any_lost(@saved, minute)
+  }
+
+  @homes.filter_map(home => @first_loss(home.id, period)).min()
 }
 
 pub fn Tower.status_now(self, home_id: Str, service: Service) -> Status {

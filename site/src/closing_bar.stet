@@ -36,7 +36,7 @@ view CloseButton(account: MonthAccount) {
 
   fn close() {
     total = words.amount(account.total, account.currency)
-    detail: Text = "Its credits, {total} in all, become final. So do those of every earlier month."
+    detail: Text = "Its credits, {total} in all, become final. Earlier months with no time without service close along with it."
     if await dialog.confirm(
       "Close {words.month(account.month)}?",
       detail: detail,
