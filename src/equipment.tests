@@ -3,8 +3,8 @@ import server/scenarios
 import ./account { signed_in }
 import ./apartments
 import ./helpers {
-  Scene, add_equipment, busy_february, change_homes, credits_for, day, february, home_ids,
-  log_november_failure, november, report_now, small_tower, three_homes,
+  Scene, add_equipment, busy_february, change_homes, credits_for, day, december, february, home_ids,
+  log_failure, log_november_failure, november, report_now, small_tower, three_homes,
 }
 import ./main { play }
 
@@ -159,5 +159,18 @@ test "a tick that two managers both make doesn't date back the whole list" with 
     expect manager.send(Server.equipment.update(spare, change, :always)) fails e
       and e.code == "changed_elsewhere"
     expect credits_for(manager, november) == ["24.00", "24.00", "0.00"]
+  })
+}
+
+test "a broken pump isn't retired from any day until its homes have another" with scenarios {
+  play(() => {
+    (manager, pump) = three_homes()
+    log_failure(manager, pump, "2026-12-20 08:00")
+    replaced = Effective.since(day("2026-12-25"))
+    expect change_homes(manager, pump, [], each(replaced, :since(day("01-08")), :always)) fails e
+      and e.message.starts_with("It's down, and 1A has nothing else")
+    _ = add_equipment(manager, "New pump", :water, ["1A", "2A", "3A"], replaced)
+    change_homes(manager, pump, [], replaced)
+    expect credits_for(manager, december) == ["672.00", "672.00", "672.00"]
   })
 }
