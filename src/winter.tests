@@ -140,7 +140,7 @@ fn Game.toggle_homes(edit self, which: Int) {
   piece = copy @model.pieces[which]
   var bits = piece.homes[now]
   for _ in 0..@dice.below(3) { bits ^= 1 << @dice.below(4) }
-  is_stranded = effective is :now and @model.strands_a_home(piece, bits)
+  is_stranded = @model.strands_a_home(piece, bits)
   chosen = [0, 1, 2, 3, 4, 5].filter(it => ((bits >> it) & 1) == 1).map(it => labels[it])
   expect is_accepted(() => change_homes(@manager, @ids[which], chosen, effective))
     == (not is_stranded and @model.set_homes(which, since, bits))
