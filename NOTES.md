@@ -4,7 +4,6 @@
 - **Does any equipment depend on other equipment,** as a boiler may on a pump? The brief says that a home loses a service only while *all* that supplies it is down, so every piece is taken to be enough by itself. List a chain as one piece. The owner is leaving it so for now.
 
 Each of these can make a credit wrong with no warning, so decide them before credits go on the rent:
-- **May broken equipment be retired from an earlier day, when its homes have nothing else?** It may, as a correction, and even from today. Their clocks stop and the board says that everything is running, though they still have no service. It could be refused until something replaces it.
 - **Should a failure be accepted from before its equipment was listed?** It is, and that time earns nothing until a manager dates the equipment back. The form could warn of that.
 - **Should a closed month fix who lived where?** It doesn't. Changing a tenancy's dates changes a credit that the tenant was shown as final. Removing one, or withdrawing the tenant's invitation, takes their name off that month's spreadsheet.
 
@@ -45,7 +44,7 @@ Failures:
 - Each home that a save ticks or unticks is supplied, or not, from that time on, and every other home keeps its whole history. A dated-back save that changes no tick dates back the whole list, for equipment that was listed late. The form says which will happen.
 - A save that changes a piece's name, its place or whether it's a backup can't be dated back, since that would date back its homes too.
 - Equipment earns credits only for the time that it's listed as supplying a home. The form for a new piece suggests "From the start" until any failure has been logged, and then "From now on".
-- Equipment can't be deleted or switched to the other service. It's retired by giving it no homes, which takes it off the board, though its failures can still be reported. While it's down, it can't be taken off a home that has nothing else, except by a correction that's dated back.
+- Equipment can't be deleted or switched to the other service. It's retired by giving it no homes, which takes it off the board, though its failures can still be reported. While it's down, it can't be taken off a home that now has nothing else for that service, whatever date is chosen. The manager lists its replacement first, or corrects the list after the repair.
 - No two apartments have the same number, and no two pieces of equipment the same name. An apartment can't be removed while it has a tenancy, past or present, or any time without service.
 - Someone who moves out keeps seeing the credits for their own days. A tenancy's dates can be corrected even in a closed month, which changes what that tenant sees but not what the home earned.
 - Moving someone in doesn't move anyone out. Withdrawing an invitation removes that person's tenancies.

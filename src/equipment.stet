@@ -126,7 +126,7 @@ export mutation update(
   }
 
   (homes, old_homes) = (Set.of(details.homes), Set.of(old_details.homes))
-  if effective is :now { check_none_are_stranded(Tower(db, tx.now), id, homes) }
+  check_none_are_stranded(Tower(db, tx.now), id, homes)
   if not homes.same_as(old_homes) {
     (ticked, unticked) = (homes.difference(old_homes), old_homes.difference(homes))
     saved.homes.amend(effective.first_minute(db, tx.now), ids => {
