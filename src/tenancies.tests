@@ -1,11 +1,18 @@
 import test_tabs { css }
 import time
-import server/scenarios
+import server/scenarios { TestClient, anonymous, checkpoint }
+import ./account { mailed_code }
+import ./closing
 import ./credits
-import ./helpers { busy_february, day, home_ids, move_in, move_out, small_tower, tenant }
+import ./helpers {
+  busy_february, close_month, day, home_ids, log_november_failure, move_in, move_out, november,
+  small_tower, tenant, three_homes,
+}
 import ./homes
 import ./main { play }
+import ./my_home
 import ./people { invited }
+import ./reset
 
 test "a manager moves someone in, moves them out, and then takes it back"
     with scenarios, test_tabs {
@@ -73,5 +80,55 @@ test "withdrawing an invitation ends the tenancy that went with it" with scenari
     move_in(manager, ann_id, "1A", "01-01")
     manager.send(Server.people.withdraw(ann_id))
     expect manager.send(Server.homes.account(home_ids(manager, ["1A"])[0], none)).shares.is_empty()
+  })
+}
+
+fn lease_in(manager: TestClient, label: Str) -> Lease {
+  copy manager.send(Server.homes.account(home_ids(manager, [label])[0], none)).shares[0].lease
+}
+
+fn change_dates(manager: TestClient, label: Str, first_day: Str, last_day: Str? = none) {
+  lease = lease_in(manager, label)
+  dates = Dates { first_day: day(first_day), last_day: last_day.map(text => day(text)) }
+  _ = manager.send(Server.tenancies.set_dates(lease.id, Edit.of(lease.dates, dates)))
+}
+
+fn asks_to_reopen(month: Str, step: fn() fails calls.CallError) -> Bool {
+  step() fails e and e.kind is :invalid and e.message.contains("{month} has to be reopened first.")
+}
+
+test "a tenancy keeps each day of a closed month on which its home lost service" with scenarios {
+  play(() => {
+    (manager, pump) = three_homes()
+    ann = tenant(manager, "ann", "2A", "2026-11-01")
+    log_november_failure(manager, pump)
+    close_month(manager, november)
+    change_dates(manager, "2A", "2026-11-10")
+    expect asks_to_reopen("November 2026", () => change_dates(manager, "2A", "2026-11-11"))
+    removing = Server.tenancies.remove(Seen.of(lease_in(manager, "2A")))
+    expect asks_to_reopen("November 2026", () => manager.send(removing))
+    expect ann.send(Server.my_home.current(none, november))?.statement.figures.credit == 24
+
+    manager.send(Server.closing.reopen(november))
+    change_dates(manager, "2A", "2026-11-11")
+  })
+}
+
+test "someone invited who has a final credit is disabled, and not withdrawn" with scenarios {
+  play(() => {
+    ((manager, pump), since) = (three_homes(), checkpoint())
+    log_november_failure(manager, pump)
+    close_month(manager, november)
+    manager.send(Server.people.invite("Bo", "bo@example.com", :tenant))
+    (bo_id, code) = (people.id_of(manager, "bo"), mailed_code("bo", since))
+    move_in(manager, bo_id, "3A", "2026-10-01")
+    expect manager.send(Server.people.withdraw(bo_id)) fails e
+      and e.message.contains("November 2026")
+      and e.message.contains("Disable their account instead, which ends their link.")
+
+    manager.send(Server.people.set_disabled(bo_id, true))
+    expect anonymous().send(Server.reset.set_password(code, "a-password")) fails e
+      and e.kind is :invalid
+    expect manager.get("/credits.csv?month=2026-11").contains("3A,Bo,240,0,240,24.00,yes")
   })
 }
