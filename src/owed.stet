@@ -3,11 +3,12 @@
 // code that gathers them.
 part owed_lemmas
 
+import ./calendar { Calendar }
 import ./clock { Condition, HomeClock, Outage, Reading }
 import ./failure_log { FailureLog }
 import ./repairs { Breakdown, HomeSupply }
 import ./span { Minute, Span, forever }
-import ./state { Equipment, State }
+import ./state { Equipment, State, Tenancy }
 import ./supply { Service, Source, Status }
 
 pub spec fn supplies(
@@ -137,4 +138,20 @@ pub spec fn is_same_until(before: State, after: State, end: Minute) -> Bool {
         condition(after, home_id, minute) == condition(before, home_id, minute)
       }
     }
+}
+
+// Whether the home lost this minute of a closed month, and `was` has it while `kept` doesn't.
+pub spec fn is_final_loss_taken(
+  db: State,
+  local: Calendar,
+  was: Tenancy,
+  kept: Tenancy?,
+  minute: Int,
+) -> Bool {
+  minute < db.closed_until()
+    and is_lost(db, was.apartment_id, minute)
+    and local.days(was.first_day, was.last_day).has(minute)
+    and not (kept is some(tenancy)
+      and tenancy.apartment_id == was.apartment_id
+      and local.days(tenancy.first_day, tenancy.last_day).has(minute))
 }

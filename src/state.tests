@@ -232,3 +232,23 @@ test "a closed month's credits don't change, to the minute" {
   expect not is_allowed_once_closed(db => db.equipment.remove("pump"))
   expect not is_allowed_once_closed(db => { db.building.currency = :eur })
 }
+
+test "a tenant keeps a day that lost service, once it's closed" {
+  (lost_day, next_day) =
+    (Date { year: 1970, month: 1, day: 1 }, Date { year: 1970, month: 1, day: 2 })
+  was = Tenancy { apartment_id: "1a", first_day: lost_day, last_day: none }
+  var before = sample_state()
+  before.tenancies.put(("bo", "1"), Private("bo", was))
+  until = Minute(each(100, 101))  // The pump failed in minute 100.
+  before.closings.push(Closing { month: YearMonth { year: 1970, month: 1 }, until })
+
+  (kept, has_the_day) = each(
+    (Tenancy { ..was, last_day: lost_day }, true),
+    (Tenancy { ..was, first_day: next_day }, false),
+    (Tenancy { ..was, apartment_id: "2a" }, false),
+  )
+
+  expect is_allowed_from(before, :manager, db => db.tenancies.put(("bo", "1"), Private("bo", kept)))
+    == (has_the_day or until == 100)
+  expect is_allowed_from(before, :manager, db => db.tenancies.remove(("bo", "1"))) == (until == 100)
+}

@@ -5,8 +5,8 @@ import ./calendar { Calendar }
 import ./clock { CentsPerHour, HomeClock, Outage, Reading }
 import ./failure_log { FailureLog }
 import ./owed
-import ./span { Minute, Span }
-import ./state { Equipment, State }
+import ./span { Minute, Span, forever }
+import ./state { Equipment, State, Tenancy }
 import ./supply { Service, Source, Status }
 import ./timeline { Timeline }
 
@@ -153,6 +153,25 @@ pub fn Tower.first_loss_anywhere(self, period: Span) -> Minute? {
   }
 
   @homes.filter_map(home => @first_loss(home.id, period)).min()
+}
+
+// The first lost minute of a closed month that a tenancy would give up if it became `kept`, which is
+// none if it's removed.
+pub fn Tower.first_final_loss_taken(self, was: Tenancy, kept: Tenancy?) -> Minute? {
+  claim if result is some(first) { owed.is_final_loss_taken(@saved, @calendar, was, kept, first) }
+  claim every minute in 0..(result else forever) {
+    not owed.is_final_loss_taken(@saved, @calendar, was, kept, minute)
+  }
+
+  home_id = was.apartment_id
+  final = @calendar.days(was.first_day, was.last_day).within(Span { start: 0, end: @closed_until })
+  if kept is some(tenancy) and tenancy.apartment_id == home_id {
+    days = @calendar.days(tenancy.first_day, tenancy.last_day)
+    @first_loss(home_id, final.within(Span { start: 0, end: days.start }))
+      else @first_loss(home_id, final.within(Span { start: days.end, end: forever }))
+  } else {
+    @first_loss(home_id, final)
+  }
 }
 
 pub fn Tower.status_now(self, home_id: Str, service: Service) -> Status {

@@ -147,7 +147,9 @@ fn Game.toggle_homes(edit self, which: Int) {
 }
 
 fn Game.close(edit self) {
-  number = @dice.below(6)
+  // Months that lost service only close in order, so this often tries the next one.
+  next = (@model.closed_months.last() else -1) + 1
+  number = if @dice.below(2) == 0 { next } else { @dice.below(6) }
   rows = @manager.send(Server.credits.for_month(month_of(number))).rows
   seen = Seen.of(Approval { month: month_of(number), credits: rows.map(row => row.figures.credit) })
   expect is_accepted(() => @manager.send(Server.closing.close(seen))) == @model.close(number)
@@ -165,11 +167,12 @@ fn Game.move(edit self) {
   lease = @share_of(@residents[who], 0).0.lease
   dates = Dates { first_day: date_of(first), last_day: last.map(day => date_of(day)) }
   call = Server.tenancies.set_dates(lease.id, Edit.of(lease.dates, dates))
-  is_in_order = first <= (last else first)
-  expect is_accepted(() => { _ = @manager.send(call) }) == is_in_order
-  if is_in_order {
-    (@residents[who].first, @residents[who].end) = (first, (last else 998) + 1)
-  }
+  was = (@residents[who].first, @residents[who].end)
+  kept = (first, (last else 998) + 1)
+  is_allowed =
+    first <= (last else first) and not @model.takes_a_final_day(@residents[who].home, was, kept)
+  expect is_accepted(() => { _ = @manager.send(call) }) == is_allowed
+  if is_allowed { (@residents[who].first, @residents[who].end) = kept }
 }
 
 // An hour passes, or all the time until the next busy day.

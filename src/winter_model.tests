@@ -116,6 +116,14 @@ pub fn Winter.strands_a_home(self, piece: Piece, kept: Int) -> Bool {
   }
 }
 
+// Whether going from the days `was` to the days `kept` gives up an hour that the home lost in a
+// closed month. Each has its first day, and the day after its last.
+pub fn Winter.takes_a_final_day(self, home: Int, was: (Int, Int), kept: (Int, Int)) -> Bool {
+  any hour in 0..@closed_until() {
+    was.0 <= day_of(hour) < was.1 and not (kept.0 <= day_of(hour) < kept.1) and @is_lost(home, hour)
+  }
+}
+
 // ## Changes, each of which returns false if it should be refused
 
 // A position past the end of the log adds a failure.
