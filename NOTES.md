@@ -5,7 +5,6 @@
 
 Each of these can make a credit wrong with no warning, so decide them before credits go on the rent:
 - **Should a failure be accepted from before its equipment was listed?** It is, and that time earns nothing until a manager dates the equipment back. The form could warn of that.
-- **Should a closed month fix who lived where?** It doesn't. Changing a tenancy's dates changes a credit that the tenant was shown as final. Removing one, or withdrawing the tenant's invitation, takes their name off that month's spreadsheet.
 
 ## Rules that must always hold
 Who may see and do what:
@@ -21,7 +20,7 @@ Time and money:
 - Each tenant has the credit for their own days. People who live together see the same credit, which the home earns once.
 - Changing the hourly credit, or which homes a piece of equipment supplies, changes nothing from before it takes effect.
 - A save that ticks or unticks homes never changes the credit of a home whose tick it left alone.
-- A closed month's credits don't change.
+- A closed month's credits don't change. While it stays closed, no tenant's credit for it goes down.
 - No month with time without service becomes final unless the manager closed that very month.
 
 Failures:
@@ -46,7 +45,8 @@ Failures:
 - Equipment earns credits only for the time that it's listed as supplying a home. The form for a new piece suggests "From the start" until any failure has been logged, and then "From now on".
 - Equipment can't be deleted or switched to the other service. It's retired by giving it no homes, which takes it off the board, though its failures can still be reported. While it's down, it can't be taken off a home that now has nothing else for that service, whatever date is chosen. The manager lists its replacement first, or corrects the list after the repair.
 - No two apartments have the same number, and no two pieces of equipment the same name. An apartment can't be removed while it has a tenancy, past or present, or any time without service.
-- Someone who moves out keeps seeing the credits for their own days. A tenancy's dates can be corrected even in a closed month, which changes what that tenant sees but not what the home earned.
-- Moving someone in doesn't move anyone out. Withdrawing an invitation removes that person's tenancies.
+- Someone who moves out keeps seeing the credits for their own days.
+- A tenancy can't be changed or removed if that would take from it a day, in a closed month, on which its home lost service. The refusal names the earliest such month. Giving someone more days is allowed, even in a closed month.
+- Moving someone in doesn't move anyone out. Withdrawing an invitation removes that person's tenancies, so it's refused if one of them can't be removed. Disabling them ends their link and keeps their tenancies.
 - A month can be closed once it's over, which fixes the time zone and the currency. That's refused while an earlier open month has any time without service, even if it earned nothing, and the refusal names the earliest. Earlier months with no such time close along with it. Only the latest closing can be undone.
 - The sample tower can only be loaded before any apartment, equipment or hourly credit is listed, and can't be removed.

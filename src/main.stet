@@ -19,6 +19,7 @@ import ./equipment
 import ./people
 import ./routes
 import ./state { database }
+import ./tenancies
 import ./tower
 
 // Only these can look at who lives where.
@@ -39,6 +40,7 @@ claim never uses tower.Tower.new except [
   equipment.choices,
   equipment.update,
   state.State.rules,
+  tenancies.closed_month_taken,
 ]
 
 fn main() {

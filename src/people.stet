@@ -3,6 +3,7 @@
 //
 // Nothing here sets a password or an address, since whoever can do that can sign in as anyone, and
 // read what's private to them. People choose their own passwords, by a link that's mailed to them.
+import calls
 import fields
 import server/backend { After, Now, Staff, Tx }
 import server/members
@@ -81,6 +82,13 @@ Invitation is backend.Change {
 // Removes someone who hasn't accepted, which ends their link and frees their address.
 export mutation withdraw(staff: Staff, edit db: State, edit tx: Tx, id: Text) {
   members.withdraw_invitation(edit tx, id, members.as_staff(staff), database)
+  theirs = tenancies.leases(db, staff).filter(it => it.tenant_id == id)
+  if tenancies.closed_month_taken(db, staff, tx.now, theirs, none) is some(month) {
+    fail calls.invalid(
+      "Their home lost service in {month}, which is closed. Disable their account instead, which ends their link."
+    )
+  }
+
   db.names.remove(id)
   for key in db.tenancies.all().under(id).keys() { db.tenancies.remove(key) }
 }

@@ -6,6 +6,7 @@ import server/private_rows { Private }
 import ./access
 import ./account
 import ./state { State, Tenancy }
+import ./tower { Tower }
 
 // `last_day` is none while there's no date for moving out.
 pub data Dates { first_day: Date, last_day: Date? }
@@ -40,6 +41,10 @@ pub fn Dates.overlap(self, other: Dates) -> Bool {
 
 pub fn Dates.ends_before(self, day: Date) -> Bool { @last_day is some(last) and last < day }
 
+fn Dates.tenancy_in(self, apartment_id: Str) -> Tenancy {
+  Tenancy { apartment_id, first_day: @first_day, last_day: @last_day }
+}
+
 export query today(_: Staff, db: State, now: Now) -> Date { db.calendar(now).today() }
 
 export mutation move_in(
@@ -54,18 +59,26 @@ export mutation move_in(
   save(edit db, manager, tx.new_id(), tenant_id, apartment_id, Dates { first_day, last_day: none })
 }
 
-export mutation set_dates(manager: Staff, edit db: State, id: Text, change: Edit<Dates>) -> Dates {
+export mutation set_dates(
+  manager: Staff,
+  edit db: State,
+  edit tx: Tx,
+  id: Text,
+  change: Edit<Dates>,
+) -> Dates {
   lease = find(db, manager, id)
   dates = change.over(lease.dates)
   save(edit db, manager, id, lease.tenant_id, lease.apartment_id, dates)
+  check_keeps_final_days(db, manager, tx.now, lease, dates)
   dates
 }
 
 // This is for a mistake. Someone who has moved out gets a last day instead, and keeps their
 // credits.
-export mutation remove(manager: Staff, edit db: State, seen: Seen<Lease>) {
+export mutation remove(manager: Staff, edit db: State, edit tx: Tx, seen: Seen<Lease>) {
   lease = find(db, manager, seen.value.id)
   seen.check_unchanged(lease)
+  check_keeps_final_days(db, manager, tx.now, lease, none)
   db.tenancies.remove((lease.tenant_id, lease.id))
 }
 
@@ -92,6 +105,30 @@ fn save(edit db: State, manager: Staff, id: Str, tenant_id: Str, apartment_id: S
     }
   }
 
-  tenancy = Tenancy { apartment_id, first_day: dates.first_day, last_day: dates.last_day }
-  db.tenancies.put((tenant_id, id), Private(tenant_id, tenancy))
+  db.tenancies.put((tenant_id, id), Private(tenant_id, dates.tenancy_in(apartment_id)))
+}
+
+fn check_keeps_final_days(db: State, manager: Staff, now: Moment, lease: Lease, kept: Dates?) {
+  month = closed_month_taken(db, manager, now, [lease], kept) else return
+  fail calls.invalid(
+    "That would take from {lease.tenant} a day on which {lease.label} lost service, in a closed month. {month} has to be reopened first."
+  )
+}
+
+// Names the earliest closed month in which these would give up time without service, if they had
+// only the days `kept`.
+pub fn closed_month_taken(
+  db: State,
+  _manager: Staff,
+  now: Moment,
+  changed: [Lease],
+  kept: Dates?,
+) -> Text? {
+  whole = Tower(db, now)
+  losses = changed.filter_map(lease => {
+    was = lease.dates.tenancy_in(lease.apartment_id)
+    whole.first_final_loss_taken(was, kept?.tenancy_in(lease.apartment_id))
+  })
+
+  whole.calendar.describe_month(try losses.min())
 }

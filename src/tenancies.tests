@@ -5,8 +5,8 @@ import ./account { mailed_code }
 import ./closing
 import ./credits
 import ./helpers {
-  busy_february, close_month, day, home_ids, log_november_failure, move_in, move_out, november,
-  small_tower, tenant, three_homes,
+  busy_february, close_month, day, december, home_ids, log_failure, log_november_failure, move_in,
+  move_out, november, small_tower, tenant, three_homes,
 }
 import ./homes
 import ./main { play }
@@ -130,5 +130,52 @@ test "someone invited who has a final credit is disabled, and not withdrawn" wit
     expect anonymous().send(Server.reset.set_password(code, "a-password")) fails e
       and e.kind is :invalid
     expect manager.get("/credits.csv?month=2026-11").contains("3A,Bo,240,0,240,24.00,yes")
+  })
+}
+
+test "a last day can't be moved before a final credit either, and the page says why"
+    with scenarios, test_tabs {
+  play(() => {
+    (manager, pump) = three_homes()
+    manager.send(Server.people.invite("Bo", "bo@example.com", :tenant))
+    move_in(manager, people.id_of(manager, "bo"), "3A", "2026-10-01")
+    log_failure(manager, pump, "2026-11-30 23:00", "2026-12-01 01:00")
+    for month in [november, december] { close_month(manager, month) }
+    tab = manager.open_tab("/people")
+    tab.click("Change bo@example.com")
+    tab.click("Withdraw invitation")
+    expect tab.screen().contains("Their home lost service in November 2026")
+
+    tab.click("3A")
+    tab.click("Change Bo's dates")
+    tab.type("Last day", "2026-11-30")
+    tab.click("Save")
+    expect tab.has_text(css("dialog"), "December 2026 has to be reopened first.")
+    expect lease_in(manager, "3A").dates.last_day is none
+    tab.click("They never lived here")
+    tab.click("Remove")
+    expect tab.screen().contains("November 2026 has to be reopened first.")
+    tab.type("Last day", "2026-12-01")
+    tab.click("Save")
+    expect tab.is_visible("Oct 1, 2026 to Dec 1, 2026")
+  })
+}
+
+test "a tenancy that lost no service in a closed month can still be removed" with scenarios {
+  play(() => {
+    (manager, pump) = three_homes()
+    manager.send(Server.people.invite("Bo", "bo@example.com", :tenant))
+    bo_id = people.id_of(manager, "bo")
+    move_in(manager, bo_id, "3A", "2026-11-11")
+    log_november_failure(manager, pump)
+    log_failure(manager, pump, "2026-12-01 00:00", "2026-12-01 01:00")
+    close_month(manager, november)
+    if each(true, false) {
+      manager.send(Server.people.withdraw(bo_id))
+    } else {
+      manager.send(Server.tenancies.remove(Seen.of(lease_in(manager, "3A"))))
+    }
+
+    expect manager.send(Server.credits.for_month(november)).rows[2].tenants == ""
   })
 }
