@@ -1,11 +1,12 @@
 import calls { Seen }
 import test_tabs { css }
 import time { Date }
-import server/scenarios { kill, start, wait }
+import server/scenarios { TestClient, kill, start, wait }
 import ./failures
 import ./helpers {
-  Scene, add_equipment, busy_february, change_homes, credits_for, february, first_failure,
-  log_failure, march, set_credit, set_time_zone, small_tower,
+  Scene, add_equipment, busy_february, change_homes, close_month, credits_for, day, february,
+  first_failure, log_failure, march, november, set_credit, set_time_zone, small_tower,
+  superintendent, three_homes,
 }
 import ./logbook
 import ./main { play }
@@ -67,5 +68,28 @@ test "a change that's dated back and a withdrawal are both followed" with scenar
     times = manager.send(Server.logbook.story(pump, 0)).entry.times
     manager.send(Server.failures.withdraw(first_failure(pump), Seen.of(times), "Wrong pump"))
     expect credits_for(manager, february)[..3] == ["3.00", "18.00", "18.00"]
+  })
+}
+
+fn warnings_at(client: TestClient, address: Str) -> List<Text> {
+  client.open_tab(address).texts(css(".alert.warning"))
+}
+
+test "a failure from before its equipment was listed is warned of until that's dated back"
+    with scenarios, test_tabs {
+  play(() => {
+    (manager, pump) = three_homes(listed: :since(day("2026-11-10")))
+    log_failure(manager, pump, "2026-11-09 20:00", "2026-11-10 02:00")
+    expect credits_for(manager, november) == ["12.00", "12.00", "12.00"]
+    warning: Text = "Main pump was down before it was listed as supplying any home. "
+      + "That time earns nothing until a manager dates the equipment back."
+    expect warnings_at(superintendent("sam"), "/log/{pump}/0") == [warning]
+    expect warnings_at(manager, "/credits?month=2026-11") == [warning]
+    expect warnings_at(manager, "/credits?month=2026-12").is_empty()
+
+    change_homes(manager, pump, ["1A", "2A", "3A"], :always)
+    expect credits_for(manager, november) == ["36.00", "36.00", "36.00"]
+    expect warnings_at(manager, "/log/{pump}/0").is_empty()
+    expect warnings_at(manager, "/credits?month=2026-11").is_empty()
   })
 }
