@@ -155,10 +155,13 @@ pub fn Tower.first_loss_anywhere(self, period: Span) -> Minute? {
   @homes.filter_map(home => @first_loss(home.id, period)).min()
 }
 
-// The first lost minute of a closed month that a tenancy would give up if it became `kept`, which is
-// none if it's removed.
+// The first lost minute of a closed month that a tenancy would give up if it became `kept`, which
+// is none if it's removed.
 pub fn Tower.first_final_loss_taken(self, was: Tenancy, kept: Tenancy?) -> Minute? {
-  claim if result is some(first) { owed.is_final_loss_taken(@saved, @calendar, was, kept, first) }
+  claim if result is some(first) {
+    owed.is_final_loss_taken(@saved, @calendar, was, kept, first)
+  }
+
   claim every minute in 0..(result else forever) {
     not owed.is_final_loss_taken(@saved, @calendar, was, kept, minute)
   }
