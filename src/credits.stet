@@ -21,6 +21,7 @@ pub data MonthAccount {
   currency: Currency,
   rows: List<Row>,
   total: Money,
+  listed_late: List<Text>,  // The equipment to warn of, by name.
 }
 
 // With no month, this gives the current one so far.
@@ -40,6 +41,14 @@ pub fn account_of(db: State, manager: Staff, now: Moment, asked: YearMonth?) -> 
     if db.apartments.row(id) is not none {
       any row in result.rows { row.id == id }
     }
+  }
+
+  // An open month names just the equipment that was down in it before it supplied any home.
+  claim every name: Text {
+    result.listed_late.has(name)
+      == (result.standing is not :closed and any id: Text {
+        db.equipment.row(id)?.name == name and is_listed_late(db, now, id, result.month)
+      })
   }
 
   whole = Tower(db, now)
@@ -64,7 +73,13 @@ pub fn account_of(db: State, manager: Staff, now: Moment, asked: YearMonth?) -> 
     currency: db.building.currency,
     rows,
     total,
+    listed_late: [],
   }
+}
+
+spec fn is_listed_late(db: State, now: Moment, equipment_id: Text, month: YearMonth) -> Bool {
+  local = db.calendar(now)
+  owed.is_down_before_listing(db, equipment_id, local.month(month).within(local.past()))
 }
 
 // Whether each row has what its home has lost and earned so far in the month.

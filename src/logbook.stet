@@ -8,6 +8,7 @@ import ./account
 import ./calendar { Calendar }
 import ./failure_log { Failure }
 import ./failures { FailureId, Times }
+import ./owed
 import ./state { Action, State }
 import ./supply { Service }
 import ./tower { Machine }
@@ -38,9 +39,17 @@ export query list(user: User, db: State, now: Now) -> List<Entry> {
 // `times` are those that the author gave, or left the failure with.
 pub data Step { author: Text, at: LocalTime, action: Action, times: Times, note: Text }
 
-pub data Story { entry: Entry, steps: List<Step> }
+pub data Story { entry: Entry, steps: List<Step>, is_before_listing: Bool }
 
 export query story(user: User, db: State, now: Now, equipment_id: Text, position: Int) -> Story {
+  // It warns just if some of the failure is from before its equipment first supplied any home.
+  claim if succeeds {
+    db.logs.row(equipment_id)?.failures.get(position) is some(failure)
+      and result.is_before_listing == any minute in failure.span().start..failure.span().end {
+        owed.is_before_listing(db, equipment_id, minute)
+      }
+  }
+
   whole = access.whole_tower(db, user, now)
   machine = whole.machine(equipment_id) else fail calls.not_found("There's no such equipment.")
   if not (0 <= position < machine.log.failures.size) {
@@ -55,7 +64,7 @@ export query story(user: User, db: State, now: Now, equipment_id: Text, position
     note: event.note,
   })
 
-  Story { entry: entry_of(whole.calendar, machine, position), steps }
+  Story { entry: entry_of(whole.calendar, machine, position), steps, is_before_listing: false }
 }
 
 fn entry_of(local: Calendar, machine: Machine, position: Int) -> Entry {

@@ -28,6 +28,18 @@ pub spec fn is_supplied_by(row: Equipment?, home_id: Str, service: Service, minu
     and ids.has(home_id)
 }
 
+pub spec fn supplies_any_home(db: State, equipment_id: Text, minute: Int) -> Bool {
+  db.equipment.row(equipment_id) is some(piece) and any home_id: Text {
+    db.apartments.row(home_id) is not none
+      and supplies(db, equipment_id, home_id, piece.service, minute)
+  }
+}
+
+// Whether this minute is before the piece first supplied any home.
+pub spec fn is_before_listing(db: State, equipment_id: Text, minute: Int) -> Bool {
+  every earlier in 0..=minute { not supplies_any_home(db, equipment_id, earlier) }
+}
+
 pub spec fn is_down(db: State, equipment_id: Text, minute: Int) -> Bool {
   is_down_in(db.logs.row(equipment_id), minute)
 }
@@ -35,6 +47,12 @@ pub spec fn is_down(db: State, equipment_id: Text, minute: Int) -> Bool {
 pub spec fn is_down_in(row: FailureLog?, minute: Int) -> Bool {
   row is some(log) and any failure in log.failures {
     not failure.is_withdrawn and failure.start <= minute < (failure.repaired else forever)
+  }
+}
+
+pub spec fn is_down_before_listing(db: State, equipment_id: Text, period: Span) -> Bool {
+  any minute in period.start..period.end {
+    is_down(db, equipment_id, minute) and is_before_listing(db, equipment_id, minute)
   }
 }
 
