@@ -3,9 +3,6 @@
 ## Open questions
 - **Does any equipment depend on other equipment,** as a boiler may on a pump? The brief says that a home loses a service only while *all* that supplies it is down, so every piece is taken to be enough by itself. List a chain as one piece. The owner is leaving it so for now.
 
-Each of these can make a credit wrong with no warning, so decide them before credits go on the rent:
-- **Should a failure be accepted from before its equipment was listed?** It is, and that time earns nothing until a manager dates the equipment back. The form could warn of that.
-
 ## Rules that must always hold
 Who may see and do what:
 - A **tenant** sees whether their own home has water and heat, and the credit that it earned while they lived there. They see nothing of other homes, and change nothing but their password.
@@ -43,6 +40,7 @@ Failures:
 - Each home that a save ticks or unticks is supplied, or not, from that time on, and every other home keeps its whole history. A dated-back save that changes no tick dates back the whole list, for equipment that was listed late. The form says which will happen.
 - A save that changes a piece's name, its place or whether it's a backup can't be dated back, since that would date back its homes too.
 - Equipment earns credits only for the time that it's listed as supplying a home. The form for a new piece suggests "From the start" until any failure has been logged, and then "From now on".
+- A failure from before its equipment first supplied any home is accepted. Unless it's withdrawn, its page warns that this time earns nothing until a manager dates the equipment back. So do the manager's credits for each open month that has some of that time. The warning doesn't stop a closing.
 - Equipment can't be deleted or switched to the other service. It's retired by giving it no homes, which takes it off the board, though its failures can still be reported. While it's down, it can't be taken off a home that now has nothing else for that service, whatever date is chosen. The manager lists its replacement first, or corrects the list after the repair.
 - No two apartments have the same number, and no two pieces of equipment the same name. An apartment can't be removed while it has a tenancy, past or present, or any time without service.
 - Someone who moves out keeps seeing the credits for their own days.

@@ -64,16 +64,17 @@ pub fn account_of(db: State, manager: Staff, now: Moment, asked: YearMonth?) -> 
     figures: Figures(whole.reading(home.id, period)),
   })
 
+  standing = whole.standing(month)
   total = figures.total_credit(rows.map(row => row.figures))
   MonthAccount {
     month,
     this_month,
-    standing: whole.standing(month),
+    standing,
     last_closed: db.closings.last()?.month,
     currency: db.building.currency,
     rows,
     total,
-    listed_late: [],
+    listed_late: if standing is :closed { [] } else { whole.listed_late(period) },
   }
 }
 

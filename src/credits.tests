@@ -2,11 +2,12 @@ import calls { Seen }
 import test_tabs { css }
 import time { Date }
 import server/scenarios { TestClient, kill, start, wait }
+import ./apartments
 import ./failures
 import ./helpers {
-  Scene, add_equipment, busy_february, change_homes, close_month, credits_for, day, february,
-  first_failure, log_failure, march, november, set_credit, set_time_zone, small_tower,
-  superintendent, three_homes,
+  Scene, add_equipment, busy_february, change_homes, close_month, credits_for, day, december,
+  february, first_failure, home_ids, log_failure, log_november_failure, march, november, set_credit,
+  set_time_zone, small_tower, superintendent, three_homes,
 }
 import ./logbook
 import ./main { play }
@@ -91,5 +92,53 @@ test "a failure from before its equipment was listed is warned of until that's d
     expect credits_for(manager, november) == ["36.00", "36.00", "36.00"]
     expect warnings_at(manager, "/log/{pump}/0").is_empty()
     expect warnings_at(manager, "/credits?month=2026-11").is_empty()
+  })
+}
+
+fn listed_late(manager: TestClient, month: YearMonth) -> List<Text> {
+  manager.send(Server.credits.for_month(month)).listed_late
+}
+
+test "each open month with unlisted time has the warning, which doesn't stop a closing"
+    with scenarios {
+  play(() => {
+    (manager, pump) = three_homes(listed: :since(day("01-01")))
+    log_failure(manager, pump, "2026-11-30 23:59", "01-01 02:00")
+    months = [november, december, YearMonth { year: 2027, month: 1 }]
+    expect months.map(month => listed_late(manager, month).size) == [1, 1, 0]
+    close_month(manager, november)
+    expect months.map(month => listed_late(manager, month).size) == [0, 1, 0]
+    expect manager.send(Server.logbook.story(pump, 0)).is_before_listing
+  })
+}
+
+test "there's no warning for a false alarm, from the first minute listed, or after retirement"
+    with scenarios {
+  play(() => {
+    (manager, pump) = three_homes(listed: :since(day("2026-11-11")))
+    change_homes(manager, pump, [], :since(day("2026-11-20")))
+    log_november_failure(manager, pump)
+    times = manager.send(Server.logbook.story(pump, 0)).entry.times
+    manager.send(Server.failures.withdraw(first_failure(pump), Seen.of(times), "Wrong pump"))
+    log_failure(manager, pump, "2026-11-11 00:00", "2026-11-11 01:00")
+    log_failure(manager, pump, "2026-11-21 00:00", "2026-11-21 01:00")
+    expect listed_late(manager, november).is_empty()
+    expect not manager.send(Server.logbook.story(pump, each(0..3))).is_before_listing
+  })
+}
+
+test "a home that was unticked from the start, or removed, was never supplied" with scenarios {
+  play(() => {
+    manager = three_homes().0
+    boiler = add_equipment(manager, "Boiler", :heat, ["3A"])
+    if each(true, false) {
+      change_homes(manager, boiler, [], :always)
+    } else {
+      seen = Seen.of(apartments.Details { label: "3A", floor: 3 })
+      manager.send(Server.apartments.remove(home_ids(manager, ["3A"])[0], seen))
+    }
+
+    log_november_failure(manager, boiler)
+    expect listed_late(manager, november) == ["Boiler"]
   })
 }

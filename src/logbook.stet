@@ -64,7 +64,12 @@ export query story(user: User, db: State, now: Now, equipment_id: Text, position
     note: event.note,
   })
 
-  Story { entry: entry_of(whole.calendar, machine, position), steps, is_before_listing: false }
+  unlisted = machine.log.failures[position].span().within(whole.before_listing(machine))
+  Story {
+    entry: entry_of(whole.calendar, machine, position),
+    steps,
+    is_before_listing: unlisted.minutes() > 0,
+  }
 }
 
 fn entry_of(local: Calendar, machine: Machine, position: Int) -> Entry {

@@ -209,6 +209,37 @@ pub fn Tower.homes_on(self, machine: Machine) -> List<Home> {
   @homes.filter(home => ids.has(home.id))
 }
 
+// The time before it first supplied any home, which is all time if it never has.
+pub fn Tower.before_listing(self, machine: Machine) -> Span {
+  proved require machine.is_as_saved(@saved)
+  claim every minute in 0..forever {
+    result.has(minute) == owed.is_before_listing(@saved, machine.id, minute)
+  }
+
+  supplied = machine.equipment.homes
+  var end: Minute = 0
+  while end < forever {
+    if supplied.at(end) is some(ids) and @homes.any(home => ids.has(home.id)) { break }
+    end = supplied.next_change(end, forever)
+  }
+
+  Span { start: 0, end }
+}
+
+// The names of the equipment that was down in `period` before it first supplied any home.
+pub fn Tower.listed_late(self, period: Span) -> List<Text> {
+  claim every name: Text {
+    result.has(name) == any id: Text {
+      @saved.equipment.row(id)?.name == name and owed.is_down_before_listing(@saved, id, period)
+    }
+  }
+
+  @machines.filter_map(it => {
+    if it.log.spans_in(period.within(@before_listing(it))).is_empty() { return none }
+    some(Text(it.equipment.name))
+  })
+}
+
 // The names of the equipment that supplies this home now. A Machine is too large to copy for each
 // home, since it has every set of homes that it has had.
 pub fn Tower.suppliers(self, home_id: Str, service: Service) -> List<Text> {

@@ -4,6 +4,7 @@ import time { YearMonth }
 import extra/data_table { DataTable, column }
 import ../../src/credits { MonthAccount }
 import ./closing_bar { ClosingBar }
+import ./late_listing { LateListing }
 import ./month_picker { MonthPicker }
 import ./shell { Shell }
 import ./words
@@ -17,6 +18,7 @@ view CreditsScreen(edit month: YearMonth? = none) at "/credits" in Shell {
     <MonthPicker month={@account.month} last={@account.this_month} on.change={@month = value}/>
   </header>
   <Totals account={@account}/>
+  for name in @account.listed_late { <LateListing name={name}/> }
   <ClosingBar account={@account}/>
   <CreditTable account={@account}/>
 }

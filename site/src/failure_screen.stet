@@ -4,6 +4,7 @@ import editing { Draft }
 import ../../src/failures
 import ../../src/logbook { Entry, Step }
 import ./failure_dialogs { RepairDialog }
+import ./late_listing { LateListing }
 import ./layout { Field, FormButtons, FormDialog }
 import ./log_screen { StageBadge }
 import ./shell { Shell }
@@ -39,6 +40,7 @@ view FailureScreen(id: Text, position: Int) at "/log/{id}/{position}" in Shell {
       <div><dt>"Down for"</dt><dd>{words.length(@entry.minutes)}</dd></div>
     </dl>
   }
+  if @story.is_before_listing { <LateListing name={@entry.name}/> }
   <section class="story">
     <h2>"What has happened"</h2>
     <ol>
