@@ -78,3 +78,12 @@ test "an apartment that has had a tenant or an outage can't be removed" with sce
       and e.message.starts_with(reason)
   })
 }
+
+test "a second space doesn't make a new apartment number" with scenarios {
+  play(() => {
+    manager = signed_in("manager")
+    manager.send(Server.apartments.add("PH 1", 9))
+    expect manager.send(Server.apartments.add("PH  1", 9)) fails e
+      and e.message == "There's already an apartment PH 1."
+  })
+}

@@ -174,3 +174,12 @@ test "a broken pump isn't retired from any day until its homes have another" wit
     expect credits_for(manager, december) == ["672.00", "672.00", "672.00"]
   })
 }
+
+test "a second space doesn't make a new name, though none at all does" with scenarios {
+  play(() => {
+    manager = three_homes().0
+    expect add_equipment(manager, "Main  pump", :water, ["1A"]) fails e
+      and e.message == "Another piece of equipment has that name."
+    _ = add_equipment(manager, "Mainpump", :water, ["1A"])
+  })
+}
