@@ -42,7 +42,8 @@ Failures:
 - Equipment earns credits only for the time that it's listed as supplying a home. The form for a new piece suggests "From the start" until any failure has been logged, and then "From now on".
 - A failure from before its equipment first supplied any home is accepted. Unless it's withdrawn, its page warns that this time earns nothing until a manager dates the equipment back. So do the manager's credits for each open month that has some of that time. The warning doesn't stop a closing.
 - Equipment can't be deleted or switched to the other service. It's retired by giving it no homes, which takes it off the board, though its failures can still be reported. While it's down, it can't be taken off a home that now has nothing else for that service, whatever date is chosen. The manager lists its replacement first, or corrects the list after the repair.
-- No two apartments have the same number, and no two pieces of equipment the same name. An apartment can't be removed while it has a tenancy, past or present, or any time without service.
+- No two apartments have the same number, and no two pieces of equipment the same name. Neither case nor how many spaces stand together makes a difference, and a tab or a no-break space counts as a space. A pair that's already saved can keep its names, or be renamed.
+- An apartment can't be removed while it has a tenancy, past or present, or any time without service.
 - Someone who moves out keeps seeing the credits for their own days.
 - A tenancy can't be changed or removed if that would take from it a day, in a closed month, on which its home lost service. The refusal names the earliest such month. Giving someone more days is allowed, even in a closed month.
 - Moving someone in doesn't move anyone out. Withdrawing an invitation removes that person's tenancies, so it's refused if one of them can't be removed. Disabling them ends their link and keeps their tenancies.

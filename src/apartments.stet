@@ -1,7 +1,6 @@
 // The list of apartments, which the crew read and a manager keeps.
 import calls { Edit, Seen }
 import fields
-import unicode
 import server/backend { Now, Staff, Tx, User }
 import ./access
 import ./state { Apartment, Floor, Label, State }
@@ -64,9 +63,8 @@ pub data Details { label: Label, floor: Floor }
 
 export mutation update(_: Staff, edit db: State, id: Text, change: Edit<Details>) -> Details {
   Details { label, floor } = change.over(details_of(db, id))
-  db.apartments.remove(id)  // So that it may keep its own label.
-  check_is_free(db, label, field: "label")
-  db.apartments.insert(id, Apartment { label: tidy(label), floor })
+  check_is_free(db, label, field: "label", own_id: id)
+  db.apartments.put(id, Apartment { label: tidy(label), floor })
   details_of(db, id)
 }
 
@@ -83,8 +81,12 @@ pub fn details_of(db: State, id: Str) -> Details {
 
 fn tidy(label: Label) -> Label { Label.of(label.trim()) else label }
 
-fn check_is_free(db: State, label: Label, field: Str) {
-  if db.apartments.find(it => it.label, unicode.name_key(tidy(label))) is some((_, taken)) {
-    fail calls.invalid("There's already an apartment {taken.label}.", field: field)
+// An apartment that's already saved may always keep the label that it has.
+fn check_is_free(db: State, label: Label, field: Str, own_id: Text? = none) {
+  if own_id is some(id) and db.apartments.get(id)?.label == tidy(label) { return }
+  for row in db.apartments.all_with_key(it => it.label, state.name_key(label)) {
+    if row.key() != own_id {
+      fail calls.invalid("There's already an apartment {row.value().label}.", field: field)
+    }
   }
 }

@@ -87,3 +87,11 @@ test "a second space doesn't make a new apartment number" with scenarios {
       and e.message == "There's already an apartment PH 1."
   })
 }
+
+test "one of a pair that's already saved can keep its number, or be given a free one" {
+  var db = State {}
+  db.apartments.insert("one", Apartment { label: "PH 1", floor: 9 })
+  db.apartments.insert("two", Apartment { label: "PH  1", floor: 9 })
+  (label, is_free) = each(("PH  1", true), ("PH 2", true), ("PH 1", false))
+  expect (check_is_free(db, label, field: "label", own_id: "two") succeeds) == is_free
+}

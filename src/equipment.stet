@@ -1,7 +1,6 @@
 // The pumps and boilers, and which homes each supplies. The crew read this, and a manager keeps it.
 import calls { Edit }
 import fields
-import unicode
 import server/backend { Now, Staff, Tx, User }
 import ./access
 import ./calendar
@@ -172,9 +171,10 @@ fn details_of(db: State, saved: Equipment, now: Moment) -> Details {
 }
 
 fn check_details(db: State, id: Str, details: Details) {
-  // With two of the same name, a breakdown could be reported once for each.
-  namesake = db.equipment.find(it => it.name, unicode.name_key(details.name.trim()))
-  if namesake is some((other_id, _)) and other_id != id {
+  // With two of the same name, a breakdown could be reported once for each. One that's
+  // already saved may keep its name, so that its homes can still be changed.
+  namesakes = db.equipment.all_with_key(it => it.name, state.name_key(details.name)).keys()
+  if namesakes.any(other_id => other_id != id) and db.equipment.get(id)?.name != details.name {
     fail calls.invalid("Another piece of equipment has that name.", field: "name")
   }
 

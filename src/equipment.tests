@@ -183,3 +183,19 @@ test "a second space doesn't make a new name, though none at all does" with scen
     _ = add_equipment(manager, "Mainpump", :water, ["1A"])
   })
 }
+
+test "one of a pair that's already saved can keep its name, or be given a free one" {
+  var db = State {}
+  piece = Equipment {
+    name: "A pump",
+    place: "",
+    service: :water,
+    is_backup: false,
+    homes: Timeline {},
+  }
+
+  db.equipment.insert("one", piece)
+  db.equipment.insert("two", Equipment { ..piece, name: "A  pump" })
+  (name, is_free) = each(("A  pump", true), ("B pump", true), ("A pump", false))
+  expect (check_details(db, "two", Details { name, homes: [] }) succeeds) == is_free
+}

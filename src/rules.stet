@@ -40,6 +40,20 @@ pub State is saved_state.Stored {
     kept_history = tx.keeps_rule("the history is signed, and never changed", is_signed and is_fixed)
     proved require kept_history
 
+    is_label_free = apartments.all_new_values(
+      before.apartments,
+      it => it.label,
+      label => { apartments.count_by(it => it.label, name_key(label)) == 1 },
+    )
+
+    is_name_free = equipment.all_new_values(
+      before.equipment,
+      it => it.name,
+      name => { equipment.count_by(it => it.name, name_key(name)) == 1 },
+    )
+
+    tx.guard_rule("nothing is given a name that's taken", is_label_free and is_name_free)
+
     keep_the_log(before, after, edit tx)
     keep_the_books(before, after, edit tx)
     guard_the_books(before, after, edit tx)

@@ -36,6 +36,10 @@ pub type Label = Text
 
 pub type Floor = Int where -9 <= it <= 200, "Enter a floor from -9 to 200."
 
+// Names that differ only in case, or in how many spaces stand together, are the same name. Older
+// data may have such a pair, so the indexes on this aren't unique, and rules.stet stops a new one.
+pub fn name_key(name: Str) -> Text { unicode.name_key(unicode.words(name).join(" ")) }
+
 pub data Building { name: Name = "The tower", time_zone: Text = "UTC", currency: Currency = :usd }
 
 pub data Apartment { label: Label, floor: Floor }
@@ -43,9 +47,7 @@ pub data Apartment { label: Label, floor: Floor }
 pub data ApartmentIndexes { label: store.Index<Text> }
 
 pub ApartmentIndexes is store.Indexes<Text, Apartment> {
-  fn add_keys(edit self, _id: Text, apartment: Apartment) {
-    @label.add_unique(unicode.name_key(apartment.label))
-  }
+  fn add_keys(edit self, _id: Text, apartment: Apartment) { @label.add(name_key(apartment.label)) }
 }
 
 // `homes` has the ids of the apartments that it has supplied, at each time.
@@ -60,9 +62,7 @@ pub data Equipment {
 pub data EquipmentIndexes { name: store.Index<Text> }
 
 pub EquipmentIndexes is store.Indexes<Text, Equipment> {
-  fn add_keys(edit self, _id: Text, equipment: Equipment) {
-    @name.add_unique(unicode.name_key(equipment.name.trim()))
-  }
+  fn add_keys(edit self, _id: Text, equipment: Equipment) { @name.add(name_key(equipment.name)) }
 }
 
 pub type Action = reported | reported_again | repaired | corrected | withdrawn | noted

@@ -252,3 +252,21 @@ test "a tenant keeps a day that lost service, once it's closed" {
     == (has_the_day or until == 100)
   expect is_allowed_from(before, :manager, db => db.tenancies.remove(("bo", "1"))) == (until == 100)
 }
+
+test "nothing is given a name that's taken, but a pair that's already saved can be changed" {
+  var before = sample_state()
+  pump = before.equipment.get("pump") else never
+  pair: [(Text, Label, Name)] = [("one", "PH 1", "Main pump"), ("two", "PH  1", "Main  pump")]
+  for (id, label, name) in pair {
+    before.apartments.insert(id, Apartment { label, floor: 9 })
+    before.equipment.insert(id, Equipment { ..pump, name })
+  }
+
+  (gap, is_free) = each((" ", false), ("  ", true), ("   ", false), ("-", true))
+  home = Apartment { label: "PH{gap}1", floor: 8 }
+  expect is_allowed_from(before, :manager, db => db.apartments.put("two", home)) == is_free
+  expect is_allowed_from(before, :manager, db => db.apartments.put("new", home)) == (gap == "-")
+  piece = Equipment { ..pump, name: "Main{gap}pump", is_backup: true }
+  expect is_allowed_from(before, :manager, db => db.equipment.put("two", piece)) == is_free
+  expect is_allowed_from(before, :manager, db => db.equipment.put("new", piece)) == (gap == "-")
+}
