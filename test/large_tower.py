@@ -98,10 +98,16 @@ def check():
     assert len(timed("board/current")["jobs"][0]["restores"]) == 120
     assert len(timed("logbook/list")) == 2020
     timed("apartments/list")
+    timed("logbook/story", equipment_id=added, position=0)
+
+    # Months that lost service close in order.
+    for month in sorted({f"{last_month - dt.timedelta(days=days):%Y-%m}" for days in range(350)}):
+        credits = [row["figures"]["credit"] for row in call("credits/for_month", month=month)["rows"]]
+        timed("closing/close", seen={"month": month, "credits": credits})
 
     # Once a month is closed, each save compares all that its credits rest on.
-    credits = [row["figures"]["credit"] for row in account["rows"]]
-    call("closing/close", seen={"month": account["month"], "credits": credits})
+    lease = call("homes/account", id=homes[0]["id"])["shares"][0]["lease"]
+    timed("tenancies/set_dates", id=lease["id"], change={"was": lease["dates"], "now": {"first_day": "2000-01-01"}})
     timed("failures/repair", id={"equipment_id": added, "position": 100}, note="")
     timed("building/set_rate", seen=call("building/settings")["rates"], rate="9.00", effective="always")
     closed = call("credits/for_month", month=account["month"])
@@ -121,6 +127,12 @@ def check_shared_equipment():
             was = call("equipment/one", id=added)["details"]
             change = {"was": was, "now": was | {"homes": ids[:-count]}}
             call("equipment/update", id=added, change=change, effective="now")
+
+    # Unticking a home from the start amends each set of homes that the piece has had.
+    for home_id in ids[1:6]:
+        was = call("equipment/one", id=added)["details"]
+        change = {"was": was, "now": was | {"homes": [each for each in was["homes"] if each != home_id]}}
+        timed("equipment/update", id=added, change=change, effective="always")
 
     assert timed("apartments/list")[0]["water"].count("Shared") == 8
     for route in ["board/current", "credits/for_month", "equipment/list", "equipment/choices", "my_home/current"]:
