@@ -65,6 +65,10 @@ export query story(user: User, db: State, now: Now, equipment_id: Text, position
   })
 
   unlisted = machine.log.failures[position].span().within(whole.before_listing(machine))
+  proof if unlisted.minutes() > 0 {
+    prove owed.is_before_listing(db, equipment_id, unlisted.start)
+  }
+
   Story {
     entry: entry_of(whole.calendar, machine, position),
     steps,

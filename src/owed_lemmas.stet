@@ -133,6 +133,25 @@ pub proof fn follows_from_pieces(before: State, after: State, end: Minute) {
   }
 }
 
+// If only one piece's homes differ, a minute is the same for each home whose supply from it is.
+pub proof fn follows_for_each_home(before: State, after: State, id: Text) {
+  require identical(after.logs, before.logs) and after.rates == before.rates
+  require every other: Text {
+    other == id or identical(after.equipment.row(other), before.equipment.row(other))
+  }
+
+  claim every home_id: Text {
+    every minute in 0..forever {
+      if supplies(after, id, home_id, :water, minute)
+            == supplies(before, id, home_id, :water, minute)
+          and supplies(after, id, home_id, :heat, minute)
+            == supplies(before, id, home_id, :heat, minute) {
+        condition(after, home_id, minute) == condition(before, home_id, minute)
+      }
+    }
+  }
+}
+
 pub proof fn reads_the_same(
   before: State,
   after: State,

@@ -1,6 +1,6 @@
 // A value that changes over time, such as the hourly credit. It keeps every change, so the past can
 // still be worked out as it was.
-import ./span { Minute, forever }
+import ./span { Minute }
 
 pub data Change<T> { since: Minute, value: T }
 
@@ -19,19 +19,6 @@ pub fn Timeline.set<T: Copy + Owned>(edit self, since: Minute, take value: T) {
   }
 
   @changes.push(Change { since, value })
-}
-
-// Applies `f` to each value that it has had from `since` on, where `set` would replace them all.
-pub fn Timeline.amend<T: Copy + Owned>(edit self, since: Minute, f: fn(T?) -> T) {
-  claim every minute in 0..since { identical(@at(minute), (old self).at(minute)) }
-  claim every minute in since..forever { identical(@at(minute), some(f((old self).at(minute)))) }
-
-  was = copy self
-  var start = since
-  while start < forever {
-    @set(start, f(was.at(start)))
-    start = was.next_change(start, forever)
-  }
 }
 
 // Whether it has all of `earlier`'s changes, and any others come after them.

@@ -235,9 +235,24 @@ pub fn Tower.listed_late(self, period: Span) -> List<Text> {
   }
 
   @machines.filter_map(it => {
-    if it.log.spans_in(period.within(@before_listing(it))).is_empty() { return none }
+    if not @is_down_before_listing(it, period) { return none }
     some(Text(it.equipment.name))
   })
+}
+
+fn Tower.is_down_before_listing(self, machine: Machine, period: Span) -> Bool {
+  proved require machine.is_as_saved(@saved)
+  claim result == owed.is_down_before_listing(@saved, machine.id, period)
+
+  spans = machine.log.spans_in(period.within(@before_listing(machine)))
+  proof if spans.first() is some(span) {
+    prove span.has(span.start)
+    prove period.has(span.start) and machine.log.is_down(span.start)
+    prove owed.is_down(@saved, machine.id, span.start)
+      and owed.is_before_listing(@saved, machine.id, span.start)
+  }
+
+  not spans.is_empty()
 }
 
 // The names of the equipment that supplies this home now. A Machine is too large to copy for each
