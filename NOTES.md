@@ -2,6 +2,7 @@
 
 ## Open questions
 - **Does any equipment depend on other equipment,** as a boiler may on a pump? The brief says that a home loses a service only while *all* that supplies it is down, so every piece is taken to be enough by itself. List a chain as one piece. The owner is leaving it so for now.
+- **Should a broken piece be kept on its homes until the day that its replacement starts?** Only today's list is checked. If the replacement is listed "From now on" and the broken pump is retired from December 25, the days between earn nothing, and there's no warning. A dated-back save that changes no tick can likewise take a broken piece's past from a home that was unticked before.
 
 ## Rules that must always hold
 Who may see and do what:
