@@ -172,7 +172,15 @@ fn Game.move(edit self) {
   is_allowed =
     first <= (last else first) and not @model.takes_a_final_day(@residents[who].home, was, kept)
   expect is_accepted(() => { _ = @manager.send(call) }) == is_allowed
+  final = @final_cents(@residents[who])
   if is_allowed { (@residents[who].first, @residents[who].end) = kept }
+  for number, cents in @final_cents(@residents[who]) { expect cents >= final[number] }
+}
+
+// Their credit for each closed month.
+fn Game.final_cents(self, resident: Resident) -> List<Int> {
+  count = (@model.closed_months.last() else -1) + 1
+  List.filled_by(count, number => @earned_in(resident, number).cents)
 }
 
 // An hour passes, or all the time until the next busy day.
