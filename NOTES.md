@@ -1,22 +1,29 @@
 # Notes
 
 ## Open questions
-- **Does any equipment depend on other equipment,** as a boiler may on a pump? The brief says that a home loses a service only while *all* that supplies it is down, so every piece is taken to be enough by itself. List a chain as one piece. The owner is leaving it so for now.
-- **Should a broken piece be kept on its homes until the day that its replacement starts?** Only today's list is checked. If the replacement is listed "From now on" and the broken pump is retired from December 25, the days between earn nothing, and there's no warning. A dated-back save that changes no tick can likewise take a broken piece's past from a home that was unticked before.
+- **Should a replacement be kept listed once a broken piece has been taken off?** Only a piece that's down or stopped is held in place. So a manager can list a replacement, take the broken pump off, and then take the running replacement off too. The home or the need then has nothing listed, and that time earns nothing.
+- **Should a tenant be told that their home is at risk through a need?** They're taken to see "none of this". Their page says that some equipment is down only if a piece that supplies their home is down or stopped, so it can say less than the board does.
 
 ## Rules that must always hold
 Who may see and do what:
-- A **tenant** sees whether their own home has water and heat, and the credit that it earned while they lived there. They see nothing of other homes, and change nothing but their password.
-- A **superintendent** sees the equipment, the failures and which homes are without service, and logs, repairs, corrects and withdraws failures. They don't see who lives where, or any credit but that of a home of their own.
-- A **manager** does all that a superintendent does, and sees every credit. Only a manager lists apartments and equipment, sets the hourly credit, moves people in and out, gives roles and closes a month.
+- A **tenant** sees whether their own home has water and heat, and the credit that it earned while they lived there. They see nothing of other homes, no equipment's name and no need, and change nothing but their password.
+- A **superintendent** sees the equipment, its needs, the failures and which homes are without service, and logs, repairs, corrects and withdraws failures. They don't see who lives where, or any credit but that of a home of their own.
+- A **manager** does all that a superintendent does, and sees every credit. Only a manager lists apartments and equipment, saves a need, sets the hourly credit, moves people in and out, gives roles and closes a month.
 - Someone who has joined but has no home or role yet sees nothing of the tower but its name.
 
+Needs:
+- A need lists other pieces, of any kind, and is met while any one of them runs. It doesn't apply while it has no pieces.
+- A piece *runs* while it isn't down and all its needs are met, through chains of any length. One that isn't down, but doesn't run, is *stopped*.
+- No piece ever needs itself, directly or through others, at any minute, even when two managers save at once.
+- Support equipment never has homes.
+- While a piece is down or stopped, no save takes it off a home or out of a need for any minute since it last ran, if that leaves the home's service, or the need, with nothing listed in that minute.
+
 Time and money:
-- A home loses a service only while all the equipment that supplies it is down.
+- A home is without a service in exactly the minutes when it has equipment for it and none of that runs.
 - No minute is counted twice, however many failures overlap. A minute with neither water nor heat is credited once, though it's shown under both.
 - Each lost minute earns a sixtieth of the hourly credit that was in force in that minute.
 - Each tenant has the credit for their own days. People who live together see the same credit, which the home earns once.
-- Changing the hourly credit, or which homes a piece of equipment supplies, changes nothing from before it takes effect.
+- Changing the hourly credit, a need, or which homes a piece of equipment supplies, changes nothing from before it takes effect.
 - A save that ticks or unticks homes never changes the credit of a home whose tick it left alone.
 - A closed month's credits don't change. While it stays closed, no tenant's credit for it goes down.
 - No month with time without service becomes final unless the manager closed that very month.
@@ -25,24 +32,33 @@ Failures:
 - Two reports of the same breakdown open just one failure. One piece of equipment never has two failures at the same time.
 - Nothing fails or is repaired in the future, or is repaired before it failed.
 - Every change to a failure is recorded under that failure, with who made it, when, and the times that they gave. That record is never changed.
-- The repair that's recommended restores at least as many homes as any other. A repair restores a home even if it still lacks its other service, and the board says how many such homes there are.
+- The repair that's recommended restores at least as many homes as any other. A repair restores a home if that repair alone would give it back a service, and a home that regains both counts once. It counts even if it still lacks its other service, and the board says how many such homes there are.
+- The board never says that a home is being carried by other equipment while it's without a service for which it rests on that piece.
 
 ## Other rules that a user would notice
 - All times are the tower's, in whole minutes. Until a manager chooses a time zone, that's UTC. A time that the clocks showed twice goes the tenants' way: a failure takes the earlier one and a repair the later.
 - A home's credit is rounded once a month, and half a cent goes up. Each tenant's part is rounded by itself, so the parts may be a cent off the whole.
 - A home that has no equipment listed for a service can't lose that service.
 - A backup counts like any other piece. Calling it one only changes its label.
+- Being stopped logs no failure, and a stopped piece can still be reported down.
 - When a second report joins a failure, the earlier of the two starts stands. Any other report that would overlap a logged failure, or has just its times, is refused. A failure that's repaired in the minute that it began earns nothing, and doesn't stop another from starting in that minute.
 - If a repair is logged or corrected while someone's report form is open, their report of that equipment is stopped once, since it's probably about the same breakdown.
 - A failure's start can't be set to more than 360 days ago.
 - Correcting or withdrawing a failure takes a reason. A withdrawn failure stays in the log, earns nothing and can't be changed.
-- Of two repairs that restore as many homes, the one that has waited longer comes first. One that restores none isn't recommended.
-- A change to the hourly credit or to a piece's homes starts now, on an earlier day, or at the start, which means the end of the last closed month. None can be set for the future. An hourly credit replaces any that was set for after that time.
+- Of two repairs that restore as many homes, the one that has waited longer comes first. One that restores none isn't recommended, and the board says so if homes are out and no single repair would restore any. Only equipment that's down and in use is offered for repair.
+- A repair's card gives the homes that regain water and those that regain heat, and names the stopped pieces in use that it would set running.
+- A home *rests on* the pieces that supply it, and on all that's in their needs, through chains of any length. If it would still be without a service for which it rests on a piece, that piece's card names what else is down in the way. That leaves out a piece whose need is met by another, and one that's only another way to supply the home.
+- On the board, a home that has a service is at risk if anything that it rests on for that service is down.
+- A change to the hourly credit, to a need or to a piece's homes starts now, on an earlier day, or at the start, which means the end of the last closed month. None can be set for the future. An hourly credit replaces any that was set for after that time.
 - Each home that a save ticks or unticks is supplied, or not, from that time on, and every other home keeps its whole history. A dated-back save that changes no tick dates back the whole list, for equipment that was listed late. The form says which will happen.
+- A manager saves one need at a time, apart from the piece's homes. Its pieces are ticked, unticked and dated back just as homes are. A need is removed by unticking them all, and stays on the piece's page while it has a past, so that this can be corrected.
+- A save that would make a loop at any minute is refused, even if that's in the past or through a piece that's only an alternative. The refusal names the pieces of the earliest loop.
 - A save that changes a piece's name, its place or whether it's a backup can't be dated back, since that would date back its homes too.
-- Equipment earns credits only for the time that it's listed as supplying a home. The form for a new piece suggests "From the start" until any failure has been logged, and then "From now on".
-- A failure from before its equipment first supplied any home is accepted. Unless it's withdrawn, its page warns that this time earns nothing until a manager dates the equipment back. So do the manager's credits for each open month that has some of that time. The warning doesn't stop a closing.
-- Equipment can't be deleted or switched to the other service. It's retired by giving it no homes, which takes it off the board, though its failures can still be reported. While it's down, it can't be taken off a home that now has nothing else for that service, whatever date is chosen. The manager lists its replacement first, or corrects the list after the repair.
+- Equipment earns credits only for the time that a home rests on it. The form for a new piece or a new need suggests "From the start" until any failure has been logged, and then "From now on".
+- A failure from before its equipment first supplied any home or was in any need is accepted. Unless it's withdrawn, its page warns that this time earns nothing until a manager dates the equipment back. So do the manager's credits for each open month that has some of that time. The warning doesn't stop a closing.
+- Equipment is for water, heat or support, and can't be deleted or switched to another kind. A new piece for water or heat has to have a home, so one that only feeds other equipment is listed as support.
+- A piece is retired while it has no homes and no piece in use needs it, as new support equipment is until it's put in a need. That takes it off the board, though its failures can still be reported and it can be put in a need.
+- To take away a piece that's down or stopped, the manager first lists its replacement, from that day or earlier, or else corrects the list after the repair. That goes for a dated-back save that changes no tick too. If the replacement starts too late, the refusal says when the gap ends.
 - No two apartments have the same number, and no two pieces of equipment the same name. Neither case nor how many spaces stand together makes a difference, and a tab or a no-break space counts as a space. A pair that's already saved can keep its names, or be renamed.
 - An apartment can't be removed while it has a tenancy, past or present, or any time without service.
 - Someone who moves out keeps seeing the credits for their own days.
