@@ -6,11 +6,13 @@
 :root {
   --water: light-dark(#0b6fc2, #62b4f7);
   --heat: light-dark(#c8480c, #fb9555);
+  --support: light-dark(#6b4fbb, #b7a3f5);
   --both: light-dark(#9c1c5c, #f27db6);
 }
 
 .water { --service: var(--water) }
 .heat { --service: var(--heat) }
+.support { --service: var(--support) }
 .both { --service: var(--both) }
 .service-icon { display: inline-flex; color: var(--service) }
 .service-label { display: inline-flex; align-items: center; gap: .375rem; vertical-align: top }

@@ -18,7 +18,7 @@ pub data Piece {
   key id: Text,
   name: Text,
   place: Text,
-  service: Service,
+  service: Service?,
   is_backup: Bool,
   is_down: Bool,
   is_retired: Bool,

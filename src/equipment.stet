@@ -1,4 +1,5 @@
-// The pumps and boilers, and which homes each supplies. The crew read this, and a manager keeps it.
+// The pumps, boilers and support equipment, and which homes each supplies. The crew read this, and
+// a manager keeps it.
 import calls { Edit }
 import fields
 import server/backend { Now, Staff, Tx, User }
@@ -12,11 +13,21 @@ import ./supply { Service }
 import ./timeline { Timeline }
 import ./tower { Home, Tower }
 
+// The list is sorted and filtered by this, since a filter has no choice for a missing service.
+pub type Kind = water | heat | support
+
+table kind_of(service: Service?) -> Kind {
+  some(:water) => :water
+  some(:heat)  => :heat
+  none         => :support
+}
+
 pub data Listing {
   key id: Text,
   name: Text,
   place: Text,
-  service: Service,
+  service: Service?,
+  kind: Kind,
   is_backup: Bool,
   floors: Text,
   homes: Int,
@@ -30,7 +41,16 @@ export query list(user: User, db: State, now: Now) -> List<Listing> {
     Equipment { name, place, service, is_backup, .. } = machine.equipment
     homes = whole.homes_on(machine)
     floors = tower.floors_of(homes)
-    Listing { id: machine.id, name, place, service, is_backup, floors, homes: homes.size }
+    Listing {
+      id: machine.id,
+      name,
+      place,
+      service,
+      kind: kind_of(service),
+      is_backup,
+      floors,
+      homes: homes.size,
+    }
   })
 }
 
@@ -46,7 +66,7 @@ export query choices(_: Staff, db: State, now: Now) -> Choices {
   Choices { homes: copy Tower(db, now).homes, has_failures: db.logs.size() > 0 }
 }
 
-pub data Saved { service: Service, details: Details }
+pub data Saved { service: Service?, details: Details }
 
 export query one(_: Staff, db: State, now: Now, id: Text) -> Saved {
   saved = find(db, id)
@@ -58,7 +78,7 @@ export mutation add(
   edit db: State,
   edit tx: Tx,
   details: Details,
-  service: Service,
+  service: Service?,
   effective: Effective,
 ) -> Text {
   // Nothing changes from before it takes effect.
@@ -67,11 +87,13 @@ export mutation add(
   }
 
   id = tx.new_id()
-  check_details(db, id, details)
-  if details.homes.is_empty() { fail calls.invalid("Choose the homes that it supplies.") }
-
+  check_details(db, id, service, details)
   var homes = Timeline<Set<Text>> {}
-  homes.set(effective.first_minute(db, tx.now), Set.of(details.homes))
+  if service is not none {
+    if details.homes.is_empty() { fail calls.invalid("Choose the homes that it supplies.") }
+    homes.set(effective.first_minute(db, tx.now), Set.of(details.homes))
+  }
+
   Details { name, place, is_backup, .. } = details
   db.equipment.insert(id, Equipment { name, place, service, is_backup, homes })
   id
@@ -111,7 +133,7 @@ export mutation update(
   var saved = find(db, id)
   old_details = details_of(db, saved, tx.now)
   details = change.over(old_details)
-  check_details(db, id, details)
+  check_details(db, id, saved.service, details)
 
   // Someone who dates back a new name doesn't mean to date back today's homes with it.
   is_relabeled = details.name != saved.name
@@ -211,12 +233,16 @@ fn details_of(db: State, saved: Equipment, now: Moment) -> Details {
   Details { name: saved.name, place: saved.place, is_backup: saved.is_backup, homes }
 }
 
-fn check_details(db: State, id: Str, details: Details) {
+fn check_details(db: State, id: Str, service: Service?, details: Details) {
   // With two of the same name, a breakdown could be reported once for each. One that's
   // already saved may keep its name, so that its homes can still be changed.
   namesakes = db.equipment.all_with_key(it => it.name, state.name_key(details.name)).keys()
   if namesakes.any(other_id => other_id != id) and db.equipment.get(id)?.name != details.name {
     fail calls.invalid("Another piece of equipment has that name.", field: "name")
+  }
+
+  if service is none and not details.homes.is_empty() {
+    fail calls.invalid("Support equipment has no homes. Put it in the needs of what it serves.")
   }
 
   if not details.homes.all(home_id => db.apartments.has(home_id)) {
@@ -228,7 +254,7 @@ fn check_details(db: State, id: Str, details: Details) {
 fn check_none_are_stranded(whole: Tower, id: Str, kept: Set<Text>) {
   machine = whole.machine(id) else return
   if machine.log.open_position() is none { return }
-  service = machine.equipment.service
+  service = machine.equipment.service else return
   for home in whole.homes_on(machine) {
     if not kept.has(home.id) and whole.suppliers(home.id, service).size == 1 {
       fail calls.invalid(

@@ -3,8 +3,9 @@ import server/scenarios
 import ./account { signed_in }
 import ./apartments
 import ./helpers {
-  Scene, add_equipment, busy_february, change_homes, credits_for, day, december, february, home_ids,
-  log_failure, log_november_failure, november, report_now, small_tower, three_homes,
+  Scene, add_equipment, add_support, busy_february, change_homes, credits_for, day, december,
+  february, home_ids, log_failure, log_november_failure, november, report_now, small_tower,
+  three_homes,
 }
 import ./main { play }
 
@@ -197,5 +198,43 @@ test "one of a pair that's already saved can keep its name, or be given a free o
   db.equipment.insert("one", piece)
   db.equipment.insert("two", Equipment { ..piece, name: "A  pump" })
   (name, is_free) = each(("A  pump", true), ("B pump", true), ("A pump", false))
-  expect (check_details(db, "two", Details { name, homes: [] }) succeeds) == is_free
+  expect (check_details(db, "two", :water, Details { name, homes: [] }) succeeds) == is_free
+}
+
+test "support equipment is added without homes, and its failures are logged as usual"
+    with scenarios, test_tabs {
+  play(() => {
+    tab = three_homes().0.open_tab("/equipment/new")
+    tab.type("Name", "Panel")
+    tab.click("2A")
+    tab.type("Supplies", "Support")
+    expect not tab.is_visible("2A") and not tab.is_visible("Takes effect")
+    tab.click("Add")
+    expect tab.texts(css("tbody .service-label")) == ["Water", "Support"]
+    tab.click("Filter by Supplies")
+    tab.click(css("label", text: "Support 1"))
+    tab.press("escape")
+    expect tab.texts(css("tbody .service-label")) == ["Support"]
+
+    tab.click("Panel")
+    expect not tab.is_visible("2A")
+    tab.type("Name", "Main panel")
+    tab.click("Save")
+    tab.click("Right now")
+    tab.click("Report a failure")
+    tab.type("What has failed?", "Main panel (retired)")
+    tab.click("Report")
+    tab.click("Failures")
+    expect tab.texts(css("tbody tr > *"))[..2] == ["Main panel", "Down"]
+  })
+}
+
+test "support equipment is never given a home" with scenarios {
+  play(() => {
+    manager = three_homes().0
+    expect add_equipment(manager, "Panel", none, ["1A"]) fails e
+      and e.message.starts_with("Support equipment has no homes.")
+    expect change_homes(manager, add_support(manager, "Panel"), ["1A"]) fails e
+      and e.message.starts_with("Support equipment has no homes.")
+  })
 }

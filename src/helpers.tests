@@ -87,12 +87,16 @@ pub fn home_ids(manager: TestClient, labels: [Str]) -> List<Text> {
 pub fn add_equipment(
   manager: TestClient,
   name: Str,
-  service: Service,
+  service: Service?,
   labels: [Str],
   effective: Effective = :always,
 ) -> Text {
   details = equipment.Details { name, homes: home_ids(manager, labels) }
   manager.send(Server.equipment.add(details, service, effective))
+}
+
+pub fn add_support(manager: TestClient, name: Str) -> Text {
+  add_equipment(manager, name, none, [])
 }
 
 pub fn change_homes(manager: TestClient, id: Str, labels: [Str], effective: Effective = :now) {

@@ -18,7 +18,7 @@ pub type Stage = down | repaired | withdrawn
 pub data Entry {
   id: FailureId,
   name: Text,
-  service: Service,
+  service: Service?,
   stage: Stage,
   times: Times,
   minutes: Int,

@@ -29,9 +29,8 @@ pub spec fn is_supplied_by(row: Equipment?, home_id: Str, service: Service, minu
 }
 
 pub spec fn supplies_any_home(db: State, equipment_id: Text, minute: Int) -> Bool {
-  db.equipment.row(equipment_id) is some(piece) and any home_id: Text {
-    db.apartments.row(home_id) is not none
-      and supplies(db, equipment_id, home_id, piece.service, minute)
+  db.equipment.row(equipment_id)?.service is some(service) and any home_id: Text {
+    db.apartments.row(home_id) is not none and supplies(db, equipment_id, home_id, service, minute)
   }
 }
 
@@ -131,9 +130,9 @@ pub spec fn status(db: State, home_id: Str, service: Service, minute: Int) -> St
 
 // Whether repairing this one piece would give the home a service that it's without.
 pub spec fn is_restored(db: State, home_id: Str, equipment_id: Text, minute: Int) -> Bool {
-  db.equipment.row(equipment_id) is some(piece)
-    and supplies(db, equipment_id, home_id, piece.service, minute)
-    and is_without(db, home_id, piece.service, minute)
+  db.equipment.row(equipment_id)?.service is some(service)
+    and supplies(db, equipment_id, home_id, service, minute)
+    and is_without(db, home_id, service, minute)
 }
 
 pub spec fn restored(db: State, home_ids: [Text], equipment_id: Text, minute: Int) -> [Text] {

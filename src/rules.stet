@@ -74,6 +74,13 @@ fn keep_the_books(before: State, after: State, edit tx: saved_state.Tx) {
   kept_pieces = tx.keeps_rule("equipment keeps its service and its past homes", is_piece_kept)
   proved require kept_pieces
 
+  has_no_homes = equipment.all_changes(before.equipment, (_, _, new_piece) => {
+    piece = new_piece else return true
+    piece.service is not none or piece.homes.changes.all(change => change.value.is_empty())
+  })
+
+  tx.guard_rule("support equipment never has homes", has_no_homes)
+
   is_in_order = closings == before.closings
     or is_next_closing(before, after, tx.now)
     or is_last_reopened(before, after)
@@ -212,7 +219,7 @@ fn keeps_supply(a: Equipment?, b: Equipment?, closed: Span) -> Bool {
   supplied_in(a, closed) == supplied_in(b, closed)
 }
 
-fn supplied_in(piece: Equipment?, closed: Span) -> List<(Service, Change<Set<Text>>)> {
+fn supplied_in(piece: Equipment?, closed: Span) -> List<(Service?, Change<Set<Text>>)> {
   found = piece else return []
   found.homes.before(closed.end).map(change => (found.service, copy change))
 }

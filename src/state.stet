@@ -50,11 +50,12 @@ pub ApartmentIndexes is store.Indexes<Text, Apartment> {
   fn add_keys(edit self, _id: Text, apartment: Apartment) { @label.add(name_key(apartment.label)) }
 }
 
-// `homes` has the ids of the apartments that it has supplied, at each time.
+// `homes` has the ids of the apartments that it has supplied, at each time. Support equipment,
+// such as a power panel, has no `service` and no homes.
 pub data Equipment {
   name: Name,
   place: Place,
-  service: Service,
+  service: Service?,
   is_backup: Bool,
   homes: Timeline<Set<Text>>,
 }

@@ -193,6 +193,15 @@ test "past rates and equipment aren't rewritten" {
   })
 }
 
+test "support equipment never has homes" {
+  pump = sample_state().equipment.get("pump") else never
+  var panel = Equipment { ..pump, name: "Panel", service: none }
+  panel.homes.set(5000, Set<Text>())
+  expect not is_allowed(:manager, db => db.equipment.put("panel", panel))
+  panel.homes = Timeline {}
+  expect is_allowed(:manager, db => db.equipment.put("panel", panel))
+}
+
 // Whether the closings may go from these months of 1970 to those, on the first of April.
 fn may_close(from: [Int], to: [Int], minutes_off: Int = 0) -> Bool {
   april = Moment.from_seconds(90 * 24 * 60 * 60)

@@ -15,7 +15,7 @@ pub data Home { key id: Text, label: Text, floor: Int }
 pub data Machine { id: Text, equipment: Equipment, log: FailureLog }
 
 // `homes` runs from the lowest floor up, and by label along each floor. `machines` has the water's
-// equipment and then the heat's, by name.
+// equipment, then the heat's and then the support, by name.
 pub type Tower {
   pub readonly calendar: Calendar,
   pub readonly homes: List<Home>,
@@ -64,7 +64,11 @@ pub fn Tower.new(db: State, now: Moment) -> Tower {
   }
 
   homes.sort_by(home => (home.floor, text_order.sort_key(home.label)))
-  machines.sort_by(it => (Int(it.equipment.service), text_order.sort_key(it.equipment.name)))
+  machines.sort_by(it => {
+    kind = it.equipment.service.map(service => Int(service)) else Service.all.size
+    (kind, text_order.sort_key(it.equipment.name))
+  })
+
   Tower {
     calendar: db.calendar(now),
     homes,
@@ -100,7 +104,7 @@ fn Machine.source_for(self, home_id: Str, period: Span) -> Source? {
   if not connected.changes.any(change => change.value) { return none }
   Source {
     equipment_id: @id,
-    service: @equipment.service,
+    service: try @equipment.service,
     connected,
     failures: @log.spans_in(period),
   }
@@ -265,7 +269,7 @@ pub fn Tower.suppliers(self, home_id: Str, service: Service) -> List<Text> {
 }
 
 fn Machine.supplies(self, home_id: Str, minute: Int) -> Bool {
-  @equipment.homes.at(minute)?.has(home_id) == true
+  @equipment.service is not none and @equipment.homes.at(minute)?.has(home_id) == true
 }
 
 // Says which floors these are on, as in "Floors 1–6, 9". They have to be in order.

@@ -56,5 +56,5 @@ fn breakdown_of(machine: Machine) -> Breakdown? {
   }
 
   since = machine.log.failures[try machine.log.open_position()].start
-  Breakdown { equipment_id: machine.id, service: machine.equipment.service, since }
+  Breakdown { equipment_id: machine.id, service: try machine.equipment.service, since }
 }

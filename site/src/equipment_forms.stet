@@ -13,6 +13,7 @@ import ./words
 view NewEquipment() at "/equipment/new" in Shell {
   live choices = await Server.equipment.choices()
   var draft = Draft<Details>.blank()
+  var is_support = false
 
   <title>"Add equipment"</title>
   <h1>"Add equipment"</h1>
@@ -28,14 +29,31 @@ view NewEquipment() at "/equipment/new" in Shell {
     <div class="card stack">
       <label>
         "Supplies"
-        <select name="service">
+        <select
+          name="service"
+          on.change={
+            @is_support = value == ""
+            if @is_support { @draft.homes.set([]) }
+          }
+        >
           for service in Service.all { <option value={service}>{service.title}</option> }
+          <option value="">"Support"</option>
         </select>
       </label>
       <DetailFields draft={edit @draft}/>
-      <EffectiveField is_from_start={not @choices.has_failures}/>
+      if @is_support {
+        <input type="hidden" name="effective" value="now"/>
+      } else {
+        <EffectiveField is_from_start={not @choices.has_failures}/>
+      }
     </div>
-    <HomePicker homes={@choices.homes} chosen={edit @draft.homes}/>
+    if @is_support {
+      <p class="alert">
+        "Support equipment, such as a power panel, has no homes. Once it's added, open each piece that depends on it, and give that a need."
+      </p>
+    } else {
+      <HomePicker homes={@choices.homes} chosen={edit @draft.homes}/>
+    }
     <FormButtons label="Add" on.cancel={router.push("/equipment")}/>
   </form>
 }
@@ -49,7 +67,11 @@ view EditEquipment(id: Text) at "/equipment/{id}" in Shell {
   <title>{@saved.details.name}</title>
   <hgroup>
     <h1>{@saved.details.name}</h1>
-    <p>"It supplies {@saved.service.name}. To retire it, choose no homes."</p>
+    if @saved.service is some(service) {
+      <p>"It supplies {service.name}. To retire it, choose no homes."</p>
+    } else {
+      <p>"It's support equipment, so it has no homes."</p>
+    }
   </hgroup>
   <form
     class="equipment-form"
@@ -62,9 +84,15 @@ view EditEquipment(id: Text) at "/equipment/{id}" in Shell {
   >
     <div class="card stack">
       <DetailFields draft={edit @draft}/>
-      <EffectiveField is_from_start={false} if_dated_back={@outcome}/>
+      if @saved.service is none {
+        <input type="hidden" name="effective" value="now"/>
+      } else {
+        <EffectiveField is_from_start={false} if_dated_back={@outcome}/>
+      }
     </div>
-    <HomePicker homes={@choices.homes} chosen={edit @draft.homes}/>
+    if @saved.service is not none {
+      <HomePicker homes={@choices.homes} chosen={edit @draft.homes}/>
+    }
     <FormButtons label="Save" on.cancel={router.push("/equipment")}/>
   </form>
 }

@@ -11,7 +11,7 @@ view EquipmentScreen() at "/equipment" in Shell {
   live listings = await Server.equipment.list()
   live columns = [
     column("name", "Name"),
-    column("service", "Supplies", filter: true),
+    column("kind", "Supplies", filter: true),
     column("floors", "To"),
     column("homes", "Homes"),
     column("place", "Where it is"),
@@ -32,7 +32,7 @@ view EquipmentScreen() at "/equipment" in Shell {
     view cell(listing, field) {
       match field {
         "name" => <Name listing={listing} may_edit={@me.is_manager}/>
-        "service" => <ServiceLabel service={listing.service}/>
+        "kind" => <ServiceLabel service={listing.service}/>
         else => "{@table.cell_text(listing, field)}"
       }
     }

@@ -9,7 +9,7 @@ pub view JobCard(job: Job, is_first: Bool, on.repair, ...article) {
   live piece = job.piece
   live is_best = is_first and not job.restores.is_empty()
 
-  <article class="card job {@piece.service.name}" class.best={@is_best} ...>
+  <article class="card job {service_mark.class_of(@piece.service)}" class.best={@is_best} ...>
     if @is_best {
       <p class="flag"><Icon name={icons.wrench}/>"Fix this first"</p>
     }
@@ -44,13 +44,13 @@ pub view JobCard(job: Job, is_first: Bool, on.repair, ...article) {
 }
 
 fn effect(job: Job) -> Text {
-  service = job.piece.service
+  service = job.piece.service?.name else "service"
   if job.restores.is_empty() {
-    return "No home is without {service.name} because of it. Other equipment is carrying its {words.homes(job.carried)}."
+    return "No home is without {service} because of it. Other equipment is carrying its {words.homes(job.carried)}."
   }
 
-  restores = "Repairing it restores {service.name} to {words.homes(job.restores.size)} on {job.floors.lower_ascii()}"
+  restores = "Repairing it restores {service} to {words.homes(job.restores.size)} on {job.floors.lower_ascii()}"
   if job.still_without_other == 0 { return "{restores}." }
-  other = if service is :water { "heat" } else { "water" }
+  other = if job.piece.service == :water { "heat" } else { "water" }
   "{restores}, though {job.still_without_other} would still have no {other}."
 }
