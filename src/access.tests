@@ -9,12 +9,13 @@ import ./closing { Approval }
 import ./equipment
 import ./failures { Report, Times }
 import ./helpers {
-  Scene, add_equipment, approval, at, day, december, february, first_failure, home_ids, log_failure,
-  move_in, move_out, small_tower, tenant,
+  Scene, add_equipment, add_need, approval, at, change_need, day, december, february, first_failure,
+  home_ids, log_failure, move_in, move_out, small_tower, tenant,
 }
 import ./main { play }
 import ./money { Money }
 import ./my_home
+import ./needs
 import ./people { id_of, invited }
 import ./sample
 import ./tenancies
@@ -116,6 +117,10 @@ fn try_hard_writes(outsider: TestClient, scene: Scene) {
   _ = outsider.post_call(
     Server.equipment.add(equipment.Details { name: "Spare", homes }, :heat, :now)
   )
+  need = needs.Details { pieces: [scene.pump] }
+  _ = outsider.post_call(Server.needs.add(scene.boiler, need, :now))
+  unticked = Edit.of(need, needs.Details { pieces: [] })
+  _ = outsider.post_call(Server.needs.update(scene.boiler, 0, unticked, :now))
   manager_id = id_of(scene.manager, "manager")
   _ = outsider.post_call(Server.tenancies.move_in(manager_id, homes[0], day("01-01")))
   _ = outsider.post_call(Server.closing.close(no_credits(february, 6)))
@@ -181,7 +186,9 @@ fn set_up_users(name: Str) -> Customer {
 fn use_each_route(manager: TestClient, label: Str) {
   pump = add_equipment(manager, "Pump {label}", :water, [label])
   boiler = add_equipment(manager, "Boiler {label}", :heat, [label], :now)
-  _ = add_equipment(manager, "Spare {label}", :heat, [label], :since(day("03-01")))
+  spare = add_equipment(manager, "Spare {label}", :heat, [label], :since(day("03-01")))
+  add_need(manager, boiler, [pump])
+  change_need(manager, boiler, 0, [pump, spare], :now)
   log_failure(manager, pump, "03-01 07:00")
   log_failure(manager, boiler, "03-01 07:00", "03-01 08:00")
 

@@ -10,6 +10,7 @@ import ./owed
 import ./span { Minute, forever }
 import ./state { Equipment, Name, Place, State }
 import ./supply { Service }
+import ./ticks
 import ./timeline { Timeline }
 import ./tower { Home, Tower }
 
@@ -150,17 +151,17 @@ export mutation update(
   spec (past, minute_now) = (saved.homes, calendar.minute_of(tx.now))
   prove every home_id: Text {
     old_homes.has(home_id)
-      == (db.apartments.row(home_id) is not none and has_home(past, home_id, minute_now))
+      == (db.apartments.row(home_id) is not none and ticks.has(past, home_id, minute_now))
   }
 
   check_none_are_stranded(Tower(db, tx.now), id, homes)
-  if not homes.same_as(old_homes) {
-    move_homes(edit saved.homes, effective.first_minute(db, tx.now), old_homes, homes)
-  } else if effective is not :now {
-    // It was listed late, so its whole list is dated back.
-    saved.homes.set(effective.first_minute(db, tx.now), homes)
-  }
-
+  ticks.save(
+    edit saved.homes,
+    effective.first_minute(db, tx.now),
+    effective is not :now,
+    old_homes,
+    homes,
+  )
   (saved.name, saved.place, saved.is_backup) = (details.name, details.place, details.is_backup)
   spec before = db
   db.equipment.put(id, saved)
@@ -170,43 +171,6 @@ export mutation update(
 
   proof owed.follows_for_each_home(before, db, id)
   details_of(db, saved, tx.now)
-}
-
-// From `since` on, each home whose tick has changed is supplied just if it's in `chosen`.
-fn move_homes(edit homes: Timeline<Set<Text>>, since: Minute, was: Set<Text>, chosen: Set<Text>) {
-  claim homes.extends(old homes)
-  claim every minute in 0..since { identical(homes.at(minute), (old homes).at(minute)) }
-  claim every id: Text {
-    every minute in since..forever {
-      has_home(homes, id, minute)
-        == if was.has(id) != chosen.has(id) {
-          chosen.has(id)
-        } else {
-          has_home(old homes, id, minute)
-        }
-    }
-  }
-
-  (ticked, unticked) = (chosen.difference(was), was.difference(chosen))
-  past = copy homes
-  var start = since
-  while start < forever {
-    invariant since <= start and homes.extends(past)
-    invariant every minute in 0..since { identical(homes.at(minute), past.at(minute)) }
-    invariant every id: Text {
-      every minute in since..start {
-        has_home(homes, id, minute)
-          == if was.has(id) != chosen.has(id) { chosen.has(id) } else { has_home(past, id, minute) }
-      }
-    }
-
-    homes.set(start, (past.at(start) else Set<Text>()).difference(unticked).union(ticked))
-    start = past.next_change(start, forever)
-  }
-}
-
-spec fn has_home(homes: Timeline<Set<Text>>, id: Text, minute: Int) -> Bool {
-  homes.at(minute) is some(ids) and ids.has(id)
 }
 
 spec fn labels_of(row: Equipment?) -> (Text, Text, Bool)? {

@@ -14,6 +14,7 @@ import ./equipment
 import ./failures { FailureId, Outcome, Report, Times }
 import ./homes
 import ./logbook
+import ./needs
 import ./people { invited }
 import ./supply { Service }
 import ./tenancies { Dates }
@@ -53,12 +54,36 @@ pub const december = YearMonth { year: 2026, month: 12 }
 // A smaller tower at the same credit, on January 8. The main pump supplies 1A, 2A and 3A. This
 // returns the manager and the pump's id.
 pub fn three_homes(listed: Effective = :always) -> (TestClient, Text) {
+  manager = three_empty_homes()
+  pump = add_equipment(manager, "Main pump", :water, ["1A", "2A", "3A"], listed)
+  (manager, pump)
+}
+
+// The last four are the equipment's ids.
+pub data Plant { manager: TestClient, street: Text, booster: Text, boiler: Text, panel: Text }
+
+// The same three homes, on January 8, with equipment that depends on other equipment.
+// - The street pump supplies 1A.
+// - The booster supplies 2A and 3A. It needs the street pump, and the panel.
+// - The boiler heats all three, and needs the panel.
+pub fn booster_tower(street_is_needed: Effective = :always) -> Plant {
+  manager = three_empty_homes()
+  street = add_equipment(manager, "Street pump", :water, ["1A"])
+  booster = add_equipment(manager, "Booster", :water, ["2A", "3A"])
+  boiler = add_equipment(manager, "Boiler", :heat, ["1A", "2A", "3A"])
+  panel = add_support(manager, "Panel")
+  add_need(manager, booster, [street], street_is_needed)
+  add_need(manager, booster, [panel])
+  add_need(manager, boiler, [panel])
+  Plant { manager, street, booster, boiler, panel }
+}
+
+fn three_empty_homes() -> TestClient {
   move_clock(-24h * 52)
   manager = signed_in("manager")
   _ = manager.send(Server.apartments.add_floors(1, 3, "A"))
   set_credit(manager, 6)
-  pump = add_equipment(manager, "Main pump", :water, ["1A", "2A", "3A"], listed)
-  (manager, pump)
+  manager
 }
 
 // It earns $24 for each home that has nothing else.
@@ -103,6 +128,22 @@ pub fn change_homes(manager: TestClient, id: Str, labels: [Str], effective: Effe
   details = manager.send(Server.equipment.one(id)).details
   changed = equipment.Details { ..details, homes: home_ids(manager, labels) }
   _ = manager.send(Server.equipment.update(id, Edit.of(details, changed), effective))
+}
+
+pub fn add_need(manager: TestClient, id: Str, pieces: [Text], effective: Effective = :always) {
+  manager.send(Server.needs.add(id, needs.Details { pieces }, effective))
+}
+
+pub fn change_need(
+  manager: TestClient,
+  id: Str,
+  position: Int,
+  pieces: [Text],
+  effective: Effective,
+) {
+  saved = manager.send(Server.needs.of_piece(id)).first_where(it => it.position == position)
+  change = Edit.of((saved else panic("there's no such need")).details, needs.Details { pieces })
+  _ = manager.send(Server.needs.update(id, position, change, effective))
 }
 
 pub fn set_credit(manager: TestClient, rate: Rate, effective: Effective = :always) {

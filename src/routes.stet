@@ -14,6 +14,7 @@ import ./failures
 import ./homes
 import ./logbook
 import ./my_home
+import ./needs
 import ./people
 import ./reset
 import ./sample
@@ -40,6 +41,7 @@ pub fn add(edit router: backend.Router) {
   homes.add_routes(edit router)
   logbook.add_routes(edit router)
   my_home.add_routes(edit router)
+  needs.add_routes(edit router)
   people.add_routes(edit router)
   reset.add_routes(edit router)
   sample.add_routes(edit router)

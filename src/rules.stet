@@ -9,8 +9,19 @@ pub State is saved_state.Stored {
 
   fn rules(before: State, after: State, edit tx: saved_state.Tx) {
     // A new table won't compile until it's listed here.
-    State { building, rates, closings, names, apartments, equipment, logs, history, tenancies } =
-      after
+    State {
+      building,
+      rates,
+      closings,
+      names,
+      apartments,
+      equipment,
+      needs,
+      logs,
+      history,
+      tenancies,
+    } = after
+
     is_manager = tx.role >= Role.manager.rank
 
     only_own_name = names.all_changes(before.names, (id, _, _) => id == tx.user_id)
@@ -21,6 +32,7 @@ pub State is saved_state.Stored {
       and rates == before.rates
       and apartments.all_changes(before.apartments, (_, _, _) => false)
       and equipment.all_changes(before.equipment, (_, _, _) => false)
+      and needs.all_changes(before.needs, (_, _, _) => false)
     kept_tower = tx.keeps_rule("only a manager can change the tower", is_manager or is_same_tower)
     proved require kept_tower
 
@@ -55,9 +67,30 @@ pub State is saved_state.Stored {
     tx.guard_rule("nothing is given a name that's taken", is_label_free and is_name_free)
 
     keep_the_log(before, after, edit tx)
+    keep_the_needs(before, after, edit tx)
     keep_the_books(before, after, edit tx)
     guard_the_books(before, after, edit tx)
   }
+}
+
+fn keep_the_needs(before: State, after: State, edit tx: saved_state.Tx) {
+  State { equipment, needs, .. } = after
+  is_added_to = needs.all_changes(before.needs, (_, old_row, new_row) => {
+    was = old_row else return true
+    new_row is some(row) and row.size >= was.size and every i, need in was { row[i].extends(need) }
+  })
+
+  kept_needs = tx.keeps_rule("a need keeps its place and its past", is_added_to)
+  proved require kept_needs
+
+  is_listed = needs.all_changes(before.needs, (id, _, new_row) => {
+    row = new_row else return true
+    equipment.has(id) and row.all(need => {
+      need.changes.all(change => change.value.all(piece => equipment.has(piece)))
+    })
+  })
+
+  tx.guard_rule("a need is only of listed equipment", is_listed)
 }
 
 fn keep_the_books(before: State, after: State, edit tx: saved_state.Tx) {
@@ -176,7 +209,7 @@ pub fn keeps_closed_months(before: State, after: State) -> Bool {
   closed = Span { start: 0, end: before.closed_until() }
   if closed.end == 0 { return true }
 
-  ids = before.equipment.all().keys() + after.equipment.all().keys()
+  ids = Set.of(piece_ids(before) + piece_ids(after))
   is_kept = after.building.time_zone == before.building.time_zone
     and after.building.currency == before.building.currency
     and after.rates.before(closed.end) == before.rates.before(closed.end)
@@ -185,13 +218,24 @@ pub fn keeps_closed_months(before: State, after: State) -> Bool {
   is_kept
 }
 
+fn piece_ids(db: State) -> List<Text> {
+  db.equipment.all().keys() + db.needs.all().keys() + db.logs.all().keys()
+}
+
 fn keeps_piece(before: State, after: State, id: Text, closed: Span) -> Bool {
   claim if result {
     every minute in closed.start..closed.end { owed.is_same_piece(before, after, id, minute) }
   }
 
   keeps_supply(before.equipment.get(id), after.equipment.get(id), closed)
+    and keeps_needs(before.needs.get(id) else [], after.needs.get(id) else [], closed)
     and keeps_failures(before.logs.get(id), after.logs.get(id), closed)
+}
+
+fn keeps_needs(a: [Need], b: [Need], closed: Span) -> Bool {
+  every i in 0..max(a.size, b.size) {
+    (a.get(i)?.before(closed.end) else []) == (b.get(i)?.before(closed.end) else [])
+  }
 }
 
 fn keeps_failures(a: FailureLog?, b: FailureLog?, closed: Span) -> Bool {

@@ -66,6 +66,10 @@ pub EquipmentIndexes is store.Indexes<Text, Equipment> {
   fn add_keys(edit self, _id: Text, equipment: Equipment) { @name.add(name_key(equipment.name)) }
 }
 
+// Has the ids of the pieces that meet it, at each time. It's met while any one of them runs, and
+// doesn't apply while it has none.
+pub type Need = Timeline<Set<Text>>
+
 pub type Action = reported | reported_again | repaired | corrected | withdrawn | noted
 
 // Something that one of the crew did about a failure. `failure` has the times as they gave them.
@@ -87,7 +91,8 @@ pub type State {
   pub names: store.Table<Text, UserName> = store.Table(),
   pub apartments: store.Table<Text, Apartment, store.InMemory, ApartmentIndexes> = store.Table(),
   pub equipment: store.Table<Text, Equipment, store.InMemory, EquipmentIndexes> = store.Table(),
-  pub logs: store.Table<Text, FailureLog> = store.Table(),  // by equipment id
+  pub needs: store.Table<Text, List<Need>> = store.Table(),  // by the id of the piece that has them
+  pub logs: store.Table<Text, FailureLog> = store.Table(),   // by equipment id
 
   // By equipment id, the failure's position in its log, and the event's id.
   pub history: store.Table<(Text, Int, Text), Event> = store.Table(),

@@ -11,6 +11,8 @@ fn sample_state() -> State {
   homes.set(0, Set.of(["1a"]))
   pump = Equipment { name: "Pump", place: "", service: :water, is_backup: false, homes }
   sample.equipment.insert("pump", pump)
+  panel = Equipment { ..pump, name: "Panel", service: none, homes: Timeline {} }
+  sample.equipment.insert("panel", panel)
   log_failure(edit sample, Failure { start: 100, repaired: 200 }, author_id: "bo")
   sample
 }
@@ -24,6 +26,12 @@ fn log_failure(edit db: State, failure: Failure, author_id: Str = "ann") {
 
 fn disconnect_pump(edit db: State, since: Minute) {
   _ = db.equipment.update("pump", pump => pump.homes.set(since, Set<Text>()))
+}
+
+fn add_need(edit db: State, id: Str, needed: Str, since: Minute) {
+  var need = Need {}
+  need.set(since, Set.of([Text(needed)]))
+  db.needs.put(id, (db.needs.get(id) else []) + [need])
 }
 
 // Returns whether the rules let Ann make this edit if she has this role.
@@ -51,6 +59,7 @@ test "only a manager can change the tower" {
   expect is_only_for_managers(db => db.apartments.put("1b", Apartment { label: "1B", floor: 1 }))
   expect is_only_for_managers(db => db.apartments.remove("2a"))
   expect is_only_for_managers(db => disconnect_pump(edit db, 5000))
+  expect is_only_for_managers(db => add_need(edit db, "pump", "panel", 5000))
   expect is_only_for_managers(db => db.rates.set(5000, 250))
   expect is_only_for_managers(db => { db.building.name = "Elm Court" })
 }
@@ -195,11 +204,28 @@ test "past rates and equipment aren't rewritten" {
 
 test "support equipment never has homes" {
   pump = sample_state().equipment.get("pump") else never
-  var panel = Equipment { ..pump, name: "Panel", service: none }
+  var panel = Equipment { ..pump, name: "New panel", service: none }
   panel.homes.set(5000, Set<Text>())
-  expect not is_allowed(:manager, db => db.equipment.put("panel", panel))
+  expect not is_allowed(:manager, db => db.equipment.put("new", panel))
   panel.homes = Timeline {}
-  expect is_allowed(:manager, db => db.equipment.put("panel", panel))
+  expect is_allowed(:manager, db => db.equipment.put("new", panel))
+}
+
+test "a need's past isn't rewritten" {
+  var before = sample_state()
+  add_need(edit before, "pump", "panel", 0)
+  expect is_allowed_from(before, :manager, db => {
+    _ = db.needs.update("pump", needs => needs[0].set(0, Set<Text>()))
+  })
+
+  expect not is_allowed_from(before, :manager, db => db.needs.put("pump", [Need {}]))
+  expect not is_allowed_from(before, :manager, db => db.needs.put("pump", []))
+  expect not is_allowed_from(before, :manager, db => db.needs.remove("pump"))
+}
+
+test "a need is only of listed equipment" {
+  expect not is_allowed(:manager, db => add_need(edit db, "pump", "nothing", 0))
+  expect not is_allowed(:manager, db => add_need(edit db, "nothing", "pump", 0))
 }
 
 // Whether the closings may go from these months of 1970 to those, on the first of April.
@@ -236,6 +262,7 @@ test "a closed month's credits don't change, to the minute" {
   is_open = minute == 150
   expect is_allowed_once_closed(db => db.rates.set(minute, 250)) == is_open
   expect is_allowed_once_closed(db => disconnect_pump(edit db, minute)) == is_open
+  expect is_allowed_once_closed(db => add_need(edit db, "pump", "panel", minute)) == is_open
   shorter = Failure { start: 100, repaired: minute }
   expect is_allowed_once_closed(db => log_failure(edit db, shorter)) == is_open
   expect not is_allowed_once_closed(db => db.equipment.remove("pump"))

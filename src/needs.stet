@@ -1,0 +1,89 @@
+// What each piece of equipment needs of the others. A need is known by its piece's id and its
+// position among that piece's needs, and a manager saves one at a time.
+import calls { Edit }
+import server/backend { Now, Staff, Tx }
+import ./calendar
+import ./effective { Effective }
+import ./owed
+import ./state { Need, State }
+import ./ticks
+
+// `pieces` has the equipment's ids.
+pub data Details { pieces: List<Text> }
+
+pub data Saved { key position: Int, details: Details }
+
+export query of_piece(_: Staff, db: State, now: Now, id: Text) -> List<Saved> {
+  needs = find(db, id)
+  List.filled_by(needs.size, position => Saved {
+    position,
+    details: details_of(needs[position], now),
+  })
+}
+
+export mutation add(
+  _: Staff,
+  edit db: State,
+  edit tx: Tx,
+  id: Text,
+  details: Details,
+  effective: Effective,
+) {
+  // Nothing changes from before it takes effect.
+  claim if succeeds and effective.first_minute(old db, old tx.now) returns since {
+    owed.is_same_until(old db, db, since)
+  }
+
+  var needs = find(db, id), need = Need {}
+  check_details(db, details)
+  if details.pieces.is_empty() {
+    fail calls.invalid("Choose the equipment that meets this need.")
+  }
+
+  need.set(effective.first_minute(db, tx.now), Set.of(details.pieces))
+  needs.push(need)
+  db.needs.put(id, needs)
+}
+
+// A need is never deleted, since past credits rest on it. It's removed by giving it no pieces.
+export mutation update(
+  _: Staff,
+  edit db: State,
+  edit tx: Tx,
+  id: Text,
+  position: Int,
+  change: Edit<Details>,
+  effective: Effective,
+) -> Details {
+  // Nothing changes from before it takes effect.
+  claim if succeeds and effective.first_minute(old db, old tx.now) returns since {
+    owed.is_same_until(old db, db, since)
+  }
+
+  var needs = find(db, id)
+  if not (0 <= position < needs.size) { fail calls.not_found("There's no such need.") }
+  was = details_of(needs[position], tx.now)
+  details = change.over(was)
+  check_details(db, details)
+
+  since = effective.first_minute(db, tx.now)
+  (ticked, chosen) = (Set.of(was.pieces), Set.of(details.pieces))
+  ticks.save(edit needs[position], since, effective is not :now, ticked, chosen)
+  db.needs.put(id, needs)
+  details_of(needs[position], tx.now)
+}
+
+fn find(db: State, id: Str) -> List<Need> {
+  if not db.equipment.has(id) { fail calls.not_found("There's no such equipment.") }
+  db.needs.get(id) else []
+}
+
+fn details_of(need: Need, now: Moment) -> Details {
+  Details { pieces: (need.at(calendar.minute_of(now)) else Set<Text>()).keys().sorted() }
+}
+
+fn check_details(db: State, details: Details) {
+  if not details.pieces.all(id => db.equipment.has(id)) {
+    fail calls.invalid("Some of that equipment isn't listed. Reload, and try again.")
+  }
+}

@@ -1,0 +1,55 @@
+// A list that a manager keeps by ticking and unticking, with its history: a piece's homes, or the
+// pieces in one of its needs.
+import ./span { Minute, forever }
+import ./timeline { Timeline }
+
+pub type Ticks = Timeline<Set<Text>>
+
+pub spec fn has(list: Ticks, id: Text, minute: Int) -> Bool {
+  list.at(minute) is some(ids) and ids.has(id)
+}
+
+// Saves a form that showed `was` and now has `chosen`. If no tick has changed and it's dated back,
+// the list was entered late, so all of it is dated back.
+pub fn save(
+  edit list: Ticks,
+  since: Minute,
+  is_dated_back: Bool,
+  was: Set<Text>,
+  chosen: Set<Text>,
+) {
+  if not chosen.same_as(was) {
+    move(edit list, since, was, chosen)
+  } else if is_dated_back {
+    list.set(since, chosen)
+  }
+}
+
+// From `since` on, each id whose tick has changed is listed just if it's in `chosen`.
+fn move(edit list: Ticks, since: Minute, was: Set<Text>, chosen: Set<Text>) {
+  claim list.extends(old list)
+  claim every minute in 0..since { identical(list.at(minute), (old list).at(minute)) }
+  claim every id: Text {
+    every minute in since..forever {
+      has(list, id, minute)
+        == if was.has(id) != chosen.has(id) { chosen.has(id) } else { has(old list, id, minute) }
+    }
+  }
+
+  (ticked, unticked) = (chosen.difference(was), was.difference(chosen))
+  past = copy list
+  var start = since
+  while start < forever {
+    invariant since <= start and list.extends(past)
+    invariant every minute in 0..since { identical(list.at(minute), past.at(minute)) }
+    invariant every id: Text {
+      every minute in since..start {
+        has(list, id, minute)
+          == if was.has(id) != chosen.has(id) { chosen.has(id) } else { has(past, id, minute) }
+      }
+    }
+
+    list.set(start, (past.at(start) else Set<Text>()).difference(unticked).union(ticked))
+    start = past.next_change(start, forever)
+  }
+}
