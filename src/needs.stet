@@ -4,6 +4,7 @@ import calls { Edit }
 import server/backend { Now, Staff, Tx }
 import ./calendar
 import ./effective { Effective }
+import ./network { Network }
 import ./owed
 import ./state { Need, State }
 import ./ticks
@@ -43,6 +44,7 @@ export mutation add(
   need.set(effective.first_minute(db, tx.now), Set.of(details.pieces))
   needs.push(need)
   db.needs.put(id, needs)
+  check_no_loop(db, id, tx.now)
 }
 
 // A need is never deleted, since past credits rest on it. It's removed by giving it no pieces.
@@ -70,6 +72,7 @@ export mutation update(
   (ticked, chosen) = (Set.of(was.pieces), Set.of(details.pieces))
   ticks.save(edit needs[position], since, effective is not :now, ticked, chosen)
   db.needs.put(id, needs)
+  check_no_loop(db, id, tx.now)
   details_of(needs[position], tx.now)
 }
 
@@ -86,4 +89,17 @@ fn check_details(db: State, details: Details) {
   if not details.pieces.all(id => db.equipment.has(id)) {
     fail calls.invalid("Some of that equipment isn't listed. Reload, and try again.")
   }
+}
+
+// rules.stet refuses a loop too, but can't name its pieces.
+fn check_no_loop(db: State, id: Text, now: Moment) {
+  links = Network(db)
+  minute = links.first_loop(id) else return
+  names = links.loop_from(id, minute).map(it => name_of(db, it)).join(", which needs ")
+  when: Text = if minute > 0 { " on {db.calendar(now).describe(minute)}" } else { "" }
+  fail calls.invalid("That would make a loop{when}: {name_of(db, id)} needs {names}.")
+}
+
+fn name_of(db: State, id: Str) -> Text {
+  db.equipment.get(id)?.name else panic("a need is only of listed equipment")
 }

@@ -1,8 +1,10 @@
+import tasks
 import server/scenarios { TestClient }
 import ./helpers {
   Plant, add_need, add_support, booster_tower, change_need, close_month, day, november,
 }
 import ./main { play }
+import ./people { invited }
 
 fn ticked(manager: TestClient, id: Str) -> List<List<Text>> {
   manager.send(Server.needs.of_piece(id)).map(need => need.details.pieces)
@@ -54,5 +56,56 @@ test "a need can't be added or changed in a closed month" with scenarios {
     open = each(Effective.since(day("2026-12-01")), :always)
     add_need(manager, street, [panel], open)
     change_need(manager, booster, 0, [], open)
+  })
+}
+
+// ## Loops
+
+test "a loop is refused, even through an alternative, and its pieces are named" with scenarios {
+  play(() => {
+    Plant { manager, street, booster, boiler, panel } = booster_tower()
+    expect add_need(manager, street, each([booster], [panel, booster])) fails e
+      and e.message == "That would make a loop: Street pump needs Booster, which needs Street pump."
+    expect add_need(manager, panel, [panel]) fails e
+      and e.message == "That would make a loop: Panel needs Panel."
+
+    add_need(manager, street, [panel])
+    change_need(manager, boiler, 0, [booster], :always)
+    expect change_need(manager, street, 0, [panel, boiler], :now) fails e
+      and e.message
+        == "That would make a loop on Jan 8 at 9:00 AM: Street pump needs Boiler, "
+          + "which needs Booster, which needs Street pump."
+  })
+}
+
+test "two pieces may need each other at different times, but not for a minute at once"
+    with scenarios {
+  play(() => {
+    Plant { manager, street, booster, .. } = booster_tower()
+    change_need(manager, booster, 0, [], :since(day("2026-12-01")))
+    expect add_need(manager, street, [booster], :since(day("2026-11-30"))) fails e
+      and e.message.starts_with("That would make a loop on Nov 30 at 12:00 AM: ")
+    add_need(manager, street, [booster], :since(day("2026-12-01")))
+
+    // Dating it back changes no tick.
+    expect change_need(manager, street, 0, [booster], :always) fails e
+      and e.message.starts_with("That would make a loop: ")
+  })
+}
+
+test "of two managers who each save half of a loop at once, just one is accepted" with scenarios {
+  play(() => {
+    Plant { manager, street, boiler, .. } = booster_tower()
+    other = invited("max", :manager).0
+    simulate(only: [], () => {
+      are_saved = tasks.map_index(2, i => if i == 0 {
+        add_need(manager, street, [boiler]) succeeds
+      } else {
+        add_need(other, boiler, [street]) succeeds
+      })
+
+      expect are_saved[0] != are_saved[1]
+      expect ticked(manager, street).size + ticked(manager, boiler).size == 2
+    })
   })
 }

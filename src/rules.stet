@@ -91,6 +91,10 @@ fn keep_the_needs(before: State, after: State, edit tx: saved_state.Tx) {
   })
 
   tx.guard_rule("a need is only of listed equipment", is_listed)
+
+  // A new loop has to go through a piece whose needs have changed.
+  has_no_loop = needs.all_changes(before.needs, (id, _, _) => Network(after).first_loop(id) is none)
+  tx.guard_rule("no piece ever needs itself", has_no_loop)
 }
 
 fn keep_the_books(before: State, after: State, edit tx: saved_state.Tx) {

@@ -13,6 +13,7 @@ import ./calendar { Calendar }
 import ./clock { CentsPerHour }
 import ./failure_log { Failure, FailureLog }
 import ./money { Currency }
+import ./network { Network }
 import ./owed
 import ./roles { Role }
 import ./span { Minute, Span }

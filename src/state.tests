@@ -223,6 +223,16 @@ test "a need's past isn't rewritten" {
   expect not is_allowed_from(before, :manager, db => db.needs.remove("pump"))
 }
 
+test "no piece ever needs itself, even for a minute" {
+  expect not is_allowed(:manager, db => add_need(edit db, "pump", "pump", 5000))
+  var before = sample_state()
+  add_need(edit before, "pump", "panel", 0)
+  _ = before.needs.update("pump", needs => needs[0].set(300, Set<Text>()))
+  since = Minute(each(0, 299, 300))
+  expect is_allowed_from(before, :manager, db => add_need(edit db, "panel", "pump", since))
+    == (since == 300)
+}
+
 test "a need is only of listed equipment" {
   expect not is_allowed(:manager, db => add_need(edit db, "pump", "nothing", 0))
   expect not is_allowed(:manager, db => add_need(edit db, "nothing", "pump", 0))
