@@ -8,7 +8,7 @@ fn source(service: Service, failures: [(Minute, Minute)], since: Minute = 0) -> 
     equipment_id: "",
     service,
     connected,
-    failures: failures.map(((start, end)) => Span { start, end }),
+    idle: failures.map(((start, end)) => Span { start, end }),
   }
 }
 

@@ -1,8 +1,12 @@
 import tasks
 import server/scenarios { TestClient }
+import ./closing
+import ./credits
 import ./helpers {
   Plant, add_need, add_support, booster_tower, change_need, close_month, day, november,
+  add_equipment, change_homes, credits_for, december, log_failure, log_november_failure,
 }
+import ./logbook
 import ./main { play }
 import ./people { invited }
 
@@ -56,6 +60,77 @@ test "a need can't be added or changed in a closed month" with scenarios {
     open = each(Effective.since(day("2026-12-01")), :always)
     add_need(manager, street, [panel], open)
     change_need(manager, booster, 0, [], open)
+  })
+}
+
+// ## Credits
+
+test "a booster is no backup for the street pump that it needs" with scenarios {
+  play(() => {
+    Plant { manager, street, booster, .. } = booster_tower()
+    log_november_failure(manager, street)
+    expect credits_for(manager, november) == ["24.00", "24.00", "24.00"]
+    expect manager.send(Server.logbook.list()).size == 1
+    if each(true, false) {
+      change_homes(manager, street, ["1A", "2A", "3A"], :always)
+      expect credits_for(manager, november) == ["24.00", "24.00", "24.00"]
+    }
+
+    change_need(manager, booster, 0, [], :always)
+    expect credits_for(manager, november) == ["24.00", "0.00", "0.00"]
+  })
+}
+
+test "a need is met while any of its pieces runs, and a piece has to have them all met"
+    with scenarios {
+  play(() => {
+    Plant { manager, street, booster, panel, .. } = booster_tower()
+    standby = add_equipment(manager, "Standby", :water, ["1A"])
+    change_need(manager, booster, 0, [street, standby], :always)
+    log_november_failure(manager, street)
+    log_failure(manager, standby, "2026-11-10 11:00", "2026-11-10 14:00")
+    expect credits_for(manager, november) == ["6.00", "6.00", "6.00"]
+
+    log_failure(manager, panel, "2026-11-10 11:30", "2026-11-10 13:00")
+    expect credits_for(manager, november) == ["12.00", "12.00", "12.00"]
+    rows = manager.send(Server.credits.for_month(november)).rows
+    expect rows.map(row => (row.figures.water, row.figures.heat))
+      == [(60, 90), (120, 90), (120, 90)]
+  })
+}
+
+test "a need counts from when it begins, and is only dated back into an open month" with scenarios {
+  play(() => {
+    Plant { manager, street, booster, panel, .. } = booster_tower(:since(day("2026-12-01")))
+    log_failure(manager, street, "2026-11-30 22:00", "2026-12-01 02:00")
+    for _ in 0..2 {
+      expect credits_for(manager, november) == ["12.00", "0.00", "0.00"]
+      expect credits_for(manager, december) == ["12.00", "12.00", "12.00"]
+      change_need(manager, booster, 1, [panel], :always)
+    }
+
+    close_month(manager, november)
+    earlier = Effective.since(day("2026-11-15"))
+    expect change_need(manager, booster, 0, [street], earlier) fails e
+      and e.message.starts_with("That would change a month that has been closed.")
+    manager.send(Server.closing.reopen(november))
+    change_need(manager, booster, 0, [street], earlier)
+    expect credits_for(manager, november) == ["12.00", "12.00", "12.00"]
+  })
+}
+
+test "ticking a piece from the start moves only that piece, and changing no tick moves them all"
+    with scenarios {
+  play(() => {
+    Plant { manager, street, booster, boiler, panel } = booster_tower()
+    log_november_failure(manager, street)
+    change_need(manager, booster, 0, [street, boiler], :now)
+    change_need(manager, booster, 0, [street, boiler, panel], :always)
+    expect credits_for(manager, november) == ["24.00", "0.00", "0.00"]
+    change_need(manager, booster, 0, [street, boiler], :always)
+    expect credits_for(manager, november) == ["24.00", "24.00", "24.00"]
+    change_need(manager, booster, 0, [street, boiler], :always)
+    expect credits_for(manager, november) == ["24.00", "0.00", "0.00"]
   })
 }
 

@@ -1,5 +1,6 @@
 // Which pieces of equipment need which, and so how far the loss of some reaches.
-import ./span { Minute, forever }
+import ./span { Minute, Span, all_time, forever }
+import ./spans
 import ./state { Need, State }
 
 // `needed_by` has, for each piece that has ever been in a need, the pieces whose needs those were.
@@ -35,18 +36,83 @@ fn Network.next_change(self, now: Minute) -> Minute {
   next
 }
 
-// The pieces that need any of `ids`, directly or through others, even if only as an alternative.
-// Each comes after a piece that it needs, unless that's in `ids`.
-pub fn Network.dependents(self, ids: Set<Text>, minute: Minute) -> Set<Text> {
-  var found = Set<Text>(), pending = ids.keys()
+// ## Following the chains
+
+// What it takes for a loss to pass up through a need.
+pub type Reach = every_piece | any_piece
+
+// The pieces that the loss of `lost` reaches, through chains of any length. Each comes after a
+// piece that it needs, unless that's in `lost`.
+fn Network.spread(self, lost: Set<Text>, minute: Minute, reach: Reach) -> Set<Text> {
+  var found = Set<Text>(), pending = lost.keys()
   while pending.pop() is some(piece) {
     users = @needed_by.get(piece) else continue
     for id in users {
-      if not found.has(id) and @needs_of(id, minute).any(need => need.has(piece)) {
+      if not found.has(id) and @is_reached(id, lost, found, minute, reach) {
         found.add(id)
         pending.push(id)
       }
     }
+  }
+
+  found
+}
+
+fn Network.is_reached(
+  self,
+  id: Text,
+  lost: Set<Text>,
+  found: Set<Text>,
+  minute: Minute,
+  reach: Reach,
+) -> Bool {
+  row = @needs.get(id) else return false
+  row.any(need => {
+    pieces = need.at(minute) else return false
+    count = pieces.count(it => lost.has(it) or found.has(it))
+    count > 0 and (reach is :any_piece or count == pieces.size)
+  })
+}
+
+// The pieces that have a need that isn't met, if these are down.
+pub fn Network.unmet(self, down: Set<Text>, minute: Minute) -> Set<Text> {
+  @spread(down, minute, :every_piece)
+}
+
+// The pieces that need any of these, directly or through others, even if only as an alternative.
+pub fn Network.dependents(self, ids: Set<Text>, minute: Minute) -> Set<Text> {
+  @spread(ids, minute, :any_piece)
+}
+
+// ## Through time
+
+// Follows one piece's failures. It stays down, or stays up, until `until`.
+data Watch { id: Text, failures: List<Span>, is_down: Bool = false, until: Minute = 0 }
+
+fn Watch.move_to(edit self, minute: Minute) {
+  require minute < forever
+
+  if minute < @until { return }
+  @is_down = spans.has(@failures, minute)
+  @until = spans.next_change(@failures, minute, forever)
+}
+
+// For each piece, all the time in which it has a need that isn't met. This jumps from one change to
+// the next, and only looks at the failures of pieces that have been in a need.
+pub fn Network.unmet_spans(self, db: State) -> Map<Text, List<Span>> {
+  var watches =
+    @needed_by.keys().map(id => Watch { id, failures: db.log_of(id).spans_in(all_time) })
+  var found = Map<Text, List<Span>>(), start: Minute = 0, same_needs_until: Minute = 0
+  while start < forever {
+    if start == same_needs_until { same_needs_until = @next_change(start) }
+    for edit watch in watches { watch.move_to(start) }
+    end = min(same_needs_until, watches.map(it => it.until).min() else forever)
+    down = Set.of(watches.filter_map(it => if it.is_down { some(copy it.id) } else { none }))
+    for id in @unmet(down, start) {
+      spans.append(edit found.get_or_insert(id, []), Span { start, end })
+    }
+
+    start = end
   }
 
   found

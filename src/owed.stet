@@ -55,10 +55,35 @@ pub spec fn is_down_before_listing(db: State, equipment_id: Text, period: Span) 
   }
 }
 
-// A home loses a service only while all the equipment that supplies it is down.
+// Whether it's down or stopped.
+pub spec fn is_idle(db: State, equipment_id: Text, minute: Int) -> Bool {
+  is_down(db, equipment_id, minute) or has_unmet_need(db, equipment_id, minute, none)
+}
+
+// Whether it would have a need that isn't met, if `repaired` weren't down. The pieces that do are
+// the fewest that leave out no piece whose need has nothing running.
+pub spec fn has_unmet_need(db: State, equipment_id: Text, minute: Int, repaired: Text?) -> Bool {
+  every unmet: Set<Text> {
+    if leaves_out_no_unmet(db, unmet, minute, repaired) { unmet.has(equipment_id) }
+  }
+}
+
+pub spec fn leaves_out_no_unmet(db: State, unmet: Set<Text>, minute: Int, repaired: Text?) -> Bool {
+  every id: Text {
+    every need in (db.needs.row(id) else []) {
+      if need.at(minute) is some(pieces) and not pieces.is_empty() and every piece in pieces {
+        (is_down(db, piece, minute) and piece != repaired) or unmet.has(piece)
+      } {
+        unmet.has(id)
+      }
+    }
+  }
+}
+
+// A home is without a service while it has equipment for it, and none of that runs.
 pub spec fn is_without(db: State, home_id: Str, service: Service, minute: Int) -> Bool {
   (any id: Text { supplies(db, id, home_id, service, minute) }) and every id: Text {
-    if supplies(db, id, home_id, service, minute) { is_down(db, id, minute) }
+    if supplies(db, id, home_id, service, minute) { is_idle(db, id, minute) }
   }
 }
 
@@ -120,12 +145,12 @@ pub spec fn is_outage(outage: Outage, db: State, home_id: Str, period: Span) -> 
 
 pub spec fn status(db: State, home_id: Str, service: Service, minute: Int) -> Status {
   has_any = any id: Text { supplies(db, id, home_id, service, minute) }
-  has_failed = any id: Text {
-    supplies(db, id, home_id, service, minute) and is_down(db, id, minute)
+  has_idle = any id: Text {
+    supplies(db, id, home_id, service, minute) and is_idle(db, id, minute)
   }
 
   if not has_any { return :unsupplied }
-  if is_without(db, home_id, service, minute) { :out } else if has_failed { :reduced } else { :on }
+  if is_without(db, home_id, service, minute) { :out } else if has_idle { :reduced } else { :on }
 }
 
 // Whether repairing this one piece would give the home a service that it's without.

@@ -1,8 +1,8 @@
 // Links what owed.stet says to the clock and the ranking, which work on each home's sources.
 part of owed
 
-// Whether these are just the home's equipment, each with its own failures in `period` and no
-// others.
+// Whether these are just the home's equipment, each with its own idle time in `period` and no
+// other.
 pub spec fn are_sources(sources: [Source], db: State, home_id: Str, period: Span) -> Bool {
   (every source in sources { is_source(source, db, home_id, period) }) and every id: Text {
     every service: Service {
@@ -22,7 +22,7 @@ pub spec fn are_sources_at(sources: [Source], db: State, home_id: Str, minute: M
 pub spec fn is_source(source: Source, db: State, home_id: Str, period: Span) -> Bool {
   id = source.equipment_id
   every minute: Int {
-    source.is_down(minute) == (period.has(minute) and is_down(db, id, minute))
+    source.is_idle(minute) == (period.has(minute) and is_idle(db, id, minute))
       and every service: Service {
         source.supplies(service, minute) == supplies(db, id, home_id, service, minute)
       }

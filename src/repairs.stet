@@ -60,9 +60,5 @@ pub fn is_restored(home: HomeSupply, breakdown: Breakdown, now: Minute) -> Bool 
 }
 
 spec fn with_repair(sources: [Source], equipment_id: Str) -> [Source] {
-  sources.map(it => if it.equipment_id == equipment_id {
-    Source { ..it, failures: [] }
-  } else {
-    it
-  })
+  sources.map(it => if it.equipment_id == equipment_id { Source { ..it, idle: [] } } else { it })
 }

@@ -7,6 +7,8 @@ pub type Minute = Int where 0 <= it <= forever
 // A span has its first minute but not its last, so one may begin just where another ends.
 pub data Span { start: Minute, end: Minute } where start <= end
 
+pub const all_time = Span { start: 0, end: forever }
+
 pub fn Span.minutes(self) -> Int { @end - @start }
 
 pub fn Span.has(self, minute: Int) -> Bool { @start <= minute < @end }

@@ -4,15 +4,18 @@ import extra/text_order
 import ./calendar { Calendar }
 import ./clock { CentsPerHour, HomeClock, Outage, Reading }
 import ./failure_log { FailureLog }
+import ./network { Network }
 import ./owed
 import ./span { Minute, Span, forever }
+import ./spans
 import ./state { Equipment, State, Tenancy }
 import ./supply { Service, Source, Status }
 import ./timeline { Timeline }
 
 pub data Home { key id: Text, label: Text, floor: Int }
 
-pub data Machine { id: Text, equipment: Equipment, log: FailureLog }
+// `unmet` is the time in which it has a need that isn't met.
+pub data Machine { id: Text, equipment: Equipment, log: FailureLog, unmet: List<Span> }
 
 // `homes` runs from the lowest floor up, and by label along each floor. `machines` has the water's
 // equipment, then the heat's and then the support, by name.
@@ -20,6 +23,7 @@ pub type Tower {
   pub readonly calendar: Calendar,
   pub readonly homes: List<Home>,
   pub readonly machines: List<Machine>,
+  pub readonly network: Network,
   closed_until: Minute,
   rates: Timeline<CentsPerHour>,
   pub readonly saved: ProofOnly<State>,  // What it was gathered from, for the claims.
@@ -55,8 +59,15 @@ pub fn Tower.new(db: State, now: Moment) -> Tower {
     Home { id: row.key(), label: apartment.label, floor: apartment.floor }
   })
 
-  var machines = db.equipment.all()
-    .map(row => Machine { id: row.key(), equipment: row.value(), log: db.log_of(row.key()) })
+  links = Network(db)
+  unmet = links.unmet_spans(db)
+  var machines = db.equipment.all().map(row => Machine {
+    id: row.key(),
+    equipment: row.value(),
+    log: db.log_of(row.key()),
+    unmet: unmet.get(row.key()) else [],
+  })
+
   prove every id: Text {
     if db.equipment.row(id) is not none {
       any machine in machines { machine.id == id }
@@ -73,6 +84,7 @@ pub fn Tower.new(db: State, now: Moment) -> Tower {
     calendar: db.calendar(now),
     homes,
     machines,
+    network: links,
     closed_until: db.closed_until(),
     rates: db.rates,
     saved: proof_only(db),
@@ -81,7 +93,7 @@ pub fn Tower.new(db: State, now: Moment) -> Tower {
 
 pub fn Tower.machine(self, id: Str) -> read Machine? { @machines.first_where(it => it.id == id) }
 
-// The equipment that has ever supplied this home, with its failures cut down to `period`.
+// The equipment that has ever supplied this home, with its idle time cut down to `period`.
 fn Tower.sources(self, home_id: Str, period: Span) -> List<Source> {
   claim owed.are_sources(result, @saved, home_id, period)
 
@@ -96,18 +108,28 @@ fn Machine.source_for(self, home_id: Str, period: Span) -> Source? {
   claim if result is some(source) {
     source.equipment_id == @id and source.service == @equipment.service and every minute: Int {
       (source.connected.at(minute) == true) == @supplies(home_id, minute)
-        and source.is_down(minute) == (period.has(minute) and @log.is_down(minute))
+        and source.is_idle(minute) == (period.has(minute) and @is_idle(minute))
     }
   }
 
   connected = @equipment.homes.map(ids => ids.has(home_id))
   if not connected.changes.any(change => change.value) { return none }
-  Source {
-    equipment_id: @id,
-    service: try @equipment.service,
-    connected,
-    failures: @log.spans_in(period),
+  Source { equipment_id: @id, service: try @equipment.service, connected, idle: @idle_in(period) }
+}
+
+// Whether it's down or stopped.
+pub fn Machine.is_idle(self, minute: Int) -> Bool {
+  @log.is_down(minute) or spans.has(@unmet, minute)
+}
+
+fn Machine.idle_in(self, period: Span) -> List<Span> {
+  claim every minute: Int {
+    spans.has(result, minute) == (period.has(minute) and @is_idle(minute))
   }
+
+  var idle = @log.spans_in(period)
+  idle.append(spans.within(@unmet, period))
+  idle
 }
 
 pub fn Tower.sources_now(self, home_id: Str) -> List<Source> {
@@ -248,15 +270,15 @@ fn Tower.is_down_before_listing(self, machine: Machine, period: Span) -> Bool {
   proved require machine.is_as_saved(@saved)
   claim result == owed.is_down_before_listing(@saved, machine.id, period)
 
-  spans = machine.log.spans_in(period.within(@before_listing(machine)))
-  proof if spans.first() is some(span) {
+  down = machine.log.spans_in(period.within(@before_listing(machine)))
+  proof if down.first() is some(span) {
     prove span.has(span.start)
     prove period.has(span.start) and machine.log.is_down(span.start)
     prove owed.is_down(@saved, machine.id, span.start)
       and owed.is_before_listing(@saved, machine.id, span.start)
   }
 
-  not spans.is_empty()
+  not down.is_empty()
 }
 
 // The names of the equipment that supplies this home now. A Machine is too large to copy for each
