@@ -102,11 +102,12 @@ export query current(user: User, db: State, now: Now) -> Board {
   lights = List.filled_by(supplies.size, i => light_of(whole.homes[i], supplies[i].sources, whole))
   prove every i, home in whole.homes { lights[i].id == home.id }
   prove lights.map(it => it.id) == supplies.map(it => it.home_id)
+  in_use = whole.in_use()
   ranked = waiting.ranked(whole, supplies)
   Board {
     now: whole.calendar.local(minute),
     time_zone: db.building.time_zone,
-    pieces: whole.machines.map(machine => piece_of(db, whole, machine)),
+    pieces: whole.machines.map(machine => piece_of(db, machine, not in_use.has(machine.id))),
     jobs: ranked.map(repair => job_of(db, whole, lights, repair)),
     lights,
   }
@@ -129,10 +130,9 @@ fn light_of(home: Home, sources: [Source], whole: Tower) -> Light {
   }
 }
 
-fn piece_of(db: State, whole: Tower, machine: Machine) -> Piece {
+fn piece_of(db: State, machine: Machine, is_retired: Bool) -> Piece {
   state.Equipment { name, place, service, is_backup, .. } = machine.equipment
   is_down = machine.log.open_position() is not none
-  is_retired = whole.homes_on(machine).is_empty()
   repair_count = failures.repair_count(db, machine.id)
   Piece { id: machine.id, name, place, service, is_backup, is_down, is_retired, repair_count }
 }
@@ -148,7 +148,7 @@ fn job_of(db: State, whole: Tower, lights: [Light], repair: Repair) -> Job {
   restored = Set.of(repair.restores)
   Job {
     failure: FailureId { equipment_id, position },
-    piece: piece_of(db, whole, machine),
+    piece: piece_of(db, machine, false),
     since: whole.calendar.local(since),
     minutes: max(0, whole.calendar.now - since),
     reporters: Set.of(reports.map(it => it.author_id)).map(id => account.name_of(db, id)),

@@ -43,7 +43,8 @@ pub fn account_of(db: State, manager: Staff, now: Moment, asked: YearMonth?) -> 
     }
   }
 
-  // An open month names just the equipment that was down in it before it supplied any home.
+  // An open month names just the equipment that was down in it before it supplied any home or was
+  // in any need.
   claim every name: Text {
     result.listed_late.has(name)
       == (result.standing is not :closed and any id: Text {

@@ -82,8 +82,9 @@ test "a failure from before its equipment was listed is warned of until that's d
     (manager, pump) = three_homes(listed: :since(day("2026-11-10")))
     log_failure(manager, pump, "2026-11-09 20:00", "2026-11-10 02:00")
     expect credits_for(manager, november) == ["12.00", "12.00", "12.00"]
-    warning: Text = "Main pump was down before it was listed as supplying any home. "
-      + "That time earns nothing until a manager dates the equipment back."
+    warning: Text =
+      "Main pump was down before it was listed as supplying any home or meeting any need. "
+        + "That time earns nothing until a manager dates the equipment back."
     expect warnings_at(superintendent("sam"), "/log/{pump}/0") == [warning]
     expect warnings_at(manager, "/credits?month=2026-11") == [warning]
     expect warnings_at(manager, "/credits?month=2026-12").is_empty()

@@ -30,6 +30,7 @@ pub data Listing {
   service: Service?,
   kind: Kind,
   is_backup: Bool,
+  is_retired: Bool,
   floors: Text,
   homes: Int,
 }
@@ -38,6 +39,7 @@ pub Listing is fields.Fields
 
 export query list(user: User, db: State, now: Now) -> List<Listing> {
   whole = access.whole_tower(db, user, now)
+  in_use = whole.in_use()
   whole.machines.map(machine => {
     Equipment { name, place, service, is_backup, .. } = machine.equipment
     homes = whole.homes_on(machine)
@@ -49,6 +51,7 @@ export query list(user: User, db: State, now: Now) -> List<Listing> {
       service,
       kind: kind_of(service),
       is_backup,
+      is_retired: not in_use.has(machine.id),
       floors,
       homes: homes.size,
     }
@@ -100,7 +103,8 @@ export mutation add(
   id
 }
 
-// Equipment is never deleted, since past credits rest on it. It's retired by giving it no homes.
+// Equipment is never deleted, since past credits rest on it. It's retired once it has no homes, and
+// no piece in use needs it.
 export mutation update(
   _: Staff,
   edit db: State,

@@ -42,7 +42,8 @@ pub data Step { author: Text, at: LocalTime, action: Action, times: Times, note:
 pub data Story { entry: Entry, steps: List<Step>, is_before_listing: Bool }
 
 export query story(user: User, db: State, now: Now, equipment_id: Text, position: Int) -> Story {
-  // It warns just if some of the failure is from before its equipment first supplied any home.
+  // It warns just if some of the failure is from before its equipment first supplied any home or
+  // was in any need.
   claim if succeeds {
     db.logs.row(equipment_id)?.failures.get(position) is some(failure)
       and result.is_before_listing == any minute in failure.span().start..failure.span().end {

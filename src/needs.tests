@@ -1,7 +1,9 @@
 import tasks
 import server/scenarios { TestClient }
+import ./board
 import ./closing
 import ./credits
+import ./equipment
 import ./helpers {
   Plant, add_need, add_support, booster_tower, change_need, close_month, day, november,
   add_equipment, change_homes, credits_for, december, log_failure, log_november_failure,
@@ -131,6 +133,53 @@ test "ticking a piece from the start moves only that piece, and changing no tick
     expect credits_for(manager, november) == ["24.00", "24.00", "24.00"]
     change_need(manager, booster, 0, [street, boiler], :always)
     expect credits_for(manager, november) == ["24.00", "0.00", "0.00"]
+  })
+}
+
+// ## Being in use
+
+fn retired(crew: TestClient) -> List<Text> {
+  names = crew.send(Server.equipment.list()).filter(it => it.is_retired).map(it => it.name)
+  pieces = crew.send(Server.board.current()).pieces
+  expect pieces.filter(it => it.is_retired).map(it => it.name) == names
+  names
+}
+
+test "a piece is retired only when it has no homes, and no piece in use needs it" with scenarios {
+  play(() => {
+    Plant { manager, street, booster, boiler, panel } = booster_tower()
+    transformer = add_support(manager, "Transformer")
+    change_homes(manager, street, [])
+    expect retired(manager) == ["Transformer"]
+    add_need(manager, panel, [transformer])
+    expect retired(manager).is_empty()
+    change_homes(manager, booster, [])
+    expect retired(manager) == ["Booster", "Street pump"]
+    change_need(manager, boiler, 0, [], :now)
+    expect retired(manager) == ["Booster", "Street pump", "Panel", "Transformer"]
+  })
+}
+
+test "a failure is warned of only if it began before its piece was in any need" with scenarios {
+  play(() => {
+    Plant { manager, panel, .. } = booster_tower()
+    transformer = add_support(manager, "Transformer")
+    log_failure(manager, transformer, "2026-11-10 00:00", "2026-11-10 04:00")
+    is_warned = each(true, false)
+    add_need(
+      manager,
+      panel,
+      [transformer],
+      :since(day(if is_warned { "2026-11-11" } else { "2026-11-10" })),
+    )
+    change_need(manager, panel, 0, [], :since(day("2026-12-01")))
+    expect manager.send(Server.logbook.story(transformer, 0)).is_before_listing == is_warned
+    expect manager.send(Server.credits.for_month(november)).listed_late.has("Transformer")
+      == is_warned
+
+    // A need that's removed from the start never had it.
+    change_need(manager, panel, 0, [], :always)
+    expect manager.send(Server.logbook.story(transformer, 0)).is_before_listing
   })
 }
 

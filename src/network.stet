@@ -2,6 +2,7 @@
 import ./span { Minute, Span, all_time, forever }
 import ./spans
 import ./state { Need, State }
+import ./ticks
 
 // `needed_by` has, for each piece that has ever been in a need, the pieces whose needs those were.
 pub type Network { needs: Map<Text, List<Need>>, needed_by: Map<Text, Set<Text>> }
@@ -22,6 +23,17 @@ pub fn Network.new(db: State) -> Network {
 pub fn Network.needs_of(self, id: Str, minute: Minute) -> List<Set<Text>> {
   row = @needs.get(id) else return []
   row.filter_map(need => need.at(minute)).filter(pieces => not pieces.is_empty())
+}
+
+// The first minute in which the piece is in any need, or else `forever`.
+pub fn Network.first_needed(self, id: Text) -> Minute {
+  users = @needed_by.get(id) else return forever
+  var first = forever
+  for user in users {
+    for need in @needs[user] { first = ticks.first_listed(need, id, first) }
+  }
+
+  first
 }
 
 // The first minute after `now` at which any need may change, or else `forever`.

@@ -34,9 +34,19 @@ pub spec fn supplies_any_home(db: State, equipment_id: Text, minute: Int) -> Boo
   }
 }
 
-// Whether this minute is before the piece first supplied any home.
+// Whether `needed_id` is in one of this piece's needs.
+pub spec fn needs(db: State, equipment_id: Text, needed_id: Text, minute: Int) -> Bool {
+  any need in (db.needs.row(equipment_id) else []) {
+    need.at(minute) is some(pieces) and pieces.has(needed_id)
+  }
+}
+
+// Whether this minute is before the piece first supplied any home or was in any need.
 pub spec fn is_before_listing(db: State, equipment_id: Text, minute: Int) -> Bool {
-  every earlier in 0..=minute { not supplies_any_home(db, equipment_id, earlier) }
+  every earlier in 0..=minute {
+    not supplies_any_home(db, equipment_id, earlier)
+      and every user_id: Text { not needs(db, user_id, equipment_id, earlier) }
+  }
 }
 
 pub spec fn is_down(db: State, equipment_id: Text, minute: Int) -> Bool {

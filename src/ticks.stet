@@ -9,6 +9,19 @@ pub spec fn has(list: Ticks, id: Text, minute: Int) -> Bool {
   list.at(minute) is some(ids) and ids.has(id)
 }
 
+// The first minute in which `id` is listed, or else `limit`.
+pub fn first_listed(list: Ticks, id: Text, limit: Minute) -> Minute {
+  claim result == limit or (result < limit and has(list, id, result))
+  claim every minute in 0..result { not has(list, id, minute) }
+
+  var minute: Minute = 0
+  while minute < limit and list.at(minute)?.has(id) != true {
+    minute = list.next_change(minute, limit)
+  }
+
+  minute
+}
+
 // Saves a form that showed `was` and now has `chosen`. If no tick has changed and it's dated back,
 // the list was entered late, so all of it is dated back.
 pub fn save(

@@ -235,24 +235,33 @@ pub fn Tower.homes_on(self, machine: Machine) -> List<Home> {
   @homes.filter(home => ids.has(home.id))
 }
 
-// The time before it first supplied any home, which is all time if it never has.
+// The ids of the pieces that supply a home now, and of all that those need. The rest are retired.
+pub fn Tower.in_use(self) -> Set<Text> {
+  ids = Set.of(@machines.map(it => it.id))
+  suppliers = Set.of(@machines.filter_map(it => if @homes_on(it).is_empty() { none } else { some(copy it.id) }))
+  ids.filter(id => {
+    suppliers.has(id) or @network.dependents(Set.of([id]), @calendar.now).has_any(suppliers)
+  })
+}
+
+// The time before it first supplied any home or was in any need, which may be all time.
 pub fn Tower.before_listing(self, machine: Machine) -> Span {
   proved require machine.is_as_saved(@saved)
   claim every minute in 0..forever {
     result.has(minute) == owed.is_before_listing(@saved, machine.id, minute)
   }
 
-  supplied = machine.equipment.homes
+  (supplied, first_needed) = (machine.equipment.homes, @network.first_needed(machine.id))
   var end: Minute = 0
-  while end < forever {
+  while end < first_needed {
     if supplied.at(end) is some(ids) and @homes.any(home => ids.has(home.id)) { break }
-    end = supplied.next_change(end, forever)
+    end = supplied.next_change(end, first_needed)
   }
 
   Span { start: 0, end }
 }
 
-// The names of the equipment that was down in `period` before it first supplied any home.
+// The names of the equipment that was down in `period` before it was first listed.
 pub fn Tower.listed_late(self, period: Span) -> List<Text> {
   claim every name: Text {
     result.has(name) == any id: Text {

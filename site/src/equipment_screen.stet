@@ -47,6 +47,6 @@ view Name(listing: Listing, may_edit: Bool) {
       {listing.name}
     }
     if listing.is_backup { <span class="badge">"Backup"</span> }
-    if listing.homes == 0 { <span class="badge">"Retired"</span> }
+    if listing.is_retired { <span class="badge">"Retired"</span> }
   </span>
 }
