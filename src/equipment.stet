@@ -9,6 +9,7 @@ import ./effective { Effective }
 import ./owed
 import ./span { Minute, forever }
 import ./state { Equipment, Name, Place, State }
+import ./stranding
 import ./supply { Service }
 import ./ticks
 import ./timeline { Timeline }
@@ -158,7 +159,6 @@ export mutation update(
       == (db.apartments.row(home_id) is not none and ticks.has(past, home_id, minute_now))
   }
 
-  check_none_are_stranded(Tower(db, tx.now), id, homes)
   ticks.save(
     edit saved.homes,
     effective.first_minute(db, tx.now),
@@ -166,6 +166,7 @@ export mutation update(
     old_homes,
     homes,
   )
+  stranding.check_homes(Tower(db, tx.now), id, saved.homes)
   (saved.name, saved.place, saved.is_backup) = (details.name, details.place, details.is_backup)
   spec before = db
   db.equipment.put(id, saved)
@@ -196,7 +197,7 @@ fn find(db: State, id: Str) -> Equipment {
 }
 
 fn details_of(db: State, saved: Equipment, now: Moment) -> Details {
-  ids = saved.homes.at(calendar.minute_of(now)) else Set<Text>()
+  ids = ticks.at(saved.homes, calendar.minute_of(now))
   homes = ids.keys().filter(id => db.apartments.has(id)).sorted()
   Details { name: saved.name, place: saved.place, is_backup: saved.is_backup, homes }
 }
@@ -215,19 +216,5 @@ fn check_details(db: State, id: Str, service: Service?, details: Details) {
 
   if not details.homes.all(home_id => db.apartments.has(home_id)) {
     fail calls.invalid("One of those apartments is no longer listed. Reload, and try again.")
-  }
-}
-
-// Taking a broken pump off a home that has no other would stop its clock, with its taps still dry.
-fn check_none_are_stranded(whole: Tower, id: Str, kept: Set<Text>) {
-  machine = whole.machine(id) else return
-  if machine.log.open_position() is none { return }
-  service = machine.equipment.service else return
-  for home in whole.homes_on(machine) {
-    if not kept.has(home.id) and whole.suppliers(home.id, service).size == 1 {
-      fail calls.invalid(
-        "It's down, and {home.label} has nothing else for its {service.name}. List what replaces it first."
-      )
-    }
   }
 }

@@ -16,6 +16,7 @@ import ./access
 import ./closing
 import ./credits
 import ./equipment
+import ./needs
 import ./people
 import ./routes
 import ./state { database }
@@ -39,6 +40,7 @@ claim never uses tower.Tower.new except [
   credits.account_of,
   equipment.choices,
   equipment.update,
+  needs.update,
   state.State.rules,
   tenancies.closed_month_taken,
 ]

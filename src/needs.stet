@@ -7,7 +7,9 @@ import ./effective { Effective }
 import ./network { Network }
 import ./owed
 import ./state { Need, State }
+import ./stranding
 import ./ticks
+import ./tower { Tower }
 
 // `pieces` has the equipment's ids.
 pub data Details { pieces: List<Text> }
@@ -63,14 +65,15 @@ export mutation update(
   }
 
   var needs = find(db, id)
-  if not (0 <= position < needs.size) { fail calls.not_found("There's no such need.") }
-  was = details_of(needs[position], tx.now)
-  details = change.over(was)
+  saved = copy (needs.get(position) else fail calls.not_found("There's no such need."))
+  old_details = details_of(saved, tx.now)
+  details = change.over(old_details)
   check_details(db, details)
 
   since = effective.first_minute(db, tx.now)
-  (ticked, chosen) = (Set.of(was.pieces), Set.of(details.pieces))
-  ticks.save(edit needs[position], since, effective is not :now, ticked, chosen)
+  (was, chosen) = (Set.of(old_details.pieces), Set.of(details.pieces))
+  ticks.save(edit needs[position], since, effective is not :now, was, chosen)
+  stranding.check_need(Tower(db, tx.now), saved, needs[position])
   db.needs.put(id, needs)
   check_no_loop(db, id, tx.now)
   details_of(needs[position], tx.now)
@@ -82,7 +85,7 @@ fn find(db: State, id: Str) -> List<Need> {
 }
 
 fn details_of(need: Need, now: Moment) -> Details {
-  Details { pieces: (need.at(calendar.minute_of(now)) else Set<Text>()).keys().sorted() }
+  Details { pieces: ticks.at(need, calendar.minute_of(now)).keys().sorted() }
 }
 
 fn check_details(db: State, details: Details) {

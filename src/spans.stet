@@ -39,3 +39,13 @@ pub fn next_change(list: [Span], now: Minute, limit: Minute) -> Minute {
 
   next
 }
+
+// The start of the unbroken time that they cover up to `end`, which is `end` if there's none.
+pub fn start_of_run(list: [Span], end: Minute) -> Minute {
+  claim result <= end and not has(list, result - 1)
+  claim every minute in result..end { has(list, minute) }
+
+  var start = end
+  while list.first_where(span => span.has(start - 1)) is some(span) { start = span.start }
+  start
+}

@@ -9,6 +9,8 @@ pub spec fn has(list: Ticks, id: Text, minute: Int) -> Bool {
   list.at(minute) is some(ids) and ids.has(id)
 }
 
+pub fn at(list: Ticks, minute: Minute) -> Set<Text> { list.at(minute) else Set<Text>() }
+
 // The first minute in which `id` is listed, or else `limit`.
 pub fn first_listed(list: Ticks, id: Text, limit: Minute) -> Minute {
   claim result == limit or (result < limit and has(list, id, result))
@@ -62,7 +64,7 @@ fn move(edit list: Ticks, since: Minute, was: Set<Text>, chosen: Set<Text>) {
       }
     }
 
-    list.set(start, (past.at(start) else Set<Text>()).difference(unticked).union(ticked))
+    list.set(start, at(past, start).difference(unticked).union(ticked))
     start = past.next_change(start, forever)
   }
 }

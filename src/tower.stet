@@ -6,7 +6,7 @@ import ./clock { CentsPerHour, HomeClock, Outage, Reading }
 import ./failure_log { FailureLog }
 import ./network { Network }
 import ./owed
-import ./span { Minute, Span, forever }
+import ./span { Minute, Span, all_time, forever }
 import ./spans
 import ./state { Equipment, State, Tenancy }
 import ./supply { Service, Source, Status }
@@ -121,6 +121,9 @@ fn Machine.source_for(self, home_id: Str, period: Span) -> Source? {
 pub fn Machine.is_idle(self, minute: Int) -> Bool {
   @log.is_down(minute) or spans.has(@unmet, minute)
 }
+
+// The minute after it last ran, or `forever` if it's running.
+pub fn Machine.idle_since(self) -> Minute { spans.start_of_run(@idle_in(all_time), forever) }
 
 fn Machine.idle_in(self, period: Span) -> List<Span> {
   claim every minute: Int {
@@ -238,7 +241,12 @@ pub fn Tower.homes_on(self, machine: Machine) -> List<Home> {
 // The ids of the pieces that supply a home now, and of all that those need. The rest are retired.
 pub fn Tower.in_use(self) -> Set<Text> {
   ids = Set.of(@machines.map(it => it.id))
-  suppliers = Set.of(@machines.filter_map(it => if @homes_on(it).is_empty() { none } else { some(copy it.id) }))
+  suppliers = Set.of(@machines.filter_map(it => if @homes_on(it).is_empty() {
+    none
+  } else {
+    some(copy it.id)
+  }))
+
   ids.filter(id => {
     suppliers.has(id) or @network.dependents(Set.of([id]), @calendar.now).has_any(suppliers)
   })

@@ -137,13 +137,11 @@ fn Game.set_rate(edit self) {
 // This changes no tick, one or two.
 fn Game.toggle_homes(edit self, which: Int) {
   ((effective, since), now) = (@draw_effective(), @model.now)
-  piece = copy @model.pieces[which]
-  var bits = piece.homes[now]
+  var bits = @model.pieces[which].homes[now]
   for _ in 0..@dice.below(3) { bits ^= 1 << @dice.below(4) }
-  is_stranded = @model.strands_a_home(piece, bits)
   chosen = [0, 1, 2, 3, 4, 5].filter(it => ((bits >> it) & 1) == 1).map(it => labels[it])
   expect is_accepted(() => change_homes(@manager, @ids[which], chosen, effective))
-    == (not is_stranded and @model.set_homes(which, since, bits))
+    == @model.set_homes(which, since, bits)
 }
 
 fn Game.close(edit self) {

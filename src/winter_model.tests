@@ -75,11 +75,15 @@ pub fn Winter.closed_until(self) -> Int {
   midnight(month_starts[(@closed_months.last() else return 0) + 1])
 }
 
+fn Winter.runs(self, which: Int, hour: Int) -> Bool {
+  not @pieces[which].faults.any(it => it.has(hour))
+}
+
 pub fn Winter.is_out(self, home: Int, is_water: Bool, hour: Int) -> Bool {
   var has_any = false
-  for piece in @pieces {
+  for which, piece in @pieces {
     if piece.is_water != is_water or not piece.supplies(home, hour) { continue }
-    if not piece.faults.any(it => it.has(hour)) { return false }
+    if @runs(which, hour) { return false }
     has_any = true
   }
 
@@ -107,12 +111,22 @@ pub fn Winter.count(self, home: Int, first: Int, end: Int) -> Count {
   count
 }
 
-// Whether it's down, and `kept` leaves out a home that now has nothing else.
-pub fn Winter.strands_a_home(self, piece: Piece, kept: Int) -> Bool {
-  piece.faults.any(it => it.is_open()) and any home in 0..6 {
-    piece.supplies(home, @now)
-      and ((kept >> home) & 1) == 0
-      and @pieces.count(it => it.is_water == piece.is_water and it.supplies(home, @now)) == 1
+// The first hour since it last ran, or the one after this if it's running.
+fn Winter.idle_since(self, which: Int) -> Int {
+  var hour = @now + 1
+  while hour > 0 and not @runs(which, hour - 1) { hour -= 1 }
+  hour
+}
+
+// Whether this piece has left a home with nothing, in any hour since it last ran.
+fn Winter.has_stranded_a_home(self, was: Winter, which: Int) -> Bool {
+  any hour in was.idle_since(which)..=@now {
+    any home in 0..6 {
+      was.pieces[which].supplies(home, hour)
+        and not @pieces.any(
+          it => it.is_water == @pieces[which].is_water and it.supplies(home, hour)
+        )
+    }
   }
 }
 
@@ -161,11 +175,14 @@ pub fn Winter.set_rate(edit self, since: Int, cents: Int) -> Bool {
 // This moves the homes whose ticks are changed, or all of them if none is.
 pub fn Winter.set_homes(edit self, which: Int, since: Int, homes: Int) -> Bool {
   if not (@closed_until() <= since <= @now) { return false }
+  was = copy self
   changed = @pieces[which].homes[@now] ^ homes
   edit by_hour = @pieces[which].homes
   moved = if changed == 0 { 0b111111 } else { changed }
   for hour in since..=last_hour { by_hour[hour] = (by_hour[hour] & ~moved) | (homes & moved) }
-  true
+  is_refused = @has_stranded_a_home(was, which)
+  if is_refused { @pieces = was.pieces }
+  not is_refused
 }
 
 pub fn Winter.close(edit self, month: Int) -> Bool {

@@ -68,9 +68,13 @@ view EditEquipment(id: Text) at "/equipment/{id}" in Shell {
   <hgroup>
     <h1>{@saved.details.name}</h1>
     if @saved.service is some(service) {
-      <p>"It supplies {service.name}. To retire it, choose no homes, and take it out of any need."</p>
+      <p>
+        "It supplies {service.name}. To retire it, choose no homes, and take it out of any need."
+      </p>
     } else {
-      <p>"It's support equipment, so it has no homes. It's retired while no piece in use needs it."</p>
+      <p>
+        "It's support equipment, so it has no homes. It's retired while no piece in use needs it."
+      </p>
     }
   </hgroup>
   <form
