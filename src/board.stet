@@ -7,6 +7,7 @@ import ./failures { FailureId }
 import ./owed
 import ./repairs { Breakdown, HomeSupply, Repair }
 import ./roles { Role }
+import ./span { Minute }
 import ./state { State }
 import ./supply { Service, Source, Status }
 import ./tower { Home, Machine, Tower }
@@ -21,6 +22,7 @@ pub data Piece {
   service: Service?,
   is_backup: Bool,
   is_down: Bool,
+  is_stopped: Bool,
   is_retired: Bool,
   repair_count: Int,  // A report sends this back, to show that it knew of every repair.
 }
@@ -53,7 +55,7 @@ export query current(user: User, db: State, now: Now) -> Board {
   spec this_minute = db.calendar(now).now
   claim succeeds == (user.role >= Role.superintendent.rank)
 
-  // Each apartment has one light, which shows its services as they are.
+  // Each apartment has one light, which shows its services as they are, and which are at risk.
   claim if succeeds {
     every id: Text {
       if db.apartments.row(id) is not none {
@@ -64,8 +66,8 @@ export query current(user: User, db: State, now: Now) -> Board {
 
   claim if succeeds {
     result.lights.size == db.apartments.size() and every light in result.lights {
-      light.water == owed.status(db, light.id, :water, this_minute)
-        and light.heat == owed.status(db, light.id, :heat, this_minute)
+      light.water == owed.board_status(db, light.id, :water, this_minute)
+        and light.heat == owed.board_status(db, light.id, :heat, this_minute)
     }
   }
 
@@ -99,45 +101,63 @@ export query current(user: User, db: State, now: Now) -> Board {
   whole = access.whole_tower(db, user, now)
   minute = whole.calendar.now
   supplies = whole.homes.map(it => HomeSupply { home_id: it.id, sources: whole.sources_now(it.id) })
-  lights = List.filled_by(supplies.size, i => light_of(whole.homes[i], supplies[i].sources, whole))
+  (down, in_use) = (db.down_at(minute), whole.in_use())
+  shaky = whole.network.dependents(down, minute).union(down)
+  lights =
+    List.filled_by(supplies.size, i => light_of(whole.homes[i], supplies[i].sources, shaky, whole))
   prove every i, home in whole.homes { lights[i].id == home.id }
   prove lights.map(it => it.id) == supplies.map(it => it.home_id)
-  in_use = whole.in_use()
-  ranked = waiting.ranked(whole, supplies)
+  ranked = waiting.ranked(whole, supplies, down, in_use)
   Board {
     now: whole.calendar.local(minute),
     time_zone: db.building.time_zone,
-    pieces: whole.machines.map(machine => piece_of(db, machine, not in_use.has(machine.id))),
-    jobs: ranked.map(repair => job_of(db, whole, lights, repair)),
+    pieces: whole.machines.map(machine => piece_of(db, whole, machine, in_use)),
+    jobs: ranked.map(repair => job_of(db, whole, lights, in_use, repair)),
     lights,
   }
 }
 
-fn light_of(home: Home, sources: [Source], whole: Tower) -> Light {
+// `shaky` has the pieces that are down, and all that depend on those.
+fn light_of(home: Home, sources: [Source], shaky: Set<Text>, whole: Tower) -> Light {
   spec db = whole.saved
   spec now = whole.calendar.now
   proved require owed.are_sources_at(sources, db, home.id, now)
   claim result.id == home.id
-  claim result.water == owed.status(db, home.id, :water, now)
-  claim result.heat == owed.status(db, home.id, :heat, now)
+  claim result.water == owed.board_status(db, home.id, :water, now)
+  claim result.heat == owed.board_status(db, home.id, :heat, now)
 
   Light {
     id: home.id,
     label: home.label,
     floor: home.floor,
-    water: supply.status(sources, :water, whole.calendar.now),
-    heat: supply.status(sources, :heat, whole.calendar.now),
+    water: status_of(sources, :water, shaky, whole.calendar.now),
+    heat: status_of(sources, :heat, shaky, whole.calendar.now),
   }
 }
 
-fn piece_of(db: State, machine: Machine, is_retired: Bool) -> Piece {
-  state.Equipment { name, place, service, is_backup, .. } = machine.equipment
-  is_down = machine.log.open_position() is not none
-  repair_count = failures.repair_count(db, machine.id)
-  Piece { id: machine.id, name, place, service, is_backup, is_down, is_retired, repair_count }
+fn status_of(sources: [Source], service: Service, shaky: Set<Text>, now: Minute) -> Status {
+  status = supply.status(sources, service, now)
+  if status is :out | :unsupplied { return status }
+  is_at_risk = sources.any(it => it.supplies(service, now) and shaky.has(it.equipment_id))
+  if is_at_risk { :reduced } else { :on }
 }
 
-fn job_of(db: State, whole: Tower, lights: [Light], repair: Repair) -> Job {
+fn piece_of(db: State, whole: Tower, machine: Machine, in_use: Set<Text>) -> Piece {
+  state.Equipment { name, place, service, is_backup, .. } = machine.equipment
+  Piece {
+    id: machine.id,
+    name,
+    place,
+    service,
+    is_backup,
+    is_down: machine.log.open_position() is not none,
+    is_stopped: machine.is_stopped(whole.calendar.now),
+    is_retired: not in_use.has(machine.id),
+    repair_count: failures.repair_count(db, machine.id),
+  }
+}
+
+fn job_of(db: State, whole: Tower, lights: [Light], in_use: Set<Text>, repair: Repair) -> Job {
   claim result.piece.id == repair.breakdown.equipment_id and result.restores == repair.restores
 
   Breakdown { equipment_id, since, .. } = repair.breakdown
@@ -148,7 +168,7 @@ fn job_of(db: State, whole: Tower, lights: [Light], repair: Repair) -> Job {
   restored = Set.of(repair.restores)
   Job {
     failure: FailureId { equipment_id, position },
-    piece: piece_of(db, machine, false),
+    piece: piece_of(db, whole, machine, in_use),
     since: whole.calendar.local(since),
     minutes: max(0, whole.calendar.now - since),
     reporters: Set.of(reports.map(it => it.author_id)).map(id => account.name_of(db, id)),

@@ -1,10 +1,13 @@
 import test_tabs { BrowserTab, css }
 import server/scenarios { TestClient, wait }
 import ./helpers {
-  Scene, add_equipment, change_homes, credits_for, first_failure, log_failure, march, report_now,
-  set_repaired, small_tower, superintendent,
+  Plant, Scene, add_equipment, add_need, add_support, booster_tower, change_homes, change_need, day,
+  tenant, credits_for, first_failure, log_failure, march, report_now, set_repaired, small_tower,
+  superintendent,
 }
+import ./logbook
 import ./main { play }
+import ./my_home
 
 fn ranking(crew: TestClient) -> List<Text> {
   crew.send(Server.board.current()).jobs.map(job => "{job.piece.name}: {job.restores.size}")
@@ -222,5 +225,78 @@ test "the keyboard shows which homes a repair would restore, as the mouse does"
     expect panes(tab, "dim") == ["1A", "1B"]
     tab.focus("Report Boiler")
     expect panes(tab, "dim").is_empty()
+  })
+}
+
+// ## Equipment that needs other equipment
+
+fn with_standby() -> (Plant, Text) {
+  plant = booster_tower()
+  (copy plant, add_equipment(plant.manager, "Standby", :water, ["1A"]))
+}
+
+// The panel needs a transformer, which has been down since yesterday.
+fn with_dead_transformer() -> (Plant, Text) {
+  plant = booster_tower()
+  transformer = add_support(plant.manager, "Transformer")
+  add_need(plant.manager, plant.panel, [transformer])
+  log_failure(plant.manager, transformer, "01-07 09:00")
+  (plant, transformer)
+}
+
+test "a home is at risk if anything that it rests on is down, which its tenant isn't told"
+    with scenarios, test_tabs {
+  play(() => {
+    (Plant { manager, street, booster, .. }, standby) = with_standby()
+    change_need(manager, booster, 0, [street, standby], :always)
+    _ = report_now(manager, standby)
+    tab = manager.open_tab("/board")
+    expect tab.texts(css(".stats dd")) == ["0", "0", "3", "1 of 5"]
+    expect panes(tab, "reduced") == ["3A", "2A", "1A"]
+    expect not tab.screen().contains("No single repair")
+    home = tenant(manager, "ann", "2A", "01-01").send(Server.my_home.current(none, none)) else never
+    expect home.services.map(it => it.status) == [:on, :on]
+  })
+}
+
+test "only what's down is offered for repair, and a stopped piece can be reported"
+    with scenarios, test_tabs {
+  play(() => {
+    (Plant { manager, booster, .. }, transformer) = with_dead_transformer()
+    expect not manager.send(Server.logbook.story(transformer, 0)).is_before_listing
+    expect ranking(manager) == ["Transformer: 3"]
+    tab = manager.open_tab("/board")
+    expect tab.texts(css(".pieces small")) == ["Stopped", "Running", "Stopped", "Stopped", "Down"]
+    expect report_now(manager, booster) is :opened
+    expect ranking(manager) == ["Transformer: 3", "Booster: 0"]
+  })
+}
+
+test "the board says when no single repair would restore a home" with scenarios, test_tabs {
+  play(() => {
+    Plant { manager, street, booster, .. } = with_standby().0
+    for id in [street, booster] { _ = report_now(manager, id) }
+    tab = manager.open_tab("/board")
+    expect panes(tab, "water") == ["3A", "2A"] and not tab.is_visible("Fix this first")
+    expect tab.screen().contains("No single repair would restore a home.")
+
+    tab.click("Mark Street pump repaired")
+    tab.click("Log the repair")
+    expect tab.texts(css(".best h2")) == ["Booster"] and ranking(manager) == ["Booster: 2"]
+    expect not tab.screen().contains("No single repair")
+  })
+}
+
+test "a broken piece stays on the board until it has no homes and isn't needed" with scenarios {
+  play(() => {
+    Plant { manager, street, booster, .. } = booster_tower()
+    log_failure(manager, street, "2026-12-20 08:00")
+    replaced = day("2026-12-25")
+    new_pump = add_equipment(manager, "New pump", :water, ["1A"], :since(replaced))
+    change_need(manager, booster, 0, [street, new_pump], :since(replaced))
+    change_homes(manager, street, [], :since(replaced))
+    expect ranking(manager) == ["Street pump: 0"]
+    change_need(manager, booster, 0, [new_pump], :since(replaced))
+    expect ranking(manager).is_empty()
   })
 }

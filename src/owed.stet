@@ -41,6 +41,22 @@ pub spec fn needs(db: State, equipment_id: Text, needed_id: Text, minute: Int) -
   }
 }
 
+// Whether it needs `needed_id` directly or through others, even if only as an alternative. The
+// pieces that do are the fewest that leave out no piece that needs it or one of them.
+pub spec fn depends_on(db: State, equipment_id: Text, needed_id: Text, minute: Int) -> Bool {
+  every users: Set<Text> {
+    if leaves_out_no_user(db, users, needed_id, minute) { users.has(equipment_id) }
+  }
+}
+
+pub spec fn leaves_out_no_user(db: State, users: Set<Text>, needed_id: Text, minute: Int) -> Bool {
+  every id: Text {
+    every piece: Text {
+      if needs(db, id, piece, minute) and (piece == needed_id or users.has(piece)) { users.has(id) }
+    }
+  }
+}
+
 // Whether this minute is before the piece first supplied any home or was in any need.
 pub spec fn is_before_listing(db: State, equipment_id: Text, minute: Int) -> Bool {
   every earlier in 0..=minute {
@@ -68,6 +84,12 @@ pub spec fn is_down_before_listing(db: State, equipment_id: Text, period: Span) 
 // Whether it's down or stopped.
 pub spec fn is_idle(db: State, equipment_id: Text, minute: Int) -> Bool {
   is_down(db, equipment_id, minute) or has_unmet_need(db, equipment_id, minute, none)
+}
+
+// Whether it would still be down or stopped if `repaired` weren't down.
+pub spec fn stays_idle(db: State, equipment_id: Text, minute: Int, repaired: Text) -> Bool {
+  (is_down(db, equipment_id, minute) and equipment_id != repaired)
+    or has_unmet_need(db, equipment_id, minute, repaired)
 }
 
 // Whether it would have a need that isn't met, if `repaired` weren't down. The pieces that do are
@@ -163,11 +185,34 @@ pub spec fn status(db: State, home_id: Str, service: Service, minute: Int) -> St
   if is_without(db, home_id, service, minute) { :out } else if has_idle { :reduced } else { :on }
 }
 
-// Whether repairing this one piece would give the home a service that it's without.
+// The status that the crew see. A home that has its service is at risk if anything that it rests on
+// for that is down.
+pub spec fn board_status(db: State, home_id: Str, service: Service, minute: Int) -> Status {
+  has_any = any id: Text { supplies(db, id, home_id, service, minute) }
+  is_at_risk = any other: Text {
+    is_down(db, other, minute) and rests_on(db, home_id, service, other, minute)
+  }
+
+  if not has_any { return :unsupplied }
+  if is_without(db, home_id, service, minute) { :out } else if is_at_risk { :reduced } else { :on }
+}
+
+pub spec fn rests_on(db: State, home_id: Str, service: Service, equipment_id: Text, minute: Int) -> Bool {
+  any id: Text {
+    supplies(db, id, home_id, service, minute)
+      and (id == equipment_id or depends_on(db, id, equipment_id, minute))
+  }
+}
+
+// Whether repairing this one piece would give the home back this service.
+pub spec fn regains(db: State, home_id: Str, service: Service, repaired: Text, minute: Int) -> Bool {
+  is_without(db, home_id, service, minute) and any id: Text {
+    supplies(db, id, home_id, service, minute) and not stays_idle(db, id, minute, repaired)
+  }
+}
+
 pub spec fn is_restored(db: State, home_id: Str, equipment_id: Text, minute: Int) -> Bool {
-  db.equipment.row(equipment_id)?.service is some(service)
-    and supplies(db, equipment_id, home_id, service, minute)
-    and is_without(db, home_id, service, minute)
+  regains(db, home_id, :water, equipment_id, minute) or regains(db, home_id, :heat, equipment_id, minute)
 }
 
 pub spec fn restored(db: State, home_ids: [Text], equipment_id: Text, minute: Int) -> [Text] {

@@ -88,18 +88,16 @@ pub spec fn is_ranked_truly(
 
 pub proof fn restores_agree(homes: [HomeSupply], db: State, breakdown: Breakdown, now: Minute) {
   require every home in homes { are_sources_at(home.sources, db, home.home_id, now) }
-  require db.equipment.row(breakdown.equipment_id)?.service == breakdown.service
+  require every id: Text {
+    breakdown.still_idle.has(id) == stays_idle(db, id, now, breakdown.equipment_id)
+  }
+
   claim is_ranked_truly(homes, db, breakdown, now)
 
   if homes.last() is some(home) {
-    sources_agree(
-      home.sources,
-      db,
-      home.home_id,
-      Span { start: now, end: now + 1 },
-      breakdown.service,
-      now,
-    )
+    period = Span { start: now, end: now + 1 }
+    sources_agree(home.sources, db, home.home_id, period, :water, now)
+    sources_agree(home.sources, db, home.home_id, period, :heat, now)
     prove repairs.is_restored(home, breakdown, now)
       == is_restored(db, home.home_id, breakdown.equipment_id, now)
     restores_agree(homes[..homes.size - 1], db, breakdown, now)

@@ -4,10 +4,11 @@ import ./supply { Service, Source, is_without }
 
 pub data HomeSupply { home_id: Text, sources: List<Source> }
 
-// A piece of equipment that's down.
-pub data Breakdown { equipment_id: Text, service: Service, since: Minute }
+// A piece of equipment that's down. `still_idle` has the pieces that would be down or stopped even
+// if this one were repaired.
+pub data Breakdown { equipment_id: Text, since: Minute, still_idle: Set<Text> }
 
-// `restores` has the ids of the homes that it would give their service back.
+// `restores` has the ids of the homes that it would give a service back.
 pub data Repair { breakdown: Breakdown, restores: List<Text> }
 
 // Puts the repair that restores the most homes first. In a tie, that's the one that has waited
@@ -49,16 +50,20 @@ pub fn rank(breakdowns: [Breakdown], homes: [HomeSupply], now: Minute) -> List<R
 }
 
 pub fn is_restored(home: HomeSupply, breakdown: Breakdown, now: Minute) -> Bool {
-  // The home is without the service now, and wouldn't be if this one piece were working.
-  claim result
-    == (is_without(home.sources, breakdown.service, now)
-      and not is_without(with_repair(home.sources, breakdown.equipment_id), breakdown.service, now))
+  regains(home, :water, breakdown, now) or regains(home, :heat, breakdown, now)
+}
 
-  supply.status(home.sources, breakdown.service, now) is :out and home.sources.any(source => {
-    source.equipment_id == breakdown.equipment_id and source.supplies(breakdown.service, now)
+pub fn regains(home: HomeSupply, service: Service, breakdown: Breakdown, now: Minute) -> Bool {
+  // The home is without the service now, and wouldn't be if this one piece were repaired.
+  claim result
+    == (is_without(home.sources, service, now)
+      and not is_without(with_repair(home.sources, breakdown), service, now))
+
+  supply.status(home.sources, service, now) is :out and home.sources.any(source => {
+    source.supplies(service, now) and not breakdown.still_idle.has(source.equipment_id)
   })
 }
 
-spec fn with_repair(sources: [Source], equipment_id: Str) -> [Source] {
-  sources.map(it => if it.equipment_id == equipment_id { Source { ..it, idle: [] } } else { it })
+spec fn with_repair(sources: [Source], breakdown: Breakdown) -> [Source] {
+  sources.map(it => if breakdown.still_idle.has(it.equipment_id) { it } else { Source { ..it, idle: [] } })
 }

@@ -117,6 +117,11 @@ pub fn State.log_of(self, equipment_id: Str) -> FailureLog {
   @logs.get(equipment_id) else FailureLog {}
 }
 
+// The ids of the equipment that's down.
+pub fn State.down_at(self, minute: Minute) -> Set<Text> {
+  Set.of(@logs.all().keys().filter(id => @log_of(id).is_down(minute)))
+}
+
 pub const database = saved_state.Database<State>.new()
 
 // Users sign in with an email address that they've shown is theirs. Their session is in a cookie.

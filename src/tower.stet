@@ -125,6 +125,10 @@ pub fn Machine.is_idle(self, minute: Int) -> Bool {
 // The minute after it last ran, or `forever` if it's running.
 pub fn Machine.idle_since(self) -> Minute { spans.start_of_run(@idle_in(all_time), forever) }
 
+pub fn Machine.is_stopped(self, minute: Minute) -> Bool {
+  @is_idle(minute) and not @log.is_down(minute)
+}
+
 fn Machine.idle_in(self, period: Span) -> List<Span> {
   claim every minute: Int {
     spans.has(result, minute) == (period.has(minute) and @is_idle(minute))

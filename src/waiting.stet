@@ -3,8 +3,8 @@ import ./owed
 import ./repairs { Breakdown, HomeSupply, Repair }
 import ./tower { Machine, Tower }
 
-// `supplies` has each of the tower's homes, with its sources now.
-pub fn ranked(whole: Tower, supplies: [HomeSupply]) -> List<Repair> {
+// `supplies` has each of the tower's homes, with its sources now. The sets have equipment's ids.
+pub fn ranked(whole: Tower, supplies: [HomeSupply], down: Set<Text>, in_use: Set<Text>) -> List<Repair> {
   spec db = whole.saved
   spec now = whole.calendar.now
   spec ids = supplies.map(it => it.home_id)
@@ -25,11 +25,12 @@ pub fn ranked(whole: Tower, supplies: [HomeSupply]) -> List<Repair> {
     }
   }
 
-  in_use = whole.machines.filter(machine => not whole.homes_on(machine).is_empty())
-  breakdowns = in_use.filter_map(machine => breakdown_of(machine))
+  breakdowns = whole.machines.filter_map(machine => {
+    if in_use.has(machine.id) { breakdown_of(whole, machine, down) } else { none }
+  })
+
   prove every breakdown in breakdowns {
     owed.awaits_repair(db, breakdown.equipment_id)
-      and db.equipment.row(breakdown.equipment_id)?.service == breakdown.service
   }
 
   prove every breakdown in breakdowns { owed.is_ranked_truly(supplies, db, breakdown, now) } by {
@@ -47,14 +48,15 @@ pub fn ranked(whole: Tower, supplies: [HomeSupply]) -> List<Repair> {
   repairs.rank(breakdowns, supplies, whole.calendar.now)
 }
 
-fn breakdown_of(machine: Machine) -> Breakdown? {
+fn breakdown_of(whole: Tower, machine: Machine, down: Set<Text>) -> Breakdown? {
   claim (result is none) == not machine.log.failures.any(it => it.is_open())
   claim if result is some(found) {
     found.equipment_id == machine.id
-      and found.service == machine.equipment.service
       and any it in machine.log.failures { it.is_open() and it.start == found.since }
   }
 
   since = machine.log.failures[try machine.log.open_position()].start
-  Breakdown { equipment_id: machine.id, service: try machine.equipment.service, since }
+  others = down.filter(id => id != machine.id)
+  still_idle = whole.network.unmet(others, whole.calendar.now).union(others)
+  Breakdown { equipment_id: machine.id, since, still_idle }
 }

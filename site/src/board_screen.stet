@@ -19,6 +19,8 @@ view BoardScreen() at "/board" in Shell {
   var repairing: Job? = none
   var pointed_at: Text? = none
   live in_use = @board.pieces.filter(piece => not piece.is_retired)
+  live is_stuck = @board.lights.any(light => light.water is :out or light.heat is :out)
+    and @board.jobs.all(job => job.restores.is_empty())
   live marked = @board.jobs.first_where(job => job.piece.id == @pointed_at)?.restores else []
 
   <title>"Right now"</title>
@@ -46,6 +48,11 @@ view BoardScreen() at "/board" in Shell {
     <div class="board">
       <div class="stack">
         if @board.jobs.is_empty() { <AllRunning/> }
+        if @is_stuck {
+          <p class="alert warning" role="status">
+            "No single repair would restore a home. Each card says what else is in the way."
+          </p>
+        }
         for i, job in @board.jobs key job.piece.id {
           <JobCard
             job={job}
@@ -109,6 +116,8 @@ view Pieces(pieces: List<Piece>, on.choose: Text) {
           <strong>{piece.name}</strong>
           if piece.is_down {
             <small class="status danger">"Down"</small>
+          } else if piece.is_stopped {
+            <small class="status warning">"Stopped"</small>
           } else {
             <small class="status success">
               if piece.is_backup { "Standing by" } else { "Running" }

@@ -66,7 +66,7 @@ pub view ReportDialog(board: Board, first_choice: Text, on.close) {
         />
         <Field
           label="When it was repaired"
-          hint="Only if it's already running again."
+          hint="Only if it has already been repaired."
           name="repaired_at"
           type="datetime-local"
         />
@@ -82,7 +82,7 @@ pub view RepairDialog(id: FailureId, name: Str, on.close) {
     <form
       on.submit={
         await Server.failures.repair(id, form)
-        toasts.show("{name} is running again.", kind: :success)
+        toasts.show("The repair of {name} is logged.", kind: :success)
         on.close()
       }
     >

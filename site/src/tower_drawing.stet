@@ -23,7 +23,7 @@ table look_of(water: Status, heat: Status) -> Look {
   _           | _           => :fine
 }
 
-// It has all its services, but some of its equipment is down.
+// It has all its services, but something that it rests on is down.
 pub fn is_at_risk(light: Light) -> Bool { look_of(light.water, light.heat) is :reduced }
 
 // If any homes are `marked`, the others are dimmed.
