@@ -4,6 +4,7 @@ import server/backend { Now, User }
 import ./access
 import ./account
 import ./failures { FailureId }
+import ./outlook { Outlook }
 import ./owed
 import ./repairs { Breakdown, HomeSupply, Repair }
 import ./roles { Role }
@@ -37,8 +38,7 @@ pub data Job {
   latest_note: Text,
   restores: List<Text>,  // The homes' ids.
   floors: Text,
-  still_without_other: Int,  // How many of those would still lack the other service.
-  carried: Int,              // How many of its homes other equipment is keeping supplied.
+  outlook: Outlook,
 }
 
 // `jobs` has the repair that restores the most homes first. Retired equipment has no job, but
@@ -112,7 +112,7 @@ export query current(user: User, db: State, now: Now) -> Board {
     now: whole.calendar.local(minute),
     time_zone: db.building.time_zone,
     pieces: whole.machines.map(machine => piece_of(db, whole, machine, in_use)),
-    jobs: ranked.map(repair => job_of(db, whole, lights, in_use, repair)),
+    jobs: ranked.map(repair => job_of(db, whole, supplies, in_use, repair)),
     lights,
   }
 }
@@ -157,7 +157,13 @@ fn piece_of(db: State, whole: Tower, machine: Machine, in_use: Set<Text>) -> Pie
   }
 }
 
-fn job_of(db: State, whole: Tower, lights: [Light], in_use: Set<Text>, repair: Repair) -> Job {
+fn job_of(
+  db: State,
+  whole: Tower,
+  supplies: [HomeSupply],
+  in_use: Set<Text>,
+  repair: Repair,
+) -> Job {
   claim result.piece.id == repair.breakdown.equipment_id and result.restores == repair.restores
 
   Breakdown { equipment_id, since, .. } = repair.breakdown
@@ -175,9 +181,6 @@ fn job_of(db: State, whole: Tower, lights: [Light], in_use: Set<Text>, repair: R
     latest_note: events.last_where(event => not event.note.is_blank())?.note else "",
     restores: repair.restores,
     floors: tower.floors_of(whole.homes.filter(home => restored.has(home.id))),
-    still_without_other: lights.count(
-      it => restored.has(it.id) and it.water is :out and it.heat is :out
-    ),
-    carried: whole.homes_on(machine).size - restored.size,
+    outlook: Outlook(whole, supplies, in_use, repair.breakdown),
   }
 }

@@ -230,6 +230,8 @@ test "the keyboard shows which homes a repair would restore, as the mouse does"
 
 // ## Equipment that needs other equipment
 
+fn cards(tab: BrowserTab) -> List<Text> { tab.texts(css(".effect, .starts, .in-the-way")) }
+
 fn with_standby() -> (Plant, Text) {
   plant = booster_tower()
   (copy plant, add_equipment(plant.manager, "Standby", :water, ["1A"]))
@@ -253,6 +255,8 @@ test "a home is at risk if anything that it rests on is down, which its tenant i
     tab = manager.open_tab("/board")
     expect tab.texts(css(".stats dd")) == ["0", "0", "3", "1 of 5"]
     expect panes(tab, "reduced") == ["3A", "2A", "1A"]
+    expect cards(tab)
+      == ["No home is without water because of it. Other equipment is carrying its 3 homes."]
     expect not tab.screen().contains("No single repair")
     home = tenant(manager, "ann", "2A", "01-01").send(Server.my_home.current(none, none)) else never
     expect home.services.map(it => it.status) == [:on, :on]
@@ -267,8 +271,21 @@ test "only what's down is offered for repair, and a stopped piece can be reporte
     expect ranking(manager) == ["Transformer: 3"]
     tab = manager.open_tab("/board")
     expect tab.texts(css(".pieces small")) == ["Stopped", "Running", "Stopped", "Stopped", "Down"]
+    expect cards(tab) == [
+      "Repairing it restores 3 homes on floors 1–3 (water to 2, heat to 3).",
+      "It would set Booster, Boiler, and Panel running.",
+    ]
+
     expect report_now(manager, booster) is :opened
     expect ranking(manager) == ["Transformer: 3", "Booster: 0"]
+    wait(5s)
+    expect cards(tab) == [
+      "Repairing it restores heat to 3 homes on floors 1–3, though 2 would still have no water.",
+      "It would set Boiler and Panel running.",
+      "It isn't enough for 2 homes, since Booster is down too, and in the way.",
+      "Repairing it alone restores no home.",
+      "It isn't enough for 2 homes, since Transformer is down too, and in the way.",
+    ]
   })
 }
 
@@ -279,6 +296,12 @@ test "the board says when no single repair would restore a home" with scenarios,
     tab = manager.open_tab("/board")
     expect panes(tab, "water") == ["3A", "2A"] and not tab.is_visible("Fix this first")
     expect tab.screen().contains("No single repair would restore a home.")
+    expect cards(tab) == [
+      "Repairing it alone restores no home.",
+      "It isn't enough for 2 homes, since Street pump is down too, and in the way.",
+      "Repairing it alone restores no home.",
+      "It isn't enough for 2 homes, since Booster is down too, and in the way.",
+    ]
 
     tab.click("Mark Street pump repaired")
     tab.click("Log the repair")
@@ -298,5 +321,41 @@ test "a broken piece stays on the board until it has no homes and isn't needed" 
     expect ranking(manager) == ["Street pump: 0"]
     change_need(manager, booster, 0, [new_pump], :since(replaced))
     expect ranking(manager).is_empty()
+  })
+}
+
+test "a piece isn't in the way if its need is met, or if it's only a way round" with scenarios {
+  play(() => {
+    (Plant { manager, street, booster, panel, .. }, standby) = with_standby()
+    generator = add_support(manager, "Generator")
+    change_need(manager, booster, 0, [street, standby], :always)
+    change_need(manager, booster, 1, [panel, generator], :always)
+    spare = add_equipment(manager, "Spare booster", :water, ["2A"])
+    for id in [street, standby, booster, generator, spare] { _ = report_now(manager, id) }
+    jobs = manager.send(Server.board.current()).jobs
+    expect jobs.map(it => "{it.piece.name}: {it.outlook.in_the_way.join(", ")}") == [
+      "Spare booster: ",
+      "Standby: Booster",
+      "Street pump: Booster",
+      "Booster: Standby, Street pump",
+      "Generator: Booster, Standby, Street pump",
+    ]
+    expect jobs.all(it => it.outlook.carried == 0)
+  })
+}
+
+test "a repair that gives some homes water and others heat says how many still lack one"
+    with scenarios, test_tabs {
+  play(() => {
+    Plant { manager, street, booster, panel, .. } = booster_tower()
+    change_need(manager, booster, 0, [], :always)
+    old_boiler = add_equipment(manager, "Old boiler", :heat, ["1A"])
+    add_need(manager, old_boiler, [panel])
+    change_homes(manager, old_boiler, [])
+    for id in [panel, street] { _ = report_now(manager, id) }
+    expect cards(manager.open_tab("/board"))[..2] == [
+      "Repairing it restores 3 homes on floors 1–3 (water to 2, heat to 3), though 1 would still lack one of the two.",
+      "It would set Booster and Boiler running.",
+    ]
   })
 }

@@ -93,6 +93,10 @@ pub fn Tower.new(db: State, now: Moment) -> Tower {
 
 pub fn Tower.machine(self, id: Str) -> read Machine? { @machines.first_where(it => it.id == id) }
 
+pub fn Tower.names(self, is_wanted: fn(Machine) -> Bool) -> List<Text> {
+  @machines.filter_map(it => if is_wanted(it) { some(Text(it.equipment.name)) } else { none })
+}
+
 // The equipment that has ever supplied this home, with its idle time cut down to `period`.
 fn Tower.sources(self, home_id: Str, period: Span) -> List<Source> {
   claim owed.are_sources(result, @saved, home_id, period)

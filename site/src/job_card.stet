@@ -2,6 +2,7 @@
 import icons { Icon }
 import locale
 import ../../src/board { Job }
+import ../../src/outlook { Outlook }
 import ./service_mark { ServiceIcon }
 import ./words
 
@@ -23,6 +24,12 @@ pub view JobCard(job: Job, is_first: Bool, on.repair, ...article) {
       </p>
     </div>
     <p class="effect">{effect(job)}</p>
+    if not job.outlook.starts.is_empty() {
+      <p class="starts">"It would set {locale.list(job.outlook.starts)} running."</p>
+    }
+    if job.outlook.blocked > 0 {
+      <p class="in-the-way warning">{obstacles(job.outlook)}</p>
+    }
     if not job.latest_note.is_empty() { <blockquote>{job.latest_note}</blockquote> }
     <div class="row">
       <small class="muted reporters">
@@ -44,13 +51,26 @@ pub view JobCard(job: Job, is_first: Bool, on.repair, ...article) {
 }
 
 fn effect(job: Job) -> Text {
-  service = job.piece.service?.name else "service"
+  Outlook { services, water, heat, still_without_other, blocked, carried, .. } = job.outlook
   if job.restores.is_empty() {
-    return "No home is without {service} because of it. Other equipment is carrying its {words.homes(job.carried)}."
+    if blocked > 0 { return "Repairing it alone restores no home." }
+    return "No home is without {services.map(it => it.name).join(" or ")} because of it. Other equipment is carrying its {words.homes(carried)}."
   }
 
-  restores = "Repairing it restores {service} to {words.homes(job.restores.size)} on {job.floors.lower_ascii()}"
-  if job.still_without_other == 0 { return "{restores}." }
-  other = if job.piece.service == :water { "heat" } else { "water" }
-  "{restores}, though {job.still_without_other} would still have no {other}."
+  homes = "{words.homes(job.restores.size)} on {job.floors.lower_ascii()}"
+  (restored, lacking) = if heat == 0 {
+    ("water to {homes}", "have no heat")
+  } else if water == 0 {
+    ("heat to {homes}", "have no water")
+  } else {
+    ("{homes} (water to {water}, heat to {heat})", "lack one of the two")
+  }
+
+  if still_without_other == 0 { return "Repairing it restores {restored}." }
+  "Repairing it restores {restored}, though {still_without_other} would still {lacking}."
+}
+
+fn obstacles(ahead: Outlook) -> Text {
+  verb = if ahead.in_the_way.size == 1 { "is" } else { "are" }
+  "It isn't enough for {words.homes(ahead.blocked)}, since {locale.list(ahead.in_the_way)} {verb} down too, and in the way."
 }
