@@ -32,6 +32,8 @@ pub data Listing {
   kind: Kind,
   is_backup: Bool,
   is_retired: Bool,
+  is_stopped: Bool,
+  needs: List<Text>,  // Each is like "Street pump or Street standby".
   floors: Text,
   homes: Int,
 }
@@ -40,7 +42,7 @@ pub Listing is fields.Fields
 
 export query list(user: User, db: State, now: Now) -> List<Listing> {
   whole = access.whole_tower(db, user, now)
-  in_use = whole.in_use()
+  (in_use, minute) = (whole.in_use(), whole.calendar.now)
   whole.machines.map(machine => {
     Equipment { name, place, service, is_backup, .. } = machine.equipment
     homes = whole.homes_on(machine)
@@ -53,6 +55,9 @@ export query list(user: User, db: State, now: Now) -> List<Listing> {
       kind: kind_of(service),
       is_backup,
       is_retired: not in_use.has(machine.id),
+      is_stopped: machine.is_stopped(minute),
+      needs: whole.network.needs_of(machine.id, minute)
+        .map(need => whole.names(it => need.has(it.id)).join(" or ")),
       floors,
       homes: homes.size,
     }

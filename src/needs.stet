@@ -14,13 +14,15 @@ import ./tower { Tower }
 // `pieces` has the equipment's ids.
 pub data Details { pieces: List<Text> }
 
-pub data Saved { key position: Int, details: Details }
+// `has_had` is the pieces that it has had at any time, by which one that was removed is known.
+pub data Saved { key position: Int, details: Details, has_had: List<Text> }
 
 export query of_piece(_: Staff, db: State, now: Now, id: Text) -> List<Saved> {
   needs = find(db, id)
   List.filled_by(needs.size, position => Saved {
     position,
     details: details_of(needs[position], now),
+    has_had: Set.of(needs[position].in_force().flat_map(change => change.value.keys())).keys(),
   })
 }
 

@@ -1,15 +1,18 @@
 import tasks
-import server/scenarios { TestClient }
+import test_tabs { css }
+import server/scenarios { TestClient, wait }
 import ./board
 import ./closing
 import ./credits
 import ./equipment
 import ./helpers {
   Plant, add_need, add_support, booster_tower, change_need, close_month, day, november,
-  add_equipment, change_homes, credits_for, december, log_failure, log_november_failure,
+  add_equipment, change_homes, credits_for, december, log_failure, log_november_failure, report_now,
+  superintendent, tenant,
 }
 import ./logbook
 import ./main { play }
+import ./my_home
 import ./people { invited }
 
 fn ticked(manager: TestClient, id: Str) -> List<List<Text>> {
@@ -231,5 +234,90 @@ test "of two managers who each save half of a loop at once, just one is accepted
       expect are_saved[0] != are_saved[1]
       expect ticked(manager, street).size + ticked(manager, boiler).size == 2
     })
+  })
+}
+
+// ## Through the page
+
+test "a manager adds a need, changes it, removes it and corrects its past"
+    with scenarios, test_tabs {
+  play(() => {
+    Plant { manager, street, boiler, .. } = booster_tower()
+    log_november_failure(manager, street)
+    _ = add_equipment(manager, "Standby", :water, ["1A"], :now)
+    change_homes(manager, street, [], :always)
+    tab = manager.open_tab("/equipment/{boiler}")
+    tab.click("Add a need")
+    tab.click("Add the need")
+    expect tab.is_visible("Choose the equipment that meets this need.")
+    tab.click("Street pump")
+    expect tab.value("Takes effect") == "now"
+    tab.click("Add the need")
+    expect tab.texts(css(".needs li > div")) == ["Panel", "Street pump"]
+    expect credits_for(manager, november)[0] == "0.00"
+
+    wait(1h)
+    tab.click("Change the need for Street pump")
+    tab.type("Takes effect", "always")
+    expect tab.has_text(css("dialog"), "the whole need will be dated back")
+    tab.click("Save the need")
+    expect credits_for(manager, november)[0] == "24.00"
+
+    tab.click("Change the need for Street pump")
+    tab.click("Street pump")
+    tab.type("Takes effect", "since")
+    tab.type("First day", "2026-12-01")
+    expect tab.has_text(css("dialog"), "Only the 1 piece that you ticked or unticked")
+    tab.click("Save the need")
+    expect tab.texts(css(".needs .badge")) == ["Removed"]
+    expect credits_for(manager, november)[0] == "24.00"
+
+    tab.click("Change the need for Street pump")
+    tab.type("Takes effect", "always")
+    tab.click("Save the need")
+    expect tab.texts(css(".needs li > div")) == ["Panel"]
+    expect credits_for(manager, november)[0] == "0.00"
+  })
+}
+
+test "the form shows a loop's pieces, and keeps what was ticked" with scenarios, test_tabs {
+  play(() => {
+    Plant { manager, panel, .. } = booster_tower()
+    tab = manager.open_tab("/equipment/{panel}")
+    expect tab.is_visible("It doesn't need any other equipment.")
+    tab.click("Add a need")
+    expect tab.texts(css(".choices label")) == ["Booster", "Street pump", "Boiler"]
+    for name in ["Street pump", "Boiler"] { tab.click(name) }
+    tab.click("Add the need")
+    expect tab.is_visible("That would make a loop: Panel needs Boiler, which needs Panel.")
+    tab.click("Boiler")
+    tab.click("Add the need")
+    expect tab.texts(css(".needs li > div")) == ["Street pump"]
+  })
+}
+
+test "a superintendent sees the needs and what's stopped, and a tenant sees only their outage"
+    with scenarios, test_tabs {
+  play(() => {
+    Plant { manager, street, booster, panel, .. } = booster_tower()
+    change_need(manager, booster, 0, [street, add_support(manager, "Tank")], :always)
+    (sam, ann) = (superintendent("sam"), tenant(manager, "ann", "2A", "01-01"))
+    _ = report_now(sam, panel)
+    wait(10m)
+    tab = sam.open_tab("/equipment")
+    expect tab.texts(css("tbody tr:first-child .need")) == ["Street pump or Tank", "Panel"]
+    expect tab.texts(css("tbody tr > :first-child"))
+      == ["Booster Stopped", "Street pump", "Boiler Stopped", "Panel", "Tank"]
+    details = Details { pieces: [panel] }
+    expect sam.send(Server.needs.add(street, details, :now)) fails e and e.kind is :forbidden
+    change = Edit.of(details, Details { pieces: [panel, street] })
+    expect sam.send(Server.needs.update(booster, 1, change, :now)) fails e and e.kind is :forbidden
+
+    expect ann.open_tab("/").texts(css(".service h2")) == ["No water", "No heat"]
+    reply = ann.post_call(Server.my_home.current(none, none))
+    expect reply.contains("2A")
+    for secret in ["Street pump", "Booster", "Boiler", "Panel", panel, booster] {
+      expect not reply.contains(secret)
+    }
   })
 }

@@ -33,3 +33,9 @@ pub view EffectiveField(is_from_start: Bool, if_dated_back: Text? = none) {
     <p class="alert" role="status">{outcome}</p>
   }
 }
+
+// How many have been ticked or unticked. If it's none, a dated-back save dates back the whole list.
+pub fn count_moved(saved_ids: [Text], chosen_ids: [Text]) -> Int {
+  (saved, chosen) = (Set.of(saved_ids), Set.of(chosen_ids))
+  chosen.difference(saved).size + saved.difference(chosen).size
+}

@@ -2,11 +2,13 @@
 import editing { Draft }
 import router
 import ../../src/equipment { Details }
+import ../../src/needs
 import ../../src/supply { Service }
 import ../../src/tower { Home }
 import ./effective_field { EffectiveField }
 import ./floors
 import ./layout { Field, FormButtons }
+import ./need_forms { Needs }
 import ./shell { Shell }
 import ./words
 
@@ -61,6 +63,8 @@ view NewEquipment() at "/equipment/new" in Shell {
 view EditEquipment(id: Text) at "/equipment/{id}" in Shell {
   live choices = await Server.equipment.choices()
   live saved = await Server.equipment.one(id)
+  live saved_needs = await Server.needs.of_piece(id)
+  live listings = await Server.equipment.list()
   var draft = Draft.of(@saved.details)
   live outcome = what_is_dated_back(@saved.details.homes, @draft.homes.value() else [])
 
@@ -99,11 +103,16 @@ view EditEquipment(id: Text) at "/equipment/{id}" in Shell {
     }
     <FormButtons label="Save" on.cancel={router.push("/equipment")}/>
   </form>
+  <Needs
+    id={id}
+    saved={@saved_needs}
+    others={@listings.filter(it => it.id != id)}
+    has_failures={@choices.has_failures}
+  />
 }
 
 fn what_is_dated_back(saved_ids: [Text], chosen_ids: [Text]) -> Text {
-  (saved, chosen) = (Set.of(saved_ids), Set.of(chosen_ids))
-  moved = chosen.difference(saved).size + saved.difference(chosen).size
+  moved = effective_field.count_moved(saved_ids, chosen_ids)
   if moved == 0 {
     "No tick has changed, so the whole list will be dated back. From then on it supplies just the homes that are ticked."
   } else {

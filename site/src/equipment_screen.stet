@@ -14,6 +14,7 @@ view EquipmentScreen() at "/equipment" in Shell {
     column("kind", "Supplies", filter: true),
     column("floors", "To"),
     column("homes", "Homes"),
+    column("needs", "Needs", sortable: false, cell_class: "wrap"),
     column("place", "Where it is"),
   ]
   live table = data_table.table(@listings, listing => listing.id, @columns)
@@ -22,7 +23,9 @@ view EquipmentScreen() at "/equipment" in Shell {
   <header>
     <hgroup>
       <h1>"Equipment"</h1>
-      <p>"A home keeps a service for as long as any one piece that supplies it is running."</p>
+      <p>
+        "A home keeps a service for as long as any one piece that supplies it is running. A piece is stopped while any of its needs isn't met."
+      </p>
     </hgroup>
     if @me.is_manager {
       <a class="button primary" href="/equipment/new"><Icon name={icons.plus}/>"Add equipment"</a>
@@ -33,6 +36,7 @@ view EquipmentScreen() at "/equipment" in Shell {
       match field {
         "name" => <Name listing={listing} may_edit={@me.is_manager}/>
         "kind" => <ServiceLabel service={listing.service}/>
+        "needs" => for i, need in listing.needs key i { <div class="need">{need}</div> }
         else => "{@table.cell_text(listing, field)}"
       }
     }
@@ -47,6 +51,7 @@ view Name(listing: Listing, may_edit: Bool) {
       {listing.name}
     }
     if listing.is_backup { <span class="badge">"Backup"</span> }
+    if listing.is_stopped { <span class="badge warning">"Stopped"</span> }
     if listing.is_retired { <span class="badge">"Retired"</span> }
   </span>
 }
