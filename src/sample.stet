@@ -4,7 +4,7 @@ import server/backend { Staff, Tx }
 import ./calendar
 import ./failure_log { Failure }
 import ./span { Minute }
-import ./state { Apartment, Equipment, Event, Label, Name, Note, Place, State }
+import ./state { Apartment, Equipment, Event, Label, Name, Need, Note, Place, State }
 import ./supply { Service }
 import ./timeline { Timeline }
 
@@ -54,14 +54,23 @@ export mutation load(_: Staff, edit db: State, edit tx: Tx) {
     }
   }
 
+  var ids = List<Text>()
   for piece in Piece.all {
     id = tx.new_id()
+    ids.push(id)
     db.equipment.insert(id, equipment_for(db, piece))
     for (which, minutes_ago, length, note) in incidents {
       if which == piece {
         add_incident(edit db, edit tx, id, minutes_ago, length, note)
       }
     }
+  }
+
+  // The upper pumps have nothing to pump unless one of the street's is running.
+  var from_the_street = Need {}
+  from_the_street.set(0, Set.of([ids[Int(Piece.street_pump)], ids[Int(Piece.street_standby)]]))
+  for piece in [Piece.booster, :booster_standby] {
+    db.needs.put(ids[Int(piece)], [from_the_street])
   }
 }
 

@@ -14,6 +14,11 @@ test "a new manager is offered the steps and a sample, which fills the board"
     expect tab.texts(css(".best h2")) == ["Upper booster"]
       and not tab.is_visible("Set up your tower")
     expect tab.texts(css(".stats dd")) == ["60", "24", "36", "4 of 7"]
+
+    tab.click("Equipment")
+    expect tab.texts(css("tbody tr:has(.need) .row-link")) == ["Upper booster", "Upper standby"]
+    expect tab.texts(css(".need"))
+      == ["Street pump or Street standby", "Street pump or Street standby"]
   })
 }
 
