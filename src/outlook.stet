@@ -5,8 +5,8 @@ import ./tower { Tower }
 
 // The numbers are of homes, and the texts are equipment's names.
 pub data Outlook {
-  services: List<Service>,   // Those for which any home rests on it.
-  water: Int,                // How many would regain water.
+  services: List<Service>,  // Those for which any home rests on it.
+  water: Int,               // How many would regain water.
   heat: Int,
   still_without_other: Int,  // How many would regain one service, and still lack the other.
   blocked: Int,              // How many would still lack a service for which they rest on it.
@@ -26,7 +26,12 @@ table fate_of(rests_on_it: Bool, is_out: Bool, regains: Bool) -> Fate {
   true  | true  | false => :blocked
 }
 
-pub fn Outlook.new(whole: Tower, homes: [HomeSupply], in_use: Set<Text>, breakdown: Breakdown) -> Outlook {
+pub fn Outlook.new(
+  whole: Tower,
+  homes: [HomeSupply],
+  in_use: Set<Text>,
+  breakdown: Breakdown,
+) -> Outlook {
   now = whole.calendar.now
   own = Set.of([breakdown.equipment_id])
   above = whole.network.dependents(own, now).union(own)
@@ -34,7 +39,11 @@ pub fn Outlook.new(whole: Tower, homes: [HomeSupply], in_use: Set<Text>, breakdo
   for home in homes {
     fates.push(Service.all.map(service => {
       ids = home.sources.filter_map(it => {
-        if it.supplies(service, now) and above.has(it.equipment_id) { some(copy it.equipment_id) } else { none }
+        if it.supplies(service, now) and above.has(it.equipment_id) {
+          some(copy it.equipment_id)
+        } else {
+          none
+        }
       })
 
       is_out = supply.status(home.sources, service, now) is :out
@@ -51,7 +60,9 @@ pub fn Outlook.new(whole: Tower, homes: [HomeSupply], in_use: Set<Text>, breakdo
     }),
     water: fates.count(it => it[Int(Service.water)] is :regained),
     heat: fates.count(it => it[Int(Service.heat)] is :regained),
-    still_without_other: fates.count(it => it.has(:regained) and (it.has(:blocked) or it.has(:lost_elsewhere))),
+    still_without_other: fates.count(
+      it => it.has(:regained) and (it.has(:blocked) or it.has(:lost_elsewhere))
+    ),
     blocked: fates.count(it => it.has(:blocked)),
     carried: fates.count(it => it.has(:carried) and not it.has(:blocked) and not it.has(:regained)),
     starts: whole.names(it => {
@@ -63,7 +74,12 @@ pub fn Outlook.new(whole: Tower, homes: [HomeSupply], in_use: Set<Text>, breakdo
 
 // Goes down from the `stuck` pieces through each need that still wouldn't be met. If some of a
 // need's pieces are `above` the repair, the others are only ways round it, and aren't in its way.
-fn trace_back(whole: Tower, take stuck: Set<Text>, above: Set<Text>, still_idle: Set<Text>) -> Set<Text> {
+fn trace_back(
+  whole: Tower,
+  take stuck: Set<Text>,
+  above: Set<Text>,
+  still_idle: Set<Text>,
+) -> Set<Text> {
   var pending = stuck.keys()
   while pending.pop() is some(id) {
     for need in whole.network.needs_of(id, whole.calendar.now) {

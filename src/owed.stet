@@ -197,7 +197,13 @@ pub spec fn board_status(db: State, home_id: Str, service: Service, minute: Int)
   if is_without(db, home_id, service, minute) { :out } else if is_at_risk { :reduced } else { :on }
 }
 
-pub spec fn rests_on(db: State, home_id: Str, service: Service, equipment_id: Text, minute: Int) -> Bool {
+pub spec fn rests_on(
+  db: State,
+  home_id: Str,
+  service: Service,
+  equipment_id: Text,
+  minute: Int,
+) -> Bool {
   any id: Text {
     supplies(db, id, home_id, service, minute)
       and (id == equipment_id or depends_on(db, id, equipment_id, minute))
@@ -205,14 +211,21 @@ pub spec fn rests_on(db: State, home_id: Str, service: Service, equipment_id: Te
 }
 
 // Whether repairing this one piece would give the home back this service.
-pub spec fn regains(db: State, home_id: Str, service: Service, repaired: Text, minute: Int) -> Bool {
+pub spec fn regains(
+  db: State,
+  home_id: Str,
+  service: Service,
+  repaired: Text,
+  minute: Int,
+) -> Bool {
   is_without(db, home_id, service, minute) and any id: Text {
     supplies(db, id, home_id, service, minute) and not stays_idle(db, id, minute, repaired)
   }
 }
 
 pub spec fn is_restored(db: State, home_id: Str, equipment_id: Text, minute: Int) -> Bool {
-  regains(db, home_id, :water, equipment_id, minute) or regains(db, home_id, :heat, equipment_id, minute)
+  regains(db, home_id, :water, equipment_id, minute)
+    or regains(db, home_id, :heat, equipment_id, minute)
 }
 
 pub spec fn restored(db: State, home_ids: [Text], equipment_id: Text, minute: Int) -> [Text] {

@@ -65,5 +65,9 @@ pub fn regains(home: HomeSupply, service: Service, breakdown: Breakdown, now: Mi
 }
 
 spec fn with_repair(sources: [Source], breakdown: Breakdown) -> [Source] {
-  sources.map(it => if breakdown.still_idle.has(it.equipment_id) { it } else { Source { ..it, idle: [] } })
+  sources.map(it => if breakdown.still_idle.has(it.equipment_id) {
+    it
+  } else {
+    Source { ..it, idle: [] }
+  })
 }

@@ -4,7 +4,12 @@ import ./repairs { Breakdown, HomeSupply, Repair }
 import ./tower { Machine, Tower }
 
 // `supplies` has each of the tower's homes, with its sources now. The sets have equipment's ids.
-pub fn ranked(whole: Tower, supplies: [HomeSupply], down: Set<Text>, in_use: Set<Text>) -> List<Repair> {
+pub fn ranked(
+  whole: Tower,
+  supplies: [HomeSupply],
+  down: Set<Text>,
+  in_use: Set<Text>,
+) -> List<Repair> {
   spec db = whole.saved
   spec now = whole.calendar.now
   spec ids = supplies.map(it => it.home_id)
@@ -29,9 +34,7 @@ pub fn ranked(whole: Tower, supplies: [HomeSupply], down: Set<Text>, in_use: Set
     if in_use.has(machine.id) { breakdown_of(whole, machine, down) } else { none }
   })
 
-  prove every breakdown in breakdowns {
-    owed.awaits_repair(db, breakdown.equipment_id)
-  }
+  prove every breakdown in breakdowns { owed.awaits_repair(db, breakdown.equipment_id) }
 
   prove every breakdown in breakdowns { owed.is_ranked_truly(supplies, db, breakdown, now) } by {
     owed.restores_agree(supplies, db, breakdown, now)

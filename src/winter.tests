@@ -12,7 +12,8 @@ import ./effective { Effective }
 import ./failures { FailureId, Report, Times }
 import ./figures { Figures }
 import ./helpers {
-  change_homes, home_ids, repair_count, set_credit, set_time_zone, small_tower, tenant,
+  add_need, add_support, change_homes, change_need, home_ids, repair_count, set_credit,
+  set_time_zone, small_tower, tenant,
 }
 import ./homes
 import ./main { play }
@@ -20,7 +21,7 @@ import ./money { Money }
 import ./my_home
 import ./tenancies { Dates }
 import ./winter_model {
-  Count, Fault, Winter, date_of, day_of, last_hour, midnight, month_of, month_starts, wall,
+  Count, Fault, Winter, date_of, day_of, has_bit, last_hour, midnight, month_of, month_starts, wall,
 }
 
 const labels: [Str] = ["1A", "1B", "2A", "2B", "3A", "3B"]
@@ -139,9 +140,25 @@ fn Game.toggle_homes(edit self, which: Int) {
   ((effective, since), now) = (@draw_effective(), @model.now)
   var bits = @model.pieces[which].homes[now]
   for _ in 0..@dice.below(3) { bits ^= 1 << @dice.below(4) }
-  chosen = [0, 1, 2, 3, 4, 5].filter(it => ((bits >> it) & 1) == 1).map(it => labels[it])
+  chosen = [0, 1, 2, 3, 4, 5].filter(it => has_bit(bits, it)).map(it => labels[it])
   expect is_accepted(() => change_homes(@manager, @ids[which], chosen, effective))
     == @model.set_homes(which, since, bits)
+}
+
+// This adds a need, up to two for a piece, or changes up to two ticks of one.
+fn Game.toggle_need(edit self, which: Int) {
+  (effective, since) = @draw_effective()
+  count = @model.pieces[which].needs.size
+  position = @dice.below(min(count + 1, 2))
+  var bits = if position < count { @model.pieces[which].needs[position][@model.now] } else { 0 }
+  if @dice.below(4) == 0 { bits = 0 }
+  for _ in 0..@dice.below(3) { bits ^= 1 << @dice.below(4) }
+  chosen = [0, 1, 2, 3].filter(it => has_bit(bits, it)).map(it => @ids[it])
+  expect is_accepted(() => if position < count {
+    change_need(@manager, @ids[which], position, chosen, effective)
+  } else {
+    add_need(@manager, @ids[which], chosen, effective)
+  }) == @model.set_need(which, position, since, bits)
 }
 
 fn Game.close(edit self) {
@@ -200,16 +217,17 @@ fn Game.pass_time(edit self) {
 }
 
 fn Game.take_step(edit self) {
-  which = @dice.below(3)
-  match @dice.below(20) {
+  which = @dice.below(4)
+  match @dice.below(25) {
     0..=4 => @report(which)
     5 => @repair(which)
     6..=8 => @amend(which)
     9 => @set_rate()
-    10 | 11 => @toggle_homes(which)
+    10 | 11 => @toggle_homes(@dice.below(3))
     12 => @close()
     13 => @reopen()
     14 | 15 => @move()
+    16..=20 => @toggle_need(which)
     else => @pass_time()
   }
 }
@@ -298,7 +316,7 @@ fn new_game(seed: u64) -> Game {
   })
 
   Game {
-    ids: [scene.pump, scene.backup, scene.boiler],
+    ids: [scene.pump, scene.backup, scene.boiler, add_support(scene.manager, "Panel")],
     manager: scene.manager,
     residents,
     dice: random.new(seed),
@@ -309,7 +327,7 @@ test "the server agrees with a model of a whole winter" (seed: u64) with scenari
   set_time_limit(5m)
   play(() => {
     var game = new_game(seed)
-    for _ in 0..60 {
+    for _ in 0..75 {
       game.take_step()
       (who, number) = (game.dice.below(3), game.dice.below(7))
       game.check_month(number)

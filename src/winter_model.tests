@@ -54,12 +54,21 @@ fn Fault.overlaps(self, other: Fault) -> Bool {
     and other.start < (@end else last_hour + 1)
 }
 
-// `homes` has a bit for each home that it supplies, in each hour.
-pub data Piece { is_water: Bool, homes: List<Int>, faults: List<Fault> = [] }
+// `homes` has a bit for each home that it supplies, in each hour. Each need likewise has a bit for
+// each piece that meets it.
+pub data Piece {
+  is_water: Bool,
+  homes: List<Int>,
+  faults: List<Fault> = [],
+  needs: List<List<Int>> = [],
+}
 
-pub fn Piece.supplies(self, home: Int, hour: Int) -> Bool { ((@homes[hour] >> home) & 1) == 1 }
+pub fn has_bit(bits: Int, bit: Int) -> Bool { ((bits >> bit) & 1) == 1 }
 
-// It starts as helpers.small_tower does, at 09:00 UTC on March 1.
+pub fn Piece.supplies(self, home: Int, hour: Int) -> Bool { has_bit(@homes[hour], home) }
+
+// It starts as helpers.small_tower does, with a panel that nothing needs yet, at 09:00 UTC on
+// March 1.
 pub data Winter {
   now: Int = 121 * 24 + 5,
   closed_months: List<Int> = [],
@@ -68,6 +77,7 @@ pub data Winter {
     Piece { is_water: true, homes: List.filled(last_hour + 1, 0b111111) },
     Piece { is_water: true, homes: List.filled(last_hour + 1, 0b000011) },
     Piece { is_water: false, homes: List.filled(last_hour + 1, 0b111110) },
+    Piece { is_water: false, homes: List.filled(last_hour + 1, 0) },
   ],
 }
 
@@ -76,7 +86,20 @@ pub fn Winter.closed_until(self) -> Int {
 }
 
 fn Winter.runs(self, which: Int, hour: Int) -> Bool {
-  not @pieces[which].faults.any(it => it.has(hour))
+  piece = @pieces[which]
+  not piece.faults.any(it => it.has(hour)) and every need in piece.needs {
+    need[hour] == 0
+      or any other in 0..@pieces.size { has_bit(need[hour], other) and @runs(other, hour) }
+  }
+}
+
+// Whether a chain of at most `length` needs leads from one piece to the other.
+fn Winter.leads_to(self, from: Int, to: Int, hour: Int, length: Int) -> Bool {
+  length > 0 and any need in @pieces[from].needs {
+    any other in 0..@pieces.size {
+      has_bit(need[hour], other) and (other == to or @leads_to(other, to, hour, length - 1))
+    }
+  }
 }
 
 pub fn Winter.is_out(self, home: Int, is_water: Bool, hour: Int) -> Bool {
@@ -172,14 +195,39 @@ pub fn Winter.set_rate(edit self, since: Int, cents: Int) -> Bool {
   true
 }
 
-// This moves the homes whose ticks are changed, or all of them if none is.
+// This moves the bits whose ticks are changed, or all of them if none is.
+fn retick(edit by_hour: List<Int>, since: Int, now: Int, bits: Int) {
+  changed = by_hour[now] ^ bits
+  moved = if changed == 0 { 0b111111 } else { changed }
+  for hour in since..=last_hour { by_hour[hour] = (by_hour[hour] & ~moved) | (bits & moved) }
+}
+
+// A position past the last adds a need.
+pub fn Winter.set_need(edit self, which: Int, position: Int, since: Int, pieces: Int) -> Bool {
+  is_new = position == @pieces[which].needs.size
+  if not (@closed_until() <= since <= @now) or (is_new and pieces == 0) { return false }
+  if is_new { @pieces[which].needs.push(List.filled(last_hour + 1, 0)) }
+  was = copy self
+  retick(edit @pieces[which].needs[position], since, @now, pieces)
+
+  has_loop = any hour in 0..=@now { @leads_to(which, which, hour, @pieces.size) }
+  has_gap = any other in 0..@pieces.size {
+    any hour in was.idle_since(other)..=@now {
+      has_bit(was.pieces[which].needs[position][hour], other)
+        and @pieces[which].needs[position][hour] == 0
+    }
+  }
+
+  if not (has_loop or has_gap) { return true }
+  @pieces = was.pieces
+  if is_new { _ = @pieces[which].needs.pop() }
+  false
+}
+
 pub fn Winter.set_homes(edit self, which: Int, since: Int, homes: Int) -> Bool {
   if not (@closed_until() <= since <= @now) { return false }
   was = copy self
-  changed = @pieces[which].homes[@now] ^ homes
-  edit by_hour = @pieces[which].homes
-  moved = if changed == 0 { 0b111111 } else { changed }
-  for hour in since..=last_hour { by_hour[hour] = (by_hour[hour] & ~moved) | (homes & moved) }
+  retick(edit @pieces[which].homes, since, @now, homes)
   is_refused = @has_stranded_a_home(was, which)
   if is_refused { @pieces = was.pieces }
   not is_refused

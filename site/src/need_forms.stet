@@ -19,7 +19,9 @@ pub view Needs(id: Text, saved: List<Saved>, others: List<Listing>, has_failures
         <h2>"Needs"</h2>
         <p>"It's stopped unless all of its needs are met. Each is saved by itself."</p>
       </hgroup>
-      <button class="end" on.click={@is_adding = true}><Icon name={icons.plus}/>"Add a need"</button>
+      <button class="end" on.click={@is_adding = true}>
+        <Icon name={icons.plus}/>"Add a need"
+      </button>
     </header>
     if @shown.is_empty() { <p class="muted">"It doesn't need any other equipment."</p> }
     <ul class="list">

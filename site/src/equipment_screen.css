@@ -1,0 +1,1 @@
+.need + .need::before { content: "and "; color: var(--muted-foreground) }
