@@ -2,6 +2,7 @@
 """Runs the built server with 600 homes and 2,000 failures, and checks a month against plain sets.
 
 Then it grows the tower to 2,000 homes that share their equipment, and times each screen's query.
+Last, a new server does the same for a tower whose equipment has needs, with a chain of 500 pieces.
 """
 import datetime as dt
 import http.client
@@ -9,6 +10,7 @@ import json
 import os
 import random
 import subprocess
+import tempfile
 import time
 import uuid
 
@@ -46,6 +48,8 @@ def timed(route, **arguments):
 
 
 def sign_in():
+    global cookie
+    cookie = ""
     for _ in range(200):
         try:
             return call("account/sign_in", email="manager@example.com", password="a-password")
@@ -145,11 +149,80 @@ def check_shared_equipment():
     timed("equipment/update", id=added, change={"was": was, "now": was | {"homes": []}}, effective="now")
 
 
-settings = {"ADMIN_EMAIL": "manager@example.com", "ADMIN_PASSWORD": "a-password"}
-server = subprocess.Popen([os.environ["PROGRAM"]], env=os.environ | settings, stderr=subprocess.DEVNULL)
-try:
-    check()
-    check_shared_equipment()
-finally:
-    server.terminate()
-    server.wait()
+def add_piece(name, service=None, homes=()):
+    details = {"name": name, "homes": list(homes)}
+    return call("equipment/add", details=details, service=service, effective="always")
+
+
+def add_need(piece, pieces):
+    call("needs/add", id=piece, details={"pieces": pieces}, effective="always")
+
+
+def check_needs():
+    sign_in()
+    call("building/set_rate", seen=[], rate="6.00", effective="always")
+    call("apartments/add_floors", first=1, last=200, doors="A B C D E F G H J K")
+    homes = [home["id"] for home in call("apartments/list")]
+    last_month = NOW.replace(day=1) - dt.timedelta(days=1)
+
+    # Power comes up the chain, whose order is unlike that of its ids and names.
+    draws, chain = random.Random(2), [add_piece(f"Link {number}") for number in range(500)]
+    draws.shuffle(chain)
+    for lower, upper in zip(chain, chain[1:]):
+        add_need(upper, [lower])
+    no_power = log_failures(chain[0], draws)
+
+    # Each zone's pumps need one of those below, and its boilers need the power.
+    expected, no_water, pumps_below = [], set(), []
+    for zone in range(5):
+        ids = homes[zone * 400 : (zone + 1) * 400]
+        pumps = [add_piece(f"Pump {zone}{side}", "water", ids) for side in "AB"]
+        boilers = [add_piece(f"Boiler {zone}{side}", "heat", ids) for side in "AB"]
+        for pump, boiler in zip(pumps, boilers):
+            add_need(boiler, [chain[-1]])
+            if pumps_below:
+                add_need(pump, pumps_below)
+        no_water |= log_failures(pumps[0], draws) & log_failures(pumps[1], draws)
+        lost = no_water | no_power | (log_failures(boilers[0], draws) & log_failures(boilers[1], draws))
+        expected += [sum((at.year, at.month) == (last_month.year, last_month.month) for at in lost)] * 400
+        pumps_below = pumps
+
+    rows = timed("credits/for_month", month=f"{last_month:%Y-%m}")["rows"]
+    assert [row["figures"]["lost"] for row in rows] == expected
+
+    # Everything that was given failures is still down.
+    timed("failures/repair", id={"equipment_id": boilers[0], "position": 100}, note="")
+    jobs = timed("board/current")["jobs"]
+    assert [len(job["restores"]) for job in jobs[:4]] == [400, 400, 400, 0]
+    power = next(job["outlook"] for job in jobs if job["piece"]["id"] == chain[0])
+    assert (len(power["starts"]), len(power["in_the_way"]), power["blocked"]) == (500, 8, 1600)
+    assert sum(piece["is_stopped"] for piece in timed("equipment/list")) == 500
+    manager_id = call("people/list")[0]["id"]
+    call("tenancies/move_in", tenant_id=manager_id, apartment_id=homes[-1], first_day="1990-01-01")
+    timed("my_home/current")
+    timed("logbook/story", equipment_id=chain[0], position=0)
+
+    try:
+        add_need(chain[0], [boilers[0]])
+        raise SystemExit("a loop was accepted")
+    except AssertionError as refusal:
+        assert str(refusal).count("which needs") == 500, refusal
+
+    change = {"was": {"pieces": [chain[249]]}, "now": {"pieces": [chain[0]]}}
+    timed("needs/update", id=chain[250], position=0, change=change, effective="always")
+
+
+def run(folder, *checks):
+    settings = {"ADMIN_EMAIL": "manager@example.com", "ADMIN_PASSWORD": "a-password", "DATA": folder}
+    server = subprocess.Popen([os.environ["PROGRAM"]], env=os.environ | settings, stderr=subprocess.DEVNULL)
+    try:
+        for each in checks:
+            each()
+    finally:
+        server.terminate()
+        server.wait()
+
+
+with tempfile.TemporaryDirectory() as scratch:
+    run(f"{scratch}/plain", check, check_shared_equipment)
+    run(f"{scratch}/needs", check_needs)
