@@ -145,12 +145,13 @@ fn Game.toggle_homes(edit self, which: Int) {
     == @model.set_homes(which, since, bits)
 }
 
-// This adds a need, up to two for a piece, or changes up to two ticks of one.
-fn Game.toggle_need(edit self, which: Int) {
-  (effective, since) = @draw_effective()
+// This changes up to two ticks of a need, or clears them all. If there's no such need, it adds one.
+fn Game.toggle_need(edit self, which: Int, wanted: Int) {
+  (effective, hour) = @draw_effective()
+  since = if effective is :always and hour == 0 { -1 } else { hour }
   count = @model.pieces[which].needs.size
-  position = @dice.below(min(count + 1, 2))
-  var bits = if position < count { @model.pieces[which].needs[position][@model.now] } else { 0 }
+  position = min(wanted, count)
+  var bits = if position < count { @model.pieces[which].needs[position][@model.now + 1] } else { 0 }
   if @dice.below(4) == 0 { bits = 0 }
   for _ in 0..@dice.below(3) { bits ^= 1 << @dice.below(4) }
   chosen = [0, 1, 2, 3].filter(it => has_bit(bits, it)).map(it => @ids[it])
@@ -218,7 +219,7 @@ fn Game.pass_time(edit self) {
 
 fn Game.take_step(edit self) {
   which = @dice.below(4)
-  match @dice.below(25) {
+  match @dice.below(24) {
     0..=4 => @report(which)
     5 => @repair(which)
     6..=8 => @amend(which)
@@ -227,7 +228,11 @@ fn Game.take_step(edit self) {
     12 => @close()
     13 => @reopen()
     14 | 15 => @move()
-    16..=20 => @toggle_need(which)
+    16..=19 => {
+      // Several saves in a row are what it takes to replace a piece.
+      position = @dice.below(2)
+      for _ in 0..4 { @toggle_need(which, position) }
+    }
     else => @pass_time()
   }
 }

@@ -55,7 +55,8 @@ fn Fault.overlaps(self, other: Fault) -> Bool {
 }
 
 // `homes` has a bit for each home that it supplies, in each hour. Each need likewise has a bit for
-// each piece that meets it.
+// each piece that meets it, but is one longer. It begins with hour -1, which stands for all the
+// time before hour 0, since a loop there is refused too.
 pub data Piece {
   is_water: Bool,
   homes: List<Int>,
@@ -88,8 +89,8 @@ pub fn Winter.closed_until(self) -> Int {
 fn Winter.runs(self, which: Int, hour: Int) -> Bool {
   piece = @pieces[which]
   not piece.faults.any(it => it.has(hour)) and every need in piece.needs {
-    need[hour] == 0
-      or any other in 0..@pieces.size { has_bit(need[hour], other) and @runs(other, hour) }
+    need[hour + 1] == 0
+      or any other in 0..@pieces.size { has_bit(need[hour + 1], other) and @runs(other, hour) }
   }
 }
 
@@ -97,7 +98,7 @@ fn Winter.runs(self, which: Int, hour: Int) -> Bool {
 fn Winter.leads_to(self, from: Int, to: Int, hour: Int, length: Int) -> Bool {
   length > 0 and any need in @pieces[from].needs {
     any other in 0..@pieces.size {
-      has_bit(need[hour], other) and (other == to or @leads_to(other, to, hour, length - 1))
+      has_bit(need[hour + 1], other) and (other == to or @leads_to(other, to, hour, length - 1))
     }
   }
 }
@@ -199,22 +200,22 @@ pub fn Winter.set_rate(edit self, since: Int, cents: Int) -> Bool {
 fn retick(edit by_hour: List<Int>, since: Int, now: Int, bits: Int) {
   changed = by_hour[now] ^ bits
   moved = if changed == 0 { 0b111111 } else { changed }
-  for hour in since..=last_hour { by_hour[hour] = (by_hour[hour] & ~moved) | (bits & moved) }
+  for hour in since..by_hour.size { by_hour[hour] = (by_hour[hour] & ~moved) | (bits & moved) }
 }
 
 // A position past the last adds a need.
 pub fn Winter.set_need(edit self, which: Int, position: Int, since: Int, pieces: Int) -> Bool {
   is_new = position == @pieces[which].needs.size
-  if not (@closed_until() <= since <= @now) or (is_new and pieces == 0) { return false }
-  if is_new { @pieces[which].needs.push(List.filled(last_hour + 1, 0)) }
+  if not (@closed_until() <= max(since, 0) <= @now) or (is_new and pieces == 0) { return false }
+  if is_new { @pieces[which].needs.push(List.filled(last_hour + 2, 0)) }
   was = copy self
-  retick(edit @pieces[which].needs[position], since, @now, pieces)
+  retick(edit @pieces[which].needs[position], since + 1, @now + 1, pieces)
 
-  has_loop = any hour in 0..=@now { @leads_to(which, which, hour, @pieces.size) }
+  has_loop = any hour in -1..=@now { @leads_to(which, which, hour, @pieces.size) }
   has_gap = any other in 0..@pieces.size {
     any hour in was.idle_since(other)..=@now {
-      has_bit(was.pieces[which].needs[position][hour], other)
-        and @pieces[which].needs[position][hour] == 0
+      has_bit(was.pieces[which].needs[position][hour + 1], other)
+        and @pieces[which].needs[position][hour + 1] == 0
     }
   }
 
