@@ -8,7 +8,7 @@ import ./outlook { Outlook }
 import ./owed
 import ./repairs { Breakdown, HomeSupply, Repair }
 import ./roles { Role }
-import ./span { Minute }
+import ./span { Minute, Span }
 import ./state { State }
 import ./supply { Service, Source, Status }
 import ./tower { Home, Machine, Tower }
@@ -122,10 +122,13 @@ fn light_of(home: Home, sources: [Source], shaky: Set<Text>, whole: Tower) -> Li
   spec db = whole.saved
   spec now = whole.calendar.now
   proved require owed.are_sources_at(sources, db, home.id, now)
+  proved require every id: Text { shaky.has(id) == owed.is_shaky(db, id, now) }
   claim result.id == home.id
   claim result.water == owed.board_status(db, home.id, :water, now)
   claim result.heat == owed.board_status(db, home.id, :heat, now)
 
+  proof owed.sources_agree(sources, db, home.id, Span { start: now, end: now + 1 }, :water, now)
+  proof owed.sources_agree(sources, db, home.id, Span { start: now, end: now + 1 }, :heat, now)
   Light {
     id: home.id,
     label: home.label,

@@ -69,7 +69,9 @@ export mutation set_rate(
     rate_changes(db, tx.now),
     message: "The hourly credit has just been changed. Look at it, and try again.",
   )
+  spec before = db
   db.rates.set(effective.first_minute(db, tx.now), rate.units)
+  proof owed.follows_from_pieces(before, db, forever)
 }
 
 fn details_of(db: State) -> Details {

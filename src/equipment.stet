@@ -105,7 +105,12 @@ export mutation add(
   }
 
   Details { name, place, is_backup, .. } = details
+  spec before = db
   db.equipment.insert(id, Equipment { name, place, service, is_backup, homes })
+  proof if effective.first_minute(before, tx.now) returns since {
+    owed.follows_from_pieces(before, db, since)
+  }
+
   id
 }
 

@@ -6,6 +6,7 @@ import ./calendar
 import ./effective { Effective }
 import ./network { Network }
 import ./owed
+import ./span { Minute }
 import ./state { Need, State }
 import ./stranding
 import ./ticks
@@ -45,10 +46,10 @@ export mutation add(
     fail calls.invalid("Choose the equipment that meets this need.")
   }
 
-  need.set(effective.first_minute(db, tx.now), Set.of(details.pieces))
+  since = effective.first_minute(db, tx.now)
+  need.set(since, Set.of(details.pieces))
   needs.push(need)
-  db.needs.put(id, needs)
-  check_no_loop(db, id, tx.now)
+  save(edit db, id, needs, since, tx.now)
 }
 
 // A need is never deleted, since past credits rest on it. It's removed by giving it no pieces.
@@ -76,8 +77,7 @@ export mutation update(
   (was, chosen) = (Set.of(old_details.pieces), Set.of(details.pieces))
   ticks.save(edit needs[position], since, effective is not :now, was, chosen)
   stranding.check_need(Tower(db, tx.now), saved, needs[position])
-  db.needs.put(id, needs)
-  check_no_loop(db, id, tx.now)
+  save(edit db, id, needs, since, tx.now)
   details_of(needs[position], tx.now)
 }
 
@@ -94,6 +94,20 @@ fn check_details(db: State, details: Details) {
   if not details.pieces.all(id => db.equipment.has(id)) {
     fail calls.invalid("Some of that equipment isn't listed. Reload, and try again.")
   }
+}
+
+// The needs differ from those that are saved only from `since` on.
+fn save(edit db: State, id: Text, needs: List<Need>, since: Minute, now: Moment) {
+  proved require every minute in 0..since {
+    owed.are_same_needs(owed.needs_of(db, id), needs, minute)
+  }
+
+  claim owed.is_same_until(old db, db, since)
+
+  spec before = db
+  db.needs.put(id, needs)
+  proof owed.follows_from_pieces(before, db, since)
+  check_no_loop(db, id, now)
 }
 
 // rules.stet refuses a loop too, but can't name its pieces.

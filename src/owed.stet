@@ -8,8 +8,9 @@ import ./clock { Condition, HomeClock, Outage, Reading }
 import ./failure_log { FailureLog }
 import ./repairs { Breakdown, HomeSupply }
 import ./span { Minute, Span, forever }
-import ./state { Equipment, State, Tenancy }
+import ./state { Equipment, Need, State, Tenancy }
 import ./supply { Service, Source, Status }
+import ./ticks
 
 pub spec fn supplies(
   db: State,
@@ -34,26 +35,41 @@ pub spec fn supplies_any_home(db: State, equipment_id: Text, minute: Int) -> Boo
   }
 }
 
+pub spec fn needs_of(db: State, equipment_id: Text) -> [Need] { db.needs.row(equipment_id) else [] }
+
 // Whether `needed_id` is in one of this piece's needs.
 pub spec fn needs(db: State, equipment_id: Text, needed_id: Text, minute: Int) -> Bool {
-  any need in (db.needs.row(equipment_id) else []) {
-    need.at(minute) is some(pieces) and pieces.has(needed_id)
-  }
+  any need in needs_of(db, equipment_id) { ticks.has(need, needed_id, minute) }
 }
 
 // Whether it needs `needed_id` directly or through others, even if only as an alternative. The
 // pieces that do are the fewest that leave out no piece that needs it or one of them.
 pub spec fn depends_on(db: State, equipment_id: Text, needed_id: Text, minute: Int) -> Bool {
-  every users: Set<Text> {
+  opaque
+  every users: SpecSet<Text> {
     if leaves_out_no_user(db, users, needed_id, minute) { users.has(equipment_id) }
   }
 }
 
-pub spec fn leaves_out_no_user(db: State, users: Set<Text>, needed_id: Text, minute: Int) -> Bool {
+pub spec fn leaves_out_no_user(
+  db: State,
+  users: SpecSet<Text>,
+  needed_id: Text,
+  minute: Int,
+) -> Bool {
   every id: Text {
     every piece: Text {
       if needs(db, id, piece, minute) and (piece == needed_id or users.has(piece)) { users.has(id) }
     }
+  }
+}
+
+// A piece is retired only when it has no homes, and no piece in use needs it.
+pub spec fn is_in_use(db: State, equipment_id: Text, minute: Int) -> Bool {
+  opaque
+  any id: Text {
+    supplies_any_home(db, id, minute)
+      and (id == equipment_id or depends_on(db, id, equipment_id, minute))
   }
 }
 
@@ -95,19 +111,35 @@ pub spec fn stays_idle(db: State, equipment_id: Text, minute: Int, repaired: Tex
 // Whether it would have a need that isn't met, if `repaired` weren't down. The pieces that do are
 // the fewest that leave out no piece whose need has nothing running.
 pub spec fn has_unmet_need(db: State, equipment_id: Text, minute: Int, repaired: Text?) -> Bool {
-  every unmet: Set<Text> {
+  opaque
+  every unmet: SpecSet<Text> {
     if leaves_out_no_unmet(db, unmet, minute, repaired) { unmet.has(equipment_id) }
   }
 }
 
-pub spec fn leaves_out_no_unmet(db: State, unmet: Set<Text>, minute: Int, repaired: Text?) -> Bool {
+pub spec fn leaves_out_no_unmet(
+  db: State,
+  unmet: SpecSet<Text>,
+  minute: Int,
+  repaired: Text?,
+) -> Bool {
   every id: Text {
-    every need in (db.needs.row(id) else []) {
-      if need.at(minute) is some(pieces) and not pieces.is_empty() and every piece in pieces {
-        (is_down(db, piece, minute) and piece != repaired) or unmet.has(piece)
-      } {
-        unmet.has(id)
-      }
+    if (any need in needs_of(db, id) { has_nothing_running(db, need, unmet, minute, repaired) }) {
+      unmet.has(id)
+    }
+  }
+}
+
+pub spec fn has_nothing_running(
+  db: State,
+  need: Need,
+  unmet: SpecSet<Text>,
+  minute: Int,
+  repaired: Text?,
+) -> Bool {
+  (any piece: Text { ticks.has(need, piece, minute) }) and every piece: Text {
+    if ticks.has(need, piece, minute) {
+      (is_down(db, piece, minute) and piece != repaired) or unmet.has(piece)
     }
   }
 }
@@ -224,8 +256,9 @@ pub spec fn regains(
 }
 
 pub spec fn is_restored(db: State, home_id: Str, equipment_id: Text, minute: Int) -> Bool {
-  regains(db, home_id, :water, equipment_id, minute)
-    or regains(db, home_id, :heat, equipment_id, minute)
+  db.equipment.row(equipment_id) is not none
+    and (regains(db, home_id, :water, equipment_id, minute)
+      or regains(db, home_id, :heat, equipment_id, minute))
 }
 
 pub spec fn restored(db: State, home_ids: [Text], equipment_id: Text, minute: Int) -> [Text] {

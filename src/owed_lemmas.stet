@@ -88,6 +88,7 @@ pub spec fn is_ranked_truly(
 
 pub proof fn restores_agree(homes: [HomeSupply], db: State, breakdown: Breakdown, now: Minute) {
   require every home in homes { are_sources_at(home.sources, db, home.home_id, now) }
+  require db.equipment.row(breakdown.equipment_id) is not none
   require every id: Text {
     breakdown.still_idle.has(id) == stays_idle(db, id, now, breakdown.equipment_id)
   }
@@ -104,22 +105,125 @@ pub proof fn restores_agree(homes: [HomeSupply], db: State, breakdown: Breakdown
   }
 }
 
+// ## Needs
+
+// Whether `down` says just which are down, apart from `repaired`, of the pieces that are in a need.
+pub spec fn are_down(db: State, down: Set<Text>, minute: Int, repaired: Text?) -> Bool {
+  every id: Text {
+    every piece: Text {
+      if needs(db, id, piece, minute) {
+        down.has(piece) == (is_down(db, piece, minute) and piece != repaired)
+      }
+    }
+  }
+}
+
+pub spec fn is_shaky(db: State, id: Text, minute: Int) -> Bool {
+  is_down(db, id, minute) or any other: Text {
+    is_down(db, other, minute) and depends_on(db, id, other, minute)
+  }
+}
+
+pub spec fn has_same_needs(db: State, a: Int, b: Int) -> Bool {
+  every id: Text {
+    every need in needs_of(db, id) { identical(need.at(a), need.at(b)) }
+  }
+}
+
+pub proof fn is_steady(db: State, down: Set<Text>, a: Minute, b: Minute) {
+  require has_same_needs(db, a, b) and are_down(db, down, a, none) and are_down(db, down, b, none)
+  claim every id: Text {
+    has_unmet_need(db, id, a, none) == has_unmet_need(db, id, b, none)
+  }
+
+  prove every unmet: SpecSet<Text> {
+    leaves_out_no_unmet(db, unmet, a, none) == leaves_out_no_unmet(db, unmet, b, none)
+  }
+}
+
+// Repairing a piece starts nothing that doesn't depend on it.
+pub proof fn only_starts_dependents(db: State, id: Text, repaired: Text, minute: Minute) {
+  require id != repaired and not depends_on(db, id, repaired, minute)
+  claim if is_idle(db, id, minute) { stays_idle(db, id, minute, repaired) }
+
+  prove every users: SpecSet<Text> {
+    every unmet: SpecSet<Text> {
+      if leaves_out_no_user(db, users, repaired, minute)
+          and leaves_out_no_unmet(db, unmet, minute, repaired)
+          and has_unmet_need(db, id, minute, none) {
+        users.has(id) or unmet.has(id)
+      }
+    }
+  } by {
+    either = users.union(unmet)
+    prove every each: Text { either.has(each) == (users.has(each) or unmet.has(each)) }
+    prove every each: Text {
+      every need in needs_of(db, each) {
+        if has_nothing_running(db, need, either, minute, none) and not users.has(each) {
+          has_nothing_running(db, need, unmet, minute, repaired)
+        }
+      }
+    }
+
+    prove leaves_out_no_unmet(db, either, minute, none)
+  }
+}
+
+pub proof fn restores_only_in_use(db: State, home_id: Text, repaired: Text, minute: Minute) {
+  require db.apartments.row(home_id) is not none
+  claim if is_restored(db, home_id, repaired, minute) { is_in_use(db, repaired, minute) }
+
+  prove every id: Text {
+    if id != repaired and not depends_on(db, id, repaired, minute) and is_idle(db, id, minute) {
+      stays_idle(db, id, minute, repaired)
+    }
+  } by {
+    only_starts_dependents(db, id, repaired, minute)
+  }
+}
+
 // ## Comparing two states
 
 pub spec fn is_same_piece(before: State, after: State, id: Text, minute: Int) -> Bool {
-  is_down(after, id, minute) == is_down(before, id, minute) and every home_id: Text {
-    every service: Service {
-      supplies(after, id, home_id, service, minute)
-        == supplies(before, id, home_id, service, minute)
+  is_down(after, id, minute) == is_down(before, id, minute)
+    and are_same_needs(needs_of(before, id), needs_of(after, id), minute)
+    and every home_id: Text {
+      every service: Service {
+        supplies(after, id, home_id, service, minute)
+          == supplies(before, id, home_id, service, minute)
+      }
     }
+}
+
+// A need that's in only one of the two has no pieces in this minute.
+pub spec fn are_same_needs(a: [Need], b: [Need], minute: Int) -> Bool {
+  every i in 0..max(a.size, b.size) {
+    every piece: Text {
+      (i < a.size and ticks.has(a[i], piece, minute))
+        == (i < b.size and ticks.has(b[i], piece, minute))
+    }
+  }
+}
+
+proof fn unmet_follows(before: State, after: State, minute: Minute) {
+  require every id: Text {
+    is_down(after, id, minute) == is_down(before, id, minute)
+      and are_same_needs(needs_of(before, id), needs_of(after, id), minute)
+  }
+
+  claim every id: Text {
+    has_unmet_need(after, id, minute, none) == has_unmet_need(before, id, minute, none)
+  }
+
+  prove every unmet: SpecSet<Text> {
+    leaves_out_no_unmet(before, unmet, minute, none)
+      == leaves_out_no_unmet(after, unmet, minute, none)
   }
 }
 
 pub proof fn follows_from_pieces(before: State, after: State, end: Minute) {
   require every id: Text {
-    if before.equipment.row(id) is not none or after.equipment.row(id) is not none {
-      every minute in 0..end { is_same_piece(before, after, id, minute) }
-    }
+    every minute in 0..end { is_same_piece(before, after, id, minute) }
   }
 
   claim every home_id: Text {
@@ -129,11 +233,18 @@ pub proof fn follows_from_pieces(before: State, after: State, end: Minute) {
       }
     }
   }
+
+  prove every minute in 0..end {
+    every id: Text { is_idle(after, id, minute) == is_idle(before, id, minute) }
+  } by {
+    unmet_follows(before, after, minute)
+  }
 }
 
 // If only one piece's homes differ, a minute is the same for each home whose supply from it is.
 pub proof fn follows_for_each_home(before: State, after: State, id: Text) {
-  require identical(after.logs, before.logs) and after.rates == before.rates
+  require identical(after.logs, before.logs) and identical(after.needs, before.needs)
+  require after.rates == before.rates
   require every other: Text {
     other == id or identical(after.equipment.row(other), before.equipment.row(other))
   }
@@ -147,6 +258,14 @@ pub proof fn follows_for_each_home(before: State, after: State, id: Text) {
         condition(after, home_id, minute) == condition(before, home_id, minute)
       }
     }
+  }
+
+  prove every minute in 0..forever {
+    every each: Text {
+      is_idle(after, each, minute) == is_idle(before, each, minute)
+    }
+  } by {
+    unmet_follows(before, after, minute)
   }
 }
 

@@ -237,9 +237,24 @@ fn keeps_piece(before: State, after: State, id: Text, closed: Span) -> Bool {
 }
 
 fn keeps_needs(a: [Need], b: [Need], closed: Span) -> Bool {
-  every i in 0..max(a.size, b.size) {
-    (a.get(i)?.before(closed.end) else []) == (b.get(i)?.before(closed.end) else [])
+  claim if result {
+    every minute in 0..closed.end { owed.are_same_needs(a, b, minute) }
   }
+
+  every i in 0..max(a.size, b.size) { keeps_need(copy a.get(i), copy b.get(i), closed) }
+}
+
+fn keeps_need(a: Need?, b: Need?, closed: Span) -> Bool {
+  claim if result {
+    every minute in 0..closed.end {
+      every piece: Text {
+        (a is some(was) and ticks.has(was, piece, minute))
+          == (b is some(need) and ticks.has(need, piece, minute))
+      }
+    }
+  }
+
+  (a?.before(closed.end) else []) == (b?.before(closed.end) else [])
 }
 
 fn keeps_failures(a: FailureLog?, b: FailureLog?, closed: Span) -> Bool {

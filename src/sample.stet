@@ -70,7 +70,7 @@ export mutation load(_: Staff, edit db: State, edit tx: Tx) {
   var from_the_street = Need {}
   from_the_street.set(0, Set.of([ids[Int(Piece.street_pump)], ids[Int(Piece.street_standby)]]))
   for piece in [Piece.booster, :booster_standby] {
-    db.needs.put(ids[Int(piece)], [from_the_street])
+    db.needs.insert(ids[Int(piece)], [from_the_street])
   }
 }
 

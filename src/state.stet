@@ -18,6 +18,7 @@ import ./owed
 import ./roles { Role }
 import ./span { Minute, Span }
 import ./supply { Service }
+import ./ticks
 import ./timeline { Change, Timeline }
 import ./tower { Tower }
 
@@ -119,6 +120,8 @@ pub fn State.log_of(self, equipment_id: Str) -> FailureLog {
 
 // The ids of the equipment that's down.
 pub fn State.down_at(self, minute: Minute) -> Set<Text> {
+  claim every id: Text { result.has(id) == owed.is_down(self, id, minute) }
+
   Set.of(@logs.all().keys().filter(id => @log_of(id).is_down(minute)))
 }
 

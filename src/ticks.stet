@@ -33,6 +33,9 @@ pub fn save(
   was: Set<Text>,
   chosen: Set<Text>,
 ) {
+  claim list.extends(old list)
+  claim every minute in 0..since { identical(list.at(minute), (old list).at(minute)) }
+
   if not chosen.same_as(was) {
     move(edit list, since, was, chosen)
   } else if is_dated_back {

@@ -28,6 +28,7 @@ pub type Tower {
   rates: Timeline<CentsPerHour>,
   pub readonly saved: ProofOnly<State>,  // What it was gathered from, for the claims.
 }
+  claim identical(@network.saved, @saved)
   claim @rates == @saved.rates and @closed_until == @saved.closed_until()
   claim every id: Text {
     (@saved.apartments.row(id) is not none) == any home in @homes { home.id == id }
@@ -42,6 +43,9 @@ pub type Tower {
 spec fn Machine.is_as_saved(self, db: State) -> Bool {
   identical(db.equipment.row(@id), some(@equipment))
     and identical(@log, db.logs.row(@id) else FailureLog {})
+    and every minute in 0..forever {
+      spans.has(@unmet, minute) == owed.has_unmet_need(db, @id, minute, none)
+    }
 }
 
 pub fn Tower.new(db: State, now: Moment) -> Tower {
@@ -242,22 +246,55 @@ pub fn Tower.standing(self, month: YearMonth) -> Standing {
 pub fn Tower.homes_on(self, machine: Machine) -> List<Home> {
   claim result.is_empty() == every home in @homes { not machine.supplies(home.id, @calendar.now) }
 
+  if machine.equipment.service is none { return [] }
   ids = machine.equipment.homes.at(@calendar.now) else return []
   @homes.filter(home => ids.has(home.id))
 }
 
 // The ids of the pieces that supply a home now, and of all that those need. The rest are retired.
 pub fn Tower.in_use(self) -> Set<Text> {
-  ids = Set.of(@machines.map(it => it.id))
-  suppliers = Set.of(@machines.filter_map(it => if @homes_on(it).is_empty() {
-    none
-  } else {
-    some(copy it.id)
-  }))
+  claim every machine in @machines {
+    result.has(machine.id) == owed.is_in_use(@saved, machine.id, @calendar.now)
+  }
 
-  ids.filter(id => {
-    suppliers.has(id) or @network.dependents(Set.of([id]), @calendar.now).has_any(suppliers)
-  })
+  suppliers = @ids_with_homes()
+  var found = Set<Text>()
+  for done, machine in @machines {
+    invariant every id: Text {
+      if found.has(id) { owed.is_in_use(@saved, id, @calendar.now) }
+    }
+
+    invariant every earlier in @machines[..done] {
+      if owed.is_in_use(@saved, earlier.id, @calendar.now) { found.has(earlier.id) }
+    }
+
+    if @is_in_use(machine.id, suppliers) { found.add(machine.id) }
+  }
+
+  found
+}
+
+fn Tower.ids_with_homes(self) -> Set<Text> {
+  claim every id: Text {
+    result.has(id) == owed.supplies_any_home(@saved, id, @calendar.now)
+  }
+
+  prove every machine in @machines {
+    owed.supplies_any_home(@saved, machine.id, @calendar.now)
+      == any home in @homes { machine.supplies(home.id, @calendar.now) }
+  }
+
+  Set.of(@machines.filter_map(it => if @homes_on(it).is_empty() { none } else { some(copy it.id) }))
+}
+
+fn Tower.is_in_use(self, id: Text, suppliers: Set<Text>) -> Bool {
+  proved require every each: Text {
+    suppliers.has(each) == owed.supplies_any_home(@saved, each, @calendar.now)
+  }
+
+  claim result == owed.is_in_use(@saved, id, @calendar.now)
+
+  suppliers.has(id) or @network.dependents(Set.of([id]), @calendar.now).any(it => suppliers.has(it))
 }
 
 // The time before it first supplied any home or was in any need, which may be all time.
@@ -270,7 +307,12 @@ pub fn Tower.before_listing(self, machine: Machine) -> Span {
   (supplied, first_needed) = (machine.equipment.homes, @network.first_needed(machine.id))
   var end: Minute = 0
   while end < first_needed {
-    if supplied.at(end) is some(ids) and @homes.any(home => ids.has(home.id)) { break }
+    if machine.equipment.service is not none
+        and supplied.at(end) is some(ids)
+        and @homes.any(home => ids.has(home.id)) {
+      break
+    }
+
     end = supplied.next_change(end, first_needed)
   }
 

@@ -17,6 +17,11 @@ pub fn ranked(
     home.home_id == whole.homes[i].id and owed.are_sources_at(home.sources, db, home.home_id, now)
   }
 
+  proved require every id: Text { down.has(id) == owed.is_down(db, id, now) }
+  proved require every machine in whole.machines {
+    in_use.has(machine.id) == owed.is_in_use(db, machine.id, now)
+  }
+
   // Each is of equipment that's down, and names just the homes that it would restore.
   claim every repair in result {
     owed.awaits_repair(db, repair.breakdown.equipment_id)
@@ -30,12 +35,7 @@ pub fn ranked(
     }
   }
 
-  breakdowns = whole.machines.filter_map(machine => {
-    if in_use.has(machine.id) { breakdown_of(whole, machine, down) } else { none }
-  })
-
-  prove every breakdown in breakdowns { owed.awaits_repair(db, breakdown.equipment_id) }
-
+  breakdowns = breakdowns_of(whole, down, in_use)
   prove every breakdown in breakdowns { owed.is_ranked_truly(supplies, db, breakdown, now) } by {
     owed.restores_agree(supplies, db, breakdown, now)
   }
@@ -46,12 +46,48 @@ pub fn ranked(
         any breakdown in breakdowns { breakdown.equipment_id == id }
       }
     }
+  } by {
+    owed.restores_only_in_use(db, home.home_id, id, now)
+    prove owed.is_in_use(db, id, now)
+    prove in_use.has(id)
   }
 
   repairs.rank(breakdowns, supplies, whole.calendar.now)
 }
 
+fn breakdowns_of(whole: Tower, down: Set<Text>, in_use: Set<Text>) -> List<Breakdown> {
+  spec db = whole.saved
+  spec now = whole.calendar.now
+  proved require every id: Text { down.has(id) == owed.is_down(db, id, now) }
+  claim every found in result {
+    owed.awaits_repair(db, found.equipment_id)
+      and db.equipment.row(found.equipment_id) is not none
+      and every id: Text {
+        found.still_idle.has(id) == owed.stays_idle(db, id, now, found.equipment_id)
+      }
+  }
+
+  claim every machine in whole.machines {
+    if in_use.has(machine.id) and owed.awaits_repair(db, machine.id) {
+      any found in result { found.equipment_id == machine.id }
+    }
+  }
+
+  whole.machines.filter_map(machine => {
+    if in_use.has(machine.id) { breakdown_of(whole, machine, down) } else { none }
+  })
+}
+
 fn breakdown_of(whole: Tower, machine: Machine, down: Set<Text>) -> Breakdown? {
+  spec db = whole.saved
+  spec now = whole.calendar.now
+  proved require every id: Text { down.has(id) == owed.is_down(db, id, now) }
+  claim if result is some(found) {
+    every id: Text {
+      found.still_idle.has(id) == owed.stays_idle(db, id, now, machine.id)
+    }
+  }
+
   claim (result is none) == not machine.log.failures.any(it => it.is_open())
   claim if result is some(found) {
     found.equipment_id == machine.id
@@ -60,6 +96,7 @@ fn breakdown_of(whole: Tower, machine: Machine, down: Set<Text>) -> Breakdown? {
 
   since = machine.log.failures[try machine.log.open_position()].start
   others = down.filter(id => id != machine.id)
+  prove owed.are_down(db, others, now, machine.id)
   still_idle = whole.network.unmet(others, whole.calendar.now).union(others)
   Breakdown { equipment_id: machine.id, since, still_idle }
 }
