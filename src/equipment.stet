@@ -146,6 +146,17 @@ export mutation update(
     }
   }
 
+  // A home isn't left with nothing, for a minute since this piece last ran.
+  claim if succeeds and db.equipment.row(id) is some(piece) {
+    every home_id: Text {
+      every service: Service {
+        every minute in 0..forever {
+          not stranding.is_stranded(old db, id, piece.homes, home_id, service, minute)
+        }
+      }
+    }
+  }
+
   var saved = find(db, id)
   old_details = details_of(db, saved, tx.now)
   details = change.over(old_details)

@@ -6,7 +6,7 @@ import ./calendar
 import ./effective { Effective }
 import ./network { Network }
 import ./owed
-import ./span { Minute }
+import ./span { Minute, forever }
 import ./state { Need, State }
 import ./stranding
 import ./ticks
@@ -40,6 +40,8 @@ export mutation add(
     owed.is_same_until(old db, db, since)
   }
 
+  claim if succeeds and owed.has_no_loop(old db) { owed.has_no_loop(db) }
+
   var needs = find(db, id), need = Need {}
   check_details(db, details)
   if details.pieces.is_empty() {
@@ -65,6 +67,26 @@ export mutation update(
   // Nothing changes from before it takes effect.
   claim if succeeds and effective.first_minute(old db, old tx.now) returns since {
     owed.is_same_until(old db, db, since)
+  }
+
+  claim if succeeds and owed.has_no_loop(old db) { owed.has_no_loop(db) }
+
+  // Every other need keeps its history.
+  claim if succeeds {
+    every each: Text {
+      every i, need in owed.needs_of(old db, each) {
+        (each == id and i == position) or identical(owed.needs_of(db, each)[i], need)
+      }
+    }
+  }
+
+  // A need isn't left with nothing, for a minute in which it had a piece that hasn't run since.
+  claim if succeeds {
+    stranding.keeps_need(
+      old db,
+      owed.needs_of(old db, id)[position],
+      owed.needs_of(db, id)[position],
+    )
   }
 
   var needs = find(db, id)
@@ -103,15 +125,21 @@ fn save(edit db: State, id: Text, needs: List<Need>, since: Minute, now: Moment)
   }
 
   claim owed.is_same_until(old db, db, since)
+  claim if succeeds and owed.has_no_loop(old db) { owed.has_no_loop(db) }
 
   spec before = db
   db.needs.put(id, needs)
   proof owed.follows_from_pieces(before, db, since)
   check_no_loop(db, id, now)
+  proof owed.gains_no_loop(before, db, id)
 }
 
 // rules.stet refuses a loop too, but can't name its pieces.
 fn check_no_loop(db: State, id: Text, now: Moment) {
+  claim if succeeds {
+    every minute in 0..forever { not owed.depends_on(db, id, id, minute) }
+  }
+
   links = Network(db)
   minute = links.first_loop(id) else return
   names = links.loop_from(id, minute).map(it => name_of(db, it)).join(", which needs ")

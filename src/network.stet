@@ -368,10 +368,23 @@ fn append_to_each(edit found: Map<Text, List<Span>>, ids: Set<Text>, added: Span
 
 // The first minute in which the piece needs itself.
 pub fn Network.first_loop(self, id: Text) -> Minute? {
-  var minute: Minute = 0
-  while minute < forever {
-    if @dependents(Set.of([id]), minute).has(id) { return minute }
-    minute = @next_change(minute)
+  claim if result is some(first) { owed.depends_on(@saved, id, id, first) }
+  claim every minute in 0..(result else forever) { not owed.depends_on(@saved, id, id, minute) }
+
+  var start: Minute = 0
+  while start < forever {
+    invariant every minute in 0..start { not owed.depends_on(@saved, id, id, minute) }
+
+    if @dependents(Set.of([id]), start).has(id) { return start }
+    end = @next_change(start)
+    prove every minute in start..end { not owed.depends_on(@saved, id, id, minute) } by {
+      prove every users: SpecSet<Text> {
+        owed.leaves_out_no_user(@saved, users, id, minute)
+          == owed.leaves_out_no_user(@saved, users, id, start)
+      }
+    }
+
+    start = end
   }
 
   none

@@ -64,6 +64,12 @@ pub spec fn leaves_out_no_user(
   }
 }
 
+pub spec fn has_no_loop(db: State) -> Bool {
+  every id: Text {
+    every minute in 0..forever { not depends_on(db, id, id, minute) }
+  }
+}
+
 // A piece is retired only when it has no homes, and no piece in use needs it.
 pub spec fn is_in_use(db: State, equipment_id: Text, minute: Int) -> Bool {
   opaque
@@ -100,6 +106,11 @@ pub spec fn is_down_before_listing(db: State, equipment_id: Text, period: Span) 
 // Whether it's down or stopped.
 pub spec fn is_idle(db: State, equipment_id: Text, minute: Int) -> Bool {
   is_down(db, equipment_id, minute) or has_unmet_need(db, equipment_id, minute, none)
+}
+
+// Whether the piece hasn't run from this minute on.
+pub spec fn has_not_run_since(db: State, equipment_id: Text, minute: Int) -> Bool {
+  every later in minute..forever { is_idle(db, equipment_id, later) }
 }
 
 // Whether it would still be down or stopped if `repaired` weren't down.
@@ -140,6 +151,31 @@ pub spec fn has_nothing_running(
   (any piece: Text { ticks.has(need, piece, minute) }) and every piece: Text {
     if ticks.has(need, piece, minute) {
       (is_down(db, piece, minute) and piece != repaired) or unmet.has(piece)
+    }
+  }
+}
+
+// So a piece runs just while it isn't down, and each of its needs that has pieces has one that
+// runs.
+pub proof fn runs_while_needs_are_met(db: State, id: Text, minute: Minute) {
+  claim is_idle(db, id, minute) == (is_down(db, id, minute) or has_idle_need(db, id, minute))
+
+  prove every each: Text {
+    if has_idle_need(db, each, minute) { has_unmet_need(db, each, minute, none) }
+  } by {
+    idle_need_is_unmet(db, each, minute)
+  }
+
+  unmet =
+    SpecSet.of(db.needs.entries().map(row => row.0)).filter(it => has_idle_need(db, it, minute))
+  prove every each: Text { unmet.has(each) == has_idle_need(db, each, minute) }
+  prove leaves_out_no_unmet(db, unmet, minute, none)
+}
+
+pub spec fn has_idle_need(db: State, id: Text, minute: Int) -> Bool {
+  any need in needs_of(db, id) {
+    (any piece: Text { ticks.has(need, piece, minute) }) and every piece: Text {
+      if ticks.has(need, piece, minute) { is_idle(db, piece, minute) }
     }
   }
 }

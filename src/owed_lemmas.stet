@@ -141,6 +141,49 @@ pub proof fn is_steady(db: State, down: Set<Text>, a: Minute, b: Minute) {
   }
 }
 
+proof fn idle_need_is_unmet(db: State, id: Text, minute: Minute) {
+  require has_idle_need(db, id, minute)
+  claim has_unmet_need(db, id, minute, none)
+}
+
+// If only one piece's needs differ, any new loop goes through that piece.
+pub proof fn gains_no_loop(before: State, after: State, changed: Text) {
+  require after.needs.differs_only_at(before.needs, changed)
+  require every minute in 0..forever { not depends_on(after, changed, changed, minute) }
+  claim if has_no_loop(before) { has_no_loop(after) }
+
+  prove every id: Text {
+    every minute in 0..forever {
+      every earlier: SpecSet<Text> {
+        every above: SpecSet<Text> {
+          if leaves_out_no_user(before, earlier, id, minute)
+              and not earlier.has(id)
+              and leaves_out_no_user(after, above, changed, minute)
+              and not above.has(changed) {
+            not depends_on(after, id, id, minute)
+          }
+        }
+      }
+    }
+  } by {
+    prove every user: Text {
+      every piece: Text {
+        user == changed or needs(after, user, piece, minute) == needs(before, user, piece, minute)
+      }
+    }
+
+    users = if id == changed {
+      above
+    } else if above.has(id) {
+      earlier.intersection(above)
+    } else {
+      earlier.union(above).with_key(changed)
+    }
+
+    prove leaves_out_no_user(after, users, id, minute) and not users.has(id)
+  }
+}
+
 // Repairing a piece starts nothing that doesn't depend on it.
 pub proof fn only_starts_dependents(db: State, id: Text, repaired: Text, minute: Minute) {
   require id != repaired and not depends_on(db, id, repaired, minute)

@@ -2,14 +2,77 @@
 // So taking away a piece that's down or stopped, with nothing in its place, would stop a clock with
 // the taps still dry. These refuse that, for any minute since the piece last ran.
 import calls
+import ./owed
 import ./span { Minute, forever }
-import ./state { Need }
+import ./state { Need, State }
 import ./supply { Service }
 import ./ticks { Ticks }
 import ./tower { Home, Machine, Tower }
 
+// Whether changing the piece's homes to `kept` leaves this home with nothing, in a minute since the
+// piece last ran.
+pub spec fn is_stranded(
+  db: State,
+  id: Text,
+  kept: Ticks,
+  home_id: Text,
+  service: Service,
+  minute: Int,
+) -> Bool {
+  owed.has_not_run_since(db, id, minute) and is_dropped(db, id, kept, home_id, service, minute)
+}
+
+spec fn is_dropped(
+  db: State,
+  id: Text,
+  kept: Ticks,
+  home_id: Text,
+  service: Service,
+  minute: Int,
+) -> Bool {
+  db.apartments.row(home_id) is not none
+    and owed.supplies(db, id, home_id, service, minute)
+    and not ticks.has(kept, home_id, minute)
+    and every other: Text {
+      other == id or not owed.supplies(db, other, home_id, service, minute)
+    }
+}
+
+// Whether `kept` has a piece in each minute in which `was` had one that hasn't run since.
+pub spec fn keeps_need(db: State, was: Need, kept: Need) -> Bool {
+  every id: Text {
+    every minute in 0..forever {
+      if db.equipment.row(id) is not none and owed.has_not_run_since(db, id, minute) {
+        not is_emptied(id, was, kept, minute)
+      }
+    }
+  }
+}
+
+spec fn is_emptied(id: Text, was: Need, kept: Need, minute: Int) -> Bool {
+  ticks.has(was, id, minute) and (kept.at(minute)?.is_empty() else true)
+}
+
+proof fn idle_since_agrees(db: State, machine: Machine, since: Minute) {
+  require machine.is_as_saved(db) and (since == 0 or not machine.is_idle(since - 1))
+  require every minute in since..forever { machine.is_idle(minute) }
+  claim every minute in 0..forever {
+    owed.has_not_run_since(db, machine.id, minute) == (since <= minute)
+  }
+
+  prove every minute in 0..forever {
+    machine.is_idle(minute) == owed.is_idle(db, machine.id, minute)
+  }
+}
+
 // `kept` is what the piece's homes would become.
 pub fn check_homes(whole: Tower, id: Text, kept: Ticks) {
+  claim fails == any home_id: Text {
+    any service: Service {
+      any minute in 0..forever { is_stranded(whole.saved, id, kept, home_id, service, minute) }
+    }
+  }
+
   machine = whole.machine(id) else return
   service = machine.equipment.service else return
   (home, end) = last_gap_in_homes(whole, machine, service, kept) else return
@@ -27,31 +90,85 @@ fn last_gap_in_homes(
   service: Service,
   kept: Ticks,
 ) -> (Home, Minute)? {
-  was = machine.equipment.homes
-  var gap: (Home, Minute)? = none, start = machine.idle_since()
-  while start < forever {
-    var end = kept.next_change(start, was.next_change(start, forever))
-    var dropped = ticks.at(was, start).difference(ticks.at(kept, start))
-    for other in whole.machines {
-      if dropped.is_empty() or other.id == machine.id or other.equipment.service != service {
-        continue
-      }
+  spec db = whole.saved
+  proved require machine.is_as_saved(db) and machine.equipment.service == service
+  claim (result is not none) == any home_id: Text {
+    any minute in 0..forever { is_stranded(db, machine.id, kept, home_id, service, minute) }
+  }
 
-      dropped.remove_all(ticks.at(other.equipment.homes, start))
-      end = other.equipment.homes.next_change(start, end)
+  since = machine.idle_since()
+  proof idle_since_agrees(db, machine, since)
+  var gap: (Home, Minute)? = none, start = since
+  while start < forever {
+    invariant since <= start
+    invariant (gap is not none) == any home_id: Text {
+      any minute in since..start { is_dropped(db, machine.id, kept, home_id, service, minute) }
     }
 
-    if whole.homes.first_where(home => dropped.has(home.id)) is some(home) { gap = (home, end) }
+    (dropped, end) = dropped_from(whole, machine, service, kept, start)
+    if whole.homes.first_where(home => dropped.has(home.id)) is some(home) {
+      prove is_dropped(db, machine.id, kept, home.id, service, start)
+      gap = (home, end)
+    }
+
     start = end
   }
 
   gap
 }
 
+// The ids of the homes that would be left with nothing at `start`, and how long that stays so.
+fn dropped_from(
+  whole: Tower,
+  machine: Machine,
+  service: Service,
+  kept: Ticks,
+  start: Minute,
+) -> (Set<Text>, Minute) {
+  spec db = whole.saved
+  require start < forever
+  proved require machine.is_as_saved(db) and machine.equipment.service == service
+  claim start < result.1
+  claim every home_id: Text {
+    every minute in start..result.1 {
+      is_dropped(db, machine.id, kept, home_id, service, minute)
+        == (db.apartments.row(home_id) is not none and result.0.has(home_id))
+    }
+  }
+
+  was = machine.equipment.homes
+  var end = kept.next_change(start, was.next_change(start, forever))
+  var dropped = ticks.at(was, start).difference(ticks.at(kept, start))
+  for done, other in whole.machines {
+    invariant start < end
+    invariant every home_id: Text {
+      every minute in start..end {
+        dropped.has(home_id)
+          == (ticks.has(was, home_id, minute)
+            and not ticks.has(kept, home_id, minute)
+            and every it in whole.machines[..done] {
+              it.id == machine.id or not owed.supplies(db, it.id, home_id, service, minute)
+            })
+      }
+    }
+
+    if dropped.is_empty() or other.id == machine.id or other.equipment.service != service {
+      continue
+    }
+
+    dropped.remove_all(ticks.at(other.equipment.homes, start))
+    end = other.equipment.homes.next_change(start, end)
+  }
+
+  (dropped, end)
+}
+
 // `kept` is what the need `was` would become.
 pub fn check_need(whole: Tower, was: Need, kept: Need) {
+  claim succeeds == keeps_need(whole.saved, was, kept)
+
   for machine in whole.machines {
-    end = last_gap_in_need(machine, was, kept) else continue
+    end = last_gap_in_need(whole, machine, was, kept) else continue
     fail refusal(
       whole,
       "{machine.equipment.name} is {state_of(machine)}, and this need has nothing else",
@@ -61,9 +178,21 @@ pub fn check_need(whole: Tower, was: Need, kept: Need) {
 }
 
 // The end of the last time in which the need had this piece, and would be left with none.
-fn last_gap_in_need(machine: Machine, was: Need, kept: Need) -> Minute? {
-  var gap: Minute? = none, start = machine.idle_since()
+fn last_gap_in_need(whole: Tower, machine: Machine, was: Need, kept: Need) -> Minute? {
+  proved require machine.is_as_saved(whole.saved)
+  claim (result is not none) == any minute in 0..forever {
+    owed.has_not_run_since(whole.saved, machine.id, minute)
+      and is_emptied(machine.id, was, kept, minute)
+  }
+
+  since = machine.idle_since()
+  proof idle_since_agrees(whole.saved, machine, since)
+  var gap: Minute? = none, start = since
   while start < forever {
+    invariant since <= start
+    invariant (gap is not none)
+      == any minute in since..start { is_emptied(machine.id, was, kept, minute) }
+
     end = kept.next_change(start, was.next_change(start, forever))
     if ticks.at(was, start).has(machine.id) and ticks.at(kept, start).is_empty() { gap = end }
     start = end

@@ -40,7 +40,7 @@ pub type Tower {
     }
   }
 
-spec fn Machine.is_as_saved(self, db: State) -> Bool {
+pub spec fn Machine.is_as_saved(self, db: State) -> Bool {
   identical(db.equipment.row(@id), some(@equipment))
     and identical(@log, db.logs.row(@id) else FailureLog {})
     and every minute in 0..forever {
@@ -131,7 +131,12 @@ pub fn Machine.is_idle(self, minute: Int) -> Bool {
 }
 
 // The minute after it last ran, or `forever` if it's running.
-pub fn Machine.idle_since(self) -> Minute { spans.start_of_run(@idle_in(all_time), forever) }
+pub fn Machine.idle_since(self) -> Minute {
+  claim every minute in result..forever { @is_idle(minute) }
+  claim result == 0 or not @is_idle(result - 1)
+
+  spans.start_of_run(@idle_in(all_time), forever)
+}
 
 pub fn Machine.is_stopped(self, minute: Minute) -> Bool {
   @is_idle(minute) and not @log.is_down(minute)
