@@ -106,6 +106,11 @@ export query current(user: User, db: State, now: Now) -> Board {
   lights =
     List.filled_by(supplies.size, i => light_of(whole.homes[i], supplies[i].sources, shaky, whole))
   prove every i, home in whole.homes { lights[i].id == home.id }
+  prove every light in lights {
+    light.water == owed.board_status(db, light.id, :water, minute)
+      and light.heat == owed.board_status(db, light.id, :heat, minute)
+  }
+
   prove lights.map(it => it.id) == supplies.map(it => it.home_id)
   ranked = waiting.ranked(whole, supplies, down, in_use)
   Board {

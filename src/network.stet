@@ -115,7 +115,6 @@ fn Network.next_change(self, now: Minute) -> Minute {
 
   var next = forever
   for _, row in @needs {
-    invariant now < next
     invariant every id: Text {
       if not _rest.has(id) {
         every need in owed.needs_of(@saved, id) {

@@ -74,32 +74,6 @@ proof fn grows(
       is_reached_in(db, id, lost, before, minute, reach) or owed.needs(db, id, added, minute)
     }
   }
-
-  reaches_more(db, lost, before, after, minute, reach)
-  prove every other: SpecSet<Text> {
-    if is_closed(db, lost, other, minute, reach) { other.has(added) }
-  } by {
-    reaches_more(db, lost, before, other, minute, reach)
-  }
-}
-
-proof fn reaches_more(
-  db: State,
-  lost: Set<Text>,
-  fewer: SpecSet<Text>,
-  more: SpecSet<Text>,
-  minute: Minute,
-  reach: Reach,
-) {
-  require every id: Text {
-    if fewer.has(id) { more.has(id) }
-  }
-
-  claim every id: Text {
-    if is_reached_in(db, id, lost, fewer, minute, reach) {
-      is_reached_in(db, id, lost, more, minute, reach)
-    }
-  }
 }
 
 proof fn passes_on(
@@ -112,15 +86,6 @@ proof fn passes_on(
 ) {
   require all_depend(db, lost, found, minute) and is_reached_in(db, id, lost, found, minute, reach)
   claim any needed: Text { lost.has(needed) and owed.depends_on(db, id, needed, minute) }
-
-  prove every piece: Text {
-    every needed: Text {
-      if owed.needs(db, id, piece, minute)
-          and (piece == needed or owed.depends_on(db, piece, needed, minute)) {
-        owed.depends_on(db, id, needed, minute)
-      }
-    }
-  }
 }
 
 // Whether nothing has been found that needn't have been.

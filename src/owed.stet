@@ -169,7 +169,6 @@ pub proof fn runs_while_needs_are_met(db: State, id: Text, minute: Minute) {
   unmet =
     SpecSet.of(db.needs.entries().map(row => row.0)).filter(it => has_idle_need(db, it, minute))
   prove every each: Text { unmet.has(each) == has_idle_need(db, each, minute) }
-  prove leaves_out_no_unmet(db, unmet, minute, none)
 }
 
 pub spec fn has_idle_need(db: State, id: Text, minute: Int) -> Bool {

@@ -1,4 +1,5 @@
-// Links what owed.stet says to the clock and the ranking, which work on each home's sources.
+// Links what owed.stet says to the clock and the ranking, which work on each home's sources,
+// and to the network of needs.
 part of owed
 
 // Whether these are just the home's equipment, each with its own idle time in `period` and no
@@ -166,12 +167,6 @@ pub proof fn gains_no_loop(before: State, after: State, changed: Text) {
       }
     }
   } by {
-    prove every user: Text {
-      every piece: Text {
-        user == changed or needs(after, user, piece, minute) == needs(before, user, piece, minute)
-      }
-    }
-
     users = if id == changed {
       above
     } else if above.has(id) {
@@ -199,7 +194,6 @@ pub proof fn only_starts_dependents(db: State, id: Text, repaired: Text, minute:
     }
   } by {
     either = users.union(unmet)
-    prove every each: Text { either.has(each) == (users.has(each) or unmet.has(each)) }
     prove every each: Text {
       every need in needs_of(db, each) {
         if has_nothing_running(db, need, either, minute, none) and not users.has(each) {
@@ -256,11 +250,6 @@ proof fn unmet_follows(before: State, after: State, minute: Minute) {
 
   claim every id: Text {
     has_unmet_need(after, id, minute, none) == has_unmet_need(before, id, minute, none)
-  }
-
-  prove every unmet: SpecSet<Text> {
-    leaves_out_no_unmet(before, unmet, minute, none)
-      == leaves_out_no_unmet(after, unmet, minute, none)
   }
 }
 

@@ -59,10 +59,6 @@ proof fn idle_since_agrees(db: State, machine: Machine, since: Minute) {
   claim every minute in 0..forever {
     owed.has_not_run_since(db, machine.id, minute) == (since <= minute)
   }
-
-  prove every minute in 0..forever {
-    machine.is_idle(minute) == owed.is_idle(db, machine.id, minute)
-  }
 }
 
 // `kept` is what the piece's homes would become.

@@ -36,6 +36,15 @@ pub fn save(
   claim list.extends(old list)
   claim every minute in 0..since { identical(list.at(minute), (old list).at(minute)) }
 
+  // If any tick has changed, the rest keep their whole history.
+  claim if (any id: Text { was.has(id) != chosen.has(id) }) {
+    every id: Text {
+      every minute in 0..forever {
+        was.has(id) != chosen.has(id) or has(list, id, minute) == has(old list, id, minute)
+      }
+    }
+  }
+
   if not chosen.same_as(was) {
     move(edit list, since, was, chosen)
   } else if is_dated_back {
