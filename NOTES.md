@@ -1,14 +1,13 @@
 # Notes
 
 ## Open questions
-- **Should a replacement be kept listed once a broken piece has been taken off?** Only a piece that's down or stopped is held in place. So a manager can list a replacement, take the broken pump off, and then take the running replacement off too. The home or the need then has nothing listed, and that time earns nothing.
-- **Should a tenant be told that their home is at risk through a need?** They're taken to see "none of this". Their page says that some equipment is down only if a piece that supplies their home is down or stopped, so it can say less than the board does.
+- **Who should the rent system credit for days that people share a home?** The home earns its credit once, and each row of the sheet by tenant is posted as it stands, so a row for each of them would pay it twice. For now those days get one row that names them all, as in "Bo, Ann". That includes a day on which one moves out and the next moves in. If the rent system needs one name in a row, it takes a rule for who gets the credit, or how it's split.
 
 ## Rules that must always hold
 Who may see and do what:
 - A **tenant** sees whether their own home has water and heat, and the credit that it earned while they lived there. They see nothing of other homes, no equipment's name and no need, and change nothing but their password.
 - A **superintendent** sees the equipment, its needs, the failures and which homes are without service, and logs, repairs, corrects and withdraws failures. They don't see who lives where, or any credit but that of a home of their own.
-- A **manager** does all that a superintendent does, and sees every credit. Only a manager lists apartments and equipment, saves a need, sets the hourly credit, moves people in and out, gives roles and closes a month.
+- A **manager** does all that a superintendent does, and sees every credit. Only a manager lists apartments and equipment, saves a need, sets the hourly credit, moves people in and out, gives roles, closes a month and downloads its sheets.
 - Someone who has joined but has no home or role yet sees nothing of the tower but its name.
 
 Needs:
@@ -23,6 +22,7 @@ Time and money:
 - No minute is counted twice, however many failures overlap. A minute with neither water nor heat is credited once, though it's shown under both.
 - Each lost minute earns a sixtieth of the hourly credit that was in force in that minute.
 - Each tenant has the credit for their own days. People who live together see the same credit, which the home earns once.
+- In the sheet by tenant, a row's minutes and credit are just what that home lost and earned between the row's dates. No day of a home is in two rows.
 - Changing the hourly credit, a need, or which homes a piece of equipment supplies, changes nothing from before it takes effect.
 - A save that ticks or unticks homes never changes the credit of a home whose tick it left alone.
 - A closed month's credits don't change. While it stays closed, no tenant's credit for it goes down.
@@ -49,6 +49,7 @@ Failures:
 - A repair's card gives the homes that regain water and those that regain heat, and names the stopped pieces in use that it would set running.
 - A home *rests on* the pieces that supply it, and on all that's in their needs, through chains of any length. If it would still be without a service for which it rests on a piece, that piece's card names what else is down in the way. That leaves out a piece whose need is met by another, and one that's only another way to supply the home.
 - On the board, a home that has a service is at risk if anything that it rests on for that service is down.
+- A tenant isn't told of risk through a need. Their page says that some equipment is down only if a piece that supplies their home is down or stopped.
 - A change to the hourly credit, to a need or to a piece's homes starts now, on an earlier day, or at the start, which means the end of the last closed month. None can be set for the future. An hourly credit replaces any that was set for after that time.
 - Each home that a save ticks or unticks is supplied, or not, from that time on, and every other home keeps its whole history. A dated-back save that changes no tick dates back the whole list, for equipment that was listed late. The form says which will happen.
 - A manager saves one need at a time, apart from the piece's homes. Its pieces are ticked, unticked and dated back just as homes are. A need is removed by unticking them all, and stays on the piece's page while it has a past, so that this can be corrected.
@@ -59,10 +60,15 @@ Failures:
 - Equipment is for water, heat or support, and can't be deleted or switched to another kind. A new piece for water or heat has to have a home, so one that only feeds other equipment is listed as support.
 - A piece is retired while it has no homes and no piece in use needs it, as new support equipment is until it's put in a need. That takes it off the board, though its failures can still be reported and it can be put in a need.
 - To take away a piece that's down or stopped, the manager first lists its replacement, from that day or earlier, or else corrects the list after the repair. That goes for a dated-back save that changes no tick too. If the replacement starts too late, the refusal says when the gap ends.
+- A replacement that's running may be taken off again, even if that leaves nothing listed, since that's how a wrong tick on a broken piece is undone.
 - No two apartments have the same number, and no two pieces of equipment the same name. Neither case nor how many spaces stand together makes a difference, and a tab or a no-break space counts as a space. A pair that's already saved can keep its names, or be renamed.
 - An apartment can't be removed while it has a tenancy, past or present, or any time without service.
 - Someone who moves out keeps seeing the credits for their own days.
 - A tenancy can't be changed or removed if that would take from it a day, in a closed month, on which its home lost service. The refusal names the earliest such month. Giving someone more days is allowed, even in a closed month.
 - Moving someone in doesn't move anyone out. Withdrawing an invitation removes that person's tenancies, so it's refused if one of them can't be removed. Disabling them ends their link and keeps their tenancies.
 - A month can be closed once it's over, which fixes the time zone and the currency. That's refused while an earlier open month has any time without service, even if it earned nothing, and the refusal names the earliest. Earlier months with no such time close along with it. Only the latest closing can be undone.
+- The sheet by tenant has a row for each unbroken run of days, inside the month, on which a home had the same tenancies or none. Both dates are included, and in a month that isn't over they may be still to come. People who are disabled or only invited are listed too.
+- So each stay is listed by itself, even one that begins the day after the same person's last, and is split where someone else moves in or out. People who share a row are named as in the month's table, with the latest to move in first.
+- A row with no minutes credited is left out, but one whose minutes earned nothing stays. Each row is rounded by itself, so a home's rows may not add up to its credit, nor a split stay's to its tenant's page. Apartments are in the order of the other sheet, and their rows go by first day.
+- Final says that the month is closed. Someone who is then given more days in it still changes the sheet by tenant, so download it again before posting.
 - The sample tower can only be loaded before any apartment, equipment or hourly credit is listed, and can't be removed.
