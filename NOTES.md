@@ -67,7 +67,7 @@ Failures:
 - A tenancy can't be changed or removed if that would take from it a day, in a closed month, on which its home lost service. The refusal names the earliest such month. Giving someone more days is allowed, even in a closed month.
 - Moving someone in doesn't move anyone out. Withdrawing an invitation removes that person's tenancies, so it's refused if one of them can't be removed. Disabling them ends their link and keeps their tenancies.
 - A month can be closed once it's over, which fixes the time zone and the currency. That's refused while an earlier open month has any time without service, even if it earned nothing, and the refusal names the earliest. Earlier months with no such time close along with it. Only the latest closing can be undone.
-- The sheet by tenant has a row for each unbroken run of days, inside the month, on which a home had the same tenancies or none. Both dates are included, and in a month that isn't over they may be still to come. People who are disabled or only invited are listed too.
+- The sheet by tenant has a row for each unbroken run of days, inside the month, on which a home had the same tenancies or none. Both dates are included, and in a month that isn't over the last may be still to come. People who are disabled or only invited are listed too.
 - So each stay is listed by itself, even one that begins the day after the same person's last, and is split where someone else moves in or out. People who share a row are named as in the month's table, with the latest to move in first.
 - A row with no minutes credited is left out, but one whose minutes earned nothing stays. Each row is rounded by itself, so a home's rows may not add up to its credit, nor a split stay's to its tenant's page. Apartments are in the order of the other sheet, and their rows go by first day.
 - Final says that the month is closed. Someone who is then given more days in it still changes the sheet by tenant, so download it again before posting.

@@ -157,7 +157,7 @@ fn is_only_for(
 const for_everyone =
   "/_calls/account/* /_calls/my_home/current /_calls/reset/* /_calls/session /_calls/sign_out"
 
-const not_for_tenants: Text = "/credits.csv /_calls/* except {for_everyone}"
+const not_for_tenants: Text = "/credits.csv /credits-by-tenant.csv /_calls/* except {for_everyone}"
 
 const for_crew = "/_calls/board/* /_calls/failures/* /_calls/logbook/*"
 const crew_may_read = "/_calls/apartments/list /_calls/equipment/list"

@@ -21,6 +21,7 @@ import ./people
 import ./routes
 import ./state { database }
 import ./tenancies
+import ./tenant_credits
 import ./tower
 
 // Only these can look at who lives where.
@@ -43,6 +44,7 @@ claim never uses tower.Tower.new except [
   needs.update,
   state.State.rules,
   tenancies.closed_month_taken,
+  tenant_credits.account_of,
 ]
 
 fn main() {

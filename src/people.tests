@@ -9,10 +9,10 @@ import ./roles { Role }
 
 // Returns someone whom the manager has invited, and their account's id.
 pub fn invited(name: Str, role: Role = :tenant) -> (TestClient, Text) {
-  (manager, since) = (signed_in("manager"), checkpoint())
-  manager.send(Server.people.invite(name, "{name}@example.com", role))
+  (manager, since, login) = (signed_in("manager"), checkpoint(), name.lower_ascii())
+  manager.send(Server.people.invite(name, "{login}@example.com", role))
   anonymous().send(Server.reset.set_password(mailed_code(name, since), "a-password"))
-  (signed_in(name), id_of(manager, name))
+  (signed_in(login), id_of(manager, login))
 }
 
 pub fn id_of(manager: TestClient, name: Str) -> Text {

@@ -46,7 +46,7 @@ pub fn add(edit router: backend.Router) {
   reset.add_routes(edit router)
   sample.add_routes(edit router)
   tenancies.add_routes(edit router)
-  credit_sheet.add_route(edit router)
+  credit_sheet.add_downloads(edit router)
   backend.add_sign_out(edit router, database)
   router.background(() => account_mail.send_codes(database))
   router.background(() => account_mail.send_links(database))

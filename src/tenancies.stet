@@ -39,6 +39,8 @@ pub fn Dates.overlap(self, other: Dates) -> Bool {
   not (@ends_before(other.first_day) or other.ends_before(@first_day))
 }
 
+pub fn Dates.has(self, day: Date) -> Bool { @first_day <= day and not @ends_before(day) }
+
 pub fn Dates.ends_before(self, day: Date) -> Bool { @last_day is some(last) and last < day }
 
 fn Dates.tenancy_in(self, apartment_id: Str) -> Tenancy {
