@@ -17,3 +17,14 @@ test "a manager downloads the month that they're looking at, and nobody else can
       == [403, 403, 401]
   })
 }
+
+test "the download by tenant follows the month that's shown" with scenarios, test_tabs {
+  play(() => {
+    manager = busy_february().manager
+    tab = manager.open_tab("/credits")
+    expect tab.attribute("Download by tenant", "href") == "/credits-by-tenant.csv?month=2027-03"
+    tab.click("Earlier month")
+    address = tab.attribute("Download by tenant", "href") else panic("it's a link")
+    expect manager.get(address).contains("1B,,2027-02-01,2027-02-28,255,25.50,no")
+  })
+}

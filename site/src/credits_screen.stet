@@ -52,6 +52,9 @@ view CreditTable(account: MonthAccount) {
       <a class="button" href="/credits.csv?month={account.month}" download="">
         <Icon name={icons.download}/>"Download"
       </a>
+      <a class="button" href="/credits-by-tenant.csv?month={account.month}" download="">
+        <Icon name={icons.download}/>"Download by tenant"
+      </a>
     }
     view cell(row, field) {
       match field {
