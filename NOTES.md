@@ -70,5 +70,6 @@ Failures:
 - The sheet by tenant has a row for each unbroken run of days, inside the month, on which a home had the same tenancies or none. Both dates are included, and in a month that isn't over the last may be still to come. People who are disabled or only invited are listed too.
 - So each stay is listed by itself, even one that begins the day after the same person's last, and is split where someone else moves in or out. People who share a row are named as in the month's table, with the latest to move in first.
 - A row with no minutes credited is left out, but one whose minutes earned nothing stays. Each row is rounded by itself, so a home's rows may not add up to its credit, nor a split stay's to its tenant's page. Apartments are in the order of the other sheet, and their rows go by first day.
+- In the sheet by tenant, only a cell that could run as a formula gets a ' before it. The other sheet also marks an apartment that a spreadsheet might take for a number, such as 1E or 007.
 - Final says that the month is closed. Someone who is then given more days in it still changes the sheet by tenant, so download it again before posting.
 - The sample tower can only be loaded before any apartment, equipment or hourly credit is listed, and can't be removed.

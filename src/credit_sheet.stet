@@ -59,7 +59,8 @@ fn sheet_of(account: MonthAccount) -> csv.Writer {
 }
 
 fn sheet_by_tenant(account: TenantAccount) -> csv.Writer {
-  var sheet = csv.Writer.for_people(',', [:words, :words])
+  // The rent system reads this as it stands, so only a formula is marked. :words would write '1E.
+  var sheet = csv.Writer.for_people(',')
   sheet.write_row([
     "Apartment",
     "Tenant",

@@ -1,15 +1,16 @@
 import csv
 import server/scenarios { TestClient, anonymous }
+import ./apartments
 import ./helpers {
-  close_month, day, log_failure, log_november_failure, move_in, move_out, november, set_credit,
-  set_time_zone, superintendent, tenant, three_homes,
+  change_homes, close_month, day, log_failure, log_november_failure, move_in, move_out, november,
+  set_credit, set_time_zone, superintendent, tenant, three_homes,
 }
 import ./main { play }
 import ./my_home
 import ./people { id_of, invited }
 
 // The rows under the headings, each with its cells joined by " | ".
-pub fn sheet_rows(manager: TestClient, month: YearMonth) -> List<Text> {
+fn sheet_rows(manager: TestClient, month: YearMonth) -> List<Text> {
   body = manager.get("/credits-by-tenant.csv?month={month}").body
   csv.rows(body, ',')[1..].map(cells => cells.join(" | "))
 }
@@ -149,6 +150,19 @@ test "a name isn't run as a formula" with scenarios {
     manager.send(Server.people.invite("=1+1", "mal@example.com", :tenant))
     move_in(manager, id_of(manager, "mal"), "1A", "2026-10-01")
     expect rows_for(manager, "1A") == ["'=1+1 | 2026-11-01 | 2026-11-30 | 480 | 48.00 | no"]
+  })
+}
+
+test "an apartment that looks like a number is written as it is, unless it's a formula"
+    with scenarios {
+  play(() => {
+    (manager, pump) = three_homes()
+    (label, written) = each(("1E", "1E"), ("007", "007"), ("3-4", "3-4"), ("=A1", "'=A1"))
+    manager.send(Server.apartments.add(label, 4))
+    change_homes(manager, pump, [label], :always)
+    log_november_failure(manager, pump)
+    expect sheet_rows(manager, november)
+      == ["{written} |  | 2026-11-01 | 2026-11-30 | 240 | 24.00 | no"]
   })
 }
 

@@ -2,6 +2,7 @@
 // plays random winters against the real server, across the ends of months and both changes of the
 // clocks, and compares each refusal and each figure with winter_model.tests.
 import calls { Edit, Seen }
+import csv
 import random
 import time
 import server/scenarios { TestClient, wait }
@@ -270,6 +271,52 @@ fn Game.check_month(self, number: Int) {
   expect (account.standing is :closed) == (midnight(end) <= @model.closed_until())
 }
 
+// A home's month is cut on each day that someone moves in, and after each that someone moves out.
+fn Game.rows_by_tenant(self, home: Int, number: Int) -> List<List<Text>> {
+  start = if number == 0 { -30 } else { month_starts[number] }  // Day 0 is October's last.
+  stop = month_starts[number + 1]
+  residents = @residents.filter(it => it.home == home)
+  var rows = List<List<Text>>(), first = start
+  for end in start + 1..=stop {
+    if end < stop and not residents.any(it => it.first == end or it.end == end) { continue }
+    count = @model.count(home, max(first, 0), end)
+    if count.lost > 0 {
+      rows.push([
+        labels[home],
+        residents.filter(it => it.first < end and first < it.end).map(it => it.name).join(", "),
+        "{date_of(first)}",
+        "{date_of(end - 1)}",
+        "{count.lost}",
+        Money.units(count.cents).text(),
+        if midnight(stop) <= @model.closed_until() { "yes" } else { "no" },
+      ])
+    }
+
+    first = end
+  }
+
+  rows
+}
+
+fn Game.check_sheet_by_tenant(self, number: Int) {
+  body = @manager.get("/credits-by-tenant.csv?month={month_of(number)}").body
+  var rows = csv.rows(body, ',')
+  _ = rows.remove(0)
+
+  // Two who moved in on the same day may be named in either order.
+  for edit cells in rows {
+    cells[1] = cells[1].split_text(", ").list().sorted().join(", ")
+  }
+
+  expect rows == [0, 1, 2, 3, 4, 5].flat_map(home => @rows_by_tenant(home, number))
+
+  // Posting every row credits each home once.
+  for home, label in labels {
+    posted = rows.filter(cells => cells[0] == label).sum(cells => Money.read(cells[5]) else never)
+    expect posted.units == @model.count(home, month_starts[number], month_starts[number + 1]).cents
+  }
+}
+
 fn Game.check_resident(self, resident: Resident, number: Int) {
   (share, shared_month) = @share_of(resident, number)
   expect share.credit.units == @earned_in(resident, shared_month).cents
@@ -336,11 +383,13 @@ test "the server agrees with a model of a whole winter" (seed: u64) with scenari
       game.take_step()
       (who, number) = (game.dice.below(3), game.dice.below(7))
       game.check_month(number)
+      game.check_sheet_by_tenant(number)
       game.check_resident(game.residents[who], number)
     }
 
     for number in 0..7 {
       game.check_month(number)
+      game.check_sheet_by_tenant(number)
       for resident in game.residents { game.check_resident(resident, number) }
     }
   })

@@ -2,8 +2,10 @@
 """Runs the built server with 600 homes and 2,000 failures, and checks a month against plain sets.
 
 Then it grows the tower to 2,000 homes that share their equipment, and times each screen's query.
-Last, a new server does the same for a tower whose equipment has needs, with a chain of 500 pieces.
+Last, a new server does the same for a tower whose equipment has needs, with a chain of 500 pieces,
+and downloads its credits by tenant.
 """
+import csv
 import datetime as dt
 import http.client
 import json
@@ -13,6 +15,7 @@ import subprocess
 import tempfile
 import time
 import uuid
+from collections import Counter
 
 PORT = int(os.environ["PORT"])
 MINUTE = dt.timedelta(minutes=1)
@@ -45,6 +48,18 @@ def timed(route, **arguments):
     print(f"{route}: {seconds * 1000:.0f} ms")
     assert seconds < SLOWEST_CALL, route
     return answer
+
+
+def timed_sheet(address):
+    start = time.monotonic()
+    connection = http.client.HTTPConnection("127.0.0.1", PORT, timeout=30)
+    connection.request("GET", address, headers={"cookie": cookie})
+    reply = connection.getresponse()
+    body = reply.read()
+    seconds = time.monotonic() - start
+    print(f"{address}: {seconds * 1000:.0f} ms")
+    assert reply.status == 200 and seconds < SLOWEST_CALL, (address, reply.status)
+    return list(csv.reader(body.decode().splitlines()))[1:]
 
 
 def sign_in():
@@ -158,6 +173,22 @@ def add_need(piece, pieces):
     call("needs/add", id=piece, details={"pieces": pieces}, effective="always")
 
 
+def check_sheet_by_tenant(tenant_id, homes, lost_by_home, last_day):
+    """Moves someone into each home during the month, apart from the last, which has them already."""
+    expected = []
+    for number, (home, lost) in enumerate(zip(homes, lost_by_home)):
+        moved_in = 1 if home is homes[-1] else 1 + number % last_day.day
+        if home is not homes[-1]:
+            first_day = str(last_day.replace(day=moved_in))
+            call("tenancies/move_in", tenant_id=tenant_id, apartment_id=home["id"], first_day=first_day)
+        for name, first, last in [("", 1, moved_in - 1), ("Manager", moved_in, last_day.day)]:
+            if minutes := sum(lost[day] for day in range(first, last + 1)):
+                dates = [str(last_day.replace(day=day)) for day in (first, last)]
+                expected.append([home["label"], name, *dates, str(minutes), f"{minutes / 10:.2f}", "no"])
+
+    assert timed_sheet(f"/credits-by-tenant.csv?month={last_day:%Y-%m}") == expected
+
+
 def check_needs():
     sign_in()
     call("building/set_rate", seen=[], rate="6.00", effective="always")
@@ -173,7 +204,7 @@ def check_needs():
     no_power = log_failures(chain[0], draws)
 
     # Each zone's pumps need one of those below, and its boilers need the power.
-    expected, no_water, pumps_below = [], set(), []
+    lost_by_home, no_water, pumps_below = [], set(), []
     for zone in range(5):
         ids = homes[zone * 400 : (zone + 1) * 400]
         pumps = [add_piece(f"Pump {zone}{side}", "water", ids) for side in "AB"]
@@ -184,11 +215,12 @@ def check_needs():
                 add_need(pump, pumps_below)
         no_water |= log_failures(pumps[0], draws) & log_failures(pumps[1], draws)
         lost = no_water | no_power | (log_failures(boilers[0], draws) & log_failures(boilers[1], draws))
-        expected += [sum((at.year, at.month) == (last_month.year, last_month.month) for at in lost)] * 400
+        days = Counter(at.day for at in lost if (at.year, at.month) == (last_month.year, last_month.month))
+        lost_by_home += [days] * 400
         pumps_below = pumps
 
     rows = timed("credits/for_month", month=f"{last_month:%Y-%m}")["rows"]
-    assert [row["figures"]["lost"] for row in rows] == expected
+    assert [row["figures"]["lost"] for row in rows] == [sum(days.values()) for days in lost_by_home]
 
     # Everything that was given failures is still down.
     timed("failures/repair", id={"equipment_id": boilers[0], "position": 100}, note="")
@@ -201,6 +233,8 @@ def check_needs():
     call("tenancies/move_in", tenant_id=manager_id, apartment_id=homes[-1], first_day="1990-01-01")
     timed("my_home/current")
     timed("logbook/story", equipment_id=chain[0], position=0)
+
+    check_sheet_by_tenant(manager_id, rows, lost_by_home, last_month.date())
 
     try:
         add_need(chain[0], [boilers[0]])
