@@ -54,11 +54,25 @@ pub fn managers_pass(db: State, _manager: Staff, now: Moment, home_id: Str) -> H
 
 // Gives each one's id, and its tenant's.
 pub fn all_tenancies(db: State, _manager: Staff) -> List<(Text, Text, Tenancy)> {
-  db.tenancies.all().filter_map(row => {
-    stored = row.value()
+  claim every found in result {
+    any key: (Text, Text) { saved_tenancy(db, key) == found }
+  }
+
+  claim every key: (Text, Text) {
+    if db.tenancies.row(key) is not none {
+      any found in result { saved_tenancy(db, key) == found }
+    }
+  }
+
+  db.tenancies.all().to_list().filter_map(((key, stored)) => {
     tenancy = try stored.read(private_rows.read_as(stored.owner))
-    some((row.key().1, copy stored.owner, copy tenancy))
+    some((copy key.1, copy stored.owner, copy tenancy))
   })
+}
+
+pub spec fn saved_tenancy(db: State, key: (Text, Text)) -> (Text, Text, Tenancy)? {
+  stored = try db.tenancies.row(key)
+  some((key.1, stored.owner, copy try stored.read(private_rows.read_as(stored.owner))))
 }
 
 // Anyone may see a home for the days that they've lived in it. This gives each tenancy's id too.

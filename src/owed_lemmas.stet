@@ -332,3 +332,13 @@ pub proof fn reads_the_same(
   count_same(minutes, m => is_lost(after, home_id, m), m => is_lost(before, home_id, m))
   sum_same(minutes, m => earned_in(after, home_id, m), m => earned_in(before, home_id, m))
 }
+
+// If a period's count of lost minutes is zero, none of its minutes was lost.
+pub proof fn counts_each_loss(db: State, home_id: Str, period: Span) {
+  spec minutes = range_list(period.start, period.end)
+  claim every minute in period.start..period.end {
+    if is_lost(db, home_id, minute) { minutes.count(each => is_lost(db, home_id, each)) > 0 }
+  } by {
+    prove minutes[minute - period.start] == minute
+  }
+}

@@ -22,6 +22,18 @@ pub data Lease {
 
 // The latest to move in comes first.
 pub fn leases(db: State, manager: Staff) -> List<Lease> {
+  // These are just the tenancies that are saved, each with its tenant's name.
+  claim every lease in result {
+    lease.tenant == (db.names.row(lease.tenant_id) else "")
+      and any key: (Text, Text) { lease.is_saved_as(db, key) }
+  }
+
+  claim every key: (Text, Text) {
+    if db.tenancies.row(key) is not none {
+      any lease in result { lease.is_saved_as(db, key) }
+    }
+  }
+
   var all = access.all_tenancies(db, manager).map(((id, tenant_id, tenancy)) => Lease {
     id,
     tenant_id,
@@ -33,6 +45,12 @@ pub fn leases(db: State, manager: Staff) -> List<Lease> {
 
   all.sort_by(lease => -lease.dates.first_day.day_number())
   all
+}
+
+spec fn Lease.is_saved_as(self, db: State, key: (Text, Text)) -> Bool {
+  access.saved_tenancy(db, key) is some((id, tenant_id, tenancy))
+    and (@id, @tenant_id, @apartment_id) == (id, tenant_id, tenancy.apartment_id)
+    and @dates == Dates { first_day: tenancy.first_day, last_day: tenancy.last_day }
 }
 
 pub fn Dates.overlap(self, other: Dates) -> Bool {
