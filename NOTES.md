@@ -71,5 +71,5 @@ Failures:
 - So each stay is listed by itself, even one that begins the day after the same person's last, and is split where someone else moves in or out. People who share a row are named as in the month's table, with the latest to move in first.
 - A row with no minutes credited is left out, but one whose minutes earned nothing stays. Each row is rounded by itself, so a home's rows may not add up to its credit, nor a split stay's to its tenant's page. Apartments are in the order of the other sheet, and their rows go by first day.
 - In the sheet by tenant, only a cell that could run as a formula gets a ' before it. The other sheet also marks an apartment that a spreadsheet might take for a number, such as 1E or 007.
-- Final says that the month is closed. Someone who is then given more days in it still changes the sheet by tenant, so download it again before posting.
+- Final says that the month is closed. A tenancy can still be given more days in it, or give up days that lost nothing, and the sheet by tenant follows that.
 - The sample tower can only be loaded before any apartment, equipment or hourly credit is listed, and can't be removed.

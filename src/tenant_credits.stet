@@ -9,7 +9,7 @@ import ./owed
 import ./span { Span, forever }
 import ./state { State }
 import ./tenancies { Lease }
-import ./tower { Home, Standing, Tower }
+import ./tower { Standing, Tower }
 
 // Days in a row on which a home had the same tenancies, or none. Both dates are included.
 pub data Occupancy { first_day: Date, last_day: Date, leases: List<Lease> }
