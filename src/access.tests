@@ -10,7 +10,7 @@ import ./equipment
 import ./failures { Report, Times }
 import ./helpers {
   Scene, add_equipment, add_need, approval, at, change_need, day, december, february, first_failure,
-  home_ids, log_failure, move_in, move_out, small_tower, tenant,
+  home_ids, january, log_failure, move_in, move_out, small_tower, tenant,
 }
 import ./main { play }
 import ./money { Money }
@@ -19,8 +19,6 @@ import ./needs
 import ./people { id_of, invited }
 import ./sample
 import ./tenancies
-
-const january = YearMonth { year: 2027, month: 1 }
 
 // This fails if a user can see or change what's another's, or use what's only for staff. It finds
 // each export by itself, including any that are added later.

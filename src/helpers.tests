@@ -35,6 +35,7 @@ pub fn small_tower() -> Scene {
   Scene { manager, pump, backup, boiler }
 }
 
+pub const january = YearMonth { year: 2027, month: 1 }
 pub const february = YearMonth { year: 2027, month: 2 }
 pub const march = YearMonth { year: 2027, month: 3 }
 
