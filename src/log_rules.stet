@@ -19,6 +19,12 @@ fn keep_the_log(before: State, after: State, edit tx: saved_state.Tx) {
 
   tx.guard_rule("an event says what happened to its failure", is_truthful)
 
+  is_answered = history.all_changes(before.history, ((id, position, _), _, new_event) => {
+    new_event is some(event) and answers_for_reports(event, before, after, id, position)
+  })
+
+  tx.guard_rule("no report is cancelled without an answer", is_answered)
+
   // The sample's made-up events are dated back.
   is_dated = history.all_new_values(
     before.history,
@@ -49,6 +55,7 @@ fn keep_the_log(before: State, after: State, edit tx: saved_state.Tx) {
     spec has_equipment = before.equipment.size() > 0
     proved require if has_equipment { is_recorded }
     proved require if has_equipment { is_truthful }
+    proved require if has_equipment { is_answered }
     proved require if has_equipment { is_dated }
     proved require if has_equipment { is_left_alone }
     proved require if has_equipment { is_in_the_past }
@@ -84,4 +91,17 @@ fn is_true_account(event: Event, before: State, after: State, id: Text, position
       and saved == Failure { ..logged, is_withdrawn: true }
     :noted => told == saved and was == saved
   }
+}
+
+// If an open failure has several reports, then each one that this change cuts off was dropped on
+// purpose, or was kept and has the equipment still down since its start.
+fn answers_for_reports(event: Event, before: State, after: State, id: Text, position: Int) -> Bool {
+  if before.failure(id, position)?.is_open() != true { return true }
+  saved = after.failure(id, position) else return false
+  (reports, log) = (before.reports_of(id, position), after.log_of(id))
+  reports.size < 2 or reports.all(report => {
+    is_cut_off = saved.repaired is some(end) and end < report.start
+    is_still_down = log.failures.any(it => it.is_open() and it.start <= report.start)
+    not is_cut_off or event.dropped.has(report) or (event.kept.has(report) and is_still_down)
+  })
 }

@@ -74,8 +74,20 @@ pub type Need = Timeline<Set<Text>>
 
 pub type Action = reported | reported_again | repaired | corrected | withdrawn | noted
 
+// One person's word that the equipment has been down since `start`.
+pub data FiledReport { reporter_id: Text, start: Minute, note: Note }
+
 // Something that one of the crew did about a failure. `failure` has the times as they gave them.
-pub data Event { author_id: Text, at: Moment, action: Action, failure: Failure, note: Note }
+// If it ended the failure and they were asked about some reports, it has those, by their answer.
+pub data Event {
+  author_id: Text,
+  at: Moment,
+  action: Action,
+  failure: Failure,
+  note: Note,
+  kept: List<FiledReport> = [],
+  dropped: List<FiledReport> = [],
+}
 
 // Someone lives in an apartment from the start of `first_day` to the end of `last_day`.
 pub data Tenancy { apartment_id: Text, first_day: Date, last_day: Date? }
@@ -116,6 +128,20 @@ pub fn State.log_of(self, equipment_id: Str) -> FailureLog {
   claim result.failures == (@logs.row(equipment_id)?.failures else [])
 
   @logs.get(equipment_id) else FailureLog {}
+}
+
+// A failure's reports, in the order that they were filed.
+pub fn State.reports_of(self, equipment_id: Text, position: Int) -> List<FiledReport> {
+  @history.all().under((equipment_id, position)).values().flat_map(event => event.reports())
+}
+
+fn Event.reports(self) -> List<FiledReport> {
+  match @action {
+    :reported | :reported_again => [
+      FiledReport { reporter_id: @author_id, start: @failure.start, note: @note },
+    ]
+    :repaired | :corrected | :withdrawn | :noted => []
+  }
 }
 
 // The ids of the equipment that's down.

@@ -159,6 +159,41 @@ test "a correction or a withdrawal can't pass for something else" {
     == (action is :withdrawn)
 }
 
+const als = FiledReport { reporter_id: "al", start: 300, note: "" }
+const beas = FiledReport { reporter_id: "bea", start: 500, note: "" }
+
+// The pump's second failure is open, and has these reports.
+fn reported_by(reports: [FiledReport]) -> State {
+  var db = sample_state()
+  db.logs.put("pump", FailureLog { failures: [first, second] })
+  for i, FiledReport { reporter_id, start, note } in reports {
+    action: Action = if i == 0 { :reported } else { :reported_again }
+    event = Event { author_id: reporter_id, at: now, action, failure: Failure { start }, note }
+    db.history.insert(("pump", 1, "{i}"), event)
+  }
+
+  db
+}
+
+test "a repair that's dated before one of several reports has to drop it or keep it" {
+  (action, end) = (each(Action.repaired, Action.corrected), Minute(each(499, 500)))
+  saved = Failure { ..second, repaired: end }
+  ending = Event { author_id: "ann", at: now, action, failure: saved, note: "" }
+  (event, is_dropped) = each(
+    (ending, false),
+    (Event { ..ending, dropped: [als] }, false),
+    (Event { ..ending, kept: [beas] }, false),
+    (Event { ..ending, dropped: [beas] }, true),
+  )
+
+  is_alone = each(false, true)
+  before = if is_alone { reported_by([beas]) } else { reported_by([als, beas]) }
+  expect is_allowed_from(before, :manager, db => {
+    db.logs.put("pump", FailureLog { failures: [first, saved] })
+    db.history.insert(("pump", 1, "new"), event)
+  }) == (is_dropped or is_alone or end == 500)
+}
+
 test "a withdrawn failure can't be changed" {
   var before = sample_state()
   before.logs.put("pump", FailureLog { failures: [Failure { ..first, is_withdrawn: true }] })
