@@ -4,7 +4,7 @@ part home_pass
 
 import calls
 import time { YearMonth }
-import server/backend { Staff, Tx, User }
+import server/backend { Staff, User }
 import server/private_rows { Private }
 import ./calendar { Calendar }
 import ./clock { Outage }
@@ -34,10 +34,10 @@ pub fn whole_tower(db: State, user: User, now: Moment) -> Tower {
   Tower(db, now)
 }
 
-pub fn log_to_change(db: State, tx: Tx, equipment_id: Str) -> FailureLog {
-  claim if succeeds { tx.role >= Role.superintendent.rank }
+pub fn crew_log(db: State, rank: Int, equipment_id: Str) -> FailureLog {
+  claim if succeeds { rank >= Role.superintendent.rank }
 
-  check_is_crew(tx.role)
+  check_is_crew(rank)
   if not db.equipment.has(equipment_id) { fail calls.not_found("There's no such equipment.") }
   db.log_of(equipment_id)
 }

@@ -18,6 +18,7 @@ import ./my_home
 import ./needs
 import ./people { id_of, invited }
 import ./sample
+import ./state
 import ./tenancies
 
 // This fails if a user can see or change what's another's, or use what's only for staff. It finds
@@ -111,6 +112,8 @@ fn try_hard_writes(outsider: TestClient, scene: Scene) {
   (id, homes) = (first_failure(scene.backup), home_ids(scene.manager, ["2A"]))
   _ = outsider.post_call(Server.failures.report(scene.boiler, Seen.of(0), Report {}))
   _ = outsider.post_call(Server.failures.correct(id, Edit.of(times, earlier), "It was earlier"))
+  _ = outsider.post_call(Server.failures.reports_in_question(id, :repair(at("03-01 07:30"))))
+  _ = outsider.post_call(Server.failures.repair(first_failure(scene.boiler), none, "Relit"))
   _ = outsider.post_call(Server.failures.withdraw(id, Seen.of(earlier), "A false alarm"))
   _ = outsider.post_call(
     Server.equipment.add(equipment.Details { name: "Spare", homes }, :heat, :now)
@@ -194,6 +197,13 @@ fn use_each_route(manager: TestClient, label: Str) {
   corrected = Edit.of(times, Times { ..times, failed_at: at("03-01 06:00") })
   _ = manager.send(Server.failures.correct(first_failure(pump), corrected, "It was earlier"))
   manager.send(Server.failures.add_note(first_failure(pump), "A seal is on order"))
+  log_failure(manager, spare, "03-01 07:00")
+  manager.send(Server.failures.repair(first_failure(spare), at("03-01 08:00"), "Relit"))
   seen = Seen.of(Times { ..times, repaired_at: at("03-01 08:00") })
   manager.send(Server.failures.withdraw(first_failure(boiler), seen, "A false alarm"))
+  _ = manager.send(Server.failures.reports_in_question(first_failure(pump), :repair(none)))
+
+  slip = apartments.Details { label: state.Label.of("{label}-2") else never, floor: 2 }
+  manager.send(Server.apartments.add(slip.label, slip.floor))
+  manager.send(Server.apartments.remove(home_ids(manager, [slip.label])[0], Seen.of(slip)))
 }

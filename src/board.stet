@@ -178,15 +178,16 @@ fn job_of(
   machine = whole.machine(equipment_id) else panic("the breakdown came from this tower")
   position = machine.log.open_position() else panic("only open failures are ranked")
   events = db.history.all().under((equipment_id, position)).values()
-  reports = events.filter(event => event.action is :reported | :reported_again)
+  notes = events.flat_map(event => event.kept.map(it => it.note) + [event.note])
+  reports = db.reports_of(equipment_id, position)
   restored = Set.of(repair.restores)
   Job {
     failure: FailureId { equipment_id, position },
     piece: piece_of(db, whole, machine, in_use),
     since: whole.calendar.local(since),
     minutes: max(0, whole.calendar.now - since),
-    reporters: Set.of(reports.map(it => it.author_id)).map(id => account.name_of(db, id)),
-    latest_note: events.last_where(event => not event.note.is_blank())?.note else "",
+    reporters: Set.of(reports.map(it => it.reporter_id)).map(id => account.name_of(db, id)),
+    latest_note: notes.last_where(note => not note.is_blank()) else "",
     restores: repair.restores,
     floors: tower.floors_of(whole.homes.filter(home => restored.has(home.id))),
     outlook: Outlook(whole, supplies, in_use, repair.breakdown),

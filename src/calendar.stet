@@ -72,9 +72,12 @@ pub fn Calendar.past_minute(self, wall: LocalTime, repeat: Repeat, field: Str) -
     :skipped(_, _) => fail calls.invalid("The clocks went forward past that time.", field: field)
   }
 
+  @check_is_past(minute, field: field)
+  minute
+}
+
+pub fn Calendar.check_is_past(self, minute: Minute, field: Str? = none) {
   if minute > @now {
     fail calls.invalid("That's in the future. It's now {@describe(@now)}.", field: field)
   }
-
-  minute
 }

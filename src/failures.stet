@@ -2,13 +2,14 @@
 // note. A failure is known by its equipment's id and its position in that equipment's log.
 import calls { Edit, Seen }
 import zone { LocalTime }
-import server/backend { Tx }
+import server/backend { Now, Tx, User }
 import ./access
 import ./calendar { Calendar }
 import ./failure_log { Clash, Failure, FailureLog }
 import ./owed
+import ./reports { Answer, ShownReport }
 import ./span { Minute }
-import ./state { Action, Event, Note, State }
+import ./state { Action, Event, FiledReport, Note, State }
 
 pub data FailureId { equipment_id: Text, position: Int }
 
@@ -46,7 +47,7 @@ export mutation report(
   // A breakdown isn't lost.
   claim if succeeds and is_down { owed.awaits_repair(db, equipment_id) }
 
-  var log = access.log_to_change(db, tx, equipment_id)
+  var log = access.crew_log(db, tx.role, equipment_id)
   seen.check_unchanged(
     repair_count(db, equipment_id),
     message: "Someone has just logged a repair of this, or corrected one. If it has failed again, send this once more.",
@@ -59,7 +60,8 @@ export mutation report(
   position = log.report(reported) catch clash { fail refusal(calendar, clash) }
   is_new = position == count
   action: Action = if is_new { :reported } else { :reported_again }
-  save(edit db, edit tx, FailureId { equipment_id, position }, log, action, reported, entered.note)
+  event = event_of(tx, action, reported, entered.note)
+  save(edit db, edit tx, FailureId { equipment_id, position }, log, event)
   if is_new { :opened } else { :joined }
 }
 
@@ -69,15 +71,20 @@ export mutation repair(
   id: FailureId,
   repaired_at: LocalTime?,
   note: Note,
+  answer: Answer? = none,
 ) {
-  (log, failure) = find(db, tx, id)
-  calendar = db.calendar(tx.now)
+  (log, failure) = find(db, tx.role, id)
+  repaired = as_repaired(db.calendar(tx.now), failure, repaired_at)
+  replace(edit db, edit tx, id, log, event_of(tx, :repaired, repaired, note), answer)
+}
+
+fn as_repaired(calendar: Calendar, failure: Failure, repaired_at: LocalTime?) -> Failure {
   if failure.repaired is some(minute) {
     fail calls.invalid("Someone has already logged its repair, on {calendar.describe(minute)}.")
   }
 
   end = if repaired_at is some(wall) { read_end(calendar, wall) } else { calendar.now }
-  replace(edit db, edit tx, id, log, :repaired, failure_of(calendar, failure.start, end), note)
+  failure_of(calendar, failure.start, end)
 }
 
 // Clearing `repaired_at` opens the failure again, for a repair that didn't hold.
@@ -99,11 +106,17 @@ export mutation correct(
   id: FailureId,
   change: Edit<Times>,
   reason: Reason,
+  answer: Answer? = none,
 ) -> Times {
-  (log, failure) = find(db, tx, id)
+  (log, failure) = find(db, tx.role, id)
   calendar = db.calendar(tx.now)
+  corrected = as_corrected(calendar, failure, change.over(times_of(calendar, failure)))
+  replace(edit db, edit tx, id, log, event_of(tx, :corrected, corrected, reason), answer)
+  times_of(calendar, corrected)
+}
+
+fn as_corrected(calendar: Calendar, failure: Failure, times: Times) -> Failure {
   was = times_of(calendar, failure)
-  times = change.over(was)
   if times == was { fail calls.invalid("Neither time has been changed.") }
 
   // A time that's left alone isn't read again, since it may be one that the clocks showed twice.
@@ -113,9 +126,7 @@ export mutation correct(
     end = times.repaired_at.map(wall => read_end(calendar, wall))
   }
 
-  corrected = failure_of(calendar, start, end)
-  replace(edit db, edit tx, id, log, :corrected, corrected, reason)
-  times_of(calendar, corrected)
+  failure_of(calendar, start, end)
 }
 
 export mutation withdraw(
@@ -125,15 +136,46 @@ export mutation withdraw(
   seen: Seen<Times>,
   reason: Reason,
 ) {
-  (log, failure) = find(db, tx, id)
+  (log, failure) = find(db, tx.role, id)
   seen.check_unchanged(times_of(db.calendar(tx.now), failure))
-  replace(edit db, edit tx, id, log, :withdrawn, Failure { ..failure, is_withdrawn: true }, reason)
+  withdrawn = Failure { ..failure, is_withdrawn: true }
+  replace(edit db, edit tx, id, log, event_of(tx, :withdrawn, withdrawn, reason), none)
 }
 
 export mutation add_note(edit db: State, edit tx: Tx, id: FailureId, note: Note) {
-  (log, failure) = find(db, tx, id)
+  (log, failure) = find(db, tx.role, id)
   if note.is_blank() { fail calls.invalid("Write a note first.", field: "note") }
-  save(edit db, edit tx, id, log, :noted, failure, note)
+  save(edit db, edit tx, id, log, event_of(tx, :noted, failure, note))
+}
+
+// ## Reports that would be cancelled
+
+// What a form sent, to end a failure.
+pub type Ending = repair(LocalTime?) | correction(Times)
+
+// What to ask about, once a mutation has been refused with the code "reports_in_question".
+export query reports_in_question(
+  user: User,
+  db: State,
+  now: Now,
+  id: FailureId,
+  ending: Ending,
+) -> List<ShownReport> {
+  (_, failure) = find(db, user.role, id)
+  calendar = db.calendar(now)
+  changed = match ending {
+    :repair(repaired_at) => as_repaired(calendar, failure, repaired_at)
+    :correction(times) => as_corrected(calendar, failure, times)
+  }
+
+  reports.shown(db, calendar, in_question(db, id, failure, changed))
+}
+
+// The reports that going from `was` to `changed` would cancel, with the earliest start first.
+fn in_question(db: State, id: FailureId, was: Failure, changed: Failure) -> List<FiledReport> {
+  filed = db.reports_of(id.equipment_id, id.position)
+  if not was.is_open() or filed.size < 2 { return [] }
+  filed.filter(it => changed.repaired is some(end) and end < it.start).sorted_by(it => it.start)
 }
 
 // ## Reading what was entered
@@ -174,8 +216,8 @@ fn refusal(calendar: Calendar, clash: Clash) -> calls.CallError {
 
 // ## Finding and saving
 
-fn find(db: State, tx: Tx, id: FailureId) -> (FailureLog, Failure) {
-  log = access.log_to_change(db, tx, id.equipment_id)
+fn find(db: State, rank: Int, id: FailureId) -> (FailureLog, Failure) {
+  log = access.crew_log(db, rank, id.equipment_id)
   failure =
     copy (log.failures.get(id.position) else fail calls.not_found("There's no such failure."))
   if failure.is_withdrawn {
@@ -185,29 +227,33 @@ fn find(db: State, tx: Tx, id: FailureId) -> (FailureLog, Failure) {
   (log, failure)
 }
 
+fn event_of(tx: Tx, action: Action, failure: Failure, note: Note) -> Event {
+  Event { author_id: tx.user_id, at: tx.now, action, failure, note }
+}
+
+// Gives the failure the event's times, and opens another for any of its reports that are kept.
 fn replace(
   edit db: State,
   edit tx: Tx,
   id: FailureId,
   take log: FailureLog,
-  action: Action,
-  changed: Failure,
-  note: Note,
+  event: Event,
+  answer: Answer?,
 ) {
-  log.replace(id.position, changed) catch clash { fail refusal(db.calendar(tx.now), clash) }
-  save(edit db, edit tx, id, log, action, changed, note)
+  calendar = db.calendar(tx.now)
+  asked = in_question(db, id, log.failures[id.position], event.failure)
+  log.replace(id.position, event.failure) catch clash { fail refusal(calendar, clash) }
+  (kept, dropped) = reports.settle(db, calendar, asked, answer)
+  save(edit db, edit tx, id, log, Event { ..event, kept, dropped })
+
+  still_down = Failure { start: kept.map(it => it.start).min() else return }
+  calendar.check_is_past(still_down.start)  // The server's clock may have been put back.
+  position = log.report(still_down) catch clash { fail refusal(calendar, clash) }
+  carried_over = Event { ..event_of(tx, :carried_over, still_down, ""), kept }
+  save(edit db, edit tx, FailureId { ..id, position }, log, carried_over)
 }
 
-fn save(
-  edit db: State,
-  edit tx: Tx,
-  id: FailureId,
-  log: FailureLog,
-  action: Action,
-  failure: Failure,
-  note: Note,
-) {
+fn save(edit db: State, edit tx: Tx, id: FailureId, log: FailureLog, event: Event) {
   db.logs.put(id.equipment_id, log)
-  event = Event { author_id: tx.user_id, at: tx.now, action, failure, note }
   db.history.insert((id.equipment_id, id.position, tx.new_id()), event)
 }

@@ -90,6 +90,10 @@ fn is_true_account(event: Event, before: State, after: State, id: Text, position
       and was is some(logged)
       and saved == Failure { ..logged, is_withdrawn: true }
     :noted => told == saved and was == saved
+    :carried_over => told == saved
+      and was is none
+      and saved.is_open()
+      and event.kept.map(it => it.start).min() == saved.start
   }
 }
 

@@ -9,6 +9,7 @@ import ./calendar { Calendar }
 import ./failure_log { Failure }
 import ./failures { FailureId, Times }
 import ./owed
+import ./reports { ShownReport }
 import ./state { Action, State }
 import ./supply { Service }
 import ./tower { Machine }
@@ -37,7 +38,15 @@ export query list(user: User, db: State, now: Now) -> List<Entry> {
 }
 
 // `times` are those that the author gave, or left the failure with.
-pub data Step { author: Text, at: LocalTime, action: Action, times: Times, note: Text }
+pub data Step {
+  author: Text,
+  at: LocalTime,
+  action: Action,
+  times: Times,
+  note: Text,
+  kept: List<ShownReport>,
+  dropped: List<ShownReport>,
+}
 
 pub data Story { entry: Entry, steps: List<Step>, is_before_listing: Bool }
 
@@ -63,6 +72,8 @@ export query story(user: User, db: State, now: Now, equipment_id: Text, position
     action: event.action,
     times: failures.times_of(whole.calendar, event.failure),
     note: event.note,
+    kept: reports.shown(db, whole.calendar, event.kept),
+    dropped: reports.shown(db, whole.calendar, event.dropped),
   })
 
   unlisted = machine.log.failures[position].span().within(whole.before_listing(machine))

@@ -72,7 +72,14 @@ pub EquipmentIndexes is store.Indexes<Text, Equipment> {
 // doesn't apply while it has none.
 pub type Need = Timeline<Set<Text>>
 
-pub type Action = reported | reported_again | repaired | corrected | withdrawn | noted
+pub type Action =
+  | reported
+  | reported_again
+  | repaired
+  | corrected
+  | withdrawn
+  | noted
+  | carried_over  // It was opened for the reports that were `kept` from another failure.
 
 // One person's word that the equipment has been down since `start`.
 pub data FiledReport { reporter_id: Text, start: Minute, note: Note }
@@ -140,6 +147,7 @@ fn Event.reports(self) -> List<FiledReport> {
     :reported | :reported_again => [
       FiledReport { reporter_id: @author_id, start: @failure.start, note: @note },
     ]
+    :carried_over => @kept
     :repaired | :corrected | :withdrawn | :noted => []
   }
 }

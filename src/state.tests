@@ -194,6 +194,25 @@ test "a repair that's dated before one of several reports has to drop it or keep
   }) == (is_dropped or is_alone or end == 500)
 }
 
+test "a report that's kept has to open a failure from its start" {
+  (saved, start) = (Failure { ..second, repaired: 400 }, Minute(each(450, 500, 501)))
+  ending = Event {
+    author_id: "ann",
+    at: now,
+    action: :repaired,
+    failure: saved,
+    note: "",
+    kept: [beas],
+  }
+
+  opening = Event { ..ending, action: :carried_over, failure: Failure { start } }
+  expect is_allowed_from(reported_by([als, beas]), :manager, db => {
+    db.logs.put("pump", FailureLog { failures: [first, saved, opening.failure] })
+    db.history.insert(("pump", 1, "new"), ending)
+    db.history.insert(("pump", 2, "new"), opening)
+  }) == (start == 500)
+}
+
 test "a withdrawn failure can't be changed" {
   var before = sample_state()
   before.logs.put("pump", FailureLog { failures: [Failure { ..first, is_withdrawn: true }] })

@@ -10,7 +10,7 @@ import ./account { signed_in }
 import ./closing { Approval }
 import ./credits
 import ./effective { Effective }
-import ./failures { FailureId, Report, Times }
+import ./failures { Ending, FailureId, Report, Times }
 import ./figures { Figures }
 import ./helpers {
   add_need, add_support, change_homes, change_need, home_ids, repair_count, set_credit,
@@ -20,6 +20,7 @@ import ./homes
 import ./main { play }
 import ./money { Money }
 import ./my_home
+import ./reports { Answer, ShownReport }
 import ./tenancies { Dates }
 import ./winter_model {
   Count, Fault, Winter, date_of, day_of, has_bit, last_hour, midnight, month_of, month_starts, wall,
@@ -89,21 +90,56 @@ fn times_of(fault: Fault) -> Times {
   Times { failed_at: wall(fault.start), repaired_at: fault.end.map(hour => wall(hour)) }
 }
 
+// A failure that's still open is often reported again.
 fn Game.report(edit self, which: Int) {
-  fault = @draw_fault()
-  seen = Seen.of(repair_count(@manager, @ids[which]))
-  entered = Report { failed_at: wall(fault.start), repaired_at: times_of(fault).repaired_at }
-  call = Server.failures.report(@ids[which], seen, entered)
-  expect is_accepted(() => { _ = @manager.send(call) }) == @model.report(which, fault)
+  for _ in 0..=@dice.below(3) {
+    fault = @draw_fault()
+    seen = Seen.of(repair_count(@manager, @ids[which]))
+    entered = Report { failed_at: wall(fault.start), repaired_at: times_of(fault).repaired_at }
+    call = Server.failures.report(@ids[which], seen, entered)
+    expect is_accepted(() => { _ = @manager.send(call) }) == @model.report(which, "Manager", fault)
+  }
+}
+
+// Gives a failure the times of `fault`. If the model has reports to ask about, that's refused with
+// no answer, and they're then kept or dropped.
+fn Game.change(
+  edit self,
+  which: Int,
+  position: Int,
+  fault: Fault,
+  ending: Ending,
+  send: fn(Answer?) fails calls.CallError,
+) {
+  asked = @model.to_ask(which, position, fault)
+  shown = asked.map(it => ShownReport { reporter: it.reporter, since: wall(it.start) })
+  if not asked.is_empty() { expect not is_accepted(() => send(none)) }
+  id = FailureId { equipment_id: @ids[which], position }
+  _ = is_accepted(() => {
+    found = @manager.send(Server.failures.reports_in_question(id, ending))
+    expect found == shown
+  })
+
+  is_kept = @dice.below(2) == 0
+  answer = Answer { choice: if is_kept { :keep } else { :drop }, shown }
+  expect is_accepted(() => send(if asked.is_empty() { none } else { some(copy answer) }))
+    == @model.save(which, position, fault, kept: if is_kept { asked } else { [] })
 }
 
 fn Game.repair(edit self, which: Int) {
   position = @model.pieces[which].faults.find_where(it => it.is_open()) else return
-  end = if @dice.below(2) == 0 { none } else { some(@draw_hour()) }
-  fault = Fault.as_entered(@model.pieces[which].faults[position].start, end else @model.now)
-  id = FailureId { equipment_id: @ids[which], position }
-  call = Server.failures.repair(id, end.map(hour => wall(hour)), "")
-  expect is_accepted(() => @manager.send(call)) == @model.save(which, position, fault)
+  start = @model.pieces[which].faults[position].start
+  end: Int? = match @dice.below(3) {
+    0 => none
+    1 => start + @dice.below(3)
+    else => @draw_hour()
+  }
+
+  (id, at) = (FailureId { equipment_id: @ids[which], position }, end.map(hour => wall(hour)))
+  crew = copy @manager
+  @change(which, position, Fault.as_entered(start, end else @model.now), :repair(at), answer => {
+    crew.send(Server.failures.repair(id, at, "", answer))
+  })
 }
 
 fn Game.amend(edit self, which: Int) {
@@ -125,9 +161,15 @@ fn Game.amend(edit self, which: Int) {
   }
 
   if fault.start < 0 { return }  // The model has no hours before its first.
-  call = Server.failures.correct(id, Edit.of(times_of(was), times_of(fault)), "Why")
-  expect is_accepted(() => { _ = @manager.send(call) })
-    == (fault != was and @model.save(which, id.position, fault))
+  (crew, change) = (copy @manager, Edit.of(times_of(was), times_of(fault)))
+  if fault == was {
+    expect not is_accepted(() => { _ = crew.send(Server.failures.correct(id, change, "Why")) })
+    return
+  }
+
+  @change(which, id.position, fault, :correction(times_of(fault)), answer => {
+    _ = crew.send(Server.failures.correct(id, change, "Why", answer))
+  })
 }
 
 fn Game.set_rate(edit self) {
@@ -221,8 +263,8 @@ fn Game.pass_time(edit self) {
 fn Game.take_step(edit self) {
   which = @dice.below(4)
   match @dice.below(24) {
-    0..=4 => @report(which)
-    5 => @repair(which)
+    0..=3 => @report(which)
+    4 | 5 => @repair(which)
     6..=8 => @amend(which)
     9 => @set_rate()
     10 | 11 => @toggle_homes(@dice.below(3))

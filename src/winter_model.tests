@@ -54,6 +54,9 @@ fn Fault.overlaps(self, other: Fault) -> Bool {
     and other.start < (@end else last_hour + 1)
 }
 
+// A report, and the position of the failure that it's under.
+pub data Told { position: Int, reporter: Text, start: Int }
+
 // `homes` has a bit for each home that it supplies, in each hour. Each need likewise has a bit for
 // each piece that meets it, but is one longer. It begins with hour -1, which stands for all the
 // time before hour 0, since a loop there is refused too.
@@ -61,6 +64,7 @@ pub data Piece {
   is_water: Bool,
   homes: List<Int>,
   faults: List<Fault> = [],
+  reports: List<Told> = [],
   needs: List<List<Int>> = [],
 }
 
@@ -164,30 +168,47 @@ pub fn Winter.takes_a_final_day(self, home: Int, was: (Int, Int), kept: (Int, In
 
 // ## Changes, each of which returns false if it should be refused
 
-// A position past the end of the log adds a failure.
-pub fn Winter.save(edit self, which: Int, position: Int, fault: Fault) -> Bool {
-  closed_until = @closed_until()
+// The reports that someone has to be asked about, before they give a failure these times.
+pub fn Winter.to_ask(self, which: Int, position: Int, fault: Fault) -> List<Told> {
+  reports = @pieces[which].reports.filter(it => it.position == position)
+  if not @pieces[which].faults[position].is_open() or reports.size == 1 { return [] }
+  reports.filter(it => (fault.end else last_hour) < it.start).sorted_by(it => it.start)
+}
+
+// A position past the end of the log adds a failure, and so do any reports that are `kept`.
+pub fn Winter.save(edit self, which: Int, position: Int, fault: Fault, kept: [Told] = []) -> Bool {
   if not (fault.start <= (fault.end else fault.start) <= @now) { return false }
-  edit faults = @pieces[which].faults
-  for i, other in faults {
-    if i != position and other.overlaps(fault) { return false }
+  was = copy @pieces[which].faults
+  if was.get(position)?.is_withdrawn == true { return false }
+  var faults = copy was
+  if position == faults.size { faults.push(fault) } else { faults[position] = fault }
+  if kept.first() is some(first) { faults.push(Fault { start: first.start }) }
+  for i, one in faults {
+    if faults[..i].any(other => other.overlaps(one)) { return false }
   }
 
-  if faults.get(position)?.is_withdrawn == true { return false }
-  was = copy faults.get(position) else Fault { start: 0, end: 0 }
-  if any hour in 0..closed_until { was.has(hour) != fault.has(hour) } { return false }
-  if position == faults.size { faults.push(fault) } else { faults[position] = fault }
+  for hour in 0..@closed_until() {
+    if was.any(it => it.has(hour)) != faults.any(it => it.has(hour)) { return false }
+  }
+
+  @pieces[which].reports.extend(kept.map(it => Told { ..it, position: faults.size - 1 }))
+  @pieces[which].faults = faults
   true
 }
 
-pub fn Winter.report(edit self, which: Int, fault: Fault) -> Bool {
+pub fn Winter.report(edit self, which: Int, reporter: Str, fault: Fault) -> Bool {
   faults = copy @pieces[which].faults
-  if fault.is_open() and faults.find_where(it => it.is_open()) is some(position) {
+  joined = if fault.is_open() { faults.find_where(it => it.is_open()) } else { none }
+  is_saved = if joined is some(position) {
     earlier = Fault { start: min(fault.start, faults[position].start) }
-    return fault.start <= @now and @save(which, position, earlier)
+    fault.start <= @now and @save(which, position, earlier)
+  } else {
+    not faults.has(fault) and @save(which, faults.size, fault)
   }
 
-  not faults.has(fault) and @save(which, faults.size, fault)
+  told = Told { position: joined else faults.size, reporter, start: fault.start }
+  if is_saved { @pieces[which].reports.push(told) }
+  is_saved
 }
 
 pub fn Winter.set_rate(edit self, since: Int, cents: Int) -> Bool {

@@ -1,10 +1,14 @@
 // The forms for reporting a failure and for marking one repaired.
 import calls { Seen }
 import locale
+import zone { LocalTime }
 import widgets/toasts
 import ../../src/board { Board }
 import ../../src/failures { FailureId, Report }
+import ../../src/reports { Answer, Choice, ShownReport }
+import ../../src/state { Note }
 import ./layout { Field, FormButtons, FormDialog }
+import ./report_question { ButtonsOrQuestion }
 import ./words
 
 // `first_choice` is an equipment id, or "" if the person has yet to choose.
@@ -78,22 +82,31 @@ pub view ReportDialog(board: Board, first_choice: Text, on.close) {
 }
 
 pub view RepairDialog(id: FailureId, name: Str, on.close) {
+  var asked = List<ShownReport>()
+
+  fn send(repaired_at: LocalTime?, note: Note, choice: Choice?) {
+    answer = choice.map(it => Answer { choice: it, shown: @asked })
+    await Server.failures.repair(id, repaired_at, note, answer) catch refusal {
+      @asked = await report_question.reports_behind(refusal, id, :repair(repaired_at))
+      return
+    }
+
+    toasts.show("The repair of {name} is logged.", kind: :success)
+    await on.close()
+  }
+
   <FormDialog title="{name} is repaired" on.close={on.close()}>
-    <form
-      on.submit={
-        await Server.failures.repair(id, form)
-        toasts.show("The repair of {name} is logged.", kind: :success)
-        on.close()
-      }
-    >
+    // allow(unchecked-edit): The fields start blank, and a second repair is refused.
+    <form on.submit={await send(form)}>
       <Field
         label="When it was repaired"
         hint="Leave this blank for just now."
         name="repaired_at"
         type="datetime-local"
+        on.input={@asked = []}
       />
       <label>"What did you do?" <textarea name="note" rows="2"></textarea></label>
-      <FormButtons label="Log the repair" on.cancel={on.close()}/>
+      <ButtonsOrQuestion label="Log the repair" asked={@asked} on.cancel={on.close()}/>
     </form>
   </FormDialog>
 }

@@ -1,12 +1,14 @@
 // One failure: who did what about it, and the forms for putting it right.
-import calls
+import calls { Edit }
 import editing { Draft }
-import ../../src/failures
+import ../../src/failures { Reason, Times }
 import ../../src/logbook { Entry, Step }
+import ../../src/reports { Answer, Choice, ShownReport }
 import ./failure_dialogs { RepairDialog }
 import ./late_listing { LateListing }
 import ./layout { Field, FormButtons, FormDialog }
 import ./log_screen { StageBadge }
+import ./report_question { ButtonsOrQuestion }
 import ./shell { Shell }
 import ./words
 
@@ -48,6 +50,10 @@ view FailureScreen(id: Text, position: Int) at "/log/{id}/{position}" in Shell {
         <li>
           <small class="muted">{words.full_time(step.at)}</small>
           <p><b>{step.author}</b> " {describe(step)}"</p>
+          for j, report in step.kept key j { <p>"{step.author} kept {describe_report(report)}"</p> }
+          for j, report in step.dropped key j {
+            <p>"{step.author} dropped {describe_report(report)}"</p>
+          }
           if not step.note.is_blank() { <p class="note">{step.note}</p> }
         </li>
       }
@@ -76,7 +82,12 @@ fn describe(step: Step) -> Text {
     :corrected => "corrected it to down {span}."
     :withdrawn => "withdrew it as a false alarm."
     :noted => "added a note."
+    :carried_over => "opened this on ending another failure, since it was still reported down."
   }
+}
+
+fn describe_report(report: ShownReport) -> Text {
+  "{report.reporter}'s report that it was down since {words.short_time(report.since)}."
 }
 
 view NoteForm(entry: Entry) {
@@ -96,17 +107,22 @@ view NoteForm(entry: Entry) {
 
 view Correction(entry: Entry, on.close) {
   var draft = Draft.of(entry.times)
+  var asked = List<ShownReport>()
+
+  fn send(change: Edit<Times>, reason: Reason, choice: Choice?) {
+    times = @draft.value() else panic("the form was only sent because it has times")
+    answer = choice.map(it => Answer { choice: it, shown: @asked })
+    _ = await Server.failures.correct(entry.id, change, reason, answer) catch refusal {
+      @asked = await report_question.reports_behind(refusal, entry.id, :correction(times))
+      return
+    }
+
+    await on.close()
+  }
 
   <FormDialog title="Correct the times" on.close={on.close()}>
-    <form
-      edits={edit @draft}
-      key={entry.id.position}
-      on.submit={
-        await Server.failures.correct(entry.id, form)
-        on.close()
-      }
-    >
-      <div class="field-pair">
+    <form edits={edit @draft} key={entry.id.position} on.submit={await send(form)}>
+      <div class="field-pair" on.input={@asked = []}>
         <Field label="When it failed" type="datetime-local" value={edit @draft.failed_at} required/>
         <Field
           label="When it was repaired"
@@ -121,7 +137,7 @@ view Correction(entry: Entry, on.close) {
         name="reason"
         required
       />
-      <FormButtons label="Save" on.cancel={on.close()}/>
+      <ButtonsOrQuestion label="Save" asked={@asked} on.cancel={on.close()}/>
     </form>
   </FormDialog>
 }

@@ -1,0 +1,2 @@
+.question { display: grid; gap: .5rem }
+.question > * { margin: 0 }
