@@ -178,3 +178,17 @@ test "a kept report brings its note to the board" with scenarios, test_tabs {
     expect manager.send(Server.board.current()).jobs.map(it => it.latest_note) == ["It's leaking"]
   })
 }
+
+test "a false alarm doesn't take someone else's report with it" with scenarios, test_tabs {
+  play(() => {
+    Crew { manager, pump, al, bea, .. } = crew()
+    log_failure(al, pump, "01-08 01:00")
+    tab = al.open_tab("/log/{pump}/0")
+    tab.click("It was a false alarm")
+    tab.type("Reason", "Wrong pump")
+    log_failure(bea, pump, "01-08 05:00")
+    tab.click("Withdraw")
+    expect failures_of(manager) == ["01:00 down"]
+    expect tab.texts(css("dialog li")) == ["Bea reported it down since Jan 8, 5:00 AM."]
+  })
+}
