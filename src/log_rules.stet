@@ -98,13 +98,15 @@ fn is_true_account(event: Event, before: State, after: State, id: Text, position
 }
 
 // If an open failure has several reports, then each one that this change cuts off was dropped on
-// purpose, or was kept and has the equipment still down since its start.
+// purpose, or was kept and has the equipment still down since its start. Anyone may withdraw their
+// own.
 fn answers_for_reports(event: Event, before: State, after: State, id: Text, position: Int) -> Bool {
   if before.failure(id, position)?.is_open() != true { return true }
   saved = after.failure(id, position) else return false
   (reports, log) = (before.reports_of(id, position), after.log_of(id))
   reports.size < 2 or reports.all(report => {
-    is_cut_off = saved.repaired is some(end) and end < report.start
+    is_cut_off = (saved.repaired is some(end) and end < report.start)
+      or (saved.is_withdrawn and report.reporter_id != event.author_id)
     is_still_down = log.failures.any(it => it.is_open() and it.start <= report.start)
     not is_cut_off or event.dropped.has(report) or (event.kept.has(report) and is_still_down)
   })

@@ -194,6 +194,18 @@ test "a repair that's dated before one of several reports has to drop it or keep
   }) == (is_dropped or is_alone or end == 500)
 }
 
+test "a withdrawal has to drop or keep each report that someone else made" {
+  (reporter_id, is_dropped) = (Text(each("ann", "bea")), each(false, true))
+  (own, other) = (FiledReport { ..als, reporter_id: "ann" }, FiledReport { ..beas, reporter_id })
+  saved = Failure { ..second, is_withdrawn: true }
+  var event = Event { author_id: "ann", at: now, action: :withdrawn, failure: saved, note: "" }
+  if is_dropped { event.dropped = [other] }
+  expect is_allowed_from(reported_by([own, other]), :manager, db => {
+    db.logs.put("pump", FailureLog { failures: [first, saved] })
+    db.history.insert(("pump", 1, "new"), event)
+  }) == (is_dropped or reporter_id == "ann")
+}
+
 test "a report that's kept has to open a failure from its start" {
   (saved, start) = (Failure { ..second, repaired: 400 }, Minute(each(450, 500, 501)))
   ending = Event {
