@@ -30,7 +30,7 @@ Time and money:
 
 Failures:
 - Two reports of the same breakdown open just one failure. One piece of equipment never has two failures at the same time.
-- Where an open failure has several reports, no repair cancels one of them unseen.
+- Where an open failure has several reports, no repair or withdrawal cancels another person's unseen.
 - Nothing fails or is repaired in the future, or is repaired before it failed.
 - Every change to a failure is recorded under that failure, with who made it, when, and the times that they gave. That record is never changed.
 - The repair that's recommended restores at least as many homes as any other. A repair restores a home if that repair alone would give it back a service, and a home that regains both counts once. It counts even if it still lacks its other service, and the board says how many such homes there are.
@@ -44,6 +44,7 @@ Failures:
 - Being stopped logs no failure, and a stopped piece can still be reported down.
 - When a second report joins a failure, the earlier of the two starts stands. Any other report that would overlap a logged failure, or has just its times, is refused. A failure that's repaired in the minute that it began earns nothing, and doesn't stop another from starting in that minute.
 - If an open failure has several reports, a repair that's dated before the start that any of them gave saves nothing until its author has been shown those, even their own, and has kept or dropped them. If another such report joins meanwhile, they're asked again. A correction that gives an open failure a repair time asks too, but one that moves a repair doesn't.
+- Withdrawing an open failure that has several reports asks in the same way, about those that other people made.
 - Keeping reports opens one new failure from the earliest of their starts, and is refused if that failure would be. They're its reports from then on, still under the names of those who made them. The history records each that was kept or dropped. A failure that's opened again still has all its reports.
 - If a repair is logged or corrected while someone's report form is open, their report of that equipment is stopped once, since it's probably about the same breakdown.
 - A failure's start can't be set to more than 360 days ago.

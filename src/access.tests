@@ -10,7 +10,7 @@ import ./equipment
 import ./failures { Report, Times }
 import ./helpers {
   Scene, add_equipment, add_need, approval, at, change_need, day, december, february, first_failure,
-  home_ids, january, log_failure, move_in, move_out, small_tower, tenant,
+  home_ids, january, log_failure, move_in, move_out, set_repaired, small_tower, tenant,
 }
 import ./main { play }
 import ./money { Money }
@@ -199,6 +199,7 @@ fn use_each_route(manager: TestClient, label: Str) {
   manager.send(Server.failures.add_note(first_failure(pump), "A seal is on order"))
   log_failure(manager, spare, "03-01 07:00")
   manager.send(Server.failures.repair(first_failure(spare), at("03-01 08:00"), "Relit"))
+  set_repaired(manager, first_failure(spare), at("03-01 08:30"))
   seen = Seen.of(Times { ..times, repaired_at: at("03-01 08:00") })
   manager.send(Server.failures.withdraw(first_failure(boiler), seen, "A false alarm"))
   _ = manager.send(Server.failures.reports_in_question(first_failure(pump), :repair(none)))

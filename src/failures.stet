@@ -135,11 +135,12 @@ export mutation withdraw(
   id: FailureId,
   seen: Seen<Times>,
   reason: Reason,
+  answer: Answer? = none,
 ) {
   (log, failure) = find(db, tx.role, id)
   seen.check_unchanged(times_of(db.calendar(tx.now), failure))
   withdrawn = Failure { ..failure, is_withdrawn: true }
-  replace(edit db, edit tx, id, log, event_of(tx, :withdrawn, withdrawn, reason), none)
+  replace(edit db, edit tx, id, log, event_of(tx, :withdrawn, withdrawn, reason), answer)
 }
 
 export mutation add_note(edit db: State, edit tx: Tx, id: FailureId, note: Note) {
@@ -151,7 +152,7 @@ export mutation add_note(edit db: State, edit tx: Tx, id: FailureId, note: Note)
 // ## Reports that would be cancelled
 
 // What a form sent, to end a failure.
-pub type Ending = repair(LocalTime?) | correction(Times)
+pub type Ending = repair(LocalTime?) | correction(Times) | withdrawal
 
 // What to ask about, once a mutation has been refused with the code "reports_in_question".
 export query reports_in_question(
@@ -166,16 +167,23 @@ export query reports_in_question(
   changed = match ending {
     :repair(repaired_at) => as_repaired(calendar, failure, repaired_at)
     :correction(times) => as_corrected(calendar, failure, times)
+    :withdrawal => Failure { ..failure, is_withdrawn: true }
   }
 
-  reports.shown(db, calendar, in_question(db, id, failure, changed))
+  reports.shown(db, calendar, in_question(db, id, user.id, failure, changed))
 }
 
-// The reports that going from `was` to `changed` would cancel, with the earliest start first.
-fn in_question(db: State, id: FailureId, was: Failure, changed: Failure) -> List<FiledReport> {
+// The reports that would be cancelled by this author's going from `was` to `changed`, with the
+// earliest start first.
+fn in_question(db: State, id: FailureId, author_id: Str, was: Failure, changed: Failure) -> List<FiledReport> {
   filed = db.reports_of(id.equipment_id, id.position)
   if not was.is_open() or filed.size < 2 { return [] }
-  filed.filter(it => changed.repaired is some(end) and end < it.start).sorted_by(it => it.start)
+  cancelled = filed.filter(it => {
+    if changed.is_withdrawn { return it.reporter_id != author_id }
+    changed.repaired is some(end) and end < it.start
+  })
+
+  cancelled.sorted_by(it => it.start)
 }
 
 // ## Reading what was entered
@@ -241,7 +249,7 @@ fn replace(
   answer: Answer?,
 ) {
   calendar = db.calendar(tx.now)
-  asked = in_question(db, id, log.failures[id.position], event.failure)
+  asked = in_question(db, id, tx.user_id, log.failures[id.position], event.failure)
   log.replace(id.position, event.failure) catch clash { fail refusal(calendar, clash) }
   (kept, dropped) = reports.settle(db, calendar, asked, answer)
   save(edit db, edit tx, id, log, Event { ..event, kept, dropped })

@@ -4,7 +4,8 @@ import server/scenarios { TestClient, wait }
 import ./board
 import ./failures
 import ./helpers {
-  at, credits_for, first_failure, january, log_failure, superintendent, three_homes,
+  at, close_month, credits_for, december, first_failure, january, log_failure, superintendent,
+  three_homes,
 }
 import ./logbook
 import ./main { play }
@@ -179,16 +180,80 @@ test "a kept report brings its note to the board" with scenarios, test_tabs {
   })
 }
 
+fn open_withdrawal(who: TestClient, pump: Str, position: Int = 0) -> BrowserTab {
+  tab = who.open_tab("/log/{pump}/{position}")
+  tab.click("It was a false alarm")
+  tab.type("Reason", "Wrong pump")
+  tab
+}
+
 test "a false alarm doesn't take someone else's report with it" with scenarios, test_tabs {
+  is_kept = each(false, true)
   play(() => {
     Crew { manager, pump, al, bea, .. } = crew()
     log_failure(al, pump, "01-08 01:00")
-    tab = al.open_tab("/log/{pump}/0")
-    tab.click("It was a false alarm")
-    tab.type("Reason", "Wrong pump")
+    tab = open_withdrawal(al, pump)
     log_failure(bea, pump, "01-08 05:00")
     tab.click("Withdraw")
     expect failures_of(manager) == ["01:00 down"]
     expect tab.texts(css("dialog li")) == ["Bea reported it down since Jan 8, 5:00 AM."]
+
+    if is_kept {
+      tab.click("Keep it")
+      expect failures_of(manager) == ["01:00 withdrawn", "05:00 down"]
+      expect each_home_has(manager, "24.00")
+    } else {
+      tab.click("Drop it")
+      expect failures_of(manager) == ["01:00 withdrawn"] and each_home_has(manager, "0.00")
+      expect tab.is_visible("Al dropped Bea's report that it was down since Jan 8, 5:00 AM.")
+    }
+  })
+}
+
+test "whoever withdraws is asked only about other people's reports" with scenarios, test_tabs {
+  play(() => {
+    Crew { manager, pump, al, bea, cy } = crew()
+    log_failure(al, pump, "01-08 01:00")
+    log_failure(bea, pump, "01-08 05:00")
+    tab = open_withdrawal(bea, pump)
+    tab.click("Withdraw")
+    expect tab.texts(css("dialog li")) == ["Al reported it down since Jan 8, 1:00 AM."]
+    tab.click("Keep it")
+    expect failures_of(manager) == ["01:00 withdrawn", "01:00 down"]
+    expect each_home_has(manager, "48.00")
+
+    // Bea kept the report, but it's still Al's.
+    log_failure(cy, pump, "01-08 06:00")
+    again = open_withdrawal(bea, pump, position: 1)
+    again.click("Withdraw")
+    expect again.texts(css("dialog li"))
+      == ["Al reported it down since Jan 8, 1:00 AM.", "Cy reported it down since Jan 8, 6:00 AM."]
+  })
+}
+
+test "withdrawing a lone report, or only one's own, doesn't ask" with scenarios, test_tabs {
+  is_own = each(false, true)
+  play(() => {
+    Crew { manager, pump, al, bea, .. } = crew()
+    log_failure(al, pump, "01-08 01:00")
+    if is_own { log_failure(al, pump, "01-08 05:00") }
+    open_withdrawal(if is_own { al } else { bea }, pump).click("Withdraw")
+    expect failures_of(manager) == ["01:00 withdrawn"] and each_home_has(manager, "0.00")
+  })
+}
+
+test "an answer is saved just if it leaves a closed month as it was" with scenarios, test_tabs {
+  (beas_start, button) = (each("08:00", "09:00"), each("Keep it", "Drop it"))
+  play(() => {
+    Crew { manager, pump, al, bea, .. } = crew()
+    log_failure(al, pump, "2026-12-31 08:00")
+    log_failure(bea, pump, "2026-12-31 {beas_start}")
+    log_failure(al, pump, "2026-12-10 08:00", "2026-12-10 09:00")
+    close_month(manager, december)
+    tab = open_withdrawal(al, pump)
+    tab.click("Withdraw")
+    tab.click(button)
+    expect tab.is_visible("Withdrawn") == (beas_start == "08:00" and button == "Keep it")
+    expect credits_for(manager, december) == ["102.00", "102.00", "102.00"]
   })
 }

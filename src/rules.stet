@@ -264,7 +264,9 @@ fn keeps_failures(a: FailureLog?, b: FailureLog?, closed: Span) -> Bool {
     }
   }
 
-  (a?.spans_in(closed) else []) == (b?.spans_in(closed) else [])
+  // Their order makes no difference, and changes when a withdrawn failure's reports are kept.
+  (a?.spans_in(closed) else []).sorted_by(it => it.start)
+    == (b?.spans_in(closed) else []).sorted_by(it => it.start)
 }
 
 fn keeps_supply(a: Equipment?, b: Equipment?, closed: Span) -> Bool {

@@ -14,7 +14,7 @@ import ./failures { Ending, FailureId, Report, Times }
 import ./figures { Figures }
 import ./helpers {
   add_need, add_support, change_homes, change_need, home_ids, repair_count, set_credit,
-  set_time_zone, small_tower, tenant,
+  set_time_zone, small_tower, superintendent, tenant,
 }
 import ./homes
 import ./main { play }
@@ -33,6 +33,7 @@ data Resident { name: Text, client: TestClient, home: Int, first: Int = 62, end:
 
 data Game {
   manager: TestClient,
+  sam: TestClient,  // A superintendent, who makes some of the reports.
   ids: List<Text>,
   residents: List<Resident>,
   model: Winter = Winter {},
@@ -97,11 +98,12 @@ fn Game.report(edit self, which: Int) {
     seen = Seen.of(repair_count(@manager, @ids[which]))
     entered = Report { failed_at: wall(fault.start), repaired_at: times_of(fault).repaired_at }
     call = Server.failures.report(@ids[which], seen, entered)
-    expect is_accepted(() => { _ = @manager.send(call) }) == @model.report(which, "Manager", fault)
+    (name, crew) = if @dice.below(2) == 0 { ("sam", copy @sam) } else { ("Manager", copy @manager) }
+    expect is_accepted(() => { _ = crew.send(call) }) == @model.report(which, name, fault)
   }
 }
 
-// Gives a failure the times of `fault`. If the model has reports to ask about, that's refused with
+// Turns a failure into `fault`. If the model has reports to ask about, that's refused with
 // no answer, and they're then kept or dropped.
 fn Game.change(
   edit self,
@@ -111,7 +113,7 @@ fn Game.change(
   ending: Ending,
   send: fn(Answer?) fails calls.CallError,
 ) {
-  asked = @model.to_ask(which, position, fault)
+  asked = @model.to_ask(which, position, "Manager", fault)
   shown = asked.map(it => ShownReport { reporter: it.reporter, since: wall(it.start) })
   if not asked.is_empty() { expect not is_accepted(() => send(none)) }
   id = FailureId { equipment_id: @ids[which], position }
@@ -147,10 +149,12 @@ fn Game.amend(edit self, which: Int) {
   if count == 0 { return }
   id = FailureId { equipment_id: @ids[which], position: @dice.below(count) }
   was = @model.pieces[which].faults[id.position]
+  crew = copy @manager
   if @dice.below(4) == 0 {
-    call = Server.failures.withdraw(id, Seen.of(times_of(was)), "Why")
-    withdrawn = Fault { ..was, is_withdrawn: true }
-    expect is_accepted(() => @manager.send(call)) == @model.save(which, id.position, withdrawn)
+    @change(which, id.position, Fault { ..was, is_withdrawn: true }, :withdrawal, answer => {
+      crew.send(Server.failures.withdraw(id, Seen.of(times_of(was)), "Why", answer))
+    })
+
     return
   }
 
@@ -161,7 +165,7 @@ fn Game.amend(edit self, which: Int) {
   }
 
   if fault.start < 0 { return }  // The model has no hours before its first.
-  (crew, change) = (copy @manager, Edit.of(times_of(was), times_of(fault)))
+  change = Edit.of(times_of(was), times_of(fault))
   if fault == was {
     expect not is_accepted(() => { _ = crew.send(Server.failures.correct(id, change, "Why")) })
     return
@@ -255,7 +259,7 @@ fn Game.pass_time(edit self) {
   wait(1h * hours)
   @model.now += hours
   if hours > 24 {  // Their sessions may have run out.
-    @manager = signed_in("manager")
+    (@manager, @sam) = (signed_in("manager"), signed_in("sam"))
     for edit resident in @residents { resident.client = signed_in(resident.name) }
   }
 }
@@ -412,6 +416,7 @@ fn new_game(seed: u64) -> Game {
   Game {
     ids: [scene.pump, scene.backup, scene.boiler, add_support(scene.manager, "Panel")],
     manager: scene.manager,
+    sam: superintendent("sam"),
     residents,
     dice: random.new(seed),
   }

@@ -168,10 +168,11 @@ pub fn Winter.takes_a_final_day(self, home: Int, was: (Int, Int), kept: (Int, In
 
 // ## Changes, each of which returns false if it should be refused
 
-// The reports that someone has to be asked about, before they give a failure these times.
-pub fn Winter.to_ask(self, which: Int, position: Int, fault: Fault) -> List<Told> {
+// The reports that someone has to be asked about, before they turn a failure into `fault`.
+pub fn Winter.to_ask(self, which: Int, position: Int, asker: Str, fault: Fault) -> List<Told> {
   reports = @pieces[which].reports.filter(it => it.position == position)
   if not @pieces[which].faults[position].is_open() or reports.size == 1 { return [] }
+  if fault.is_withdrawn { return reports.filter(it => it.reporter != asker).sorted_by(it => it.start) }
   reports.filter(it => (fault.end else last_hour) < it.start).sorted_by(it => it.start)
 }
 

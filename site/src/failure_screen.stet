@@ -144,17 +144,23 @@ view Correction(entry: Entry, on.close) {
 
 view Withdrawal(entry: Entry, on.close) {
   live decision = calls.deciding_on(entry.times)
+  var asked = List<ShownReport>()
+
+  fn send(reason: Reason, choice: Choice?) {
+    answer = choice.map(it => Answer { choice: it, shown: @asked })
+    await Server.failures.withdraw(entry.id, @decision.seen, reason, answer) catch refusal {
+      @asked = await report_question.reports_behind(refusal, entry.id, :withdrawal)
+      return
+    }
+
+    await on.close()
+  }
 
   <FormDialog title="Withdraw this failure?" on.close={on.close()}>
-    <form
-      on.submit={
-        await Server.failures.withdraw(entry.id, @decision.seen, form)
-        on.close()
-      }
-    >
+    <form on.submit={await send(form)}>
       <p>"It will stay in the log, but no home will earn a credit from it."</p>
       <Field label="Reason" name="reason" required/>
-      <FormButtons label="Withdraw" on.cancel={on.close()}/>
+      <ButtonsOrQuestion label="Withdraw" asked={@asked} on.cancel={on.close()}/>
     </form>
   </FormDialog>
 }
