@@ -1,6 +1,11 @@
 // In New York on November 1, the clocks show 1:00 to 1:59 twice.
+import calls { Edit, Seen }
+import random
 import server/scenarios { TestClient }
-import ./helpers { credits_for, log_failure, november, set_time_zone, three_homes }
+import ./credits
+import ./failures { Times }
+import ./logbook
+import ./helpers { at, credits_for, log_failure, november, set_time_zone, three_homes }
 import ./main { play }
 
 fn in_new_york() -> (TestClient, Text) {
@@ -38,5 +43,56 @@ test "two breakdowns on the night that the clocks go back are logged in either o
     }
 
     expect each_home_has(manager, "18.00")
+  })
+}
+
+// Counts quarters of an hour from midnight, so 4 to 7 are the times that come twice.
+fn clock_at(quarter: Int) -> Text { "0{quarter / 4}:{(quarter % 4 * 15).zero_pad(2)}" }
+
+// Logs a failure on a day in October, and then corrects it to these times.
+fn log_by_correction(crew: TestClient, pump: Str, day: Int, failed: Str, repaired: Str) {
+  log_failure(crew, pump, "2026-10-{day} 08:00", "2026-10-{day} 09:00")
+  entry = copy (crew.send(Server.logbook.list()).last() else never)
+  times = Times { failed_at: at("2026-11-01 {failed}"), repaired_at: at("2026-11-01 {repaired}") }
+  _ = crew.send(Server.failures.correct(entry.id, Edit.of(entry.times, times), "Why"))
+}
+
+const month_end = 30 * 24 * 4
+
+// Logs a few short failures around that hour, in any order and by any form.
+fn check_a_night(manager: TestClient, pump: Str, edit dice: random.Rng) {
+  var logged = List<(Int, Int)>()
+  for day in 10..16 {
+    (start, way) = (2 + dice.below(8), dice.below(6))
+    end = if way == 0 { month_end } else { start + 1 + dice.below(2) }
+    is_saved = match way {
+      0 => log(manager, pump, clock_at(start)) succeeds
+      1 | 2 => log_by_correction(manager, pump, day, clock_at(start), clock_at(end)) succeeds
+      else => log(manager, pump, clock_at(start), clock_at(end)) succeeds
+    }
+
+    // Two that are both still down are joined.
+    expect is_saved == logged.all(it => it.1 <= start or end <= it.0 or it.1 == end == month_end)
+    if is_saved { logged.push((start, end)) }
+
+    // The tenants get the hour that came twice if any failure could have had it.
+    var quarters = if logged.any(it => it.0 < 8 and it.1 >= 4) { 4 } else { 0 }
+    for quarter in 0..month_end { quarters += Int(logged.any(it => it.0 <= quarter < it.1)) }
+    expect manager.send(Server.credits.for_month(november)).rows[0].figures.lost == quarters * 15
+  }
+}
+
+test "that night, a failure is refused just if it overlaps another as they were typed" (seed: u64)
+    with scenarios {
+  set_time_limit(2m)
+  play(() => {
+    (manager, pump) = in_new_york()
+    var dice = random.new(seed)
+    for _ in 0..10 {
+      check_a_night(manager, pump, edit dice)
+      for entry in manager.send(Server.logbook.list()).filter(it => it.stage != :withdrawn) {
+        manager.send(Server.failures.withdraw(entry.id, Seen.of(entry.times), "Why"))
+      }
+    }
   })
 }
