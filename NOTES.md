@@ -38,6 +38,8 @@ Failures:
 
 ## Other rules that a user would notice
 - All times are the tower's, in whole minutes. Until a manager chooses a time zone, that's UTC. A time that the clocks showed twice goes the tenants' way: a failure takes the earlier one and a repair the later.
+- If that's all that makes two failures overlap, and they don't as they were typed, the time that's being entered takes its other reading, unless that's in the future. A time that's already saved is never read again.
+- A repair that's typed in that hour is dated before any report whose start is later on the clock, as 1:10 is before 1:40. If the report is kept, the repair takes the earlier reading.
 - A home's credit is rounded once a month, and half a cent goes up. Each tenant's part is rounded by itself, so the parts may be a cent off the whole.
 - A home that has no equipment listed for a service can't lose that service.
 - A backup counts like any other piece. Calling it one only changes its label.

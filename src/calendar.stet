@@ -76,6 +76,20 @@ pub fn Calendar.past_minute(self, wall: LocalTime, repeat: Repeat, field: Str) -
   minute
 }
 
+// The other minute in which the clocks showed the same time, unless that's still to come.
+pub fn Calendar.other_reading(self, minute: Minute) -> Minute? {
+  claim (result else 0) <= @now
+
+  :ambiguous(first, second) = @zone.to_moment(@local(minute)) else return none
+  other = minute_of(if minute_of(first) == minute { second } else { first })
+  if other <= @now { other } else { none }
+}
+
+// Whether the clocks showed an earlier time in minute `a` than in `b`.
+pub fn Calendar.shows_earlier(self, a: Minute, b: Minute) -> Bool {
+  (@local(a).date, @local(a).time) < (@local(b).date, @local(b).time)
+}
+
 pub fn Calendar.check_is_past(self, minute: Minute, field: Str? = none) {
   if minute > @now {
     fail calls.invalid("That's in the future. It's now {@describe(@now)}.", field: field)

@@ -20,7 +20,7 @@ pub fn Failure.span(self) -> Span {
 
 fn Failure.is_over_by(self, minute: Minute) -> Bool { @repaired is some(end) and end <= minute }
 
-fn clash(a: Failure, b: Failure) -> Bool {
+pub fn clash(a: Failure, b: Failure) -> Bool {
   not (a.is_withdrawn or b.is_withdrawn or a.is_over_by(b.start) or b.is_over_by(a.start))
 }
 
@@ -43,6 +43,12 @@ pub proof fn never_fails_twice_at_once(log: FailureLog, i: Size, j: Size, minute
 pub data Clash { failure: Failure }
 
 pub fn FailureLog.open_position(self) -> Int? { @failures.find_where(it => it.is_open()) }
+
+// With no position, that's all of them.
+pub fn FailureLog.apart_from(self, position: Int?) -> List<Failure> {
+  i = position else return @failures
+  @failures[..i] + @failures[i + 1..]
+}
 
 pub fn FailureLog.is_down(self, minute: Int) -> Bool { @failures.any(it => it.span().has(minute)) }
 

@@ -7,9 +7,10 @@ import ./access
 import ./calendar { Calendar }
 import ./failure_log { Clash, Failure, FailureLog }
 import ./owed
-import ./reports { Answer, ShownReport }
+import ./readings { Entered }
+import ./reports { Answer, Question, ShownReport }
 import ./span { Minute }
-import ./state { Action, Event, FiledReport, Note, State }
+import ./state { Action, Event, Note, State }
 
 pub data FailureId { equipment_id: Text, position: Int }
 
@@ -54,8 +55,10 @@ export mutation report(
   )
 
   calendar = db.calendar(tx.now)
-  start = if entered.failed_at is some(wall) { read_start(calendar, wall) } else { calendar.now }
-  reported = failure_of(calendar, start, entered.repaired_at.map(wall => read_end(calendar, wall)))
+  typed =
+    read_times(calendar, Failure { start: calendar.now }, entered.failed_at, entered.repaired_at)
+  joined = if typed.failure.is_open() { log.open_position() } else { none }
+  reported = typed.among(calendar, log.apart_from(joined))
   count = log.failures.size
   position = log.report(reported) catch clash { fail refusal(calendar, clash) }
   is_new = position == count
@@ -75,16 +78,19 @@ export mutation repair(
 ) {
   (log, failure) = find(db, tx.role, id)
   repaired = as_repaired(db.calendar(tx.now), failure, repaired_at)
-  replace(edit db, edit tx, id, log, event_of(tx, :repaired, repaired, note), answer)
+  replace(edit db, edit tx, id, log, :repaired, repaired, note, answer)
 }
 
-fn as_repaired(calendar: Calendar, failure: Failure, repaired_at: LocalTime?) -> Failure {
+fn as_repaired(calendar: Calendar, failure: Failure, repaired_at: LocalTime?) -> Entered {
   if failure.repaired is some(minute) {
     fail calls.invalid("Someone has already logged its repair, on {calendar.describe(minute)}.")
   }
 
-  end = if repaired_at is some(wall) { read_end(calendar, wall) } else { calendar.now }
-  failure_of(calendar, failure.start, end)
+  if repaired_at is none {
+    return Entered { failure: failure_of(calendar, failure.start, calendar.now) }
+  }
+
+  read_times(calendar, failure, none, repaired_at)
 }
 
 // Clearing `repaired_at` opens the failure again, for a repair that didn't hold.
@@ -111,22 +117,21 @@ export mutation correct(
   (log, failure) = find(db, tx.role, id)
   calendar = db.calendar(tx.now)
   corrected = as_corrected(calendar, failure, change.over(times_of(calendar, failure)))
-  replace(edit db, edit tx, id, log, event_of(tx, :corrected, corrected, reason), answer)
-  times_of(calendar, corrected)
+  replace(edit db, edit tx, id, log, :corrected, corrected, reason, answer)
+  times_of(calendar, corrected.failure)
 }
 
-fn as_corrected(calendar: Calendar, failure: Failure, times: Times) -> Failure {
+fn as_corrected(calendar: Calendar, failure: Failure, times: Times) -> Entered {
   was = times_of(calendar, failure)
   if times == was { fail calls.invalid("Neither time has been changed.") }
 
   // A time that's left alone isn't read again, since it may be one that the clocks showed twice.
-  var start = failure.start, end = failure.repaired
-  if times.failed_at != was.failed_at { start = read_start(calendar, times.failed_at) }
-  if times.repaired_at != was.repaired_at {
-    end = times.repaired_at.map(wall => read_end(calendar, wall))
-  }
-
-  failure_of(calendar, start, end)
+  read_times(
+    calendar,
+    if times.repaired_at is none { Failure { start: failure.start } } else { failure },
+    if times.failed_at == was.failed_at { none } else { some(times.failed_at) },
+    if times.repaired_at == was.repaired_at { none } else { times.repaired_at },
+  )
 }
 
 export mutation withdraw(
@@ -139,8 +144,11 @@ export mutation withdraw(
 ) {
   (log, failure) = find(db, tx.role, id)
   seen.check_unchanged(times_of(db.calendar(tx.now), failure))
-  withdrawn = Failure { ..failure, is_withdrawn: true }
-  replace(edit db, edit tx, id, log, event_of(tx, :withdrawn, withdrawn, reason), answer)
+  replace(edit db, edit tx, id, log, :withdrawn, as_withdrawn(failure), reason, answer)
+}
+
+fn as_withdrawn(failure: Failure) -> Entered {
+  Entered { failure: Failure { ..failure, is_withdrawn: true } }
 }
 
 export mutation add_note(edit db: State, edit tx: Tx, id: FailureId, note: Note) {
@@ -164,26 +172,13 @@ export query reports_in_question(
 ) -> List<ShownReport> {
   (_, failure) = find(db, user.role, id)
   calendar = db.calendar(now)
-  changed = match ending {
+  entered = match ending {
     :repair(repaired_at) => as_repaired(calendar, failure, repaired_at)
     :correction(times) => as_corrected(calendar, failure, times)
-    :withdrawal => Failure { ..failure, is_withdrawn: true }
+    :withdrawal => as_withdrawn(failure)
   }
 
-  reports.shown(db, calendar, in_question(db, id, user.id, failure, changed))
-}
-
-// The reports that would be cancelled by this author's going from `was` to `changed`, with the
-// earliest start first.
-fn in_question(db: State, id: FailureId, author_id: Str, was: Failure, changed: Failure) -> List<FiledReport> {
-  filed = db.reports_of(id.equipment_id, id.position)
-  if not was.is_open() or filed.size < 2 { return [] }
-  cancelled = filed.filter(it => {
-    if changed.is_withdrawn { return it.reporter_id != author_id }
-    changed.repaired is some(end) and end < it.start
-  })
-
-  cancelled.sorted_by(it => it.start)
+  reports.shown(db, calendar, Question(db, calendar, id, user.id, entered).asked)
 }
 
 // ## Reading what was entered
@@ -191,7 +186,27 @@ fn in_question(db: State, id: FailureId, author_id: Str, was: Failure, changed: 
 // An older start is far more likely to be a slip in the year, which would earn a huge credit.
 const max_days_back = 360
 
-// If the clocks showed a time twice, these two give the tenants the benefit of the doubt.
+// Gives `failure` the times that were typed. If the clocks showed one twice, the tenants get the
+// benefit of the doubt.
+fn read_times(
+  calendar: Calendar,
+  failure: Failure,
+  failed_at: LocalTime?,
+  repaired_at: LocalTime?,
+) -> Entered {
+  start = failed_at.map(wall => read_start(calendar, wall))
+  end = repaired_at.map(wall => calendar.past_minute(wall, :later, "repaired_at"))
+  Entered {
+    failure: failure_of(
+      calendar,
+      start else failure.start,
+      if end is none { failure.repaired } else { end },
+    ),
+    other_start: if start is some(minute) { calendar.other_reading(minute) } else { none },
+    other_end: if end is some(minute) { calendar.other_reading(minute) } else { none },
+  }
+}
+
 fn read_start(calendar: Calendar, wall: LocalTime) -> Minute {
   start = calendar.past_minute(wall, :earlier, "failed_at")
   if calendar.now - start > max_days_back * 24 * 60 {
@@ -199,10 +214,6 @@ fn read_start(calendar: Calendar, wall: LocalTime) -> Minute {
   }
 
   start
-}
-
-fn read_end(calendar: Calendar, wall: LocalTime) -> Minute {
-  calendar.past_minute(wall, :later, "repaired_at")
 }
 
 fn failure_of(calendar: Calendar, start: Minute, repaired: Minute?) -> Failure {
@@ -239,20 +250,23 @@ fn event_of(tx: Tx, action: Action, failure: Failure, note: Note) -> Event {
   Event { author_id: tx.user_id, at: tx.now, action, failure, note }
 }
 
-// Gives the failure the event's times, and opens another for any of its reports that are kept.
+// Changes the failure, and opens another for any of its reports that are kept.
 fn replace(
   edit db: State,
   edit tx: Tx,
   id: FailureId,
   take log: FailureLog,
-  event: Event,
+  action: Action,
+  entered: Entered,
+  note: Note,
   answer: Answer?,
 ) {
   calendar = db.calendar(tx.now)
-  asked = in_question(db, id, tx.user_id, log.failures[id.position], event.failure)
-  log.replace(id.position, event.failure) catch clash { fail refusal(calendar, clash) }
-  (kept, dropped) = reports.settle(db, calendar, asked, answer)
-  save(edit db, edit tx, id, log, Event { ..event, kept, dropped })
+  question = Question(db, calendar, id, tx.user_id, entered)
+  (kept, dropped) = reports.settle(db, calendar, question.asked, answer)
+  changed = if kept.is_empty() { question.usual } else { question.if_kept }
+  log.replace(id.position, changed) catch clash { fail refusal(calendar, clash) }
+  save(edit db, edit tx, id, log, Event { ..event_of(tx, action, changed, note), kept, dropped })
 
   still_down = Failure { start: kept.map(it => it.start).min() else return }
   calendar.check_is_past(still_down.start)  // The server's clock may have been put back.

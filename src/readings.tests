@@ -1,11 +1,14 @@
 // In New York on November 1, the clocks show 1:00 to 1:59 twice.
 import calls { Edit, Seen }
 import random
-import server/scenarios { TestClient }
+import server/scenarios { TestClient, move_clock }
 import ./credits
 import ./failures { Times }
+import ./reports { Answer, Choice }
 import ./logbook
-import ./helpers { at, credits_for, log_failure, november, set_time_zone, three_homes }
+import ./helpers {
+  at, credits_for, first_failure, log_failure, november, set_time_zone, superintendent, three_homes,
+}
 import ./main { play }
 
 fn in_new_york() -> (TestClient, Text) {
@@ -43,6 +46,89 @@ test "two breakdowns on the night that the clocks go back are logged in either o
     }
 
     expect each_home_has(manager, "18.00")
+  })
+}
+
+fn is_overlap(step: fn() fails calls.CallError) -> Bool {
+  step() fails e and e.message.contains("two failures can't overlap")
+}
+
+test "a report that it's still down takes its other reading too, and so does one that joins it"
+    with scenarios {
+  play(() => {
+    (manager, pump) = in_new_york()
+    log(manager, pump, "00:30", "01:10")
+    expect is_overlap(() => log(manager, pump, "01:05"))
+    log(manager, pump, "01:40")
+    log(manager, pump, "01:30")
+    expect is_overlap(() => log(manager, pump, "01:05"))
+    expect manager.send(Server.logbook.list()).map(it => it.stage) == [:repaired, :down]
+    manager.send(
+      Server.failures.repair(
+        failures.FailureId { equipment_id: pump, position: 1 },
+        at("2026-11-01 03:00"),
+        "",
+      )
+    )
+    expect each_home_has(manager, "19.00")
+  })
+}
+
+// The tower that's set up next is at 1:35, before the clocks go back.
+fn go_back_to_that_night() { move_clock(-(24h * 68 + 3h + 25m)) }
+
+test "the same times aren't logged again as the second time round" with scenarios {
+  play(() => {
+    go_back_to_that_night()
+    ((manager, pump), al, bea) = (in_new_york(), superintendent("Al"), superintendent("Bea"))
+    log(al, pump, "01:20", "01:30")
+    expect each_home_has(manager, "1.00")
+    move_clock(2h + 25m)
+    expect is_overlap(() => log(bea, pump, "01:20", "01:30"))
+    expect each_home_has(manager, "1.00")
+  })
+}
+
+test "nor is a breakdown that lasted through the change" with scenarios {
+  end = each("01:10", "01:50")
+  play(() => {
+    (manager, pump) = in_new_york()
+    log(manager, pump, "01:50", end)
+    expect is_overlap(() => log(manager, pump, "01:50", end))
+    if end == "01:10" {
+      expect is_overlap(() => log(manager, pump, "01:50", "02:05"))
+      log(manager, pump, "01:20", "01:30")
+      expect each_home_has(manager, "3.00")
+    }
+  })
+}
+
+test "a time doesn't take a reading that's still to come" with scenarios {
+  play(() => {
+    go_back_to_that_night()
+    (manager, pump) = in_new_york()
+    move_clock(1h)
+    log(manager, pump, "00:30", "01:10")
+    expect is_overlap(() => log(manager, pump, "01:36"))
+    log(manager, pump, "01:35")
+    expect each_home_has(manager, "10.00")
+  })
+}
+
+test "a repair asks about a report that's later as they were typed" with scenarios {
+  (choice, credit) = each((Choice.keep, "18.00"), (Choice.drop, "10.00"))
+  play(() => {
+    go_back_to_that_night()
+    ((manager, pump), al, bea) = (in_new_york(), superintendent("Al"), superintendent("Bea"))
+    move_clock(2h + 25m)
+    log(al, pump, "00:30")
+    log(bea, pump, "01:40")
+    (id, end) = (first_failure(pump), at("2026-11-01 01:10"))
+    expect al.send(Server.failures.repair(id, end, "")) fails e and e.code == "reports_in_question"
+    shown = al.send(Server.failures.reports_in_question(id, :repair(end)))
+    expect shown.map(it => it.reporter) == ["Bea"]
+    al.send(Server.failures.repair(id, end, "", Answer { choice, shown }))
+    expect each_home_has(manager, credit)
   })
 }
 

@@ -4,7 +4,53 @@ import calls
 import zone { LocalTime }
 import ./account
 import ./calendar { Calendar }
+import ./failure_log { Failure }
+import ./failures { FailureId }
+import ./readings { Entered }
+import ./span { Minute }
 import ./state { FiledReport, State }
+
+// `asked` has the reports that a change would cancel, with the earliest start first. The others are
+// what its failure would become, and differ only in how a repeated time is read.
+pub data Question { asked: List<FiledReport>, usual: Failure, if_kept: Failure }
+
+pub fn Question.new(
+  db: State,
+  local: Calendar,
+  id: FailureId,
+  author_id: Str,
+  entered: Entered,
+) -> Question {
+  (log, filed) = (db.log_of(id.equipment_id), db.reports_of(id.equipment_id, id.position))
+  usual = entered.among(local, log.apart_from(id.position))
+  if not log.failures[id.position].is_open() or filed.size < 2 {
+    return Question { asked: [], usual, if_kept: usual }
+  }
+
+  if_kept = making_room(local, usual, entered.other_end, filed)
+  cancelled = filed.filter(it => {
+    if usual.is_withdrawn { return it.reporter_id != author_id }
+    if_kept.repaired is some(end) and end < it.start
+  })
+
+  Question { asked: cancelled.sorted_by(it => it.start), usual, if_kept }
+}
+
+// When the clocks go back, a repair at 1:10 is read as after a report from 1:40. It's still dated
+// before that report, and takes its other reading to make room for it.
+fn making_room(
+  local: Calendar,
+  usual: Failure,
+  other_end: Minute?,
+  filed: [FiledReport],
+) -> Failure {
+  (some(early), some(late)) = (other_end, usual.repaired) else return usual
+  is_needed = usual.start <= early and filed.any(it => {
+    early < it.start < late and local.shows_earlier(early, it.start)
+  })
+
+  if is_needed { Failure { ..usual, repaired: early } } else { usual }
+}
 
 // Reports that are kept go on as one new failure.
 pub type Choice = keep | drop

@@ -60,9 +60,9 @@ fn Game.draw_hour(edit self) -> Int {
 fn Game.draw_fault(edit self) -> Fault {
   start = @draw_hour()
   match @dice.below(6) {
-    0 => Fault.as_entered(start, none)
-    1 => Fault.as_entered(start, @draw_hour())
-    else => Fault.as_entered(start, start + @dice.below(6))
+    0 => Fault { start }
+    1 => Fault { start, end: @draw_hour() }
+    else => Fault { start, end: start + @dice.below(6) }
   }
 }
 
@@ -130,16 +130,17 @@ fn Game.change(
 
 fn Game.repair(edit self, which: Int) {
   position = @model.pieces[which].faults.find_where(it => it.is_open()) else return
-  start = @model.pieces[which].faults[position].start
+  was = @model.pieces[which].faults[position]
   end: Int? = match @dice.below(3) {
     0 => none
-    1 => start + @dice.below(3)
+    1 => was.start + @dice.below(3)
     else => @draw_hour()
   }
 
   (id, at) = (FailureId { equipment_id: @ids[which], position }, end.map(hour => wall(hour)))
   crew = copy @manager
-  @change(which, position, Fault.as_entered(start, end else @model.now), :repair(at), answer => {
+  fault = @model.read(which, position, was, Fault { ..was, end: end else @model.now })
+  @change(which, position, fault, :repair(at), answer => {
     crew.send(Server.failures.repair(id, at, "", answer))
   })
 }
@@ -158,13 +159,14 @@ fn Game.amend(edit self, which: Int) {
     return
   }
 
-  fault = match @dice.below(3) {
-    0 => Fault.as_entered(was.start + @dice.below(5) - 2, was.end)
-    1 => Fault.as_entered(was.start, was.start + @dice.below(8))
+  typed = match @dice.below(3) {
+    0 => Fault { start: was.start + @dice.below(5) - 2, end: was.end }
+    1 => Fault { start: was.start, end: was.start + @dice.below(8) }
     else => @draw_fault()
   }
 
-  if fault.start < 0 { return }  // The model has no hours before its first.
+  if typed.start < 0 { return }  // The model has no hours before its first.
+  fault = @model.read(which, id.position, was, typed)
   change = Edit.of(times_of(was), times_of(fault))
   if fault == was {
     expect not is_accepted(() => { _ = crew.send(Server.failures.correct(id, change, "Why")) })

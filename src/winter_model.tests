@@ -34,12 +34,13 @@ pub fn wall(hour: Int) -> LocalTime {
 
 pub data Fault { start: Int, end: Int? = none, is_withdrawn: Bool = false }
 
-// A time that the clocks showed twice is the earlier for a failure, and the later for a repair.
-pub fn Fault.as_entered(start: Int, end: Int?) -> Fault {
-  Fault {
-    start: if start == clocks_back { start - 1 } else { start },
-    end: end.map(hour => if hour == clocks_back - 1 { hour + 1 } else { hour }),
-  }
+pub fn Fault.as_typed(self) -> Fault {
+  Fault { ..self, start: on_the_wall(@start), end: @end.map(hour => on_the_wall(hour)) }
+}
+
+// The hours in which the clocks show the same time as in this one, earliest first.
+fn readings_of(hour: Int) -> List<Int> {
+  if clocks_back - 1 <= hour <= clocks_back { [clocks_back - 1, clocks_back] } else { [hour] }
 }
 
 fn Fault.has(self, hour: Int) -> Bool {
@@ -166,6 +167,34 @@ pub fn Winter.takes_a_final_day(self, home: Int, was: (Int, Int), kept: (Int, In
   }
 }
 
+// What's meant by the times of `typed`, for the failure at `position`. One that's as it `was` isn't
+// read again. A time that the clocks showed twice is the earlier for a failure and the later for a
+// repair, unless only that makes it overlap another.
+pub fn Winter.read(self, which: Int, position: Int?, was: Fault?, typed: Fault) -> Fault {
+  var starts = readings_of(typed.start)
+  var ends: List<Int?> = [none]
+  if typed.end is some(end) { ends = readings_of(end).reversed().map(hour => some(hour)) }
+  if was is some(saved) and starts.has(saved.start) { starts = [saved.start] }
+  if was is some(saved) and ends.has(saved.end) { ends = [saved.end] }
+  var others = copy @pieces[which].faults
+  if position is some(i) { _ = others.remove(i) }
+
+  usual = Fault { start: starts[0], end: ends[0] }
+  is_typed_over = others.any(it => {
+    it.overlaps(usual) and (it.as_typed().overlaps(usual.as_typed()) or it.as_typed() == usual.as_typed())
+  })
+
+  if is_typed_over { return usual }
+  for end in ends {
+    for start in starts {
+      fault = Fault { start, end }
+      if start <= (end else start) and not others.any(it => it.overlaps(fault)) { return fault }
+    }
+  }
+
+  usual
+}
+
 // ## Changes, each of which returns false if it should be refused
 
 // The reports that someone has to be asked about, before they turn a failure into `fault`.
@@ -197,9 +226,10 @@ pub fn Winter.save(edit self, which: Int, position: Int, fault: Fault, kept: [To
   true
 }
 
-pub fn Winter.report(edit self, which: Int, reporter: Str, fault: Fault) -> Bool {
+pub fn Winter.report(edit self, which: Int, reporter: Str, typed: Fault) -> Bool {
   faults = copy @pieces[which].faults
-  joined = if fault.is_open() { faults.find_where(it => it.is_open()) } else { none }
+  joined = if typed.is_open() { faults.find_where(it => it.is_open()) } else { none }
+  fault = @read(which, joined, none, typed)
   is_saved = if joined is some(position) {
     earlier = Fault { start: min(fault.start, faults[position].start) }
     fault.start <= @now and @save(which, position, earlier)
