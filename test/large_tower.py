@@ -7,70 +7,24 @@ and downloads its credits by tenant.
 """
 import csv
 import datetime as dt
-import http.client
-import json
-import os
 import random
-import subprocess
 import tempfile
 import time
-import uuid
 from collections import Counter
 
-PORT = int(os.environ["PORT"])
+from built_server import SLOWEST_CALL, call, get, running, timed
+
 MINUTE = dt.timedelta(minutes=1)
 NOW = dt.datetime.now(dt.timezone.utc).replace(second=0, microsecond=0, tzinfo=None)
-SLOWEST_CALL = 3  # in seconds, with room for a busy machine
-cookie = ""
-
-
-def call(route, **arguments):
-    global cookie
-    connection = http.client.HTTPConnection("127.0.0.1", PORT, timeout=30)
-    headers = {
-        "content-type": "application/json",
-        "origin": f"http://127.0.0.1:{PORT}",
-        "idempotency-key": str(uuid.uuid4()),
-        "cookie": cookie,
-    }
-    connection.request("POST", f"/_calls/{route}", json.dumps(arguments), headers)
-    reply = connection.getresponse()
-    body = reply.read()
-    assert reply.status < 300, (route, reply.status, body)
-    cookie = (reply.getheader("set-cookie") or cookie).split(";")[0]
-    return json.loads(body) if body else None
-
-
-def timed(route, **arguments):
-    start = time.monotonic()
-    answer = call(route, **arguments)
-    seconds = time.monotonic() - start
-    print(f"{route}: {seconds * 1000:.0f} ms")
-    assert seconds < SLOWEST_CALL, route
-    return answer
 
 
 def timed_sheet(address):
     start = time.monotonic()
-    connection = http.client.HTTPConnection("127.0.0.1", PORT, timeout=30)
-    connection.request("GET", address, headers={"cookie": cookie})
-    reply = connection.getresponse()
-    body = reply.read()
+    status, body = get(address)
     seconds = time.monotonic() - start
     print(f"{address}: {seconds * 1000:.0f} ms")
-    assert reply.status == 200 and seconds < SLOWEST_CALL, (address, reply.status)
-    return list(csv.reader(body.decode().splitlines()))[1:]
-
-
-def sign_in():
-    global cookie
-    cookie = ""
-    for _ in range(200):
-        try:
-            return call("account/sign_in", email="manager@example.com", password="a-password")
-        except ConnectionError:
-            time.sleep(0.1)
-    raise SystemExit("the server didn't start")
+    assert status == 200 and seconds < SLOWEST_CALL, (address, status)
+    return list(csv.reader(body.splitlines()))[1:]
 
 
 def log_failures(equipment_id, draws):
@@ -87,7 +41,6 @@ def log_failures(equipment_id, draws):
 
 
 def check():
-    sign_in()
     call("building/set_rate", seen=[], rate="6.00", effective="always")
     call("apartments/add_floors", first=1, last=60, doors="A B C D E F G H J K")
     homes = call("apartments/list")
@@ -190,7 +143,6 @@ def check_sheet_by_tenant(tenant_id, homes, lost_by_home, last_day):
 
 
 def check_needs():
-    sign_in()
     call("building/set_rate", seen=[], rate="6.00", effective="always")
     call("apartments/add_floors", first=1, last=200, doors="A B C D E F G H J K")
     homes = [home["id"] for home in call("apartments/list")]
@@ -246,17 +198,9 @@ def check_needs():
     timed("needs/update", id=chain[250], position=0, change=change, effective="always")
 
 
-def run(folder, *checks):
-    settings = {"ADMIN_EMAIL": "manager@example.com", "ADMIN_PASSWORD": "a-password", "DATA": folder}
-    server = subprocess.Popen([os.environ["PROGRAM"]], env=os.environ | settings, stderr=subprocess.DEVNULL)
-    try:
-        for each in checks:
-            each()
-    finally:
-        server.terminate()
-        server.wait()
-
-
 with tempfile.TemporaryDirectory() as scratch:
-    run(f"{scratch}/plain", check, check_shared_equipment)
-    run(f"{scratch}/needs", check_needs)
+    with running(f"{scratch}/plain"):
+        check()
+        check_shared_equipment()
+    with running(f"{scratch}/needs"):
+        check_needs()
