@@ -181,7 +181,8 @@ pub fn Winter.read(self, which: Int, position: Int?, was: Fault?, typed: Fault) 
 
   usual = Fault { start: starts[0], end: ends[0] }
   is_typed_over = others.any(it => {
-    it.overlaps(usual) and (it.as_typed().overlaps(usual.as_typed()) or it.as_typed() == usual.as_typed())
+    it.overlaps(usual)
+      and (it.as_typed().overlaps(usual.as_typed()) or it.as_typed() == usual.as_typed())
   })
 
   if is_typed_over { return usual }
@@ -201,7 +202,10 @@ pub fn Winter.read(self, which: Int, position: Int?, was: Fault?, typed: Fault) 
 pub fn Winter.to_ask(self, which: Int, position: Int, asker: Str, fault: Fault) -> List<Told> {
   reports = @pieces[which].reports.filter(it => it.position == position)
   if not @pieces[which].faults[position].is_open() or reports.size == 1 { return [] }
-  if fault.is_withdrawn { return reports.filter(it => it.reporter != asker).sorted_by(it => it.start) }
+  if fault.is_withdrawn {
+    return reports.filter(it => it.reporter != asker).sorted_by(it => it.start)
+  }
+
   reports.filter(it => (fault.end else last_hour) < it.start).sorted_by(it => it.start)
 }
 

@@ -157,6 +157,7 @@ view Withdrawal(entry: Entry, on.close) {
   }
 
   <FormDialog title="Withdraw this failure?" on.close={on.close()}>
+    // allow(unchecked-edit): The reason starts blank, and replaces nothing.
     <form on.submit={await send(form)}>
       <p>"It will stay in the log, but no home will earn a credit from it."</p>
       <Field label="Reason" name="reason" required/>

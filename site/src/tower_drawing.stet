@@ -29,7 +29,7 @@ pub fn is_at_risk(light: Light) -> Bool { look_of(light.water, light.heat) is :r
 // If any homes are `marked`, the others are dimmed.
 pub view TowerDrawing(lights: List<Light>, marked: List<Text>) {
   live marked_ids = Set.of(marked)
-  live looks = Set.of(lights.map(light => look_of(light.water, light.heat).name))
+  live looks = Look.all.filter(look => lights.any(it => look_of(it.water, it.heat) == look))
 
   <figure class="night" aria-label="Each home, by floor">
     <div class="tower">
@@ -42,7 +42,7 @@ pub view TowerDrawing(lights: List<Light>, marked: List<Text>) {
       }
     </div>
     <figcaption>
-      for look in Look.all if @looks.has(look.name) {
+      for look in @looks {
         <span><i class="pane {look.class_name}"></i>{look.words}</span>
       }
     </figcaption>
