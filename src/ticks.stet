@@ -11,6 +11,9 @@ pub spec fn has(list: Ticks, id: Text, minute: Int) -> Bool {
 
 pub fn at(list: Ticks, minute: Minute) -> Set<Text> { list.at(minute) else Set<Text>() }
 
+// How many ticks it stores.
+pub fn size(list: Ticks) -> Int { list.changes.sum(change => change.value.size) }
+
 // The first minute in which `id` is listed, or else `limit`.
 pub fn first_listed(list: Ticks, id: Text, limit: Minute) -> Minute {
   claim result == limit or (result < limit and has(list, id, result))
