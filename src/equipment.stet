@@ -11,8 +11,7 @@ import ./span { Minute, forever }
 import ./state { Equipment, Name, Place, State }
 import ./stranding
 import ./supply { Service }
-import ./ticks
-import ./timeline { Timeline }
+import ./ticks { Ticks }
 import ./tower { Home, Tower }
 
 // The list is sorted and filtered by this, since a filter has no choice for a missing service.
@@ -98,7 +97,7 @@ export mutation add(
 
   id = tx.new_id()
   check_details(db, id, service, details)
-  var homes = Timeline<Set<Text>> {}
+  var homes = Ticks {}
   if service is not none {
     if details.homes.is_empty() { fail calls.invalid("Choose the homes that it supplies.") }
     homes.set(effective.first_minute(db, tx.now), Set.of(details.homes))

@@ -8,6 +8,7 @@ import ./helpers {
   three_homes,
 }
 import ./main { play }
+import ./ticks
 
 test "a manager lists a pump and its homes, and then changes them" with scenarios, test_tabs {
   play(() => {
@@ -192,7 +193,7 @@ test "one of a pair that's already saved can keep its name, or be given a free o
     place: "",
     service: :water,
     is_backup: false,
-    homes: Timeline {},
+    homes: ticks.Ticks {},
   }
 
   db.equipment.insert("one", piece)

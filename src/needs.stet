@@ -23,7 +23,7 @@ export query of_piece(_: Staff, db: State, now: Now, id: Text) -> List<Saved> {
   List.filled_by(needs.size, position => Saved {
     position,
     details: details_of(needs[position], now),
-    has_had: Set.of(needs[position].in_force().flat_map(change => change.value.keys())).keys(),
+    has_had: ticks.ever_listed(needs[position]),
   })
 }
 

@@ -63,7 +63,7 @@ fn add_user(edit needed_by: Map<Text, Set<Text>>, id: Text, row: [Need]) {
     }
   }
 
-  pieces = row.flat_map(need => need.changes.flat_map(change => change.value.keys()))
+  pieces = row.flat_map(need => need.by_id.keys())
   for done, piece in pieces {
     invariant every each: Text {
       every user: Text {
@@ -80,7 +80,7 @@ fn add_user(edit needed_by: Map<Text, Set<Text>>, id: Text, row: [Need]) {
 // The pieces in each of its needs that applies.
 pub fn Network.needs_of(self, id: Str, minute: Minute) -> List<Set<Text>> {
   row = @needs.get(id) else return []
-  row.filter_map(need => need.at(minute)).filter(pieces => not pieces.is_empty())
+  row.map(need => ticks.at(need, minute)).filter(pieces => not pieces.is_empty())
 }
 
 // The first minute in which the piece is in any need, or else `forever`.
@@ -118,7 +118,11 @@ fn Network.next_change(self, now: Minute) -> Minute {
     invariant every id: Text {
       if not _rest.has(id) {
         every need in owed.needs_of(@saved, id) {
-          every minute in now..next { identical(need.at(minute), need.at(now)) }
+          every piece: Text {
+            every minute in now..next {
+              ticks.has(need, piece, minute) == ticks.has(need, piece, now)
+            }
+          }
         }
       }
     }
@@ -198,9 +202,8 @@ fn Network.is_reached(
 
   row = @needs.get(id) else return false
   row.any(need => {
-    pieces = need.at(minute) else return false
-    pieces.any(it => lost.has(it) or found.has(it))
-      and (reach is :any_piece or pieces.all(it => lost.has(it) or found.has(it)))
+    need.any(minute, it => lost.has(it) or found.has(it))
+      and (reach is :any_piece or not need.any(minute, it => not (lost.has(it) or found.has(it))))
   })
 }
 

@@ -23,10 +23,7 @@ pub spec fn supplies(
 }
 
 pub spec fn is_supplied_by(row: Equipment?, home_id: Str, service: Service, minute: Int) -> Bool {
-  row is some(piece)
-    and piece.service == service
-    and piece.homes.at(minute) is some(ids)
-    and ids.has(home_id)
+  row is some(piece) and piece.service == service and ticks.has(piece.homes, home_id, minute)
 }
 
 pub spec fn supplies_any_home(db: State, equipment_id: Text, minute: Int) -> Bool {

@@ -127,7 +127,9 @@ pub spec fn is_shaky(db: State, id: Text, minute: Int) -> Bool {
 
 pub spec fn has_same_needs(db: State, a: Int, b: Int) -> Bool {
   every id: Text {
-    every need in needs_of(db, id) { identical(need.at(a), need.at(b)) }
+    every need in needs_of(db, id) {
+      every piece: Text { ticks.has(need, piece, a) == ticks.has(need, piece, b) }
+    }
   }
 }
 

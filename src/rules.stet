@@ -85,9 +85,7 @@ fn keep_the_needs(before: State, after: State, edit tx: saved_state.Tx) {
 
   is_listed = needs.all_changes(before.needs, (id, _, new_row) => {
     row = new_row else return true
-    equipment.has(id) and row.all(need => {
-      need.changes.all(change => change.value.all(piece => equipment.has(piece)))
-    })
+    equipment.has(id) and row.all(need => need.by_id.all((piece, _) => equipment.has(piece)))
   })
 
   tx.guard_rule("a need is only of listed equipment", is_listed)
@@ -113,7 +111,7 @@ fn keep_the_books(before: State, after: State, edit tx: saved_state.Tx) {
 
   has_no_homes = equipment.all_changes(before.equipment, (_, _, new_piece) => {
     piece = new_piece else return true
-    piece.service is not none or piece.homes.changes.all(change => change.value.is_empty())
+    piece.service is not none or piece.homes.by_id.is_empty()
   })
 
   tx.guard_rule("support equipment never has homes", has_no_homes)
@@ -191,7 +189,7 @@ fn guard_the_books(before: State, after: State, edit tx: saved_state.Tx) {
   tx.guard_rule(
     "a closed month's credits don't change",
     keeps_closed_months(before, after),
-    message: "That would change a month that has been closed. A manager can reopen it, under Credits.",
+    message: closed_month_refusal,
   )
 
   // The mutations refuse this one themselves too, so as to name the month.
@@ -254,7 +252,7 @@ fn keeps_need(a: Need?, b: Need?, closed: Span) -> Bool {
     }
   }
 
-  (a?.before(closed.end) else []) == (b?.before(closed.end) else [])
+  (a else Need {}).is_same_before(b else Need {}, closed.end)
 }
 
 fn keeps_failures(a: FailureLog?, b: FailureLog?, closed: Span) -> Bool {
@@ -281,10 +279,6 @@ fn keeps_supply(a: Equipment?, b: Equipment?, closed: Span) -> Bool {
     }
   }
 
-  supplied_in(a, closed) == supplied_in(b, closed)
-}
-
-fn supplied_in(piece: Equipment?, closed: Span) -> List<(Service?, Change<Set<Text>>)> {
-  found = piece else return []
-  found.homes.before(closed.end).map(change => (found.service, copy change))
+  (a is none or b is none or a?.service == b?.service)
+    and (a?.homes else Ticks {}).is_same_before(b?.homes else Ticks {}, closed.end)
 }

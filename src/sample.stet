@@ -6,7 +6,7 @@ import ./failure_log { Failure }
 import ./span { Minute }
 import ./state { Apartment, Equipment, Event, Label, Name, Need, Note, Place, State }
 import ./supply { Service }
-import ./timeline { Timeline }
+import ./ticks { Ticks }
 
 const top_floor = 16
 const all_doors = "ABCDEF"
@@ -75,7 +75,7 @@ export mutation load(_: Staff, edit db: State, edit tx: Tx) {
 }
 
 fn equipment_for(db: State, piece: Piece) -> Equipment {
-  var ids = Set<Text>(), homes = Timeline<Set<Text>> {}
+  var ids = Set<Text>(), homes = Ticks {}
   for row in db.apartments.all() {
     Apartment { label, floor } = row.value()
     is_on_riser = piece.doors.has(label[label.size - 1])

@@ -18,8 +18,8 @@ import ./owed
 import ./roles { Role }
 import ./span { Minute, Span }
 import ./supply { Service }
-import ./ticks
-import ./timeline { Change, Timeline }
+import ./ticks { Ticks }
+import ./timeline { Timeline }
 import ./tower { Tower }
 
 // A form shows the message that follows each `where`.
@@ -54,13 +54,7 @@ pub ApartmentIndexes is store.Indexes<Text, Apartment> {
 
 // `homes` has the ids of the apartments that it has supplied, at each time. Support equipment,
 // such as a power panel, has no `service` and no homes.
-pub data Equipment {
-  name: Name,
-  place: Place,
-  service: Service?,
-  is_backup: Bool,
-  homes: Timeline<Set<Text>>,
-}
+pub data Equipment { name: Name, place: Place, service: Service?, is_backup: Bool, homes: Ticks }
 
 pub data EquipmentIndexes { name: store.Index<Text> }
 
@@ -70,7 +64,7 @@ pub EquipmentIndexes is store.Indexes<Text, Equipment> {
 
 // Has the ids of the pieces that meet it, at each time. It's met while any one of them runs, and
 // doesn't apply while it has none.
-pub type Need = Timeline<Set<Text>>
+pub type Need = Ticks
 
 pub type Action =
   | reported
@@ -102,6 +96,9 @@ pub data Tenancy { apartment_id: Text, first_day: Date, last_day: Date? }
 
 // A month has been closed, and with it all the time before `until`.
 pub data Closing { month: YearMonth, until: Minute }
+
+pub const closed_month_refusal =
+  "That would change a month that has been closed. A manager can reopen it, under Credits."
 
 pub type State {
   pub building: Building = Building {},

@@ -7,11 +7,11 @@ fn sample_state() -> State {
   var sample = State {}
   sample.apartments.insert("1a", Apartment { label: "1A", floor: 1 })
   sample.apartments.insert("2a", Apartment { label: "2A", floor: 2 })
-  var homes = Timeline<Set<Text>> {}
+  var homes = Ticks {}
   homes.set(0, Set.of(["1a"]))
   pump = Equipment { name: "Pump", place: "", service: :water, is_backup: false, homes }
   sample.equipment.insert("pump", pump)
-  panel = Equipment { ..pump, name: "Panel", service: none, homes: Timeline {} }
+  panel = Equipment { ..pump, name: "Panel", service: none, homes: Ticks {} }
   sample.equipment.insert("panel", panel)
   log_failure(edit sample, Failure { start: 100, repaired: 200 }, author_id: "bo")
   sample
@@ -264,7 +264,7 @@ test "past rates and equipment aren't rewritten" {
   })
 
   expect not is_allowed(:manager, db => {
-    _ = db.equipment.update("pump", pump => pump.homes.changes.clear())
+    _ = db.equipment.update("pump", pump => pump.homes.by_id.clear())
   })
 }
 
@@ -273,7 +273,7 @@ test "support equipment never has homes" {
   var panel = Equipment { ..pump, name: "New panel", service: none }
   panel.homes.set(5000, Set<Text>())
   expect not is_allowed(:manager, db => db.equipment.put("new", panel))
-  panel.homes = Timeline {}
+  panel.homes = Ticks {}
   expect is_allowed(:manager, db => db.equipment.put("new", panel))
 }
 

@@ -50,7 +50,7 @@ pub spec fn keeps_need(db: State, was: Need, kept: Need) -> Bool {
 }
 
 spec fn is_emptied(id: Text, was: Need, kept: Need, minute: Int) -> Bool {
-  ticks.has(was, id, minute) and (kept.at(minute)?.is_empty() else true)
+  ticks.has(was, id, minute) and every each: Text { not ticks.has(kept, each, minute) }
 }
 
 proof fn idle_since_agrees(db: State, machine: Machine, since: Minute) {

@@ -1,30 +1,95 @@
 // A list that a manager keeps by ticking and unticking, with its history: a piece's homes, or the
 // pieces in one of its needs.
+import server/store
 import ./span { Minute, forever }
 import ./timeline { Timeline }
 
-pub type Ticks = Timeline<Set<Text>>
+// Each id has a history of its own, so a save stores only the ticks that it changes.
+pub data Ticks { by_id: Map<Text, Timeline<Bool>> = Map() }
 
-pub spec fn has(list: Ticks, id: Text, minute: Int) -> Bool {
-  list.at(minute) is some(ids) and ids.has(id)
+pub Ticks is store.Row {
+  version = 2
+
+  // The first version had the whole list at each change.
+  fn upgrade(take old: Timeline<Set<Text>>) -> Ticks { from_whole_lists(old) }
 }
 
-pub fn at(list: Ticks, minute: Minute) -> Set<Text> { list.at(minute) else Set<Text>() }
+fn from_whole_lists(lists: Timeline<Set<Text>>) -> Ticks {
+  claim every id: Text {
+    every minute in 0..forever {
+      has(result, id, minute) == (lists.at(minute)?.has(id) == true)
+    }
+  }
+
+  var list = Ticks {}
+  for change in lists.in_force() { list.set(change.since, change.value) }
+  list
+}
+
+pub fn has(list: Ticks, id: Str, minute: Int) -> Bool { list.by_id.get(id)?.at(minute) == true }
+
+pub fn at(list: Ticks, minute: Minute) -> Set<Text> {
+  claim every id: Text { result.has(id) == has(list, id, minute) }
+
+  Set.of(list.by_id.keys().filter(id => has(list, id, minute)))
+}
+
+pub fn Ticks.any(self, minute: Minute, is_wanted: fn(Text) -> Bool) -> Bool {
+  @by_id.any((id, line) => line.at(minute) == true and is_wanted(id))
+}
+
+// The ids that are listed at any time.
+pub fn ever_listed(list: Ticks) -> List<Text> {
+  list.by_id.keys().filter(id => first_listed(list, id, forever) < forever)
+}
 
 // How many ticks it stores.
-pub fn size(list: Ticks) -> Int { list.changes.sum(change => change.value.size) }
+pub fn size(list: Ticks) -> Int { list.by_id.map((_, line) => line.changes.size).sum() }
 
 // The first minute in which `id` is listed, or else `limit`.
 pub fn first_listed(list: Ticks, id: Text, limit: Minute) -> Minute {
   claim result == limit or (result < limit and has(list, id, result))
   claim every minute in 0..result { not has(list, id, minute) }
 
+  line = list.by_id.get(id) else return limit
   var minute: Minute = 0
-  while minute < limit and list.at(minute)?.has(id) != true {
-    minute = list.next_change(minute, limit)
+  while minute < limit and line.at(minute) != true { minute = line.next_change(minute, limit) }
+  minute
+}
+
+// The first minute after `now` at which any tick may change, or else `limit`.
+pub fn Ticks.next_change(self, now: Minute, limit: Minute) -> Minute {
+  require now < limit
+  claim now < result <= limit
+  claim every id: Text {
+    every minute in now..result { has(self, id, minute) == has(self, id, now) }
   }
 
-  minute
+  var next = limit
+  for _, line in @by_id { next = line.next_change(now, next) }
+  next
+}
+
+// Whether each id's history in `earlier` has only been added to.
+pub fn Ticks.extends(self, earlier: Ticks) -> Bool {
+  earlier.by_id.all((id, was) => @by_id.get(id) is some(line) and line.extends(was))
+}
+
+// Whether the two have the same changes from before `end`.
+pub fn Ticks.is_same_before(self, other: Ticks, end: Minute) -> Bool {
+  claim if result {
+    every id: Text {
+      every minute in 0..end { has(self, id, minute) == has(other, id, minute) }
+    }
+  }
+
+  @is_in(other, end) and other.is_in(self, end)
+}
+
+fn Ticks.is_in(self, other: Ticks, end: Minute) -> Bool {
+  @by_id.all((id, line) => {
+    other.by_id.get(id) == line or line.before(end) == (other.by_id.get(id)?.before(end) else [])
+  })
 }
 
 // Saves a form that showed `was` and now has `chosen`. If no tick has changed and it's dated back,
@@ -37,7 +102,9 @@ pub fn save(
   chosen: Set<Text>,
 ) {
   claim list.extends(old list)
-  claim every minute in 0..since { identical(list.at(minute), (old list).at(minute)) }
+  claim every id: Text {
+    every minute in 0..since { has(list, id, minute) == has(old list, id, minute) }
+  }
 
   // If any tick has changed, the rest keep their whole history.
   claim if (any id: Text { was.has(id) != chosen.has(id) }) {
@@ -49,37 +116,39 @@ pub fn save(
   }
 
   if not chosen.same_as(was) {
-    move(edit list, since, was, chosen)
+    list.move(since, chosen.difference(was).union(was.difference(chosen)), chosen)
   } else if is_dated_back {
     list.set(since, chosen)
   }
 }
 
-// From `since` on, each id whose tick has changed is listed just if it's in `chosen`.
-fn move(edit list: Ticks, since: Minute, was: Set<Text>, chosen: Set<Text>) {
-  claim list.extends(old list)
-  claim every minute in 0..since { identical(list.at(minute), (old list).at(minute)) }
+// From `since` on, just the ids in `chosen` are listed.
+pub fn Ticks.set(edit self, since: Minute, chosen: Set<Text>) {
+  claim @extends(old self)
   claim every id: Text {
-    every minute in since..forever {
-      has(list, id, minute)
-        == if was.has(id) != chosen.has(id) { chosen.has(id) } else { has(old list, id, minute) }
+    every minute: Int {
+      has(self, id, minute)
+        == if minute >= since { chosen.has(id) } else { has(old self, id, minute) }
     }
   }
 
-  (ticked, unticked) = (chosen.difference(was), was.difference(chosen))
-  past = copy list
-  var start = since
-  while start < forever {
-    invariant since <= start and list.extends(past)
-    invariant every minute in 0..since { identical(list.at(minute), past.at(minute)) }
-    invariant every id: Text {
-      every minute in since..start {
-        has(list, id, minute)
-          == if was.has(id) != chosen.has(id) { chosen.has(id) } else { has(past, id, minute) }
-      }
-    }
+  @move(since, Set.of(@by_id.keys()).union(chosen), chosen)
+}
 
-    list.set(start, at(past, start).difference(unticked).union(ticked))
-    start = past.next_change(start, forever)
+// From `since` on, each of `ids` is listed just if it's in `chosen`.
+fn Ticks.move(edit self, since: Minute, ids: Set<Text>, chosen: Set<Text>) {
+  claim @extends(old self)
+  claim every id: Text {
+    every minute: Int {
+      has(self, id, minute)
+        == if minute >= since and ids.has(id) { chosen.has(id) } else { has(old self, id, minute) }
+    }
+  }
+
+  for id in ids {
+    edit line = @by_id.get_or_insert(id, Timeline {})
+    is_so_already =
+      line.changes.last() is some(last) and last.since <= since and last.value == chosen.has(id)
+    if not is_so_already { line.set(since, chosen.has(id)) }
   }
 }

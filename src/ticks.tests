@@ -17,3 +17,21 @@ test "a save stores no more than the ticks that it changes, however far back it'
     expect size(list) - size(past) <= if moved.is_empty() { 8 } else { moved.size }
   }
 }
+
+test "a list that an earlier release saved has the same ticks at each time" (
+  changes: List<(Hour, List<Id>)>,
+) {
+  var lists = Timeline<Set<Text>> {}
+  for (since, ids) in changes { lists.set(since, Set.of(ids.map(id => Text("{id}")))) }
+  list = from_whole_lists(lists)
+  for hour in 0..=now {
+    expect at(list, hour).same_as(lists.at(hour) else Set<Text>())
+  }
+}
+
+test "dating back a list that's so already stores nothing" {
+  var list = Ticks {}
+  ids: Set<Text> = Set.of([Text("1a"), "2a"])
+  for since in [5, 5, 7] { save(edit list, since, true, ids, ids) }
+  expect size(list) == 2
+}

@@ -35,12 +35,6 @@ pub fn Timeline.before<T: Copy + Owned>(self, minute: Minute) -> List<Change<T>>
   @changes.filter(change => change.since < minute)
 }
 
-pub fn Timeline.map<T, U: Copy + Owned>(self, f: fn(T) -> U) -> Timeline<U> {
-  Timeline {
-    changes: @changes.map(change => Change { since: change.since, value: f(change.value) }),
-  }
-}
-
 // The first minute after `now` at which the value may change, or else `limit`.
 pub fn Timeline.next_change<T: Copy + Owned>(self, now: Minute, limit: Minute) -> Minute {
   require now < limit

@@ -10,6 +10,7 @@ import ./span { Minute, Span, all_time, forever }
 import ./spans
 import ./state { Equipment, State, Tenancy }
 import ./supply { Service, Source, Status }
+import ./ticks
 import ./timeline { Timeline }
 
 pub data Home { key id: Text, label: Text, floor: Int }
@@ -120,8 +121,7 @@ fn Machine.source_for(self, home_id: Str, period: Span) -> Source? {
     }
   }
 
-  connected = @equipment.homes.map(ids => ids.has(home_id))
-  if not connected.changes.any(change => change.value) { return none }
+  connected = try @equipment.homes.by_id.get(home_id)
   Source { equipment_id: @id, service: try @equipment.service, connected, idle: @idle_in(period) }
 }
 
@@ -252,8 +252,7 @@ pub fn Tower.homes_on(self, machine: Machine) -> List<Home> {
   claim result.is_empty() == every home in @homes { not machine.supplies(home.id, @calendar.now) }
 
   if machine.equipment.service is none { return [] }
-  ids = machine.equipment.homes.at(@calendar.now) else return []
-  @homes.filter(home => ids.has(home.id))
+  @homes.filter(home => machine.supplies(home.id, @calendar.now))
 }
 
 // The ids of the pieces that supply a home now, and of all that those need. The rest are retired.
@@ -313,8 +312,7 @@ pub fn Tower.before_listing(self, machine: Machine) -> Span {
   var end: Minute = 0
   while end < first_needed {
     if machine.equipment.service is not none
-        and supplied.at(end) is some(ids)
-        and @homes.any(home => ids.has(home.id)) {
+        and @homes.any(home => ticks.has(supplied, home.id, end)) {
       break
     }
 
@@ -354,7 +352,7 @@ fn Tower.is_down_before_listing(self, machine: Machine, period: Span) -> Bool {
 }
 
 // The names of the equipment that supplies this home now. A Machine is too large to copy for each
-// home, since it has every set of homes that it has had.
+// home, since it has the history of all its homes.
 pub fn Tower.suppliers(self, home_id: Str, service: Service) -> List<Text> {
   @machines.filter_map(it => {
     if it.equipment.service != service or not it.supplies(home_id, @calendar.now) { return none }
@@ -363,7 +361,7 @@ pub fn Tower.suppliers(self, home_id: Str, service: Service) -> List<Text> {
 }
 
 fn Machine.supplies(self, home_id: Str, minute: Int) -> Bool {
-  @equipment.service is not none and @equipment.homes.at(minute)?.has(home_id) == true
+  @equipment.service is not none and ticks.has(@equipment.homes, home_id, minute)
 }
 
 // Says which floors these are on, as in "Floors 1–6, 9". They have to be in order.
