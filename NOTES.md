@@ -31,6 +31,7 @@ Time and money:
 Failures:
 - Two reports of the same breakdown open just one failure. One piece of equipment never has two failures at the same time.
 - Where an open failure has several reports, no repair or withdrawal cancels another person's unseen.
+- No accepted change to the equipment leaves the crew unable to log a failure.
 - Nothing fails or is repaired in the future, or is repaired before it failed.
 - Every change to a failure is recorded under that failure, with who made it, when, and the times that they gave. That record is never changed.
 - The repair that's recommended restores at least as many homes as any other. A repair restores a home if that repair alone would give it back a service, and a home that regains both counts once. It counts even if it still lacks its other service, and the board says how many such homes there are.

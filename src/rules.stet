@@ -70,6 +70,7 @@ pub State is saved_state.Stored {
     keep_the_needs(before, after, edit tx)
     keep_the_books(before, after, edit tx)
     guard_the_books(before, after, edit tx)
+    guard_the_size(before, after, edit tx)
   }
 }
 
@@ -200,6 +201,36 @@ fn guard_the_books(before: State, after: State, edit tx: saved_state.Tx) {
   })
 
   tx.guard_rule("a tenant keeps the days that lost service in a closed month", keeps_final_days)
+}
+
+// The board goes through all the equipment, and so does each change once a month is closed. These
+// keep that well inside a request's memory and time. test/full_towers.py tries each of them.
+const max_pieces = 5_000
+const max_home_ticks = 300_000
+const max_need_ticks = 10_000
+
+// A tower that an earlier release let past a limit is only refused what would take it further.
+fn guard_the_size(before: State, after: State, edit tx: saved_state.Tx) {
+  State { equipment, needs, .. } = after
+  tx.guard_rule(
+    "there's room for the equipment",
+    equipment.size() <= max(max_pieces, before.equipment.size()),
+    message: "The tower is full. It can list 5,000 pieces of equipment.",
+  )
+
+  tx.guard_rule(
+    "there's room for the equipment's homes",
+    equipment.total_change(before.equipment, it => ticks.size(it.homes)) <= 0
+      or equipment.all().map(row => ticks.size(row.value().homes)).sum() <= max_home_ticks,
+    message: "The tower is full. Its equipment's homes can be ticked or unticked 300,000 times in all.",
+  )
+
+  tx.guard_rule(
+    "there's room for the equipment's needs",
+    needs.total_change(before.needs, row => row.sum(ticks.size)) <= 0
+      or needs.all().map(row => row.value().sum(ticks.size)).sum() <= max_need_ticks,
+    message: "The tower is full. Its needs' pieces can be ticked or unticked 10,000 times in all.",
+  )
 }
 
 // Compares everything that a credit is worked out from, for the time that's closed. It goes through

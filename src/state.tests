@@ -382,3 +382,42 @@ test "nothing is given a name that's taken, but a pair that's already saved can 
   expect is_allowed_from(before, :manager, db => db.equipment.put("two", piece)) == is_free
   expect is_allowed_from(before, :manager, db => db.equipment.put("new", piece)) == (gap == "-")
 }
+
+fn ticked(id: Str, count: Size) -> Ticks {
+  changes = List.filled_by(count, i => timeline.Change { since: 0, value: i % 2 == 0 })
+  Ticks { by_id: Map.of([Text(id)], it => (it, Timeline { changes })) }
+}
+
+test "a tower that's full is refused only what would add to it" {
+  past_limit = each(-1, 0, 1)
+  var before = sample_state()
+  pump = before.equipment.get("pump") else never
+  before.equipment.put("other", Equipment {
+    ..pump,
+    name: "Other",
+    homes: ticked("2a", 299_999 + past_limit),
+  })
+
+  before.needs.put("other", [ticked("panel", 10_000 + past_limit)])
+  for i in 3..5_000 + past_limit {
+    before.equipment.put("{i}", Equipment {
+      ..pump,
+      name: Name.of("{i}") else never,
+      homes: Ticks {},
+    })
+  }
+
+  has_room = past_limit < 0
+  spare = Equipment { ..pump, name: "Spare", homes: Ticks {} }
+  expect is_allowed_from(before, :manager, db => db.equipment.put("spare", spare)) == has_room
+  expect is_allowed_from(before, :manager, db => disconnect_pump(edit db, 5000)) == has_room
+  expect is_allowed_from(before, :manager, db => add_need(edit db, "pump", "panel", 0)) == has_room
+  expect is_allowed_from(before, :manager, db => db.equipment.put("pump", Equipment {
+    ..pump,
+    name: "Renamed",
+  }))
+
+  expect is_allowed_from(before, :superintendent, db => log_failure(edit db, Failure {
+    start: 100,
+  }))
+}

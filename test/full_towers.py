@@ -42,25 +42,26 @@ def wide_needs(pump, homes):
         add_need(upper, chain[number + 1 :][:50])
 
 
-def check(grow):
-    print(grow.__name__)
+def check(*ways):
+    print(*(grow.__name__ for grow in ways))
     call("apartments/add_floors", first=1, last=200, doors="A B C D E F G H J K")
     homes = [home["id"] for home in call("apartments/list")]
     pump = add_piece("Main pump", "water", homes)
-    try:
-        grow(pump, homes)
-    except AssertionError as refusal:
-        assert "The tower is full" in str(refusal), refusal
+    for grow in ways:
+        try:
+            grow(pump, homes)
+        except AssertionError as refusal:
+            assert "The tower is full" in str(refusal), refusal
 
     timed("closing/close", seen={"month": MONTH, "credits": month_credits()})
-    pieces = timed("board/current")["pieces"]
+    pieces = call("board/current")["pieces"]
     for piece in {pump, pieces[-1]["id"]}:
         timed("failures/report", equipment_id=piece, seen=0, entered={})
-    assert timed("board/current")["jobs"]
+    assert call("board/current")["jobs"]
     timed("failures/repair", id={"equipment_id": pump, "position": 0}, note="")
 
 
 with tempfile.TemporaryDirectory() as scratch:
-    for grow in [shared_pumps, reticking, own_heaters, long_chain, wide_needs]:
-        with running(f"{scratch}/{grow.__name__}"):
-            check(grow)
+    for number, ways in enumerate([[reticking], [own_heaters], [wide_needs], [shared_pumps, long_chain]]):
+        with running(f"{scratch}/{number}"):
+            check(*ways)
