@@ -92,6 +92,17 @@ pub fn FailureLog.report(edit self, reported: Failure) -> Int {
       and @failures[result].is_open() == reported.is_open()
   }
 
+  claim if succeeds {
+    @failures
+      == if result < was.failures.size {
+        was.failures.with_item_at(result, Failure {
+          start: min(reported.start, was.failures[result].start),
+        })
+      } else {
+        was.failures + [reported]
+      }
+  }
+
   // The equipment is then down for the minutes that were reported, and no others are changed.
   claim if succeeds {
     every minute: Int {

@@ -261,6 +261,20 @@ fn replace(
   note: Note,
   answer: Answer?,
 ) {
+  proved require log.failures == db.log_of(id.equipment_id).failures
+  require 0 <= id.position < log.failures.size
+  spec was = (old db).log_of(id.equipment_id).failures
+
+  // Each failure that it changes or opens gains an event.
+  claim if succeeds {
+    saved = db.log_of(id.equipment_id).failures
+    saved.size >= was.size and every i, failure in saved {
+      (i < was.size and failure == was[i])
+        or db.history.count_under((id.equipment_id, i))
+          > (old db).history.count_under((id.equipment_id, i))
+    }
+  }
+
   calendar = db.calendar(tx.now)
   question = Question(db, calendar, id, tx.user_id, entered)
   (kept, dropped) = reports.settle(db, calendar, question.asked, answer)
@@ -269,13 +283,24 @@ fn replace(
   save(edit db, edit tx, id, log, Event { ..event_of(tx, action, changed, note), kept, dropped })
 
   still_down = Failure { start: kept.map(it => it.start).min() else return }
+  prove question.asked.has(kept[0])
+  prove was[id.position].is_open() and not changed.is_open()
+  prove log.open_position() is none
   calendar.check_is_past(still_down.start)  // The server's clock may have been put back.
   position = log.report(still_down) catch clash { fail refusal(calendar, clash) }
+  prove position == was.size
+  prove log.failures == was.with_item_at(id.position, changed) + [still_down]
   carried_over = Event { ..event_of(tx, :carried_over, still_down, ""), kept }
   save(edit db, edit tx, FailureId { ..id, position }, log, carried_over)
 }
 
 fn save(edit db: State, edit tx: Tx, id: FailureId, log: FailureLog, event: Event) {
+  claim db.log_of(id.equipment_id).failures == log.failures
+  claim every position: Size {
+    db.history.count_under((id.equipment_id, position))
+      == (old db).history.count_under((id.equipment_id, position)) + Int(position == id.position)
+  }
+
   db.logs.put(id.equipment_id, log)
   db.history.insert((id.equipment_id, id.position, tx.new_id()), event)
 }

@@ -21,6 +21,23 @@ pub fn Question.new(
   author_id: Str,
   entered: Entered,
 ) -> Question {
+  spec reports = db.reports_of(id.equipment_id, id.position)
+  spec has_several = db.log_of(id.equipment_id).failures[id.position].is_open() and reports.size > 1
+  require 0 <= id.position < db.log_of(id.equipment_id).failures.size
+  claim entered.is_read_as(result.usual) and entered.is_read_as(result.if_kept)
+
+  // It asks about each report that either answer would cut off, and no other.
+  claim every it in reports {
+    if has_several
+        and (is_cut_off(it, author_id, result.usual) or is_cut_off(it, author_id, result.if_kept)) {
+      result.asked.has(it)
+    }
+  }
+
+  claim every it in result.asked {
+    has_several and reports.has(it) and is_cut_off(it, author_id, result.if_kept)
+  }
+
   (log, filed) = (db.log_of(id.equipment_id), db.reports_of(id.equipment_id, id.position))
   usual = entered.among(local, log.apart_from(id.position))
   if not log.failures[id.position].is_open() or filed.size < 2 {
@@ -29,11 +46,16 @@ pub fn Question.new(
 
   if_kept = making_room(local, usual, entered.other_end, filed)
   cancelled = filed.filter(it => {
-    if usual.is_withdrawn { return it.reporter_id != author_id }
-    if_kept.repaired is some(end) and end < it.start
+    (if_kept.repaired is some(end) and end < it.start)
+      or (usual.is_withdrawn and it.reporter_id != author_id)
   })
 
   Question { asked: cancelled.sorted_by(it => it.start), usual, if_kept }
+}
+
+spec fn is_cut_off(report: FiledReport, author_id: Text, changed: Failure) -> Bool {
+  (changed.repaired is some(end) and end < report.start)
+    or (changed.is_withdrawn and report.reporter_id != author_id)
 }
 
 // When the clocks go back, a repair at 1:10 is read as after a report from 1:40. It's still dated

@@ -22,16 +22,35 @@ fn from_whole_lists(lists: Timeline<Set<Text>>) -> Ticks {
   }
 
   var list = Ticks {}
-  for change in lists.in_force() { list.set(change.since, change.value) }
+  changes = lists.in_force()
+  for done, change in changes {
+    invariant every id: Text {
+      every minute: Int {
+        has(list, id, minute)
+          == (changes[..done].last_where(it => it.since <= minute)?.value.has(id) == true)
+      }
+    }
+
+    list.set(change.since, change.value)
+  }
+
   list
 }
 
-pub fn has(list: Ticks, id: Str, minute: Int) -> Bool { list.by_id.get(id)?.at(minute) == true }
+pub spec fn has(list: Ticks, id: Text, minute: Int) -> Bool {
+  list.by_id.get(id) is some(line) and line.at(minute) == true
+}
+
+pub fn Ticks.lists(self, id: Str, minute: Int) -> Bool {
+  claim result == has(self, id, minute)
+
+  @by_id.get(id)?.at(minute) == true
+}
 
 pub fn at(list: Ticks, minute: Minute) -> Set<Text> {
   claim every id: Text { result.has(id) == has(list, id, minute) }
 
-  Set.of(list.by_id.keys().filter(id => has(list, id, minute)))
+  Set.of(list.by_id.keys().filter(id => list.lists(id, minute)))
 }
 
 pub fn Ticks.any(self, minute: Minute, is_wanted: fn(Text) -> Bool) -> Bool {
@@ -146,6 +165,17 @@ fn Ticks.move(edit self, since: Minute, ids: Set<Text>, chosen: Set<Text>) {
   }
 
   for id in ids {
+    invariant every each: Text {
+      every minute: Int {
+        has(self, each, minute)
+          == if minute >= since and ids.has(each) and not _rest.has(each) {
+            chosen.has(each)
+          } else {
+            has(old self, each, minute)
+          }
+      }
+    }
+
     edit line = @by_id.get_or_insert(id, Timeline {})
     is_so_already =
       line.changes.last() is some(last) and last.since <= since and last.value == chosen.has(id)

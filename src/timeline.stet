@@ -51,8 +51,19 @@ pub fn Timeline.next_change<T: Copy + Owned>(self, now: Minute, limit: Minute) -
 
 // The changes that haven't been wholly overruled, earliest first.
 pub fn Timeline.in_force<T: Copy + Owned>(self) -> List<Change<T>> {
+  claim every minute: Int {
+    identical(@at(minute), result.last_where(change => change.since <= minute)?.value)
+  }
+
   var kept = List<Change<T>>()
-  for change in @changes {
+  for done, change in @changes {
+    invariant every minute: Int {
+      identical(
+        @changes[..done].last_where(it => it.since <= minute)?.value,
+        kept.last_where(it => it.since <= minute)?.value,
+      )
+    }
+
     kept.retain(earlier => earlier.since < change.since)
     kept.push(change)
   }

@@ -10,7 +10,6 @@ import ./span { Minute, Span, all_time, forever }
 import ./spans
 import ./state { Equipment, State, Tenancy }
 import ./supply { Service, Source, Status }
-import ./ticks
 import ./timeline { Timeline }
 
 pub data Home { key id: Text, label: Text, floor: Int }
@@ -311,8 +310,7 @@ pub fn Tower.before_listing(self, machine: Machine) -> Span {
   (supplied, first_needed) = (machine.equipment.homes, @network.first_needed(machine.id))
   var end: Minute = 0
   while end < first_needed {
-    if machine.equipment.service is not none
-        and @homes.any(home => ticks.has(supplied, home.id, end)) {
+    if machine.equipment.service is not none and @homes.any(home => supplied.lists(home.id, end)) {
       break
     }
 
@@ -361,7 +359,7 @@ pub fn Tower.suppliers(self, home_id: Str, service: Service) -> List<Text> {
 }
 
 fn Machine.supplies(self, home_id: Str, minute: Int) -> Bool {
-  @equipment.service is not none and ticks.has(@equipment.homes, home_id, minute)
+  @equipment.service is not none and @equipment.homes.lists(home_id, minute)
 }
 
 // Says which floors these are on, as in "Floors 1–6, 9". They have to be in order.
