@@ -97,11 +97,17 @@ pub fn settle(
   answer: Answer?,
 ) -> (List<FiledReport>, List<FiledReport>) {
   // An answer counts only if its author was shown these very reports.
-  claim succeeds == (asked.is_empty() or answer?.shown == shown(db, local, asked))
+  claim succeeds == ((answer?.shown else []) == shown(db, local, asked))
   claim if succeeds and answer?.choice == Choice.keep { result.0 == asked and result.1.is_empty() }
   claim if succeeds and answer?.choice != Choice.keep { result.1 == asked and result.0.is_empty() }
 
-  if not asked.is_empty() and answer?.shown != shown(db, local, asked) {
+  if (answer?.shown else []) != shown(db, local, asked) {
+    if asked.is_empty() {
+      fail calls.invalid(
+        "Someone has changed this failure, so there's no report to keep or drop. Look at it, and try again."
+      )
+    }
+
     fail calls.invalid("That would cancel a report that it's still down. Keep it or drop it first.")
       .with_code("reports_in_question")
   }

@@ -169,6 +169,20 @@ test "a report that crosses with an answer isn't dropped with the others" with s
   })
 }
 
+test "an answer whose reply is lost opens one failure" with scenarios, test_tabs {
+  play(() => {
+    Crew { manager, pump, al, bea, .. } = crew()
+    log_failure(al, pump, "01-08 01:00")
+    log_failure(bea, pump, "01-08 05:00")
+    tab = repair_at_two(al, pump)
+    tab.set_network(:lost_reply(1))
+    tab.click("Keep it")
+    wait(10s)
+    expect failures_of(manager) == ["01:00 repaired", "05:00 down"]
+      and tab.count(css("dialog")) == 0
+  })
+}
+
 test "a kept report brings its note to the board" with scenarios, test_tabs {
   play(() => {
     Crew { manager, pump, al, bea, .. } = crew()
@@ -228,6 +242,31 @@ test "whoever withdraws is asked only about other people's reports" with scenari
     again.click("Withdraw")
     expect again.texts(css("dialog li"))
       == ["Al reported it down since Jan 8, 1:00 AM.", "Cy reported it down since Jan 8, 6:00 AM."]
+  })
+}
+
+test "an answer saves nothing if the failure has been repaired since" with scenarios, test_tabs {
+  play(() => {
+    Crew { manager, pump, al, bea, .. } = crew()
+    log_failure(al, pump, "01-08 01:00")
+    log_failure(bea, pump, "01-08 05:00")
+    tab = open_withdrawal(al, pump)
+    tab.click("Withdraw")
+    expect tab.is_focused(css(".question"))
+    id = first_failure(pump)
+    seen = al.send(Server.failures.reports_in_question(id, :withdrawal))
+    bea.send(Server.failures.repair(id, at("01-08 07:00"), ""))
+    wait(5s)
+    tab.click("Keep it")
+    expect tab.count(css("dialog .form-error")) == 1 and not tab.is_visible("Keep it")
+
+    times = calls.Seen.of(al.send(Server.logbook.story(pump, 0)).entry.times)
+    expect al.send(Server.failures.withdraw(id, times, "Why", Answer {
+      choice: :keep,
+      shown: seen,
+    })) fails e and e.message.contains("no report to keep or drop")
+
+    expect failures_of(manager) == ["01:00 repaired"]
   })
 }
 

@@ -87,6 +87,7 @@ pub view RepairDialog(id: FailureId, name: Str, on.close) {
   fn send(repaired_at: LocalTime?, note: Note, choice: Choice?) {
     answer = choice.map(it => Answer { choice: it, shown: @asked })
     await Server.failures.repair(id, repaired_at, note, answer) catch refusal {
+      @asked = []  // It may have been refused for another reason.
       @asked = await report_question.reports_behind(refusal, id, :repair(repaired_at))
       return
     }

@@ -113,6 +113,7 @@ view Correction(entry: Entry, on.close) {
     times = @draft.value() else panic("the form was only sent because it has times")
     answer = choice.map(it => Answer { choice: it, shown: @asked })
     _ = await Server.failures.correct(entry.id, change, reason, answer) catch refusal {
+      @asked = []  // It may have been refused for another reason.
       @asked = await report_question.reports_behind(refusal, entry.id, :correction(times))
       return
     }
@@ -149,6 +150,7 @@ view Withdrawal(entry: Entry, on.close) {
   fn send(reason: Reason, choice: Choice?) {
     answer = choice.map(it => Answer { choice: it, shown: @asked })
     await Server.failures.withdraw(entry.id, @decision.seen, reason, answer) catch refusal {
+      @asked = []  // It may have been refused for another reason.
       @asked = await report_question.reports_behind(refusal, entry.id, :withdrawal)
       return
     }

@@ -20,7 +20,7 @@ pub view ButtonsOrQuestion(label: Str, asked: List<ShownReport>, on.cancel) {
   if asked.is_empty() {
     <FormButtons label={label} on.cancel={on.cancel()}/>
   } else {
-    <div class="alert warning question" role="alert">
+    <div class="alert warning question" role="alert" tabindex="-1" autofocus>
       <p>
         <b>"Nothing has been saved yet."</b>
         " This would cancel {asked.size.with_noun("report", "reports")} that it's still down:"
