@@ -1,7 +1,7 @@
 # Notes
 
 ## Open questions
-- **Who should the rent system credit for days that people share a home?** The home earns its credit once, and each row of the sheet by tenant is posted as it stands, so a row for each of them would pay it twice. For now those days get one row that names them all, as in "Bo, Ann". That includes a day on which one moves out and the next moves in. If the rent system needs one name in a row, it takes a rule for who gets the credit, or how it's split.
+- **Should moving a repair earlier ask about later reports too?** Only ending an open failure asks. So if Al logs his repair as "just now" and then corrects it to 2:00, he isn't asked about Bea's report from 5:00, and her hours earn nothing. Her report is in the history that he corrects it from.
 
 ## Rules that must always hold
 Who may see and do what:
@@ -48,7 +48,7 @@ Failures:
 - When a second report joins a failure, the earlier of the two starts stands. Any other report that would overlap a logged failure, or has just its times, is refused. A failure that's repaired in the minute that it began earns nothing, and doesn't stop another from starting in that minute.
 - If an open failure has several reports, a repair that's dated before the start that any of them gave saves nothing until its author has been shown those, even their own, and has kept or dropped them. If another such report joins meanwhile, they're asked again. A correction that gives an open failure a repair time asks too, but one that moves a repair doesn't.
 - Withdrawing an open failure that has several reports asks in the same way, about those that other people made.
-- Keeping reports opens one new failure from the earliest of their starts, and is refused if that failure would be. They're its reports from then on, still under the names of those who made them. The history records each that was kept or dropped. A failure that's opened again still has all its reports.
+- Keeping reports opens one new failure from the earliest of their starts, and is refused if that failure would be. They're its reports from then on, still under the names of those who made them. The history records each that was kept or dropped. A report has the start that it gave, even if the failure's has been corrected, and a failure that's opened again still has all its reports.
 - If a repair is logged or corrected while someone's report form is open, their report of that equipment is stopped once, since it's probably about the same breakdown.
 - A failure's start can't be set to more than 360 days ago.
 - Correcting or withdrawing a failure takes a reason. A withdrawn failure stays in the log, earns nothing and can't be changed.
@@ -75,7 +75,7 @@ Failures:
 - Moving someone in doesn't move anyone out. Withdrawing an invitation removes that person's tenancies, so it's refused if one of them can't be removed. Disabling them ends their link and keeps their tenancies.
 - A month can be closed once it's over, which fixes the time zone and the currency. That's refused while an earlier open month has any time without service, even if it earned nothing, and the refusal names the earliest. Earlier months with no such time close along with it. Only the latest closing can be undone.
 - The sheet by tenant has a row for each unbroken run of days, inside the month, on which a home had the same tenancies or none. Both dates are included, and in a month that isn't over the last may be still to come. People who are disabled or only invited are listed too.
-- So each stay is listed by itself, even one that begins the day after the same person's last, and is split where someone else moves in or out. People who share a row are named as in the month's table, with the latest to move in first.
+- So each stay is listed by itself, even one that begins the day after the same person's last, and is split where someone else moves in or out. People who share a home have one row for those days, even a day on which one moves out and the next moves in. They are all named, as in the month's table, with the latest to move in first.
 - A row with no minutes credited is left out, but one whose minutes earned nothing stays. Each row is rounded by itself, so a home's rows may not add up to its credit, nor a split stay's to its tenant's page. Apartments are in the order of the other sheet, and their rows go by first day.
 - In the sheet by tenant, only a cell that could run as a formula gets a ' before it. The other sheet also marks an apartment that a spreadsheet might take for a number, such as 1E or 007.
 - Final says that the month is closed. A tenancy can still be given more days in it, or give up days that lost nothing, and the sheet by tenant follows that.
