@@ -194,6 +194,23 @@ export mutation update(
     owed.follows_from_pieces(before, db, since)
   }
 
+  prove every home_id: Text {
+    is_moved(before, db, id, home_id, tx.now)
+      == (db.apartments.row(home_id) is not none
+        and saved.service is not none
+        and ticks.has(past, home_id, minute_now) != ticks.has(saved.homes, home_id, minute_now))
+  }
+
+  prove if (any moved: Text { is_moved(before, db, id, moved, tx.now) }) {
+    every home_id: Text {
+      if db.apartments.row(home_id) is not none and not is_moved(before, db, id, home_id, tx.now) {
+        every minute in 0..forever {
+          ticks.has(saved.homes, home_id, minute) == ticks.has(past, home_id, minute)
+        }
+      }
+    }
+  }
+
   proof owed.follows_for_each_home(before, db, id)
   details_of(db, saved, tx.now)
 }
