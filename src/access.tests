@@ -7,7 +7,7 @@ import ./account { joined, signed_in }
 import ./apartments
 import ./closing { Approval }
 import ./equipment
-import ./failures { Report, Times }
+import ./failures { FailureId, Report, Times }
 import ./helpers {
   Scene, add_equipment, add_need, approval, at, change_need, day, december, february, first_failure,
   home_ids, january, log_failure, move_in, move_out, set_repaired, small_tower, tenant,
@@ -17,6 +17,7 @@ import ./money { Money }
 import ./my_home
 import ./needs
 import ./people { id_of, invited }
+import ./reports { Answer }
 import ./sample
 import ./state
 import ./tenancies
@@ -203,8 +204,25 @@ fn use_each_route(manager: TestClient, label: Str) {
   seen = Seen.of(Times { ..times, repaired_at: at("03-01 08:00") })
   manager.send(Server.failures.withdraw(first_failure(boiler), seen, "A false alarm"))
   _ = manager.send(Server.failures.reports_in_question(first_failure(pump), :repair(none)))
+  answer_each_question(manager, add_equipment(manager, "Riser {label}", :water, [label]))
 
   slip = apartments.Details { label: state.Label.of("{label}-2") else never, floor: 2 }
   manager.send(Server.apartments.add(slip.label, slip.floor))
   manager.send(Server.apartments.remove(home_ids(manager, [slip.label])[0], Seen.of(slip)))
+}
+
+// The repair keeps two reports, and the correction then drops the later one.
+fn answer_each_question(manager: TestClient, pump: Str) {
+  for hour in 1..=3 { log_failure(manager, pump, "03-01 0{hour}:00") }
+  (first, second) = (first_failure(pump), FailureId { equipment_id: pump, position: 1 })
+  repaired_at = at("03-01 01:30")
+  shown = manager.send(Server.failures.reports_in_question(first, :repair(repaired_at)))
+  manager.send(Server.failures.repair(first, repaired_at, "", Answer { choice: :keep, shown }))
+
+  was = Times { failed_at: at("03-01 02:00"), repaired_at: none }
+  change = Edit.of(was, Times { ..was, repaired_at: at("03-01 02:30") })
+  _ = manager.send(Server.failures.correct(second, change, "Why", Answer {
+    choice: :drop,
+    shown: shown[1..],
+  }))
 }

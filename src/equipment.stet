@@ -186,6 +186,17 @@ export mutation update(
     old_homes,
     homes,
   )
+  prove every home_id: Text {
+    if db.apartments.row(home_id) is not none {
+      ticks.has(saved.homes, home_id, minute_now)
+        == if effective.first_minute(db, tx.now) <= minute_now {
+          homes.has(home_id)
+        } else {
+          old_homes.has(home_id)
+        }
+    }
+  }
+
   stranding.check_homes(Tower(db, tx.now), id, saved.homes)
   (saved.name, saved.place, saved.is_backup) = (details.name, details.place, details.is_backup)
   spec before = db

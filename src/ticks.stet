@@ -125,6 +125,18 @@ pub fn save(
     every minute in 0..since { has(list, id, minute) == has(old list, id, minute) }
   }
 
+  // From then on, each tick that it changed is as it was chosen, or all are if it changed none.
+  claim every id: Text {
+    every minute in since..forever {
+      has(list, id, minute)
+        == if was.has(id) != chosen.has(id) or (is_dated_back and chosen.same_as(was)) {
+          chosen.has(id)
+        } else {
+          has(old list, id, minute)
+        }
+    }
+  }
+
   // If any tick has changed, the rest keep their whole history.
   claim if (any id: Text { was.has(id) != chosen.has(id) }) {
     every id: Text {
