@@ -1,7 +1,6 @@
 # Notes
 
-## Open questions
-- **Should moving a repair earlier ask about later reports too?** Only ending an open failure asks. So if Al logs his repair as "just now" and then corrects it to 2:00, he isn't asked about Bea's report from 5:00, and her hours earn nothing. Her report is in the history that he corrects it from.
+There is no open question about the spec.
 
 ## Rules that must always hold
 Who may see and do what:
@@ -18,13 +17,11 @@ Needs:
 - While a piece is down or stopped, no save takes it off a home or out of a need for any minute since it last ran, if that leaves the home's service, or the need, with nothing listed in that minute.
 
 Time and money:
-- A home is without a service in exactly the minutes when it has equipment for it and none of that runs.
-- No minute is counted twice, however many failures overlap. A minute with neither water nor heat is credited once, though it's shown under both.
-- Each lost minute earns a sixtieth of the hourly credit that was in force in that minute.
+- A home is without a service in exactly the minutes when it has equipment for it and none of that runs. So a home that has nothing listed for a service can't lose it.
+- Each lost minute earns a sixtieth of the hourly credit that was in force in that minute. It counts once, however many failures overlap, and a minute with neither water nor heat is credited once, though it's shown under both.
 - Each tenant has the credit for their own days. People who live together see the same credit, which the home earns once.
 - In the sheet by tenant, a row's minutes and credit are just what that home lost and earned between the row's dates. No day of a home is in two rows.
-- Changing the hourly credit, a need, or which homes a piece of equipment supplies, changes nothing from before it takes effect.
-- A save that ticks or unticks homes never changes the credit of a home whose tick it left alone.
+- Changing the hourly credit, a need, or which homes a piece of equipment supplies, changes nothing from before it takes effect. A save that ticks or unticks homes never changes the credit of a home whose tick it left alone.
 - A closed month's credits don't change. While it stays closed, no tenant's credit for it goes down.
 - No month with time without service becomes final unless the manager closed that very month.
 
@@ -38,45 +35,44 @@ Failures:
 - The board never says that a home is being carried by other equipment while it's without a service for which it rests on that piece.
 
 ## Other rules that a user would notice
-- All times are the tower's, in whole minutes. Until a manager chooses a time zone, that's UTC. A time that the clocks showed twice goes the tenants' way: a failure takes the earlier one and a repair the later.
-- If that's all that makes two failures overlap, and they don't as they were typed, the time that's being entered takes its other reading, unless that's in the future. A time that's already saved is never read again.
-- A repair that's typed in that hour is dated before any report whose start is later on the clock, as 1:10 is before 1:40. If the report is kept, the repair takes the earlier reading.
-- A home's credit is rounded once a month, and half a cent goes up. Each tenant's part is rounded by itself, so the parts may be a cent off the whole.
-- A home that has no equipment listed for a service can't lose that service.
-- A backup counts like any other piece. Calling it one only changes its label.
-- Being stopped logs no failure, and a stopped piece can still be reported down.
+Times:
+- All times are the tower's, in whole minutes. Until a manager chooses a time zone, that's UTC. A failure's start can't be set to more than 360 days ago.
+- A typed time that the clocks showed twice goes the tenants' way: a failure takes the earlier reading and a repair the later, which can add up to an hour. It takes its other reading, unless that's in the future, in two cases. One is when its reading alone makes two failures overlap, and they don't as they were typed. The other is a repair that's earlier on the clock than a report's start, as 1:10 is before 1:40, which is asked about that report and takes the earlier reading if it's kept. A time that's already saved is never read again.
+
+Reporting and ending a failure:
 - When a second report joins a failure, the earlier of the two starts stands. Any other report that would overlap a logged failure, or has just its times, is refused. A failure that's repaired in the minute that it began earns nothing, and doesn't stop another from starting in that minute.
-- If an open failure has several reports, a repair that's dated before the start that any of them gave saves nothing until its author has been shown those, even their own, and has kept or dropped them. If another such report joins meanwhile, they're asked again. A correction that gives an open failure a repair time asks too, but one that moves a repair doesn't.
-- Withdrawing an open failure that has several reports asks in the same way, about those that other people made.
-- Keeping reports opens one new failure from the earliest of their starts, and is refused if that failure would be. They're its reports from then on, still under the names of those who made them. The history records each that was kept or dropped. A report has the start that it gave, even if the failure's has been corrected, and a failure that's opened again still has all its reports.
 - If a repair is logged or corrected while someone's report form is open, their report of that equipment is stopped once, since it's probably about the same breakdown.
-- A failure's start can't be set to more than 360 days ago.
+- Being stopped logs no failure, and a stopped piece can still be reported down.
 - Correcting or withdrawing a failure takes a reason. A withdrawn failure stays in the log, earns nothing and can't be changed.
-- Of two repairs that restore as many homes, the one that has waited longer comes first. One that restores none isn't recommended, and the board says so if homes are out and no single repair would restore any. Only equipment that's down and in use is offered for repair.
-- A repair's card gives the homes that regain water and those that regain heat, and names the stopped pieces in use that it would set running.
-- A home *rests on* the pieces that supply it, and on all that's in their needs, through chains of any length. If it would still be without a service for which it rests on a piece, that piece's card names what else is down in the way. That leaves out a piece whose need is met by another, and one that's only another way to supply the home.
-- On the board, a home that has a service is at risk if anything that it rests on for that service is down.
-- A tenant isn't told of risk through a need. Their page says that some equipment is down only if a piece that supplies their home is down or stopped.
-- A change to the hourly credit, to a need or to a piece's homes starts now, on an earlier day, or at the start, which means the end of the last closed month. None can be set for the future. An hourly credit replaces any that was set for after that time.
-- Each home that a save ticks or unticks is supplied, or not, from that time on, and every other home keeps its whole history. A dated-back save that changes no tick dates back the whole list, for equipment that was listed late. The form says which will happen.
-- A manager saves one need at a time, apart from the piece's homes. Its pieces are ticked, unticked and dated back just as homes are. A need is removed by unticking them all, and stays on the piece's page while it has a past, so that this can be corrected.
-- A save that would make a loop at any minute is refused, even if that's in the past or through a piece that's only an alternative. The refusal names the pieces of the earliest loop.
-- A save that changes a piece's name, its place or whether it's a backup can't be dated back, since that would date back its homes too.
-- Equipment earns credits only for the time that a home rests on it. The form for a new piece or a new need suggests "From the start" until any failure has been logged, and then "From now on".
-- A failure from before its equipment first supplied any home or was in any need is accepted. Unless it's withdrawn, its page warns that this time earns nothing until a manager dates the equipment back. So do the manager's credits for each open month that has some of that time. The warning doesn't stop a closing.
-- Equipment is for water, heat or support, and can't be deleted or switched to another kind. A new piece for water or heat has to have a home, so one that only feeds other equipment is listed as support.
+- Ending an open failure that has several reports saves nothing until its author has been shown those that it would cancel, and has kept or dropped them. A repair, or a correction that gives a repair time, would cancel each report whose start is later, even the author's own. A withdrawal would cancel those that other people made. If another such report joins meanwhile, they're asked again. Moving a logged repair doesn't ask.
+- Keeping reports opens one new failure from the earliest of their starts, and is refused if that failure would be. They're its reports from then on, still under the names of those who made them. The history records each that was kept or dropped. A report has the start that it gave, even if the failure's has been corrected, and a failure that's opened again still has all its reports.
+
+The board:
+- Only equipment that's down and in use is offered for repair. Of two repairs that restore as many homes, the one that has waited longer comes first. One that restores none isn't recommended, and the board says so if homes are out and no single repair would restore any.
+- A home *rests on* the pieces that supply it, and on all that's in their needs, through chains of any length. On the board, a home that has a service is at risk if anything that it rests on for that service is down. Its tenant's page says that some equipment is down only if a piece that supplies the home is down or stopped.
+- A repair's card gives the homes that regain water and those that regain heat, and names the stopped pieces in use that it would set running. If a home would still be without a service for which it rests on that piece, the card names what else is down in the way. That leaves out a piece whose need is met by another, and one that's only another way to supply the home.
+
+Equipment and apartments:
+- Equipment is for water, heat or support, and can't be deleted or switched to another kind. A new piece for water or heat has to have a home, so one that only feeds other equipment is listed as support. Calling a piece a backup only changes its label.
 - A piece is retired while it has no homes and no piece in use needs it, as new support equipment is until it's put in a need. That takes it off the board, though its failures can still be reported and it can be put in a need.
-- To take away a piece that's down or stopped, the manager first lists its replacement, from that day or earlier, or else corrects the list after the repair. That goes for a dated-back save that changes no tick too. If the replacement starts too late, the refusal says when the gap ends.
-- A replacement that's running may be taken off again, even if that leaves nothing listed, since that's how a wrong tick on a broken piece is undone.
+- A manager saves one need at a time, apart from the piece's homes. A need is removed by unticking all its pieces, and stays on the piece's page while it has a past, so that this can be corrected. A save that would make a loop is refused even if that's in the past, or through a piece that's only an alternative, and the refusal names the pieces of the earliest loop.
+- To take away a piece that's down or stopped, by any kind of save, the manager first lists its replacement, from that day or earlier, or else corrects the list after the repair. If the replacement starts too late, the refusal says when the gap ends. A replacement that's running may be taken off again, even if that leaves nothing listed, since that's how a wrong tick on a broken piece is undone.
 - No two apartments have the same number, and no two pieces of equipment the same name. Neither case nor how many spaces stand together makes a difference, and a tab or a no-break space counts as a space. A pair that's already saved can keep its names, or be renamed.
 - An apartment can't be removed while it has a tenancy, past or present, or any time without service.
-- Someone who moves out keeps seeing the credits for their own days.
-- A tenancy can't be changed or removed if that would take from it a day, in a closed month, on which its home lost service. The refusal names the earliest such month. Giving someone more days is allowed, even in a closed month.
-- Moving someone in doesn't move anyone out. Withdrawing an invitation removes that person's tenancies, so it's refused if one of them can't be removed. Disabling them ends their link and keeps their tenancies.
-- A month can be closed once it's over, which fixes the time zone and the currency. That's refused while an earlier open month has any time without service, even if it earned nothing, and the refusal names the earliest. Earlier months with no such time close along with it. Only the latest closing can be undone.
-- The sheet by tenant has a row for each unbroken run of days, inside the month, on which a home had the same tenancies or none. Both dates are included, and in a month that isn't over the last may be still to come. People who are disabled or only invited are listed too.
-- So each stay is listed by itself, even one that begins the day after the same person's last, and is split where someone else moves in or out. People who share a home have one row for those days, even a day on which one moves out and the next moves in. They are all named, as in the month's table, with the latest to move in first.
-- A row with no minutes credited is left out, but one whose minutes earned nothing stays. Each row is rounded by itself, so a home's rows may not add up to its credit, nor a split stay's to its tenant's page. Apartments are in the order of the other sheet, and their rows go by first day.
-- In the sheet by tenant, only a cell that could run as a formula gets a ' before it. The other sheet also marks an apartment that a spreadsheet might take for a number, such as 1E or 007.
-- Final says that the month is closed. A tenancy can still be given more days in it, or give up days that lost nothing, and the sheet by tenant follows that.
 - The sample tower can only be loaded before any apartment, equipment or hourly credit is listed, and can't be removed.
+
+Dating back:
+- A change to the hourly credit, to a piece's homes or to a need starts now, on an earlier day, or at the start, which means the end of the last closed month. None starts in the future. From then on, an hourly credit replaces any that was set for later, and each home or piece that the save ticks or unticks is listed or not, while the others keep their whole history. A dated-back save that changes no tick dates back the whole list, and the form says which will happen. A save that changes a piece's name, its place or whether it's a backup can't be dated back.
+- Equipment earns credits only for the time that a home rests on it, so the form for a new piece or a new need suggests "From the start" until any failure has been logged, and then "From now on". A failure from before its equipment first supplied any home or was in any need is accepted. Unless it's withdrawn, its page warns that this time earns nothing until a manager dates the equipment back, and so do the manager's credits for each open month that has some of it. The warning doesn't stop a closing.
+
+Tenancies:
+- Moving someone in doesn't move anyone out. Someone who moves out keeps seeing the credits for their own days.
+- A tenancy can't be changed or removed if that would take from it a day, in a closed month, on which its home lost service. The refusal names the earliest such month. It can still be given more days in a closed month, or give up days that lost nothing, and the sheet by tenant follows that even where it says Final.
+- Withdrawing an invitation removes that person's tenancies, so it's refused if one of them can't be removed. Disabling them ends their link and keeps their tenancies.
+
+Months and sheets:
+- A home's credit is rounded once a month, and half a cent goes up. Each tenant's part, and each row of the sheet by tenant, is rounded by itself. So the parts may not add up to the home's credit, nor a split stay's rows to its tenant's page.
+- A month can be closed once it's over, which fixes the time zone and the currency. That's refused while an earlier open month has any time without service, even if it earned nothing, and the refusal names the earliest. Earlier months with no such time close along with it. Only the latest closing can be undone.
+- The sheet by tenant has a row for each unbroken run of days, inside the month, on which a home had the same tenancies or none. So a stay that begins the day after the same person's last has a row of its own, and a day on which one person moves out and the next moves in is shared. Both dates are included, and in a month that isn't over the last may be still to come.
+- A row of that sheet names everyone who lived there, even if they're disabled or only invited, with the latest to move in first, as the month's table does. A row with no minutes credited is left out, but one whose minutes earned nothing stays. Apartments are in the order of the other sheet, and their rows go by first day.
+- In the sheet by tenant, only a cell that could run as a formula gets a ' before it. The other sheet also marks an apartment that a spreadsheet might take for a number, such as 1E or 007.
