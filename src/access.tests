@@ -9,8 +9,9 @@ import ./closing { Approval }
 import ./equipment
 import ./failures { FailureId, Report, Times }
 import ./helpers {
-  Scene, add_equipment, add_need, approval, at, change_need, day, december, february, first_failure,
-  home_ids, january, log_failure, move_in, move_out, set_repaired, small_tower, tenant,
+  SmallTower, add_equipment, add_need, approval, at, change_need, day, december, february,
+  first_failure, home_ids, january, log_failure, move_in, move_out, set_repaired, small_tower,
+  tenant,
 }
 import ./main { play }
 import ./money { Money }
@@ -37,8 +38,8 @@ test "each route keeps users apart" with scenarios {
 test "only a manager can tell what someone's email address is" with scenarios {
   set_time_limit(5m)
   two_worlds.run(play, worlds => {
-    (scene, (bo, _)) = (scene_with_failure(), invited("bo"))
-    manager = scene.manager
+    (tower, (bo, _)) = (tower_with_failure(), invited("bo"))
+    manager = tower.manager
     _ = worlds.secretly_either(
       owner: manager,
       outsiders: [copy bo, anonymous()],
@@ -46,7 +47,7 @@ test "only a manager can tell what someone's email address is" with scenarios {
       () => manager.post_call(Server.people.invite("Ann", "amy@example.com", :tenant)),
     )
 
-    for outsider in [bo, anonymous()] { try_hard_writes(outsider, scene) }
+    for outsider in [bo, anonymous()] { try_hard_writes(outsider, tower) }
   })
 }
 
@@ -56,8 +57,8 @@ test "a tenant can't tell what another home has lost, or their own outside their
     with scenarios {
   set_time_limit(5m)
   two_worlds.run(play, worlds => {
-    scene = scene_with_failure()
-    Scene { manager, boiler, .. } = scene
+    tower = tower_with_failure()
+    SmallTower { manager, boiler, .. } = tower
     (cy, mal) = (tenant(manager, "cy", "3A", "01-01"), joined("mal"))
     move_out(manager, "cy", "3A", "02-09")
     (ann, bo) = (tenant(manager, "ann", "1A", "01-01"), tenant(manager, "bo", "2A", "02-11"))
@@ -70,7 +71,7 @@ test "a tenant can't tell what another home has lost, or their own outside their
 
     for outsider in [ann, bo, cy, mal] {
       _ = outsider.send(Server.my_home.current(none, february))
-      try_hard_writes(outsider, scene)
+      try_hard_writes(outsider, tower)
     }
   })
 }
@@ -78,8 +79,8 @@ test "a tenant can't tell what another home has lost, or their own outside their
 test "neither a neighbor nor a superintendent can tell who lives where" with scenarios {
   set_time_limit(5m)
   two_worlds.run(play, worlds => {
-    (scene, (_, bo_id)) = (scene_with_failure(), invited("bo"))
-    manager = scene.manager
+    (tower, (_, bo_id)) = (tower_with_failure(), invited("bo"))
+    manager = tower.manager
     (ann, (sam, _)) = (tenant(manager, "ann", "1A", "01-01"), invited("sam", :superintendent))
     homes = home_ids(manager, ["1A", "2A"])
     _ = worlds.secretly_either(
@@ -89,16 +90,16 @@ test "neither a neighbor nor a superintendent can tell who lives where" with sce
       () => manager.post_call(Server.tenancies.move_in(bo_id, homes[1], day("01-01"))),
     )
 
-    for outsider in [ann, sam] { try_hard_writes(outsider, scene) }
+    for outsider in [ann, sam] { try_hard_writes(outsider, tower) }
   })
 }
 
 // The backup pump has been down since 07:00, and January is closed with no credits.
-fn scene_with_failure() -> Scene {
-  scene = small_tower()
-  log_failure(scene.manager, scene.backup, "03-01 07:00")
-  scene.manager.send(Server.closing.close(no_credits(january, 6)))
-  scene
+fn tower_with_failure() -> SmallTower {
+  tower = small_tower()
+  log_failure(tower.manager, tower.backup, "03-01 07:00")
+  tower.manager.send(Server.closing.close(no_credits(january, 6)))
+  tower
 }
 
 fn no_credits(month: YearMonth, home_count: Size) -> Seen<Approval> {
@@ -107,23 +108,23 @@ fn no_credits(month: YearMonth, home_count: Size) -> Seen<Approval> {
 
 // two_worlds can't make up arguments that work for these, and compares the replies to these
 // instead.
-fn try_hard_writes(outsider: TestClient, scene: Scene) {
+fn try_hard_writes(outsider: TestClient, tower: SmallTower) {
   times = Times { failed_at: at("03-01 07:00"), repaired_at: none }
   earlier = Times { ..times, failed_at: at("03-01 06:00") }
-  (id, homes) = (first_failure(scene.backup), home_ids(scene.manager, ["2A"]))
-  _ = outsider.post_call(Server.failures.report(scene.boiler, Seen.of(0), Report {}))
+  (id, homes) = (first_failure(tower.backup), home_ids(tower.manager, ["2A"]))
+  _ = outsider.post_call(Server.failures.report(tower.boiler, Seen.of(0), Report {}))
   _ = outsider.post_call(Server.failures.correct(id, Edit.of(times, earlier), "It was earlier"))
   _ = outsider.post_call(Server.failures.reports_in_question(id, :repair(at("03-01 07:30"))))
-  _ = outsider.post_call(Server.failures.repair(first_failure(scene.boiler), none, "Relit"))
+  _ = outsider.post_call(Server.failures.repair(first_failure(tower.boiler), none, "Relit"))
   _ = outsider.post_call(Server.failures.withdraw(id, Seen.of(earlier), "A false alarm"))
   _ = outsider.post_call(
     Server.equipment.add(equipment.Details { name: "Spare", homes }, :heat, :now)
   )
-  need = needs.Details { pieces: [scene.pump] }
-  _ = outsider.post_call(Server.needs.add(scene.boiler, need, :now))
+  need = needs.Details { pieces: [tower.pump] }
+  _ = outsider.post_call(Server.needs.add(tower.boiler, need, :now))
   unticked = Edit.of(need, needs.Details { pieces: [] })
-  _ = outsider.post_call(Server.needs.update(scene.boiler, 0, unticked, :now))
-  manager_id = id_of(scene.manager, "manager")
+  _ = outsider.post_call(Server.needs.update(tower.boiler, 0, unticked, :now))
+  manager_id = id_of(tower.manager, "manager")
   _ = outsider.post_call(Server.tenancies.move_in(manager_id, homes[0], day("01-01")))
   _ = outsider.post_call(Server.closing.close(no_credits(february, 6)))
   _ = outsider.post_call(Server.closing.reopen(january))

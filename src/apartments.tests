@@ -1,7 +1,7 @@
 import test_tabs { css }
 import server/scenarios
 import ./account { joined, signed_in }
-import ./helpers { Scene, home_ids, log_failure, small_tower, tenant }
+import ./helpers { SmallTower, home_ids, log_failure, small_tower, tenant }
 import ./main { play }
 
 test "a manager lists whole floors, and then one more apartment" with scenarios, test_tabs {
@@ -69,7 +69,7 @@ test "a manager renames an apartment, and removes one that was a mistake"
 
 test "an apartment that has had a tenant or an outage can't be removed" with scenarios {
   play(() => {
-    Scene { manager, boiler, .. } = small_tower()
+    SmallTower { manager, boiler, .. } = small_tower()
     _ = tenant(manager, "ann", "1A", "01-01")
     log_failure(manager, boiler, "02-01 00:00", "02-01 00:01")
     (label, reason) = each(("1A", "Someone lives here"), ("1B", "It has gone without service"))

@@ -1,9 +1,9 @@
 import test_tabs { BrowserTab, css }
 import server/scenarios { TestClient, wait }
 import ./helpers {
-  Plant, Scene, add_equipment, add_need, add_support, booster_tower, change_homes, change_need, day,
-  tenant, credits_for, first_failure, log_failure, march, report_now, set_repaired, small_tower,
-  superintendent,
+  BoosterTower, SmallTower, add_equipment, add_need, add_support, booster_tower, change_homes,
+  change_need, credits_for, day, first_failure, log_failure, march, report_now, set_repaired,
+  small_tower, superintendent, tenant,
 }
 import ./logbook
 import ./main { play }
@@ -16,7 +16,7 @@ fn ranking(crew: TestClient) -> List<Text> {
 test "a repair is ranked by the homes that it restores, not by those that it supplies"
     with scenarios {
   play(() => {
-    Scene { manager, pump, backup, boiler } = small_tower()
+    SmallTower { manager, pump, backup, boiler } = small_tower()
     log_failure(manager, pump, "03-01 06:00")
     log_failure(manager, boiler, "03-01 07:00")
     expect ranking(manager) == ["Boiler: 5", "Main pump: 4"]
@@ -29,7 +29,7 @@ test "a repair is ranked by the homes that it restores, not by those that it sup
 
 test "in a tie, the repair that has waited longest comes first" with scenarios {
   play(() => {
-    Scene { manager, pump, boiler, .. } = small_tower()
+    SmallTower { manager, pump, boiler, .. } = small_tower()
     change_homes(manager, boiler, ["1A", "1B", "2A", "2B"])
     log_failure(manager, pump, "03-01 07:00")
     log_failure(manager, boiler, "03-01 06:00")
@@ -39,7 +39,7 @@ test "in a tie, the repair that has waited longest comes first" with scenarios {
 
 test "equipment that's down can only be retired once its homes have something else" with scenarios {
   play(() => {
-    Scene { manager, pump, backup, .. } = small_tower()
+    SmallTower { manager, pump, backup, .. } = small_tower()
     log_failure(manager, pump, "03-01 07:00")
     expect change_homes(manager, pump, []) fails e
       and e.message.starts_with("It's down, and 2A has")
@@ -55,7 +55,7 @@ fn panes(tab: BrowserTab, look: Str) -> List<Text> { tab.texts(css(".floor .pane
 
 test "the board follows a failure from its report to its repair" with scenarios, test_tabs {
   play(() => {
-    Scene { manager, boiler, .. } = small_tower()
+    SmallTower { manager, boiler, .. } = small_tower()
     tab = superintendent("sam").open_tab("/")
     expect tab.is_visible("Everything is running")
     tab.click("Report Main pump")
@@ -87,7 +87,7 @@ test "the board follows a failure from its report to its repair" with scenarios,
 
 test "a failure that a backup covers isn't called the one to fix first" with scenarios, test_tabs {
   play(() => {
-    Scene { manager, backup, .. } = small_tower()
+    SmallTower { manager, backup, .. } = small_tower()
     _ = report_now(manager, backup)
     tab = manager.open_tab("/board")
     expect not tab.is_visible("Fix this first")
@@ -118,7 +118,7 @@ test "two superintendents with the form open make one failure, whatever the netw
 
 test "a form that was open during the whole failure is stopped once" with scenarios, test_tabs {
   play(() => {
-    Scene { manager, boiler, .. } = small_tower()
+    SmallTower { manager, boiler, .. } = small_tower()
     tab = superintendent("sam").open_tab("/board")
     tab.click("Report Boiler")
     log_failure(manager, boiler, "03-01 08:00", "03-01 09:00")
@@ -133,7 +133,7 @@ test "a form that was open during the whole failure is stopped once" with scenar
 test "each card has its own count and its latest note, and each piece its state"
     with scenarios, test_tabs {
   play(() => {
-    Scene { manager, pump, backup, boiler } = small_tower()
+    SmallTower { manager, pump, backup, boiler } = small_tower()
     tab = manager.open_tab("/board")
     _ = report_now(manager, boiler)
     wait(5s)
@@ -166,7 +166,7 @@ test "choosing other equipment keeps the time that was typed" with scenarios, te
 test "a form is stopped by a repair that came before its equipment was chosen"
     with scenarios, test_tabs {
   play(() => {
-    Scene { manager, boiler, .. } = small_tower()
+    SmallTower { manager, boiler, .. } = small_tower()
     log_failure(manager, boiler, "03-01 08:00")
     tab = superintendent("sam").open_tab("/board")
     tab.click("Report a failure")
@@ -181,7 +181,7 @@ test "a form is stopped by a repair that came before its equipment was chosen"
 test "a form is stopped by the second repair of a failure whose first didn't hold"
     with scenarios, test_tabs {
   play(() => {
-    Scene { manager, boiler, .. } = small_tower()
+    SmallTower { manager, boiler, .. } = small_tower()
     log_failure(manager, boiler, "03-01 06:00", "03-01 07:00")
     tab = superintendent("sam").open_tab("/board")
     tab.click("Report Boiler")
@@ -198,7 +198,7 @@ test "a form is stopped by the second repair of a failure whose first didn't hol
 test "a failure can be logged late, after its equipment has been retired"
     with scenarios, test_tabs {
   play(() => {
-    Scene { manager, boiler, .. } = small_tower()
+    SmallTower { manager, boiler, .. } = small_tower()
     _ = add_equipment(manager, "New boiler", :heat, ["1B", "2A", "2B", "3A", "3B"], :now)
     change_homes(manager, boiler, [])
     tab = superintendent("sam").open_tab("/board")
@@ -218,7 +218,7 @@ test "a failure can be logged late, after its equipment has been retired"
 test "the keyboard shows which homes a repair would restore, as the mouse does"
     with scenarios, test_tabs {
   play(() => {
-    Scene { manager, pump, .. } = small_tower()
+    SmallTower { manager, pump, .. } = small_tower()
     _ = report_now(manager, pump)
     tab = manager.open_tab("/board")
     tab.focus(each("Details of Main pump", "Mark Main pump repaired"))
@@ -232,24 +232,24 @@ test "the keyboard shows which homes a repair would restore, as the mouse does"
 
 fn cards(tab: BrowserTab) -> List<Text> { tab.texts(css(".effect, .starts, .in-the-way")) }
 
-fn with_standby() -> (Plant, Text) {
-  plant = booster_tower()
-  (copy plant, add_equipment(plant.manager, "Standby", :water, ["1A"]))
+fn with_standby() -> (BoosterTower, Text) {
+  tower = booster_tower()
+  (copy tower, add_equipment(tower.manager, "Standby", :water, ["1A"]))
 }
 
 // The panel needs a transformer, which has been down since yesterday.
-fn with_dead_transformer() -> (Plant, Text) {
-  plant = booster_tower()
-  transformer = add_support(plant.manager, "Transformer")
-  add_need(plant.manager, plant.panel, [transformer])
-  log_failure(plant.manager, transformer, "01-07 09:00")
-  (plant, transformer)
+fn with_dead_transformer() -> (BoosterTower, Text) {
+  tower = booster_tower()
+  transformer = add_support(tower.manager, "Transformer")
+  add_need(tower.manager, tower.panel, [transformer])
+  log_failure(tower.manager, transformer, "01-07 09:00")
+  (tower, transformer)
 }
 
 test "a home is at risk if anything that it rests on is down, which its tenant isn't told"
     with scenarios, test_tabs {
   play(() => {
-    (Plant { manager, street, booster, .. }, standby) = with_standby()
+    (BoosterTower { manager, street, booster, .. }, standby) = with_standby()
     change_need(manager, booster, 0, [street, standby], :always)
     _ = report_now(manager, standby)
     tab = manager.open_tab("/board")
@@ -266,7 +266,7 @@ test "a home is at risk if anything that it rests on is down, which its tenant i
 test "only what's down is offered for repair, and a stopped piece can be reported"
     with scenarios, test_tabs {
   play(() => {
-    (Plant { manager, booster, .. }, transformer) = with_dead_transformer()
+    (BoosterTower { manager, booster, .. }, transformer) = with_dead_transformer()
     expect not manager.send(Server.logbook.story(transformer, 0)).is_before_listing
     expect ranking(manager) == ["Transformer: 3"]
     tab = manager.open_tab("/board")
@@ -291,7 +291,7 @@ test "only what's down is offered for repair, and a stopped piece can be reporte
 
 test "the board says when no single repair would restore a home" with scenarios, test_tabs {
   play(() => {
-    Plant { manager, street, booster, .. } = with_standby().0
+    BoosterTower { manager, street, booster, .. } = with_standby().0
     for id in [street, booster] { _ = report_now(manager, id) }
     tab = manager.open_tab("/board")
     expect panes(tab, "water") == ["3A", "2A"] and not tab.is_visible("Fix this first")
@@ -312,7 +312,7 @@ test "the board says when no single repair would restore a home" with scenarios,
 
 test "a broken piece stays on the board until it has no homes and isn't needed" with scenarios {
   play(() => {
-    Plant { manager, street, booster, .. } = booster_tower()
+    BoosterTower { manager, street, booster, .. } = booster_tower()
     log_failure(manager, street, "2026-12-20 08:00")
     replaced = day("2026-12-25")
     new_pump = add_equipment(manager, "New pump", :water, ["1A"], :since(replaced))
@@ -326,7 +326,7 @@ test "a broken piece stays on the board until it has no homes and isn't needed" 
 
 test "a piece isn't in the way if its need is met, or if it's only a way round" with scenarios {
   play(() => {
-    (Plant { manager, street, booster, panel, .. }, standby) = with_standby()
+    (BoosterTower { manager, street, booster, panel, .. }, standby) = with_standby()
     generator = add_support(manager, "Generator")
     change_need(manager, booster, 0, [street, standby], :always)
     change_need(manager, booster, 1, [panel, generator], :always)
@@ -347,7 +347,7 @@ test "a piece isn't in the way if its need is met, or if it's only a way round" 
 test "a repair that gives some homes water and others heat says how many still lack one"
     with scenarios, test_tabs {
   play(() => {
-    Plant { manager, street, booster, panel, .. } = booster_tower()
+    BoosterTower { manager, street, booster, panel, .. } = booster_tower()
     change_need(manager, booster, 0, [], :always)
     old_boiler = add_equipment(manager, "Old boiler", :heat, ["1A"])
     add_need(manager, old_boiler, [panel])

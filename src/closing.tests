@@ -4,25 +4,20 @@ import server/scenarios { TestClient, move_clock, wait }
 import ./account { signed_in }
 import ./failures { FailureId, Report }
 import ./helpers {
-  Scene, add_equipment, approval, at, busy_february, change_homes, close_month, credits_for, day,
-  december, february, first_failure, log_failure, log_november_failure, march, november, set_credit,
-  set_time_zone, small_tower, superintendent, tenant, three_homes,
+  SmallTower, ThreeHomes, add_equipment, approval, at, busy_february, change_homes, close_month,
+  credits_for, day, december, february, first_failure, is_refused_with, log_failure,
+  log_november_failure, march, november, set_credit, set_time_zone, small_tower, superintendent,
+  tenant, three_homes,
 }
 import ./logbook
 import ./main { play }
 import ./my_home
 
-fn is_locked_out(step: fn() fails calls.CallError) -> Bool {
-  step() catch refusal {
-    return refusal.message.contains("a month that has been closed")
-  }
-
-  false
-}
+const closed_month = "a month that has been closed"
 
 test "a manager closes a month, which its tenants see, and reopens it" with scenarios, test_tabs {
   play(() => {
-    Scene { manager, backup, .. } = busy_february()
+    SmallTower { manager, backup, .. } = busy_february()
     home = tenant(manager, "ann", "1A", "01-01").open_tab("/home?month=2027-02")
     expect home.texts(css(".statement .badge")) == ["Not yet final"]
     tab = manager.open_tab("/credits?month=2027-02")
@@ -31,7 +26,10 @@ test "a manager closes a month, which its tenants see, and reopens it" with scen
     tab.click("Close it")
     wait(5s)
     expect home.texts(css(".statement .badge")) == ["Final"]
-    expect is_locked_out(() => log_failure(manager, backup, "02-10 09:00", "02-10 09:30"))
+    expect is_refused_with(
+      closed_month,
+      () => log_failure(manager, backup, "02-10 09:00", "02-10 09:30"),
+    )
 
     tab.click("Reopen")
     tab.click("Reopen it")
@@ -43,18 +41,21 @@ test "a manager closes a month, which its tenants see, and reopens it" with scen
 test "nothing that the crew do changes a closed month, and the next goes on as usual"
     with scenarios {
   play(() => {
-    Scene { manager, pump, boiler, .. } = busy_february()
+    SmallTower { manager, pump, boiler, .. } = busy_february()
     log_failure(manager, boiler, "02-28 23:00")
     final = credits_for(manager, february)
     manager.send(Server.closing.close(approval(manager, february)))
 
     times = manager.send(Server.logbook.story(pump, 0)).entry.times
     withdrawing = Server.failures.withdraw(first_failure(pump), Seen.of(times), "Why")
-    expect is_locked_out(() => manager.send(withdrawing))
-    expect is_locked_out(() => log_failure(manager, boiler, "02-28 22:00"))
-    expect is_locked_out(() => set_credit(manager, 60, :since(day("02-28"))))
-    expect is_locked_out(() => change_homes(manager, pump, [], :since(day("02-01"))))
-    expect is_locked_out(() => set_time_zone(manager, "Asia/Tokyo"))
+    expect is_refused_with(closed_month, () => manager.send(withdrawing))
+    expect is_refused_with(closed_month, () => log_failure(manager, boiler, "02-28 22:00"))
+    expect is_refused_with(closed_month, () => set_credit(manager, 60, :since(day("02-28"))))
+    expect is_refused_with(
+      closed_month,
+      () => change_homes(manager, pump, [], :since(day("02-01"))),
+    )
+    expect is_refused_with(closed_month, () => set_time_zone(manager, "Asia/Tokyo"))
 
     set_credit(manager, 12, :always)
     _ = add_equipment(manager, "Spare boiler", :heat, ["1B"], :always)
@@ -66,7 +67,7 @@ test "nothing that the crew do changes a closed month, and the next goes on as u
 
 test "a month isn't closed early, twice, or on figures that have changed" with scenarios {
   play(() => {
-    Scene { manager, boiler, .. } = busy_february()
+    SmallTower { manager, boiler, .. } = busy_february()
     expect manager.send(Server.closing.close(approval(manager, march))) fails e
       and e.message == "A month can't be closed until it's over."
     seen = approval(manager, february)
@@ -84,7 +85,7 @@ test "a month isn't closed early, twice, or on figures that have changed" with s
 test "a month that's closed as a late report comes in keeps the credits that were approved"
     with scenarios {
   play(() => {
-    Scene { manager, boiler, .. } = busy_february()
+    SmallTower { manager, boiler, .. } = busy_february()
     (sam, seen) = (superintendent("sam"), approval(manager, february))
     late = Report { failed_at: at("02-01 00:00"), repaired_at: at("02-01 01:00") }
     simulate(only: [], () => {
@@ -122,7 +123,7 @@ fn is_closed(manager: TestClient, month: YearMonth) -> Bool {
 test "a month that lost service is closed before a later one, and takes quiet ones with it"
     with scenarios {
   play(() => {
-    (manager, pump) = three_homes()
+    ThreeHomes { manager, pump } = three_homes()
     set_credit(manager, each(6, 0))  // It's the time that counts, even if it earns nothing.
     log_november_failure(manager, pump)
     october = YearMonth { year: 2026, month: 10 }
@@ -138,7 +139,7 @@ test "a month that lost service is closed before a later one, and takes quiet on
 test "a late report for an earlier month stops a closing whose dialog is open"
     with scenarios, test_tabs {
   play(() => {
-    (manager, pump) = three_homes()
+    ThreeHomes { manager, pump } = three_homes()
     tab = manager.open_tab("/credits?month=2026-12")
     tab.click("Close the month")
     log_failure(manager, pump, "2026-11-30 23:59", each("2026-12-01 00:00", "2026-12-01 02:00"))
@@ -150,7 +151,7 @@ test "a late report for an earlier month stops a closing whose dialog is open"
 
 test "the refusal names the earliest open month in which any home lost service" with scenarios {
   play(() => {
-    Scene { manager, pump, backup, boiler } = small_tower()
+    SmallTower { manager, pump, backup, boiler } = small_tower()
     set_time_zone(manager, "America/New_York")
     for id in [pump, backup] { log_failure(manager, id, "01-05 08:00", "01-05 09:00") }
     log_failure(manager, boiler, "2026-11-30 22:00", "2026-11-30 23:00")  // It doesn't heat 1A.

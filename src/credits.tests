@@ -5,9 +5,9 @@ import server/scenarios { TestClient, kill, start, wait }
 import ./apartments
 import ./failures
 import ./helpers {
-  Scene, add_equipment, busy_february, change_homes, close_month, credits_for, day, december,
-  february, first_failure, home_ids, log_failure, log_november_failure, march, november, set_credit,
-  set_time_zone, small_tower, superintendent, three_homes,
+  SmallTower, ThreeHomes, add_equipment, busy_february, change_homes, close_month, credits_for, day,
+  december, february, first_failure, home_ids, log_failure, log_november_failure, march, november,
+  set_credit, set_time_zone, small_tower, superintendent, three_homes,
 }
 import ./logbook
 import ./main { play }
@@ -30,7 +30,7 @@ test "a month's table has each home's real time without service" with scenarios,
 
 test "a failure that's still open counts up to now, and on through a restart" with scenarios {
   play(() => {
-    Scene { manager, boiler, .. } = small_tower()
+    SmallTower { manager, boiler, .. } = small_tower()
     log_failure(manager, boiler, "03-01 08:00")
     expect credits_for(manager, march) == ["0.00", "6.00", "6.00", "6.00", "6.00", "6.00"]
     kill()
@@ -43,7 +43,7 @@ test "a failure that's still open counts up to now, and on through a restart" wi
 
 test "a month ends at the tower's own midnight" with scenarios {
   play(() => {
-    Scene { manager, boiler, .. } = small_tower()
+    SmallTower { manager, boiler, .. } = small_tower()
     set_time_zone(manager, "America/New_York")
     log_failure(manager, boiler, "02-28 22:00", "03-01 01:00")
     expect credits_for(manager, february)[1] == "12.00" and credits_for(manager, march)[1] == "6.00"
@@ -52,7 +52,7 @@ test "a month ends at the tower's own midnight" with scenarios {
 
 test "a new rate or a new backup leaves what has been earned alone" with scenarios {
   play(() => {
-    Scene { manager, boiler, .. } = small_tower()
+    SmallTower { manager, boiler, .. } = small_tower()
     log_failure(manager, boiler, "03-01 08:00")
     set_credit(manager, 12, :now)
     _ = add_equipment(manager, "Spare boiler", :heat, ["1B"], :now)
@@ -63,7 +63,7 @@ test "a new rate or a new backup leaves what has been earned alone" with scenari
 
 test "a change that's dated back and a withdrawal are both followed" with scenarios {
   play(() => {
-    Scene { manager, pump, boiler, .. } = busy_february()
+    SmallTower { manager, pump, boiler, .. } = busy_february()
     change_homes(manager, boiler, ["1A"], :since(Date { year: 2027, month: 2, day: 11 }))
     expect credits_for(manager, february)[..3] == ["7.50", "22.50", "36.00"]
     times = manager.send(Server.logbook.story(pump, 0)).entry.times
@@ -79,7 +79,7 @@ fn warnings_at(client: TestClient, address: Str) -> List<Text> {
 test "a failure from before its equipment was listed is warned of until that's dated back"
     with scenarios, test_tabs {
   play(() => {
-    (manager, pump) = three_homes(listed: :since(day("2026-11-10")))
+    ThreeHomes { manager, pump } = three_homes(listed: :since(day("2026-11-10")))
     log_failure(manager, pump, "2026-11-09 20:00", "2026-11-10 02:00")
     expect credits_for(manager, november) == ["12.00", "12.00", "12.00"]
     warning: Text =
@@ -103,7 +103,7 @@ fn listed_late(manager: TestClient, month: YearMonth) -> List<Text> {
 test "each open month with unlisted time has the warning, which doesn't stop a closing"
     with scenarios {
   play(() => {
-    (manager, pump) = three_homes(listed: :since(day("01-01")))
+    ThreeHomes { manager, pump } = three_homes(listed: :since(day("01-01")))
     log_failure(manager, pump, "2026-11-30 23:59", "01-01 02:00")
     months = [november, december, YearMonth { year: 2027, month: 1 }]
     expect months.map(month => listed_late(manager, month).size) == [1, 1, 0]
@@ -116,7 +116,7 @@ test "each open month with unlisted time has the warning, which doesn't stop a c
 test "there's no warning for a false alarm, from the first minute listed, or after retirement"
     with scenarios {
   play(() => {
-    (manager, pump) = three_homes(listed: :since(day("2026-11-11")))
+    ThreeHomes { manager, pump } = three_homes(listed: :since(day("2026-11-11")))
     change_homes(manager, pump, [], :since(day("2026-11-20")))
     log_november_failure(manager, pump)
     times = manager.send(Server.logbook.story(pump, 0)).entry.times
@@ -130,7 +130,7 @@ test "there's no warning for a false alarm, from the first minute listed, or aft
 
 test "a home that was unticked from the start, or removed, was never supplied" with scenarios {
   play(() => {
-    manager = three_homes().0
+    manager = three_homes().manager
     boiler = add_equipment(manager, "Boiler", :heat, ["3A"])
     if each(true, false) {
       change_homes(manager, boiler, [], :always)

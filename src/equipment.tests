@@ -3,9 +3,9 @@ import server/scenarios
 import ./account { signed_in }
 import ./apartments
 import ./helpers {
-  Scene, add_equipment, add_support, busy_february, change_homes, credits_for, day, december,
-  february, home_ids, log_failure, log_november_failure, november, report_now, small_tower,
-  three_homes,
+  SmallTower, ThreeHomes, add_equipment, add_support, busy_february, change_homes, credits_for, day,
+  december, february, home_ids, log_failure, log_november_failure, november, report_now,
+  small_tower, three_homes,
 }
 import ./main { play }
 import ./ticks
@@ -49,11 +49,11 @@ test "equipment needs a name of its own, and homes that exist" with scenarios {
 
 test "one manager's edit doesn't undo another's" with scenarios {
   play(() => {
-    scene = small_tower()
-    seen = scene.manager.send(Server.equipment.one(scene.pump)).details
-    change_homes(scene.manager, scene.pump, ["1A"])
-    late = Edit.of(seen, Details { ..seen, homes: home_ids(scene.manager, ["2B"]) })
-    expect scene.manager.send(Server.equipment.update(scene.pump, late, :now)) fails e
+    tower = small_tower()
+    seen = tower.manager.send(Server.equipment.one(tower.pump)).details
+    change_homes(tower.manager, tower.pump, ["1A"])
+    late = Edit.of(seen, Details { ..seen, homes: home_ids(tower.manager, ["2B"]) })
+    expect tower.manager.send(Server.equipment.update(tower.pump, late, :now)) fails e
       and e.code == "changed_elsewhere"
   })
 }
@@ -61,17 +61,17 @@ test "one manager's edit doesn't undo another's" with scenarios {
 test "new equipment counts from the start only until something has failed"
     with scenarios, test_tabs {
   play(() => {
-    scene = small_tower()
-    expect scene.manager.open_tab("/equipment/new").value("Takes effect") == "always"
-    _ = report_now(scene.manager, scene.pump)
-    expect scene.manager.open_tab("/equipment/new").value("Takes effect") == "now"
+    tower = small_tower()
+    expect tower.manager.open_tab("/equipment/new").value("Takes effect") == "always"
+    _ = report_now(tower.manager, tower.pump)
+    expect tower.manager.open_tab("/equipment/new").value("Takes effect") == "now"
   })
 }
 
 test "renaming equipment, or calling it a backup, never changes a credit"
     with scenarios, test_tabs {
   play(() => {
-    Scene { manager, boiler, .. } = busy_february()
+    SmallTower { manager, boiler, .. } = busy_february()
     earned = credits_for(manager, february)
     change_homes(manager, boiler, [])
     tab = manager.open_tab("/equipment/{boiler}")
@@ -99,7 +99,7 @@ test "the homes that equipment already has can be dated back" with scenarios {
 test "ticking a home from the start moves only that home, and changing no tick moves them all"
     with scenarios {
   play(() => {
-    (manager, pump) = three_homes()
+    ThreeHomes { manager, pump } = three_homes()
     spare = add_equipment(manager, "Spare", :water, ["1A"])
     change_homes(manager, spare, ["1A", "2A"], :since(day("2026-12-01")))
     log_november_failure(manager, pump)
@@ -114,7 +114,7 @@ test "ticking a home from the start moves only that home, and changing no tick m
 test "unticking a home from the start leaves the past of one that was unticked before"
     with scenarios {
   play(() => {
-    (manager, pump) = three_homes()
+    ThreeHomes { manager, pump } = three_homes()
     spare = add_equipment(manager, "Spare", :water, ["1A", "2A"])
     change_homes(manager, spare, ["1A"], :since(day("2026-12-01")))
     log_november_failure(manager, pump)
@@ -126,7 +126,7 @@ test "unticking a home from the start leaves the past of one that was unticked b
 
 test "the form says whether a save will date back the whole list" with scenarios, test_tabs {
   play(() => {
-    (manager, pump) = three_homes()
+    ThreeHomes { manager, pump } = three_homes()
     spare = add_equipment(manager, "Spare", :water, ["1A", "2A"], :now)
     log_november_failure(manager, pump)
     tab = manager.open_tab("/equipment/{spare}")
@@ -152,7 +152,7 @@ test "the form says whether a save will date back the whole list" with scenarios
 
 test "a tick that two managers both make doesn't date back the whole list" with scenarios {
   play(() => {
-    (manager, pump) = three_homes()
+    ThreeHomes { manager, pump } = three_homes()
     spare = add_equipment(manager, "Spare", :water, ["2A"], :now)
     log_november_failure(manager, pump)
     seen = manager.send(Server.equipment.one(spare)).details
@@ -166,7 +166,7 @@ test "a tick that two managers both make doesn't date back the whole list" with 
 
 test "a broken pump isn't retired from any day until its homes have another" with scenarios {
   play(() => {
-    (manager, pump) = three_homes()
+    ThreeHomes { manager, pump } = three_homes()
     log_failure(manager, pump, "2026-12-20 08:00")
     replaced = Effective.since(day("2026-12-25"))
     expect change_homes(manager, pump, [], each(replaced, :since(day("01-08")), :always)) fails e
@@ -179,7 +179,7 @@ test "a broken pump isn't retired from any day until its homes have another" wit
 
 test "a second space doesn't make a new name, though none at all does" with scenarios {
   play(() => {
-    manager = three_homes().0
+    manager = three_homes().manager
     expect add_equipment(manager, "Main  pump", :water, ["1A"]) fails e
       and e.message == "Another piece of equipment has that name."
     _ = add_equipment(manager, "Mainpump", :water, ["1A"])
@@ -205,7 +205,7 @@ test "one of a pair that's already saved can keep its name, or be given a free o
 test "support equipment is added without homes, and its failures are logged as usual"
     with scenarios, test_tabs {
   play(() => {
-    tab = three_homes().0.open_tab("/equipment/new")
+    tab = three_homes().manager.open_tab("/equipment/new")
     tab.type("Name", "Panel")
     tab.click("2A")
     tab.type("Supplies", "Support")
@@ -232,7 +232,7 @@ test "support equipment is added without homes, and its failures are logged as u
 
 test "support equipment is never given a home" with scenarios {
   play(() => {
-    manager = three_homes().0
+    manager = three_homes().manager
     expect add_equipment(manager, "Panel", none, ["1A"]) fails e
       and e.message.starts_with("Support equipment has no homes.")
     expect change_homes(manager, add_support(manager, "Panel"), ["1A"]) fails e

@@ -19,20 +19,21 @@ import ./people { invited }
 import ./supply { Service }
 import ./tenancies { Dates }
 
-// The last three are the equipment's ids.
-pub data Scene { manager: TestClient, pump: Text, backup: Text, boiler: Text }
+// Each of the three towers comes back as a record that's named after it, with its manager and its
+// equipment's ids.
+pub data SmallTower { manager: TestClient, pump: Text, backup: Text, boiler: Text }
 
 // Three floors of two homes each, with a credit of $6 an hour, which is 10 cents a minute.
 // - The main pump supplies all six, and the backup pump only 1A and 1B.
 // - The boiler heats all but 1A.
-pub fn small_tower() -> Scene {
+pub fn small_tower() -> SmallTower {
   manager = signed_in("manager")
   _ = manager.send(Server.apartments.add_floors(1, 3, "A B"))
   set_credit(manager, 6)
   pump = add_equipment(manager, "Main pump", :water, ["1A", "1B", "2A", "2B", "3A", "3B"])
   backup = add_equipment(manager, "Backup pump", :water, ["1A", "1B"])
   boiler = add_equipment(manager, "Boiler", :heat, ["1B", "2A", "2B", "3A", "3B"])
-  Scene { manager, pump, backup, boiler }
+  SmallTower { manager, pump, backup, boiler }
 }
 
 pub const january = YearMonth { year: 2027, month: 1 }
@@ -40,35 +41,44 @@ pub const february = YearMonth { year: 2027, month: 2 }
 pub const march = YearMonth { year: 2027, month: 3 }
 
 // Worked out by hand, 1A loses 45 minutes, 1B 4 hours 15, and each of the others 6 hours 30.
-pub fn busy_february() -> Scene {
-  scene = small_tower()
-  log_failure(scene.manager, scene.pump, "02-10 06:00", "02-10 10:00")
-  log_failure(scene.manager, scene.backup, "02-10 05:00", "02-10 06:45")
-  log_failure(scene.manager, scene.boiler, "02-10 09:00", "02-10 12:00")
-  log_failure(scene.manager, scene.boiler, "02-20 23:45", "02-21 00:15")
-  scene
+pub fn busy_february() -> SmallTower {
+  tower = small_tower()
+  log_failure(tower.manager, tower.pump, "02-10 06:00", "02-10 10:00")
+  log_failure(tower.manager, tower.backup, "02-10 05:00", "02-10 06:45")
+  log_failure(tower.manager, tower.boiler, "02-10 09:00", "02-10 12:00")
+  log_failure(tower.manager, tower.boiler, "02-20 23:45", "02-21 00:15")
+  tower
 }
 
 pub const november = YearMonth { year: 2026, month: 11 }
 pub const december = YearMonth { year: 2026, month: 12 }
 
-// A smaller tower at the same credit, on January 8. The main pump supplies 1A, 2A and 3A. This
-// returns the manager and the pump's id.
-pub fn three_homes(listed: Effective = :always) -> (TestClient, Text) {
-  manager = three_empty_homes()
+// The day that the tickets' cases are set on, in UTC.
+pub const january_8 = "2027-01-08 09:00"
+
+pub data ThreeHomes { manager: TestClient, pump: Text }
+
+// A smaller tower at the same credit. The main pump supplies 1A, 2A and 3A.
+pub fn three_homes(listed: Effective = :always, now: Str = january_8) -> ThreeHomes {
+  manager = three_empty_homes(now)
   pump = add_equipment(manager, "Main pump", :water, ["1A", "2A", "3A"], listed)
-  (manager, pump)
+  ThreeHomes { manager, pump }
 }
 
-// The last four are the equipment's ids.
-pub data Plant { manager: TestClient, street: Text, booster: Text, boiler: Text, panel: Text }
+pub data BoosterTower {
+  manager: TestClient,
+  street: Text,
+  booster: Text,
+  boiler: Text,
+  panel: Text,
+}
 
 // The same three homes, on January 8, with equipment that depends on other equipment.
 // - The street pump supplies 1A.
 // - The booster supplies 2A and 3A. It needs the street pump, and the panel.
 // - The boiler heats all three, and needs the panel.
-pub fn booster_tower(street_is_needed: Effective = :always) -> Plant {
-  manager = three_empty_homes()
+pub fn booster_tower(street_is_needed: Effective = :always) -> BoosterTower {
+  manager = three_empty_homes(january_8)
   street = add_equipment(manager, "Street pump", :water, ["1A"])
   booster = add_equipment(manager, "Booster", :water, ["2A", "3A"])
   boiler = add_equipment(manager, "Boiler", :heat, ["1A", "2A", "3A"])
@@ -76,15 +86,23 @@ pub fn booster_tower(street_is_needed: Effective = :always) -> Plant {
   add_need(manager, booster, [street], street_is_needed)
   add_need(manager, booster, [panel])
   add_need(manager, boiler, [panel])
-  Plant { manager, street, booster, boiler, panel }
+  BoosterTower { manager, street, booster, boiler, panel }
 }
 
-fn three_empty_homes() -> TestClient {
-  move_clock(-24h * 52)
+// Every scene starts at this time, and the small tower leaves the clock there.
+const scene_start = "2027-03-01 09:00"
+
+// This has to come first in a scene, since it moves the clock from the scene's start to `now`.
+fn three_empty_homes(now: Str) -> TestClient {
+  move_clock(in_utc(now) - in_utc(scene_start))
   manager = signed_in("manager")
   _ = manager.send(Server.apartments.add_floors(1, 3, "A"))
   set_credit(manager, 6)
   manager
+}
+
+fn in_utc(text: Str) -> Moment {
+  time.parse("{text.replace(" ", "T")}:00Z") else panic("that isn't a time")
 }
 
 // It earns $24 for each home that has nothing else.
@@ -95,6 +113,16 @@ pub fn log_november_failure(crew: TestClient, equipment_id: Str) {
 // Each home's credit, from 1A up.
 pub fn credits_for(manager: TestClient, month: YearMonth) -> List<Text> {
   manager.send(Server.credits.for_month(month)).rows.map(row => row.figures.credit.text())
+}
+
+// This is for the towers of three homes.
+pub fn each_home_has(manager: TestClient, month: YearMonth, credit: Str) -> Bool {
+  credits_for(manager, month) == [credit, credit, credit]
+}
+
+// Whether it's refused as invalid, with a message that has these words.
+pub fn is_refused_with(words: Str, step: fn() fails calls.CallError) -> Bool {
+  step() fails e and e.kind is :invalid and e.message.contains(words)
 }
 
 pub fn approval(manager: TestClient, month: YearMonth) -> Seen<Approval> {
@@ -159,7 +187,7 @@ pub fn set_time_zone(manager: TestClient, time_zone: Str) {
 
 pub fn superintendent(name: Str) -> TestClient { invited(name, :superintendent).0 }
 
-// Reads a time such as "03-01 09:00", which is when each scene starts. With no year, it's in 2027.
+// Reads a time such as "03-01 09:00". With no year, it's in 2027.
 pub fn at(text: Str) -> LocalTime {
   year = if text.starts_with("20") { "" } else { "2027-" }
   LocalTime.read("{year}{text.replace(" ", "T")}") else panic("that isn't a time")

@@ -1,11 +1,11 @@
 import test_tabs { css }
 import server/scenarios
-import ./helpers { Scene, busy_february, home_ids, log_failure, small_tower }
+import ./helpers { SmallTower, busy_february, home_ids, log_failure, small_tower }
 import ./main { play }
 
 test "a statement lists and draws each outage behind its figures" with scenarios, test_tabs {
   play(() => {
-    Scene { manager, boiler, .. } = busy_february()
+    SmallTower { manager, boiler, .. } = busy_february()
     log_failure(manager, boiler, "01-31 23:00", "02-01 00:00")
     tab = manager.open_tab("/credits?month=2027-02")
     tab.click("2A")

@@ -3,13 +3,14 @@ import test_tabs { css }
 import server/scenarios { wait }
 import ./account { signed_in }
 import ./helpers {
-  Scene, at, first_failure, log_failure, report_now, set_time_zone, small_tower, superintendent,
+  SmallTower, at, first_failure, log_failure, report_now, set_time_zone, small_tower,
+  superintendent,
 }
 import ./main { play }
 
 test "the log lists each failure, newest first" with scenarios, test_tabs {
   play(() => {
-    Scene { manager, pump, boiler, .. } = small_tower()
+    SmallTower { manager, pump, boiler, .. } = small_tower()
     tab = manager.open_tab("/log")
     expect tab.is_visible("Nothing has failed yet.")
     log_failure(manager, pump, "02-10 22:00", "02-12 00:30")
@@ -24,7 +25,7 @@ test "the log lists each failure, newest first" with scenarios, test_tabs {
 
 test "a superintendent corrects a failure, adds a note and withdraws it" with scenarios, test_tabs {
   play(() => {
-    Scene { manager, pump, .. } = small_tower()
+    SmallTower { manager, pump, .. } = small_tower()
     log_failure(manager, pump, "03-01 06:00", "03-01 07:00")
     tab = superintendent("sam").open_tab("/log")
     tab.click("Main pump")
@@ -60,7 +61,7 @@ test "a superintendent corrects a failure, adds a note and withdraws it" with sc
 test "a correction or a withdrawal doesn't undo a repair that its author hasn't seen"
     with scenarios {
   play(() => {
-    Scene { manager, pump, .. } = small_tower()
+    SmallTower { manager, pump, .. } = small_tower()
     log_failure(manager, pump, "03-01 06:00")
     (id, seen) = (first_failure(pump), manager.send(Server.logbook.story(pump, 0)).entry.times)
     manager.send(Server.failures.repair(id, none, ""))
@@ -75,7 +76,7 @@ test "a correction or a withdrawal doesn't undo a repair that its author hasn't 
 
 test "a repair can be logged from the failure's own screen" with scenarios, test_tabs {
   play(() => {
-    Scene { manager, pump, .. } = small_tower()
+    SmallTower { manager, pump, .. } = small_tower()
     log_failure(manager, pump, "03-01 06:00")
     tab = manager.open_tab("/board")
     tab.click("Details of Main pump")
@@ -89,16 +90,16 @@ test "a repair can be logged from the failure's own screen" with scenarios, test
 // Sydney's clocks go back from 3:00 to 2:00 at 16:00 UTC on April 3.
 test "correcting a repair doesn't move a start that's in the repeated hour" with scenarios {
   play(() => {
-    scene = small_tower()
-    set_time_zone(scene.manager, "Australia/Sydney")
+    tower = small_tower()
+    set_time_zone(tower.manager, "Australia/Sydney")
     wait(24h * 33 + 7h + 10m)
     manager = signed_in("manager")
-    _ = report_now(manager, scene.pump)
+    _ = report_now(manager, tower.pump)
     wait(2h)
 
     seen = Times { failed_at: at("04-04 02:10"), repaired_at: none }
     change = Edit.of(seen, Times { ..seen, repaired_at: at("04-04 02:40") })
-    _ = manager.send(Server.failures.correct(first_failure(scene.pump), change, "It was reset"))
-    expect manager.send(Server.logbook.story(scene.pump, 0)).entry.minutes == 30
+    _ = manager.send(Server.failures.correct(first_failure(tower.pump), change, "It was reset"))
+    expect manager.send(Server.logbook.story(tower.pump, 0)).entry.minutes == 30
   })
 }

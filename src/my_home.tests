@@ -3,8 +3,8 @@ import server/scenarios { TestClient, wait }
 import ./account { joined }
 import ./failures
 import ./helpers {
-  Scene, at, busy_february, february, first_failure, log_failure, move_in, move_out, small_tower,
-  tenant,
+  SmallTower, at, busy_february, february, first_failure, log_failure, move_in, move_out,
+  small_tower, tenant,
 }
 import ./main { play }
 import ./people { id_of }
@@ -16,7 +16,7 @@ fn february_credit(client: TestClient, stay_id: Text? = none) -> Text {
 
 test "a tenant watches their clock run, and stop at the repair" with scenarios, test_tabs {
   play(() => {
-    Scene { manager, pump, backup, boiler } = small_tower()
+    SmallTower { manager, pump, backup, boiler } = small_tower()
     tab = tenant(manager, "ann", "1B", "01-01").open_tab("/")
     log_failure(manager, pump, "03-01 06:00")
     wait(5s)
@@ -89,7 +89,7 @@ test "someone with no home, or who has yet to move in, sees no credit" with scen
 
 test "an outage that has just ended isn't still out because another has begun" with scenarios {
   play(() => {
-    Scene { manager, pump, boiler, .. } = small_tower()
+    SmallTower { manager, pump, boiler, .. } = small_tower()
     ann = tenant(manager, "ann", "2A", "01-01")
     log_failure(manager, boiler, "03-01 08:00", "03-01 09:00")
     log_failure(manager, pump, each("03-01 08:30", "03-01 09:00"))

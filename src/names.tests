@@ -2,7 +2,7 @@ import calls { Edit }
 import server/scenarios
 import ./apartments
 import ./equipment
-import ./helpers { add_equipment, home_ids, three_homes }
+import ./helpers { ThreeHomes, add_equipment, home_ids, three_homes }
 import ./main { play }
 
 type Gap = Int where 0 <= it <= 3
@@ -31,7 +31,7 @@ test "a name is taken just if it looks like one that's listed" (
   is_renaming: Bool,
 ) with scenarios {
   play(() => {
-    (manager, pump) = three_homes()
+    ThreeHomes { manager, pump } = three_homes()
     manager.send(Server.apartments.add(listed.name(), 1))
     _ = add_equipment(manager, listed.name(), :heat, ["1A"])
     (name, is_taken) = (typed.name(), typed.looks_like(listed))

@@ -6,8 +6,8 @@ import ./closing
 import ./credits
 import ./equipment
 import ./helpers {
-  Plant, add_need, add_support, booster_tower, change_need, close_month, day, november,
-  add_equipment, change_homes, credits_for, december, log_failure, log_november_failure, report_now,
+  BoosterTower, add_equipment, add_need, add_support, booster_tower, change_homes, change_need,
+  close_month, credits_for, day, december, log_failure, log_november_failure, november, report_now,
   superintendent, tenant,
 }
 import ./logbook
@@ -21,7 +21,7 @@ fn ticked(manager: TestClient, id: Str) -> List<List<Text>> {
 
 test "a manager saves one need at a time, and removes it by unticking every piece" with scenarios {
   play(() => {
-    Plant { manager, street, booster, panel, .. } = booster_tower()
+    BoosterTower { manager, street, booster, panel, .. } = booster_tower()
     generator = add_support(manager, "Generator")
     change_need(manager, booster, 1, [generator, panel], :now)
     expect ticked(manager, booster) == [[street], [panel, generator]]
@@ -32,7 +32,7 @@ test "a manager saves one need at a time, and removes it by unticking every piec
 
 test "a need has to be of equipment that exists, and a new one has to have some" with scenarios {
   play(() => {
-    Plant { manager, street, panel, .. } = booster_tower()
+    BoosterTower { manager, street, panel, .. } = booster_tower()
     expect add_need(manager, street, []) fails e
       and e.message == "Choose the equipment that meets this need."
     expect add_need(manager, street, [panel, "nothing"]) fails e and e.kind is :invalid
@@ -45,7 +45,7 @@ test "a need has to be of equipment that exists, and a new one has to have some"
 
 test "a tick that two managers both make doesn't date back the whole need" with scenarios {
   play(() => {
-    Plant { manager, street, booster, panel, .. } = booster_tower()
+    BoosterTower { manager, street, booster, panel, .. } = booster_tower()
     change = Edit.of(Details { pieces: [street] }, Details { pieces: [street, panel] })
     _ = manager.send(Server.needs.update(booster, 0, change, :always))
     expect manager.send(Server.needs.update(booster, 0, change, :always)) fails e
@@ -55,7 +55,7 @@ test "a tick that two managers both make doesn't date back the whole need" with 
 
 test "a need can't be added or changed in a closed month" with scenarios {
   play(() => {
-    Plant { manager, street, booster, panel, .. } = booster_tower()
+    BoosterTower { manager, street, booster, panel, .. } = booster_tower()
     close_month(manager, november)
     closed = Effective.since(day("2026-11-30"))
     expect add_need(manager, street, [panel], closed) fails e
@@ -72,7 +72,7 @@ test "a need can't be added or changed in a closed month" with scenarios {
 
 test "a booster is no backup for the street pump that it needs" with scenarios {
   play(() => {
-    Plant { manager, street, booster, .. } = booster_tower()
+    BoosterTower { manager, street, booster, .. } = booster_tower()
     log_november_failure(manager, street)
     expect credits_for(manager, november) == ["24.00", "24.00", "24.00"]
     expect manager.send(Server.logbook.list()).size == 1
@@ -89,7 +89,7 @@ test "a booster is no backup for the street pump that it needs" with scenarios {
 test "a need is met while any of its pieces runs, and a piece has to have them all met"
     with scenarios {
   play(() => {
-    Plant { manager, street, booster, panel, .. } = booster_tower()
+    BoosterTower { manager, street, booster, panel, .. } = booster_tower()
     standby = add_equipment(manager, "Standby", :water, ["1A"])
     change_need(manager, booster, 0, [street, standby], :always)
     log_november_failure(manager, street)
@@ -106,7 +106,7 @@ test "a need is met while any of its pieces runs, and a piece has to have them a
 
 test "a need counts from when it begins, and is only dated back into an open month" with scenarios {
   play(() => {
-    Plant { manager, street, booster, panel, .. } = booster_tower(:since(day("2026-12-01")))
+    BoosterTower { manager, street, booster, panel, .. } = booster_tower(:since(day("2026-12-01")))
     log_failure(manager, street, "2026-11-30 22:00", "2026-12-01 02:00")
     for _ in 0..2 {
       expect credits_for(manager, november) == ["12.00", "0.00", "0.00"]
@@ -127,7 +127,7 @@ test "a need counts from when it begins, and is only dated back into an open mon
 test "ticking a piece from the start moves only that piece, and changing no tick moves them all"
     with scenarios {
   play(() => {
-    Plant { manager, street, booster, boiler, panel } = booster_tower()
+    BoosterTower { manager, street, booster, boiler, panel } = booster_tower()
     log_november_failure(manager, street)
     change_need(manager, booster, 0, [street, boiler], :now)
     change_need(manager, booster, 0, [street, boiler, panel], :always)
@@ -150,7 +150,7 @@ fn retired(crew: TestClient) -> List<Text> {
 
 test "a piece is retired only when it has no homes, and no piece in use needs it" with scenarios {
   play(() => {
-    Plant { manager, street, booster, boiler, panel } = booster_tower()
+    BoosterTower { manager, street, booster, boiler, panel } = booster_tower()
     transformer = add_support(manager, "Transformer")
     change_homes(manager, street, [])
     expect retired(manager) == ["Transformer"]
@@ -165,7 +165,7 @@ test "a piece is retired only when it has no homes, and no piece in use needs it
 
 test "a failure is warned of only if it began before its piece was in any need" with scenarios {
   play(() => {
-    Plant { manager, panel, .. } = booster_tower()
+    BoosterTower { manager, panel, .. } = booster_tower()
     transformer = add_support(manager, "Transformer")
     log_failure(manager, transformer, "2026-11-10 00:00", "2026-11-10 04:00")
     is_warned = each(true, false)
@@ -190,7 +190,7 @@ test "a failure is warned of only if it began before its piece was in any need" 
 
 test "a loop is refused, even through an alternative, and its pieces are named" with scenarios {
   play(() => {
-    Plant { manager, street, booster, boiler, panel } = booster_tower()
+    BoosterTower { manager, street, booster, boiler, panel } = booster_tower()
     expect add_need(manager, street, each([booster], [panel, booster])) fails e
       and e.message == "That would make a loop: Street pump needs Booster, which needs Street pump."
     expect add_need(manager, panel, [panel]) fails e
@@ -208,7 +208,7 @@ test "a loop is refused, even through an alternative, and its pieces are named" 
 test "two pieces may need each other at different times, but not for a minute at once"
     with scenarios {
   play(() => {
-    Plant { manager, street, booster, .. } = booster_tower()
+    BoosterTower { manager, street, booster, .. } = booster_tower()
     change_need(manager, booster, 0, [], :since(day("2026-12-01")))
     expect add_need(manager, street, [booster], :since(day("2026-11-30"))) fails e
       and e.message.starts_with("That would make a loop on Nov 30 at 12:00 AM: ")
@@ -222,7 +222,7 @@ test "two pieces may need each other at different times, but not for a minute at
 
 test "of two managers who each save half of a loop at once, just one is accepted" with scenarios {
   play(() => {
-    Plant { manager, street, boiler, .. } = booster_tower()
+    BoosterTower { manager, street, boiler, .. } = booster_tower()
     other = invited("max", :manager).0
     simulate(only: [], () => {
       are_saved = tasks.map_index(2, i => if i == 0 {
@@ -242,7 +242,7 @@ test "of two managers who each save half of a loop at once, just one is accepted
 test "a manager adds a need, changes it, removes it and corrects its past"
     with scenarios, test_tabs {
   play(() => {
-    Plant { manager, street, boiler, .. } = booster_tower()
+    BoosterTower { manager, street, boiler, .. } = booster_tower()
     log_november_failure(manager, street)
     _ = add_equipment(manager, "Standby", :water, ["1A"], :now)
     change_homes(manager, street, [], :always)
@@ -282,7 +282,7 @@ test "a manager adds a need, changes it, removes it and corrects its past"
 
 test "the form shows a loop's pieces, and keeps what was ticked" with scenarios, test_tabs {
   play(() => {
-    Plant { manager, panel, .. } = booster_tower()
+    BoosterTower { manager, panel, .. } = booster_tower()
     tab = manager.open_tab("/equipment/{panel}")
     expect tab.is_visible("It doesn't need any other equipment.")
     tab.click("Add a need")
@@ -299,7 +299,7 @@ test "the form shows a loop's pieces, and keeps what was ticked" with scenarios,
 test "a superintendent sees the needs and what's stopped, and a tenant sees only their outage"
     with scenarios, test_tabs {
   play(() => {
-    Plant { manager, street, booster, panel, .. } = booster_tower()
+    BoosterTower { manager, street, booster, panel, .. } = booster_tower()
     change_need(manager, booster, 0, [street, add_support(manager, "Tank")], :always)
     (sam, ann) = (superintendent("sam"), tenant(manager, "ann", "2A", "01-01"))
     _ = report_now(sam, panel)

@@ -7,14 +7,18 @@ import ./failures { Times }
 import ./reports { Answer, Choice }
 import ./logbook
 import ./helpers {
-  at, credits_for, first_failure, log_failure, november, set_time_zone, superintendent, three_homes,
+  ThreeHomes, at, each_home_has, first_failure, is_refused_with, january_8, log_failure, november,
+  set_time_zone, superintendent, three_homes,
 }
 import ./main { play }
 
-fn in_new_york() -> (TestClient, Text) {
-  (manager, pump) = three_homes()
-  set_time_zone(manager, "America/New_York")
-  (manager, pump)
+// In UTC. In New York it's 1:35, and the clocks haven't gone back yet.
+const that_night = "2026-11-01 05:35"
+
+fn in_new_york(now: Str = january_8) -> ThreeHomes {
+  tower = three_homes(now: now)
+  set_time_zone(tower.manager, "America/New_York")
+  tower
 }
 
 // The times are on that night.
@@ -23,45 +27,39 @@ fn log(crew: TestClient, pump: Str, failed: Str, repaired: Str? = none) {
   log_failure(crew, pump, "2026-11-01 {failed}", end.map(text => text[..]))
 }
 
-fn each_home_has(manager: TestClient, credit: Str) -> Bool {
-  credits_for(manager, november) == [credit, credit, credit]
-}
-
 test "two breakdowns on the night that the clocks go back are logged in either order"
     with scenarios {
   is_in_order = each(true, false)
   play(() => {
-    (manager, pump) = in_new_york()
+    ThreeHomes { manager, pump } = in_new_york()
     if is_in_order {
       log(manager, pump, "00:30", "01:10")
     } else {
       log(manager, pump, "01:40", "03:00")
     }
 
-    expect each_home_has(manager, if is_in_order { "10.00" } else { "14.00" })
+    expect each_home_has(manager, november, if is_in_order { "10.00" } else { "14.00" })
     if is_in_order {
       log(manager, pump, "01:40", "03:00")
     } else {
       log(manager, pump, "00:30", "01:10")
     }
 
-    expect each_home_has(manager, "18.00")
+    expect each_home_has(manager, november, "18.00")
   })
 }
 
-fn is_overlap(step: fn() fails calls.CallError) -> Bool {
-  step() fails e and e.message.contains("two failures can't overlap")
-}
+const overlap = "two failures can't overlap"
 
 test "a report that it's still down takes its other reading too, and so does one that joins it"
     with scenarios {
   play(() => {
-    (manager, pump) = in_new_york()
+    ThreeHomes { manager, pump } = in_new_york()
     log(manager, pump, "00:30", "01:10")
-    expect is_overlap(() => log(manager, pump, "01:05"))
+    expect is_refused_with(overlap, () => log(manager, pump, "01:05"))
     log(manager, pump, "01:40")
     log(manager, pump, "01:30")
-    expect is_overlap(() => log(manager, pump, "01:05"))
+    expect is_refused_with(overlap, () => log(manager, pump, "01:05"))
     expect manager.send(Server.logbook.list()).map(it => it.stage) == [:repaired, :down]
     manager.send(
       Server.failures.repair(
@@ -70,56 +68,52 @@ test "a report that it's still down takes its other reading too, and so does one
         "",
       )
     )
-    expect each_home_has(manager, "19.00")
+    expect each_home_has(manager, november, "19.00")
   })
 }
 
-// The tower that's set up next is at 1:35, before the clocks go back.
-fn go_back_to_that_night() { move_clock(-(24h * 68 + 3h + 25m)) }
-
 test "the same times aren't logged again as the second time round" with scenarios {
   play(() => {
-    go_back_to_that_night()
-    ((manager, pump), al, bea) = (in_new_york(), superintendent("Al"), superintendent("Bea"))
+    ThreeHomes { manager, pump } = in_new_york(now: that_night)
+    (al, bea) = (superintendent("Al"), superintendent("Bea"))
     log(al, pump, "01:20", "01:30")
-    expect each_home_has(manager, "1.00")
+    expect each_home_has(manager, november, "1.00")
     move_clock(2h + 25m)
-    expect is_overlap(() => log(bea, pump, "01:20", "01:30"))
-    expect each_home_has(manager, "1.00")
+    expect is_refused_with(overlap, () => log(bea, pump, "01:20", "01:30"))
+    expect each_home_has(manager, november, "1.00")
   })
 }
 
 test "nor is a breakdown that lasted through the change" with scenarios {
   end = each("01:10", "01:50")
   play(() => {
-    (manager, pump) = in_new_york()
+    ThreeHomes { manager, pump } = in_new_york()
     log(manager, pump, "01:50", end)
-    expect is_overlap(() => log(manager, pump, "01:50", end))
+    expect is_refused_with(overlap, () => log(manager, pump, "01:50", end))
     if end == "01:10" {
-      expect is_overlap(() => log(manager, pump, "01:50", "02:05"))
+      expect is_refused_with(overlap, () => log(manager, pump, "01:50", "02:05"))
       log(manager, pump, "01:20", "01:30")
-      expect each_home_has(manager, "3.00")
+      expect each_home_has(manager, november, "3.00")
     }
   })
 }
 
 test "a time doesn't take a reading that's still to come" with scenarios {
   play(() => {
-    go_back_to_that_night()
-    (manager, pump) = in_new_york()
+    ThreeHomes { manager, pump } = in_new_york(now: that_night)
     move_clock(1h)
     log(manager, pump, "00:30", "01:10")
-    expect is_overlap(() => log(manager, pump, "01:36"))
+    expect is_refused_with(overlap, () => log(manager, pump, "01:36"))
     log(manager, pump, "01:35")
-    expect each_home_has(manager, "10.00")
+    expect each_home_has(manager, november, "10.00")
   })
 }
 
 test "a repair asks about a report that's later as they were typed" with scenarios {
   (choice, credit) = each((Choice.keep, "18.00"), (Choice.drop, "10.00"))
   play(() => {
-    go_back_to_that_night()
-    ((manager, pump), al, bea) = (in_new_york(), superintendent("Al"), superintendent("Bea"))
+    ThreeHomes { manager, pump } = in_new_york(now: that_night)
+    (al, bea) = (superintendent("Al"), superintendent("Bea"))
     move_clock(2h + 25m)
     log(al, pump, "00:30")
     log(bea, pump, "01:40")
@@ -128,7 +122,7 @@ test "a repair asks about a report that's later as they were typed" with scenari
     shown = al.send(Server.failures.reports_in_question(id, :repair(end)))
     expect shown.map(it => it.reporter) == ["Bea"]
     al.send(Server.failures.repair(id, end, "", Answer { choice, shown }))
-    expect each_home_has(manager, credit)
+    expect each_home_has(manager, november, credit)
   })
 }
 
@@ -172,7 +166,7 @@ test "that night, a failure is refused just if it overlaps another as they were 
     with scenarios {
   set_time_limit(2m)
   play(() => {
-    (manager, pump) = in_new_york()
+    ThreeHomes { manager, pump } = in_new_york()
     var dice = random.new(seed)
     for _ in 0..10 {
       check_a_night(manager, pump, edit dice)

@@ -3,7 +3,7 @@ import calls { Seen }
 import test_tabs { css }
 import server/scenarios { TestClient, wait }
 import ./failures { Times }
-import ./helpers { Scene, at, log_failure, set_repaired, small_tower, superintendent }
+import ./helpers { SmallTower, at, log_failure, set_repaired, small_tower, superintendent }
 import ./logbook
 import ./main { play }
 import ./board
@@ -79,7 +79,7 @@ test "a report is stopped once, and only if its equipment was repaired while the
 ) with scenarios, test_tabs {
   set_time_limit(2m)
   play(() => {
-    Scene { manager, pump, boiler, .. } = small_tower()
+    SmallTower { manager, pump, boiler, .. } = small_tower()
     log_failure(manager, boiler, "03-01 06:00", "03-01 07:00")
     tab = superintendent("sam").open_tab("/board")
     tab.click(if is_chosen_first { "Report Boiler" } else { "Report Main pump" })

@@ -4,8 +4,8 @@ import server/scenarios { TestClient, wait }
 import ./board
 import ./failures
 import ./helpers {
-  at, close_month, credits_for, december, first_failure, january, log_failure, superintendent,
-  three_homes,
+  ThreeHomes, at, close_month, credits_for, december, each_home_has, first_failure, january,
+  log_failure, superintendent, three_homes,
 }
 import ./logbook
 import ./main { play }
@@ -14,13 +14,9 @@ data Crew { manager: TestClient, pump: Text, al: TestClient, bea: TestClient, cy
 
 // It's 9:00 on January 8, and one pump supplies three homes at $6 an hour.
 fn crew() -> Crew {
-  (manager, pump) = three_homes()
+  ThreeHomes { manager, pump } = three_homes()
   (al, bea, cy) = (superintendent("Al"), superintendent("Bea"), superintendent("Cy"))
   Crew { manager, pump, al, bea, cy }
-}
-
-fn each_home_has(manager: TestClient, credit: Str) -> Bool {
-  credits_for(manager, january) == [credit, credit, credit]
 }
 
 test "a repair that's logged late doesn't cancel a later report" with scenarios, test_tabs {
@@ -33,7 +29,7 @@ test "a repair that's logged late doesn't cancel a later report" with scenarios,
     log_failure(bea, pump, "01-08 05:00")
     tab.click("Log the repair")
     expect manager.send(Server.logbook.list()).map(it => it.stage) == [:down]
-    expect each_home_has(manager, "48.00")
+    expect each_home_has(manager, january, "48.00")
     expect tab.texts(css("dialog li")) == ["Bea reported it down since Jan 8, 5:00 AM."]
   })
 }
@@ -65,7 +61,7 @@ test "a later report is kept or dropped, whoever was first and whichever form wa
     if not is_bea_first { log_failure(bea, pump, "01-08 05:00") }
     tab = repair_at_two(al, pump, is_by_correction: is_by_correction)
     expect tab.texts(css("dialog li")) == ["Bea reported it down since Jan 8, 5:00 AM."]
-    expect failures_of(manager) == ["01:00 down"] and each_home_has(manager, "48.00")
+    expect failures_of(manager) == ["01:00 down"] and each_home_has(manager, january, "48.00")
 
     tab.click(if is_kept { "Keep it" } else { "Drop it" })
     expect tab.count(css("dialog")) == 0
@@ -75,11 +71,11 @@ test "a later report is kept or dropped, whoever was first and whichever form wa
     tab.click("Right now")
     if is_kept {
       expect failures_of(manager) == ["01:00 repaired", "05:00 down"]
-      expect each_home_has(manager, "30.00") and tab.is_visible("Mark Main pump repaired")
+      expect each_home_has(manager, january, "30.00") and tab.is_visible("Mark Main pump repaired")
       expect tab.is_visible("Since Jan 8, 5:00 AM. Reported by Bea.")
     } else {
       expect failures_of(manager) == ["01:00 repaired"]
-      expect each_home_has(manager, "6.00") and tab.is_visible("Everything is running")
+      expect each_home_has(manager, january, "6.00") and tab.is_visible("Everything is running")
     }
   })
 }
@@ -103,7 +99,7 @@ test "a report that joins before the answer is asked about too" with scenarios, 
     wait(5s)
     tab.click("Keep them")
     expect failures_of(manager) == ["01:00 repaired", "04:00 down"]
-    expect each_home_has(manager, "36.00")
+    expect each_home_has(manager, january, "36.00")
 
     // They're still Cy's and Bea's reports, so another late repair asks again.
     tab.visit("/log/{pump}/1")
@@ -130,7 +126,7 @@ test "a repair at the last report's start doesn't ask, even after another time d
     tab = repair_at_two(al, pump, is_by_correction: is_by_correction)
     tab.type("When it was repaired", "2027-01-08T05:00")
     tab.click(if is_by_correction { "Save" } else { "Log the repair" })
-    expect failures_of(manager) == ["01:00 repaired"] and each_home_has(manager, "24.00")
+    expect failures_of(manager) == ["01:00 repaired"] and each_home_has(manager, january, "24.00")
   })
 }
 
@@ -144,7 +140,7 @@ test "a failure with one report never asks" with scenarios, test_tabs {
     tab.type("When it was repaired", "2027-01-08T02:00")
     tab.type("Reason", "It was earlier")
     tab.click("Save")
-    expect failures_of(manager) == ["01:00 repaired"] and each_home_has(manager, "6.00")
+    expect failures_of(manager) == ["01:00 repaired"] and each_home_has(manager, january, "6.00")
   })
 }
 
@@ -215,10 +211,10 @@ test "a false alarm doesn't take someone else's report with it" with scenarios, 
     if is_kept {
       tab.click("Keep it")
       expect failures_of(manager) == ["01:00 withdrawn", "05:00 down"]
-      expect each_home_has(manager, "24.00")
+      expect each_home_has(manager, january, "24.00")
     } else {
       tab.click("Drop it")
-      expect failures_of(manager) == ["01:00 withdrawn"] and each_home_has(manager, "0.00")
+      expect failures_of(manager) == ["01:00 withdrawn"] and each_home_has(manager, january, "0.00")
       expect tab.is_visible("Al dropped Bea's report that it was down since Jan 8, 5:00 AM.")
     }
   })
@@ -234,7 +230,7 @@ test "whoever withdraws is asked only about other people's reports" with scenari
     expect tab.texts(css("dialog li")) == ["Al reported it down since Jan 8, 1:00 AM."]
     tab.click("Keep it")
     expect failures_of(manager) == ["01:00 withdrawn", "01:00 down"]
-    expect each_home_has(manager, "48.00")
+    expect each_home_has(manager, january, "48.00")
 
     // Bea kept the report, but it's still Al's.
     log_failure(cy, pump, "01-08 06:00")
@@ -277,7 +273,7 @@ test "withdrawing a lone report, or only one's own, doesn't ask" with scenarios,
     log_failure(al, pump, "01-08 01:00")
     if is_own { log_failure(al, pump, "01-08 05:00") }
     open_withdrawal(if is_own { al } else { bea }, pump).click("Withdraw")
-    expect failures_of(manager) == ["01:00 withdrawn"] and each_home_has(manager, "0.00")
+    expect failures_of(manager) == ["01:00 withdrawn"] and each_home_has(manager, january, "0.00")
   })
 }
 

@@ -1,8 +1,8 @@
 import server/scenarios
 import ./effective { Effective }
 import ./helpers {
-  Plant, add_equipment, booster_tower, change_homes, change_need, credits_for, day, december,
-  log_failure, three_homes,
+  BoosterTower, ThreeHomes, add_equipment, booster_tower, change_homes, change_need, credits_for,
+  day, december, log_failure, three_homes,
 }
 import ./main { play }
 
@@ -11,7 +11,7 @@ fn from(date: Str) -> Effective { :since(day("2026-{date}")) }
 test "a broken pump stays in a need, and what it stops stays on its homes, whatever the date"
     with scenarios {
   play(() => {
-    Plant { manager, street, booster, .. } = booster_tower()
+    BoosterTower { manager, street, booster, .. } = booster_tower()
     log_failure(manager, street, "2026-12-20 08:00")
     for effective in [Effective.now, from("12-25"), from("12-01"), :always] {
       expect change_need(manager, booster, 0, [], effective) fails e
@@ -26,7 +26,7 @@ test "a broken pump stays in a need, and what it stops stays on its homes, whate
 
 test "a broken pump is kept until the day that its replacement starts" with scenarios {
   play(() => {
-    Plant { manager, street, booster, .. } = booster_tower()
+    BoosterTower { manager, street, booster, .. } = booster_tower()
     log_failure(manager, street, "2026-12-20 08:00")
     new_pump = add_equipment(manager, "New pump", :water, ["1A"], from("12-25"))
     change_need(manager, booster, 0, [street, new_pump], from("12-25"))
@@ -50,7 +50,7 @@ test "a broken pump is kept until the day that its replacement starts" with scen
 
 test "one save can swap a broken piece for its replacement" with scenarios {
   play(() => {
-    Plant { manager, street, booster, .. } = booster_tower()
+    BoosterTower { manager, street, booster, .. } = booster_tower()
     log_failure(manager, street, "2026-12-20 08:00")
     new_pump = add_equipment(manager, "New pump", :water, ["1A"], from("12-25"))
     change_need(manager, booster, 0, [new_pump], from("12-25"))
@@ -60,7 +60,7 @@ test "one save can swap a broken piece for its replacement" with scenarios {
 
 test "a piece hasn't run since it was stopped, even if its own failure began later" with scenarios {
   play(() => {
-    Plant { manager, street, booster, .. } = booster_tower()
+    BoosterTower { manager, street, booster, .. } = booster_tower()
     ran_between = each(true, false)
     log_failure(
       manager,
@@ -77,7 +77,7 @@ test "a piece hasn't run since it was stopped, even if its own failure began lat
 test "dating back a need's removal is refused while a piece that it had is still down"
     with scenarios {
   play(() => {
-    Plant { manager, street, booster, .. } = booster_tower()
+    BoosterTower { manager, street, booster, .. } = booster_tower()
     change_need(manager, booster, 0, [], from("12-25"))
     is_repaired = each(true, false)
     log_failure(
@@ -92,7 +92,7 @@ test "dating back a need's removal is refused while a piece that it had is still
 
 test "a boiler doesn't replace a pump" with scenarios {
   play(() => {
-    (manager, pump) = three_homes()
+    ThreeHomes { manager, pump } = three_homes()
     log_failure(manager, pump, "2026-12-20 08:00")
     _ = add_equipment(manager, "Boiler", :heat, ["1A", "2A", "3A"])
     expect change_homes(manager, pump, ["1A", "2A"]) fails e and e.kind is :invalid

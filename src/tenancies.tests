@@ -5,8 +5,8 @@ import ./account { mailed_code }
 import ./closing
 import ./credits
 import ./helpers {
-  busy_february, close_month, day, december, home_ids, log_failure, log_november_failure, move_in,
-  move_out, november, small_tower, tenant, three_homes,
+  ThreeHomes, busy_february, close_month, day, december, home_ids, is_refused_with, log_failure,
+  log_november_failure, move_in, move_out, november, small_tower, tenant, three_homes,
 }
 import ./homes
 import ./main { play }
@@ -93,20 +93,18 @@ fn change_dates(manager: TestClient, label: Str, first_day: Str, last_day: Str? 
   _ = manager.send(Server.tenancies.set_dates(lease.id, Edit.of(lease.dates, dates)))
 }
 
-fn asks_to_reopen(month: Str, step: fn() fails calls.CallError) -> Bool {
-  step() fails e and e.kind is :invalid and e.message.contains("{month} has to be reopened first.")
-}
+const reopen_november = "November 2026 has to be reopened first."
 
 test "a tenancy keeps each day of a closed month on which its home lost service" with scenarios {
   play(() => {
-    (manager, pump) = three_homes()
+    ThreeHomes { manager, pump } = three_homes()
     ann = tenant(manager, "ann", "2A", "2026-11-01")
     log_november_failure(manager, pump)
     close_month(manager, november)
     change_dates(manager, "2A", "2026-11-10")
-    expect asks_to_reopen("November 2026", () => change_dates(manager, "2A", "2026-11-11"))
+    expect is_refused_with(reopen_november, () => change_dates(manager, "2A", "2026-11-11"))
     removing = Server.tenancies.remove(Seen.of(lease_in(manager, "2A")))
-    expect asks_to_reopen("November 2026", () => manager.send(removing))
+    expect is_refused_with(reopen_november, () => manager.send(removing))
     expect ann.send(Server.my_home.current(none, november))?.statement.figures.credit == 24
 
     manager.send(Server.closing.reopen(november))
@@ -116,7 +114,7 @@ test "a tenancy keeps each day of a closed month on which its home lost service"
 
 test "someone invited who has a final credit is disabled, and not withdrawn" with scenarios {
   play(() => {
-    ((manager, pump), since) = (three_homes(), checkpoint())
+    (ThreeHomes { manager, pump }, since) = (three_homes(), checkpoint())
     log_november_failure(manager, pump)
     close_month(manager, november)
     manager.send(Server.people.invite("Bo", "bo@example.com", :tenant))
@@ -136,7 +134,7 @@ test "someone invited who has a final credit is disabled, and not withdrawn" wit
 test "a last day can't be moved before a final credit either, and the page says why"
     with scenarios, test_tabs {
   play(() => {
-    (manager, pump) = three_homes()
+    ThreeHomes { manager, pump } = three_homes()
     manager.send(Server.people.invite("Bo", "bo@example.com", :tenant))
     move_in(manager, people.id_of(manager, "bo"), "3A", "2026-10-01")
     log_failure(manager, pump, "2026-11-30 23:00", "2026-12-01 01:00")
@@ -163,7 +161,7 @@ test "a last day can't be moved before a final credit either, and the page says 
 
 test "a tenancy that lost no service in a closed month can still be removed" with scenarios {
   play(() => {
-    (manager, pump) = three_homes()
+    ThreeHomes { manager, pump } = three_homes()
     manager.send(Server.people.invite("Bo", "bo@example.com", :tenant))
     bo_id = people.id_of(manager, "bo")
     move_in(manager, bo_id, "3A", "2026-11-11")

@@ -2,8 +2,8 @@ import csv
 import server/scenarios { TestClient, anonymous }
 import ./apartments
 import ./helpers {
-  change_homes, close_month, day, log_failure, log_november_failure, move_in, move_out, november,
-  set_credit, set_time_zone, superintendent, tenant, three_homes,
+  ThreeHomes, change_homes, close_month, day, log_failure, log_november_failure, move_in, move_out,
+  november, set_credit, set_time_zone, superintendent, tenant, three_homes,
 }
 import ./main { play }
 import ./my_home
@@ -23,7 +23,7 @@ const october = YearMonth { year: 2026, month: 10 }
 
 // Each home loses four hours on November 10, two on the 20th and two on the 21st.
 fn two_failures() -> TestClient {
-  (manager, pump) = three_homes()
+  ThreeHomes { manager, pump } = three_homes()
   log_november_failure(manager, pump)
   log_failure(manager, pump, "2026-11-20 22:00", "2026-11-21 02:00")
   manager
@@ -109,7 +109,7 @@ test "someone who changed apartments is listed in each, even once they're disabl
 
 test "each row is rounded by itself" with scenarios {
   play(() => {
-    (manager, pump) = three_homes()
+    ThreeHomes { manager, pump } = three_homes()
     set_credit(manager, 0.10)
     log_failure(manager, pump, "2026-11-20 23:57", "2026-11-21 00:03")
     expect hand_over_2a(manager, "2026-11-20", "2026-11-21") == ["0.01", "0.01"]
@@ -124,7 +124,7 @@ test "each row is rounded by itself" with scenarios {
 
 test "a row's days are the tower's, on the night that the clocks go back" with scenarios {
   play(() => {
-    (manager, pump) = three_homes()
+    ThreeHomes { manager, pump } = three_homes()
     set_time_zone(manager, "America/New_York")
     log_failure(manager, pump, "2026-10-31 23:00", "2026-11-01 03:00")
     _ = hand_over_2a(manager, "2026-10-31", "2026-11-01")
@@ -156,7 +156,7 @@ test "a name isn't run as a formula" with scenarios {
 test "an apartment that looks like a number is written as it is, unless it's a formula"
     with scenarios {
   play(() => {
-    (manager, pump) = three_homes()
+    ThreeHomes { manager, pump } = three_homes()
     (label, written) = each(("1E", "1E"), ("007", "007"), ("3-4", "3-4"), ("=A1", "'=A1"))
     manager.send(Server.apartments.add(label, 4))
     change_homes(manager, pump, [label], :always)
@@ -200,7 +200,7 @@ test "each stay has its own row, even with no gap or under the same name" with s
 test "this month counts up to now, even if that earned nothing, and other months are empty"
     with scenarios {
   play(() => {
-    (manager, pump) = three_homes()
+    ThreeHomes { manager, pump } = three_homes()
     set_credit(manager, 0)
     log_failure(manager, pump, "01-08 08:00")
     _ = tenant(manager, "Ann", "1A", "01-20")

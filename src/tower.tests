@@ -5,7 +5,7 @@ import server/scenarios { wait }
 import ./board
 import ./credits
 import ./failures { FailureId, Report }
-import ./helpers { Scene, change_homes, march, set_credit, small_tower }
+import ./helpers { SmallTower, change_homes, march, set_credit, small_tower }
 import ./main { play }
 import ./money { Money }
 
@@ -65,24 +65,24 @@ fn Model.best_repair(self) -> Int {
   best
 }
 
-fn take_step(scene: Scene, edit model: Model, step: Step) {
-  (manager, ids) = (scene.manager, [copy scene.pump, copy scene.backup, copy scene.boiler])
+fn take_step(small: SmallTower, edit model: Model, step: Step) {
+  (manager, ids) = (small.manager, [copy small.pump, copy small.backup, copy small.boiler])
   match step {
-    :report(machine) => {
-      edit piece = model.pieces[Int(machine)]
+    :report(which) => {
+      edit piece = model.pieces[Int(which)]
       outcome =
-        manager.send(Server.failures.report(ids[Int(machine)], Seen.of(piece.repairs), Report {}))
+        manager.send(Server.failures.report(ids[Int(which)], Seen.of(piece.repairs), Report {}))
       expect (outcome is :joined) == piece.is_down
       piece.is_down = true
     }
-    :repair(machine) => {
-      edit piece = model.pieces[Int(machine)]
-      id = FailureId { equipment_id: ids[Int(machine)], position: piece.repairs }
+    :repair(which) => {
+      edit piece = model.pieces[Int(which)]
+      id = FailureId { equipment_id: ids[Int(which)], position: piece.repairs }
       expect (manager.send(Server.failures.repair(id, none, "")) fails _) != piece.is_down
       piece.repairs += Int(piece.is_down)
       piece.is_down = false
     }
-    :toggle(machine, home) => toggle(scene, edit model, ids[Int(machine)], Int(machine), home)
+    :toggle(which, home) => toggle(small, edit model, ids[Int(which)], Int(which), home)
     :set_rate(cents) => {
       set_credit(manager, Money.units(cents), :now)
       model.rate = cents
@@ -94,28 +94,28 @@ fn take_step(scene: Scene, edit model: Model, step: Step) {
   }
 }
 
-fn toggle(scene: Scene, edit model: Model, id: Str, index: Int, home: Int) {
+fn toggle(small: SmallTower, edit model: Model, id: Str, index: Int, home: Int) {
   piece = copy model.pieces[index]
   has_home = piece.homes.has(home)
   homes = if has_home { piece.homes.filter(it => it != home) } else { piece.homes + [home] }
   is_stranded = has_home and piece.is_down and model.suppliers(home, piece.is_water).size == 1
-  expect (change_homes(scene.manager, id, homes.map(it => labels[it])) fails _) == is_stranded
+  expect (change_homes(small.manager, id, homes.map(it => labels[it])) fails _) == is_stranded
   if not is_stranded { model.pieces[index].homes = homes }
 }
 
 test "the server agrees with a model that counts each minute" (steps: List<Step>) with scenarios {
   set_time_limit(2m)
   play(() => {
-    scene = small_tower()
+    small = small_tower()
     var model = Model {}
     for step in steps[..min(steps.size, 40)] {
-      take_step(scene, edit model, step)
-      take_step(scene, edit model, :pause(1))
-      first_job = scene.manager.send(Server.board.current()).jobs.first()?.restores.size
+      take_step(small, edit model, step)
+      take_step(small, edit model, :pause(1))
+      first_job = small.manager.send(Server.board.current()).jobs.first()?.restores.size
       expect (first_job else 0) == model.best_repair()
     }
 
-    for home, row in scene.manager.send(Server.credits.for_month(march)).rows {
+    for home, row in small.manager.send(Server.credits.for_month(march)).rows {
       count = model.counts[home]
       expect (row.figures.water, row.figures.heat, row.figures.lost)
         == (count.water, count.heat, count.lost)

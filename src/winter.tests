@@ -407,17 +407,17 @@ fn Game.running(self, resident: Resident, is_water: Bool) -> Int? {
 }
 
 fn new_game(seed: u64) -> Game {
-  scene = small_tower()
-  set_time_zone(scene.manager, "America/New_York")
+  tower = small_tower()
+  set_time_zone(tower.manager, "America/New_York")
   residents = [("ann", 1), ("bo", 2), ("cy", 2)].map(((name, home)) => Resident {
     name,
     home,
-    client: tenant(scene.manager, name, labels[home], "01-01"),
+    client: tenant(tower.manager, name, labels[home], "01-01"),
   })
 
   Game {
-    ids: [scene.pump, scene.backup, scene.boiler, add_support(scene.manager, "Panel")],
-    manager: scene.manager,
+    ids: [tower.pump, tower.backup, tower.boiler, add_support(tower.manager, "Panel")],
+    manager: tower.manager,
     sam: superintendent("sam"),
     residents,
     dice: random.new(seed),
