@@ -8,8 +8,9 @@ import sys
 import tempfile
 
 sys.path.insert(0, "test")
-from built_server import call, running
-from many_saves import add_piece, build_tower, check_tower, days_back, month_credits, MONTH
+from built_server import Refusal, call, running
+from many_saves import build_tower, check_tower
+from steps import MONTH, add_need, add_piece, days_back, month_credits
 
 OLD_RELEASE = "5df5c8b"
 
@@ -20,7 +21,7 @@ def build_needs():
     call("apartments/add_floors", first=1, last=3, doors="A")
     boiler = add_piece("Boiler", "heat", [home["id"] for home in call("apartments/list")])
     panels = [add_piece(f"Panel {number}") for number in range(10)]
-    call("needs/add", id=boiler, details={"pieces": panels}, effective="always")
+    add_need(boiler, panels)
     for count in range(9):
         change = {"was": {"pieces": panels[count:]}, "now": {"pieces": panels[count + 1 :]}}
         call("needs/update", id=boiler, position=0, change=change, effective=days_back(count))
@@ -40,7 +41,7 @@ with tempfile.TemporaryDirectory() as scratch:
             try:
                 call("failures/report", equipment_id=pump, seen=0, entered={})
                 raise SystemExit("the old release wasn't stuck")
-            except AssertionError as refusal:
+            except Refusal as refusal:
                 assert "memory limit" in str(refusal), refusal
         for _ in range(2):
             with running(f"{scratch}/{floors}"):

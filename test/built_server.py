@@ -14,6 +14,10 @@ SLOWEST_CALL = 3  # in seconds, with room for a busy machine
 cookie = ""
 
 
+class Refusal(Exception):
+    """The server turned a call down. Its text has the route, the status and the reply."""
+
+
 def call(route, **arguments):
     global cookie
     connection = http.client.HTTPConnection("127.0.0.1", PORT, timeout=30)
@@ -26,7 +30,8 @@ def call(route, **arguments):
     connection.request("POST", f"/_calls/{route}", json.dumps(arguments), headers)
     reply = connection.getresponse()
     body = reply.read()
-    assert reply.status < 300, (route, reply.status, body)
+    if reply.status >= 300:
+        raise Refusal(f"{route}: {reply.status} {body.decode()}")
     cookie = (reply.getheader("set-cookie") or cookie).split(";")[0]
     return json.loads(body) if body else None
 

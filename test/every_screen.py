@@ -5,6 +5,7 @@ import tempfile
 from pathlib import Path
 
 from built_server import add_person, call, get, running, sign_in, sign_out
+from steps import add_piece
 
 # Each screen's address is read from its view, so that one that's added later is loaded too.
 SITE = Path(__file__).resolve().parent.parent / "site/src"
@@ -58,8 +59,7 @@ with tempfile.TemporaryDirectory() as scratch:
         call("apartments/add_floors", first=1, last=3, doors="A")
         homes = call("apartments/list")
         move_in("ann", homes[0])
-        details = {"name": "Pump", "homes": [home["id"] for home in homes]}
-        pump = call("equipment/add", details=details, service="water", effective="always")
+        pump = add_piece("Pump", "water", [home["id"] for home in homes])
         check_every_screen(log, everyone)
         check_board(log, "Everything is running", "3A: In service")
         call("failures/report", equipment_id=pump, seen=0, entered={})

@@ -3,12 +3,8 @@
 import itertools
 import tempfile
 
-from built_server import call, running, timed
-from many_saves import MONTH, add_piece, month_credits
-
-
-def add_need(piece, pieces):
-    call("needs/add", id=piece, details={"pieces": pieces}, effective="always")
+from built_server import Refusal, call, running, timed
+from steps import MONTH, add_need, add_piece, month_credits
 
 
 def shared_pumps(pump, homes):
@@ -50,7 +46,7 @@ def check(*ways):
     for grow in ways:
         try:
             grow(pump, homes)
-        except AssertionError as refusal:
+        except Refusal as refusal:
             assert "The tower is full" in str(refusal), refusal
 
     timed("closing/close", seen={"month": MONTH, "credits": month_credits()})

@@ -12,7 +12,8 @@ import tempfile
 import time
 from collections import Counter
 
-from built_server import SLOWEST_CALL, call, get, running, timed
+from built_server import SLOWEST_CALL, Refusal, call, get, running, timed
+from steps import add_need, add_piece, month_credits
 
 MINUTE = dt.timedelta(minutes=1)
 NOW = dt.datetime.now(dt.timezone.utc).replace(second=0, microsecond=0, tzinfo=None)
@@ -54,8 +55,7 @@ def check():
         for service in ["water", "heat"]:
             pair = []
             for side in "AB":
-                details = {"name": f"{service} {zone}{side}", "homes": ids}
-                added = call("equipment/add", details=details, service=service, effective="always")
+                added = add_piece(f"{service} {zone}{side}", service, ids)
                 pair.append(log_failures(added, draws))
             lost |= pair[0] & pair[1]
         expected += [sum((at.year, at.month) == (last_month.year, last_month.month) for at in lost)] * 120
@@ -74,8 +74,7 @@ def check():
 
     # Months that lost service close in order.
     for month in sorted({f"{last_month - dt.timedelta(days=days):%Y-%m}" for days in range(350)}):
-        credits = [row["figures"]["credit"] for row in call("credits/for_month", month=month)["rows"]]
-        timed("closing/close", seen={"month": month, "credits": credits})
+        timed("closing/close", seen={"month": month, "credits": month_credits(month)})
 
     # Once a month is closed, each save compares all that its credits rest on.
     lease = call("homes/account", id=homes[0]["id"])["shares"][0]["lease"]
@@ -100,7 +99,7 @@ def check_shared_equipment():
             change = {"was": was, "now": was | {"homes": ids[:-count]}}
             call("equipment/update", id=added, change=change, effective="now")
 
-    # Unticking a home from the start amends each set of homes that the piece has had.
+    # Unticking a home from the start stores one tick, however many changes the piece has had.
     for home_id in ids[1:6]:
         was = call("equipment/one", id=added)["details"]
         change = {"was": was, "now": was | {"homes": [each for each in was["homes"] if each != home_id]}}
@@ -115,15 +114,6 @@ def check_shared_equipment():
     call("failures/report", equipment_id=added, seen=0, entered={})
     was = call("equipment/one", id=added)["details"]
     timed("equipment/update", id=added, change={"was": was, "now": was | {"homes": []}}, effective="now")
-
-
-def add_piece(name, service=None, homes=()):
-    details = {"name": name, "homes": list(homes)}
-    return call("equipment/add", details=details, service=service, effective="always")
-
-
-def add_need(piece, pieces):
-    call("needs/add", id=piece, details={"pieces": pieces}, effective="always")
 
 
 def check_sheet_by_tenant(tenant_id, homes, lost_by_home, last_day):
@@ -191,7 +181,7 @@ def check_needs():
     try:
         add_need(chain[0], [boilers[0]])
         raise SystemExit("a loop was accepted")
-    except AssertionError as refusal:
+    except Refusal as refusal:
         assert str(refusal).count("which needs") == 500, refusal
 
     change = {"was": {"pieces": [chain[249]]}, "now": {"pieces": [chain[0]]}}

@@ -1,25 +1,9 @@
 #!/usr/bin/env python3
 """Dates back many changes to a large tower's equipment, and checks that it still works."""
-import datetime as dt
 import tempfile
 
 from built_server import call, running, timed
-
-LAST_DAY = dt.datetime.now(dt.timezone.utc).date().replace(day=1) - dt.timedelta(days=1)
-MONTH = f"{LAST_DAY:%Y-%m}"
-
-
-def add_piece(name, service=None, homes=()):
-    details = {"name": name, "homes": list(homes)}
-    return call("equipment/add", details=details, service=service, effective="always")
-
-
-def days_back(count):
-    return {"since": str(LAST_DAY - dt.timedelta(days=count))}
-
-
-def month_credits():
-    return [row["figures"]["credit"] for row in call("credits/for_month", month=MONTH)["rows"]]
+from steps import LAST_DAY, MONTH, add_piece, days_back, month_credits
 
 
 def build_tower(floors, saves):
