@@ -2,8 +2,8 @@ import test_tabs { BrowserTab, css }
 import server/scenarios { TestClient, wait }
 import ./helpers {
   BoosterTower, SmallTower, add_equipment, add_need, add_support, booster_tower, change_homes,
-  change_need, credits_for, day, first_failure, log_failure, march, report_now, set_repaired,
-  small_tower, superintendent, tenant,
+  change_need, credits_for, day, each_home_has, first_failure, january, log_failure, march,
+  report_now, set_repaired, small_tower, superintendent, tenant, three_homes,
 }
 import ./logbook
 import ./main { play }
@@ -357,5 +357,22 @@ test "a repair that gives some homes water and others heat says how many still l
       "Repairing it restores 3 homes on floors 1–3 (water to 2, heat to 3), though 1 would still lack one of the two.",
       "It would set Booster and Boiler running.",
     ]
+  })
+}
+
+test "a tenant is told of a stopped supplier, and the board has only their home at risk"
+    with scenarios, test_tabs {
+  play(() => {
+    manager = three_homes().manager
+    (spare, panel) =
+      (add_equipment(manager, "Spare pump", :water, ["1A"]), add_support(manager, "Panel"))
+    add_need(manager, spare, [panel])
+    ann = tenant(manager, "ann", "1A", "2026-10-01")
+    log_failure(manager, panel, "01-08 01:00")
+    home = ann.open_tab("/home")
+    expect home.is_visible("Water is on")
+    expect home.is_visible("Some of its equipment is down, and the rest is supplying you.")
+    expect panes(manager.open_tab("/board"), "reduced") == ["1A"]
+    expect each_home_has(manager, january, "0.00")
   })
 }

@@ -2,7 +2,10 @@ import test_tabs { css }
 import time
 import server/scenarios
 import ./account { signed_in }
-import ./helpers { set_credit, set_time_zone }
+import ./helpers {
+  ThreeHomes, december, each_home_has, log_failure, november, set_credit, set_time_zone,
+  three_homes,
+}
 import ./main { play }
 
 test "a manager sets up the building, and changes the hourly credit" with scenarios, test_tabs {
@@ -33,5 +36,14 @@ test "an unknown zone, a future date and an out-of-date screen are refused" with
     set_credit(manager, 2)
     expect manager.send(Server.building.set_rate(Seen.of([]), 9, :now)) fails e
       and e.message.contains("has just been changed")
+  })
+}
+
+test "changing the time zone moves the times that are already logged" with scenarios {
+  play(() => {
+    ThreeHomes { manager, pump } = three_homes()
+    log_failure(manager, pump, "2026-12-01 01:00", "2026-12-01 04:00")
+    set_time_zone(manager, "America/New_York")
+    expect each_home_has(manager, november, "18.00") and each_home_has(manager, december, "0.00")
   })
 }

@@ -5,7 +5,7 @@ import ./account { signed_in }
 import ./failures { FailureId, Report }
 import ./helpers {
   SmallTower, ThreeHomes, add_equipment, approval, at, busy_february, change_homes, close_month,
-  credits_for, day, december, february, first_failure, is_refused_with, log_failure,
+  credits_for, day, december, each_home_has, february, first_failure, is_refused_with, log_failure,
   log_november_failure, march, november, set_credit, set_time_zone, small_tower, superintendent,
   tenant, three_homes,
 }
@@ -158,5 +158,36 @@ test "the refusal names the earliest open month in which any home lost service" 
     expect close_month(manager, february) fails e and e.message.starts_with("November 2026 has")
     close_month(manager, november)
     expect close_month(manager, february) fails e and e.message.starts_with("January 2027 has")
+  })
+}
+
+test "from the start means from the end of the last closed month" with scenarios {
+  play(() => {
+    ThreeHomes { manager, pump } = three_homes()
+    log_november_failure(manager, pump)
+    close_month(manager, november)
+    expect is_refused_with(closed_month, () => {
+      change_homes(manager, pump, ["1A", "2A", "3A"], :since(day("2026-11-15")))
+    })
+
+    change_homes(manager, pump, ["1A", "2A"], :always)
+    log_failure(manager, pump, "2026-12-01 00:00", "2026-12-01 02:00")
+    expect each_home_has(manager, november, "24.00")
+    expect credits_for(manager, december) == ["12.00", "12.00", "0.00"]
+  })
+}
+
+test "a month that closed with no hourly credit earns one only if it's reopened and that's set again"
+    with scenarios {
+  play(() => {
+    ThreeHomes { manager, pump } = three_homes(has_credit: false)
+    log_november_failure(manager, pump)
+    close_month(manager, november)
+    set_credit(manager, 6, :always)
+    expect each_home_has(manager, november, "0.00")
+    manager.send(Server.closing.reopen(november))
+    expect each_home_has(manager, november, "0.00")
+    set_credit(manager, 6, :always)
+    expect each_home_has(manager, november, "24.00")
   })
 }

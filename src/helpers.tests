@@ -59,8 +59,13 @@ pub const january_8 = "2027-01-08 09:00"
 pub data ThreeHomes { manager: TestClient, pump: Text }
 
 // A smaller tower at the same credit. The main pump supplies 1A, 2A and 3A.
-pub fn three_homes(listed: Effective = :always, now: Str = january_8) -> ThreeHomes {
+pub fn three_homes(
+  listed: Effective = :always,
+  now: Str = january_8,
+  has_credit: Bool = true,
+) -> ThreeHomes {
   manager = three_empty_homes(now)
+  if has_credit { set_credit(manager, 6) }
   pump = add_equipment(manager, "Main pump", :water, ["1A", "2A", "3A"], listed)
   ThreeHomes { manager, pump }
 }
@@ -79,6 +84,7 @@ pub data BoosterTower {
 // - The boiler heats all three, and needs the panel.
 pub fn booster_tower(street_is_needed: Effective = :always) -> BoosterTower {
   manager = three_empty_homes(january_8)
+  set_credit(manager, 6)
   street = add_equipment(manager, "Street pump", :water, ["1A"])
   booster = add_equipment(manager, "Booster", :water, ["2A", "3A"])
   boiler = add_equipment(manager, "Boiler", :heat, ["1A", "2A", "3A"])
@@ -97,7 +103,6 @@ fn three_empty_homes(now: Str) -> TestClient {
   move_clock(in_utc(now) - in_utc(scene_start))
   manager = signed_in("manager")
   _ = manager.send(Server.apartments.add_floors(1, 3, "A"))
-  set_credit(manager, 6)
   manager
 }
 

@@ -51,3 +51,11 @@ test "a name is taken just if it looks like one that's listed" (
     }
   })
 }
+
+test "a tab or a no-break space counts as a space" with scenarios {
+  gap = each("\t", "\u{a0}")
+  play(() => {
+    expect add_equipment(three_homes().manager, "Main{gap}pump", :water, ["1A"]) fails e
+      and e.message == "Another piece of equipment has that name."
+  })
+}

@@ -8,7 +8,7 @@ import ./reports { Answer, Choice }
 import ./logbook
 import ./helpers {
   ThreeHomes, at, each_home_has, first_failure, is_refused_with, january_8, log_failure, november,
-  set_time_zone, superintendent, three_homes,
+  set_repaired, set_time_zone, superintendent, three_homes,
 }
 import ./main { play }
 
@@ -174,5 +174,20 @@ test "that night, a failure is refused just if it overlaps another as they were 
         manager.send(Server.failures.withdraw(entry.id, Seen.of(entry.times), "Why"))
       }
     }
+  })
+}
+
+test "a corrected time takes its other reading, and the saved one beside it doesn't"
+    with scenarios {
+  play(() => {
+    ThreeHomes { manager, pump } = in_new_york()
+    log(manager, pump, "01:40", "03:00")
+    log(manager, pump, "00:30", "00:50")
+    expect each_home_has(manager, november, "16.00")
+    id = failures.FailureId { equipment_id: pump, position: 1 }
+    set_repaired(manager, id, at("2026-11-01 01:10"))
+    expect each_home_has(manager, november, "18.00")
+    expect is_refused_with(overlap, () => set_repaired(manager, id, at("2026-11-01 01:45")))
+    expect each_home_has(manager, november, "18.00")
   })
 }

@@ -292,3 +292,66 @@ test "an answer is saved just if it leaves a closed month as it was" with scenar
     expect credits_for(manager, december) == ["102.00", "102.00", "102.00"]
   })
 }
+
+test "a repair asks about its author's own later report too" with scenarios, test_tabs {
+  play(() => {
+    Crew { manager, pump, al, .. } = crew()
+    log_failure(al, pump, "01-08 01:00")
+    log_failure(al, pump, "01-08 05:00")
+    tab = repair_at_two(al, pump)
+    expect tab.texts(css("dialog li")) == ["Al reported it down since Jan 8, 5:00 AM."]
+    tab.click("Keep it")
+    expect failures_of(manager) == ["01:00 repaired", "05:00 down"]
+    expect each_home_has(manager, january, "30.00")
+  })
+}
+
+test "moving a logged repair earlier doesn't ask, but clearing it and logging it again does"
+    with scenarios, test_tabs {
+  play(() => {
+    Crew { manager, pump, al, bea, .. } = crew()
+    log_failure(al, pump, "01-08 01:00")
+    log_failure(bea, pump, "01-08 05:00")
+    al.send(Server.failures.repair(first_failure(pump), at("01-08 08:00"), ""))
+    expect each_home_has(manager, january, "42.00")
+
+    tab = repair_at_two(al, pump, is_by_correction: true)
+    expect tab.count(css("dialog")) == 0 and each_home_has(manager, january, "6.00")
+
+    tab.click("Correct the times")
+    tab.type("When it was repaired", "")
+    tab.type("Reason", "It's still down")
+    tab.click("Save")
+    tab.click("Right now")
+    expect tab.is_visible("Since Jan 8, 1:00 AM. Reported by Al and Bea.")
+    expect each_home_has(manager, january, "48.00")
+
+    again = repair_at_two(al, pump)
+    expect again.texts(css("dialog li")) == ["Bea reported it down since Jan 8, 5:00 AM."]
+    again.click("Keep it")
+    expect each_home_has(manager, january, "30.00")
+  })
+}
+
+test "a question goes if its time is changed, or its answer is refused for another reason"
+    with scenarios, test_tabs {
+  is_by_correction = each(false, true)
+  play(() => {
+    Crew { pump, al, bea, .. } = crew()
+    log_failure(al, pump, "01-08 01:00")
+    log_failure(bea, pump, "01-08 05:00")
+    tab = repair_at_two(al, pump, is_by_correction: is_by_correction)
+    tab.type("When it was repaired", "2027-01-08T03:00")
+    expect not tab.is_visible("Keep it")
+    tab.click(if is_by_correction { "Save" } else { "Log the repair" })
+    expect tab.is_visible("Keep it")
+
+    // The question stays on the screen while its answer is on the way.
+    tab.set_network(:late_request(5s))
+    tab.click("Keep it")
+    expect tab.is_visible("Keep it")
+    bea.send(Server.failures.repair(first_failure(pump), none, ""))
+    wait(20s)
+    expect tab.count(css("dialog")) == 1 and not tab.is_visible("Keep it")
+  })
+}

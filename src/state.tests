@@ -40,10 +40,14 @@ fn is_allowed(role: Role, make_edit: fn(edit State)) -> Bool {
 }
 
 fn is_allowed_from(before: State, role: Role, make_edit: fn(edit State)) -> Bool {
+  refusal_from(before, role, make_edit) is none
+}
+
+fn refusal_from(before: State, role: Role, make_edit: fn(edit State)) -> Text? {
   var after = copy before, tx = saved_state.fake_tx("ann", now, role.rank)
   make_edit(edit after)
   saved_state.run_rules(before, after, edit tx)
-  tx.broken_rule is none
+  tx.broken_rule.map(rule => "{rule}")
 }
 
 fn is_only_for_managers(make_edit: fn(edit State)) -> Bool {
@@ -407,11 +411,20 @@ test "a tower that's full is refused only what would add to it" {
     })
   }
 
-  has_room = past_limit < 0
   spare = Equipment { ..pump, name: "Spare", homes: Ticks {} }
-  expect is_allowed_from(before, :manager, db => db.equipment.put("spare", spare)) == has_room
-  expect is_allowed_from(before, :manager, db => disconnect_pump(edit db, 5000)) == has_room
-  expect is_allowed_from(before, :manager, db => add_need(edit db, "pump", "panel", 0)) == has_room
+  refusals = [
+    refusal_from(before, :manager, db => db.equipment.put("spare", spare)),
+    refusal_from(before, :manager, db => disconnect_pump(edit db, 5000)),
+    refusal_from(before, :manager, db => add_need(edit db, "pump", "panel", 0)),
+  ]
+
+  when_full: List<Text> = [
+    "The tower is full. It can list 5,000 pieces of equipment.",
+    "The tower is full. Its equipment's homes can be ticked or unticked 300,000 times in all.",
+    "The tower is full. Its needs' pieces can be ticked or unticked 10,000 times in all.",
+  ]
+
+  expect refusals.filter_map(it => copy it) == if past_limit < 0 { [] } else { when_full }
   expect is_allowed_from(before, :manager, db => db.equipment.put("pump", Equipment {
     ..pump,
     name: "Renamed",
