@@ -7,9 +7,8 @@ import ./access
 import ./calendar { Calendar }
 import ./failure_log { Clash, Failure, FailureLog }
 import ./owed
-import ./readings { Entered }
+import ./readings { TypedFailure }
 import ./reports { Answer, Question, ShownReport }
-import ./span { Minute }
 import ./state { Action, Event, Note, State }
 
 pub data FailureId { equipment_id: Text, position: Int }
@@ -55,9 +54,9 @@ export mutation report(
   )
 
   calendar = db.calendar(tx.now)
-  typed =
-    read_times(calendar, Failure { start: calendar.now }, entered.failed_at, entered.repaired_at)
-  joined = if typed.failure.is_open() { log.open_position() } else { none }
+  just_now = Failure { start: calendar.now }
+  typed = TypedFailure(calendar, just_now, entered.failed_at, entered.repaired_at)
+  joined = if typed.tenants_way.is_open() { log.open_position() } else { none }
   reported = typed.among(calendar, log.apart_from(joined))
   count = log.failures.size
   position = log.report(reported) catch clash { fail refusal(calendar, clash) }
@@ -81,16 +80,16 @@ export mutation repair(
   replace(edit db, edit tx, id, log, :repaired, repaired, note, answer)
 }
 
-fn as_repaired(calendar: Calendar, failure: Failure, repaired_at: LocalTime?) -> Entered {
+fn as_repaired(calendar: Calendar, failure: Failure, repaired_at: LocalTime?) -> TypedFailure {
   if failure.repaired is some(minute) {
     fail calls.invalid("Someone has already logged its repair, on {calendar.describe(minute)}.")
   }
 
   if repaired_at is none {
-    return Entered { failure: failure_of(calendar, failure.start, calendar.now) }
+    return TypedFailure { tenants_way: readings.failure_of(calendar, failure.start, calendar.now) }
   }
 
-  read_times(calendar, failure, none, repaired_at)
+  TypedFailure(calendar, failure, none, repaired_at)
 }
 
 // Clearing `repaired_at` opens the failure again, for a repair that didn't hold.
@@ -118,15 +117,15 @@ export mutation correct(
   calendar = db.calendar(tx.now)
   corrected = as_corrected(calendar, failure, change.over(times_of(calendar, failure)))
   replace(edit db, edit tx, id, log, :corrected, corrected, reason, answer)
-  times_of(calendar, corrected.failure)
+  times_of(calendar, corrected.tenants_way)
 }
 
-fn as_corrected(calendar: Calendar, failure: Failure, times: Times) -> Entered {
+fn as_corrected(calendar: Calendar, failure: Failure, times: Times) -> TypedFailure {
   was = times_of(calendar, failure)
   if times == was { fail calls.invalid("Neither time has been changed.") }
 
-  // A time that's left alone isn't read again, since it may be one that the clocks showed twice.
-  read_times(
+  // Only a time that was changed counts as typed.
+  TypedFailure(
     calendar,
     if times.repaired_at is none { Failure { start: failure.start } } else { failure },
     if times.failed_at == was.failed_at { none } else { some(times.failed_at) },
@@ -147,8 +146,8 @@ export mutation withdraw(
   replace(edit db, edit tx, id, log, :withdrawn, as_withdrawn(failure), reason, answer)
 }
 
-fn as_withdrawn(failure: Failure) -> Entered {
-  Entered { failure: Failure { ..failure, is_withdrawn: true } }
+fn as_withdrawn(failure: Failure) -> TypedFailure {
+  TypedFailure { tenants_way: Failure { ..failure, is_withdrawn: true } }
 }
 
 export mutation add_note(edit db: State, edit tx: Tx, id: FailureId, note: Note) {
@@ -172,65 +171,13 @@ export query reports_in_question(
 ) -> List<ShownReport> {
   (_, failure) = find(db, user.role, id)
   calendar = db.calendar(now)
-  entered = match ending {
+  typed = match ending {
     :repair(repaired_at) => as_repaired(calendar, failure, repaired_at)
     :correction(times) => as_corrected(calendar, failure, times)
     :withdrawal => as_withdrawn(failure)
   }
 
-  reports.shown(db, calendar, Question(db, calendar, id, user.id, entered).asked)
-}
-
-// ## Reading what was entered
-
-// An older start is far more likely to be a slip in the year, which would earn a huge credit.
-const max_days_back = 360
-
-// Gives `failure` the times that were typed. If the clocks showed one twice, the tenants get the
-// benefit of the doubt.
-fn read_times(
-  calendar: Calendar,
-  failure: Failure,
-  failed_at: LocalTime?,
-  repaired_at: LocalTime?,
-) -> Entered {
-  start = failed_at.map(wall => read_start(calendar, wall))
-  end = repaired_at.map(wall => calendar.past_minute(wall, :later, "repaired_at"))
-  Entered {
-    failure: failure_of(
-      calendar,
-      start else failure.start,
-      if end is none { failure.repaired } else { end },
-    ),
-    other_start: if start is some(minute) { calendar.other_reading(minute) } else { none },
-    other_end: if end is some(minute) { calendar.other_reading(minute) } else { none },
-  }
-}
-
-fn read_start(calendar: Calendar, wall: LocalTime) -> Minute {
-  start = calendar.past_minute(wall, :earlier, "failed_at")
-  if calendar.now - start > max_days_back * 24 * 60 {
-    fail calls.invalid("That's over {max_days_back} days ago. Check the year.", field: "failed_at")
-  }
-
-  start
-}
-
-fn failure_of(calendar: Calendar, start: Minute, repaired: Minute?) -> Failure {
-  if repaired is some(end) and end < start {
-    message: Text = "That's before it failed, on {calendar.describe(start)}."
-    fail calls.invalid(message, field: "repaired_at")
-  }
-
-  Failure { start, repaired }
-}
-
-fn refusal(calendar: Calendar, clash: Clash) -> calls.CallError {
-  start = calendar.describe(clash.failure.start)
-  end = if clash.failure.repaired is some(minute) { calendar.describe(minute) } else { "now" }
-  calls.invalid(
-    "It's already logged as down from {start} until {end}, and two failures can't overlap. Check the times, or correct that one in the log."
-  )
+  reports.shown(db, calendar, Question(db, calendar, id, user.id, typed).asked)
 }
 
 // ## Finding and saving
@@ -257,7 +204,7 @@ fn replace(
   id: FailureId,
   take log: FailureLog,
   action: Action,
-  entered: Entered,
+  typed: TypedFailure,
   note: Note,
   answer: Answer?,
 ) {
@@ -276,9 +223,9 @@ fn replace(
   }
 
   calendar = db.calendar(tx.now)
-  question = Question(db, calendar, id, tx.user_id, entered)
+  question = Question(db, calendar, id, tx.user_id, typed)
   (kept, dropped) = reports.settle(db, calendar, question.asked, answer)
-  changed = if kept.is_empty() { question.usual } else { question.if_kept }
+  changed = if kept.is_empty() { question.unless_kept } else { question.if_kept }
   log.replace(id.position, changed) catch clash { fail refusal(calendar, clash) }
   save(edit db, edit tx, id, log, Event { ..event_of(tx, action, changed, note), kept, dropped })
 
@@ -303,4 +250,12 @@ fn save(edit db: State, edit tx: Tx, id: FailureId, log: FailureLog, event: Even
 
   db.logs.put(id.equipment_id, log)
   db.history.insert((id.equipment_id, id.position, tx.new_id()), event)
+}
+
+fn refusal(calendar: Calendar, clash: Clash) -> calls.CallError {
+  start = calendar.describe(clash.failure.start)
+  end = if clash.failure.repaired is some(minute) { calendar.describe(minute) } else { "now" }
+  calls.invalid(
+    "It's already logged as down from {start} until {end}, and two failures can't overlap. Check the times, or correct that one in the log."
+  )
 }

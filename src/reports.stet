@@ -6,30 +6,30 @@ import ./account
 import ./calendar { Calendar }
 import ./failure_log { Failure }
 import ./failures { FailureId }
-import ./readings { Entered }
-import ./span { Minute }
+import ./readings { TypedFailure }
 import ./state { FiledReport, State }
 
 // `asked` has the reports that a change would cancel, with the earliest start first. The others are
 // what its failure would become, and differ only in how a repeated time is read.
-pub data Question { asked: List<FiledReport>, usual: Failure, if_kept: Failure }
+pub data Question { asked: List<FiledReport>, unless_kept: Failure, if_kept: Failure }
 
 pub fn Question.new(
   db: State,
   local: Calendar,
   id: FailureId,
   author_id: Str,
-  entered: Entered,
+  typed: TypedFailure,
 ) -> Question {
   spec reports = db.reports_of(id.equipment_id, id.position)
   spec has_several = db.log_of(id.equipment_id).failures[id.position].is_open() and reports.size > 1
   require 0 <= id.position < db.log_of(id.equipment_id).failures.size
-  claim entered.is_read_as(result.usual) and entered.is_read_as(result.if_kept)
+  claim typed.is_read_as(result.unless_kept) and typed.is_read_as(result.if_kept)
 
   // It asks about each report that either answer would cut off, and no other.
   claim every it in reports {
     if has_several
-        and (is_cut_off(it, author_id, result.usual) or is_cut_off(it, author_id, result.if_kept)) {
+        and (is_cut_off(it, author_id, result.unless_kept)
+          or is_cut_off(it, author_id, result.if_kept)) {
       result.asked.has(it)
     }
   }
@@ -39,39 +39,23 @@ pub fn Question.new(
   }
 
   (log, filed) = (db.log_of(id.equipment_id), db.reports_of(id.equipment_id, id.position))
-  usual = entered.among(local, log.apart_from(id.position))
+  unless_kept = typed.among(local, log.apart_from(id.position))
   if not log.failures[id.position].is_open() or filed.size < 2 {
-    return Question { asked: [], usual, if_kept: usual }
+    return Question { asked: [], unless_kept, if_kept: unless_kept }
   }
 
-  if_kept = making_room(local, usual, entered.other_end, filed)
+  if_kept = typed.making_room(local, unless_kept, filed)
   cancelled = filed.filter(it => {
     (if_kept.repaired is some(end) and end < it.start)
-      or (usual.is_withdrawn and it.reporter_id != author_id)
+      or (unless_kept.is_withdrawn and it.reporter_id != author_id)
   })
 
-  Question { asked: cancelled.sorted_by(it => it.start), usual, if_kept }
+  Question { asked: cancelled.sorted_by(it => it.start), unless_kept, if_kept }
 }
 
 spec fn is_cut_off(report: FiledReport, author_id: Text, changed: Failure) -> Bool {
   (changed.repaired is some(end) and end < report.start)
     or (changed.is_withdrawn and report.reporter_id != author_id)
-}
-
-// When the clocks go back, a repair at 1:10 is read as after a report from 1:40. It's still dated
-// before that report, and takes its other reading to make room for it.
-fn making_room(
-  local: Calendar,
-  usual: Failure,
-  other_end: Minute?,
-  filed: [FiledReport],
-) -> Failure {
-  (some(early), some(late)) = (other_end, usual.repaired) else return usual
-  is_needed = usual.start <= early and filed.any(it => {
-    early < it.start < late and local.shows_earlier(early, it.start)
-  })
-
-  if is_needed { Failure { ..usual, repaired: early } } else { usual }
 }
 
 // Reports that are kept go on as one new failure.
