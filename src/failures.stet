@@ -8,8 +8,8 @@ import ./calendar { Calendar }
 import ./failure_log { Clash, Failure, FailureLog }
 import ./owed
 import ./readings { TypedFailure }
-import ./reports { Answer, Question, ShownReport }
-import ./state { Action, Event, Note, State }
+import ./reports { Answer, Decision, Question, ShownReport }
+import ./state { Action, Event, FiledReport, Note, State }
 
 pub data FailureId { equipment_id: Text, position: Int }
 
@@ -77,7 +77,7 @@ export mutation repair(
 ) {
   (log, failure) = find(db, tx.role, id)
   repaired = as_repaired(db.calendar(tx.now), failure, repaired_at)
-  replace(edit db, edit tx, id, log, :repaired, repaired, note, answer)
+  amend(edit db, edit tx, id, log, :repaired, repaired, note, answer)
 }
 
 fn as_repaired(calendar: Calendar, failure: Failure, repaired_at: LocalTime?) -> TypedFailure {
@@ -116,7 +116,7 @@ export mutation correct(
   (log, failure) = find(db, tx.role, id)
   calendar = db.calendar(tx.now)
   corrected = as_corrected(calendar, failure, change.over(times_of(calendar, failure)))
-  replace(edit db, edit tx, id, log, :corrected, corrected, reason, answer)
+  amend(edit db, edit tx, id, log, :corrected, corrected, reason, answer)
   times_of(calendar, corrected.tenants_way)
 }
 
@@ -143,7 +143,7 @@ export mutation withdraw(
 ) {
   (log, failure) = find(db, tx.role, id)
   seen.check_unchanged(times_of(db.calendar(tx.now), failure))
-  replace(edit db, edit tx, id, log, :withdrawn, as_withdrawn(failure), reason, answer)
+  amend(edit db, edit tx, id, log, :withdrawn, as_withdrawn(failure), reason, answer)
 }
 
 fn as_withdrawn(failure: Failure) -> TypedFailure {
@@ -197,8 +197,9 @@ fn event_of(tx: Tx, action: Action, failure: Failure, note: Note) -> Event {
   Event { author_id: tx.user_id, at: tx.now, action, failure, note }
 }
 
-// Changes the failure, and opens another for any of its reports that are kept.
-fn replace(
+// Saves a repair, a correction or a withdrawal, once any reports that it would cancel have an
+// answer.
+fn amend(
   edit db: State,
   edit tx: Tx,
   id: FailureId,
@@ -224,21 +225,38 @@ fn replace(
 
   calendar = db.calendar(tx.now)
   question = Question(db, calendar, id, tx.user_id, typed)
-  (kept, dropped) = reports.settle(db, calendar, question.asked, answer)
-  changed = if kept.is_empty() { question.unless_kept } else { question.if_kept }
-  log.replace(id.position, changed) catch clash { fail refusal(calendar, clash) }
-  save(edit db, edit tx, id, log, Event { ..event_of(tx, action, changed, note), kept, dropped })
+  Decision { failure, kept, dropped } = question.settle(db, calendar, answer)
 
-  still_down = Failure { start: kept.map(it => it.start).min() else return }
-  prove question.asked.has(kept[0])
-  prove was[id.position].is_open() and not changed.is_open()
-  prove log.open_position() is none
+  log.replace(id.position, failure) catch clash { fail refusal(calendar, clash) }
+  save(edit db, edit tx, id, log, Event { ..event_of(tx, action, failure, note), kept, dropped })
+  if not kept.is_empty() {
+    prove question.asked.has(kept[0])
+    prove was[id.position].is_open() and not failure.is_open()
+    still_down = carry_over(edit log, calendar, kept)
+    prove log.failures == was.with_item_at(id.position, failure) + [still_down]
+    carried_over = Event { ..event_of(tx, :carried_over, still_down, ""), kept }
+    save(edit db, edit tx, FailureId { ..id, position: log.failures.size - 1 }, log, carried_over)
+  }
+}
+
+// Opens a new failure for the reports that were kept, from the earliest of their starts.
+fn carry_over(edit log: FailureLog, calendar: Calendar, kept: [FiledReport]) -> Failure {
+  proved require log.open_position() is none and not kept.is_empty()
+  claim if succeeds { log.failures == (old log).failures + [result] }
+  claim if succeeds {
+    result.is_open()
+      and result.start <= calendar.now
+      and kept.map(it => it.start).min() == result.start
+  }
+
+  claim if succeeds {
+    every it in kept { result.start <= it.start }
+  }
+
+  still_down = Failure { start: kept.map(it => it.start).min() else never }
   calendar.check_is_past(still_down.start)  // The server's clock may have been put back.
-  position = log.report(still_down) catch clash { fail refusal(calendar, clash) }
-  prove position == was.size
-  prove log.failures == was.with_item_at(id.position, changed) + [still_down]
-  carried_over = Event { ..event_of(tx, :carried_over, still_down, ""), kept }
-  save(edit db, edit tx, FailureId { ..id, position }, log, carried_over)
+  _ = log.report(still_down) catch clash { fail refusal(calendar, clash) }
+  still_down
 }
 
 fn save(edit db: State, edit tx: Tx, id: FailureId, log: FailureLog, event: Event) {

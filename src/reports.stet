@@ -73,20 +73,23 @@ pub fn shown(db: State, local: Calendar, reports: [FiledReport]) -> List<ShownRe
   })
 }
 
-// Returns the reports that are kept, and those that are dropped.
-pub fn settle(
-  db: State,
-  local: Calendar,
-  asked: List<FiledReport>,
-  answer: Answer?,
-) -> (List<FiledReport>, List<FiledReport>) {
-  // An answer counts only if its author was shown these very reports.
-  claim succeeds == ((answer?.shown else []) == shown(db, local, asked))
-  claim if succeeds and answer?.choice == Choice.keep { result.0 == asked and result.1.is_empty() }
-  claim if succeeds and answer?.choice != Choice.keep { result.1 == asked and result.0.is_empty() }
+// What the failure becomes, and what happens to the reports that were asked about.
+pub data Decision { failure: Failure, kept: List<FiledReport>, dropped: List<FiledReport> }
 
-  if (answer?.shown else []) != shown(db, local, asked) {
-    if asked.is_empty() {
+// With no reports to ask about, it takes no answer.
+pub fn Question.settle(self, db: State, local: Calendar, answer: Answer?) -> Decision {
+  spec is_kept = answer?.choice == Choice.keep
+
+  // An answer counts only if its author was shown these very reports.
+  claim succeeds == ((answer?.shown else []) == shown(db, local, @asked))
+  claim if succeeds and is_kept { result.kept == @asked and result.dropped.is_empty() }
+  claim if succeeds and not is_kept { result.dropped == @asked and result.kept.is_empty() }
+  claim if succeeds {
+    result.failure == if result.kept.is_empty() { @unless_kept } else { @if_kept }
+  }
+
+  if (answer?.shown else []) != shown(db, local, @asked) {
+    if @asked.is_empty() {
       fail calls.invalid(
         "Someone has changed this failure, so there's no report to keep or drop. Look at it, and try again."
       )
@@ -96,5 +99,9 @@ pub fn settle(
       .with_code("reports_in_question")
   }
 
-  if answer?.choice == Choice.keep { (asked, []) } else { ([], asked) }
+  if answer?.choice == Choice.keep and not @asked.is_empty() {
+    Decision { failure: @if_kept, kept: @asked, dropped: [] }
+  } else {
+    Decision { failure: @unless_kept, kept: [], dropped: @asked }
+  }
 }
