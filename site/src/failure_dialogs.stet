@@ -5,10 +5,10 @@ import zone { LocalTime }
 import widgets/toasts
 import ../../src/board { Board }
 import ../../src/failures { FailureId, Report }
-import ../../src/reports { Answer, Choice, ShownReport }
+import ../../src/reports { Choice }
 import ../../src/state { Note }
 import ./layout { Field, FormButtons, FormDialog }
-import ./report_question { ButtonsOrQuestion }
+import ./report_question { ButtonsOrQuestion, question_about }
 import ./words
 
 // `first_choice` is an equipment id, or "" if the person has yet to choose.
@@ -82,16 +82,14 @@ pub view ReportDialog(board: Board, first_choice: Text, on.close) {
 }
 
 pub view RepairDialog(id: FailureId, name: Str, on.close) {
-  var asked = List<ShownReport>()
+  live question = question_about(id)
 
   fn send(repaired_at: LocalTime?, note: Note, choice: Choice?) {
-    answer = choice.map(it => Answer { choice: it, shown: @asked })
-    await Server.failures.repair(id, repaired_at, note, answer) catch refusal {
-      @asked = []  // It may have been refused for another reason.
-      @asked = await report_question.reports_behind(refusal, id, :repair(repaired_at))
-      return
-    }
+    is_saved = await @question.try_saving(:repair(repaired_at), choice, answer => {
+      await Server.failures.repair(id, repaired_at, note, answer)
+    })
 
+    if not is_saved { return }
     toasts.show("The repair of {name} is logged.", kind: :success)
     await on.close()
   }
@@ -104,10 +102,10 @@ pub view RepairDialog(id: FailureId, name: Str, on.close) {
         hint="Leave this blank for just now."
         name="repaired_at"
         type="datetime-local"
-        on.input={@asked = []}
+        on.input={@question.forget()}
       />
       <label>"What did you do?" <textarea name="note" rows="2"></textarea></label>
-      <ButtonsOrQuestion label="Log the repair" asked={@asked} on.cancel={on.close()}/>
+      <ButtonsOrQuestion label="Log the repair" asked={@question.asked} on.cancel={on.close()}/>
     </form>
   </FormDialog>
 }

@@ -3,12 +3,12 @@ import calls { Edit }
 import editing { Draft }
 import ../../src/failures { Reason, Times }
 import ../../src/logbook { Entry, Step }
-import ../../src/reports { Answer, Choice, ShownReport }
+import ../../src/reports { Choice, ShownReport }
 import ./failure_dialogs { RepairDialog }
 import ./late_listing { LateListing }
 import ./layout { Field, FormButtons, FormDialog }
 import ./log_screen { StageBadge }
-import ./report_question { ButtonsOrQuestion }
+import ./report_question { ButtonsOrQuestion, question_about }
 import ./shell { Shell }
 import ./words
 
@@ -107,23 +107,20 @@ view NoteForm(entry: Entry) {
 
 view Correction(entry: Entry, on.close) {
   var draft = Draft.of(entry.times)
-  var asked = List<ShownReport>()
+  live question = question_about(entry.id)
 
   fn send(change: Edit<Times>, reason: Reason, choice: Choice?) {
     times = @draft.value() else panic("the form was only sent because it has times")
-    answer = choice.map(it => Answer { choice: it, shown: @asked })
-    _ = await Server.failures.correct(entry.id, change, reason, answer) catch refusal {
-      @asked = []  // It may have been refused for another reason.
-      @asked = await report_question.reports_behind(refusal, entry.id, :correction(times))
-      return
-    }
+    is_saved = await @question.try_saving(:correction(times), choice, answer => {
+      _ = await Server.failures.correct(entry.id, change, reason, answer)
+    })
 
-    await on.close()
+    if is_saved { await on.close() }
   }
 
   <FormDialog title="Correct the times" on.close={on.close()}>
     <form edits={edit @draft} key={entry.id.position} on.submit={await send(form)}>
-      <div class="field-pair" on.input={@asked = []}>
+      <div class="field-pair" on.input={@question.forget()}>
         <Field label="When it failed" type="datetime-local" value={edit @draft.failed_at} required/>
         <Field
           label="When it was repaired"
@@ -138,24 +135,21 @@ view Correction(entry: Entry, on.close) {
         name="reason"
         required
       />
-      <ButtonsOrQuestion label="Save" asked={@asked} on.cancel={on.close()}/>
+      <ButtonsOrQuestion label="Save" asked={@question.asked} on.cancel={on.close()}/>
     </form>
   </FormDialog>
 }
 
 view Withdrawal(entry: Entry, on.close) {
   live decision = calls.deciding_on(entry.times)
-  var asked = List<ShownReport>()
+  live question = question_about(entry.id)
 
   fn send(reason: Reason, choice: Choice?) {
-    answer = choice.map(it => Answer { choice: it, shown: @asked })
-    await Server.failures.withdraw(entry.id, @decision.seen, reason, answer) catch refusal {
-      @asked = []  // It may have been refused for another reason.
-      @asked = await report_question.reports_behind(refusal, entry.id, :withdrawal)
-      return
-    }
+    is_saved = await @question.try_saving(:withdrawal, choice, answer => {
+      await Server.failures.withdraw(entry.id, @decision.seen, reason, answer)
+    })
 
-    await on.close()
+    if is_saved { await on.close() }
   }
 
   <FormDialog title="Withdraw this failure?" on.close={on.close()}>
@@ -163,7 +157,7 @@ view Withdrawal(entry: Entry, on.close) {
     <form on.submit={await send(form)}>
       <p>"It will stay in the log, but no home will earn a credit from it."</p>
       <Field label="Reason" name="reason" required/>
-      <ButtonsOrQuestion label="Withdraw" asked={@asked} on.cancel={on.close()}/>
+      <ButtonsOrQuestion label="Withdraw" asked={@question.asked} on.cancel={on.close()}/>
     </form>
   </FormDialog>
 }

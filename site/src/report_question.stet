@@ -1,16 +1,30 @@
 // Asks whether to keep or drop the reports that ending a failure would cancel.
 import calls { CallError }
 import ../../src/failures { Ending, FailureId }
-import ../../src/reports { ShownReport }
+import ../../src/reports { Answer, Choice, ShownReport }
 import ./layout { FormButtons }
 import ./words
 
-// The reports to ask about, if that's why `ending` was refused. Any other refusal is passed on.
-pub fn reports_behind(refusal: CallError, id: FailureId, ending: Ending) -> List<ShownReport> {
-  if refusal.code != "reports_in_question" { fail refusal }
-  asked = await Server.failures.reports_in_question(id, ending)
-  if asked.is_empty() { fail refusal }
-  asked
+// One form's question. `asked` has the reports that it's showing, if any.
+pub helper question_about(id: FailureId) {
+  pub var asked = List<ShownReport>()
+
+  // Calls `save` with the answer, if there is one. If that's refused for want of an answer, this
+  // asks the question and returns false. Any other refusal is passed on.
+  pub fn try_saving(ending: Ending, choice: Choice?, save: fn(Answer?) fails CallError) -> Bool {
+    await save(choice.map(it => Answer { choice: it, shown: @asked })) catch refusal {
+      forget()
+      if refusal.code != "reports_in_question" { fail refusal }
+      @asked = await Server.failures.reports_in_question(id, ending)
+      if @asked.is_empty() { fail refusal }
+      return false
+    }
+
+    true
+  }
+
+  // A question is about the times that were sent, so a form calls this when one is changed.
+  pub fn forget() { @asked = [] }
 }
 
 // Ends a form. While there are reports to ask about, its buttons send a `choice`.
