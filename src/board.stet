@@ -6,17 +6,18 @@ import ./account
 import ./failures { FailureId }
 import ./outlook { Outlook }
 import ./owed
+import ./pieces { Piece }
 import ./repairs { Breakdown, HomeSupply, Repair }
 import ./roles { Role }
 import ./span { Minute, Span }
 import ./state { State }
 import ./supply { Service, Source, Status }
-import ./tower { Home, Machine, Tower }
+import ./tower { Home, Tower }
 import ./waiting
 
 pub data Light { key id: Text, label: Text, floor: Int, water: Status, heat: Status }
 
-pub data Piece {
+pub data ShownPiece {
   key id: Text,
   name: Text,
   place: Text,
@@ -31,7 +32,7 @@ pub data Piece {
 // A repair that's waiting.
 pub data Job {
   failure: FailureId,
-  piece: Piece,
+  piece: ShownPiece,
   since: LocalTime,
   minutes: Int,
   reporters: List<Text>,
@@ -47,7 +48,7 @@ pub data Board {
   now: LocalTime,
   time_zone: Text,
   lights: List<Light>,
-  pieces: List<Piece>,
+  pieces: List<ShownPiece>,
   jobs: List<Job>,
 }
 
@@ -116,7 +117,7 @@ export query current(user: User, db: State, now: Now) -> Board {
   Board {
     now: whole.calendar.local(minute),
     time_zone: db.building.time_zone,
-    pieces: whole.machines.map(machine => piece_of(db, whole, machine, in_use)),
+    pieces: whole.pieces.map(piece => shown_piece(db, whole, piece, in_use)),
     jobs: ranked.map(repair => job_of(db, whole, supplies, in_use, repair)),
     lights,
   }
@@ -150,18 +151,18 @@ fn status_of(sources: [Source], service: Service, shaky: Set<Text>, now: Minute)
   if is_at_risk { :reduced } else { :on }
 }
 
-fn piece_of(db: State, whole: Tower, machine: Machine, in_use: Set<Text>) -> Piece {
-  state.Equipment { name, place, service, is_backup, .. } = machine.equipment
-  Piece {
-    id: machine.id,
+fn shown_piece(db: State, whole: Tower, piece: Piece, in_use: Set<Text>) -> ShownPiece {
+  state.Equipment { name, place, service, is_backup, .. } = piece.equipment
+  ShownPiece {
+    id: piece.id,
     name,
     place,
     service,
     is_backup,
-    is_down: machine.log.open_position() is not none,
-    is_stopped: machine.is_stopped(whole.calendar.now),
-    is_retired: not in_use.has(machine.id),
-    repair_count: failures.repair_count(db, machine.id),
+    is_down: piece.log.open_position() is not none,
+    is_stopped: piece.is_stopped(whole.calendar.now),
+    is_retired: not in_use.has(piece.id),
+    repair_count: failures.repair_count(db, piece.id),
   }
 }
 
@@ -175,15 +176,15 @@ fn job_of(
   claim result.piece.id == repair.breakdown.equipment_id and result.restores == repair.restores
 
   Breakdown { equipment_id, since, .. } = repair.breakdown
-  machine = whole.machine(equipment_id) else panic("the breakdown came from this tower")
-  position = machine.log.open_position() else panic("only open failures are ranked")
+  piece = whole.piece(equipment_id) else panic("the breakdown came from this tower")
+  position = piece.log.open_position() else panic("only open failures are ranked")
   events = db.history.all().under((equipment_id, position)).values()
   notes = events.flat_map(event => event.kept.map(it => it.note) + [event.note])
   reports = db.reports_of(equipment_id, position)
   restored = Set.of(repair.restores)
   Job {
     failure: FailureId { equipment_id, position },
-    piece: piece_of(db, whole, machine, in_use),
+    piece: shown_piece(db, whole, piece, in_use),
     since: whole.calendar.local(since),
     minutes: max(0, whole.calendar.now - since),
     reporters: Set.of(reports.map(it => it.reporter_id)).map(id => account.name_of(db, id)),

@@ -42,20 +42,20 @@ pub Listing is fields.Fields
 export query list(user: User, db: State, now: Now) -> List<Listing> {
   whole = access.whole_tower(db, user, now)
   (in_use, minute) = (whole.in_use(), whole.calendar.now)
-  whole.machines.map(machine => {
-    Equipment { name, place, service, is_backup, .. } = machine.equipment
-    homes = whole.homes_on(machine)
+  whole.pieces.map(piece => {
+    Equipment { name, place, service, is_backup, .. } = piece.equipment
+    homes = whole.homes_on(piece)
     floors = tower.floors_of(homes)
     Listing {
-      id: machine.id,
+      id: piece.id,
       name,
       place,
       service,
       kind: kind_of(service),
       is_backup,
-      is_retired: not in_use.has(machine.id),
-      is_stopped: machine.is_stopped(minute),
-      needs: whole.network.needs_of(machine.id, minute)
+      is_retired: not in_use.has(piece.id),
+      is_stopped: piece.is_stopped(minute),
+      needs: whole.network.needs_of(piece.id, minute)
         .map(need => whole.names(it => need.has(it.id)).join(" or ")),
       floors,
       homes: homes.size,

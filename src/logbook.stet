@@ -9,10 +9,10 @@ import ./calendar { Calendar }
 import ./failure_log { Failure }
 import ./failures { FailureId, Times }
 import ./owed
+import ./pieces { Piece }
 import ./reports { ShownReport }
 import ./state { Action, State }
 import ./supply { Service }
-import ./tower { Machine }
 
 pub type Stage = down | repaired | withdrawn
 
@@ -29,11 +29,8 @@ pub Entry is fields.Fields
 
 export query list(user: User, db: State, now: Now) -> List<Entry> {
   whole = access.whole_tower(db, user, now)
-  whole.machines.flat_map(machine => {
-    List.filled_by(
-      machine.log.failures.size,
-      position => entry_of(whole.calendar, machine, position),
-    )
+  whole.pieces.flat_map(piece => {
+    List.filled_by(piece.log.failures.size, position => entry_of(whole.calendar, piece, position))
   })
 }
 
@@ -61,8 +58,8 @@ export query story(user: User, db: State, now: Now, equipment_id: Text, position
   }
 
   whole = access.whole_tower(db, user, now)
-  machine = whole.machine(equipment_id) else fail calls.not_found("There's no such equipment.")
-  if not (0 <= position < machine.log.failures.size) {
+  piece = whole.piece(equipment_id) else fail calls.not_found("There's no such equipment.")
+  if not (0 <= position < piece.log.failures.size) {
     fail calls.not_found("There's no such failure.")
   }
 
@@ -76,24 +73,24 @@ export query story(user: User, db: State, now: Now, equipment_id: Text, position
     dropped: reports.shown(db, whole.calendar, event.dropped),
   })
 
-  unlisted = machine.log.failures[position].span().within(whole.before_listing(machine))
+  unlisted = piece.log.failures[position].span().within(whole.before_listing(piece))
   proof if unlisted.minutes() > 0 {
     prove owed.is_before_listing(db, equipment_id, unlisted.start)
   }
 
   Story {
-    entry: entry_of(whole.calendar, machine, position),
+    entry: entry_of(whole.calendar, piece, position),
     steps,
     is_before_listing: unlisted.minutes() > 0,
   }
 }
 
-fn entry_of(local: Calendar, machine: Machine, position: Int) -> Entry {
-  failure = machine.log.failures[position]
+fn entry_of(local: Calendar, piece: Piece, position: Int) -> Entry {
+  failure = piece.log.failures[position]
   Entry {
-    id: FailureId { equipment_id: machine.id, position },
-    name: machine.equipment.name,
-    service: machine.equipment.service,
+    id: FailureId { equipment_id: piece.id, position },
+    name: piece.equipment.name,
+    service: piece.equipment.service,
     stage: stage_of(failure),
     times: failures.times_of(local, failure),
     minutes: failure.span().within(local.past()).minutes(),

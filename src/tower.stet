@@ -3,26 +3,22 @@ import time { YearMonth }
 import extra/text_order
 import ./calendar { Calendar }
 import ./clock { CentsPerHour, HomeClock, Outage, Reading }
-import ./failure_log { FailureLog }
 import ./network { Network }
 import ./owed
-import ./span { Minute, Span, all_time, forever }
-import ./spans
-import ./state { Equipment, State, Tenancy }
+import ./pieces { Piece }
+import ./span { Minute, Span, forever }
+import ./state { State, Tenancy }
 import ./supply { Service, Source, Status }
 import ./timeline { Timeline }
 
 pub data Home { key id: Text, label: Text, floor: Int }
 
-// `unmet` is the time in which it has a need that isn't met.
-pub data Machine { id: Text, equipment: Equipment, log: FailureLog, unmet: List<Span> }
-
-// `homes` runs from the lowest floor up, and by label along each floor. `machines` has the water's
+// `homes` runs from the lowest floor up, and by label along each floor. `pieces` has the water's
 // equipment, then the heat's and then the support, by name.
 pub type Tower {
   pub readonly calendar: Calendar,
   pub readonly homes: List<Home>,
-  pub readonly machines: List<Machine>,
+  pub readonly pieces: List<Piece>,
   pub readonly network: Network,
   closed_until: Minute,
   rates: Timeline<CentsPerHour>,
@@ -33,20 +29,12 @@ pub type Tower {
   claim every id: Text {
     (@saved.apartments.row(id) is not none) == any home in @homes { home.id == id }
   }
-  claim every machine in @machines { machine.is_as_saved(@saved) }
+  claim every piece in @pieces { piece.is_as_saved(@saved) }
   claim every id: Text {
     if @saved.equipment.row(id) is not none {
-      any machine in @machines { machine.id == id }
+      any piece in @pieces { piece.id == id }
     }
   }
-
-pub spec fn Machine.is_as_saved(self, db: State) -> Bool {
-  identical(db.equipment.row(@id), some(@equipment))
-    and identical(@log, db.logs.row(@id) else FailureLog {})
-    and every minute in 0..forever {
-      spans.has(@unmet, minute) == owed.has_unmet_need(db, @id, minute, none)
-    }
-}
 
 pub fn Tower.new(db: State, now: Moment) -> Tower {
   claim identical(result.saved, db) and identical(result.calendar, db.calendar(now))
@@ -65,7 +53,7 @@ pub fn Tower.new(db: State, now: Moment) -> Tower {
 
   links = Network(db)
   unmet = links.unmet_spans(db)
-  var machines = db.equipment.all().map(row => Machine {
+  var pieces = db.equipment.all().map(row => Piece {
     id: row.key(),
     equipment: row.value(),
     log: db.log_of(row.key()),
@@ -74,12 +62,12 @@ pub fn Tower.new(db: State, now: Moment) -> Tower {
 
   prove every id: Text {
     if db.equipment.row(id) is not none {
-      any machine in machines { machine.id == id }
+      any piece in pieces { piece.id == id }
     }
   }
 
   homes.sort_by(home => (home.floor, text_order.sort_key(home.label)))
-  machines.sort_by(it => {
+  pieces.sort_by(it => {
     kind = it.equipment.service.map(service => Int(service)) else Service.all.size
     (kind, text_order.sort_key(it.equipment.name))
   })
@@ -87,7 +75,7 @@ pub fn Tower.new(db: State, now: Moment) -> Tower {
   Tower {
     calendar: db.calendar(now),
     homes,
-    machines,
+    pieces,
     network: links,
     closed_until: db.closed_until(),
     rates: db.rates,
@@ -95,60 +83,17 @@ pub fn Tower.new(db: State, now: Moment) -> Tower {
   }
 }
 
-pub fn Tower.machine(self, id: Str) -> read Machine? { @machines.first_where(it => it.id == id) }
+pub fn Tower.piece(self, id: Str) -> read Piece? { @pieces.first_where(it => it.id == id) }
 
-pub fn Tower.names(self, is_wanted: fn(Machine) -> Bool) -> List<Text> {
-  @machines.filter_map(it => if is_wanted(it) { some(Text(it.equipment.name)) } else { none })
+pub fn Tower.names(self, is_wanted: fn(Piece) -> Bool) -> List<Text> {
+  @pieces.filter_map(it => if is_wanted(it) { some(Text(it.equipment.name)) } else { none })
 }
 
 // The equipment that has ever supplied this home, with its idle time cut down to `period`.
 fn Tower.sources(self, home_id: Str, period: Span) -> List<Source> {
   claim owed.are_sources(result, @saved, home_id, period)
 
-  @machines.filter_map(machine => machine.source_for(home_id, period))
-}
-
-fn Machine.source_for(self, home_id: Str, period: Span) -> Source? {
-  claim if result is none {
-    every minute: Int { not @supplies(home_id, minute) }
-  }
-
-  claim if result is some(source) {
-    source.equipment_id == @id and source.service == @equipment.service and every minute: Int {
-      (source.connected.at(minute) == true) == @supplies(home_id, minute)
-        and source.is_idle(minute) == (period.has(minute) and @is_idle(minute))
-    }
-  }
-
-  connected = try @equipment.homes.by_id.get(home_id)
-  Source { equipment_id: @id, service: try @equipment.service, connected, idle: @idle_in(period) }
-}
-
-// Whether it's down or stopped.
-pub fn Machine.is_idle(self, minute: Int) -> Bool {
-  @log.is_down(minute) or spans.has(@unmet, minute)
-}
-
-// The minute after it last ran, or `forever` if it's running.
-pub fn Machine.idle_since(self) -> Minute {
-  claim every minute in result..forever { @is_idle(minute) }
-  claim result == 0 or not @is_idle(result - 1)
-
-  spans.start_of_run(@idle_in(all_time), forever)
-}
-
-pub fn Machine.is_stopped(self, minute: Minute) -> Bool {
-  @is_idle(minute) and not @log.is_down(minute)
-}
-
-fn Machine.idle_in(self, period: Span) -> List<Span> {
-  claim every minute: Int {
-    spans.has(result, minute) == (period.has(minute) and @is_idle(minute))
-  }
-
-  var idle = @log.spans_in(period)
-  idle.append(spans.within(@unmet, period))
-  idle
+  @pieces.filter_map(piece => piece.source_for(home_id, period))
 }
 
 pub fn Tower.sources_now(self, home_id: Str) -> List<Source> {
@@ -247,31 +192,31 @@ pub fn Tower.standing(self, month: YearMonth) -> Standing {
 }
 
 // The homes that it supplies now.
-pub fn Tower.homes_on(self, machine: Machine) -> List<Home> {
-  claim result.is_empty() == every home in @homes { not machine.supplies(home.id, @calendar.now) }
+pub fn Tower.homes_on(self, piece: Piece) -> List<Home> {
+  claim result.is_empty() == every home in @homes { not piece.supplies(home.id, @calendar.now) }
 
-  if machine.equipment.service is none { return [] }
-  @homes.filter(home => machine.supplies(home.id, @calendar.now))
+  if piece.equipment.service is none { return [] }
+  @homes.filter(home => piece.supplies(home.id, @calendar.now))
 }
 
 // The ids of the pieces that supply a home now, and of all that those need. The rest are retired.
 pub fn Tower.in_use(self) -> Set<Text> {
-  claim every machine in @machines {
-    result.has(machine.id) == owed.is_in_use(@saved, machine.id, @calendar.now)
+  claim every piece in @pieces {
+    result.has(piece.id) == owed.is_in_use(@saved, piece.id, @calendar.now)
   }
 
   suppliers = @ids_with_homes()
   var found = Set<Text>()
-  for done, machine in @machines {
+  for done, piece in @pieces {
     invariant every id: Text {
       if found.has(id) { owed.is_in_use(@saved, id, @calendar.now) }
     }
 
-    invariant every earlier in @machines[..done] {
+    invariant every earlier in @pieces[..done] {
       if owed.is_in_use(@saved, earlier.id, @calendar.now) { found.has(earlier.id) }
     }
 
-    if @is_in_use(machine.id, suppliers) { found.add(machine.id) }
+    if @is_in_use(piece.id, suppliers) { found.add(piece.id) }
   }
 
   found
@@ -282,12 +227,12 @@ fn Tower.ids_with_homes(self) -> Set<Text> {
     result.has(id) == owed.supplies_any_home(@saved, id, @calendar.now)
   }
 
-  prove every machine in @machines {
-    owed.supplies_any_home(@saved, machine.id, @calendar.now)
-      == any home in @homes { machine.supplies(home.id, @calendar.now) }
+  prove every piece in @pieces {
+    owed.supplies_any_home(@saved, piece.id, @calendar.now)
+      == any home in @homes { piece.supplies(home.id, @calendar.now) }
   }
 
-  Set.of(@machines.filter_map(it => if @homes_on(it).is_empty() { none } else { some(copy it.id) }))
+  Set.of(@pieces.filter_map(it => if @homes_on(it).is_empty() { none } else { some(copy it.id) }))
 }
 
 fn Tower.is_in_use(self, id: Text, suppliers: Set<Text>) -> Bool {
@@ -301,16 +246,16 @@ fn Tower.is_in_use(self, id: Text, suppliers: Set<Text>) -> Bool {
 }
 
 // The time before it first supplied any home or was in any need, which may be all time.
-pub fn Tower.before_listing(self, machine: Machine) -> Span {
-  proved require machine.is_as_saved(@saved)
+pub fn Tower.before_listing(self, piece: Piece) -> Span {
+  proved require piece.is_as_saved(@saved)
   claim every minute in 0..forever {
-    result.has(minute) == owed.is_before_listing(@saved, machine.id, minute)
+    result.has(minute) == owed.is_before_listing(@saved, piece.id, minute)
   }
 
-  (supplied, first_needed) = (machine.equipment.homes, @network.first_needed(machine.id))
+  (supplied, first_needed) = (piece.equipment.homes, @network.first_needed(piece.id))
   var end: Minute = 0
   while end < first_needed {
-    if machine.equipment.service is not none and @homes.any(home => supplied.lists(home.id, end)) {
+    if piece.equipment.service is not none and @homes.any(home => supplied.lists(home.id, end)) {
       break
     }
 
@@ -328,38 +273,34 @@ pub fn Tower.listed_late(self, period: Span) -> List<Text> {
     }
   }
 
-  @machines.filter_map(it => {
+  @pieces.filter_map(it => {
     if not @is_down_before_listing(it, period) { return none }
     some(Text(it.equipment.name))
   })
 }
 
-fn Tower.is_down_before_listing(self, machine: Machine, period: Span) -> Bool {
-  proved require machine.is_as_saved(@saved)
-  claim result == owed.is_down_before_listing(@saved, machine.id, period)
+fn Tower.is_down_before_listing(self, piece: Piece, period: Span) -> Bool {
+  proved require piece.is_as_saved(@saved)
+  claim result == owed.is_down_before_listing(@saved, piece.id, period)
 
-  down = machine.log.spans_in(period.within(@before_listing(machine)))
+  down = piece.log.spans_in(period.within(@before_listing(piece)))
   proof if down.first() is some(span) {
     prove span.has(span.start)
-    prove period.has(span.start) and machine.log.is_down(span.start)
-    prove owed.is_down(@saved, machine.id, span.start)
-      and owed.is_before_listing(@saved, machine.id, span.start)
+    prove period.has(span.start) and piece.log.is_down(span.start)
+    prove owed.is_down(@saved, piece.id, span.start)
+      and owed.is_before_listing(@saved, piece.id, span.start)
   }
 
   not down.is_empty()
 }
 
-// The names of the equipment that supplies this home now. A Machine is too large to copy for each
+// The names of the equipment that supplies this home now. A Piece is too large to copy for each
 // home, since it has the history of all its homes.
 pub fn Tower.suppliers(self, home_id: Str, service: Service) -> List<Text> {
-  @machines.filter_map(it => {
+  @pieces.filter_map(it => {
     if it.equipment.service != service or not it.supplies(home_id, @calendar.now) { return none }
     some(Text(it.equipment.name))
   })
-}
-
-fn Machine.supplies(self, home_id: Str, minute: Int) -> Bool {
-  @equipment.service is not none and @equipment.homes.lists(home_id, minute)
 }
 
 // Says which floors these are on, as in "Floors 1–6, 9". They have to be in order.

@@ -17,20 +17,20 @@ type Step = report(Which) | repair(Which) | toggle(Which, HomeNumber) | set_rate
 
 const labels: [Str] = ["1A", "1B", "2A", "2B", "3A", "3B"]
 
-data Piece { is_water: Bool, homes: List<Int>, is_down: Bool = false, repairs: Int = 0 }
+data ModelPiece { is_water: Bool, homes: List<Int>, is_down: Bool = false, repairs: Int = 0 }
 data Count { water: Int = 0, heat: Int = 0, lost: Int = 0, sixtieths: Int = 0 }
 
 data Model {
   rate: Int = 600,
   counts: List<Count> = List.filled(6, Count {}),
-  pieces: List<Piece> = [
-    Piece { is_water: true, homes: [0, 1, 2, 3, 4, 5] },
-    Piece { is_water: true, homes: [0, 1] },
-    Piece { is_water: false, homes: [1, 2, 3, 4, 5] },
+  pieces: List<ModelPiece> = [
+    ModelPiece { is_water: true, homes: [0, 1, 2, 3, 4, 5] },
+    ModelPiece { is_water: true, homes: [0, 1] },
+    ModelPiece { is_water: false, homes: [1, 2, 3, 4, 5] },
   ],
 }
 
-fn Model.suppliers(self, home: Int, is_water: Bool) -> List<Piece> {
+fn Model.suppliers(self, home: Int, is_water: Bool) -> List<ModelPiece> {
   @pieces.filter(piece => piece.is_water == is_water and piece.homes.has(home))
 }
 

@@ -1,7 +1,8 @@
 // The repairs that the tower is waiting for, with the one that would restore the most homes first.
 import ./owed
+import ./pieces { Piece }
 import ./repairs { Breakdown, HomeSupply, Repair }
-import ./tower { Machine, Tower }
+import ./tower { Tower }
 
 // `supplies` has each of the tower's homes, with its sources now. The sets have equipment's ids.
 pub fn ranked(
@@ -18,8 +19,8 @@ pub fn ranked(
   }
 
   proved require every id: Text { down.has(id) == owed.is_down(db, id, now) }
-  proved require every machine in whole.machines {
-    in_use.has(machine.id) == owed.is_in_use(db, machine.id, now)
+  proved require every piece in whole.pieces {
+    in_use.has(piece.id) == owed.is_in_use(db, piece.id, now)
   }
 
   // Each is of equipment that's down, and names just the homes that it would restore.
@@ -67,36 +68,36 @@ fn breakdowns_of(whole: Tower, down: Set<Text>, in_use: Set<Text>) -> List<Break
       }
   }
 
-  claim every machine in whole.machines {
-    if in_use.has(machine.id) and owed.awaits_repair(db, machine.id) {
-      any found in result { found.equipment_id == machine.id }
+  claim every piece in whole.pieces {
+    if in_use.has(piece.id) and owed.awaits_repair(db, piece.id) {
+      any found in result { found.equipment_id == piece.id }
     }
   }
 
-  whole.machines.filter_map(machine => {
-    if in_use.has(machine.id) { breakdown_of(whole, machine, down) } else { none }
+  whole.pieces.filter_map(piece => {
+    if in_use.has(piece.id) { breakdown_of(whole, piece, down) } else { none }
   })
 }
 
-fn breakdown_of(whole: Tower, machine: Machine, down: Set<Text>) -> Breakdown? {
+fn breakdown_of(whole: Tower, piece: Piece, down: Set<Text>) -> Breakdown? {
   spec db = whole.saved
   spec now = whole.calendar.now
   proved require every id: Text { down.has(id) == owed.is_down(db, id, now) }
   claim if result is some(found) {
     every id: Text {
-      found.still_idle.has(id) == owed.stays_idle(db, id, now, machine.id)
+      found.still_idle.has(id) == owed.stays_idle(db, id, now, piece.id)
     }
   }
 
-  claim (result is none) == not machine.log.failures.any(it => it.is_open())
+  claim (result is none) == not piece.log.failures.any(it => it.is_open())
   claim if result is some(found) {
-    found.equipment_id == machine.id
-      and any it in machine.log.failures { it.is_open() and it.start == found.since }
+    found.equipment_id == piece.id
+      and any it in piece.log.failures { it.is_open() and it.start == found.since }
   }
 
-  since = machine.log.failures[try machine.log.open_position()].start
-  others = down.filter(id => id != machine.id)
-  prove owed.are_down(db, others, now, machine.id)
+  since = piece.log.failures[try piece.log.open_position()].start
+  others = down.filter(id => id != piece.id)
+  prove owed.are_down(db, others, now, piece.id)
   still_idle = whole.network.unmet(others, whole.calendar.now).union(others)
-  Breakdown { equipment_id: machine.id, since, still_idle }
+  Breakdown { equipment_id: piece.id, since, still_idle }
 }

@@ -1,7 +1,7 @@
 // The crew's first screen: what's out, what to repair first, and where to report a failure.
 import icons { Icon }
 import ../../src/account
-import ../../src/board { Board, Job, Piece }
+import ../../src/board { Board, Job, ShownPiece }
 import ./failure_dialogs { RepairDialog, ReportDialog }
 import ./job_card { JobCard }
 import ./service_mark { ServiceIcon }
@@ -106,7 +106,7 @@ view AllRunning() {
   </div>
 }
 
-view Pieces(pieces: List<Piece>, on.choose: Text) {
+view Pieces(pieces: List<ShownPiece>, on.choose: Text) {
   <h2 class="pieces-title">"Equipment"</h2>
   <div class="pieces">
     for piece in pieces {
