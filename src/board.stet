@@ -4,6 +4,7 @@ import server/backend { Now, User }
 import ./access
 import ./account
 import ./failures { FailureId }
+import ./floor_words
 import ./outlook { Outlook }
 import ./owed
 import ./pieces { Piece }
@@ -13,6 +14,7 @@ import ./span { Minute, Span }
 import ./state { State }
 import ./supply { Service, Source, Status }
 import ./tower { Home, Tower }
+import ./usage
 import ./waiting
 
 pub data Light { key id: Text, label: Text, floor: Int, water: Status, heat: Status }
@@ -102,7 +104,7 @@ export query current(user: User, db: State, now: Now) -> Board {
   whole = access.whole_tower(db, user, now)
   minute = whole.calendar.now
   supplies = whole.homes.map(it => HomeSupply { home_id: it.id, sources: whole.sources_now(it.id) })
-  (down, in_use) = (db.down_at(minute), whole.in_use())
+  (down, in_use) = (db.down_at(minute), usage.in_use(whole))
   shaky = whole.network.dependents(down, minute).union(down)
   lights =
     List.filled_by(supplies.size, i => light_of(whole.homes[i], supplies[i].sources, shaky, whole))
@@ -190,7 +192,7 @@ fn job_of(
     reporters: Set.of(reports.map(it => it.reporter_id)).map(id => account.name_of(db, id)),
     latest_note: notes.last_where(note => not note.is_blank()) else "",
     restores: repair.restores,
-    floors: tower.floors_of(whole.homes.filter(home => restored.has(home.id))),
+    floors: floor_words.floors_of(whole.homes.filter(home => restored.has(home.id))),
     outlook: Outlook(whole, supplies, in_use, repair.breakdown),
   }
 }

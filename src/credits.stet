@@ -3,6 +3,7 @@ import fields
 import time { YearMonth }
 import server/backend { Now, Staff }
 import ./figures { Figures }
+import ./late_listing
 import ./money { Currency, Money }
 import ./owed
 import ./state { State }
@@ -75,7 +76,7 @@ pub fn account_of(db: State, manager: Staff, now: Moment, asked: YearMonth?) -> 
     currency: db.building.currency,
     rows,
     total,
-    listed_late: if standing is :closed { [] } else { whole.listed_late(period) },
+    listed_late: if standing is :closed { [] } else { late_listing.listed_late(whole, period) },
   }
 }
 

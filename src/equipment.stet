@@ -6,6 +6,7 @@ import server/backend { Now, Staff, Tx, User }
 import ./access
 import ./calendar
 import ./effective { Effective }
+import ./floor_words
 import ./owed
 import ./span { Minute, forever }
 import ./state { Equipment, Name, Place, State }
@@ -13,6 +14,7 @@ import ./stranding
 import ./supply { Service }
 import ./ticks { Ticks }
 import ./tower { Home, Tower }
+import ./usage
 
 // The list is sorted and filtered by this, since a filter has no choice for a missing service.
 pub type Kind = water | heat | support
@@ -41,11 +43,11 @@ pub Listing is fields.Fields
 
 export query list(user: User, db: State, now: Now) -> List<Listing> {
   whole = access.whole_tower(db, user, now)
-  (in_use, minute) = (whole.in_use(), whole.calendar.now)
+  (in_use, minute) = (usage.in_use(whole), whole.calendar.now)
   whole.pieces.map(piece => {
     Equipment { name, place, service, is_backup, .. } = piece.equipment
     homes = whole.homes_on(piece)
-    floors = tower.floors_of(homes)
+    floors = floor_words.floors_of(homes)
     Listing {
       id: piece.id,
       name,

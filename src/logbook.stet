@@ -8,6 +8,7 @@ import ./account
 import ./calendar { Calendar }
 import ./failure_log { Failure }
 import ./failures { FailureId, Times }
+import ./late_listing
 import ./owed
 import ./pieces { Piece }
 import ./reports { ShownReport }
@@ -73,7 +74,7 @@ export query story(user: User, db: State, now: Now, equipment_id: Text, position
     dropped: reports.shown(db, whole.calendar, event.dropped),
   })
 
-  unlisted = piece.log.failures[position].span().within(whole.before_listing(piece))
+  unlisted = piece.log.failures[position].span().within(late_listing.before_listing(whole, piece))
   proof if unlisted.minutes() > 0 {
     prove owed.is_before_listing(db, equipment_id, unlisted.start)
   }

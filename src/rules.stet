@@ -197,7 +197,7 @@ fn guard_the_books(before: State, after: State, edit tx: saved_state.Tx) {
   keeps_final_days = tenancies.all_changes(before.tenancies, ((tenant_id, _), old_row, new_row) => {
     reader = private_rows.read_as(tenant_id)
     was = old_row?.read(reader) else return true
-    Tower(before, tx.now).first_final_loss_taken(was, copy new_row?.read(reader)) is none
+    final_days.first_loss_taken(Tower(before, tx.now), was, copy new_row?.read(reader)) is none
   })
 
   tx.guard_rule("a tenant keeps the days that lost service in a closed month", keeps_final_days)

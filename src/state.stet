@@ -12,6 +12,7 @@ import server/store
 import ./calendar { Calendar }
 import ./clock { CentsPerHour }
 import ./failure_log { Failure, FailureLog }
+import ./final_days
 import ./money { Currency }
 import ./network { Network }
 import ./owed

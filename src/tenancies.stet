@@ -5,6 +5,7 @@ import server/backend { Now, Staff, Tx }
 import server/private_rows { Private }
 import ./access
 import ./account
+import ./final_days
 import ./state { State, Tenancy }
 import ./tower { Tower }
 
@@ -147,7 +148,7 @@ pub fn closed_month_taken(
   whole = Tower(db, now)
   losses = changed.filter_map(lease => {
     was = lease.dates.tenancy_in(lease.apartment_id)
-    whole.first_final_loss_taken(was, kept?.tenancy_in(lease.apartment_id))
+    final_days.first_loss_taken(whole, was, kept?.tenancy_in(lease.apartment_id))
   })
 
   whole.calendar.describe_month(try losses.min())
