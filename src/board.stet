@@ -12,12 +12,12 @@ import ./repairs { Breakdown, HomeSupply, Repair }
 import ./roles { Role }
 import ./span { Minute, Span }
 import ./state { State }
-import ./supply { Service, Source, Status }
+import ./supply { BoardStatus, Service, Source }
 import ./tower { Home, Tower }
 import ./usage
 import ./waiting
 
-pub data Light { key id: Text, label: Text, floor: Int, water: Status, heat: Status }
+pub data Light { key id: Text, label: Text, floor: Int, water: BoardStatus, heat: BoardStatus }
 
 pub data ShownPiece {
   key id: Text,
@@ -146,11 +146,15 @@ fn light_of(home: Home, sources: [Source], shaky: Set<Text>, whole: Tower) -> Li
   }
 }
 
-fn status_of(sources: [Source], service: Service, shaky: Set<Text>, now: Minute) -> Status {
-  status = supply.status(sources, service, now)
-  if status is :out | :unsupplied { return status }
-  is_at_risk = sources.any(it => it.supplies(service, now) and shaky.has(it.equipment_id))
-  if is_at_risk { :reduced } else { :on }
+fn status_of(sources: [Source], service: Service, shaky: Set<Text>, now: Minute) -> BoardStatus {
+  match supply.status(sources, service, now) {
+    :unsupplied => :unsupplied
+    :out => :out
+    :on | :reduced => {
+      is_at_risk = sources.any(it => it.supplies(service, now) and shaky.has(it.equipment_id))
+      if is_at_risk { :at_risk } else { :on }
+    }
+  }
 }
 
 fn shown_piece(db: State, whole: Tower, piece: Piece, in_use: Set<Text>) -> ShownPiece {

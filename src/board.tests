@@ -64,7 +64,7 @@ test "the board follows a failure from its report to its repair" with scenarios,
     tab.click("Report")
     expect tab.texts(css(".stats dd")) == ["4", "0", "2", "1 of 3"]
     expect tab.texts(css(".down-for b")) == ["1h 15m"] and tab.is_visible("The seal has gone")
-    expect panes(tab, "water") == ["3A", "3B", "2A", "2B"] and panes(tab, "reduced") == ["1A", "1B"]
+    expect panes(tab, "water") == ["3A", "3B", "2A", "2B"] and panes(tab, "at-risk") == ["1A", "1B"]
 
     _ = report_now(manager, boiler)
     wait(10m)
@@ -254,7 +254,7 @@ test "a home is at risk if anything that it rests on is down, which its tenant i
     _ = report_now(manager, standby)
     tab = manager.open_tab("/board")
     expect tab.texts(css(".stats dd")) == ["0", "0", "3", "1 of 5"]
-    expect panes(tab, "reduced") == ["3A", "2A", "1A"]
+    expect panes(tab, "at-risk") == ["3A", "2A", "1A"]
     expect cards(tab)
       == ["No home is without water because of it. Other equipment is carrying its 3 homes."]
     expect not tab.screen().contains("No single repair")
@@ -372,7 +372,7 @@ test "a tenant is told of a stopped supplier, and the board has only their home 
     home = ann.open_tab("/home")
     expect home.is_visible("Water is on")
     expect home.is_visible("Some of its equipment is down, and the rest is supplying you.")
-    expect panes(manager.open_tab("/board"), "reduced") == ["1A"]
+    expect panes(manager.open_tab("/board"), "at-risk") == ["1A"]
     expect each_home_has(manager, january, "0.00")
   })
 }

@@ -57,7 +57,6 @@ pub fn Tower.first_loss_anywhere(self, period: Span) -> Minute? {
   @homes.filter_map(home => @first_loss(home.id, period)).min()
 }
 
-// This is what the home's tenants are told. The board has a status of its own.
 pub fn Tower.status_now(self, home_id: Str, service: Service) -> Status {
   claim result == owed.status(@saved, home_id, service, @calendar.now)
 

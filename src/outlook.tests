@@ -7,7 +7,7 @@ import ./apartments
 import ./board { Board, Job }
 import ./helpers { add_equipment, add_need, report_now }
 import ./main { play }
-import ./supply { Status }
+import ./supply { BoardStatus }
 
 const labels: [Str] = ["1A", "2A", "3A", "4A"]
 const all_homes = [0, 1, 2, 3]
@@ -47,10 +47,10 @@ fn Model.is_in_use(self, which: Int) -> Bool {
   all_homes.any(home => Service.all.any(service => @rests_on(home, service, which)))
 }
 
-fn Model.status(self, home: Int, service: Service) -> Status {
+fn Model.status(self, home: Int, service: Service) -> BoardStatus {
   if @suppliers(home, service).is_empty() { return :unsupplied }
   if @is_out(home, service) { return :out }
-  if @all().any(it => @parts[it].is_down and @rests_on(home, service, it)) { :reduced } else { :on }
+  if @all().any(it => @parts[it].is_down and @rests_on(home, service, it)) { :at_risk } else { :on }
 }
 
 fn Model.repaired(self, which: [Int]) -> Model {

@@ -9,7 +9,7 @@ import ./failure_log { FailureLog }
 import ./repairs { Breakdown, HomeSupply }
 import ./span { Minute, Span, forever }
 import ./state { Equipment, Need, State, Tenancy }
-import ./supply { Service, Source, Status }
+import ./supply { BoardStatus, Service, Source, Status }
 import ./ticks
 
 pub spec fn supplies(
@@ -251,14 +251,14 @@ pub spec fn status(db: State, home_id: Str, service: Service, minute: Int) -> St
 
 // The status that the crew see. A home that has its service is at risk if anything that it rests on
 // for that is down.
-pub spec fn board_status(db: State, home_id: Str, service: Service, minute: Int) -> Status {
+pub spec fn board_status(db: State, home_id: Str, service: Service, minute: Int) -> BoardStatus {
   has_any = any id: Text { supplies(db, id, home_id, service, minute) }
   is_at_risk = any other: Text {
     is_down(db, other, minute) and rests_on(db, home_id, service, other, minute)
   }
 
   if not has_any { return :unsupplied }
-  if is_without(db, home_id, service, minute) { :out } else if is_at_risk { :reduced } else { :on }
+  if is_without(db, home_id, service, minute) { :out } else if is_at_risk { :at_risk } else { :on }
 }
 
 pub spec fn rests_on(

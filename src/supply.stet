@@ -1,4 +1,5 @@
 // Whether one home has its water and its heat in a given minute.
+import json { Json }
 import ./span { Minute, Span }
 import ./spans
 import ./timeline { Timeline }
@@ -32,11 +33,23 @@ pub spec fn is_without(sources: [Source], service: Service, minute: Int) -> Bool
   }
 }
 
+// What a home's own suppliers are doing, which is what its tenants are told.
 pub type Status =
   | unsupplied  // No equipment is listed.
   | on          // All of its equipment is running.
   | reduced     // Some is down or stopped, and the rest is carrying it.
   | out
+
+// What the crew are shown. It looks through the needs too, so a home can be at risk while all its
+// own suppliers run.
+pub type BoardStatus =
+  | unsupplied
+  | on
+  | at_risk  // It has the service, but something that it rests on for that is down.
+  | out
+
+// The board's call has always sent this word.
+pub BoardStatus is Json { at_risk as "reduced" }
 
 pub fn status(sources: [Source], service: Service, minute: Int) -> Status {
   claim (result is :out) == is_without(sources, service, minute)

@@ -74,3 +74,4 @@ with tempfile.TemporaryDirectory() as scratch:
             move_in(name, home)
         check_every_screen(log, everyone)
         check_board(log, "Fix this first", "16F: No water or heat")
+        assert {light["heat"] for light in call("board/current")["lights"]} == {"on", "reduced", "out"}

@@ -7,7 +7,7 @@
 .pane { display: flex; justify-content: center; align-items: center; gap: 1px; min-width: 0; height: 1.5rem; border-radius: 2px; overflow: hidden; font-size: .6875rem; font-weight: 600; text-decoration: none; transition: opacity .15s }
 .pane > :global(svg) { flex: none; width: .7rem; height: .7rem; fill: currentColor }
 .pane.fine { background: #f4ecd2; color: #55492a }
-.pane.reduced { background: repeating-linear-gradient(135deg, #f4ecd2 0 4px, #cfc195 4px 7px); color: #352d16 }
+.pane.at-risk { background: repeating-linear-gradient(135deg, #f4ecd2 0 4px, #cfc195 4px 7px); color: #352d16 }
 .pane.unlisted { box-shadow: inset 0 0 0 1px #7f95a8; color: #dbe6ef }
 .pane.out { color: #fff }
 .pane.water { background: #0b74cf }

@@ -1,30 +1,30 @@
 // The tower from the street, with a window for each home.
 import icons { Icon }
 import ../../src/board { Light }
-import ../../src/supply { Status }
+import ../../src/supply { BoardStatus }
 import ./floors
 
 table Look | words: Str            | class_name: Literal {
   fine     | "In service"          | "fine"
-  reduced  | "At risk"             | "reduced"
+  at_risk  | "At risk"             | "at-risk"
   no_water | "No water"            | "out water"
   no_heat  | "No heat"             | "out heat"
   neither  | "No water or heat"    | "out both"
   unlisted | "No equipment listed" | "unlisted"
 }
 
-table look_of(water: Status, heat: Status) -> Look {
+table look_of(water: BoardStatus, heat: BoardStatus) -> Look {
   :out        | :out        => :neither
   :out        | _           => :no_water
   _           | :out        => :no_heat
-  :reduced    | _           => :reduced
-  _           | :reduced    => :reduced
+  :at_risk    | _           => :at_risk
+  _           | :at_risk    => :at_risk
   :unsupplied | :unsupplied => :unlisted
   _           | _           => :fine
 }
 
 // It has all its services, but something that it rests on is down.
-pub fn is_at_risk(light: Light) -> Bool { look_of(light.water, light.heat) is :reduced }
+pub fn is_at_risk(light: Light) -> Bool { look_of(light.water, light.heat) is :at_risk }
 
 // If any homes are `marked`, the others are dimmed.
 pub view TowerDrawing(lights: List<Light>, marked: List<Text>) {
