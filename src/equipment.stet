@@ -99,7 +99,7 @@ export mutation add(
 
   id = tx.new_id()
   check_details(db, id, service, details)
-  var homes = Ticks {}
+  var homes = Ticks()
   if service is not none {
     if details.homes.is_empty() { fail calls.invalid("Choose the homes that it supplies.") }
     homes.set(effective.first_minute(db, tx.now), Set.of(details.homes))
@@ -181,13 +181,7 @@ export mutation update(
       == (db.apartments.row(home_id) is not none and ticks.has(past, home_id, minute_now))
   }
 
-  ticks.save(
-    edit saved.homes,
-    effective.first_minute(db, tx.now),
-    effective is not :now,
-    old_homes,
-    homes,
-  )
+  saved.homes.save(effective.first_minute(db, tx.now), effective is not :now, old_homes, homes)
   prove every home_id: Text {
     if db.apartments.row(home_id) is not none {
       ticks.has(saved.homes, home_id, minute_now)
@@ -247,7 +241,7 @@ fn find(db: State, id: Str) -> Equipment {
 }
 
 fn details_of(db: State, saved: Equipment, now: Moment) -> Details {
-  ids = ticks.at(saved.homes, calendar.minute_of(now))
+  ids = saved.homes.at(calendar.minute_of(now))
   homes = ids.keys().filter(id => db.apartments.has(id)).sorted()
   Details { name: saved.name, place: saved.place, is_backup: saved.is_backup, homes }
 }

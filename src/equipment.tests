@@ -193,7 +193,7 @@ test "one of a pair that's already saved can keep its name, or be given a free o
     place: "",
     service: :water,
     is_backup: false,
-    homes: ticks.Ticks {},
+    homes: ticks.Ticks(),
   }
 
   db.equipment.insert("one", piece)

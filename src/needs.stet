@@ -9,7 +9,6 @@ import ./owed
 import ./span { Minute, forever }
 import ./state { Need, State }
 import ./stranding
-import ./ticks
 import ./tower { Tower }
 
 // `pieces` has the equipment's ids.
@@ -23,7 +22,7 @@ export query of_piece(_: Staff, db: State, now: Now, id: Text) -> List<Saved> {
   List.filled_by(needs.size, position => Saved {
     position,
     details: details_of(needs[position], now),
-    has_had: ticks.ever_listed(needs[position]),
+    has_had: needs[position].ever_listed(),
   })
 }
 
@@ -42,7 +41,7 @@ export mutation add(
 
   claim if succeeds and owed.has_no_loop(old db) { owed.has_no_loop(db) }
 
-  var needs = find(db, id), need = Need {}
+  var needs = find(db, id), need = Need()
   check_details(db, details)
   if details.pieces.is_empty() {
     fail calls.invalid("Choose the equipment that meets this need.")
@@ -97,7 +96,7 @@ export mutation update(
 
   since = effective.first_minute(db, tx.now)
   (was, chosen) = (Set.of(old_details.pieces), Set.of(details.pieces))
-  ticks.save(edit needs[position], since, effective is not :now, was, chosen)
+  needs[position].save(since, effective is not :now, was, chosen)
   stranding.check_need(Tower(db, tx.now), saved, needs[position])
   save(edit db, id, needs, since, tx.now)
   details_of(needs[position], tx.now)
@@ -109,7 +108,7 @@ fn find(db: State, id: Str) -> List<Need> {
 }
 
 fn details_of(need: Need, now: Moment) -> Details {
-  Details { pieces: ticks.at(need, calendar.minute_of(now)).keys().sorted() }
+  Details { pieces: need.at(calendar.minute_of(now)).keys().sorted() }
 }
 
 fn check_details(db: State, details: Details) {

@@ -63,7 +63,7 @@ fn add_user(edit needed_by: Map<Text, Set<Text>>, id: Text, row: [Need]) {
     }
   }
 
-  pieces = row.flat_map(need => need.by_id.keys())
+  pieces = row.flat_map(need => need.ids())
   for done, piece in pieces {
     invariant every each: Text {
       every user: Text {
@@ -80,7 +80,7 @@ fn add_user(edit needed_by: Map<Text, Set<Text>>, id: Text, row: [Need]) {
 // The pieces in each of its needs that applies.
 pub fn Network.needs_of(self, id: Str, minute: Minute) -> List<Set<Text>> {
   row = @needs.get(id) else return []
-  row.map(need => ticks.at(need, minute)).filter(pieces => not pieces.is_empty())
+  row.map(need => need.at(minute)).filter(pieces => not pieces.is_empty())
 }
 
 // The first minute in which the piece is in any need, or else `forever`.
@@ -101,7 +101,7 @@ pub fn Network.first_needed(self, id: Text) -> Minute {
     }
 
     row = @needs.get(user) else continue
-    first = row.map(need => ticks.first_listed(need, id, first)).min() else first
+    first = row.map(need => need.first_listed(id, first)).min() else first
   }
 
   first

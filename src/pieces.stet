@@ -30,7 +30,7 @@ pub fn Piece.source_for(self, home_id: Str, period: Span) -> Source? {
     }
   }
 
-  connected = try @equipment.homes.by_id.get(home_id)
+  connected = try @equipment.homes.history_of(home_id)
   Source { equipment_id: @id, service: try @equipment.service, connected, idle: @idle_in(period) }
 }
 

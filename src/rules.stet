@@ -86,7 +86,7 @@ fn keep_the_needs(before: State, after: State, edit tx: saved_state.Tx) {
 
   is_listed = needs.all_changes(before.needs, (id, _, new_row) => {
     row = new_row else return true
-    equipment.has(id) and row.all(need => need.by_id.all((piece, _) => equipment.has(piece)))
+    equipment.has(id) and row.all(need => need.ids().all(piece => equipment.has(piece)))
   })
 
   tx.guard_rule("a need is only of listed equipment", is_listed)
@@ -112,7 +112,7 @@ fn keep_the_books(before: State, after: State, edit tx: saved_state.Tx) {
 
   has_no_homes = equipment.all_changes(before.equipment, (_, _, new_piece) => {
     piece = new_piece else return true
-    piece.service is not none or piece.homes.by_id.is_empty()
+    piece.service is not none or piece.homes.ids().is_empty()
   })
 
   tx.guard_rule("support equipment never has homes", has_no_homes)
@@ -220,15 +220,15 @@ fn guard_the_size(before: State, after: State, edit tx: saved_state.Tx) {
 
   tx.guard_rule(
     "there's room for the equipment's homes",
-    equipment.total_change(before.equipment, it => ticks.size(it.homes)) <= 0
-      or equipment.all().map(row => ticks.size(row.value().homes)).sum() <= max_home_ticks,
+    equipment.total_change(before.equipment, it => it.homes.size()) <= 0
+      or equipment.all().map(row => row.value().homes.size()).sum() <= max_home_ticks,
     message: "The tower is full. Its equipment's homes can be ticked or unticked 300,000 times in all.",
   )
 
   tx.guard_rule(
     "there's room for the equipment's needs",
-    needs.total_change(before.needs, row => row.sum(ticks.size)) <= 0
-      or needs.all().map(row => row.value().sum(ticks.size)).sum() <= max_need_ticks,
+    needs.total_change(before.needs, row => row.sum(need => need.size())) <= 0
+      or needs.all().map(row => row.value().sum(need => need.size())).sum() <= max_need_ticks,
     message: "The tower is full. Its needs' pieces can be ticked or unticked 10,000 times in all.",
   )
 }
@@ -283,7 +283,7 @@ fn keeps_need(a: Need?, b: Need?, closed: Span) -> Bool {
     }
   }
 
-  (a else Need {}).is_same_before(b else Need {}, closed.end)
+  (a else Need()).is_same_before(b else Need(), closed.end)
 }
 
 fn keeps_failures(a: FailureLog?, b: FailureLog?, closed: Span) -> Bool {
@@ -311,5 +311,5 @@ fn keeps_supply(a: Equipment?, b: Equipment?, closed: Span) -> Bool {
   }
 
   (a is none or b is none or a?.service == b?.service)
-    and (a?.homes else Ticks {}).is_same_before(b?.homes else Ticks {}, closed.end)
+    and (a?.homes else Ticks()).is_same_before(b?.homes else Ticks(), closed.end)
 }

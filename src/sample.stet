@@ -67,7 +67,7 @@ export mutation load(_: Staff, edit db: State, edit tx: Tx) {
   }
 
   // The upper pumps have nothing to pump unless one of the street's is running.
-  var from_the_street = Need {}
+  var from_the_street = Need()
   from_the_street.set(0, Set.of([ids[Int(Piece.street_pump)], ids[Int(Piece.street_standby)]]))
   for piece in [Piece.booster, :booster_standby] {
     db.needs.insert(ids[Int(piece)], [from_the_street])
@@ -75,7 +75,7 @@ export mutation load(_: Staff, edit db: State, edit tx: Tx) {
 }
 
 fn equipment_for(db: State, piece: Piece) -> Equipment {
-  var ids = Set<Text>(), homes = Ticks {}
+  var ids = Set<Text>(), homes = Ticks()
   for row in db.apartments.all() {
     Apartment { label, floor } = row.value()
     is_on_riser = piece.doors.has(label[label.size - 1])

@@ -7,11 +7,11 @@ fn sample_state() -> State {
   var sample = State {}
   sample.apartments.insert("1a", Apartment { label: "1A", floor: 1 })
   sample.apartments.insert("2a", Apartment { label: "2A", floor: 2 })
-  var homes = Ticks {}
+  var homes = Ticks()
   homes.set(0, Set.of(["1a"]))
   pump = Equipment { name: "Pump", place: "", service: :water, is_backup: false, homes }
   sample.equipment.insert("pump", pump)
-  panel = Equipment { ..pump, name: "Panel", service: none, homes: Ticks {} }
+  panel = Equipment { ..pump, name: "Panel", service: none, homes: Ticks() }
   sample.equipment.insert("panel", panel)
   log_failure(edit sample, Failure { start: 100, repaired: 200 }, author_id: "bo")
   sample
@@ -29,7 +29,7 @@ fn disconnect_pump(edit db: State, since: Minute) {
 }
 
 fn add_need(edit db: State, id: Str, needed: Str, since: Minute) {
-  var need = Need {}
+  var need = Need()
   need.set(since, Set.of([Text(needed)]))
   db.needs.put(id, (db.needs.get(id) else []) + [need])
 }
@@ -268,7 +268,7 @@ test "past rates and equipment aren't rewritten" {
   })
 
   expect not is_allowed(:manager, db => {
-    _ = db.equipment.update("pump", pump => pump.homes.by_id.clear())
+    _ = db.equipment.update("pump", pump => { pump.homes = Ticks() })
   })
 }
 
@@ -277,7 +277,7 @@ test "support equipment never has homes" {
   var panel = Equipment { ..pump, name: "New panel", service: none }
   panel.homes.set(5000, Set<Text>())
   expect not is_allowed(:manager, db => db.equipment.put("new", panel))
-  panel.homes = Ticks {}
+  panel.homes = Ticks()
   expect is_allowed(:manager, db => db.equipment.put("new", panel))
 }
 
@@ -288,7 +288,7 @@ test "a need's past isn't rewritten" {
     _ = db.needs.update("pump", needs => needs[0].set(0, Set<Text>()))
   })
 
-  expect not is_allowed_from(before, :manager, db => db.needs.put("pump", [Need {}]))
+  expect not is_allowed_from(before, :manager, db => db.needs.put("pump", [Need()]))
   expect not is_allowed_from(before, :manager, db => db.needs.put("pump", []))
   expect not is_allowed_from(before, :manager, db => db.needs.remove("pump"))
 }
@@ -387,11 +387,6 @@ test "nothing is given a name that's taken, but a pair that's already saved can 
   expect is_allowed_from(before, :manager, db => db.equipment.put("new", piece)) == (gap == "-")
 }
 
-fn ticked(id: Str, count: Size) -> Ticks {
-  changes = List.filled_by(count, i => timeline.Change { since: 0, value: i % 2 == 0 })
-  Ticks { by_id: Map.of([Text(id)], it => (it, Timeline { changes })) }
-}
-
 test "a tower that's full is refused only what would add to it" {
   past_limit = each(-1, 0, 1)
   var before = sample_state()
@@ -399,19 +394,19 @@ test "a tower that's full is refused only what would add to it" {
   before.equipment.put("other", Equipment {
     ..pump,
     name: "Other",
-    homes: ticked("2a", 299_999 + past_limit),
+    homes: ticks.ticked("2a", 299_999 + past_limit),
   })
 
-  before.needs.put("other", [ticked("panel", 10_000 + past_limit)])
+  before.needs.put("other", [ticks.ticked("panel", 10_000 + past_limit)])
   for i in 3..5_000 + past_limit {
     before.equipment.put("{i}", Equipment {
       ..pump,
       name: Name.of("{i}") else never,
-      homes: Ticks {},
+      homes: Ticks(),
     })
   }
 
-  spare = Equipment { ..pump, name: "Spare", homes: Ticks {} }
+  spare = Equipment { ..pump, name: "Spare", homes: Ticks() }
   refusals = [
     refusal_from(before, :manager, db => db.equipment.put("spare", spare)),
     refusal_from(before, :manager, db => disconnect_pump(edit db, 5000)),

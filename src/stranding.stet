@@ -130,7 +130,7 @@ fn dropped_from(
 
   was = piece.equipment.homes
   var end = kept.next_change(start, was.next_change(start, forever))
-  var dropped = ticks.at(was, start).difference(ticks.at(kept, start))
+  var dropped = was.at(start).difference(kept.at(start))
   for done, other in whole.pieces {
     invariant start < end
     invariant every home_id: Text {
@@ -146,7 +146,7 @@ fn dropped_from(
 
     if dropped.is_empty() or other.id == piece.id or other.equipment.service != service { continue }
 
-    dropped.remove_all(ticks.at(other.equipment.homes, start))
+    dropped.remove_all(other.equipment.homes.at(start))
     end = other.equipment.homes.next_change(start, end)
   }
 
@@ -184,7 +184,7 @@ fn last_gap_in_need(whole: Tower, piece: Piece, was: Need, kept: Need) -> Minute
       == any minute in since..start { is_emptied(piece.id, was, kept, minute) }
 
     end = kept.next_change(start, was.next_change(start, forever))
-    if ticks.at(was, start).has(piece.id) and ticks.at(kept, start).is_empty() { gap = end }
+    if was.at(start).has(piece.id) and kept.at(start).is_empty() { gap = end }
     start = end
   }
 

@@ -5,7 +5,7 @@ import ./span { Minute, forever }
 import ./timeline { Timeline }
 
 // Each id has a history of its own, so a save stores only the ticks that it changes.
-pub data Ticks { by_id: Map<Text, Timeline<Bool>> = Map() }
+pub type Ticks { by_id: Map<Text, Timeline<Bool>> = Map() }
 
 pub Ticks is store.Row {
   version = 2
@@ -13,6 +13,8 @@ pub Ticks is store.Row {
   // The first version had the whole list at each change.
   fn upgrade(take old: Timeline<Set<Text>>) -> Ticks { from_whole_lists(old) }
 }
+
+pub fn Ticks.new() -> Ticks { Ticks {} }
 
 fn from_whole_lists(lists: Timeline<Set<Text>>) -> Ticks {
   claim every id: Text {
@@ -37,6 +39,7 @@ fn from_whole_lists(lists: Timeline<Set<Text>>) -> Ticks {
   list
 }
 
+// The claims say this, and the code calls `lists`.
 pub spec fn has(list: Ticks, id: Text, minute: Int) -> Bool {
   list.by_id.get(id) is some(line) and line.at(minute) == true
 }
@@ -47,30 +50,35 @@ pub fn Ticks.lists(self, id: Str, minute: Int) -> Bool {
   @by_id.get(id)?.at(minute) == true
 }
 
-pub fn at(list: Ticks, minute: Minute) -> Set<Text> {
-  claim every id: Text { result.has(id) == has(list, id, minute) }
+pub fn Ticks.at(self, minute: Minute) -> Set<Text> {
+  claim every id: Text { result.has(id) == has(self, id, minute) }
 
-  Set.of(list.by_id.keys().filter(id => list.lists(id, minute)))
+  Set.of(@ids().filter(id => @lists(id, minute)))
 }
 
 pub fn Ticks.any(self, minute: Minute, is_wanted: fn(Text) -> Bool) -> Bool {
   @by_id.any((id, line) => line.at(minute) == true and is_wanted(id))
 }
 
+// The ids that have a history, even one that was overruled.
+pub fn Ticks.ids(self) -> List<Text> { @by_id.keys() }
+
+pub fn Ticks.history_of(self, id: Str) -> read Timeline<Bool>? { @by_id.get(id) }
+
 // The ids that are listed at any time.
-pub fn ever_listed(list: Ticks) -> List<Text> {
-  list.by_id.keys().filter(id => first_listed(list, id, forever) < forever)
+pub fn Ticks.ever_listed(self) -> List<Text> {
+  @ids().filter(id => @first_listed(id, forever) < forever)
 }
 
 // How many ticks it stores.
-pub fn size(list: Ticks) -> Int { list.by_id.map((_, line) => line.changes.size).sum() }
+pub fn Ticks.size(self) -> Int { @by_id.map((_, line) => line.changes.size).sum() }
 
 // The first minute in which `id` is listed, or else `limit`.
-pub fn first_listed(list: Ticks, id: Text, limit: Minute) -> Minute {
-  claim result == limit or (result < limit and has(list, id, result))
-  claim every minute in 0..result { not has(list, id, minute) }
+pub fn Ticks.first_listed(self, id: Text, limit: Minute) -> Minute {
+  claim result == limit or (result < limit and has(self, id, result))
+  claim every minute in 0..result { not has(self, id, minute) }
 
-  line = list.by_id.get(id) else return limit
+  line = @by_id.get(id) else return limit
   var minute: Minute = 0
   while minute < limit and line.at(minute) != true { minute = line.next_change(minute, limit) }
   minute
@@ -102,10 +110,12 @@ pub fn Ticks.is_same_before(self, other: Ticks, end: Minute) -> Bool {
     }
   }
 
-  @is_in(other, end) and other.is_in(self, end)
+  @own_ids_match_before(other, end) and other.own_ids_match_before(self, end)
 }
 
-fn Ticks.is_in(self, other: Ticks, end: Minute) -> Bool {
+// Whether each of its ids has the same changes from before `end` in `other`, which may have more
+// ids.
+fn Ticks.own_ids_match_before(self, other: Ticks, end: Minute) -> Bool {
   @by_id.all((id, line) => {
     other.by_id.get(id) == line or line.before(end) == (other.by_id.get(id)?.before(end) else [])
   })
@@ -113,43 +123,34 @@ fn Ticks.is_in(self, other: Ticks, end: Minute) -> Bool {
 
 // Saves a form that showed `was` and now has `chosen`. If no tick has changed and it's dated back,
 // the list was entered late, so all of it is dated back.
-pub fn save(
-  edit list: Ticks,
+pub fn Ticks.save(
+  edit self,
   since: Minute,
   is_dated_back: Bool,
   was: Set<Text>,
   chosen: Set<Text>,
 ) {
-  claim list.extends(old list)
+  claim @extends(old self)
   claim every id: Text {
-    every minute in 0..since { has(list, id, minute) == has(old list, id, minute) }
+    every minute in 0..since { has(self, id, minute) == has(old self, id, minute) }
   }
 
   // From then on, each tick that it changed is as it was chosen, or all are if it changed none.
   claim every id: Text {
     every minute in since..forever {
-      has(list, id, minute)
+      has(self, id, minute)
         == if was.has(id) != chosen.has(id) or (is_dated_back and chosen.same_as(was)) {
           chosen.has(id)
         } else {
-          has(old list, id, minute)
+          has(old self, id, minute)
         }
     }
   }
 
-  // If any tick has changed, the rest keep their whole history.
-  claim if (any id: Text { was.has(id) != chosen.has(id) }) {
-    every id: Text {
-      every minute in 0..forever {
-        was.has(id) != chosen.has(id) or has(list, id, minute) == has(old list, id, minute)
-      }
-    }
-  }
-
   if not chosen.same_as(was) {
-    list.move(since, chosen.difference(was).union(was.difference(chosen)), chosen)
+    @move(since, chosen.difference(was).union(was.difference(chosen)), chosen)
   } else if is_dated_back {
-    list.set(since, chosen)
+    @set(since, chosen)
   }
 }
 
