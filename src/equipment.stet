@@ -135,35 +135,30 @@ export mutation update(
     owed.is_same_until(old db, db, (old db).calendar(old tx.now).now)
   }
 
-  // A save that ticks or unticks homes changes no minute of a home whose tick it left alone.
-  claim if succeeds and (any moved: Text { is_moved(old db, db, id, moved, old tx.now) }) {
-    every home_id: Text {
-      if db.apartments.row(home_id) is not none
-          and not is_moved(old db, db, id, home_id, old tx.now) {
-        every minute in 0..forever {
-          owed.condition(db, home_id, minute) == owed.condition(old db, home_id, minute)
-        }
-      }
-    }
-  }
-
-  // A home isn't left with nothing, for a minute since this piece last ran.
-  claim if succeeds and db.equipment.row(id) is some(piece) {
-    every home_id: Text {
-      every service: Service {
-        every minute in 0..forever {
-          not stranding.is_stranded(old db, id, piece.homes, home_id, service, minute)
-        }
-      }
-    }
-  }
+  claim if succeeds { spares_unmoved_homes(old db, db, id, old tx.now) }
+  claim if succeeds { strands_no_home(old db, db, id) }
 
   var saved = find(db, id)
-  old_details = details_of(db, saved, tx.now)
-  details = change.over(old_details)
+  shown = details_of(db, saved, tx.now)
+  details = change.over(shown)
   check_details(db, id, saved.service, details)
+  check_dates_back_only_homes(saved, details, effective)
 
-  // Someone who dates back a new name doesn't mean to date back today's homes with it.
+  retick(edit saved.homes, db, tx.now, effective, shown.homes, details.homes)
+  stranding.check_homes(Tower(db, tx.now), id, saved.homes)
+  (saved.name, saved.place, saved.is_backup) = (details.name, details.place, details.is_backup)
+  spec before = db
+  db.equipment.put(id, saved)
+  proof if effective.first_minute(before, tx.now) returns since {
+    owed.follows_from_pieces(before, db, since)
+  }
+
+  proof unmoved_homes_are_spared(before, db, id, tx.now)
+  details_of(db, saved, tx.now)
+}
+
+// Someone who dates back a new name doesn't mean to date back today's homes with it.
+fn check_dates_back_only_homes(saved: Equipment, details: Details, effective: Effective) {
   is_relabeled = details.name != saved.name
     or details.place != saved.place
     or details.is_backup != saved.is_backup
@@ -173,66 +168,36 @@ export mutation update(
       field: "effective",
     )
   }
+}
 
-  (homes, old_homes) = (Set.of(details.homes), Set.of(old_details.homes))
-  spec (past, minute_now) = (saved.homes, calendar.minute_of(tx.now))
-  prove every home_id: Text {
-    old_homes.has(home_id)
-      == (db.apartments.row(home_id) is not none and ticks.has(past, home_id, minute_now))
+// Saves the ticks of a form that showed `was`, and now has `chosen`.
+fn retick(
+  edit homes: Ticks,
+  db: State,
+  now: Moment,
+  effective: Effective,
+  was: [Text],
+  chosen: [Text],
+) {
+  proved require every home_id: Text {
+    was.has(home_id)
+      == (db.apartments.row(home_id) is not none
+        and ticks.has(homes, home_id, calendar.minute_of(now)))
   }
 
-  saved.homes.save(effective.first_minute(db, tx.now), effective is not :now, old_homes, homes)
+  proved require every home_id in chosen { db.apartments.row(home_id) is not none }
+  claim homes.extends(old homes)
+  claim if succeeds {
+    keeps_unmoved_ticks(db, old homes, homes, calendar.minute_of(now))
+  }
+
+  since = effective.first_minute(db, now)
+  homes.save(since, effective is not :now, Set.of(was), Set.of(chosen))
   prove every home_id: Text {
     if db.apartments.row(home_id) is not none {
-      ticks.has(saved.homes, home_id, minute_now)
-        == if effective.first_minute(db, tx.now) <= minute_now {
-          homes.has(home_id)
-        } else {
-          old_homes.has(home_id)
-        }
+      ticks.has(homes, home_id, calendar.minute_of(now))
+        == if since <= calendar.minute_of(now) { chosen.has(home_id) } else { was.has(home_id) }
     }
-  }
-
-  stranding.check_homes(Tower(db, tx.now), id, saved.homes)
-  (saved.name, saved.place, saved.is_backup) = (details.name, details.place, details.is_backup)
-  spec before = db
-  db.equipment.put(id, saved)
-  proof if effective.first_minute(before, tx.now) returns since {
-    owed.follows_from_pieces(before, db, since)
-  }
-
-  prove every home_id: Text {
-    is_moved(before, db, id, home_id, tx.now)
-      == (db.apartments.row(home_id) is not none
-        and saved.service is not none
-        and ticks.has(past, home_id, minute_now) != ticks.has(saved.homes, home_id, minute_now))
-  }
-
-  prove if (any moved: Text { is_moved(before, db, id, moved, tx.now) }) {
-    every home_id: Text {
-      if db.apartments.row(home_id) is not none and not is_moved(before, db, id, home_id, tx.now) {
-        every minute in 0..forever {
-          ticks.has(saved.homes, home_id, minute) == ticks.has(past, home_id, minute)
-        }
-      }
-    }
-  }
-
-  proof owed.follows_for_each_home(before, db, id)
-  details_of(db, saved, tx.now)
-}
-
-spec fn labels_of(row: Equipment?) -> (Text, Text, Bool)? {
-  piece = try row
-  (piece.name, piece.place, piece.is_backup)
-}
-
-// Whether the piece's form has this home ticked in just one of the two.
-spec fn is_moved(before: State, after: State, id: Text, home_id: Text, now: Moment) -> Bool {
-  minute = calendar.minute_of(now)
-  before.apartments.row(home_id) is not none and any service: Service {
-    owed.supplies(before, id, home_id, service, minute)
-      != owed.supplies(after, id, home_id, service, minute)
   }
 }
 
@@ -261,4 +226,68 @@ fn check_details(db: State, id: Str, service: Service?, details: Details) {
   if not details.homes.all(home_id => db.apartments.has(home_id)) {
     fail calls.invalid("One of those apartments is no longer listed. Reload, and try again.")
   }
+}
+
+// ## What `update` claims
+
+spec fn labels_of(row: Equipment?) -> (Text, Text, Bool)? {
+  piece = try row
+  (piece.name, piece.place, piece.is_backup)
+}
+
+// A home isn't left with nothing, for a minute since this piece last ran.
+spec fn strands_no_home(before: State, after: State, id: Text) -> Bool {
+  piece = after.equipment.row(id) else return true
+  every home_id: Text {
+    every service: Service {
+      every minute in 0..forever {
+        not stranding.is_stranded(before, id, piece.homes, home_id, service, minute)
+      }
+    }
+  }
+}
+
+// A save that ticks or unticks homes changes no minute of a home whose tick it left alone.
+spec fn spares_unmoved_homes(before: State, after: State, id: Text, now: Moment) -> Bool {
+  not (any moved: Text { is_moved(before, after, id, moved, now) }) or every home_id: Text {
+    if after.apartments.row(home_id) is not none and not is_moved(before, after, id, home_id, now) {
+      every minute in 0..forever {
+        owed.condition(after, home_id, minute) == owed.condition(before, home_id, minute)
+      }
+    }
+  }
+}
+
+// Whether the piece's form has this home ticked in just one of the two.
+spec fn is_moved(before: State, after: State, id: Text, home_id: Text, now: Moment) -> Bool {
+  minute = calendar.minute_of(now)
+  before.apartments.row(home_id) is not none and any service: Service {
+    owed.supplies(before, id, home_id, service, minute)
+      != owed.supplies(after, id, home_id, service, minute)
+  }
+}
+
+// If any listed home's tick differs `now`, each of the others has the same history in both.
+spec fn keeps_unmoved_ticks(db: State, was: Ticks, kept: Ticks, now: Minute) -> Bool {
+  has_moved = any id: Text {
+    db.apartments.row(id) is not none and ticks.has(was, id, now) != ticks.has(kept, id, now)
+  }
+
+  not has_moved or every id: Text {
+    if db.apartments.row(id) is not none and ticks.has(was, id, now) == ticks.has(kept, id, now) {
+      every minute in 0..forever { ticks.has(was, id, minute) == ticks.has(kept, id, minute) }
+    }
+  }
+}
+
+proof fn unmoved_homes_are_spared(before: State, after: State, id: Text, now: Moment) {
+  require identical(after, State { ..before, equipment: after.equipment })
+  require after.equipment.differs_only_at(before.equipment, id)
+  require before.equipment.row(id) is some(was)
+    and after.equipment.row(id) is some(piece)
+    and piece.service == was.service
+    and keeps_unmoved_ticks(before, was.homes, piece.homes, calendar.minute_of(now))
+  claim spares_unmoved_homes(before, after, id, now)
+
+  owed.follows_for_each_home(before, after, id)
 }
