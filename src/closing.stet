@@ -1,5 +1,5 @@
-// Closing a month, so that its credits can go on the rent and stay as they were. rules.stet refuses
-// any change that would reach back into one.
+// Closing a month, so that its credits can go on the rent and stay as they were. closing_rules.stet
+// refuses any change that would reach back into one.
 import calls { Seen }
 import time { YearMonth }
 import server/backend { Staff, Tx }

@@ -22,7 +22,7 @@ pub fn Effective.first_minute(self, db: State, now: Moment) -> Minute {
         fail calls.invalid("Choose today or an earlier day.", field: "effective.since")
       }
 
-      // rules.stet would let this through if it happened to change nothing.
+      // closing_rules.stet would let this through if it happened to change nothing.
       if calendar.start_of(day) < db.closed_until() {
         fail calls.invalid(state.closed_month_refusal)
       }

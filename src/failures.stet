@@ -64,6 +64,12 @@ export mutation report(
   action: Action = if is_new { :reported } else { :reported_again }
   event = event_of(tx, action, reported, entered.note)
   save(edit db, edit tx, FailureId { equipment_id, position }, log, event)
+
+  // The proof that each change is recorded needs this.
+  prove every i, failure in log.failures {
+    i == position or (i < count and failure == was.failures[i])
+  }
+
   if is_new { :opened } else { :joined }
 }
 
@@ -121,6 +127,17 @@ export mutation correct(
 }
 
 fn as_corrected(calendar: Calendar, failure: Failure, times: Times) -> TypedFailure {
+  // However it's read, a time is left alone or is past. The proofs of the log's rules lean on this.
+  claim if succeeds {
+    every it: Failure {
+      if result.is_read_as(it) {
+        not it.is_withdrawn
+          and (it.start == failure.start or it.start <= calendar.now)
+          and (it.repaired == failure.repaired or (it.repaired else 0) <= calendar.now)
+      }
+    }
+  }
+
   was = times_of(calendar, failure)
   if times == was { fail calls.invalid("Neither time has been changed.") }
 

@@ -1,5 +1,5 @@
-// A tenancy has to keep each day, in a closed month, on which its home lost service. rules.stet and
-// tenancies.stet both refuse a change by what this finds.
+// A tenancy has to keep each day, in a closed month, on which its home lost service.
+// closing_rules.stet and tenancies.stet both refuse a change by what this finds.
 import ./owed
 import ./span { Minute, Span, forever }
 import ./state { Tenancy }

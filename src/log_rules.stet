@@ -1,8 +1,13 @@
 // The rules about failures and their history. rules.stet runs them after every change.
 part of state
 
-fn keep_the_log(before: State, after: State, edit tx: saved_state.Tx) {
+fn guard_the_log(before: State, after: State, edit tx: saved_state.Tx) {
   State { logs, history, .. } = after
+  is_signed = history.all_new_values(before.history, it => it.author_id, id => id == tx.user_id)
+  is_fixed = history.all_old_rows(before.history, _ => false)
+  kept_history = tx.keeps_rule("the history is signed, and never changed", is_signed and is_fixed)
+  proved require kept_history
+
   is_recorded = logs.all_changes(before.logs, (id, old_log, new_log) => {
     count = max(old_log?.failures.size else 0, new_log?.failures.size else 0)
     every position in 0..count {

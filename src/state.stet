@@ -1,7 +1,9 @@
 // What the server saves. Rows are held in memory, and each change is synced to a log on disk before
 // the reply is sent. rules.stet has the rules that every change has to follow.
+part closing_rules
 part log_rules
 part rules
+part size_rules
 
 import time { Date, YearMonth }
 import unicode

@@ -1,4 +1,4 @@
-// These tests break each rule in rules.stet and log_rules.stet on purpose. The mutations never do,
+// These tests break each rule that rules.stet runs, on purpose. The mutations never do,
 // so nothing else would notice if a rule were weakened or removed.
 
 const now = Moment.from_seconds(9000 * 60)
@@ -270,6 +270,14 @@ test "past rates and equipment aren't rewritten" {
   expect not is_allowed(:manager, db => {
     _ = db.equipment.update("pump", pump => { pump.homes = Ticks() })
   })
+}
+
+test "a change that breaks two rules is refused by the first" {
+  var before = sample_state()
+  tenancy = Tenancy { apartment_id: "1a", first_day: time.date(now), last_day: none }
+  before.tenancies.put(("bo", "1"), Private("bo", tenancy))
+  expect refusal_from(before, :manager, db => db.apartments.remove("1a"))
+    == "Someone lives here or has lived here, so it can't be removed."
 }
 
 test "support equipment never has homes" {
