@@ -1,6 +1,6 @@
 # Notes
 
-There is no open question about the spec.
+There is no open question about the spec. README.md has the limits, and the rules that a manager should be warned of.
 
 ## Rules that must always hold
 Who may see and do what:
@@ -44,7 +44,7 @@ Reporting and ending a failure:
 - If a repair is logged or corrected while someone's report form is open, their report of that equipment is stopped once, since it's probably about the same breakdown.
 - Being stopped logs no failure, and a stopped piece can still be reported down.
 - Correcting or withdrawing a failure takes a reason. A withdrawn failure stays in the log, earns nothing and can't be changed.
-- Ending an open failure that has several reports saves nothing until its author has been shown those that it would cancel, and has kept or dropped them. A repair, or a correction that gives a repair time, would cancel each report whose start is later, even the author's own. A withdrawal would cancel those that other people made. If another such report joins meanwhile, they're asked again. Moving a logged repair doesn't ask.
+- Ending an open failure that has several reports saves nothing until its author has been shown those that it would cancel, and has kept or dropped them. A repair, or a correction that gives a repair time, would cancel each report whose start is later, even the author's own. A withdrawal would cancel those that other people made. If another such report joins meanwhile, they're asked again.
 - Keeping reports opens one new failure from the earliest of their starts, and is refused if that failure would be. They're its reports from then on, still under the names of those who made them. The history records each that was kept or dropped. A report has the start that it gave, even if the failure's has been corrected, and a failure that's opened again still has all its reports.
 
 The board:
@@ -62,12 +62,12 @@ Equipment and apartments:
 - The sample tower can only be loaded before any apartment, equipment or hourly credit is listed, and can't be removed.
 
 Dating back:
-- A change to the hourly credit, to a piece's homes or to a need starts now, on an earlier day, or at the start, which means the end of the last closed month. None starts in the future. From then on, an hourly credit replaces any that was set for later, and each home or piece that the save ticks or unticks is listed or not, while the others keep their whole history. A dated-back save that changes no tick dates back the whole list, and the form says which will happen. A save that changes a piece's name, its place or whether it's a backup can't be dated back.
+- A change to the hourly credit, to a piece's homes or to a need starts now, on an earlier day, or at the start, which means the end of the last closed month. None starts in the future. From then on, an hourly credit replaces any that was set for later, and each home or piece that the save ticks or unticks is listed or not, while the others keep their whole history. The form says whether a save will do that, or date back the whole list. A save that changes a piece's name, its place or whether it's a backup can't be dated back.
 - Equipment earns credits only for the time that a home rests on it, so the form for a new piece or a new need suggests "From the start" until any failure has been logged, and then "From now on". A failure from before its equipment first supplied any home or was in any need is accepted. Unless it's withdrawn, its page warns that this time earns nothing until a manager dates the equipment back, and so do the manager's credits for each open month that has some of it. The warning doesn't stop a closing.
 
 Tenancies:
 - Moving someone in doesn't move anyone out. Someone who moves out keeps seeing the credits for their own days.
-- A tenancy can't be changed or removed if that would take from it a day, in a closed month, on which its home lost service. The refusal names the earliest such month. It can still be given more days in a closed month, or give up days that lost nothing, and the sheet by tenant follows that even where it says Final.
+- A tenancy can't be changed or removed if that would take from it a day, in a closed month, on which its home lost service. The refusal names the earliest such month.
 - Withdrawing an invitation removes that person's tenancies, so it's refused if one of them can't be removed. Disabling them ends their link and keeps their tenancies.
 
 Months and sheets:
